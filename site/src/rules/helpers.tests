@@ -1,0 +1,54 @@
+// Builds logs for tests, with its own trigonometry, so that it shares no slip with the rules.
+import ./geometry { Mount, Point }
+import ./log { Log, Row, Sensor }
+
+pub const tolerance = 3000
+
+pub const three_sensors: List<Sensor> = [
+  Sensor {
+    name: "GPS",
+    kind: :satellite,
+    mount: Mount { forward: 30_000, starboard: 4000 },
+    source: 0,
+  },
+  Sensor { name: "Sonar", kind: :acoustic, mount: Mount { forward: -12_000 }, source: 1 },
+  Sensor {
+    name: "Wire",
+    kind: :wire,
+    mount: Mount { forward: -25_000, starboard: -9000 },
+    source: 2,
+  },
+]
+
+pub fn north(length: F64) -> Point { Point.from_metres(length, 0.0) }
+
+// Where a mount is, when the reference point is at `ship`.
+pub fn mount_at(mount: Mount, ship: Point, heading: F64) -> Point {
+  (forward, starboard) = (F64(mount.forward) / 1000.0, F64(mount.starboard) / 1000.0)
+  ship.plus(Point.toward(heading, forward)).plus(Point.toward(heading + 90.0, starboard))
+}
+
+// A row a second. `ship` says where a sensor believes the reference point to be at a given second.
+pub fn log_of(
+  sensors: [Sensor],
+  seconds: Size,
+  heading: fn(Int) -> F64,
+  ship: fn(Int, Int) -> Point?,
+) -> Log {
+  var rows = List<Row>()
+  for at in 0..seconds {
+    var readings = List<Point?>()
+    for i, sensor in sensors {
+      readings.push(ship(i, at).map(place => mount_at(sensor.mount, place, heading(at))))
+    }
+
+    rows.push(Row { time: at * 1000, heading: heading(at), readings })
+  }
+
+  Log { sensors, rows }
+}
+
+// The same for three sensors on a ship that heads north.
+pub fn steady_log(seconds: Size, ship: fn(Int, Int) -> Point?) -> Log {
+  log_of(three_sensors, seconds, _ => 0.0, ship)
+}

@@ -1,0 +1,23 @@
+// A log, as it was recorded or simulated. Times are in milliseconds.
+import ./geometry { Mount, Point }
+import ./vote { Source, most_sensors }
+
+pub const second = 1000
+
+pub table Kind | label: Str {
+  satellite    | "Satellite"
+  acoustic     | "Acoustic"
+  wire         | "Wire"
+  other        | "Other"
+}
+
+pub data Sensor { name: Text, kind: Kind, mount: Mount, source: Source }
+
+// There's a reading for each sensor, which is where the sensor itself was, or none for a blank.
+pub data Row { time: Int, heading: F64, readings: List<Point?> }
+
+// The rows are in order of time, and no two have the same time.
+pub data Log { sensors: List<Sensor>, rows: List<Row> }
+  where 1 <= sensors.size <= most_sensors and rows.size >= 2
+
+pub fn source_letter(source: Source) -> Text { "{Char('A' + u8(source))}" }

@@ -1,0 +1,89 @@
+// Takes the vote at every instant of a log.
+import ./geometry { Point, mean }
+import ./log { Log, Row }
+import ./track { Placed, track }
+import ./vote { Fix, Margin, Source, Standing, every_source }
+
+// One sensor at one instant. `gap` is how far it is from a majority, if another source is there.
+pub data Sighting { reading: Point, first_row: Int, fix: Fix, standing: Standing, gap: Int? }
+
+pub type Verdict = agreed | outvoted | undecided | unchecked
+
+// There's an item in `sightings` for each sensor, which is none if it's silent.
+pub data Instant { time: Int, heading: F64, sightings: List<Sighting?> }
+
+pub fn replay(log: Log, tolerance: Margin) -> List<Instant> {
+  tracks = List.filled_by(log.sensors.size, sensor => track(log, sensor))
+  List.filled_by(log.rows.size, at => judge(log.rows[at], tracks.map(each => each[at]), tolerance))
+}
+
+fn judge(row: Row, placed: [Placed?], tolerance: Margin) -> Instant {
+  fixes = placed.filter_map(each => each?.fix)
+  sightings = placed.map(each => each.map(it => Sighting {
+    reading: it.reading,
+    first_row: it.first_row,
+    fix: it.fix,
+    standing: vote.standing(fixes, it.fix, tolerance),
+    gap: gap_to_majority(fixes, it.fix),
+  }))
+
+  Instant { time: row.time, heading: row.heading, sightings }
+}
+
+// How wide the tolerance would have to be for a majority of the sources to agree with this fix. Of
+// two sources, each gets the whole distance between them.
+fn gap_to_majority(fixes: [Fix], fix: Fix) -> Int? {
+  var farthest: List<Int?> = List.filled(vote.most_sensors, none)
+  for other in fixes {
+    if other.source == fix.source { continue }
+    distance = fix.position.minus(other.position).length() - fix.slack - other.slack
+    farthest[other.source] = max(distance, farthest[other.source] else 0)
+  }
+
+  gaps = farthest.filter_map(gap => gap).sorted()
+  if gaps.is_empty() { none } else { gaps[(gaps.size - 1) / 2] }
+}
+
+pub fn Instant.standing(self, sensor: Int) -> Standing? { @sightings[sensor]?.standing }
+
+pub fn Instant.fixes(self) -> List<Fix> { @sightings.filter_map(each => each?.fix) }
+
+pub fn Instant.source_count(self) -> Int { vote.source_count(@fixes()) }
+
+fn Instant.has(self, standing: Standing) -> Bool {
+  @sightings.any(each => each?.standing == standing)
+}
+
+pub fn Instant.verdict(self) -> Verdict {
+  if @has(:outvoted) { return :outvoted }
+  if @has(:disputed) { return :undecided }
+  if @has(:agreed) { :agreed } else { :unchecked }
+}
+
+// The most sources that prefer one other position to this sensor's.
+pub fn Instant.votes_against(self, sensor: Int, tolerance: Margin) -> Int {
+  suspect = @sightings[sensor] else return 0
+  fixes = @fixes()
+  fixes.map(rival => vote.votes_for(fixes, rival, suspect.fix, tolerance)).max() else 0
+}
+
+// Where a source puts the ship, going by its sensors that aren't outvoted.
+pub fn Instant.position_by(self, source: Source) -> Point? {
+  trusted = @sightings
+    .filter_map(each => each)
+    .filter(it => it.fix.source == source and it.standing != :outvoted)
+  mean(trusted.map(it => it.fix.position))
+}
+
+// Where the sources put the ship, with the same weight for each.
+pub fn Instant.center(self) -> Point? {
+  mean(every_source.filter_map(source => @position_by(source)))
+}
+
+// The step to this sensor's position from where the sources that are independent of it put the
+// ship.
+pub fn Instant.offset(self, sensor: Int) -> Point? {
+  fix = try @sightings[sensor]?.fix
+  others = every_source.filter(source => source != fix.source)
+  fix.position.minus(try mean(others.filter_map(source => @position_by(source))))
+}

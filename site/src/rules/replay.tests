@@ -1,0 +1,120 @@
+import ./geometry { Mount }
+import ./helpers { log_of, mount_at, north, steady_log, three_sensors, tolerance }
+
+type Place = Int where -35 <= it <= 35
+type Pace = Int where 1 <= it <= 10
+
+// A sensor reads once in `pace` seconds, and the log has repeats or blanks in between.
+data Fitted {
+  forward: Place,
+  starboard: Place,
+  source: Source,
+  pace: Pace,
+  repeats: Bool,
+  error: u8,
+}
+
+fn healthy_turn(fitted: [Fitted], pivot: Mount, headings: [F64]) -> Log {
+  sensors = fitted.map(it => log.Sensor {
+    name: "",
+    kind: :other,
+    source: it.source,
+    mount: Mount { forward: it.forward * 1000, starboard: it.starboard * 1000 },
+  })
+
+  var turn = log_of(
+    sensors,
+    headings.size,
+    at => headings[at],
+    (i, at) => {
+      error = Point.toward(F64(fitted[i].error) * F64(at), 1.49)
+      error.minus(mount_at(pivot, Point {}, headings[at]))
+    },
+  )
+  for i, it in fitted {
+    for at in 0..headings.size {
+      if at % it.pace == 0 { continue }
+      turn.rows[at].readings[i] = if it.repeats { turn.rows[at - 1].readings[i] } else { none }
+    }
+  }
+
+  turn
+}
+
+test "no turn on the spot puts a healthy sensor in doubt" (
+  first: Fitted,
+  others: List<Fitted>,
+  forward: Place,
+  starboard: Place,
+  swings: List<i8>,
+) {
+  var headings: List<F64> = [350.0, 355.0]
+  for swing in swings {
+    for _ in 0..3 {
+      headings.push((headings[headings.size - 1] + F64(swing)).floor_mod(360.0))
+    }
+  }
+
+  fitted = [first] + others[..min(others.size, 7)]
+  pivot = Mount { forward: forward * 1000, starboard: starboard * 1000 }
+  for instant in replay(healthy_turn(fitted, pivot, headings), tolerance) {
+    expect instant.verdict() is :agreed | :unchecked
+    expect instant.sightings.all(each => (each?.gap else 0) <= tolerance)
+  }
+}
+
+test "a fault shows at its own size in a turn" {
+  turn =
+    log_of(three_sensors, 40, at => F64(at) * 9.0, (i, _) => north(if i == 2 { 5.0 } else { 0.0 }))
+  for instant in replay(turn, tolerance) {
+    expect instant.standing(2) == :outvoted and instant.votes_against(2, tolerance) == 2
+    expect (instant.offset(2) else Point {}).minus(north(5.0)).is_within(3)
+    expect (instant.center() else north(9.0)).is_within(3)
+  }
+}
+
+test "a sensor that drops out loses its vote at once" {
+  instants = replay(
+    steady_log(8, (i, at) => match i {
+      1 if 4 <= at <= 5 => none
+      2 if at >= 3 => north(8.0)
+      else => north(0.0)
+    }),
+    tolerance,
+  )
+  expect instants.map(it => it.verdict())
+    == [:agreed, :agreed, :agreed, :outvoted, :undecided, :undecided, :outvoted, :outvoted]
+}
+
+test "a slow sensor keeps its vote between readings, and isn't blamed for the ship's travel" {
+  run = steady_log(41, (i, at) => if i == 1 and at % 5 != 0 {
+    none
+  } else {
+    north(F64(max(at - 10, 0)).pow(2.0) / 60.0)
+  })
+
+  for instant in replay(run, tolerance) {
+    expect instant.source_count() == 3 and instant.verdict() == :agreed
+  }
+}
+
+test "a jump earns no slack" {
+  instants =
+    replay(steady_log(12, (i, at) => north(if i == 0 and at >= 2 { 3.1 } else { 0.0 })), tolerance)
+  expect instants[2..].all(it => it.standing(0) == :outvoted)
+}
+
+fn gaps(places: [F64?]) -> List<Int?> {
+  instant = replay(steady_log(2, (i, _) => places[i].map(north)), tolerance)[0]
+  instant.sightings.map(each => each?.gap)
+}
+
+expect gaps([0.0, 1.0, 7.0]) == [1000, 1000, 6000]
+expect gaps([0.0, none, 7.0]) == [7000, none, 7000]
+expect gaps([none, none, 7.0]) == [none, none, none]
+
+test "sensors that share a source weigh as one in the ship's position" {
+  sensors = three_sensors.map(it => log.Sensor { ..it, source: it.source / 2 })
+  shared = log_of(sensors, 2, _ => 0.0, (i, _) => north(if i == 2 { 2.0 } else { 0.0 }))
+  expect replay(shared, tolerance)[0].center() == north(1.0)
+}
