@@ -1,0 +1,67 @@
+// Finds where a sensor's offset began to change, by least squares. It tries a step and a ramp from
+// each sample in turn, and the shape that explains more of the change is the better account of it.
+import ./geometry { Point, metres }
+
+pub data Sample { row: Int, time: Int, offset: Point }
+
+// A step is level, and then level somewhere else. A ramp is level, and then moves steadily.
+pub type Shape = step | ramp
+
+// A step's `start` is its first sample at the new level, and a ramp's is its last at the old one.
+// `change` is a step's size, or how far a ramp goes in a minute.
+pub data Fit { start: Int, change: Point, explained: F64 }
+
+data Vector { north: F64 = 0.0, east: F64 = 0.0 }
+Vector is vector
+
+// Totals over the samples from some start to the end. Times are in minutes from the last sample.
+data Totals {
+  count: F64 = 0.0,
+  time: F64 = 0.0,
+  time_squared: F64 = 0.0,
+  offset: Vector = Vector {},
+  offset_by_time: Vector = Vector {},
+}
+
+fn Totals.add(edit self, time: F64, point: Point) {
+  offset = Vector { north: metres(point.north), east: metres(point.east) }
+  @count += 1.0
+  @time += time
+  @time_squared += time * time
+  @offset += offset
+  @offset_by_time += offset * time
+}
+
+// The best fit of those that start at or before the sample `latest`.
+pub fn best(shape: Shape, samples: [Sample], latest: Int) -> Fit? {
+  end = try samples.last()?.time
+  minutes = samples.map(sample => F64(sample.time - end) / 60_000.0)
+  var all = Totals {}, tail = Totals {}, found: Fit? = none
+  for i, sample in samples { all.add(minutes[i], sample.offset) }
+  for i, sample in reverse samples {
+    tail.add(minutes[i], sample.offset)
+    if i > latest { continue }
+    fit = regress(shape, i, minutes[i], tail, all) else continue
+    if fit.explained > (found?.explained else 0.0) { found = fit }
+  }
+
+  found
+}
+
+// Regresses the offsets on the shape, which is zero before its start.
+fn regress(shape: Shape, start: Int, time: F64, tail: Totals, all: Totals) -> Fit? {
+  (sum, squares, products) = match shape {
+    :step => (tail.count, tail.count, tail.offset)
+    :ramp => (
+      tail.time - tail.count * time,
+      tail.time_squared - 2.0 * time * tail.time + tail.count * time * time,
+      tail.offset_by_time - tail.offset * time,
+    )
+  }
+
+  variance = squares - sum * sum / all.count
+  if variance < 1e-12 { return none }
+  slope = (products - all.offset * (sum / all.count)) / variance
+  explained = (slope.north * slope.north + slope.east * slope.east) * variance
+  Fit { start, change: Point.from_metres(slope.north, slope.east), explained }
+}
