@@ -1,0 +1,174 @@
+// Says how an outvoted sensor went wrong, and when. Only the vote blames a sensor: this explains
+// what the vote has found, by looking back at what led up to it.
+import ./fit { Fit, Sample }
+import ./geometry { Point }
+import ./log { second }
+import ./replay { Instant }
+import ./stretches { Mark, Stretch, stretches }
+import ./track { longest_hold }
+import ./vote { Margin }
+
+// A sensor has `strayed` if its readings don't show how it went wrong, as when it starts out wrong.
+pub type Pattern = froze | jumped(step: Point) | drifted(per_minute: Point) | strayed
+
+// `onset`, `caught` and `last` are rows. It's caught when it's first outvoted, and `worst` is the
+// farthest that it got from the other sources while it was.
+pub data Fault { sensor: Int, pattern: Pattern, onset: Int, caught: Int, last: Int, worst: Point }
+
+// Trouble that comes back this soon is counted as the same trouble.
+pub const bridge = 10 * second
+
+// How many rows the fits get beyond the moment of being caught, and at least how many before it.
+const rows_after = 5
+const rows_before = 30
+
+pub fn faults(instants: [Instant], sensor: Int, tolerance: Margin) -> List<Fault> {
+  marks = instants.map(instant => mark(instants, instant, sensor, tolerance))
+  var found = List<Fault>()
+  for stretch in stretches(marks, instants.map(instant => instant.time), bridge) {
+    var first = stretch.first, step: Point? = none
+    for row in stretch.first + 1..=stretch.last {
+      next_step = further_jump(instants, sensor, row, tolerance) else continue
+      found.push(explain(instants, sensor, Stretch { first, last: row - 1 }, step, tolerance))
+      (first, step) = (row, next_step)
+    }
+
+    found.push(explain(instants, sensor, Stretch { first, last: stretch.last }, step, tolerance))
+  }
+
+  found
+}
+
+// A fault is over once the sensor is well back among the others. A frozen one hasn't recovered just
+// because the ship has come back to where it froze.
+fn mark(instants: [Instant], instant: Instant, sensor: Int, tolerance: Margin) -> Mark {
+  sighting = instant.sightings[sensor] else return :unclear
+  if sighting.standing == :outvoted { return :yes }
+  is_changing = instant.time - instants[sighting.first_row].time <= longest_hold
+  is_back = sighting.standing == :agreed and (sighting.gap else 0) <= tolerance / 2
+  if is_changing and is_back { :no } else { :unclear }
+}
+
+// A sensor that's already outvoted can jump again. That's one step that dwarfs its neighbours.
+fn further_jump(instants: [Instant], sensor: Int, row: Int, tolerance: Margin) -> Point? {
+  if instants[row - 1..=row].any(instant => instant.standing(sensor) != :outvoted) { return none }
+  step = try step_into(instants, sensor, row)
+  if step.is_within(tolerance) { return none }
+  neighbours = [row - 1, row + 1].filter_map(other => step_into(instants, sensor, other))
+  if neighbours.all(other => other.is_within(step.length() / 3)) { step } else { none }
+}
+
+fn step_into(instants: [Instant], sensor: Int, row: Int) -> Point? {
+  (try instants.get(row)?.offset(sensor)).minus(try instants.get(row - 1)?.offset(sensor))
+}
+
+fn explain(
+  instants: [Instant],
+  sensor: Int,
+  stretch: Stretch,
+  step: Point?,
+  tolerance: Margin,
+) -> Fault {
+  outvoted = instants[stretch.first..=stretch.last].filter(it => it.standing(sensor) == :outvoted)
+  worst = outvoted.filter_map(it => it.offset(sensor)).max_by(offset => offset.length())
+    else panic("a sensor is only outvoted while other sources stand")
+  fault = Fault {
+    sensor,
+    pattern: :strayed,
+    onset: stretch.first,
+    caught: stretch.first,
+    last: stretch.last,
+    worst,
+  }
+
+  if step is some(jump) { return Fault { ..fault, pattern: :jumped(jump) } }
+  if freeze(instants, sensor, fault.caught, tolerance) is some(frozen) {
+    return Fault {
+      ..fault,
+      pattern: :froze,
+      onset: frozen.first,
+      last: max(frozen.last, fault.last),
+    }
+  }
+
+  samples = lead_up(instants, sensor, stretch, tolerance)
+  (pattern, onset) = change(samples, fault.caught, tolerance) else return fault
+  Fault { ..fault, pattern, onset }
+}
+
+// The rows in which a sensor gave the same reading as it did at `row`.
+pub fn unchanged_run(instants: [Instant], sensor: Int, row: Int) -> Stretch? {
+  first = try instants[row].sightings[sensor]?.first_row
+  var last = row
+  for later in row + 1..instants.size {
+    sighting = instants[later].sightings[sensor] else continue
+    if sighting.first_row != first { break }
+    last = later
+  }
+
+  Stretch { first, last }
+}
+
+// A frozen sensor is caught on a reading that was good when it was new, and that it kept for longer
+// than a slow sensor would.
+fn freeze(instants: [Instant], sensor: Int, caught: Int, tolerance: Margin) -> Stretch? {
+  run = try unchanged_run(instants, sensor, caught)
+  start = instants[run.first]
+  if run.first == caught or (start.sightings[sensor]?.gap else 0) > tolerance { return none }
+  earlier = instants.get(run.first - 1)?.sightings[sensor]?.first_row else run.first
+  usual_wait = start.time - instants[earlier].time
+  if instants[run.last].time - start.time > min(longest_hold, 2 * usual_wait) { run } else { none }
+}
+
+// The offsets that the fits get. They begin a good way before the sensor last looked settled, but
+// leave out any earlier trouble, and the slow wander that a long log would add.
+fn lead_up(instants: [Instant], sensor: Int, stretch: Stretch, tolerance: Margin) -> List<Sample> {
+  var settled = stretch.first
+  while settled > 0
+      and not (instants[settled].offset(sensor)?.is_within(tolerance / 3) else false) {
+    settled -= 1
+  }
+
+  earliest = max(0, settled - max(rows_before, 3 * (stretch.first - settled)))
+  var samples = List<Sample>()
+  for row in earliest..=min(stretch.first + rows_after, stretch.last) {
+    offset = instants[row].offset(sensor) else continue
+    is_earlier_trouble = if row < settled {
+      not offset.is_within(tolerance)
+    } else {
+      row < stretch.first and instants[row].standing(sensor) == :outvoted
+    }
+
+    if is_earlier_trouble {
+      samples.clear()
+    } else {
+      samples.push(Sample { row, time: instants[row].time, offset })
+    }
+  }
+
+  samples
+}
+
+// The jump or the drift that best explains the samples, and the row of its onset.
+fn change(samples: [Sample], caught: Int, tolerance: Margin) -> (Pattern, Int)? {
+  latest = try samples.find_where(sample => sample.row == caught)
+  step = try fit.best(:step, samples, latest)
+  ramp = try fit.best(:ramp, samples, latest - 1)
+  if is_jump(samples, step, ramp, tolerance) {
+    (before, after) = (samples[step.start - 1], samples[step.start])
+    was_watched = after.row == before.row + 1 or after.time - before.time <= longest_hold
+    return (if was_watched { Pattern.jumped(step.change) } else { Pattern.strayed }, after.row)
+  }
+
+  rise = ramp.change.length() * (samples[latest].time - samples[ramp.start].time) / (60 * second)
+  if rise < tolerance / 3 { return none }
+  (Pattern.drifted(ramp.change), samples[ramp.start].row)
+}
+
+// Most of a jump comes between one reading and the next. If only one reading shows it, a ramp fits
+// just as well, so a tie goes to the jump.
+fn is_jump(samples: [Sample], step: Fit, ramp: Fit, tolerance: Margin) -> Bool {
+  size = step.change.length()
+  at_once = samples[step.start].offset.minus(samples[step.start - 1].offset).length()
+  size >= tolerance / 3 and 5 * at_once >= 3 * size and step.explained >= 0.999 * ramp.explained
+}

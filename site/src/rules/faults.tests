@@ -1,0 +1,105 @@
+import ./helpers { log_of, mount_at, north, steady_log, three_sensors, tolerance }
+import ./log { Log }
+import ./replay { replay }
+
+fn wire_faults(log: Log) -> List<Fault> {
+  instants = replay(log, tolerance)
+  expect faults(instants, 0, tolerance).is_empty() and faults(instants, 1, tolerance).is_empty()
+  faults(instants, 2, tolerance)
+}
+
+// The ship is still, and the wire is wrong by this many metres to the north.
+fn with_error(seconds: Size, error: fn(Int) -> F64?) -> List<Fault> {
+  wire_faults(steady_log(seconds, (i, at) => if i == 2 {
+    error(at).map(north)
+  } else {
+    north(0.0)
+  }))
+}
+
+fn fault(pattern: Pattern, onset: Int, caught: Int, last: Int, worst: F64) -> Fault {
+  Fault { sensor: 2, pattern, onset, caught, last, worst: north(worst) }
+}
+
+test "a jump to a steady reading is a jump, and not a freeze" {
+  expect with_error(90, at => if 40 <= at < 70 { 8.0 } else { 0.0 })
+    == [fault(:jumped(north(8.0)), 40, 40, 69, 8.0)]
+}
+
+test "a single wild reading is a jump" {
+  expect with_error(20, at => if at == 9 { -50.0 } else { 0.0 })
+    == [fault(:jumped(north(-50.0)), 9, 9, 9, -50.0)]
+}
+
+test "a drift is traced back to before the vote could catch it" {
+  expect with_error(201, at => F64(max(at - 100, 0)) * 0.05)
+    == [fault(:drifted(north(3.0)), 100, 161, 200, 5.0)]
+}
+
+test "a drift that passes the tolerance at every step is still one drift" {
+  expect with_error(10, at => F64(max(at - 3, 0)) * 4.0)
+    == [fault(:drifted(north(240.0)), 3, 4, 9, 24.0)]
+}
+
+test "each of two jumps is listed, whether or not the sensor came back between them" {
+  expect with_error(100, at => if 20 <= at < 30 { 6.0 } else if at >= 45 { -7.0 } else { 0.0 })
+    == [fault(:jumped(north(6.0)), 20, 20, 29, 6.0), fault(:jumped(north(-7.0)), 45, 45, 99, -7.0)]
+  expect with_error(60, at => if at >= 40 { 15.0 } else if at >= 20 { 6.0 } else { 0.0 })
+    == [fault(:jumped(north(6.0)), 20, 20, 39, 6.0), fault(:jumped(north(9.0)), 40, 40, 59, 15.0)]
+}
+
+test "a sensor that starts out wrong, or comes back wrong, gets no made-up story" {
+  expect with_error(30, _ => 6.0) == [fault(:strayed, 0, 0, 29, 6.0)]
+  expect with_error(90, at => if at < 20 { 0.0 } else if at < 60 { none } else { 6.0 })
+    == [fault(:strayed, 60, 60, 89, 6.0)]
+}
+
+test "a freeze is one fault, however often the ship wanders away and back" {
+  wandering = steady_log(200, (i, at) => {
+    seen = if i == 2 and 40 <= at < 180 { 40 } else { at }
+    north(F64((seen % 80 - 40).abs()) / 8.0)
+  })
+
+  expect wire_faults(wandering) == [fault(:froze, 40, 65, 179, -5.0)]
+}
+
+test "a turn gives a frozen sensor away, though the ship stays put" {
+  var turn =
+    log_of(three_sensors, 61, at => F64(max(at - 20, 0)), (_, at) => north(F64(at % 2) / 100.0))
+  for at in 6..61 { turn.rows[at].readings[2] = turn.rows[5].readings[2] }
+  [found] = wire_faults(turn) else panic("there should be one fault")
+  expect found.pattern == :froze and found.onset == 5 and found.caught == 27
+
+  // The wire is 26.57 m from the reference point, and the chord of 40 degrees is 0.684 of that.
+  expect (found.worst.length() - 18_175).abs() < 20
+}
+
+test "a slow sensor's repeats don't make its drift a freeze" {
+  [found] = with_error(200, at => F64(max(at - at % 4 - 100, 0)) * 0.05)
+    else panic("there should be one fault")
+  expect found.pattern is :drifted(_) and (found.onset - 100).abs() <= 4
+}
+
+test "every instant at which a sensor is outvoted is in one of its faults" (
+  errors: List<(i8?, i8?, i8?)>,
+) {
+  if errors.size < 2 { return }
+  instants = replay(
+    steady_log(errors.size, (i, at) => {
+      (a, b, c) = errors[at]
+      [a, b, c][i].map(error => north(F64(error)))
+    }),
+    tolerance,
+  )
+  for sensor in 0..3 {
+    found = faults(instants, sensor, tolerance)
+    expect found.all(
+      it => it.onset <= it.caught <= it.last and instants[it.caught].standing(sensor) == :outvoted
+    )
+    for row, instant in instants {
+      if instant.standing(sensor) == :outvoted {
+        expect found.any(it => it.caught <= row <= it.last)
+      }
+    }
+  }
+}
