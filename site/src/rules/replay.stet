@@ -50,7 +50,7 @@ pub fn Instant.fixes(self) -> List<Fix> { @sightings.filter_map(each => each?.fi
 
 pub fn Instant.source_count(self) -> Int { vote.source_count(@fixes()) }
 
-fn Instant.has(self, standing: Standing) -> Bool {
+pub fn Instant.has(self, standing: Standing) -> Bool {
   @sightings.any(each => each?.standing == standing)
 }
 
@@ -58,6 +58,12 @@ pub fn Instant.verdict(self) -> Verdict {
   if @has(:outvoted) { return :outvoted }
   if @has(:disputed) { return :undecided }
   if @has(:agreed) { :agreed } else { :unchecked }
+}
+
+// The distance between the two sensors that are farthest apart.
+pub fn Instant.widest_gap(self) -> Int {
+  fixes = @fixes()
+  fixes.flat_map(a => fixes.map(b => a.position.minus(b.position).length())).max() else 0
 }
 
 // The most sources that prefer one other position to this sensor's.

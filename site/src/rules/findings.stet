@@ -1,0 +1,141 @@
+// Everything that the report lists: the faults, what can't be decided, and who fell silent.
+import ./faults { Fault, bridge, faults, unchanged_run }
+import ./geometry { metre }
+import ./log { second }
+import ./replay { Instant }
+import ./stretches { Mark, Stretch, stretches }
+import ./track { longest_hold }
+import ./vote { Margin, Source, every_source }
+
+// Why a disagreement can't be decided. It's `borderline` if some sensor agrees with both sides.
+pub type Doubt = one_source | two_sources | no_majority | borderline
+
+pub type Event = fault(Fault) | undecided(doubt: Doubt, gap: Int) | maybe_frozen | silent
+
+// `rows` runs from the onset to the last row that shows it.
+pub data Finding { event: Event, sensors: List<Int>, rows: Stretch }
+
+const shortest_silence = 10 * second
+
+// A reading is suspiciously still if it's unchanged this long while the others move this far.
+const suspicious_wait = 30 * second
+const suspicious_movement = metre / 2
+
+// They're in order of onset.
+pub fn findings(instants: [Instant], sensor_count: Size, tolerance: Margin) -> List<Finding> {
+  var blamed = List<Finding>(), others = List<Finding>()
+  for sensor in 0..sensor_count {
+    for fault in faults(instants, sensor, tolerance) {
+      rows = Stretch { first: fault.onset, last: fault.last }
+      blamed.push(Finding { event: :fault(fault), sensors: [sensor], rows })
+    }
+
+    others += still_spells(instants, sensor) + silences(instants, sensor)
+  }
+
+  for doubt in Doubt.all {
+    for finding in disputes(instants, doubt) {
+      // Any fault that grows or fades slowly is borderline on its way, and that isn't news.
+      is_fringe = doubt == :borderline and blamed.any(fault => touches(instants, fault, finding))
+      if not is_fringe { others.push(finding) }
+    }
+  }
+
+  (blamed + others).sorted_by(finding => finding.rows.first)
+}
+
+fn touches(instants: [Instant], a: Finding, b: Finding) -> Bool {
+  instants[a.rows.first].time <= instants[b.rows.last].time + bridge
+    and instants[b.rows.first].time <= instants[a.rows.last].time + bridge
+}
+
+pub fn doubt_at(instant: Instant) -> Doubt? {
+  if instant.verdict() != :undecided { return none }
+  match instant.source_count() {
+    1 => :one_source
+    2 => :two_sources
+    else => if instant.has(:agreed) { :borderline } else { :no_majority }
+  }
+}
+
+fn stretches_where(instants: [Instant], within: Int, holds: fn(Instant) -> Bool) -> List<Stretch> {
+  marks = instants.map(instant => if holds(instant) { Mark.yes } else { Mark.no })
+  stretches(marks, instants.map(instant => instant.time), within)
+}
+
+fn disputes(instants: [Instant], doubt: Doubt) -> List<Finding> {
+  stretches_where(instants, bridge, instant => doubt_at(instant) == doubt).map(rows => {
+    open = instants[rows.first..=rows.last].filter(instant => doubt_at(instant) == doubt)
+    sensors = List
+      .filled_by(open[0].sightings.size, sensor => sensor)
+      .filter(sensor => open.any(instant => instant.standing(sensor) == :disputed))
+    gap = open.map(instant => instant.widest_gap()).max() else 0
+    Finding { event: :undecided(doubt, gap), sensors, rows }
+  })
+}
+
+fn silences(instants: [Instant], sensor: Int) -> List<Finding> {
+  stretches_where(instants, 0, instant => instant.sightings[sensor] is none)
+    .filter(rows => duration(instants, rows) >= shortest_silence)
+    .map(rows => Finding { event: :silent, sensors: [sensor], rows })
+}
+
+// A frozen sensor on a ship that stays put looks perfect, and is never outvoted.
+fn still_spells(instants: [Instant], sensor: Int) -> List<Finding> {
+  var found = List<Finding>(), row = 0
+  while row < instants.size {
+    run = unchanged_run(instants, sensor, row)
+    if run is some(rows) and is_suspicious(instants[rows.first..=rows.last], sensor) {
+      found.push(Finding { event: :maybe_frozen, sensors: [sensor], rows })
+    }
+
+    row = (run?.last else row) + 1
+  }
+
+  found
+}
+
+// Like blame, suspicion takes the word of two other sources.
+fn is_suspicious(run: [Instant], sensor: Int) -> Bool {
+  if run[run.size - 1].time - run[0].time < suspicious_wait { return false }
+  if run.any(instant => instant.standing(sensor) == :outvoted) { return false }
+  witnessed = run.filter(
+    it => it.time - run[0].time > longest_hold
+      and it.source_count() >= 3
+      and it.standing(sensor) == :agreed
+  )
+  every_source.count(source => movement(witnessed, sensor, source) > suspicious_movement) >= 2
+}
+
+// How far another source moves, as seen from this sensor.
+fn movement(instants: [Instant], sensor: Int, source: Source) -> Int {
+  steps = instants.filter_map(instant => {
+    fix = try instant.sightings[sensor]?.fix
+    if fix.source == source { none } else { instant.position_by(source)?.minus(fix.position) }
+  })
+
+  steps.map(step => step.minus(steps[0]).length()).max() else 0
+}
+
+// A stretch lasts until the next row, if there is one.
+pub fn duration(instants: [Instant], rows: Stretch) -> Int {
+  instants[min(rows.last + 1, instants.size - 1)].time - instants[rows.first].time
+}
+
+// A jump's size is its step. Any other fault's is the farthest that it got from the other sources.
+pub fn Finding.size(self) -> Int? {
+  match @event {
+    :fault(fault) => if fault.pattern is :jumped(step) {
+      step.length()
+    } else {
+      fault.worst.length()
+    }
+    :undecided(_, gap) => gap
+    :maybe_frozen | :silent => none
+  }
+}
+
+// The row that shows it best, which for a fault is when the vote first went against it.
+pub fn Finding.telling_row(self) -> Int {
+  if @event is :fault(fault) { fault.caught } else { @rows.first }
+}

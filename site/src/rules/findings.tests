@@ -1,0 +1,56 @@
+import ./geometry { Point }
+import ./helpers { north, steady_log, tolerance }
+import ./replay { replay }
+
+fn found(seconds: Size, place: fn(Int, Int) -> F64?) -> List<Finding> {
+  log = steady_log(seconds, (i, at) => place(i, at).map(north))
+  findings(replay(log, tolerance), 3, tolerance)
+}
+
+fn finding(event: Event, sensors: List<Int>, first: Int, last: Int) -> Finding {
+  Finding { event, sensors, rows: Stretch { first, last } }
+}
+
+test "a healthy log has no findings, even if nothing in it ever changes" {
+  expect found(120, (i, _) => F64(i) * 0.5).is_empty()
+}
+
+test "with one source gone, a jump in another is blamed on neither" {
+  expect found(60, (i, at) => match i {
+    2 if at >= 20 => none
+    1 if at >= 30 => 7.0
+    else => 0.0
+  }) == [finding(:silent, [2], 20, 59), finding(:undecided(:two_sources, 7000), [0, 1], 30, 59)]
+}
+
+test "of two sources, even one that's plainly frozen isn't blamed or suspected" {
+  expect found(100, (i, at) => match i {
+    0 => F64(at) / 10.0
+    1 => 0.0
+    else => none
+  }) == [finding(:silent, [2], 0, 99), finding(:undecided(:two_sources, 9900), [0, 1], 31, 99)]
+}
+
+test "three sources in three places have no majority" {
+  expect found(20, (i, at) => if at >= 5 { F64(i) * 6.0 } else { 0.0 })
+    == [finding(:undecided(:no_majority, 12_000), [0, 1, 2], 5, 19)]
+}
+
+test "a borderline dispute is listed, unless it's the fringe of a fault" {
+  expect found(20, (i, _) => F64(i) * 2.0)
+    == [finding(:undecided(:borderline, 4000), [0, 2], 0, 19)]
+  drift = found(200, (i, at) => if i == 2 { F64(max(at - 50, 0)) / 20.0 } else { F64(i) })
+  expect drift.map(it => (it.sensors[0], it.rows.first, it.telling_row(), it.size() else 0))
+    == [(2, 50, 131, 6950)]
+}
+
+test "a still reading among moving ones may be frozen" {
+  expect found(90, (i, at) => F64(if i == 2 { min(at, 20) } else { at }) / 50.0)
+    == [finding(:maybe_frozen, [2], 20, 89)]
+}
+
+test "a short silence isn't listed" {
+  expect found(40, (i, at) => if i == 0 and 5 <= at < 14 { none } else { 0.0 }).is_empty()
+  expect found(40, (i, at) => if i == 0 and 5 <= at < 15 { none } else { 0.0 })
+    == [finding(:silent, [0], 5, 14)]
+}
