@@ -55,7 +55,7 @@ fn further_jump(instants: [Instant], sensor: Int, row: Int, tolerance: Margin) -
   step = try step_into(instants, sensor, row)
   if step.is_within(tolerance) { return none }
   neighbours = [row - 1, row + 1].filter_map(other => step_into(instants, sensor, other))
-  if neighbours.all(other => other.is_within(step.length() / 3)) { step } else { none }
+  if neighbours.all(other => 3 * other.length() <= step.length()) { step } else { none }
 }
 
 fn step_into(instants: [Instant], sensor: Int, row: Int) -> Point? {

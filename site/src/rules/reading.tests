@@ -1,0 +1,129 @@
+import ./findings { findings }
+import ./incidents { Incident }
+import ./replay { replay }
+import ./simulator { simulate }
+import ./writing { write_log }
+
+const top = "sensor, A, wire, 1, 2\ntime, heading, A north, A east\n"
+
+test "columns are found by name, and sensors share a source by its name" {
+  found = read_log("""
+    # The ship's "own" log
+    sensor, GPS 1, Satellite, 26.5, -4, Sky
+    sensor, Wire, wire, -29, 0
+    sensor, GPS 2, satellite, 18, 5, sky
+
+    Time,Heading,wind,gps 1 east,GPS 1 north,Wire north,Wire east,GPS 2 north,GPS 2 east
+    0,360,12,2,1,,,NaN,NaN
+    1.5,-10,13,2,1,3.004,-4,5,6,
+    """)
+  expect found.sensors.map(it => it.source) == [0, 1, 0]
+  expect found.sensors[0] == Sensor {
+    name: "GPS 1",
+    kind: :satellite,
+    mount: Mount { forward: 26_500, starboard: -4000 },
+    source: 0,
+  }
+
+  expect found.rows[0]
+    == Row { time: 0, heading: 0.0, readings: [Point { north: 1000, east: 2000 }, none, none] }
+  expect found.rows[1].time == 1500 and found.rows[1].heading == 350.0
+  expect found.rows[1].readings[1] == Point { north: 3004, east: -4000 }
+}
+
+test "rows may come from a spreadsheet, with tabs or semicolons and decimal commas" {
+  for separator in ["\t", ";"] {
+    rows =
+      "time|heading|A north|A east\r\n0,5|10,5|1,25|2\r\n1|11|1|2\r\n|||".replace("|", separator)
+    expect read_log("\u{feff}sensor, A, wire, 1, 2\r\n{rows}").rows[0]
+      == Row { time: 500, heading: 10.5, readings: [Point { north: 1250, east: 2000 }] }
+  }
+}
+
+fn times(cells: [Str]) -> List<Int> {
+  read_log(top + cells.map(cell => "{cell},0,1,2").join("\n")).rows.map(row => row.time)
+}
+
+expect times(["23:59:59", "00:00:00.5", "00:00:02"]) == [day - 1000, day + 500, day + 2000]
+expect times(["1970-01-02 00:00:01", "1970-01-02T01:00:02+01:00"]) == [day + 1000, day + 2000]
+
+fn complaint(text: Str) -> Text {
+  _ = read_log(text) catch mistake { return "{mistake.line}: {mistake.message}" }
+  "none"
+}
+
+test "a mistake is given with its line" {
+  expect complaint(" \n# nothing") == "1: There's nothing to read yet."
+  expect complaint("hello").starts_with("1: After the sensor lines comes a header")
+  expect complaint("sensor, A, wire, 1, 2").starts_with("1: After the sensor lines comes a header")
+  expect complaint("time, heading, A north, A east").starts_with("1: Above the header")
+  expect complaint("sensor, B, laser, 1, 2\n{top}").starts_with("1: A sensor's kind is")
+  expect complaint("sensor, B, wire, 1\n{top}").starts_with("1: A sensor line has")
+  expect complaint("sensor, B, wire, 501, 0\n{top}")
+    == "1: 501 is too large for a distance forward."
+  expect complaint("sensor, a, wire, 1, 2\n{top}") == "2: There's already a sensor called “A”."
+  expect complaint("sensor, B, wire, 1, 2\n{top}")
+    == "3: The header needs a column called “B north”."
+  expect complaint("{top.trim()}, B north")
+    == "2: The column “B north” has no sensor line to say where it's mounted."
+  expect complaint("{top.trim()}, a east") == "2: The header has two columns called “A east”."
+  expect complaint("{top}0,0,1,2") == "2: The header needs at least two rows of readings below it."
+  expect complaint("{top}0,0,1") == "3: This row has 3 cells, and the header has 4."
+  expect complaint("{top}0,0,1,2,5") == "3: This row has 5 cells, and the header has 4."
+  expect complaint("{top}0,,1,2") == "3: Cell 2 is blank, and should be a heading."
+  expect complaint("{top}0,0,1,") == "3: Cell 4 is blank, and should be a position east."
+  expect complaint("{top}0,0,inf,2") == "3: “inf” should be a number, for a position north."
+  expect complaint("{top}0,0,1e30,2") == "3: 1e30 is too large for a position north."
+  expect complaint("{top}noon,0,1,2").starts_with("3: “noon” isn't a time.")
+  expect complaint("{top}5,0,1,2\n\n5,0,1,2")
+    == "5: This row's time isn't later than the one before it."
+  expect complaint("{top}0,\"0,1,2").starts_with("3: This line can't be split into cells")
+}
+
+test "a ninth sensor is refused" {
+  lines = List.filled_by(9, i => "sensor, S{i}, other, 0, 0\n").join("")
+  expect complaint("{lines}time, heading") == "9: A log can have up to 8 sensors."
+}
+
+test "a log that's written reads back the same" {
+  simulated = simulate(incidents.plan(each(Incident.bad_night, Incident.turn)))
+  expect read_log(write_log(simulated)) == simulated
+  odd = read_log(
+    "sensor;Fore, \u{e9};other;1;2\ntime;heading;Fore, \u{e9} north;Fore, \u{e9} east\n1790000000.25;1;2;3\n1790000001;1;;"
+  )
+  expect read_log(write_log(odd)) == odd
+}
+
+type Cell = blank | small(i8) | huge | lowest | word(Text)
+
+fn Cell.text(self) -> Text {
+  match self {
+    :blank => ""
+    :small(number) => "{number}"
+    :huge => "100000000"
+    :lowest => "-100000000"
+    :word(word) => word
+  }
+}
+
+test "whatever is pasted is refused or explained, with no panic" (
+  rows: List<(u8, u8, Cell, Cell, Cell)>,
+) {
+  var text = "sensor,A,wire,500,-500\nsensor,B,wire,0,0\nsensor,C,wire,9,9\n"
+  text.add("time,heading,A north,A east,B north,B east,C north,C east")
+  var now = 0.0
+  for (wait, heading, a, b, c) in rows {
+    now += 0.001 + F64(wait).powi(4)
+    text.add("\n{now},{heading},{[a, a, b, b, c, c].map(cell => cell.text()).join(",")}")
+  }
+
+  found = read_log(text) catch _ { return }
+  expect findings(replay(found, 3000), 3, 3000).all(it => it.rows.last < found.rows.size)
+}
+
+test "a sensor that's already outvoted can jump right across the grid" {
+  rows = "0,0,0,0,0,0,9,0\n1,0,0,0,0,0,9,0\n2,0,0,0,0,0,1e8,0\n3,0,0,0,0,0,1e8,5e6"
+  sensors = "sensor,A,wire,0,0\nsensor,B,wire,0,0\nsensor,C,wire,0,0"
+  found = read_log("{sensors}\ntime,heading,A north,A east,B north,B east,C north,C east\n{rows}")
+  expect findings(replay(found, 3000), 3, 3000).map(it => it.rows.first) == [0, 2]
+}

@@ -1,0 +1,36 @@
+// Writes a log in the form that reading.stet reads.
+import csv
+import ./geometry { metres }
+import ./log { Log, source_letter }
+import ./units { clock, day }
+
+pub fn write_log(log: Log) -> Text {
+  var out = csv.Writer.for_programs(',', line_ending: :lf)
+  for sensor in log.sensors {
+    (forward, starboard) = (metres(sensor.mount.forward), metres(sensor.mount.starboard))
+    out.write_row([
+      "sensor",
+      sensor.name,
+      sensor.kind.name,
+      "{forward}",
+      "{starboard}",
+      source_letter(sensor.source),
+    ])
+  }
+
+  titles = log.sensors.flat_map(sensor => ["{sensor.name} north", "{sensor.name} east"])
+  out.write_row(["time", "heading"] + titles)
+  is_one_day = log.rows.all(row => row.time < day)
+  for row in log.rows {
+    out.write_cell(if is_one_day { clock(row.time) } else { (F64(row.time) / 1000.0).to_fixed(3) })
+    out.write_cell("{row.heading}")
+    for reading in row.readings {
+      out.write_cell(reading.map(point => metres(point.north).to_fixed(3)) else "")
+      out.write_cell(reading.map(point => metres(point.east).to_fixed(3)) else "")
+    }
+
+    out.end_row()
+  }
+
+  "# sensor, name, kind, metres forward, metres to starboard, source\n{out.take_text()}"
+}
