@@ -51,6 +51,8 @@ pub fn mean(points: [Point]) -> Point? {
   }
 }
 
+pub fn Mount.length(self) -> Int { Point { north: @forward, east: @starboard }.length() }
+
 // The step from the reference point to the sensor, when the bow points along `heading`.
 pub fn Mount.arm(self, heading: F64) -> Point {
   angle = heading.to_radians()

@@ -63,6 +63,23 @@ test "no turn on the spot puts a healthy sensor in doubt" (
   }
 }
 
+const slow_pair = [
+  Fitted { forward: 0, starboard: 0, source: 0, pace: 1, repeats: false, error: 0 },
+  Fitted { forward: -22, starboard: 19, source: 1, pace: 4, repeats: true, error: 0 },
+]
+
+test "a slow sensor that has long been steady isn't doubted when a turn begins" {
+  headings = List.filled_by(40, at => F64(max(at - 20, 0)) * 3.0)
+  expect replay(healthy_turn(slow_pair, Mount {}, headings), tolerance)
+    .all(it => it.verdict() == :agreed)
+}
+
+test "nor is one whose reading is older than the log, which begins in a turn" {
+  var turn = healthy_turn(slow_pair, Mount {}, List.filled_by(40, at => F64(at) * 3.0))
+  turn.rows.remove_range(0, 3)
+  expect replay(turn, tolerance).all(it => it.verdict() == :agreed)
+}
+
 test "a fault shows at its own size in a turn" {
   turn =
     log_of(three_sensors, 40, at => F64(at) * 9.0, (i, _) => north(if i == 2 { 5.0 } else { 0.0 }))

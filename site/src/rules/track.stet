@@ -21,26 +21,34 @@ data Fresh { row: Int, reading: Point, position: Point, speed: Int = 0, earlier_
 
 // The result has an item for each row, which is none where the sensor is silent.
 pub fn track(log: Log, sensor: Int) -> List<Placed?> {
-  (mount, source) = (log.sensors[sensor].mount, log.sensors[sensor].source)
-  reach = max(least_reach, log.sensors.map(each => each.mount.arm(0.0).length()).max() else 0)
+  (rows, mount) = (log.rows[..], log.sensors[sensor].mount)
+  reach = max(least_reach, log.sensors.map(each => each.mount.length()).max() else 0)
+  pace = usual_pace(rows, sensor)
   var placed = List<Placed?>(), latest: Fresh? = none
-  for at, stated_at in stated_rows(log.rows, sensor) {
+  for at, stated_at in stated_rows(rows, sensor) {
     stated = stated_at else {
       placed.push(none)
       continue
     }
 
-    reading = log.rows[stated].readings[sensor] else panic("a stated row has a reading")
-    fresh = match latest {
-      some(same) if same.reading == reading => same
-      else => freshen(log.rows, stated, reading, mount, latest)
+    reading = rows[stated].readings[sensor] else panic("a stated row has a reading")
+    fresh = freshen(rows, stated, reading, mount, latest)
+    is_held = rows[stated].time - rows[fresh.row].time <= longest_hold
+    taken = rows[if is_held { fresh.row } else { stated }]
+    var slack = swing(reach, taken, rows[at])
+    if is_held { slack += fresh.travel(rows[at].time - taken.time) }
+
+    // The log doesn't show just when such a reading was taken, or so at what heading.
+    if not is_held or fresh.row == 0 {
+      slack += widest_swing(reach + mount.length(), rows, stated, pace)
     }
 
-    is_repeat = log.rows[stated].time - log.rows[fresh.row].time <= longest_hold
-    taken = log.rows[if is_repeat { fresh.row } else { stated }]
-    speed = if is_repeat { min(fresh.speed, fresh.earlier_speed) } else { 0 }
-    position = mount.to_reference(reading, taken.heading)
-    fix = Fix { source, position, slack: slack(taken, log.rows[at], reach, speed) }
+    fix = Fix {
+      source: log.sensors[sensor].source,
+      position: mount.to_reference(reading, taken.heading),
+      slack: min(slack, widest_margin),
+    }
+
     placed.push(Placed { reading, first_row: fresh.row, fix })
     latest = fresh
   }
@@ -48,20 +56,48 @@ pub fn track(log: Log, sensor: Int) -> List<Placed?> {
   placed
 }
 
-// Two speeds are kept, and the lesser is used, so that a jump isn't taken for the ship's travel.
 fn freshen(rows: [Row], row: Int, reading: Point, mount: Mount, earlier: Fresh?) -> Fresh {
   position = mount.to_reference(reading, rows[row].heading)
   before = earlier else return Fresh { row, reading, position }
-  speed =
-    position.minus(before.position).length() * second / (rows[row].time - rows[before.row].time)
+  if before.reading == reading { return before }
+  wait = rows[row].time - rows[before.row].time
+  speed = position.minus(before.position).length() * second / wait
   Fresh { row, reading, position, speed, earlier_speed: before.speed }
 }
 
-fn slack(taken: Row, now: Row, reach: Int, speed: Int) -> vote.Margin {
-  swing = F64(reach) * turn_between(taken.heading, now.heading).abs().to_radians()
-  travel = F64(speed) * F64(now.time - taken.time) / F64(second)
-  (swing + travel).ceil().to_int_clamped(0, widest_margin)
+// This goes by the lesser of the last two speeds, so that a jump isn't taken for the ship's travel.
+fn Fresh.travel(self, wait: Int) -> Int { min(@speed, @earlier_speed) * wait / second }
+
+// The farthest that a point moves between two rows, if it's this far from the pivot.
+fn swing(radius: Int, from: Row, to: Row) -> Int {
+  angle = turn_between(from.heading, to.heading).abs().to_radians()
+  (F64(radius) * angle).ceil().to_int_clamped()
 }
+
+// The same, between one row and any that's less than `within` from it.
+fn widest_swing(radius: Int, rows: [Row], at: Int, within: Int) -> Int {
+  from = rows.partition_point(row => row.time <= rows[at].time - within)
+  to = rows.partition_point(row => row.time < rows[at].time + within)
+  rows[from..to].map(row => swing(radius, row, rows[at])).max() else 0
+}
+
+// How long a sensor usually takes to give a different reading.
+fn usual_pace(rows: [Row], sensor: Int) -> Int {
+  var changes = List<Int>(), latest: Point? = none
+  for row in rows {
+    reading = row.readings[sensor] else continue
+    if latest is some(before) and before != reading { changes.push(row.time) }
+    latest = reading
+  }
+
+  min(longest_hold, median(waits_between(changes)) else longest_hold)
+}
+
+fn waits_between(times: [Int]) -> List<Int> {
+  List.filled_by(max(0, times.size - 1), i => times[i + 1] - times[i])
+}
+
+fn median(waits: [Int]) -> Int? { waits.sorted().get((waits.size - 1) / 2) }
 
 // For each row, the row whose reading stands for it. Blanks are bridged only at the sensor's usual
 // pace, so one that drops out loses its vote at once.
@@ -72,9 +108,8 @@ fn stated_rows(rows: [Row], sensor: Int) -> List<Int?> {
     stated.push(row.readings[sensor].map(_ => at))
   }
 
-  if filled.size < 2 { return stated }
-  waits = List.filled_by(filled.size - 1, i => rows[filled[i + 1]].time - rows[filled[i]].time)
-  usual_wait = waits.sorted()[(waits.size - 1) / 2]
+  waits = waits_between(filled.map(at => rows[at].time))
+  usual_wait = median(waits) else return stated
   for i, wait in waits {
     if wait > min(longest_hold, usual_wait * 3 / 2) { continue }
     for at in filled[i]..filled[i + 1] { stated[at] = filled[i] }
