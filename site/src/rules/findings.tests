@@ -1,4 +1,3 @@
-import ./geometry { Point }
 import ./helpers { north, steady_log, tolerance }
 import ./replay { replay }
 
