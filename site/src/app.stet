@@ -1,4 +1,5 @@
 import icons { Icon }
+import widgets/tooltips
 import ./rules/incidents { Incident }
 import ./session
 import ./views/timeline { Timeline }
@@ -20,5 +21,6 @@ view Page() {
     <main>
       <Timeline/>
     </main>
+    <tooltips.Tooltips/>
   </div>
 }

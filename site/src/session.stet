@@ -4,6 +4,7 @@ import ./rules/incidents { Incident }
 import ./rules/replay { replay }
 import ./rules/simulator { simulate }
 import ./rules/vote { Margin }
+import ./viewport
 
 pub var incident = Incident.bad_night
 pub var tolerance: Margin = 3000
@@ -14,4 +15,7 @@ pub live times = @log.rows.map(row => row.time)
 pub live instants = replay(@log, @tolerance)
 pub live found = findings.findings(@instants, @sensors.size, @tolerance)
 
-pub fn simulate_incident(chosen: Incident) { @incident = chosen }
+pub fn simulate_incident(chosen: Incident) {
+  @incident = chosen
+  viewport.reset()
+}

@@ -1,10 +1,67 @@
-// Which part of the log is in view.
+// Which part of the log is in view, and which instant is picked.
 import ./chart/shapes
-import ./chart/span { Span }
+import ./chart/span { Bounds, Span }
 import ./session
 
-pub live span = Span { from: session.times[0], to: session.times[session.times.size - 1] }
+// Zoomed in to this many instants or fewer, each gets a cell of its own.
+const most_cells = 48
+const fewest_cells = 8
+
+// What was asked for is fitted to the log as it's used, so it can't outlast a change of log.
+var asked_span: Span? = none
+var asked_time: Int? = none
+
+pub live bounds = bounds_of(session.times)
+pub live span = @asked_span.map(it => @bounds.fit(it.from, it.length())) else @bounds.whole
+
+// Until an instant is picked, it's the first that's of any interest.
+pub live row = match @asked_time {
+  some(time) => shapes.nearest_row(session.times, time)
+  none => session.found.first_where(it => it.event != :silent)?.telling_row() else 0
+}
+
+pub live instant = session.instants[@row]
 
 live rows = shapes.visible_rows(session.times, @span)
 pub live times = session.times[@rows.0..@rows.1].list()
 pub live instants = session.instants[@rows.0..@rows.1].list()
+pub live shows_cells = @times.size <= most_cells
+
+fn bounds_of(all: [Int]) -> Bounds {
+  whole = Span { from: all[0], to: all[all.size - 1] }
+  usual_wait = List.filled_by(all.size - 1, i => all[i + 1] - all[i]).sorted()[(all.size - 1) / 2]
+  Bounds { whole, shortest: min(whole.length(), usual_wait * fewest_cells) }
+}
+
+pub fn reset() { (@asked_span, @asked_time) = (none, none) }
+
+pub fn show(from: Int, length: Int) { @asked_span = @bounds.fit(from, length) }
+
+pub fn show_all() { @asked_span = none }
+
+// Picks the instant that's nearest to a time, and slides the view to it if it's out of sight.
+pub fn pick(time: Int) {
+  @asked_time = time
+  @asked_span = @bounds.reach(@span, @instant.time)
+}
+
+pub fn step(by: Int) {
+  pick(session.times[(@row + by).clamp(0, session.times.size - 1)])
+}
+
+// Zooms on the picked instant, or on the middle if that's out of sight.
+pub fn zoom(factor: F64) {
+  anchor = if @span.has(@instant.time) { @instant.time } else { @span.time_at(0.5) }
+  @asked_span = @bounds.zoom(@span, anchor, factor)
+}
+
+// Zooms about a point, and then slides. Both are given as shares of the view's width.
+pub fn zoom_and_slide(about: F64, factor: F64, slide: F64) {
+  zoomed = @bounds.zoom(@span, @span.time_at(about), factor)
+  show(zoomed.time_at(-slide), zoomed.length())
+}
+
+pub fn show_each_vote() {
+  length = 3 * @bounds.shortest
+  show(@instant.time - length / 2, length)
+}

@@ -66,11 +66,14 @@ pub fn Instant.widest_gap(self) -> Int {
   fixes.flat_map(a => fixes.map(b => a.position.minus(b.position).length())).max() else 0
 }
 
-// The most sources that prefer one other position to this sensor's.
-pub fn Instant.votes_against(self, sensor: Int, tolerance: Margin) -> Int {
-  suspect = @sightings[sensor] else return 0
+// The most votes that went against any sensor that's outvoted.
+pub fn Instant.majority(self, tolerance: Margin) -> Int {
   fixes = @fixes()
-  fixes.map(rival => vote.votes_for(fixes, rival, suspect.fix, tolerance)).max() else 0
+  suspects = @sightings.filter_map(each => each).filter(it => it.standing == :outvoted)
+  suspects
+      .flat_map(suspect => fixes.map(rival => vote.votes_for(fixes, rival, suspect.fix, tolerance)))
+      .max()
+    else 0
 }
 
 // Where a source puts the ship, going by its sensors that aren't outvoted.

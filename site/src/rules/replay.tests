@@ -84,7 +84,7 @@ test "a fault shows at its own size in a turn" {
   turn =
     log_of(three_sensors, 40, at => F64(at) * 9.0, (i, _) => north(if i == 2 { 5.0 } else { 0.0 }))
   for instant in replay(turn, tolerance) {
-    expect instant.standing(2) == :outvoted and instant.votes_against(2, tolerance) == 2
+    expect instant.standing(2) == :outvoted and instant.majority(tolerance) == 2
     expect (instant.offset(2) else Point {}).minus(north(5.0)).is_within(3)
     expect (instant.center() else north(9.0)).is_within(3)
   }

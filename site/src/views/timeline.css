@@ -1,11 +1,42 @@
 /* The gutter holds the axes' numbers and the lanes' names. */
 .timeline { --gutter: 5.6rem }
-.charts { position: relative; margin: 0 0.6rem 0 var(--gutter) }
+.charts, .overview { position: relative; margin: 0 0.6rem 0 var(--gutter) }
 
-.time-axis { position: relative; height: 1.3rem; color: var(--quiet); font-size: 0.7rem }
+.toolbar, footer { display: flex; flex-wrap: wrap; align-items: center; gap: 0.35rem }
+.in-view { margin-left: 0.4rem }
+footer { justify-content: space-between; margin-top: 0.6rem }
+
+.time-axis { position: relative; height: 1.4rem; color: var(--quiet); font-size: 0.7rem }
 .time-axis span { position: absolute; bottom: 0; translate: -50% }
 
+.scrubber { position: absolute; inset: 1.6rem 0 1.4rem; cursor: col-resize; touch-action: pan-y; user-select: none }
+.cursor { position: absolute; inset-block: 0; border-left: 1px solid var(--foreground); pointer-events: none }
+
+.cursor::before {
+  content: "";
+  position: absolute;
+  left: -5.5px;
+  border: 5px solid transparent;
+  border-top: 7px solid var(--foreground);
+}
+
+.overview { margin-top: 0.45rem }
+.overview-name { position: absolute; right: 100%; width: var(--gutter); color: var(--quiet); font-size: 0.78rem }
+.strip { position: relative; height: 1.2rem; padding-block: 0.3rem; cursor: grab; touch-action: pan-y; user-select: none }
+.strip svg { display: block; width: 100%; height: 100% }
+.strip path { fill: var(--tone); opacity: 0.7 }
+.strip :is(.tone-agreed, .tone-unchecked) { opacity: 0.25 }
+
+.frame {
+  position: absolute;
+  inset-block: 0;
+  min-width: 4px;
+  border: 1.5px solid var(--primary-text);
+  border-radius: 4px;
+  background: color-mix(in srgb, var(--primary-text) 10%, transparent);
+}
+
 @media (width < 40rem) {
-  .timeline { --gutter: 4.2rem; padding-inline: 0.5rem }
+  .timeline { --gutter: 4.9rem; padding-inline: 0.5rem }
   .time-axis span:nth-child(odd) { display: none }
 }

@@ -1,0 +1,31 @@
+.lanes { display: grid; gap: 3px; margin-top: 0.7rem }
+.lane { position: relative; height: 1.25rem; background: var(--well); font-size: 0.72rem }
+.vote-lane { height: 1.5rem; margin-top: 3px; font-weight: 600 }
+
+.lane-name, .cell, .caption { position: absolute; inset-block: 0; display: flex; align-items: center }
+.lane-name { right: 100%; width: var(--gutter); padding-right: 0.3rem; font-size: 0.78rem }
+
+svg { display: block; width: 100%; height: 100% }
+
+.tone-agreed, .tone-unchecked { --strength: 22% }
+.tone-outvoted { --strength: 58% }
+.tone-disputed, .tone-undecided { --strength: 48% }
+
+path, .legend li::before {
+  --shade: color-mix(in srgb, var(--tone) var(--strength), var(--well));
+  fill: var(--shade);
+}
+
+/* A cell or a caption that's too narrow for its words goes without them. */
+.cell, .caption { container-type: inline-size; overflow: hidden; white-space: nowrap }
+.cell { justify-content: center; border-right: 2px solid var(--surface) }
+.caption { box-shadow: inset 2px 0 var(--tone), inset 0 -2px var(--tone); font-weight: 600 }
+.caption.tone-silent { box-shadow: none; color: var(--quiet); font-weight: 400 }
+.caption span { overflow: hidden; padding-left: 0.4rem; text-overflow: ellipsis }
+
+@container (width < 1.1rem) { .cell span { visibility: hidden } }
+@container (width < 2.4rem) { .caption span { visibility: hidden } }
+
+.legend { display: flex; flex-wrap: wrap; gap: 0 0.8rem; margin: 0; padding: 0; color: var(--quiet); font-size: 0.75rem }
+.legend li { display: flex; align-items: center; gap: 0.3rem; margin: 0 }
+.legend li::before { content: ""; width: 0.9rem; height: 0.6rem; border-radius: 2px; background: var(--shade) }

@@ -1,0 +1,83 @@
+import test_tabs { BrowserTab, css, open_tab }
+
+with test_tabs
+
+fn picked(tab: BrowserTab) -> Text { tab.attribute("Instant", "aria-valuetext") else "" }
+
+fn in_view(tab: BrowserTab) -> Text { tab.texts(css(".in-view")).join("") }
+
+fn lane(sensor: Int, part: Str) -> Text { ".sensor-lane[data-sensor='{sensor}'] {part}" }
+
+test "each lane shows its own sensor's faults, where they were planted" {
+  tab = open_tab("/")
+  expect tab.texts(css(lane(1, ".caption"))) == ["Jumped", "Drifted"]
+  expect tab.texts(css(lane(2, ".caption"))).is_empty()
+  expect tab.texts(css(lane(3, ".caption"))) == ["Froze", "Silent"]
+  expect tab.texts(css(".vote-lane .caption")) == ["Can't be decided"]
+
+  // Of 1200 seconds, GPS 2 is off from 200 to 279, and two sources disagree from 1010 to 1119.
+  expect tab.attribute(css(lane(1, "path.tone-outvoted")), "d")
+      ?.starts_with("M166.3 0V100H232.9V0Z")
+    == true
+  expect tab.attribute(css(lane(2, "path.tone-outvoted")), "d") == ""
+  expect tab.attribute(css(".vote-lane path.tone-undecided"), "d")
+      ?.ends_with("M841.3 0V100H932.9V0Z")
+    == true
+}
+
+test "zooming in shows the vote at each instant" {
+  tab = open_tab("/")
+  expect picked(tab) == "02:13:20" and tab.count(css(".cell")) == 0
+  tab.click("Each vote")
+  expect tab.texts(css(".vote-lane .cell"))
+    == List.filled(12, Text("3/3")) + List.filled(13, Text("2/3"))
+  tab.click("Whole log")
+  expect in_view(tab) == "20 min in view" and tab.is_disabled("Zoom out")
+}
+
+test "zooming stops at eight instants" {
+  tab = open_tab("/")
+  for _ in 0..8 { tab.click("Zoom in") }
+  expect in_view(tab) == "8 s in view" and tab.is_disabled("Zoom in") and picked(tab) == "02:13:20"
+}
+
+test "the keys move the instant, and the view follows it to the ends" {
+  tab = open_tab("/")
+  tab.click("Each vote")
+  tab.press_in("Instant", "left")
+  tab.press_in("Instant", "shift+right")
+  expect picked(tab) == "02:13:29"
+  tab.press_in("Instant", "end")
+  tab.press_in("Instant", "right")
+  expect picked(tab) == "02:30:00" and tab.texts(css(".time-axis span")).last() == "02:30:00"
+}
+
+test "another log opens on the whole of it" {
+  tab = open_tab("/")
+  tab.click("Each vote")
+  tab.type("Log", "A turn on the spot")
+  expect in_view(tab) == "20 min in view" and picked(tab) == "02:10:00"
+}
+
+test "dragging picks an instant until it's let go, and a double click zooms" {
+  tab = open_tab("/")
+  width = tab.bounding_box("Instant").width
+  tab.point_at("Instant", width * 0.1, 50.0)
+  tab.pointer_down()
+  tab.point_at("Instant", width * 0.5, 50.0)
+  tab.pointer_up()
+  tab.point_at("Instant", width * 0.9, 50.0)
+  expect "02:19:58" <= picked(tab) <= "02:20:02"
+  tab.double_click("Instant")
+  expect in_view(tab) == "5 min in view"
+}
+
+test "pressing the overview moves the view there" {
+  tab = open_tab("/")
+  tab.click("Each vote")
+  tab.point_at(css(".strip"), tab.bounding_box(css(".strip")).width * 0.9, 8.0)
+  tab.pointer_down()
+  tab.pointer_up()
+  expect tab.texts(css(".vote-lane .cell")).all(tally => tally == "?")
+  expect tab.texts(css(".time-axis span")).has("02:28:00")
+}
