@@ -12,6 +12,16 @@
   --undecided: light-dark(#946200, #f5bd4f);
   --quiet: light-dark(#566578, #93a6bd);
 
+  /* The look's own surfaces are tinted to match. */
+  --background: light-dark(#fff, #0a1421);
+  --card: var(--surface);
+  --popover: light-dark(#fff, #142236);
+  --muted: light-dark(#f3f6fa, #16263a);
+  --secondary: light-dark(#e9eef4, #1c2f47);
+  --accent: light-dark(#dfe6ee, #27405f);
+  --border: var(--rule);
+  --muted-foreground: var(--quiet);
+
   min-height: 100dvh;
   padding: 0 clamp(0.6rem, 2vw, 1.75rem) 2rem;
   background: light-dark(#fff, #08111c);

@@ -5,3 +5,11 @@ h1 { display: flex; align-items: center; gap: 0.5rem; margin: 0 auto 0 0; font-s
 h1 :global(svg) { flex: none; color: var(--primary-text) }
 
 main { display: grid; gap: 0.85rem; grid-template-columns: minmax(0, 1fr) }
+.instant { display: grid; align-content: start; gap: 0.7rem; grid-template-columns: minmax(0, 1fr) }
+.instant header { display: flex; align-items: center; gap: 0.6rem }
+.instant h2 { font-size: 1.25rem }
+figure { display: grid; gap: 0.3rem; margin: 0 }
+
+@media screen and (width >= 64rem) {
+  main { grid-template-columns: minmax(0, 1fr) clamp(21rem, 30vw, 32rem) }
+}

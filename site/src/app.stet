@@ -1,7 +1,11 @@
 import icons { Icon }
 import widgets/tooltips
 import ./rules/incidents { Incident }
+import ./rules/units
 import ./session
+import ./viewport
+import ./views/ballot { Ballot }
+import ./views/overhead { Overhead }
 import ./views/timeline { Timeline }
 
 view Page() {
@@ -20,7 +24,22 @@ view Page() {
     </header>
     <main>
       <Timeline/>
+      <PickedInstant/>
     </main>
     <tooltips.Tooltips/>
   </div>
+}
+
+view PickedInstant() {
+  <aside class="panel instant" aria-label="The picked instant">
+    <header>
+      <h2>{units.clock(viewport.instant.time)}</h2>
+      <span class="hint">"Heading {units.degrees(viewport.instant.heading)}"</span>
+    </header>
+    <figure>
+      <Overhead/>
+      <figcaption class="hint">"In the close-up, sensors agree when their rings touch."</figcaption>
+    </figure>
+    <Ballot/>
+  </aside>
 }

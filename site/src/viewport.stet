@@ -7,6 +7,9 @@ import ./session
 const most_cells = 48
 const fewest_cells = 8
 
+// An odd number puts whole cells on both sides of the picked instant, and this many fit a phone.
+const each_vote_cells = 13
+
 // What was asked for is fitted to the log as it's used, so it can't outlast a change of log.
 var asked_span: Span? = none
 var asked_time: Int? = none
@@ -62,6 +65,6 @@ pub fn zoom_and_slide(about: F64, factor: F64, slide: F64) {
 }
 
 pub fn show_each_vote() {
-  length = 3 * @bounds.shortest
+  length = each_vote_cells * @bounds.shortest / fewest_cells
   show(@instant.time - length / 2, length)
 }

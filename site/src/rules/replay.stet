@@ -54,6 +54,10 @@ pub fn Instant.has(self, standing: Standing) -> Bool {
   @sightings.any(each => each?.standing == standing)
 }
 
+pub fn Instant.sensors_that_are(self, standing: Standing) -> List<Int> {
+  List.filled_by(@sightings.size, sensor => sensor).filter(sensor => @standing(sensor) == standing)
+}
+
 pub fn Instant.verdict(self) -> Verdict {
   if @has(:outvoted) { return :outvoted }
   if @has(:disputed) { return :undecided }

@@ -1,7 +1,9 @@
 // What the page says about a vote or a finding.
-import ./findings { Finding }
+import ./findings { Doubt, Finding, doubt_at }
+import ./log { Sensor }
 import ./replay { Instant }
-import ./vote { Margin }
+import ./units { distance, listed }
+import ./vote { Margin, Standing }
 
 pub fn label(finding: Finding) -> Str {
   match finding.event {
@@ -11,7 +13,7 @@ pub fn label(finding: Finding) -> Str {
       :drifted(_) => "Drifted"
       :strayed => "Strayed"
     }
-    :undecided(..) => "Can't be decided"
+    :undecided(..) => "Undecided"
     :maybe_frozen => "May have frozen"
     :silent => "Silent"
   }
@@ -34,5 +36,51 @@ pub fn tally(instant: Instant, tolerance: Margin) -> Text {
     :outvoted => "{instant.majority(tolerance)}/{sources}"
     :undecided => "?"
     :unchecked => "–"
+  }
+}
+
+pub fn names(sensors: [Sensor], chosen: [Int]) -> Text {
+  listed(chosen.map(at => sensors[at].name))
+}
+
+pub table standing_word(standing: Standing) -> Str {
+  :agreed    => "Agrees"
+  :unchecked => "Unchecked"
+  :disputed  => "In dispute"
+  :outvoted  => "Outvoted"
+}
+
+// A heading and a sentence that say how one vote went.
+pub fn verdict(instant: Instant, sensors: [Sensor], tolerance: Margin) -> (Text, Text) {
+  sources = instant.source_count()
+  if doubt_at(instant) is some(doubt) {
+    return ("Can't be decided", reason(doubt, instant.widest_gap()))
+  }
+
+  match instant.verdict() {
+    :outvoted => {
+      blamed = instant.sensors_that_are(:outvoted)
+      (verb, pronoun) = if blamed.size == 1 { ("is", "it") } else { ("are", "them") }
+      (
+        "{names(sensors, blamed)} {verb} outvoted",
+        "{instant.majority(tolerance)} of the {sources} sources agree on a position more than {distance(tolerance)} from {pronoun}.",
+      )
+    }
+    :agreed if sources == 2 =>
+      ("Both sources agree", "If they part, there's no third to say which is right.")
+    :agreed =>
+      ("All {sources} sources agree", "No two sensors disagree by more than {distance(tolerance)}.")
+    _ if sources == 1 => ("Only one source", "There's nothing independent to check it against.")
+    else => ("No readings", "Every sensor is silent.")
+  }
+}
+
+pub fn reason(doubt: Doubt, gap: Int) -> Text {
+  apart = distance(gap)
+  match doubt {
+    :one_source => "Sensors on the only source are up to {apart} apart, and nothing independent can say which is right."
+    :two_sources => "Only two independent sources remain, with readings up to {apart} apart. Either could be wrong, so neither is blamed."
+    :no_majority => "Readings are up to {apart} apart, and no majority of the sources agrees on a position. Nobody is blamed."
+    :borderline => "Readings are up to {apart} apart, but a sensor between them agrees with both sides. Nobody is blamed."
   }
 }

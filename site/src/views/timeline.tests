@@ -13,7 +13,7 @@ test "each lane shows its own sensor's faults, where they were planted" {
   expect tab.texts(css(lane(1, ".caption"))) == ["Jumped", "Drifted"]
   expect tab.texts(css(lane(2, ".caption"))).is_empty()
   expect tab.texts(css(lane(3, ".caption"))) == ["Froze", "Silent"]
-  expect tab.texts(css(".vote-lane .caption")) == ["Can't be decided"]
+  expect tab.texts(css(".vote-lane .caption")) == ["Undecided"]
 
   // Of 1200 seconds, GPS 2 is off from 200 to 279, and two sources disagree from 1010 to 1119.
   expect tab.attribute(css(lane(1, "path.tone-outvoted")), "d")
@@ -30,7 +30,7 @@ test "zooming in shows the vote at each instant" {
   expect picked(tab) == "02:13:20" and tab.count(css(".cell")) == 0
   tab.click("Each vote")
   expect tab.texts(css(".vote-lane .cell"))
-    == List.filled(12, Text("3/3")) + List.filled(13, Text("2/3"))
+    == List.filled(6, Text("3/3")) + List.filled(7, Text("2/3"))
   tab.click("Whole log")
   expect in_view(tab) == "20 min in view" and tab.is_disabled("Zoom out")
 }

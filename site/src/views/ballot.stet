@@ -1,0 +1,58 @@
+// How the vote went at the picked instant, source by source.
+import ../rules/log { source_letter }
+import ../rules/track { longest_hold }
+import ../rules/units
+import ../rules/vote { Source, every_source }
+import ../rules/wording
+import ../session
+import ../viewport
+import ./marks { SensorName }
+
+pub view Ballot() {
+  live verdict = wording.verdict(viewport.instant, session.sensors, session.tolerance)
+  live sources = every_source.filter(source => session.sensors.any(it => it.source == source))
+
+  <div class="verdict tone-{viewport.instant.verdict().name}">
+    <h3>{@verdict.0}</h3>
+    <p>{@verdict.1}</p>
+  </div>
+  <ul class="sources" aria-label="Sources">
+    for source in @sources { <Voter source={source}/> }
+  </ul>
+}
+
+view Voter(source: Source) {
+  live has_vote = vote.is_reporting(viewport.instant.fixes(), source)
+
+  <li>
+    <div class="source">
+      "Source {source_letter(source)}"
+      <small>
+        if @has_vote { "1 vote" } else { "no vote" }
+      </small>
+    </div>
+    <div class="members">
+      for index, sensor in session.sensors key index {
+        if sensor.source == source { <Member sensor={index}/> }
+      }
+    </div>
+  </li>
+}
+
+view Member(sensor: Int) {
+  <div class="member">
+    <SensorName index={sensor}/>
+    if viewport.instant.sightings[sensor] is some(sighting) {
+      unchanged = viewport.instant.time - session.times[sighting.first_row]
+      <small>
+        if unchanged > longest_hold { "same for {units.period(unchanged)}" }
+      </small>
+      <span class="gap">{sighting.gap.map(units.distance) else ""}</span>
+      <strong class="tone-{sighting.standing.name}">
+        {wording.standing_word(sighting.standing)}
+      </strong>
+    } else {
+      <strong class="tone-silent">"Silent"</strong>
+    }
+  </div>
+}

@@ -1,0 +1,24 @@
+import test_tabs { BrowserTab, css, open_tab }
+
+with test_tabs
+
+fn verdict(tab: BrowserTab) -> List<Text> { tab.texts(css(".verdict > *")) }
+
+test "a jumped receiver is outvoted, and its source still has just one vote" {
+  tab = open_tab("/")
+  expect verdict(tab)
+    == ["GPS 2 is outvoted", "2 of the 3 sources agree on a position more than 3.0 m from it."]
+  expect tab.texts(css(".source small")) == ["1 vote", "1 vote", "1 vote"]
+  expect tab.texts(css(".member strong")) == ["Agrees", "Outvoted", "Agrees", "Agrees"]
+  tab.press_in("Instant", "left")
+  expect verdict(tab)[0] == "All 3 sources agree"
+}
+
+test "with two sources left, both are in dispute and neither is blamed" {
+  tab = open_tab("/")
+  tab.type("Log", "Only two sources left")
+  tab.press_in("Instant", "end")
+  expect verdict(tab)[0] == "Can't be decided" and verdict(tab)[1].ends_with("neither is blamed.")
+  expect tab.texts(css(".source small")) == ["1 vote", "1 vote", "no vote"]
+  expect tab.texts(css(".member strong")) == ["In dispute", "In dispute", "In dispute", "Silent"]
+}
