@@ -3,7 +3,7 @@
 @palette { color: #2f8fd8; gray: cool }
 
 /* The page is dark, like a bridge at night. The light colors are for paper. */
-.page {
+:root {
   --surface: light-dark(#fff, #101c2b);
   --well: light-dark(#f3f6fa, #0a1421);
   --rule: light-dark(#d5dde7, #223349);
@@ -13,7 +13,7 @@
   --quiet: light-dark(#566578, #93a6bd);
 
   /* The look's own surfaces are tinted to match. */
-  --background: light-dark(#fff, #0a1421);
+  --background: var(--surface);
   --card: var(--surface);
   --popover: light-dark(#fff, #142236);
   --muted: light-dark(#f3f6fa, #16263a);
@@ -21,7 +21,9 @@
   --accent: light-dark(#dfe6ee, #27405f);
   --border: var(--rule);
   --muted-foreground: var(--quiet);
+}
 
+.page {
   min-height: 100dvh;
   padding: 0 clamp(0.6rem, 2vw, 1.75rem) 2rem;
   background: light-dark(#fff, #08111c);

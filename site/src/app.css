@@ -5,6 +5,10 @@ h1 { display: flex; align-items: center; gap: 0.5rem; margin: 0 auto 0 0; font-s
 h1 :global(svg) { flex: none; color: var(--primary-text) }
 
 main { display: grid; gap: 0.85rem; grid-template-columns: minmax(0, 1fr) }
+.summary, .details { grid-column: 1 / -1 }
+.summary h2 { margin: 0; font-size: 1.35rem }
+.summary p { margin: 0.1rem 0 0; color: var(--quiet); font-size: 0.9rem; overflow-wrap: anywhere }
+
 .instant { display: grid; align-content: start; gap: 0.7rem; grid-template-columns: minmax(0, 1fr) }
 .instant header { display: flex; align-items: center; gap: 0.6rem }
 .instant h2 { font-size: 1.25rem }

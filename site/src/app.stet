@@ -1,11 +1,13 @@
 import icons { Icon }
 import widgets/tooltips
 import ./rules/incidents { Incident }
+import ./rules/report
 import ./rules/units
 import ./session
 import ./viewport
 import ./views/ballot { Ballot }
 import ./views/overhead { Overhead }
+import ./views/report_table { Report }
 import ./views/timeline { Timeline }
 
 view Page() {
@@ -23,10 +25,19 @@ view Page() {
       </select>
     </header>
     <main>
+      <Summary/>
       <Timeline/>
       <PickedInstant/>
+      <section class="panel details"><Report/></section>
     </main>
     <tooltips.Tooltips/>
+  </div>
+}
+
+view Summary() {
+  <div class="summary">
+    <h2>{report.headline(session.found, session.instants)}</h2>
+    <p>{incidents.story(session.incident)}</p>
   </div>
 }
 

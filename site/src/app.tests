@@ -4,7 +4,7 @@ with test_tabs
 
 test "the page opens on a simulated incident, with a line for each sensor" {
   tab = open_tab("/")
-  expect tab.count(css(".disagreement path")) == 4
+  expect tab.count(css(".disagreement path:not(.disputed)")) == 4
   expect tab.texts(css(".time-axis span"))
     == ["02:10:00", "02:15:00", "02:20:00", "02:25:00", "02:30:00"]
 }

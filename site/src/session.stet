@@ -13,6 +13,7 @@ pub live log = simulate(incidents.plan(@incident))
 pub live sensors = @log.sensors
 pub live times = @log.rows.map(row => row.time)
 pub live instants = replay(@log, @tolerance)
+pub live title = @incident.title
 pub live found = findings.findings(@instants, @sensors.size, @tolerance)
 
 pub fn simulate_incident(chosen: Incident) {

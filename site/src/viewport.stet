@@ -1,6 +1,7 @@
 // Which part of the log is in view, and which instant is picked.
 import ./chart/shapes
 import ./chart/span { Bounds, Span }
+import ./rules/findings { Finding }
 import ./session
 
 // Zoomed in to this many instants or fewer, each gets a cell of its own.
@@ -67,4 +68,12 @@ pub fn zoom_and_slide(about: F64, factor: F64, slide: F64) {
 pub fn show_each_vote() {
   length = each_vote_cells * @bounds.shortest / fewest_cells
   show(@instant.time - length / 2, length)
+}
+
+// Shows a finding with some room on each side, and picks the instant that tells most about it.
+pub fn show_finding(finding: Finding) {
+  (from, to) = (session.times[finding.rows.first], session.times[finding.rows.last])
+  room = max((to - from) / 4, @bounds.shortest)
+  show(from - room, to - from + 2 * room)
+  pick(session.times[finding.telling_row()])
 }

@@ -30,6 +30,7 @@ path {
   vector-effect: non-scaling-stroke;
 }
 
+.disputed { stroke: var(--undecided); stroke-width: 2 }
 .heading path { stroke: var(--quiet) }
 
 .tick, .tolerance { position: absolute; inset-inline: 0; font-size: 0.7rem; line-height: 1 }

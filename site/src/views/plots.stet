@@ -14,6 +14,13 @@ table Direction | label: Str {
 
 pub view Disagreement() {
   live gaps = for_each_sensor((instant, sensor) => instant.sightings[sensor]?.gap.map(metres))
+
+  // These are drawn over in amber, or whichever line came out on top would seem to be at fault.
+  live disputed = for_each_sensor((instant, sensor) => {
+    sighting = try instant.sightings[sensor]
+    if sighting.standing == :disputed { sighting.gap.map(metres) } else { none }
+  })
+
   live limit = metres(session.tolerance)
   live axis = Axis.around(0.0, max(extremes(@gaps).1, 1.3 * @limit), 0.0, 7.0)
 
@@ -22,6 +29,7 @@ pub view Disagreement() {
     name="disagreement"
     label="Each sensor's distance from a majority"
     lines={@gaps}
+    disputed={@disputed}
     axis={@axis}
   >
     <div class="tolerance" style.top="{100.0 * @axis.depth(@limit)}%">
@@ -90,6 +98,7 @@ view Plot(
   lines: [List<F64?>],
   axis: Axis,
   children: view(),
+  disputed: [List<F64?>] = [],
   is_compass: Bool = false,
 ) {
   <div class="plot {name}">
@@ -108,6 +117,9 @@ view Plot(
     >
       for i, values in lines key i {
         <path class="sensor-{i}" d={shapes.line(viewport.times, values, viewport.span, axis)}/>
+      }
+      for i, values in disputed key i {
+        <path class="disputed" d={shapes.line(viewport.times, values, viewport.span, axis)}/>
       }
     </svg>
     children()

@@ -11,7 +11,7 @@ import ./lanes
 import ./plots
 
 pub view Timeline() {
-  <section class="panel timeline" aria-label="Timeline">
+  <section id="timeline" class="panel timeline" aria-label="Timeline">
     <Toolbar/>
     <div class="charts">
       <plots.Disagreement/>

@@ -1,0 +1,82 @@
+// The findings, put into words for the report.
+import ./faults { Fault }
+import ./findings { Finding, duration }
+import ./geometry { metres }
+import ./log { Sensor, source_letter }
+import ./replay { Instant }
+import ./units { clock, direction, distance, period }
+import ./wording
+
+pub fn headline(found: [Finding], instants: [Instant]) -> Text {
+  faults = found.count(it => it.event is :fault(_))
+  open = found.count(it => it.event is :undecided(..) | :maybe_frozen)
+  blame = if faults == 0 {
+    "No sensor is blamed"
+  } else {
+    "{faults.with_noun("fault", "faults")} found"
+  }
+
+  if open > 0 {
+    return "{blame}, and {open.with_noun("stretch", "stretches")} can't be decided"
+  }
+
+  if faults > 0 { return blame }
+  if instants.all(it => it.verdict() == :unchecked) {
+    return "There's no second source to compare with"
+  }
+
+  "No faults found"
+}
+
+pub fn account(finding: Finding, instants: [Instant]) -> Text {
+  match finding.event {
+    :fault(fault) => "{fault_account(fault)} Outvoted from {clock(instants[fault.caught].time)}."
+    :undecided(doubt, gap) => wording.reason(doubt, gap)
+    :maybe_frozen => "Its reading never changed while the others moved, but the ship stayed too close for the vote to tell."
+    :silent => "It gave no readings, so it had no part in the vote."
+  }
+}
+
+fn fault_account(fault: Fault) -> Text {
+  worst = distance(fault.worst.length())
+  match fault.pattern {
+    :froze => "Its reading stopped changing, and the ship's movement left it up to {worst} out."
+    :jumped(step) =>
+      "It stepped {distance(step.length())} {direction(step)}, and was up to {worst} out."
+    :drifted(rate) => "It slid {direction(rate)}, at first by {metres(rate.length()).to_fixed(2)} m a minute, and was up to {worst} out."
+    :strayed => "It was up to {worst} out, to the {direction(fault.worst)}. The log doesn't show how that began, so the onset may be earlier."
+  }
+}
+
+// The whole report, with the settings that it depends on, as plain text.
+pub fn write_report(
+  title: Str,
+  sensors: [Sensor],
+  instants: [Instant],
+  found: [Finding],
+  tolerance: Int,
+) -> Text {
+  var lines: List<Text> = [
+    "Position reference report: {title}",
+    "{clock(instants[0].time)} to {clock(instants[instants.size - 1].time)}, with a tolerance of {metres(tolerance)} m",
+    "",
+  ]
+  lines += sensors.map(sensor_line)
+  lines += ["", "{headline(found, instants)}."]
+  for finding in found {
+    size = finding.size().map(it => ", {distance(it)}") else ""
+    lines += [
+      "",
+      "{clock(instants[finding.rows.first].time)}  {wording.names(sensors, finding.sensors)}: {wording.label(finding)}{size}, for {period(duration(instants, finding.rows))}",
+      account(finding, instants),
+    ]
+  }
+
+  "{lines.join("\n")}\n"
+}
+
+fn sensor_line(sensor: Sensor) -> Text {
+  mount =
+    "{metres(sensor.mount.forward)} m forward, {metres(sensor.mount.starboard)} m to starboard"
+  "{sensor.name}: {sensor.kind.name}, source {source_letter(sensor.source)}, {mount}"
+}

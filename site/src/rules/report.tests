@@ -1,0 +1,43 @@
+import ./findings { findings }
+import ./helpers { north, steady_log, three_sensors, tolerance }
+import ./replay { replay }
+
+fn report_on(seconds: Size, place: fn(Int, Int) -> F64?) -> List<Text> {
+  instants = replay(steady_log(seconds, (i, at) => place(i, at).map(north)), tolerance)
+  write_report("Trial", three_sensors, instants, findings(instants, 3, tolerance), tolerance)
+    .lines()
+    .map(line => Text(line))
+}
+
+test "the report gives each fault's onset and size, and the settings behind them" {
+  lines = report_on(301, (i, at) => match i {
+    0 if 20 <= at < 50 => -8.0
+    2 if at >= 100 => F64(at - 100) * 0.05
+    else => 0.0
+  })
+
+  expect lines.join("\n") == """
+    Position reference report: Trial
+    00:00:00 to 00:05:00, with a tolerance of 3 m
+
+    GPS: satellite, source A, 30 m forward, 4 m to starboard
+    Sonar: acoustic, source B, -12 m forward, 0 m to starboard
+    Wire: wire, source C, -25 m forward, -9 m to starboard
+
+    2 faults found.
+
+    00:00:20  GPS: Jumped, 8.0 m, for 30 s
+    It stepped 8.0 m south, and was up to 8.0 m out. Outvoted from 00:00:20.
+
+    00:01:40  Wire: Drifted, 10.0 m, for 3 min 20 s
+    It slid north, at first by 3.00 m a minute, and was up to 10.0 m out. Outvoted from 00:02:41.
+    """
+}
+
+test "the headline doesn't call a log clean if nothing could be checked or decided" {
+  expect report_on(20, (_, _) => 0.0).has("No faults found.")
+  expect report_on(20, (i, _) => if i == 0 { 0.0 } else { none })
+    .has("There's no second source to compare with.")
+  expect report_on(20, (i, _) => F64(i) * 9.0)
+    .has("No sensor is blamed, and 1 stretch can't be decided.")
+}

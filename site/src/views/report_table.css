@@ -1,0 +1,15 @@
+.onset { color: var(--primary-text); font-weight: 600 }
+
+.label {
+  padding: 0.15rem 0.55rem;
+  border-radius: 1rem;
+  background: color-mix(in srgb, var(--tone) 15%, transparent);
+  color: var(--tone);
+  font-size: 0.8rem;
+  font-weight: 600;
+}
+
+.sensors { display: flex; flex-wrap: wrap; gap: 0 0.7rem }
+.account { color: var(--quiet) }
+
+footer { display: flex; flex-wrap: wrap; align-items: center; justify-content: space-between; gap: 0.5rem; margin-top: 0.7rem }

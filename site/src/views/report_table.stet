@@ -1,0 +1,97 @@
+// The report, as a table in which each row leads to its place on the timeline.
+import browser
+import fields
+import icons { Icon }
+import extra/data_table { column }
+import ../rules/findings { Finding, duration }
+import ../rules/report
+import ../rules/units
+import ../rules/wording
+import ../session
+import ../viewport
+import ./marks { SensorName }
+
+// The table sorts by these fields. `index` is the finding's place in the session's list.
+data Entry {
+  index: Int,
+  onset: Int,
+  sensors: Text,
+  label: Text,
+  size: Int?,
+  lasted: Int,
+  account: Text,
+}
+
+Entry is fields.Fields
+
+const findings_a_page = 25
+
+pub view Report() {
+  live entries = List.filled_by(session.found.size, index => entry(index, session.found[index]))
+  live columns = [
+    column("onset", "Onset", cell_class: "card-top"),
+    column("label", "Finding", cell_class: "card-top"),
+    column("sensors", "Sensors", cell_class: "wrap"),
+    column("size", "Size"),
+    column("lasted", "Lasted"),
+    column("account", "What the readings show", sortable: false, cell_class: "wrap"),
+  ]
+  live table = data_table.table(@entries, it => "{it.index}", @columns, default_sort: "onset")
+
+  <data_table.Table table={@table} label="Findings" empty="Nothing to report.">
+    view cell(it, field) { <Cell entry={it} field={field}/> }
+  </data_table.Table>
+  if @entries.size > findings_a_page { <data_table.Footer table={@table}/> }
+  <footer>
+    <p class="hint">"Choose a row to see it on the timeline. A drift's onset is an estimate."</p>
+    <button class="small" on.click={download()}>
+      <Icon name={icons.download}/>"Download report"
+    </button>
+  </footer>
+}
+
+fn entry(index: Int, finding: Finding) -> Entry {
+  Entry {
+    index,
+    onset: session.times[finding.rows.first],
+    sensors: wording.names(session.sensors, finding.sensors),
+    label: wording.label(finding),
+    size: finding.size(),
+    lasted: duration(session.instants, finding.rows),
+    account: report.account(finding, session.instants),
+  }
+}
+
+view Cell(entry: Entry, field: Str) {
+  finding = session.found.get(entry.index) else return
+
+  match field {
+    "onset" => <button
+      class="plain row-link onset"
+      aria-label="Show {entry.sensors} at {units.clock(entry.onset)}"
+      aria-current={finding.rows.has(viewport.row)}
+      on.click={show(finding)}
+    >
+      {units.clock(entry.onset)}
+    </button>
+    "label" => <span class="label {wording.tone(finding)}">{entry.label}</span>
+    "sensors" => <span class="sensors">
+      for sensor in finding.sensors { <SensorName index={sensor}/> }
+    </span>
+    "size" => <span class="size">{entry.size.map(units.distance) else "–"}</span>
+    "lasted" => <span class="lasted">{units.period(entry.lasted)}</span>
+    else => <span class="account">{entry.account}</span>
+  }
+}
+
+fn show(finding: Finding) {
+  viewport.show_finding(finding)
+  Window.scroll_into_view("timeline")
+}
+
+fn download() {
+  text = report.write_report(
+    session.title, session.sensors, session.instants, session.found, session.tolerance,
+  )
+  Files.download(File([text], "position-report.txt"))
+}

@@ -1,0 +1,36 @@
+import test_tabs { css, open_tab }
+
+with test_tabs
+
+test "the report lists what was planted in the first incident" {
+  tab = open_tab("/")
+  expect tab.texts(css(".summary h2")) == ["4 faults found, and 1 stretch can't be decided"]
+  expect tab.texts(css(".details .label"))
+    == ["Jumped", "Froze", "Drifted", "Drifted", "Silent", "Undecided"]
+  onsets = tab.texts(css(".onset"))
+  expect onsets[..2] == ["02:13:20", "02:16:10"] and onsets[4..] == ["02:25:50", "02:26:50"]
+  expect onsets[2..4].all(onset => "02:20:55" <= onset <= "02:21:05")
+}
+
+test "choosing a row zooms to it, and picks the instant when the vote turned" {
+  tab = open_tab("/")
+  tab.click("Show Taut wire at 02:16:10")
+  expect tab.texts(css(".verdict h3")) == ["Taut wire is outvoted"]
+  expect tab.texts(css(".in-view")) == ["5 min 29 s in view"]
+  tab.press_in("Instant", "left")
+  expect tab.texts(css(".verdict h3")) != ["Taut wire is outvoted"]
+}
+
+test "a turn on the spot leaves nothing to report" {
+  tab = open_tab("/")
+  tab.type("Log", "A turn on the spot")
+  expect tab.is_visible("No faults found") and tab.is_visible("Nothing to report.")
+}
+
+test "the report can be downloaded" {
+  tab = open_tab("/")
+  tab.click("Download report")
+  [file] = tab.downloads() else panic("there should be one download")
+  expect file.name == "position-report.txt"
+  expect file.text().contains("02:16:10  Taut wire: Froze")
+}
