@@ -1,4 +1,5 @@
 import icons { Icon }
+import widgets/tabs
 import widgets/tooltips
 import ./rules/incidents { Incident }
 import ./rules/report
@@ -8,7 +9,13 @@ import ./viewport
 import ./views/ballot { Ballot }
 import ./views/overhead { Overhead }
 import ./views/report_table { Report }
+import ./views/sensor_form { Sensors }
 import ./views/timeline { Timeline }
+
+table Detail | label: Str {
+  report     | "Report"
+  sensors    | "Sensors"
+}
 
 view Page() {
   <div class="page dark">
@@ -28,7 +35,7 @@ view Page() {
       <Summary/>
       <Timeline/>
       <PickedInstant/>
-      <section class="panel details"><Report/></section>
+      <Details/>
     </main>
     <tooltips.Tooltips/>
   </div>
@@ -53,4 +60,26 @@ view PickedInstant() {
     </figure>
     <Ballot/>
   </aside>
+}
+
+view Details() {
+  var shown = Detail.report
+
+  <section class="panel details">
+    <tabs.Tabs
+      id="details"
+      aria-label="Details"
+      items={Detail.all}
+      selected={@shown}
+      on.select={@shown = value}
+    >
+      view label(detail) { {detail.label} }
+    </tabs.Tabs>
+    <tabs.Panel id="details">
+      match @shown {
+        :report => <Report/>
+        :sensors => <Sensors/>
+      }
+    </tabs.Panel>
+  </section>
 }

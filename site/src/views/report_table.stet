@@ -31,7 +31,7 @@ pub view Report() {
   live columns = [
     column("onset", "Onset", cell_class: "card-top"),
     column("label", "Finding", cell_class: "card-top"),
-    column("sensors", "Sensors", cell_class: "wrap"),
+    column("sensors", "Sensor", cell_class: "wrap"),
     column("size", "Size"),
     column("lasted", "Lasted"),
     column("account", "What the readings show", sortable: false, cell_class: "wrap"),

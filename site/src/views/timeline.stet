@@ -9,6 +9,7 @@ import ../session
 import ../viewport
 import ./lanes
 import ./plots
+import ./sensor_form { Tolerance }
 
 pub view Timeline() {
   <section id="timeline" class="panel timeline" aria-label="Timeline">
@@ -55,6 +56,7 @@ view Toolbar() {
     <button class="small" on.click={viewport.show_each_vote()}>"Each vote"</button>
     <button class="small" disabled={@is_whole} on.click={viewport.show_all()}>"Whole log"</button>
     <p class="hint in-view">"{units.period(viewport.span.length())} in view"</p>
+    <Tolerance/>
   </div>
 }
 
