@@ -1,5 +1,5 @@
 .masthead { display: flex; flex-wrap: wrap; align-items: center; gap: 0.5rem; padding-block: 0.75rem }
-.masthead select { width: auto; max-width: 100% }
+.masthead select { flex: 1 1 8rem; width: auto; min-width: 0; max-width: 17rem }
 
 h1 { display: flex; align-items: center; gap: 0.5rem; margin: 0 auto 0 0; font-size: 1rem }
 h1 :global(svg) { flex: none; color: var(--primary-text) }

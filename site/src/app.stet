@@ -1,12 +1,15 @@
+import browser
 import icons { Icon }
 import widgets/tabs
 import widgets/tooltips
 import ./rules/incidents { Incident }
 import ./rules/report
 import ./rules/units
+import ./rules/writing { write_log }
 import ./session
 import ./viewport
 import ./views/ballot { Ballot }
+import ./views/open_dialog { OpenDialog }
 import ./views/overhead { Overhead }
 import ./views/report_table { Report }
 import ./views/sensor_form { Sensors }
@@ -19,32 +22,51 @@ table Detail | label: Str {
 
 view Page() {
   <div class="page dark">
-    <header class="masthead">
-      <h1><Icon name={icons.locate_fixed}/>"Position Reference Disagreement Viewer"</h1>
-      <select
-        aria-label="Log"
-        value={session.incident}
-        on.change={session.simulate_incident(value)}
-      >
-        for incident in Incident.all {
-          <option value={incident.name}>{incident.title}</option>
-        }
-      </select>
-    </header>
+    <Masthead/>
     <main>
       <Summary/>
       <Timeline/>
       <PickedInstant/>
       <Details/>
     </main>
+    if open_dialog.is_open { <OpenDialog/> }
     <tooltips.Tooltips/>
   </div>
+}
+
+view Masthead() {
+  <header class="masthead">
+    <h1><Icon name={icons.locate_fixed}/>"Position Reference Disagreement Viewer"</h1>
+    <select aria-label="Log" value={session.incident} on.change={session.choose(value)}>
+      if session.own is some(own) { <option value="">{own.name}</option> }
+      <optgroup label="Simulated">
+        for incident in Incident.all { <option value={incident.name}>{incident.title}</option> }
+      </optgroup>
+    </select>
+    <button
+      class="icon"
+      aria-label="Download this log"
+      data-tip="Download this log"
+      on.click={Files.download(File([write_log(session.log)], "position-log.csv"))}
+    >
+      <Icon name={icons.download}/>
+    </button>
+    <button class="primary" on.click={open_dialog.show()}>
+      <Icon name={icons.clipboard_paste}/>"Paste a log"
+    </button>
+  </header>
 }
 
 view Summary() {
   <div class="summary">
     <h2>{report.headline(session.found, session.instants)}</h2>
-    <p>{incidents.story(session.incident)}</p>
+    <p>
+      if session.incident is some(incident) {
+        "Simulated. {incidents.story(incident)}"
+      } else {
+        "{session.title} has {session.times.size.with_commas()} rows from {session.sensors.size.with_noun("sensor", "sensors")}."
+      }
+    </p>
   </div>
 }
 

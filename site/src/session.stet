@@ -2,37 +2,66 @@
 import ./rules/findings
 import ./rules/geometry { Mount }
 import ./rules/incidents { Incident }
-import ./rules/log { Log }
+import ./rules/log { Log, Sensor }
 import ./rules/replay { replay }
 import ./rules/simulator { simulate }
 import ./rules/vote { Margin, Source }
 import ./viewport
 
-pub var incident = Incident.bad_night
+// The person's own log. It's kept, with any changes to its sensors, while they look at a
+// simulation.
+pub data OwnLog { name: Text, log: Log }
+
+pub var own: OwnLog? = none
+var own_sensors: List<Sensor> = []
+
+// This is none while their own log is open.
+pub var incident: Incident? = Incident.bad_night
+var simulated_sensors = simulator.sensors
+
 pub var tolerance: Margin = 3000
 
+live recorded = match @incident {
+  some(chosen) => simulate(incidents.plan(chosen))
+  none => @own?.log else panic("only a log that has been read can be chosen")
+}
+
 // These start as the log's own. Changing them changes the vote, and never the readings.
-pub var sensors = simulator.sensors
+pub live sensors = if @is_simulated { @simulated_sensors } else { @own_sensors }
 
-live recorded = simulate(incidents.plan(@incident))
-
-pub live title = @incident.title
+pub live is_simulated = @incident is not none
+pub live title = @incident.map(it => Text(it.title)) else @own?.name else ""
 pub live are_sensors_changed = @sensors != @recorded.sensors
 pub live log = Log { sensors: @sensors, rows: @recorded.rows }
 pub live times = @recorded.rows.map(row => row.time)
 pub live instants = replay(@log, @tolerance)
 pub live found = findings.findings(@instants, @sensors.size, @tolerance)
 
-pub fn simulate_incident(chosen: Incident) {
+pub fn choose(chosen: Incident?) {
   @incident = chosen
-  restore_sensors()
+  @simulated_sensors = simulator.sensors
   viewport.reset()
+}
+
+pub fn open(opened: OwnLog) {
+  (@own, @own_sensors) = (opened, opened.log.sensors)
+  choose(none)
 }
 
 pub fn set_tolerance(chosen: Margin) { @tolerance = chosen }
 
-pub fn set_mount(sensor: Int, mount: Mount) { @sensors[sensor].mount = mount }
+pub fn set_mount(index: Int, mount: Mount) {
+  set_sensor(index, Sensor { ..@sensors[index], mount })
+}
 
-pub fn set_source(sensor: Int, source: Source) { @sensors[sensor].source = source }
+pub fn set_source(index: Int, source: Source) {
+  set_sensor(index, Sensor { ..@sensors[index], source })
+}
 
-pub fn restore_sensors() { @sensors = @recorded.sensors }
+pub fn restore_sensors() {
+  for index, sensor in copy @recorded.sensors { set_sensor(index, sensor) }
+}
+
+fn set_sensor(index: Int, sensor: Sensor) {
+  if @is_simulated { @simulated_sensors[index] = sensor } else { @own_sensors[index] = sensor }
+}

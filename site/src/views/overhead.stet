@@ -70,7 +70,7 @@ view Sea() {
     <path class="grid" d="M0 {@size}V0H{@size}"/>
   </pattern>
   <rect width={width} height={height} fill="url(#sea-grid)"/>
-  <Platform/>
+  if session.is_simulated { <Platform/> }
   <path class="scale" d="M12 {height - 16.0}v4h{@size}v-4"/>
   <text class="note" x={18.0 + @size} y={height - 11.0}>"{@spacing} m"</text>
 }
