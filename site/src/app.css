@@ -12,6 +12,7 @@ main { display: grid; gap: 0.85rem; grid-template-columns: minmax(0, 1fr) }
 .instant { display: grid; align-content: start; gap: 0.7rem; grid-template-columns: minmax(0, 1fr) }
 .instant header { display: flex; align-items: center; gap: 0.6rem }
 .instant h2 { font-size: 1.25rem }
+.transport { display: flex; gap: 0.3rem; margin-left: auto }
 figure { display: grid; gap: 0.3rem; margin: 0 }
 
 @media screen and (width >= 64rem) {

@@ -1,7 +1,10 @@
 import browser
 import icons { Icon }
+import widgets/shortcuts
 import widgets/tabs
 import widgets/tooltips
+import ./commands
+import ./playback
 import ./rules/incidents { Incident }
 import ./rules/report
 import ./rules/units
@@ -9,19 +12,28 @@ import ./rules/writing { write_log }
 import ./session
 import ./viewport
 import ./views/ballot { Ballot }
+import ./views/help { Help }
+import ./views/icon_button { IconButton }
 import ./views/open_dialog { OpenDialog }
 import ./views/overhead { Overhead }
 import ./views/report_table { Report }
 import ./views/sensor_form { Sensors }
+import ./views/simulation_form { Simulation }
 import ./views/timeline { Timeline }
 
 table Detail | label: Str {
   report     | "Report"
   sensors    | "Sensors"
+  simulation | "Simulation"
 }
 
 view Page() {
-  <div class="page dark">
+  var keys = shortcuts.Listener()
+
+  <div
+    class="page dark"
+    on.keydown={if @keys.press(event, commands.all) is some(action) { commands.run(action) }}
+  >
     <Masthead/>
     <main>
       <Summary/>
@@ -30,6 +42,7 @@ view Page() {
       <Details/>
     </main>
     if open_dialog.is_open { <OpenDialog/> }
+    if commands.shows_help { <Help/> }
     <tooltips.Tooltips/>
   </div>
 }
@@ -43,14 +56,18 @@ view Masthead() {
         for incident in Incident.all { <option value={incident.name}>{incident.title}</option> }
       </optgroup>
     </select>
-    <button
-      class="icon"
-      aria-label="Download this log"
-      data-tip="Download this log"
+    <IconButton
+      label="Download this log"
+      icon={icons.download}
+      class="ghost"
       on.click={Files.download(File([write_log(session.log)], "position-log.csv"))}
-    >
-      <Icon name={icons.download}/>
-    </button>
+    />
+    <IconButton
+      label="Help"
+      icon={icons.circle_question_mark}
+      class="ghost"
+      on.click={commands.run(:help)}
+    />
     <button class="primary" on.click={open_dialog.show()}>
       <Icon name={icons.clipboard_paste}/>"Paste a log"
     </button>
@@ -61,7 +78,9 @@ view Summary() {
   <div class="summary">
     <h2>{report.headline(session.found, session.instants)}</h2>
     <p>
-      if session.incident is some(incident) {
+      if session.is_plan_changed {
+        "Simulated, with your changes."
+      } else if session.incident is some(incident) {
         "Simulated. {incidents.story(incident)}"
       } else {
         "{session.title} has {session.times.size.with_commas()} rows from {session.sensors.size.with_noun("sensor", "sensors")}."
@@ -75,6 +94,25 @@ view PickedInstant() {
     <header>
       <h2>{units.clock(viewport.instant.time)}</h2>
       <span class="hint">"Heading {units.degrees(viewport.instant.heading)}"</span>
+      <div class="transport">
+        <IconButton
+          label="One instant back"
+          icon={icons.chevron_left}
+          disabled={viewport.row == 0}
+          on.click={commands.run(:back)}
+        />
+        <IconButton
+          label={if playback.is_playing { "Pause" } else { "Play" }}
+          icon={if playback.is_playing { icons.pause } else { icons.play }}
+          on.click={commands.run(:play)}
+        />
+        <IconButton
+          label="One instant forward"
+          icon={icons.chevron_right}
+          disabled={viewport.is_at_end}
+          on.click={commands.run(:forward)}
+        />
+      </div>
     </header>
     <figure>
       <Overhead/>
@@ -101,6 +139,7 @@ view Details() {
       match @shown {
         :report => <Report/>
         :sensors => <Sensors/>
+        :simulation => <Simulation/>
       }
     </tabs.Panel>
   </section>

@@ -1,4 +1,4 @@
-import test_tabs { css, open_tab }
+import test_tabs { BrowserTab, css, open_tab, wait }
 
 with test_tabs
 
@@ -15,4 +15,46 @@ test "a turn swings the readings as they were logged, but not once they're moved
   expect tab.texts(css(".position .tick")).all(tick => (tick.to_float() else 99.0).abs() <= 3.0)
   tab.click("As logged")
   expect tab.texts(css(".position .tick")) == ["-40", "-20", "0", "20", "40"]
+}
+
+fn picked(tab: BrowserTab) -> Text { tab.texts(css(".instant h2")).join("") }
+
+test "playing follows the log's own clock when zoomed in, and stops when it's paused" {
+  tab = open_tab("/")
+  tab.set_frame_rate(5)
+  tab.click("Each vote")
+  tab.click("Play")
+  wait(3200ms)
+  tab.click("Pause")
+  wait(2s)
+  expect picked(tab) == "02:13:23"
+}
+
+test "playing stops at the end, starts over from there, and doesn't run on into another log" {
+  tab = open_tab("/")
+  tab.set_frame_rate(5)
+  tab.press_in("Instant", "end")
+  tab.click("One instant back")
+  tab.click("Play")
+  wait(1s)
+  expect picked(tab) == "02:30:00" and tab.is_disabled("One instant forward")
+  tab.click("Play")
+  expect picked(tab) == "02:10:00"
+  tab.type("Log", "A turn on the spot")
+  wait(1s)
+  expect picked(tab) == "02:10:00" and tab.is_visible("Play")
+}
+
+test "the keys go from finding to finding, but not while a log is being typed" {
+  tab = open_tab("/")
+  tab.press("n")
+  expect tab.is_visible("Taut wire is outvoted")
+  tab.press("p")
+  expect picked(tab) == "02:13:20" and tab.is_disabled("Previous finding")
+  tab.press("o")
+  tab.press_in("Readings", "n")
+  tab.click("Cancel")
+  expect picked(tab) == "02:13:20"
+  tab.press("?")
+  expect tab.is_visible("How the vote works")
 }

@@ -1,10 +1,11 @@
 // The log that's open, and all that's worked out from it.
+import ./playback
 import ./rules/findings
 import ./rules/geometry { Mount }
 import ./rules/incidents { Incident }
 import ./rules/log { Log, Sensor }
 import ./rules/replay { replay }
-import ./rules/simulator { simulate }
+import ./rules/simulator { Plan, Planted, simulate }
 import ./rules/vote { Margin, Source }
 import ./viewport
 
@@ -17,13 +18,15 @@ var own_sensors: List<Sensor> = []
 
 // This is none while their own log is open.
 pub var incident: Incident? = Incident.bad_night
+pub var plan = incidents.plan(Incident.bad_night)
 var simulated_sensors = simulator.sensors
 
 pub var tolerance: Margin = 3000
 
-live recorded = match @incident {
-  some(chosen) => simulate(incidents.plan(chosen))
-  none => @own?.log else panic("only a log that has been read can be chosen")
+live recorded = if @is_simulated {
+  simulate(@plan)
+} else {
+  @own?.log else panic("only a log that has been read can be chosen")
 }
 
 // These start as the log's own. Changing them changes the vote, and never the readings.
@@ -31,6 +34,7 @@ pub live sensors = if @is_simulated { @simulated_sensors } else { @own_sensors }
 
 pub live is_simulated = @incident is not none
 pub live title = @incident.map(it => Text(it.title)) else @own?.name else ""
+pub live is_plan_changed = @incident is some(chosen) and @plan != incidents.plan(chosen)
 pub live are_sensors_changed = @sensors != @recorded.sensors
 pub live log = Log { sensors: @sensors, rows: @recorded.rows }
 pub live times = @recorded.rows.map(row => row.time)
@@ -39,13 +43,27 @@ pub live found = findings.findings(@instants, @sensors.size, @tolerance)
 
 pub fn choose(chosen: Incident?) {
   @incident = chosen
+  restore_plan()
   @simulated_sensors = simulator.sensors
+  playback.pause()
   viewport.reset()
 }
 
 pub fn open(opened: OwnLog) {
   (@own, @own_sensors) = (opened, opened.log.sensors)
   choose(none)
+}
+
+pub fn set_plan(changed: Plan) { @plan = changed }
+
+pub fn plant(fault: Planted) { @plan.planted.push(fault) }
+
+pub fn replant(index: Int, fault: Planted) { @plan.planted[index] = fault }
+
+pub fn remove_planted(index: Int) { _ = @plan.planted.remove(index) }
+
+pub fn restore_plan() {
+  if @incident is some(chosen) { @plan = incidents.plan(chosen) }
 }
 
 pub fn set_tolerance(chosen: Margin) { @tolerance = chosen }

@@ -25,6 +25,13 @@ pub live row = match @asked_time {
 }
 
 pub live instant = session.instants[@row]
+pub live is_at_end = @row == session.times.size - 1
+
+pub live previous_finding =
+  session.found.filter(it => it.telling_row() < @row).max_by(it => it.telling_row())
+
+pub live next_finding =
+  session.found.filter(it => it.telling_row() > @row).min_by(it => it.telling_row())
 
 live rows = shapes.visible_rows(session.times, @span)
 pub live times = session.times[@rows.0..@rows.1].list()
@@ -48,6 +55,9 @@ pub fn pick(time: Int) {
   @asked_time = time
   @asked_span = @bounds.reach(@span, @instant.time)
 }
+
+// The time that was asked for is kept, so that small advances add up to an instant.
+pub fn advance(by: Int) { pick((@asked_time else @instant.time) + by) }
 
 pub fn step(by: Int) {
   pick(session.times[(@row + by).clamp(0, session.times.size - 1)])

@@ -57,8 +57,8 @@ pub fn plan(incident: Incident) -> Plan {
     }
     :two_left => Plan {
       planted: [
-        Planted { target: :wire, mishap: :dropout, start: 240, length: 961 },
-        Planted { target: :both_gps, mishap: :drift, start: 480, length: 721, size: 14 },
+        Planted { target: :wire, mishap: :dropout, start: 240, length: 1000 },
+        Planted { target: :both_gps, mishap: :drift, start: 480, length: 750, size: 15 },
       ],
     }
   }

@@ -1,12 +1,14 @@
 // The charts and lanes, stacked on one axis of time, and the ways to move along it.
-import icons { Icon }
+import icons
 import extra/gestures
 import ../chart/axis { time_ticks }
 import ../chart/shapes
+import ../commands
 import ../rules/replay { Verdict }
 import ../rules/units
 import ../session
 import ../viewport
+import ./icon_button { IconButton }
 import ./lanes
 import ./plots
 import ./sensor_form { Tolerance }
@@ -35,24 +37,30 @@ view Toolbar() {
   live is_closest = viewport.span.length() == viewport.bounds.shortest
 
   <div class="toolbar">
-    <button
-      class="small icon"
-      aria-label="Zoom in"
-      data-tip="Zoom in"
+    <IconButton
+      label="Previous finding"
+      icon={icons.skip_back}
+      disabled={viewport.previous_finding is none}
+      on.click={commands.run(:previous)}
+    />
+    <IconButton
+      label="Next finding"
+      icon={icons.skip_forward}
+      disabled={viewport.next_finding is none}
+      on.click={commands.run(:next)}
+    />
+    <IconButton
+      label="Zoom in"
+      icon={icons.zoom_in}
       disabled={@is_closest}
-      on.click={viewport.zoom(2.0)}
-    >
-      <Icon name={icons.zoom_in}/>
-    </button>
-    <button
-      class="small icon"
-      aria-label="Zoom out"
-      data-tip="Zoom out"
+      on.click={commands.run(:zoom_in)}
+    />
+    <IconButton
+      label="Zoom out"
+      icon={icons.zoom_out}
       disabled={@is_whole}
-      on.click={viewport.zoom(0.5)}
-    >
-      <Icon name={icons.zoom_out}/>
-    </button>
+      on.click={commands.run(:zoom_out)}
+    />
     <button class="small" on.click={viewport.show_each_vote()}>"Each vote"</button>
     <button class="small" disabled={@is_whole} on.click={viewport.show_all()}>"Whole log"</button>
     <p class="hint in-view">"{units.period(viewport.span.length())} in view"</p>
@@ -128,6 +136,7 @@ fn press_key(event: KeyEvent) {
   match event.key {
     "ArrowLeft" | "ArrowDown" => viewport.step(-stride)
     "ArrowRight" | "ArrowUp" => viewport.step(stride)
+    " " => commands.run(:play)
     "Home" => viewport.pick(viewport.bounds.whole.from)
     "End" => viewport.pick(viewport.bounds.whole.to)
     else => return

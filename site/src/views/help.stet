@@ -1,0 +1,38 @@
+// How the page reaches its verdicts, and its keys.
+import widgets/dialog
+import widgets/shortcuts
+import ../commands
+
+pub view Help() {
+  <dialog.Dialog class="help" aria-label="Help" on.close={commands.close_help()}>
+    <div class="columns">
+      <div class="wide stack">
+        <h2>"How the vote works"</h2>
+        <p>
+          <strong>"One point. "</strong>
+          "Each sensor measures its own place on the hull. The heading and the mounting places move every reading "
+          "to the same reference point, so a turn changes nothing."
+        </p>
+        <p>
+          <strong>"One vote a source. "</strong>
+          "Sensors that can fail together, such as receivers with the same corrections, share a vote. "
+          "If they give different answers, their source takes neither side."
+        </p>
+        <p>
+          <strong>"Blame takes a majority. "</strong>
+          "A sensor is outvoted when more than half of the sources agree on a position that's beyond the tolerance from it. "
+          "Two sources can disagree, but neither can outvote the other."
+        </p>
+        <p>
+          <strong>"A majority can be wrong. "</strong>
+          "If two sources fail in the same way, they outvote the healthy one. Mark whatever they have in common under Sensors."
+        </p>
+      </div>
+      <div class="stack">
+        <h2>"Keys"</h2>
+        <shortcuts.Sheet commands={commands.all}/>
+      </div>
+    </div>
+    <footer><button class="primary" on.click={commands.close_help()}>"Close"</button></footer>
+  </dialog.Dialog>
+}
