@@ -123,30 +123,22 @@ fn freeze(instants: [Instant], sensor: Int, caught: Int, tolerance: Margin) -> S
 // The offsets that the fits get. They begin a good way before the sensor last looked settled, but
 // leave out any earlier trouble, and the slow wander that a long log would add.
 fn lead_up(instants: [Instant], sensor: Int, stretch: Stretch, tolerance: Margin) -> List<Sample> {
-  var settled = stretch.first
-  while settled > 0
-      and not (instants[settled].offset(sensor)?.is_within(tolerance / 3) else false) {
-    settled -= 1
-  }
-
-  earliest = max(0, settled - max(rows_before, 3 * (stretch.first - settled)))
-  var samples = List<Sample>()
-  for row in earliest..=min(stretch.first + rows_after, stretch.last) {
-    offset = instants[row].offset(sensor) else continue
-    is_earlier_trouble = if row < settled {
-      not offset.is_within(tolerance)
-    } else {
-      row < stretch.first and instants[row].standing(sensor) == :outvoted
+  var samples = List<Sample>(), settled: Int? = none
+  for row in reverse 0..=min(stretch.first + rows_after, stretch.last) {
+    instant = instants[row]
+    if row < stretch.first and instant.standing(sensor) == :outvoted { break }
+    offset = instant.offset(sensor) else continue
+    if settled is some(calm) {
+      is_too_early = calm - row > max(rows_before, 3 * (stretch.first - calm))
+      if is_too_early or not offset.is_within(tolerance) { break }
+    } else if row < stretch.first and offset.is_within(tolerance / 3) {
+      settled = row
     }
 
-    if is_earlier_trouble {
-      samples.clear()
-    } else {
-      samples.push(Sample { row, time: instants[row].time, offset })
-    }
+    samples.push(Sample { row, time: instant.time, offset })
   }
 
-  samples
+  samples.reversed()
 }
 
 // The jump or the drift that best explains the samples, and the row of its onset.

@@ -139,3 +139,13 @@ pub fn Finding.size(self) -> Int? {
 pub fn Finding.telling_row(self) -> Int {
   if @event is :fault(fault) { fault.caught } else { @rows.first }
 }
+
+// A third source can show, before or afterward, which of two was wrong. But while they alone
+// disagree neither may be singled out, so these are a finding's rows up to any such instant.
+pub fn Finding.witnessed_rows(self, instants: [Instant]) -> Stretch {
+  if @event is :silent | :undecided(..) { return @rows }
+  var first = @telling_row(), last = @telling_row()
+  while first > @rows.first and doubt_at(instants[first - 1]) != :two_sources { first -= 1 }
+  while last < @rows.last and doubt_at(instants[last + 1]) != :two_sources { last += 1 }
+  Stretch { first, last }
+}

@@ -1,5 +1,6 @@
 import ./helpers { north, steady_log, tolerance }
 import ./replay { replay }
+import ./report
 
 fn found(seconds: Size, place: fn(Int, Int) -> F64?) -> List<Finding> {
   log = steady_log(seconds, (i, at) => place(i, at).map(north))
@@ -52,4 +53,21 @@ test "a short silence isn't listed" {
   expect found(40, (i, at) => if i == 0 and 5 <= at < 14 { none } else { 0.0 }).is_empty()
   expect found(40, (i, at) => if i == 0 and 5 <= at < 15 { none } else { 0.0 })
     == [finding(:silent, [0], 5, 14)]
+}
+
+test "a third source that returns gives a fault its onset, but no blame for the time between" {
+  log = steady_log(90, (i, at) => match i {
+    2 if 20 <= at < 60 or at >= 75 => none
+    1 if at >= 30 => north(7.0)
+    else => north(0.0)
+  })
+
+  instants = replay(log, tolerance)
+  [fault] = findings(instants, 3, tolerance).filter(it => it.event is :fault(_))
+    else panic("there should be one fault")
+  expect fault.rows == Stretch { first: 30, last: 74 }
+  expect fault.witnessed_rows(instants) == Stretch { first: 60, last: 74 }
+  expect report.account(fault, instants).ends_with(
+    "Outvoted from 00:01:00. For part of this time only two sources remained, and the vote blamed neither."
+  )
 }

@@ -30,9 +30,14 @@ pub fn headline(found: [Finding], instants: [Instant]) -> Text {
 
 pub fn account(finding: Finding, instants: [Instant]) -> Text {
   match finding.event {
-    :fault(fault) => "{fault_account(fault)} Outvoted from {clock(instants[fault.caught].time)}."
+    :fault(fault) => {
+      said = "{fault_account(fault)} Outvoted from {clock(instants[fault.caught].time)}."
+      if finding.witnessed_rows(instants) == finding.rows { return said }
+      "{said} For part of this time only two sources remained, and the vote blamed neither."
+    }
     :undecided(doubt, gap) => wording.reason(doubt, gap)
-    :maybe_frozen => "Its reading never changed while the others moved, but the ship stayed too close for the vote to tell."
+    :maybe_frozen =>
+      "Its reading never changed while the others moved, but the vote never went against it."
     :silent => "It gave no readings, so it had no part in the vote."
   }
 }

@@ -2,6 +2,7 @@
 import ../chart/shapes
 import ../rules/findings { Finding }
 import ../rules/replay { Verdict }
+import ../rules/stretches { Stretch }
 import ../rules/vote { Standing }
 import ../rules/wording
 import ../session
@@ -18,6 +19,7 @@ pub view Lanes() {
 view SensorLane(sensor: Int) {
   live standings = viewport.instants.map(instant => instant.standing(sensor))
   live own = session.found.filter(it => it.sensors == [sensor] and it.event is not :undecided(..))
+  live captions = @own.map(it => (it, it.witnessed_rows(session.instants)))
 
   <div class="lane sensor-lane" data-sensor="{sensor}">
     <div class="lane-name"><SensorName index={sensor}/></div>
@@ -30,7 +32,7 @@ view SensorLane(sensor: Int) {
       }
     </svg>
     if viewport.shows_cells { <Cells has_tallies={false}/> }
-    for i, finding in @own key i { <Caption finding={finding}/> }
+    for i, caption in @captions key i { <Caption finding={caption.0} rows={caption.1}/> }
   </div>
 }
 
@@ -51,7 +53,7 @@ view VoteLane() {
     if viewport.shows_cells {
       <Cells has_tallies={true}/>
     } else {
-      for i, finding in @open key i { <Caption finding={finding}/> }
+      for i, finding in @open key i { <Caption finding={finding} rows={finding.rows}/> }
     }
   </div>
 }
@@ -67,11 +69,9 @@ view Cells(has_tallies: Bool) {
 }
 
 // A caption runs from a finding's onset, which for a drift or a freeze is before the vote turns.
-view Caption(finding: Finding) {
-  if finding.rows.last >= session.times.size { return }
-
-  left = shapes.cell(session.times, finding.rows.first, viewport.span).0
-  right = shapes.cell(session.times, finding.rows.last, viewport.span).1
+view Caption(finding: Finding, rows: Stretch) {
+  left = shapes.cell(session.times, rows.first, viewport.span).0
+  right = shapes.cell(session.times, rows.last, viewport.span).1
 
   if right - left < 0.005 { return }
   <div
