@@ -58,3 +58,6 @@
 .panel h2 { margin: 0; font-size: 1rem }
 
 .hint { margin: 0; color: var(--quiet); font-size: 0.8rem }
+
+/* On a phone the report's rows are cards, and the sentence needs a line to itself. */
+td.account-cell { grid-column: 1 / -1; flex-basis: 100% }

@@ -9,6 +9,9 @@ main { display: grid; gap: 0.85rem; grid-template-columns: minmax(0, 1fr) }
 .summary h2 { margin: 0; font-size: 1.35rem }
 .summary p { margin: 0.1rem 0 0; color: var(--quiet); font-size: 0.9rem; overflow-wrap: anywhere }
 
+.details { padding-top: 0.3rem }
+.details :global([role=tabpanel]) { padding-top: 0.8rem }
+
 .instant { display: grid; align-content: start; gap: 0.7rem; grid-template-columns: minmax(0, 1fr) }
 .instant header { display: flex; align-items: center; gap: 0.6rem }
 .instant h2 { font-size: 1.25rem }

@@ -58,3 +58,10 @@ test "the keys go from finding to finding, but not while a log is being typed" {
   tab.press("?")
   expect tab.is_visible("How the vote works")
 }
+
+test "random clicks and typing never make the page panic" {
+  set_time_limit(120s)
+  tab = open_tab("/")
+  tab.set_frame_rate(2)
+  tab.run_random_steps(60)
+}

@@ -46,7 +46,11 @@ fn bounds_of(all: [Int]) -> Bounds {
 
 pub fn reset() { (@asked_span, @asked_time) = (none, none) }
 
-pub fn show(from: Int, length: Int) { @asked_span = @bounds.fit(from, length) }
+// The picked instant is pinned too, or a change of settings could move it out of the view.
+pub fn show(from: Int, length: Int) {
+  @asked_time = @asked_time else @instant.time
+  @asked_span = @bounds.fit(from, length)
+}
 
 pub fn show_all() { @asked_span = none }
 
@@ -66,7 +70,8 @@ pub fn step(by: Int) {
 // Zooms on the picked instant, or on the middle if that's out of sight.
 pub fn zoom(factor: F64) {
   anchor = if @span.has(@instant.time) { @instant.time } else { @span.time_at(0.5) }
-  @asked_span = @bounds.zoom(@span, anchor, factor)
+  zoomed = @bounds.zoom(@span, anchor, factor)
+  show(zoomed.from, zoomed.length())
 }
 
 // Zooms about a point, and then slides. Both are given as shares of the view's width.

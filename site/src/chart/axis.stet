@@ -21,12 +21,11 @@ pub fn Axis.around(low: F64, high: F64, least: F64, steps: F64) -> Axis {
   }
 }
 
-// An axis of headings, which is marked in parts of the compass.
+// An axis of headings, which has three marks, each a multiple of five degrees.
 pub fn Axis.around_compass(low: F64, high: F64) -> Axis {
-  step = [5.0, 10.0, 15.0, 30.0, 45.0, 90.0, 180.0].first_where(it => 1.5 * it >= high - low)
-    else (360.0 * ((high - low) / 540.0).ceil())
-  start = (low / step).floor() * step
-  Axis { low: start, high: max(start + step, (high / step).ceil() * step), step }
+  start = 5.0 * (low / 5.0).floor()
+  step = 5.0 * max(1.0, ((high - start) / 10.0).ceil())
+  Axis { low: start, high: start + 2.0 * step, step }
 }
 
 // How far down the chart a value is, from 0 to 1.
@@ -53,6 +52,6 @@ pub fn time_ticks(span: Span) -> List<Int> {
 expect [0.3, 1.0, 1.1, 42.0, 600.0].map(round_up) == [0.5, 1.0, 2.0, 50.0, 1000.0]
 expect Axis.around(0.0, 11.2, 1.0, 4.0).ticks() == [0.0, 5.0, 10.0, 15.0]
 expect Axis.around(7.0, 7.0, 4.0, 2.0).ticks() == [4.0, 6.0, 8.0, 10.0]
-expect Axis.around_compass(335.0, 385.0).ticks() == [315.0, 360.0, 405.0]
+expect Axis.around_compass(335.0, 385.0).ticks() == [335.0, 360.0, 385.0]
 expect time_ticks(Span { from: 7000, to: 31_000 }) == [10_000, 15_000, 20_000, 25_000, 30_000]
 expect time_ticks(Span { from: 100, to: 900 }).is_empty()

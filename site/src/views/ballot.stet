@@ -22,13 +22,17 @@ pub view Ballot() {
 }
 
 view Voter(source: Source) {
-  live has_vote = vote.is_reporting(viewport.instant.fixes(), source)
+  live standings = viewport.instant.sightings
+    .filter_map(each => each)
+    .filter(it => it.fix.source == source)
+    .map(it => it.standing)
+  live is_split = @standings.has(:outvoted) and @standings.any(it => it != :outvoted)
 
   <li>
     <div class="source">
       "Source {source_letter(source)}"
       <small>
-        if @has_vote { "1 vote" } else { "no vote" }
+        if @standings.is_empty() { "no vote" } else if @is_split { "abstains" } else { "1 vote" }
       </small>
     </div>
     <div class="members">

@@ -4,14 +4,15 @@ with test_tabs
 
 fn verdict(tab: BrowserTab) -> List<Text> { tab.texts(css(".verdict > *")) }
 
-test "a jumped receiver is outvoted, and its source still has just one vote" {
+test "a jumped receiver is outvoted, and its source abstains, but otherwise has just one vote" {
   tab = open_tab("/")
   expect verdict(tab)
     == ["GPS 2 is outvoted", "2 of the 3 sources agree on a position more than 3.0 m from it."]
-  expect tab.texts(css(".source small")) == ["1 vote", "1 vote", "1 vote"]
+  expect tab.texts(css(".source small")) == ["abstains", "1 vote", "1 vote"]
   expect tab.texts(css(".member strong")) == ["Agrees", "Outvoted", "Agrees", "Agrees"]
   tab.press_in("Instant", "left")
   expect verdict(tab)[0] == "All 3 sources agree"
+  expect tab.texts(css(".source small")) == ["1 vote", "1 vote", "1 vote"]
 }
 
 test "with two sources left, both are in dispute and neither is blamed" {

@@ -23,7 +23,7 @@ test "the example's report, ballot and charts are as worked out by hand" {
   expect tab.attribute(css(".disagreement path.sensor-3"), "d")?.contains("L571.4 14.3L") == true
   tab.click("North")
   expect tab.texts(css(".position .tick")) == ["-2", "0", "2", "4", "6", "8"]
-  expect tab.texts(css(".heading .tick")) == ["000°", "090°"]
+  expect tab.texts(css(".heading .tick")) == ["000°", "045°", "090°"]
 }
 
 test "the overhead view has the bow to the east, and the wire's reading 11 m north" {

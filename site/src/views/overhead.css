@@ -19,12 +19,13 @@ path { vector-effect: non-scaling-stroke }
 .doubtful .deck { display: none }
 
 .step { stroke: var(--ink); stroke-dasharray: 2 3 }
-.arm text { fill: var(--ink); paint-order: stroke; stroke: var(--well); stroke-width: 3px; stroke-linejoin: round; font-weight: 600 }
-.mark path { fill: var(--ink); stroke: var(--well) }
+.sensor-name { fill: var(--ink); paint-order: stroke; stroke: var(--well); stroke-width: 3px; stroke-linejoin: round; font-weight: 600 }
+.mark { fill: var(--ink); stroke: var(--well) }
 .halo { fill: none; stroke: var(--tone); stroke-width: 2 }
 
 .reference { fill: var(--foreground) }
 .leader { stroke: var(--quiet); opacity: 0.55 }
 .lens { fill: var(--well); stroke: var(--quiet); stroke-width: 1.5 }
 .ring { fill: var(--ink); fill-opacity: 0.1; stroke: var(--ink); stroke-opacity: 0.7 }
+.ring:is(.tone-outvoted, .tone-disputed) { stroke: var(--tone); stroke-width: 1.5; stroke-opacity: 1 }
 .trail { fill: none; stroke: var(--ink); stroke-linejoin: round; opacity: 0.35 }

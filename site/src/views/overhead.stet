@@ -1,5 +1,6 @@
 // The ship from above at the picked instant, with a close-up of its reference point.
 import ../chart/axis { round_up }
+import ../chart/labels { Patch, Spot, place_names }
 import ../chart/plan_view { Hull, Projection, close_up_radius, hull_for }
 import ../rules/geometry { Point, metres, millimetres }
 import ../rules/replay { Sighting }
@@ -18,6 +19,12 @@ const lens_x = 340.0
 const lens_y = 250.0
 const lens_radius = 92.0
 const trail_rows = 30
+
+// Names keep off the reference point and the close-up.
+const keep_clear = [
+  Patch { x: ship_x, y: ship_y, half_width: 4.0, half_height: 4.0 },
+  Patch { x: lens_x, y: lens_y, half_width: lens_radius, half_height: lens_radius },
+]
 
 live hull = hull_for(session.sensors)
 live center = viewport.instant.center()
@@ -38,6 +45,7 @@ pub view Overhead() {
         if each is some(sighting) { <Arm sensor={sensor} sighting={sighting}/> }
       }
       <CloseUp center={middle}/>
+      <Names/>
     } else {
       <text class="note" x={width / 2.0} y={height / 2.0} text-anchor="middle">
         "No sensor says where the ship is."
@@ -120,30 +128,41 @@ view Ship(position: Point, is_doubtful: Bool) {
 view Arm(sensor: Int, sighting: Sighting) {
   (x, y) = @wide.place(sighting.reading)
 
-  // Its name goes on its own side of the ship, where it's least likely to cover another's.
-  is_left = (session.sensors[sensor].mount.starboard < 0)
-    == (viewport.instant.heading.to_radians().cos() > 0.0)
-
   <g class="arm sensor-{sensor}">
     <path class="step" d="M{x} {y}L{@wide.corner(sighting.fix.position)}"/>
-    <Mark sensor={sensor} sighting={sighting} x={x} y={y}/>
-    <text
-      x={if is_left { x - 11.0 } else { x + 11.0 }}
-      y={y + 4.0}
-      text-anchor={if is_left { "end" } else { "start" }}
-    >
-      {session.sensors[sensor].name}
-    </text>
+    if sighting.standing is :outvoted | :disputed {
+      <circle class="halo tone-{sighting.standing.name}" cx={x} cy={y} r="8.5"/>
+    }
+    <Mark sensor={sensor} x={x} y={y}/>
   </g>
 }
 
-view Mark(sensor: Int, sighting: Sighting, x: F64, y: F64) {
-  <g class="mark" transform="translate({x} {y})">
-    if sighting.standing is :outvoted | :disputed {
-      <circle class="halo tone-{sighting.standing.name}" r="8.5"/>
-    }
-    <path d={marks.outline(session.sensors[sensor].kind)}/>
-  </g>
+view Mark(sensor: Int, x: F64, y: F64) {
+  <path
+    class="mark"
+    transform="translate({x} {y})"
+    d={marks.outline(session.sensors[sensor].kind)}
+  />
+}
+
+view Names() {
+  live shown = List.filled_by(session.sensors.size, sensor => sensor).filter_map(sensor => {
+    (x, y) = @wide.place(try viewport.instant.sightings[sensor]?.reading)
+    some((sensor, Spot { x, y, name: session.sensors[sensor].name }))
+  })
+
+  live places = place_names(@shown.map(it => it.1), keep_clear)
+
+  for i, (sensor, spot) in @shown key sensor {
+    <text
+      class="sensor-name sensor-{sensor}"
+      x={@places[i].x}
+      y={@places[i].y + 4.0}
+      text-anchor="middle"
+    >
+      {spot.name}
+    </text>
+  }
 }
 
 // Each ring's radius is half the tolerance, so two sensors agree just when their rings touch.
@@ -164,12 +183,12 @@ view CloseUp(center: Point) {
       <g class="sensor-{sensor}">
         <path class="trail" d={trail(sensor, @lens)}/>
         <circle
-          class="ring"
+          class="ring tone-{sighting.standing.name}"
           cx={x}
           cy={y}
           r={metres(session.tolerance / 2 + sighting.fix.slack) * @lens.scale}
         />
-        <Mark sensor={sensor} sighting={sighting} x={x} y={y}/>
+        <Mark sensor={sensor} x={x} y={y}/>
       </g>
     }
   </g>

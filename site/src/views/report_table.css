@@ -10,6 +10,7 @@
 }
 
 .sensors { display: flex; flex-wrap: wrap; gap: 0 0.7rem }
+.size, .lasted { white-space: nowrap }
 .account { color: var(--quiet) }
 
 footer { display: flex; flex-wrap: wrap; align-items: center; justify-content: space-between; gap: 0.5rem; margin-top: 0.7rem }

@@ -34,7 +34,7 @@ pub view Report() {
     column("sensors", "Sensor", cell_class: "wrap"),
     column("size", "Size"),
     column("lasted", "Lasted"),
-    column("account", "What the readings show", sortable: false, cell_class: "wrap"),
+    column("account", "What the readings show", sortable: false, cell_class: "wrap account-cell"),
   ]
   live table = data_table.table(@entries, it => "{it.index}", @columns, default_sort: "onset")
 
@@ -43,7 +43,11 @@ pub view Report() {
   </data_table.Table>
   if @entries.size > findings_a_page { <data_table.Footer table={@table}/> }
   <footer>
-    <p class="hint">"Choose a row to see it on the timeline. A drift's onset is an estimate."</p>
+    <p class="hint">
+      if not @entries.is_empty() {
+        "Choose a row to see it on the timeline. A drift's onset is an estimate."
+      }
+    </p>
     <button class="small" on.click={download()}>
       <Icon name={icons.download}/>"Download report"
     </button>

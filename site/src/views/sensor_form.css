@@ -1,4 +1,4 @@
-.sensors { display: grid; gap: 0.75rem; grid-template-columns: repeat(auto-fill, minmax(15rem, 1fr)) }
+.sensors { display: grid; gap: 0.75rem; grid-template-columns: repeat(auto-fit, minmax(15rem, 1fr)) }
 
 fieldset {
   display: grid;

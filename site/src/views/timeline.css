@@ -10,12 +10,19 @@ footer { justify-content: space-between; margin-top: 0.6rem }
 .time-axis span { position: absolute; bottom: 0; translate: -50% }
 
 .scrubber { position: absolute; inset: 1.6rem 0 1.4rem; cursor: col-resize; touch-action: pan-y; user-select: none }
-.cursor { position: absolute; inset-block: 0; border-left: 1px solid var(--foreground); pointer-events: none }
+
+.cursor {
+  position: absolute;
+  inset-block: 0;
+  outline: 1px solid color-mix(in srgb, var(--foreground) 60%, transparent);
+  background: color-mix(in srgb, var(--foreground) 7%, transparent);
+  pointer-events: none;
+}
 
 .cursor::before {
   content: "";
   position: absolute;
-  left: -5.5px;
+  left: calc(50% - 5px);
   border: 5px solid transparent;
   border-top: 7px solid var(--foreground);
 }

@@ -108,10 +108,20 @@ view Scrubber() {
     on.wheel={turn_wheel(event)}
     on.keydown={press_key(event)}
   >
-    if viewport.span.has(viewport.instant.time) {
-      <div class="cursor" style.left="{100.0 * viewport.span.share(viewport.instant.time)}%"></div>
-    }
+    if viewport.span.has(viewport.instant.time) { <Cursor/> }
   </div>
+}
+
+// Among cells it's a cell wide, since a line would strike through the tally.
+view Cursor() {
+  middle = viewport.span.share(viewport.instant.time)
+  (left, right) = if viewport.shows_cells {
+    shapes.cell(session.times, viewport.row, viewport.span)
+  } else {
+    (middle, middle)
+  }
+
+  <div class="cursor" style.left="{100.0 * left}%" style.width="{100.0 * (right - left)}%"></div>
 }
 
 fn pick_under(event: PointerEvent) {

@@ -1,4 +1,4 @@
-import test_tabs { BrowserTab, css, open_tab }
+import test_tabs { BrowserTab, css, open_blank_tab, open_tab }
 
 with test_tabs
 
@@ -80,4 +80,31 @@ test "pressing the overview moves the view there" {
   tab.pointer_up()
   expect tab.texts(css(".vote-lane .cell")).all(tally => tally == "?")
   expect tab.texts(css(".time-axis span")).has("02:28:00")
+}
+
+test "a zoomed view keeps its instant when the findings change" {
+  tab = open_tab("/")
+  tab.click("Each vote")
+  tab.type("Tolerance", "8")
+  tab.press("enter")
+  expect picked(tab) == "02:13:20"
+    and tab.texts(css(".vote-lane .cell")).all(tally => tally == "3/3")
+}
+
+test "the page fits a phone, where a pinch zooms" {
+  tab = open_blank_tab()
+  tab.add_touch_screen()
+  tab.resize(390, 800)
+  tab.visit("/")
+  for detail in ["Simulation", "Sensors", "Report"] {
+    tab.click(detail)
+    expect not tab.overflows_horizontally(css("html"))
+  }
+
+  tab.finger_down("Instant", 100.0, 50.0)
+  tab.finger_down("Instant", 150.0, 50.0, finger: 2)
+  tab.finger_move("Instant", 200.0, 50.0, finger: 2)
+  tab.finger_up(finger: 2)
+  tab.finger_up()
+  expect in_view(tab) == "10 min in view" and picked(tab) == "02:13:20"
 }
