@@ -110,11 +110,13 @@ pub fn unchanged_run(instants: [Instant], sensor: Int, row: Int) -> Stretch? {
 }
 
 // A frozen sensor is caught on a reading that was good when it was new, and that it kept for longer
-// than a slow sensor would.
+// than a slow sensor would. Most of its error has to come while it does, since a coarse sensor
+// that's drifting also repeats itself.
 fn freeze(instants: [Instant], sensor: Int, caught: Int, tolerance: Margin) -> Stretch? {
   run = try unchanged_run(instants, sensor, caught)
   start = instants[run.first]
-  if run.first == caught or (start.sightings[sensor]?.gap else 0) > tolerance { return none }
+  gaps = instants[run.first..=run.last].map(it => it.sightings[sensor]?.gap else 0)
+  if run.first == caught or gaps[0] > min(tolerance, (gaps.max() else 0) / 2) { return none }
   earlier = instants.get(run.first - 1)?.sightings[sensor]?.first_row else run.first
   usual_wait = start.time - instants[earlier].time
   if instants[run.last].time - start.time > min(longest_hold, 2 * usual_wait) { run } else { none }

@@ -103,3 +103,13 @@ test "every instant at which a sensor is outvoted is in one of its faults" (
     }
   }
 }
+
+test "a slow drift in coarse readings isn't taken for a freeze" {
+  coarse = steady_log(900, (i, at) => match i {
+    2 => north(F64(max(at - 100, 0) / 20) / 10.0)
+    else => north(if at % 2 == 0 { 0.05 } else { -0.05 })
+  })
+
+  [found] = wire_faults(coarse) else panic("there should be one fault")
+  expect found.pattern is :drifted(_) and (found.onset - 110).abs() <= 10
+}
