@@ -11,20 +11,16 @@ const half_line = 6.0
 
 // The patches are in the same order as the spots. No name covers `keep_clear`, if it can be helped.
 pub fn place_names(spots: [Spot], keep_clear: [Patch]) -> List<Patch> {
-  marks = spots.map(spot => Patch {
-    x: spot.x,
-    y: spot.y,
-    half_width: mark_radius,
-    half_height: mark_radius,
-  })
-
-  var names = List<Patch>()
+  var taken = keep_clear.list(), names = List<Patch>()
   for spot in spots {
-    taken = marks + names + keep_clear
-    names.push(
-      choices(spot).min_by(choice => taken.count(other => overlap(choice, other)))
-        else panic("there are four choices")
-    )
+    taken.push(Patch { x: spot.x, y: spot.y, half_width: mark_radius, half_height: mark_radius })
+  }
+
+  for spot in spots {
+    name = choices(spot).min_by(choice => taken.count(other => overlap(choice, other)))
+      else panic("there are four choices")
+    names.push(name)
+    taken.push(name)
   }
 
   names

@@ -90,3 +90,24 @@ test "a downloaded log opens as a file with the same findings, and a bad file is
   expect tab.is_visible("night.csv has 1,201 rows from 4 sensors.")
     and tab.texts(css(".onset")) == onsets
 }
+
+test "eight hours of readings open, with each of their faults" {
+  set_time_limit(120s)
+  var text = "sensor,A,wire,0,0\nsensor,B,wire,0,0\nsensor,C,wire,0,0\n"
+  text.add("time,heading,A north,A east,B north,B east,C north,C east")
+  for at in 0..28_800 {
+    text.add("\n{at},0,0,0,{if at % 1000 == 500 { 9 } else { 0 }},0,0,0")
+  }
+
+  tab = open_tab("/")
+  tab.add_file("watch.csv", "text/csv", text.bytes)
+  tab.click("Paste a log")
+  tab.drop_files("Readings", ["watch.csv"])
+  expect tab.texts(css(".summary h2")) == ["29 faults found"]
+  tab.click("Next page")
+  expect tab.texts(css(".onset")) == ["07:05:00", "07:21:40", "07:38:20", "07:55:00"]
+
+  // The table's second page mustn't outlast the log that needed one.
+  tab.type("Log", "The frozen wire")
+  expect tab.texts(css(".onset")) == ["02:15:00"]
+}
