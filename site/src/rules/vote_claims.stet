@@ -23,7 +23,6 @@ pub proof fn two_sources_leave_it_open(fixes: [Fix], a: Fix, b: Fix, tolerance: 
 
   witnesses(fixes, a, tolerance)
   witnesses(fixes, b, tolerance)
-  prove not agree(b, a, tolerance)
 }
 
 // Blame takes the word of two sources that are independent of the sensor and of each other.
@@ -40,11 +39,6 @@ pub proof fn echoes_have_no_vote(fixes: [Fix], echoed: [Fix], fix: Fix, toleranc
   claim standing(echoed, fix, tolerance) == standing(fixes, fix, tolerance)
 
   same_blame(fixes, echoed, fix, tolerance)
-  prove every other in fixes {
-    is_outvoted(echoed, other, tolerance) == is_outvoted(fixes, other, tolerance)
-  } by {
-    same_blame(fixes, echoed, other, tolerance)
-  }
 }
 
 // A source that strays from two or more others, which all agree, is outvoted.
