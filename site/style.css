@@ -18,7 +18,7 @@
   --popover: light-dark(#fff, #142236);
   --muted: light-dark(#f3f6fa, #16263a);
   --secondary: light-dark(#e9eef4, #1c2f47);
-  --accent: light-dark(#e6ecf3, #27405f);
+  --accent: light-dark(#e6ecf3, #223a57);
   --border: var(--rule);
   --muted-foreground: var(--quiet);
 }

@@ -23,3 +23,10 @@ test "with two sources left, both are in dispute and neither is blamed" {
   expect tab.texts(css(".source small")) == ["1 vote", "1 vote", "no vote"]
   expect tab.texts(css(".member strong")) == ["In dispute", "In dispute", "In dispute", "Silent"]
 }
+
+test "a reading that has stopped changing says for how long" {
+  tab = open_tab("/")
+  tab.click("Next finding")
+  expect tab.texts(css(".instant h2")) == ["02:17:24"]
+  expect tab.texts(css(".member small")).filter(note => note != "") == ["same for 1 min 14 s"]
+}

@@ -35,6 +35,8 @@ test "the overhead view has the bow to the east, and the wire's reading 11 m nor
   expect tab.attribute(css(".arm.sensor-2 .mark"), "transform") == "translate(103.9 172)"
   expect tab.texts(css(".across")) == ["20 m across"]
   expect tab.attribute(css(".close-up .sensor-3 .mark"), "transform") == "translate(340.5 194.8)"
+  radius = tab.attribute(css(".sensor-3 .ring"), "r")?.to_float() else 0.0
+  expect radius.is_near(1.5 * 9.2, 0.01)
   expect tab.count(css(".platform")) == 0
 }
 
