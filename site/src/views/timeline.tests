@@ -108,3 +108,38 @@ test "the page fits a phone, where a pinch zooms" {
   tab.finger_up()
   expect in_view(tab) == "10 min in view" and picked(tab) == "02:13:20"
 }
+
+test "scrolling sideways slides the view the same way" {
+  tab = open_tab("/")
+  tab.click("Each vote")
+  tab.scroll_by("Instant", tab.bounding_box("Instant").width, 0.0)
+  expect tab.texts(css(".time-axis span")) == ["02:13:30", "02:13:35"]
+}
+
+test "while two sources disagree, the chart and the lanes single out neither" {
+  tab = open_tab("/")
+  tab.click("Paste a log")
+  tab.paste(
+    "Readings",
+    """
+      sensor,A,satellite,0,0
+      sensor,B,acoustic,0,0
+      sensor,C,wire,0,0
+      time,heading,A north,A east,B north,B east,C north,C east
+      0,0,0,0,0,0,0,0
+      1,0,0,0,0,0,0,0
+      2,0,0,0,8,0,,
+      3,0,0,0,8,0,,
+      4,0,0,0,8,0,0,0
+      """,
+  )
+  tab.click("Open")
+  expect tab.texts(css(".vote-lane .cell")) == ["3/3", "3/3", "?", "?", "2/3"]
+  for line in [".disputed:nth-of-type(4)", ".disputed:nth-of-type(5)"] {
+    expect tab.attribute(css(".disagreement {line}"), "d") == "M500 0h0L750 0"
+  }
+
+  // The report traces B's jump to second 2, but its caption starts only when C is back.
+  expect tab.texts(css(".details .label")) == ["Jumped", "Undecided"]
+  expect tab.attribute(css(lane(1, ".caption")), "style")?.contains("left: 87.5%") == true
+}
