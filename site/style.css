@@ -20,6 +20,7 @@
   --secondary: light-dark(#e9eef4, #1c2f47);
   --accent: light-dark(#e6ecf3, #223a57);
   --border: var(--rule);
+  --input: light-dark(#6f7f92, #748aa5);
   --muted-foreground: var(--quiet);
 }
 
