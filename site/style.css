@@ -18,7 +18,7 @@
   --popover: light-dark(#fff, #142236);
   --muted: light-dark(#f3f6fa, #16263a);
   --secondary: light-dark(#e9eef4, #1c2f47);
-  --accent: light-dark(#e6ecf3, #223a57);
+  --accent: light-dark(#e6ecf3, #20354f);
   --border: var(--rule);
   --input: light-dark(#6f7f92, #748aa5);
   --muted-foreground: var(--quiet);
