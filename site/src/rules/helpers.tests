@@ -52,3 +52,9 @@ pub fn log_of(
 pub fn steady_log(seconds: Size, ship: fn(Int, Int) -> Point?) -> Log {
   log_of(three_sensors, seconds, _ => 0.0, ship)
 }
+
+// The same three, all mounted at the reference point. `place` is in metres north.
+pub fn centered_log(seconds: Size, place: fn(Int, Int) -> F64?) -> Log {
+  sensors = three_sensors.map(sensor => Sensor { ..sensor, mount: Mount {} })
+  log_of(sensors, seconds, _ => 0.0, (i, at) => place(i, at).map(north))
+}
