@@ -63,6 +63,29 @@ test "no turn on the spot puts a healthy sensor in doubt" (
   }
 }
 
+type Seconds = Int where 1 <= it <= 20
+type Rate = Int where -30 <= it <= 30
+
+test "nor does one in which a slow sensor misses readings, or stops" (
+  slow: Fitted,
+  pace: Seconds,
+  missed: List<Seconds>,
+  forward: Place,
+  starboard: Place,
+  start: Seconds,
+  rate: Rate,
+) {
+  fitted = [0, 1, 2].map(source => Fitted { ..slow, source, pace: 1 })
+  pivot = Mount { forward: forward * 1000, starboard: starboard * 1000 }
+  headings = List.filled_by(90, at => F64(max(at - start, 0) * rate).floor_mod(360.0))
+  var turn = healthy_turn(fitted, pivot, headings)
+  for at, edit row in turn.rows {
+    if at % pace != 0 or missed.any(nth => nth * pace == at) { row.readings[1] = none }
+  }
+
+  expect replay(turn, tolerance).all(it => it.verdict() == :agreed)
+}
+
 const slow_pair = [
   Fitted { forward: 0, starboard: 0, source: 0, pace: 1, repeats: false, error: 0 },
   Fitted { forward: -22, starboard: 19, source: 1, pace: 4, repeats: true, error: 0 },
