@@ -7,7 +7,8 @@ import ./geometry { Mount, Point, metre, turn_between }
 import ./log { Log, Row, second }
 import ./vote { Fix, widest_margin }
 
-// A reading that's repeated for longer than this is taken to be the sensor's present answer.
+// A reading that's repeated for longer than this is taken to be the sensor's present answer, and
+// none stands over blanks for longer.
 pub const longest_hold = 10 * second
 
 // The ship may turn about any point this near the reference point, or as far out as any sensor.
@@ -99,8 +100,8 @@ fn waits_between(times: [Int]) -> List<Int> {
 
 fn median(waits: [Int]) -> Int? { waits.sorted().get((waits.size - 1) / 2) }
 
-// For each row, the row whose reading stands for it. Blanks are bridged only at the sensor's usual
-// pace, so one that drops out loses its vote at once.
+// For each row, the row whose reading stands for it. A reading stands over blanks until the next is
+// due, or until it comes if that's only a little late.
 fn stated_rows(rows: [Row], sensor: Int) -> List<Int?> {
   var filled = List<Int>(), stated = List<Int?>()
   for at, row in rows {
@@ -110,9 +111,20 @@ fn stated_rows(rows: [Row], sensor: Int) -> List<Int?> {
 
   waits = waits_between(filled.map(at => rows[at].time))
   usual_wait = median(waits) else return stated
-  for i, wait in waits {
-    if wait > min(longest_hold, usual_wait * 3 / 2) { continue }
-    for at in filled[i]..filled[i + 1] { stated[at] = filled[i] }
+  longest_wait = min(longest_hold, usual_wait * 3 / 2)
+
+  // A sensor that has no blanks while it keeps its pace is due in every row, even an early one.
+  skips_rows = List
+    .filled_by(waits.size, i => i)
+    .any(i => waits[i] <= usual_wait and filled[i + 1] > filled[i] + 1)
+  for i, read_at in filled {
+    is_next_in_time = waits.get(i) is some(wait) and wait <= longest_wait
+    for at in read_at + 1..(filled.get(i + 1) else rows.size) {
+      age = rows[at].time - rows[read_at].time
+      is_due = not skips_rows or age >= usual_wait
+      if age > longest_hold or (is_due and not is_next_in_time) { break }
+      stated[at] = read_at
+    }
   }
 
   stated
