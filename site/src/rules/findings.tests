@@ -1,4 +1,5 @@
-import ./helpers { north, steady_log, tolerance }
+import ./geometry { Point }
+import ./helpers { log_of, mount_at, north, steady_log, three_sensors, tolerance }
 import ./replay { replay }
 import ./report
 
@@ -47,6 +48,29 @@ test "a borderline dispute is listed, unless it's the fringe of a fault" {
 test "a still reading among moving ones may be frozen" {
   expect found(90, (i, at) => F64(if i == 2 { min(at, 20) } else { at }) / 50.0)
     == [finding(:maybe_frozen, [2], 20, 89)]
+}
+
+// After 20 seconds the ship turns about one of its sensors, whose reading so never changes. Each
+// sensor reads at its own pace, with blanks between.
+fn found_in_turn(pivot: Int, paces: [Int], rate: F64) -> List<Finding> {
+  headings = List.filled_by(80, at => (F64(max(at - 20, 0)) * rate).floor_mod(360.0))
+  turn = log_of(
+    three_sensors,
+    80,
+    at => headings[at],
+    (i, at) => if at % paces[i] == 0 {
+      Point {}.minus(mount_at(three_sensors[pivot].mount, Point {}, headings[at]))
+    } else {
+      none
+    },
+  )
+
+  findings(replay(turn, tolerance), 3, tolerance)
+}
+
+test "the sensor that the ship turns about isn't suspected, when the others are slow" {
+  expect found_in_turn(0, [1, 15, 15], 0.5).is_empty()
+  expect found_in_turn(0, [1, 5, 5], 0.5).is_empty()
 }
 
 test "a short silence isn't listed" {
