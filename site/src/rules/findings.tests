@@ -51,19 +51,25 @@ test "a still reading among moving ones may be frozen" {
 }
 
 // After 20 seconds the ship turns about one of its sensors, whose reading so never changes. Each
-// sensor reads at its own pace, with blanks between.
-fn found_in_turn(pivot: Int, paces: [Int], rate: F64) -> List<Finding> {
+// sensor reads at its own pace, with blanks or repeats between.
+fn found_in_turn(pivot: Int, paces: [Int], rate: F64, repeats: Bool = false) -> List<Finding> {
   headings = List.filled_by(80, at => (F64(max(at - 20, 0)) * rate).floor_mod(360.0))
-  turn = log_of(
+  var turn = log_of(
     three_sensors,
     80,
     at => headings[at],
-    (i, at) => if at % paces[i] == 0 {
-      Point {}.minus(mount_at(three_sensors[pivot].mount, Point {}, headings[at]))
-    } else {
-      none
-    },
+    (_, at) => Point {}.minus(mount_at(three_sensors[pivot].mount, Point {}, headings[at])),
   )
+  for i, pace in paces {
+    for at in 0..80 {
+      if at % pace == 0 { continue }
+      turn.rows[at].readings[i] = if repeats and pace <= 10 {
+        turn.rows[at - 1].readings[i]
+      } else {
+        none
+      }
+    }
+  }
 
   findings(replay(turn, tolerance), 3, tolerance)
 }
@@ -71,6 +77,19 @@ fn found_in_turn(pivot: Int, paces: [Int], rate: F64) -> List<Finding> {
 test "the sensor that the ship turns about isn't suspected, when the others are slow" {
   expect found_in_turn(0, [1, 15, 15], 0.5).is_empty()
   expect found_in_turn(0, [1, 5, 5], 0.5).is_empty()
+}
+
+type Pivot = Int where 0 <= it <= 2
+type Pace = Int where 1 <= it <= 20
+type Rate = Int where -100 <= it <= 100
+
+test "a turn on the spot leaves nothing to report, whichever sensors are slow" (
+  pivot: Pivot,
+  paces: (Pace, Pace, Pace),
+  rate: Rate,
+  repeats: Bool,
+) {
+  expect found_in_turn(pivot, [paces.0, paces.1, paces.2], F64(rate) / 10.0, repeats).is_empty()
 }
 
 test "a short silence isn't listed" {
