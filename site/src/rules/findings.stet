@@ -107,14 +107,18 @@ fn is_suspicious(run: [Instant], sensor: Int) -> Bool {
   every_source.count(source => movement(witnessed, sensor, source) > suspicious_movement) >= 2
 }
 
-// How far another source moves, as seen from this sensor.
+// How far another source moves, as seen from this sensor. An old reading seems to move in a turn,
+// so what its slack could explain doesn't count.
 fn movement(instants: [Instant], sensor: Int, source: Source) -> Int {
   steps = instants.filter_map(instant => {
-    fix = try instant.sightings[sensor]?.fix
-    if fix.source == source { none } else { instant.position_by(source)?.minus(fix.position) }
+    own = try instant.sightings[sensor]
+    if own.fix.source == source { return none }
+    slack = instant.fixes().filter(fix => fix.source == source).map(fix => fix.slack).max()
+    some(((try instant.position_by(source)).minus(own.fix.position), own.swung + try slack))
   })
 
-  steps.map(step => step.minus(steps[0]).length()).max() else 0
+  (start, start_slack) = steps.min_by(((_, slack)) => slack) else return 0
+  steps.map(((step, slack)) => step.minus(start).length() - slack - start_slack).max() else 0
 }
 
 // A stretch lasts until the next row, if there is one.

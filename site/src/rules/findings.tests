@@ -50,6 +50,14 @@ test "a still reading among moving ones may be frozen" {
     == [finding(:maybe_frozen, [2], 20, 89)]
 }
 
+test "so may one among slow ones" {
+  expect found(90, (i, at) => match i {
+    2 => F64(min(at, 20)) / 50.0
+    _ if at % 5 == 0 => F64(at) / 50.0
+    else => none
+  }) == [finding(:maybe_frozen, [2], 20, 89)]
+}
+
 // After 20 seconds the ship turns about one of its sensors, whose reading so never changes. Each
 // sensor reads at its own pace, with blanks or repeats between.
 fn found_in_turn(pivot: Int, paces: [Int], rate: F64, repeats: Bool = false) -> List<Finding> {

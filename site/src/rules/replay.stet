@@ -5,7 +5,14 @@ import ./track { Placed, track }
 import ./vote { Fix, Margin, Source, Standing, every_source }
 
 // One sensor at one instant. `gap` is how far it is from a majority, if another source is there.
-pub data Sighting { reading: Point, first_row: Int, fix: Fix, standing: Standing, gap: Int? }
+pub data Sighting {
+  reading: Point,
+  first_row: Int,
+  fix: Fix,
+  swung: Int,
+  standing: Standing,
+  gap: Int?,
+}
 
 pub type Verdict = agreed | outvoted | undecided | unchecked
 
@@ -23,6 +30,7 @@ fn judge(row: Row, placed: [Placed?], tolerance: Margin) -> Instant {
     reading: it.reading,
     first_row: it.first_row,
     fix: it.fix,
+    swung: it.swung,
     standing: vote.standing(fixes, it.fix, tolerance),
     gap: gap_to_majority(fixes, it.fix),
   }))

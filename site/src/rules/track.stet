@@ -14,8 +14,9 @@ pub const longest_hold = 10 * second
 // The ship may turn about any point this near the reference point, or as far out as any sensor.
 const least_reach = 50 * metre
 
-// `first_row` is where the sensor began to give this very reading.
-pub data Placed { reading: Point, first_row: Int, fix: Fix }
+// `first_row` is where the sensor began to give this very reading. `swung` is the part of the fix's
+// slack that's for the ship's turn since the reading was taken.
+pub data Placed { reading: Point, first_row: Int, fix: Fix, swung: Int }
 
 // A reading that differs from the one before it. Its speeds are in millimetres a second.
 data Fresh { row: Int, reading: Point, position: Point, speed: Int = 0, earlier_speed: Int = 0 }
@@ -36,7 +37,8 @@ pub fn track(log: Log, sensor: Int) -> List<Placed?> {
     fresh = freshen(rows, stated, reading, mount, latest)
     is_held = rows[stated].time - rows[fresh.row].time <= longest_hold
     taken = rows[if is_held { fresh.row } else { stated }]
-    var slack = swing(reach, taken, rows[at])
+    swung = swing(reach, taken, rows[at])
+    var slack = swung
     if is_held { slack += fresh.travel(rows[at].time - taken.time) }
 
     // The log doesn't show just when such a reading was taken, or so at what heading.
@@ -50,7 +52,7 @@ pub fn track(log: Log, sensor: Int) -> List<Placed?> {
       slack: min(slack, widest_margin),
     }
 
-    placed.push(Placed { reading, first_row: fresh.row, fix })
+    placed.push(Placed { reading, first_row: fresh.row, fix, swung })
     latest = fresh
   }
 
