@@ -4,16 +4,25 @@ import ./geometry { metre }
 import ./log { second }
 import ./replay { Instant }
 import ./stretches { Mark, Stretch, stretches }
+import ./stuck { StuckVote, stuck_votes }
 import ./track { longest_hold }
 import ./vote { Margin, Source, every_source }
 
 // Why a disagreement can't be decided. It's `borderline` if some sensor agrees with both sides.
 pub type Doubt = one_source | two_sources | no_majority | borderline
 
-pub type Event = fault(Fault) | undecided(doubt: Doubt, gap: Int) | maybe_frozen | silent
+// A sensor is `maybe_frozen` if it was still while others moved. It `voted_stuck` if, at that row,
+// it helped to outvote another, and all that did so were stuck.
+pub type Event =
+  | fault(Fault)
+  | undecided(doubt: Doubt, gap: Int)
+  | maybe_frozen
+  | voted_stuck(row: Int)
+  | silent
 
-// `rows` runs from the onset to the last row that shows it.
-pub data Finding { event: Event, sensors: List<Int>, rows: Stretch }
+// `rows` runs from the onset to the last row that shows it. `stuck_voters` are the sensors that
+// outvoted a faulty one at an instant when all of them were stuck.
+pub data Finding { event: Event, sensors: List<Int>, rows: Stretch, stuck_voters: List<Int> = [] }
 
 const shortest_silence = 10 * second
 
@@ -23,16 +32,20 @@ const suspicious_movement = metre / 2
 
 // They're in order of onset.
 pub fn findings(instants: [Instant], sensor_count: Size, tolerance: Margin) -> List<Finding> {
-  var blamed = List<Finding>(), others = List<Finding>()
+  var blamed = List<Finding>(), others = List<Finding>(), doubted = List<StuckVote>()
   for sensor in 0..sensor_count {
     for fault in faults(instants, sensor, tolerance) {
       rows = Stretch { first: fault.onset, last: fault.last }
-      blamed.push(Finding { event: :fault(fault), sensors: [sensor], rows })
+      votes = stuck_votes(instants, fault, tolerance)
+      stuck_voters = Set.of(votes.map(it => it.sensor)).keys().sorted()
+      blamed.push(Finding { event: :fault(fault), sensors: [sensor], rows, stuck_voters })
+      doubted += votes
     }
 
     others += still_spells(instants, sensor) + silences(instants, sensor)
   }
 
+  others += stuck_spells(instants, doubted, blamed + others)
   for doubt in Doubt.all {
     for finding in disputes(instants, doubt) {
       // Any fault that grows or fades slowly is borderline on its way, and that isn't news.
@@ -95,6 +108,22 @@ fn still_spells(instants: [Instant], sensor: Int) -> List<Finding> {
   found
 }
 
+// A finding for each unchanged reading behind these votes, unless it's listed as frozen already.
+fn stuck_spells(instants: [Instant], votes: [StuckVote], listed: [Finding]) -> List<Finding> {
+  frozen = listed.filter(
+    it => it.event == :maybe_frozen or (it.event is :fault(fault) and fault.pattern == :froze)
+  )
+  var found = List<Finding>(), seen = Set.of(frozen.map(it => (it.sensors[0], it.rows.first)))
+  for it in votes.sorted_by(each => each.row) {
+    if seen.has((it.sensor, it.since)) { continue }
+    seen.add((it.sensor, it.since))
+    rows = unchanged_run(instants, it.sensor, it.row) else panic("a voter has a reading")
+    found.push(Finding { event: :voted_stuck(it.row), sensors: [it.sensor], rows })
+  }
+
+  found
+}
+
 // Like blame, suspicion takes the word of two other sources.
 fn is_suspicious(run: [Instant], sensor: Int) -> Bool {
   if run[run.size - 1].time - run[0].time < suspicious_wait { return false }
@@ -135,13 +164,17 @@ pub fn Finding.size(self) -> Int? {
       fault.worst.length()
     }
     :undecided(_, gap) => gap
-    :maybe_frozen | :silent => none
+    :maybe_frozen | :voted_stuck(_) | :silent => none
   }
 }
 
 // The row that shows it best, which for a fault is when the vote first went against it.
 pub fn Finding.telling_row(self) -> Int {
-  if @event is :fault(fault) { fault.caught } else { @rows.first }
+  match @event {
+    :fault(fault) => fault.caught
+    :voted_stuck(row) => row
+    else => @rows.first
+  }
 }
 
 // A third source can show, before or afterward, which of two was wrong. But while they alone
@@ -149,7 +182,13 @@ pub fn Finding.telling_row(self) -> Int {
 pub fn Finding.witnessed_rows(self, instants: [Instant]) -> Stretch {
   if @event is :silent | :undecided(..) { return @rows }
   var first = @telling_row(), last = @telling_row()
-  while first > @rows.first and doubt_at(instants[first - 1]) != :two_sources { first -= 1 }
-  while last < @rows.last and doubt_at(instants[last + 1]) != :two_sources { last += 1 }
+  while first > @rows.first and @can_caption(instants[first - 1]) { first -= 1 }
+  while last < @rows.last and @can_caption(instants[last + 1]) { last += 1 }
   Stretch { first, last }
+}
+
+// Where a stuck sensor is itself outvoted, that fault has the caption.
+fn Finding.can_caption(self, instant: Instant) -> Bool {
+  doubt_at(instant) != :two_sources
+    and not (@event is :voted_stuck(_) and instant.standing(@sensors[0]) == :outvoted)
 }

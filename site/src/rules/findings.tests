@@ -118,7 +118,7 @@ test "a third source that returns gives a fault its onset, but no blame for the 
     else panic("there should be one fault")
   expect fault.rows == Stretch { first: 30, last: 74 }
   expect fault.witnessed_rows(instants) == Stretch { first: 60, last: 74 }
-  expect report.account(fault, instants).ends_with(
+  expect report.account(fault, three_sensors, instants).ends_with(
     "Outvoted from 00:01:00. For part of this time only two sources remained, and the vote blamed neither."
   )
 }

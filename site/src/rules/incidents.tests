@@ -17,6 +17,7 @@ fn kind(finding: Finding) -> Str {
     }
     :undecided(doubt, _) => doubt.name
     :maybe_frozen => "maybe frozen"
+    :voted_stuck(_) => "voted stuck"
     :silent => "silent"
   }
 }

@@ -8,6 +8,7 @@ import ./vote { Fix, Margin, Source, Standing, every_source }
 pub data Sighting {
   reading: Point,
   first_row: Int,
+  has_changed: Bool,
   fix: Fix,
   swung: Int,
   standing: Standing,
@@ -29,6 +30,7 @@ fn judge(row: Row, placed: [Placed?], tolerance: Margin) -> Instant {
   sightings = placed.map(each => each.map(it => Sighting {
     reading: it.reading,
     first_row: it.first_row,
+    has_changed: it.has_changed,
     fix: it.fix,
     swung: it.swung,
     standing: vote.standing(fixes, it.fix, tolerance),
@@ -86,6 +88,16 @@ pub fn Instant.majority(self, tolerance: Margin) -> Int {
       .flat_map(suspect => fixes.map(rival => vote.votes_for(fixes, rival, suspect.fix, tolerance)))
       .max()
     else 0
+}
+
+// The sensors of the sources that outvoted this one. A silent sensor has no part in the vote.
+pub fn Instant.voters_against(self, sensor: Int, tolerance: Margin) -> List<Int> {
+  suspect = @sightings[sensor] else return []
+  if suspect.standing != :outvoted { return [] }
+  sources = vote.sources_against(@fixes(), suspect.fix, tolerance)
+  List
+    .filled_by(@sightings.size, other => other)
+    .filter(other => @sightings[other] is some(it) and sources.has(it.fix.source))
 }
 
 // Where a source puts the ship, going by its sensors that aren't outvoted.

@@ -9,7 +9,7 @@ import ./wording
 
 pub fn headline(found: [Finding], instants: [Instant]) -> Text {
   faults = found.count(it => it.event is :fault(_))
-  open = found.count(it => it.event is :undecided(..) | :maybe_frozen)
+  open = found.count(it => it.event is :undecided(..) | :maybe_frozen | :voted_stuck(_))
   blame = if faults == 0 {
     "No sensor is blamed"
   } else {
@@ -28,16 +28,22 @@ pub fn headline(found: [Finding], instants: [Instant]) -> Text {
   "No faults found"
 }
 
-pub fn account(finding: Finding, instants: [Instant]) -> Text {
+pub fn account(finding: Finding, sensors: [Sensor], instants: [Instant]) -> Text {
   match finding.event {
     :fault(fault) => {
-      said = "{fault_account(fault)} Outvoted from {clock(instants[fault.caught].time)}."
+      var said = "{fault_account(fault)} Outvoted from {clock(instants[fault.caught].time)}."
+      if not finding.stuck_voters.is_empty() {
+        names = wording.names(sensors, finding.stuck_voters)
+        said.add(" The sensors that outvoted it were stuck: {names} may have frozen.")
+      }
+
       if finding.witnessed_rows(instants) == finding.rows { return said }
       "{said} For part of this time only two sources remained, and the vote blamed neither."
     }
     :undecided(doubt, gap) => wording.reason(doubt, gap)
     :maybe_frozen =>
       "Its reading never changed while the others moved, but the vote never went against it."
+    :voted_stuck(_) => "Its reading had stopped changing when it helped to outvote another sensor, and so had those of all that voted with it."
     :silent => "It gave no readings, so it had no part in the vote."
   }
 }
@@ -73,7 +79,7 @@ pub fn write_report(
     lines += [
       "",
       "{clock(instants[finding.rows.first].time)}  {wording.names(sensors, finding.sensors)}: {wording.label(finding)}{size}, for {period(duration(instants, finding.rows))}",
-      account(finding, instants),
+      account(finding, sensors, instants),
     ]
   }
 

@@ -1,6 +1,6 @@
 import ./findings { Finding, findings }
 import ./geometry { Mount }
-import ./helpers { centered_log, log_of, north, tolerance }
+import ./helpers { centered_log, log_of, north, three_sensors, tolerance }
 import ./log { Log, Sensor }
 import ./replay { replay }
 import ./report { write_report }
@@ -15,13 +15,14 @@ fn report_on(log: Log) -> List<Text> {
   lines[4 + log.sensors.size..].filter(line => line != "").map(line => Text(line))
 }
 
-// The ship moves north by a tenth of a metre a second. The GPS follows it, and the others stop.
-fn moving_off(seconds: Size, sonar_stops: Int, wire_stops: Int) -> Log {
-  centered_log(seconds, (i, at) => F64(min(at, [at, sonar_stops, wire_stops][i])) / 10.0)
+// The ship moves north by a tenth of a metre a second. The GPS follows it, and the others stop
+// at second 20.
+fn moving_off() -> Log {
+  centered_log(120, (i, at) => F64(if i == 0 { at } else { min(at, 20) }) / 10.0)
 }
 
 test "two frozen sensors that outvote a third are named, and listed" {
-  expect report_on(moving_off(120, 20, 20)).join("\n") == """
+  expect report_on(moving_off()).join("\n") == """
     1 fault found, and 2 stretches can't be decided.
     00:00:20  GPS: Drifted, 9.9 m, for 1 min 39 s
     It slid north, at first by 6.00 m a minute, and was up to 9.9 m out. Outvoted from 00:00:51. The sensors that outvoted it were stuck: Sonar and Wire may have frozen.
@@ -39,6 +40,90 @@ test "sensors whose readings have never changed aren't stuck" {
     00:00:20  GPS: Drifted, 9.9 m, for 1 min 39 s
     It slid north, at first by 6.00 m a minute, and was up to 9.9 m out. Outvoted from 00:00:51.
     """
+}
+
+fn labels(log: Log) -> List<Text> {
+  findings(replay(log, tolerance), log.sensors.size, tolerance).map(
+    it => "{wording.names(log.sensors, it.sensors)} {wording.label(it)} {it.rows.first}-{it.rows.last}"
+  )
+}
+
+fn has_warning(log: Log) -> Bool { report_on(log).any(line => line.contains("may have frozen")) }
+
+test "the warning waits until the last of the voters has been still for 30 seconds" {
+  [before, after] = [56, 57].map(seconds => centered_log(seconds, (i, at) => match i {
+    0 => if at < 40 { 0.0 } else { 9.0 }
+    else => F64(min(at, if i == 1 { 20 } else { 26 })) / 100.0
+  })) else panic("there are two logs")
+
+  expect labels(before) == ["GPS Jumped 40-55"] and not has_warning(before)
+  expect labels(after)
+    == ["Sonar May have frozen 20-56", "Wire May have frozen 26-56", "GPS Jumped 40-56"]
+  expect has_warning(after)
+}
+
+test "one voter that's still working is enough to leave the warning out" {
+  log = centered_log(90, (i, at) => match i {
+    0 => if at < 60 { 0.0 } else { 9.0 }
+    1 => F64(min(at, 5)) / 100.0
+    else => F64(at % 2) / 100.0
+  })
+
+  expect labels(log) == ["GPS Jumped 60-89"] and not has_warning(log)
+}
+
+test "a sensor that starts late, and never changes, isn't stuck" {
+  var log = moving_off()
+  for at in 0..20 { log.rows[at].readings[1] = none }
+  expect labels(log).count(label => label.starts_with("GPS Drifted")) == 1 and not has_warning(log)
+}
+
+test "a slow sensor is stuck across the blanks between its readings" {
+  var log = moving_off()
+  for at, edit row in log.rows {
+    if at % 5 != 0 { row.readings[1] = none }
+  }
+
+  expect labels(log).filter(label => not label.starts_with("GPS"))
+    == ["Sonar May have frozen 20-119", "Wire May have frozen 20-119"]
+}
+
+test "a reading that's already listed as a freeze or a possible one isn't listed again" {
+  // The wire stops at second 10. The ship goes out by `reach` and back, and then the sonar stops.
+  for (reach, wire) in [(1.0, "Wire May have frozen 10-199"), (6.0, "Wire Froze 10-199")] {
+    log = centered_log(200, (i, at) => {
+      seen = min(at, [at, 100, 10][i])
+      out_and_back = reach * F64(max(0, 40 - (seen - 50).abs())) / 40.0
+      out_and_back + F64(seen % 2) / 100.0 + if seen >= 150 { 9.0 } else { 0.0 }
+    })
+
+    expect labels(log) == [wire, "Sonar May have frozen 100-199", "GPS Jumped 150-199"]
+    expect report_on(log).any(line => line.ends_with("Sonar and Wire may have frozen."))
+  }
+}
+
+test "a stuck sensor's caption starts after its own fault's, so that both can be read" {
+  log = centered_log(90, (i, at) => if at >= [90, 20, 40][i] { 9.0 } else { 0.0 })
+  instants = replay(log, tolerance)
+  sonar = findings(instants, 3, tolerance).filter(it => it.sensors == [1])
+  expect sonar.map(it => (it.rows.first, it.rows.last)) == [(20, 39), (20, 89)]
+  expect sonar.map(it => it.witnessed_rows(instants).first) == [20, 40]
+}
+
+test "a working sensor outside the majority doesn't vouch for it" {
+  sensors = List.filled_by(5, i => Sensor { ..three_sensors[0], name: "S{i}", source: i })
+  log = log_of(
+    sensors,
+    60,
+    _ => 0.0,
+    (i, at) => match i {
+      3 | 4 if at >= 40 => north(F64(i) * 9.0 + F64(at % 2) / 100.0)
+      else => north(F64(min(at, 5)) / 100.0)
+    },
+  )
+
+  expect report_on(log).count(line => line.ends_with("S0, S1 and S2 may have frozen.")) == 2
+  expect labels(log).count(label => label.ends_with("May have frozen 5-59")) == 3
 }
 
 // What a sensor does for 15 seconds. One that works is at one of three places, 20 m apart, with a

@@ -14,12 +14,20 @@ pub const longest_hold = 10 * second
 // The ship may turn about any point this near the reference point, or as far out as any sensor.
 const least_reach = 50 * metre
 
-// `first_row` is where the sensor began to give this very reading. `swung` is the part of the fix's
-// slack that's for the ship's turn since the reading was taken.
-pub data Placed { reading: Point, first_row: Int, fix: Fix, swung: Int }
+// `first_row` is where the sensor began to give this very reading, and `has_changed` says that it
+// gave another before. `swung` is the part of the fix's slack that's for the ship's turn since the
+// reading was taken.
+pub data Placed { reading: Point, first_row: Int, has_changed: Bool, fix: Fix, swung: Int }
 
 // A reading that differs from the one before it. Its speeds are in millimetres a second.
-data Fresh { row: Int, reading: Point, position: Point, speed: Int = 0, earlier_speed: Int = 0 }
+data Fresh {
+  row: Int,
+  reading: Point,
+  position: Point,
+  is_change: Bool = false,
+  speed: Int = 0,
+  earlier_speed: Int = 0,
+}
 
 // The result has an item for each row, which is none where the sensor is silent.
 pub fn track(log: Log, sensor: Int) -> List<Placed?> {
@@ -52,7 +60,7 @@ pub fn track(log: Log, sensor: Int) -> List<Placed?> {
       slack: min(slack, widest_margin),
     }
 
-    placed.push(Placed { reading, first_row: fresh.row, fix, swung })
+    placed.push(Placed { reading, first_row: fresh.row, has_changed: fresh.is_change, fix, swung })
     latest = fresh
   }
 
@@ -65,7 +73,7 @@ fn freshen(rows: [Row], row: Int, reading: Point, mount: Mount, earlier: Fresh?)
   if before.reading == reading { return before }
   wait = rows[row].time - rows[before.row].time
   speed = position.minus(before.position).length() * second / wait
-  Fresh { row, reading, position, speed, earlier_speed: before.speed }
+  Fresh { row, reading, position, is_change: true, speed, earlier_speed: before.speed }
 }
 
 // This goes by the lesser of the last two speeds, so that a jump isn't taken for the ship's travel.

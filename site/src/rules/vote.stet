@@ -51,6 +51,15 @@ pub fn is_outvoted(fixes: [Fix], suspect: Fix, tolerance: Margin) -> Bool {
   fixes.any(rival => 2 * votes_for(fixes, rival, suspect, tolerance) > source_count(fixes))
 }
 
+// The sources that are in a majority against the suspect.
+pub fn sources_against(fixes: [Fix], suspect: Fix, tolerance: Margin) -> List<Source> {
+  winners =
+    fixes.filter(rival => 2 * votes_for(fixes, rival, suspect, tolerance) > source_count(fixes))
+  every_source.filter(
+    source => winners.any(rival => prefers(fixes, source, rival, suspect, tolerance))
+  )
+}
+
 pub fn standing(fixes: [Fix], fix: Fix, tolerance: Margin) -> Standing {
   if fixes.all(other => agree(fix, other, tolerance)) {
     return if fixes.any(other => other.source != fix.source) { :agreed } else { :unchecked }

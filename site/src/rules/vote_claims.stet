@@ -2,7 +2,7 @@
 import ./geometry { Mount, Point }
 import ./vote {
   Fix, Margin, Source, agree, every_source, is_outvoted, is_reporting, prefers, source_count,
-  standing, votes_for,
+  sources_against, standing, votes_for,
 }
 
 // With two sources or fewer nobody is blamed, however many sensors each source has.
@@ -31,6 +31,14 @@ pub proof fn blame_needs_two_witnesses(fixes: [Fix], suspect: Fix, tolerance: Ma
   claim has_two_witnesses(fixes, suspect, tolerance)
 
   witnesses(fixes, suspect, tolerance)
+}
+
+// There's someone to answer for all blame, and it's never a source with a sensor that agrees.
+pub proof fn blame_has_its_voters(fixes: [Fix], suspect: Fix, tolerance: Margin) {
+  spec against = sources_against(fixes, suspect, tolerance)
+  claim is_outvoted(fixes, suspect, tolerance) == not against.is_empty()
+  claim every source in against { is_reporting(fixes, source) }
+  claim every fix in fixes { not (against.has(fix.source) and agree(fix, suspect, tolerance)) }
 }
 
 // Sensors that echo others on their own source change nobody's standing, however many there are.

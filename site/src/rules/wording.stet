@@ -14,7 +14,7 @@ pub fn label(finding: Finding) -> Str {
       :strayed => "Strayed"
     }
     :undecided(..) => "Undecided"
-    :maybe_frozen => "May have frozen"
+    :maybe_frozen | :voted_stuck(_) => "May have frozen"
     :silent => "Silent"
   }
 }
@@ -23,7 +23,7 @@ pub fn label(finding: Finding) -> Str {
 pub fn tone(finding: Finding) -> Literal {
   match finding.event {
     :fault(_) => "tone-outvoted"
-    :undecided(..) | :maybe_frozen => "tone-undecided"
+    :undecided(..) | :maybe_frozen | :voted_stuck(_) => "tone-undecided"
     :silent => "tone-silent"
   }
 }

@@ -27,6 +27,12 @@ pub view Help() {
           <strong>"A majority can be wrong. "</strong>
           "If two sources fail in the same way, they outvote the healthy one. Mark whatever they have in common under Sensors."
         </p>
+        <p>
+          <strong>"Stuck sensors still vote. "</strong>
+          "A sensor is stuck if its reading has been exactly the same for 30 seconds or more, and was different earlier in the log. "
+          "If every sensor that outvotes another is stuck, the finding says so, and each is listed as “May have frozen”. "
+          "This can warn needlessly in a log without noise, and it misses sensors that were frozen from the first row."
+        </p>
       </div>
       <div class="stack">
         <h2>"Keys"</h2>

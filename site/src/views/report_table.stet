@@ -62,7 +62,7 @@ fn entry(index: Int, finding: Finding) -> Entry {
     label: wording.label(finding),
     size: finding.size(),
     lasted: duration(session.instants, finding.rows),
-    account: report.account(finding, session.instants),
+    account: report.account(finding, session.sensors, session.instants),
   }
 }
 

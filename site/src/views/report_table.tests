@@ -1,4 +1,4 @@
-import test_tabs { css, open_tab }
+import test_tabs { css, open_tab, role }
 
 with test_tabs
 
@@ -33,4 +33,28 @@ test "the report can be downloaded" {
   [file] = tab.downloads() else panic("there should be one download")
   expect file.name == "position-report.txt"
   expect file.text().contains("02:16:10  Taut wire: Froze")
+}
+
+test "two frozen sensors that outvote a third are named on the page, in the download and in Help" {
+  var text = "sensor,GPS,satellite,0,0\nsensor,Sonar,acoustic,0,0\nsensor,Wire,wire,0,0\n"
+  text.add("time,heading,GPS north,GPS east,Sonar north,Sonar east,Wire north,Wire east")
+  for at in 0..120 {
+    frozen = F64(min(at, 20)) / 10.0
+    text.add("\n{at},0,{F64(at) / 10.0},0,{frozen},0,{frozen},0")
+  }
+
+  tab = open_tab("/")
+  tab.click("Paste a log")
+  tab.paste("Readings", text)
+  tab.click("Open")
+  labels: List<Text> = ["Drifted", "May have frozen", "May have frozen"]
+  expect tab.texts(css(".details .label")) == labels
+    and tab.texts(css(".sensor-lane .caption")) == labels
+  expect tab.texts(css(".details .sensors")) == ["GPS", "Sonar", "Wire"]
+  expect tab.texts(css(".onset")) == List.filled(3, Text("00:00:20"))
+  expect tab.texts(css(".account"))[0].ends_with("Sonar and Wire may have frozen.")
+  tab.click("Download report")
+  expect tab.downloads()[0].text().contains("Sonar and Wire may have frozen.")
+  tab.click("Help")
+  expect tab.has_text(role(:dialog), "exactly the same for 30 seconds or more")
 }

@@ -1,0 +1,31 @@
+// Finds blame that rests on the word of stuck sensors alone. On a ship that holds still, any two
+// frozen sensors agree, so they outvote a healthy third as soon as the ship moves.
+import ./faults { Fault }
+import ./log { second }
+import ./replay { Instant }
+import ./vote { Margin }
+
+const shortest_stick = 30 * second
+
+// At `row` this sensor voted with a reading that it had given ever since the row `since`.
+pub data StuckVote { sensor: Int, row: Int, since: Int }
+
+// The votes against a faulty sensor at each instant when all who cast them were stuck.
+pub fn stuck_votes(instants: [Instant], fault: Fault, tolerance: Margin) -> List<StuckVote> {
+  var found = List<StuckVote>()
+  for row in fault.caught..=fault.last {
+    voters = instants[row].voters_against(fault.sensor, tolerance)
+    votes = voters.filter_map(sensor => stuck_vote(instants, sensor, row))
+    if votes.size == voters.size { found += votes }
+  }
+
+  found
+}
+
+// A sensor is stuck if its reading has long been exactly the same, and was once different.
+fn stuck_vote(instants: [Instant], sensor: Int, row: Int) -> StuckVote? {
+  sighting = try instants[row].sightings[sensor]
+  unchanged = instants[row].time - instants[sighting.first_row].time
+  if not sighting.has_changed or unchanged < shortest_stick { return none }
+  StuckVote { sensor, row, since: sighting.first_row }
+}
