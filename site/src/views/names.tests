@@ -84,3 +84,18 @@ test "eight long names can be read in the overhead view" {
     expect_readable(tab, fitted.map(it => it.0), ".sensor-name", ".overhead")
   }
 }
+
+test "so can the widest names, which differ in one letter, on one mast and far out of the view" {
+  set_time_limit(120s)
+  for (letter, heading) in [("W", 270.0), ("m", 135.0), ("水", 0.0)] {
+    names = List.filled_by(8, i => "{letter.repeat(10)}{i}{letter.repeat(9)}")
+    tab = open_with(names.map(name => (name, 30, 0)), heading, 2.0)
+    for width in [1280, 1024, 390] {
+      tab.resize(width, 800)
+      expect_whole_in_lists(tab, names)
+      expect_readable(tab, names, ".sensor-name", ".overhead")
+    }
+
+    tab.close()
+  }
+}
