@@ -17,6 +17,7 @@ li + li { border-top: 1px solid var(--rule) }
 .source small { display: block; color: var(--foreground); font-size: inherit }
 
 .members { flex: 1; min-width: 0 }
-.member { display: grid; grid-template-columns: minmax(3rem, 1fr) auto auto 4.7rem; align-items: center; gap: 0.5rem }
+.member { display: grid; grid-template-columns: minmax(3rem, 1fr) auto 4.7rem; align-items: center; gap: 0.5rem }
+.who { display: flex; flex-wrap: wrap; align-items: center; justify-content: space-between; gap: 0 0.5rem }
 .member small { color: var(--quiet); font-size: 0.7rem }
-strong { grid-column: 4; color: var(--tone); font-weight: 600; text-align: right }
+strong { grid-column: 3; color: var(--tone); font-weight: 600; text-align: right }

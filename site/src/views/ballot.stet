@@ -45,12 +45,14 @@ view Voter(source: Source) {
 
 view Member(sensor: Int) {
   <div class="member">
-    <SensorName index={sensor}/>
+    <div class="who">
+      <SensorName index={sensor} is_whole={true}/>
+      if viewport.instant.sightings[sensor] is some(sighting) {
+        unchanged = viewport.instant.time - session.times[sighting.first_row]
+        if unchanged > longest_hold { <small>"same for {units.period(unchanged)}"</small> }
+      }
+    </div>
     if viewport.instant.sightings[sensor] is some(sighting) {
-      unchanged = viewport.instant.time - session.times[sighting.first_row]
-      <small>
-        if unchanged > longest_hold { "same for {units.period(unchanged)}" }
-      </small>
       <span class="gap">{sighting.gap.map(units.distance) else ""}</span>
       <strong class="tone-{sighting.standing.name}">
         {wording.standing_word(sighting.standing)}

@@ -1,11 +1,14 @@
 .lanes { display: grid; gap: 3px; margin-top: 0.7rem }
-.lane { position: relative; height: 1.25rem; background: var(--well); font-size: 0.72rem }
-.vote-lane { height: 1.5rem; margin-top: 3px; font-weight: 600 }
+.lane { position: relative; display: flex; min-height: 1.25rem; background: var(--well); font-size: 0.72rem }
+.vote-lane { min-height: 1.5rem; margin-top: 3px; font-weight: 600 }
 
-.lane-name, .cell, .caption { position: absolute; inset-block: 0; display: flex; align-items: center }
-.lane-name { right: 100%; width: var(--gutter); padding-right: 0.3rem; font-size: 0.78rem }
+.lane-name, .cell, .caption { display: flex; align-items: center }
+.cell, .caption, svg { position: absolute; inset-block: 0 }
 
-svg { display: block; width: 100%; height: 100% }
+/* A name that's too long for the gutter wraps, and its lane grows to hold it. */
+.lane-name { width: var(--gutter); margin-left: calc(-1 * var(--gutter)); padding: 1px 0.3rem 1px 0; font-size: 0.78rem; line-height: 1.15 }
+
+svg { left: 0; width: 100%; height: 100% }
 
 .tone-agreed, .tone-unchecked { --strength: 22% }
 .tone-outvoted { --strength: 58% }

@@ -22,7 +22,7 @@ view SensorLane(sensor: Int) {
   live captions = @own.map(it => (it, it.witnessed_rows(session.instants)))
 
   <div class="lane sensor-lane" data-sensor="{sensor}">
-    <div class="lane-name"><SensorName index={sensor}/></div>
+    <div class="lane-name"><SensorName index={sensor} is_whole={true}/></div>
     <svg viewBox="0 0 {shapes.width} {shapes.height}" preserveAspectRatio="none" aria-hidden="true">
       for standing in Standing.all {
         <path

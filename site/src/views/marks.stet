@@ -9,10 +9,10 @@ pub table outline(kind: Kind) -> Str {
   :other     => "M0-5.5L5.5 0L0 5.5L-5.5 0Z"
 }
 
-pub view SensorName(index: Int) {
+pub view SensorName(index: Int, is_whole: Bool = false) {
   sensor = session.sensors.get(index) else return
 
-  <span class="name sensor-{index}">
+  <span class="name sensor-{index}" class.whole={is_whole}>
     <svg viewBox="-6 -6 12 12" aria-hidden="true"><path d={outline(sensor.kind)}/></svg>
     <span>{sensor.name}</span>
   </span>

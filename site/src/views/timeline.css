@@ -1,5 +1,6 @@
 /* The gutter holds the axes' numbers and the lanes' names. */
 .timeline { --gutter: 5.6rem }
+.timeline.long-names { --gutter: 9.5rem }
 .charts, .overview { position: relative; margin: 0 0.6rem 0 var(--gutter) }
 
 .toolbar, footer { display: flex; flex-wrap: wrap; align-items: center; gap: 0.35rem }
@@ -45,5 +46,6 @@ footer { justify-content: space-between; margin-top: 0.6rem }
 
 @media (width < 40rem) {
   .timeline { --gutter: 4.9rem; padding-inline: 0.5rem }
+  .timeline.long-names { --gutter: 6rem }
   .time-axis span:nth-child(odd) { display: none }
 }

@@ -13,8 +13,13 @@ import ./lanes
 import ./plots
 import ./sensor_form { Tolerance }
 
+// About this many letters of a name fit the usual gutter.
+const gutter_letters = 9
+
 pub view Timeline() {
-  <section id="timeline" class="panel timeline" aria-label="Timeline">
+  live has_long_names = session.sensors.any(sensor => sensor.name.char_count() > gutter_letters)
+
+  <section id="timeline" class="panel timeline" class.long-names={@has_long_names} aria-label="Timeline">
     <Toolbar/>
     <div class="charts">
       <plots.Disagreement/>
