@@ -20,6 +20,7 @@ path { vector-effect: non-scaling-stroke }
 
 .step { stroke: var(--ink); stroke-dasharray: 2 3 }
 .sensor-name { fill: var(--ink); paint-order: stroke; stroke: var(--well); stroke-width: 3px; stroke-linejoin: round; font-weight: 600 }
+.pointer { stroke: var(--ink); opacity: 0.8 }
 .mark { fill: var(--ink); stroke: var(--well) }
 .halo { fill: none; stroke: var(--tone); stroke-width: 2 }
 

@@ -20,10 +20,12 @@ const lens_y = 250.0
 const lens_radius = 92.0
 const trail_rows = 30
 
-// Names keep off the reference point and the close-up.
+// Names keep off the reference point, the close-up, the compass and the scale.
 const keep_clear = [
   Patch { x: ship_x, y: ship_y, half_width: 4.0, half_height: 4.0 },
   Patch { x: lens_x, y: lens_y, half_width: lens_radius, half_height: lens_radius },
+  Patch { x: 18.0, y: 24.0, half_width: 8.0, half_height: 16.0 },
+  Patch { x: 65.0, y: height - 15.0, half_width: 55.0, half_height: 7.0 },
 ]
 
 live hull = hull_for(session.sensors)
@@ -151,14 +153,22 @@ view Names() {
     some((sensor, Spot { x, y, name: session.sensors[sensor].name }))
   })
 
-  live places = place_names(@shown.map(it => it.1), keep_clear)
+  live places = place_names(@shown.map(it => it.1), keep_clear, width, height)
 
+  // A name that had to move away has a line back to its mark.
+  for i, (sensor, spot) in @shown key sensor {
+    if @places[i].detour(spot) == 0.0 { continue }
+    (x, y) = @places[i].nearest_to(spot)
+    <path class="pointer sensor-{sensor}" d="M{spot.x} {spot.y}L{x} {y}"/>
+  }
   for i, (sensor, spot) in @shown key sensor {
     <text
       class="sensor-name sensor-{sensor}"
       x={@places[i].x}
       y={@places[i].y + 4.0}
       text-anchor="middle"
+      textLength={@places[i].text_length()}
+      lengthAdjust="spacingAndGlyphs"
     >
       {spot.name}
     </text>

@@ -27,7 +27,7 @@ test "wherever the marks are, each name is inside the view and clear of the othe
     name: "W".repeat(letters),
   })
 
-  names = place_names(spots, keep_clear)
+  names = place_names(spots, keep_clear, width, height)
   expect names.size == spots.size
   for i, name in names {
     expect name.half_width <= name.x <= width - name.half_width
