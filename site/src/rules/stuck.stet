@@ -2,7 +2,7 @@
 // frozen sensors agree, so they outvote a healthy third as soon as the ship moves.
 import ./faults { Fault }
 import ./log { second }
-import ./replay { Instant }
+import ./replay { Instant, Sighting }
 import ./vote { Margin }
 
 const shortest_stick = 30 * second
@@ -14,6 +14,9 @@ pub data StuckVote { sensor: Int, row: Int, since: Int }
 pub fn stuck_votes(instants: [Instant], fault: Fault, tolerance: Margin) -> List<StuckVote> {
   var found = List<StuckVote>()
   for row in fault.caught..=fault.last {
+    // Blame takes two voters, so in most logs this saves counting the vote again.
+    stuck = instants[row].sightings.count(each => each is some(it) and is_stuck(instants, row, it))
+    if stuck < 2 { continue }
     voters = instants[row].voters_against(fault.sensor, tolerance)
     votes = voters.filter_map(sensor => stuck_vote(instants, sensor, row))
     if votes.size == voters.size { found += votes }
@@ -22,10 +25,13 @@ pub fn stuck_votes(instants: [Instant], fault: Fault, tolerance: Margin) -> List
   found
 }
 
-// A sensor is stuck if its reading has long been exactly the same, and was once different.
 fn stuck_vote(instants: [Instant], sensor: Int, row: Int) -> StuckVote? {
   sighting = try instants[row].sightings[sensor]
-  unchanged = instants[row].time - instants[sighting.first_row].time
-  if not sighting.has_changed or unchanged < shortest_stick { return none }
+  if not is_stuck(instants, row, sighting) { return none }
   StuckVote { sensor, row, since: sighting.first_row }
+}
+
+// A sensor is stuck if its reading has long been exactly the same, and was once different.
+fn is_stuck(instants: [Instant], row: Int, sighting: Sighting) -> Bool {
+  sighting.has_changed and instants[row].time - instants[sighting.first_row].time >= shortest_stick
 }
