@@ -38,7 +38,9 @@ pub proof fn blame_has_its_voters(fixes: [Fix], suspect: Fix, tolerance: Margin)
   spec against = sources_against(fixes, suspect, tolerance)
   claim is_outvoted(fixes, suspect, tolerance) == not against.is_empty()
   claim every source in against { is_reporting(fixes, source) }
-  claim every fix in fixes { not (against.has(fix.source) and agree(fix, suspect, tolerance)) }
+  claim every fix in fixes {
+    not (against.has(fix.source) and agree(fix, suspect, tolerance))
+  }
 }
 
 // Sensors that echo others on their own source change nobody's standing, however many there are.

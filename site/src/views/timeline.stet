@@ -19,7 +19,12 @@ const gutter_letters = 9
 pub view Timeline() {
   live has_long_names = session.sensors.any(sensor => sensor.name.char_count() > gutter_letters)
 
-  <section id="timeline" class="panel timeline" class.long-names={@has_long_names} aria-label="Timeline">
+  <section
+    id="timeline"
+    class="panel timeline"
+    class.long-names={@has_long_names}
+    aria-label="Timeline"
+  >
     <Toolbar/>
     <div class="charts">
       <plots.Disagreement/>
