@@ -71,7 +71,7 @@ fn explain(
 ) -> Fault {
   outvoted = instants[stretch.first..=stretch.last].filter(it => it.standing(sensor) == :outvoted)
   worst = outvoted.filter_map(it => it.offset(sensor)).max_by(offset => offset.length())
-    else panic("a sensor is only outvoted while other sources stand")
+    else panic("a sensor is only outvoted while other sources report")
   fault = Fault {
     sensor,
     pattern: :strayed,

@@ -1,4 +1,4 @@
-import ./helpers { log_of, mount_at, north, steady_log, three_sensors, tolerance }
+import ./helpers { log_of, north, sensors_on, steady_log, three_sensors, tolerance }
 import ./log { Log }
 import ./replay { replay }
 
@@ -112,4 +112,21 @@ test "a slow drift in coarse readings isn't taken for a freeze" {
 
   [found] = wire_faults(coarse) else panic("there should be one fault")
   expect found.pattern is :drifted(_) and (found.onset - 110).abs() <= 10
+}
+
+// Five sources are on a ring, too far apart to agree. S5 shares a source with S0, and is in the
+// middle, where it agrees with them all.
+test "a sensor is listed even if every sensor that's independent of it is outvoted too" {
+  ring = log_of(
+    sensors_on([0, 1, 2, 3, 4, 0]),
+    5,
+    _ => 0.0,
+    (i, _) => if i == 5 { Point {} } else { Point.toward(72.0 * F64(i), 2.9) },
+  )
+  instants = replay(ring, tolerance)
+  expect instants[0].sensors_that_are(:outvoted) == [0, 1, 2, 3, 4]
+  [found] = faults(instants, 0, tolerance) else panic("there should be one fault")
+
+  // The middle of the other four is a quarter of the ring's radius south of its center.
+  expect found.worst.minus(north(1.25 * 2.9)).is_within(2)
 }

@@ -1,6 +1,9 @@
 // Builds logs for tests, with its own trigonometry, so that it shares no slip with the rules.
+import ./findings { findings }
 import ./geometry { Mount, Point }
 import ./log { Log, Row, Sensor }
+import ./replay { replay }
+import ./wording
 
 pub const tolerance = 3000
 
@@ -57,4 +60,21 @@ pub fn steady_log(seconds: Size, ship: fn(Int, Int) -> Point?) -> Log {
 pub fn centered_log(seconds: Size, place: fn(Int, Int) -> F64?) -> Log {
   sensors = three_sensors.map(sensor => Sensor { ..sensor, mount: Mount {} })
   log_of(sensors, seconds, _ => 0.0, (i, at) => place(i, at).map(north))
+}
+
+// Sensors named S0, S1 and so on, on these sources, and all mounted at the reference point.
+pub fn sensors_on(sources: [Int]) -> List<Sensor> {
+  List.filled_by(sources.size, i => Sensor {
+    name: "S{i}",
+    kind: :other,
+    mount: Mount {},
+    source: sources[i],
+  })
+}
+
+// Each finding's sensors, label and rows.
+pub fn labels(log: Log) -> List<Text> {
+  findings(replay(log, tolerance), log.sensors.size, tolerance).map(
+    it => "{wording.names(log.sensors, it.sensors)} {wording.label(it)} {it.rows.first}-{it.rows.last}"
+  )
 }

@@ -114,9 +114,16 @@ pub fn Instant.center(self) -> Point? {
 }
 
 // The step to this sensor's position from where the sources that are independent of it put the
-// ship.
+// ship. Sensors that are scattered around one in the middle can all outvote each other, and then
+// there's only their word to go by.
 pub fn Instant.offset(self, sensor: Int) -> Point? {
   fix = try @sightings[sensor]?.fix
   others = every_source.filter(source => source != fix.source)
-  fix.position.minus(try mean(others.filter_map(source => @position_by(source))))
+  ship = mean(others.filter_map(source => @position_by(source)))
+    else mean(others.filter_map(source => @position_by_all_of(source)))
+  fix.position.minus(try ship)
+}
+
+fn Instant.position_by_all_of(self, source: Source) -> Point? {
+  mean(@fixes().filter(fix => fix.source == source).map(fix => fix.position))
 }

@@ -1,6 +1,5 @@
 import ./findings { Finding, findings }
-import ./geometry { Mount }
-import ./helpers { centered_log, log_of, north, three_sensors, tolerance }
+import ./helpers { centered_log, labels, log_of, north, sensors_on, three_sensors, tolerance }
 import ./log { Log, Sensor }
 import ./replay { replay }
 import ./report { write_report }
@@ -40,12 +39,6 @@ test "sensors whose readings have never changed aren't stuck" {
     00:00:20  GPS: Drifted, 9.9 m, for 1 min 39 s
     It slid north, at first by 6.00 m a minute, and was up to 9.9 m out. Outvoted from 00:00:51.
     """
-}
-
-fn labels(log: Log) -> List<Text> {
-  findings(replay(log, tolerance), log.sensors.size, tolerance).map(
-    it => "{wording.names(log.sensors, it.sensors)} {wording.label(it)} {it.rows.first}-{it.rows.last}"
-  )
 }
 
 fn has_warning(log: Log) -> Bool { report_on(log).any(line => line.contains("may have frozen")) }
@@ -184,13 +177,7 @@ test "the report says so just when a sensor is blamed on the word of stuck senso
     + more[..min(more.size, 2)].map(((source, spells)) => (Int(source), spells))
   sources = drawn.map(it => it.0)
   columns = drawn.map(it => column(it.1)[..row_count].list())
-  sensors = List.filled_by(drawn.size, i => Sensor {
-    name: "S{i}",
-    kind: :other,
-    mount: Mount {},
-    source: sources[i],
-  })
-
+  sensors = sensors_on(sources)
   instants =
     replay(log_of(sensors, row_count, _ => 0.0, (i, at) => columns[i][at].map(north)), tolerance)
   found = findings(instants, sensors.size, tolerance)
