@@ -5,7 +5,7 @@ import ./geometry { Point }
 import ./log { second }
 import ./replay { Instant }
 import ./stretches { Mark, Stretch, stretches }
-import ./track { longest_hold }
+import ./due { longest_hold }
 import ./vote { Margin }
 
 // A sensor has `strayed` if its readings don't show how it went wrong, as when it starts out wrong.

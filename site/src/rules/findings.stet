@@ -5,7 +5,7 @@ import ./log { second }
 import ./replay { Instant }
 import ./stretches { Mark, Stretch, stretches }
 import ./stuck { StuckVote, stuck_votes }
-import ./track { longest_hold }
+import ./due { longest_hold }
 import ./vote { Margin, Source, every_source }
 
 // Why a disagreement can't be decided. It's `borderline` if some sensor agrees with both sides.

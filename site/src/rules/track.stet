@@ -2,140 +2,128 @@
 //
 // A slow sensor's column has blanks or repeats between its readings. Moving an old reading with a
 // new heading would make that sensor look wrong in every turn. So a reading keeps the heading that
-// it was taken at, and is given slack for how far the ship may have moved since.
+// it was taken at, and is given slack for how far the ship may have moved since. Slack can also
+// hide a fault, so a reading gets none where the log shows that it isn't out of date.
+import ./due { stated_rows }
 import ./geometry { Mount, Point, metre, turn_between }
 import ./log { Log, Row, second }
-import ./vote { Fix, widest_margin }
-
-// A reading that's repeated for longer than this is taken to be the sensor's present answer, and
-// none stands over blanks for longer.
-pub const longest_hold = 10 * second
+import ./runs { Run, runs, usual_pace }
+import ./vote { Fix, Source, widest_margin }
 
 // The ship may turn about any point this near the reference point, or as far out as any sensor.
 const least_reach = 50 * metre
+
+// In degrees. A reading that outlasts such a turn isn't merely slow to show it.
+const telling_turn = 5.0
 
 // `first_row` is where the sensor began to give this very reading, and `has_changed` says that it
 // gave another before. `swung` is the part of the fix's slack that's for the ship's turn since the
 // reading was taken.
 pub data Placed { reading: Point, first_row: Int, has_changed: Bool, fix: Fix, swung: Int }
 
-// A reading that differs from the one before it. Its speeds are in millimetres a second.
-data Fresh {
-  row: Int,
-  reading: Point,
-  position: Point,
-  is_change: Bool = false,
-  speed: Int = 0,
-  earlier_speed: Int = 0,
+// One sensor's readings, and what's known of them as a whole. `outlasts_turn` has an item for each
+// run.
+data Column {
+  source: Source,
+  mount: Mount,
+  reach: Int,
+  pace: Int,
+  runs: List<Run>,
+  outlasts_turn: List<Bool>,
 }
 
 // The result has an item for each row, which is none where the sensor is silent.
 pub fn track(log: Log, sensor: Int) -> List<Placed?> {
-  (rows, mount) = (log.rows[..], log.sensors[sensor].mount)
-  reach = max(least_reach, log.sensors.map(each => each.mount.length()).max() else 0)
-  pace = usual_pace(rows, sensor)
-  var placed = List<Placed?>(), latest: Fresh? = none
-  for at, stated_at in stated_rows(rows, sensor) {
-    stated = stated_at else {
-      placed.push(none)
-      continue
-    }
-
-    reading = rows[stated].readings[sensor] else panic("a stated row has a reading")
-    fresh = freshen(rows, stated, reading, mount, latest)
-    is_held = rows[stated].time - rows[fresh.row].time <= longest_hold
-    taken = rows[if is_held { fresh.row } else { stated }]
-    swung = swing(reach, taken, rows[at])
-    var slack = swung
-    if is_held { slack += fresh.travel(rows[at].time - taken.time) }
-
-    // The log doesn't show just when such a reading was taken, or so at what heading.
-    if not is_held or fresh.row == 0 {
-      slack += widest_swing(reach + mount.length(), rows, stated, pace)
-    }
-
-    fix = Fix {
-      source: log.sensors[sensor].source,
-      position: mount.to_reference(reading, taken.heading),
-      slack: min(slack, widest_margin),
-    }
-
-    placed.push(Placed { reading, first_row: fresh.row, has_changed: fresh.is_change, fix, swung })
-    latest = fresh
-  }
-
-  placed
+  (rows, column) = (log.rows[..], column_of(log, sensor))
+  stated = stated_rows(rows, sensor)
+  List.filled_by(rows.size, at => stated[at].map(row => column.place(rows, row, at)))
 }
 
-fn freshen(rows: [Row], row: Int, reading: Point, mount: Mount, earlier: Fresh?) -> Fresh {
-  position = mount.to_reference(reading, rows[row].heading)
-  before = earlier else return Fresh { row, reading, position }
-  if before.reading == reading { return before }
-  wait = rows[row].time - rows[before.row].time
-  speed = position.minus(before.position).length() * second / wait
-  Fresh { row, reading, position, is_change: true, speed, earlier_speed: before.speed }
+fn column_of(log: Log, sensor: Int) -> Column {
+  all = runs(log.rows, sensor)
+  pace = usual_pace(log.rows, all)
+  Column {
+    source: log.sensors[sensor].source,
+    mount: log.sensors[sensor].mount,
+    reach: max(least_reach, log.sensors.map(each => each.mount.length()).max() else 0),
+    pace,
+    runs: all,
+    outlasts_turn: all.map(run => outlasts_turn(log.rows, sensor, run, pace)),
+  }
+}
+
+// Places the reading of the row `stated`, which stands for the row `at`.
+fn Column.place(self, rows: [Row], stated: Int, at: Int) -> Placed {
+  nth = @runs.partition_point(run => run.last < stated)
+  run = @runs[nth]
+  taken = if run.is_old(rows) { run.first } else { stated }
+  swung = swing(@reach, turn(rows[taken], rows[at]))
+  unseen = swing(@reach + @mount.length(), @unseen_turn(rows, nth, taken))
+  travel = if run.is_old(rows) { @travel(rows, nth, rows[at].time - rows[taken].time) } else { 0 }
+  fix = Fix {
+    source: @source,
+    position: @mount.to_reference(run.reading, rows[taken].heading),
+    slack: min(swung + unseen + travel, widest_margin),
+  }
+
+  Placed { reading: run.reading, first_row: run.first, has_changed: nth > 0, fix, swung }
+}
+
+// The turn that a reading may not have shown yet. There's none if it outlasts a turn, since then
+// the ship turns about this sensor, or it's frozen. But the ship may go on to turn about another
+// point, so the end of such a run keeps the benefit of the doubt, unless the next is like it.
+fn Column.unseen_turn(self, rows: [Row], nth: Int, row: Int) -> F64 {
+  run = @runs[nth]
+  is_ending = rows[run.last].time - rows[row].time < @pace
+  is_current = @outlasts_turn[nth] and (not is_ending or (@outlasts_turn.get(nth + 1) else true))
+  if is_current { 0.0 } else { turn_since_taken(rows, run, row, @pace) }
+}
+
+// Whether the sensor must have read the same at two headings that are well apart.
+fn outlasts_turn(rows: [Row], sensor: Int, run: Run, pace: Int) -> Bool {
+  if run.is_old(rows) { return false }
+  enough = telling_turn + turn_since_taken(rows, run, run.first, pace)
+  for row in run.first..=run.last {
+    spare = turn(rows[run.first], rows[row]) - enough
+    if spare < 0.0 or rows[row].readings[sensor] is none { continue }
+    if spare >= turn_since_taken(rows, run, row, pace) { return true }
+  }
+
+  false
+}
+
+// The most that the ship can have turned between taking a run's reading and giving it in this row.
+fn turn_since_taken(rows: [Row], run: Run, row: Int, pace: Int) -> F64 {
+  earliest = rows[row].time - pace
+  from = rows.partition_point(each => each.time <= earliest)
+  since = widest_turn(rows[max(from, run.first)..=row], rows[row])
+  if run.first > 0 or from > 0 { return since }
+
+  // The reading may be older than the log. The ship is taken to have turned as it goes on to.
+  until = rows.partition_point(each => each.time < rows[0].time + pace)
+  since + widest_turn(rows[..until], rows[0])
 }
 
 // This goes by the lesser of the last two speeds, so that a jump isn't taken for the ship's travel.
-fn Fresh.travel(self, wait: Int) -> Int { min(@speed, @earlier_speed) * wait / second }
-
-// The farthest that a point moves between two rows, if it's this far from the pivot.
-fn swing(radius: Int, from: Row, to: Row) -> Int {
-  angle = turn_between(from.heading, to.heading).abs().to_radians()
-  (F64(radius) * angle).ceil().to_int_clamped()
+fn Column.travel(self, rows: [Row], nth: Int, wait: Int) -> Int {
+  if wait == 0 or nth < 2 { return 0 }
+  min(@speed_into(rows, nth), @speed_into(rows, nth - 1)) * wait / second
 }
 
-// The same, between one row and any that's less than `within` from it.
-fn widest_swing(radius: Int, rows: [Row], at: Int, within: Int) -> Int {
-  from = rows.partition_point(row => row.time <= rows[at].time - within)
-  to = rows.partition_point(row => row.time < rows[at].time + within)
-  rows[from..to].map(row => swing(radius, row, rows[at])).max() else 0
+// How fast the reference point moved from the run before to this one, in millimetres a second.
+fn Column.speed_into(self, rows: [Row], nth: Int) -> Int {
+  (before, after) = (@runs[nth - 1], @runs[nth])
+  from = @mount.to_reference(before.reading, rows[before.first].heading)
+  to = @mount.to_reference(after.reading, rows[after.first].heading)
+  to.minus(from).length() * second / (rows[after.first].time - rows[before.first].time)
 }
 
-// How long a sensor usually takes to give a different reading.
-fn usual_pace(rows: [Row], sensor: Int) -> Int {
-  var changes = List<Int>(), latest: Point? = none
-  for row in rows {
-    reading = row.readings[sensor] else continue
-    if latest is some(before) and before != reading { changes.push(row.time) }
-    latest = reading
-  }
+// In degrees, either way.
+fn turn(from: Row, to: Row) -> F64 { turn_between(from.heading, to.heading).abs() }
 
-  min(longest_hold, median(waits_between(changes)) else longest_hold)
-}
+fn widest_turn(rows: [Row], to: Row) -> F64 { rows.map(row => turn(row, to)).max() else 0.0 }
 
-fn waits_between(times: [Int]) -> List<Int> {
-  List.filled_by(max(0, times.size - 1), i => times[i + 1] - times[i])
-}
-
-fn median(waits: [Int]) -> Int? { waits.sorted().get((waits.size - 1) / 2) }
-
-// For each row, the row whose reading stands for it. A reading stands over blanks until the next is
-// due, or until it comes if that's only a little late.
-fn stated_rows(rows: [Row], sensor: Int) -> List<Int?> {
-  var filled = List<Int>(), stated = List<Int?>()
-  for at, row in rows {
-    if row.readings[sensor] is not none { filled.push(at) }
-    stated.push(row.readings[sensor].map(_ => at))
-  }
-
-  waits = waits_between(filled.map(at => rows[at].time))
-  usual_wait = median(waits) else return stated
-  longest_wait = min(longest_hold, usual_wait * 3 / 2)
-
-  // A sensor that has no blanks while it keeps its pace is due in every row, even an early one.
-  skips_rows = List
-    .filled_by(waits.size, i => i)
-    .any(i => waits[i] <= usual_wait and filled[i + 1] > filled[i] + 1)
-  for i, read_at in filled {
-    is_next_in_time = waits.get(i) is some(wait) and wait <= longest_wait
-    for at in read_at + 1..(filled.get(i + 1) else rows.size) {
-      age = rows[at].time - rows[read_at].time
-      is_due = not skips_rows or age >= usual_wait
-      if age > longest_hold or (is_due and not is_next_in_time) { break }
-      stated[at] = read_at
-    }
-  }
-
-  stated
+// The farthest that a point moves in a turn, if it's this far from the pivot.
+fn swing(radius: Int, degrees: F64) -> Int {
+  (F64(radius) * degrees.to_radians()).ceil().to_int_clamped()
 }

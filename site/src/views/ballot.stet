@@ -1,6 +1,6 @@
 // How the vote went at the picked instant, source by source.
 import ../rules/log { source_letter }
-import ../rules/track { longest_hold }
+import ../rules/due { longest_hold }
 import ../rules/units
 import ../rules/vote { Source, every_source }
 import ../rules/wording

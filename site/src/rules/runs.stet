@@ -1,0 +1,36 @@
+// Splits a sensor's column into runs of the very same reading, and says what each run means.
+//
+// A slow sensor's column may repeat an old reading until there's a new one. But so does that of a
+// sensor that has frozen, or is really where it was. Only the length of the run tells them apart.
+import ./due { longest_hold, median, waits_between }
+import ./geometry { Point }
+import ./log { Row }
+
+// The rows from `first` to `last` have this reading or a blank, and those two have the reading.
+pub data Run { reading: Point, first: Int, last: Int }
+
+pub fn runs(rows: [Row], sensor: Int) -> List<Run> {
+  var found = List<Run>()
+  for at, row in rows {
+    reading = row.readings[sensor] else continue
+    if found.last()?.reading == reading {
+      found[found.size - 1].last = at
+    } else {
+      found.push(Run { reading, first: at, last: at })
+    }
+  }
+
+  found
+}
+
+// How long a sensor usually takes to give a different reading.
+pub fn usual_pace(rows: [Row], all: [Run]) -> Int {
+  changes = all[min(1, all.size)..].map(run => rows[run.first].time)
+  min(longest_hold, median(waits_between(changes)) else longest_hold)
+}
+
+// A short run is one old reading, taken in its first row. A longer one is the sensor's present
+// answer in each of its rows.
+pub fn Run.is_old(self, rows: [Row]) -> Bool {
+  rows[@last].time - rows[@first].time <= longest_hold
+}
