@@ -29,8 +29,11 @@ pub fn usual_pace(rows: [Row], all: [Run]) -> Int {
   min(longest_hold, median(waits_between(changes)) else longest_hold)
 }
 
+// A sensor may miss one reading, so what it repeats may be up to this old.
+pub fn longest_lag(pace: Int) -> Int { 2 * pace }
+
 // A short run is one old reading, taken in its first row. A longer one is the sensor's present
 // answer in each of its rows.
-pub fn Run.is_old(self, rows: [Row]) -> Bool {
-  rows[@last].time - rows[@first].time <= longest_hold
+pub fn Run.is_old(self, rows: [Row], pace: Int) -> Bool {
+  rows[@last].time - rows[@first].time <= max(longest_hold, longest_lag(pace))
 }

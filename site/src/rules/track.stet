@@ -7,14 +7,14 @@
 import ./due { stated_rows }
 import ./geometry { Mount, Point, metre, turn_between }
 import ./log { Log, Row, second }
-import ./runs { Run, runs, usual_pace }
+import ./runs { Run, longest_lag, runs, usual_pace }
 import ./vote { Fix, Source, widest_margin }
 
 // The ship may turn about any point this near the reference point, or as far out as any sensor.
 const least_reach = 50 * metre
 
 // In degrees. A reading that outlasts such a turn isn't merely slow to show it.
-const telling_turn = 5.0
+const telling_turn = 2.0
 
 // `first_row` is where the sensor began to give this very reading, and `has_changed` says that it
 // gave another before. `swung` is the part of the fix's slack that's for the ship's turn since the
@@ -56,10 +56,11 @@ fn column_of(log: Log, sensor: Int) -> Column {
 fn Column.place(self, rows: [Row], stated: Int, at: Int) -> Placed {
   nth = @runs.partition_point(run => run.last < stated)
   run = @runs[nth]
-  taken = if run.is_old(rows) { run.first } else { stated }
+  is_old = run.is_old(rows, @pace)
+  taken = if is_old { run.first } else { stated }
   swung = swing(@reach, turn(rows[taken], rows[at]))
   unseen = swing(@reach + @mount.length(), @unseen_turn(rows, nth, taken))
-  travel = if run.is_old(rows) { @travel(rows, nth, rows[at].time - rows[taken].time) } else { 0 }
+  travel = if is_old { @travel(rows, nth, rows[at].time - rows[taken].time) } else { 0 }
   fix = Fix {
     source: @source,
     position: @mount.to_reference(run.reading, rows[taken].heading),
@@ -74,14 +75,14 @@ fn Column.place(self, rows: [Row], stated: Int, at: Int) -> Placed {
 // point, so the end of such a run keeps the benefit of the doubt, unless the next is like it.
 fn Column.unseen_turn(self, rows: [Row], nth: Int, row: Int) -> F64 {
   run = @runs[nth]
-  is_ending = rows[run.last].time - rows[row].time < @pace
+  is_ending = rows[run.last].time - rows[row].time < longest_lag(@pace)
   is_current = @outlasts_turn[nth] and (not is_ending or (@outlasts_turn.get(nth + 1) else true))
   if is_current { 0.0 } else { turn_since_taken(rows, run, row, @pace) }
 }
 
 // Whether the sensor must have read the same at two headings that are well apart.
 fn outlasts_turn(rows: [Row], sensor: Int, run: Run, pace: Int) -> Bool {
-  if run.is_old(rows) { return false }
+  if run.is_old(rows, pace) { return false }
   enough = telling_turn + turn_since_taken(rows, run, run.first, pace)
   for row in run.first..=run.last {
     spare = turn(rows[run.first], rows[row]) - enough
@@ -94,7 +95,7 @@ fn outlasts_turn(rows: [Row], sensor: Int, run: Run, pace: Int) -> Bool {
 
 // The most that the ship can have turned between taking a run's reading and giving it in this row.
 fn turn_since_taken(rows: [Row], run: Run, row: Int, pace: Int) -> F64 {
-  earliest = rows[row].time - pace
+  earliest = rows[row].time - longest_lag(pace)
   from = rows.partition_point(each => each.time <= earliest)
   since = widest_turn(rows[max(from, run.first)..=row], rows[row])
   if run.first > 0 or from > 0 { return since }

@@ -60,3 +60,90 @@ test "a slow sensor that the ship turns about isn't doubted when it turns about 
 
   expect replay(log, tolerance).all(it => it.verdict() == :agreed)
 }
+
+// The ship turns about `pivot` from second `start`. The third sensor reads once in `pace` seconds,
+// but not at second `missed`. Its column has repeats or blanks between.
+fn slow_in_turn(
+  mount: Mount,
+  pivot: Mount,
+  start: Int,
+  rate: F64,
+  pace: Int,
+  missed: Int?,
+  repeats: Bool,
+) -> Log {
+  var sensors = three_sensors
+  sensors[2].mount = mount
+  headings = List.filled_by(90, at => (F64(max(at - start, 0)) * rate).floor_mod(360.0))
+  var log = log_of(
+    sensors,
+    90,
+    at => headings[at],
+    (_, at) => Point {}.minus(mount_at(pivot, Point {}, headings[at])),
+  )
+  for at in 1..90 {
+    if at % pace == 0 and at != missed { continue }
+    log.rows[at].readings[2] = if repeats { log.rows[at - 1].readings[2] } else { none }
+  }
+
+  log
+}
+
+const aft = Mount { forward: -30_000 }
+const fore = Mount { forward: 30_000 }
+
+test "a slow sensor that misses a reading in a turn isn't blamed, with repeats or with blanks" {
+  expect labels(slow_in_turn(aft, fore, 0, 1.0, 8, 40, each(true, false))).is_empty()
+}
+
+type Start = Int where 0 <= it <= 89
+type Pace = Int where 1 <= it <= 10
+type Rate = Int where -300 <= it <= 300
+
+test "nor is it doubted, whatever its pace, and whenever the turn begins" (
+  mount: (Place, Place),
+  pivot: (Place, Place),
+  start: Start,
+  rate: Rate,
+  pace: Pace,
+  missed: Start,
+) {
+  log = slow_in_turn(
+    Mount { forward: mount.0 * 1000, starboard: mount.1 * 1000 },
+    Mount { forward: pivot.0 * 1000, starboard: pivot.1 * 1000 },
+    start,
+    F64(rate) / 10.0,
+    pace,
+    missed - missed % pace,
+    true,
+  )
+  expect replay(log, tolerance).all(it => it.verdict() == :agreed)
+}
+
+// The wire repeats its reading of second 40 for `length` seconds, and then takes up its pace again.
+fn held_for(pace: Int, length: Int) -> Log {
+  var log = slow_in_turn(aft, fore, 0, 1.0, pace, none, true)
+  fast = slow_in_turn(aft, fore, 0, 1.0, 1, none, true)
+  for at in 41..90 {
+    taken = if at <= 40 + length { 40 } else { at - (at - 41 - length) % pace }
+    log.rows[at].readings[2] = fast.rows[taken].readings[2]
+  }
+
+  log
+}
+
+test "a repeat is an old reading for twice its sensor's pace, or 10 seconds, and no longer" {
+  (pace, longest) = each((1, 10), (4, 10), (8, 16), (10, 20))
+  expect labels(held_for(pace, longest)).is_empty()
+  for length in [longest, longest + 1] {
+    log = held_for(pace, length)
+    row = log.rows[40 + length]
+    heading = if length == longest { 40.0 } else { row.heading }
+    expected = row.readings[2]?.minus(mount_at(aft, Point {}, heading))
+    expect track(log, 2)[40 + length]?.fix.position == expected
+  }
+}
+
+test "a slow sensor that repeats its reading for half a minute of a turn has frozen" {
+  expect labels(held_for(each(1, 4, 8, 10), 30)) == ["Wire Froze 40-70"]
+}
