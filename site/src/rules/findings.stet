@@ -143,7 +143,7 @@ fn movement(instants: [Instant], sensor: Int, source: Source) -> Int {
     own = try instant.sightings[sensor]
     if own.fix.source == source { return none }
     slack = instant.fixes().filter(fix => fix.source == source).map(fix => fix.slack).max()
-    some(((try instant.position_by(source)).minus(own.fix.position), own.swung + try slack))
+    some(((try instant.position_by(source)).minus(own.fix.position), own.fix.slack + try slack))
   })
 
   (start, start_slack) = steps.min_by(((_, slack)) => slack) else return 0

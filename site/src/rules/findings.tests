@@ -71,11 +71,7 @@ fn found_in_turn(pivot: Int, paces: [Int], rate: F64, repeats: Bool = false) -> 
   for i, pace in paces {
     for at in 0..80 {
       if at % pace == 0 { continue }
-      turn.rows[at].readings[i] = if repeats and pace <= 10 {
-        turn.rows[at - 1].readings[i]
-      } else {
-        none
-      }
+      turn.rows[at].readings[i] = if repeats { turn.rows[at - 1].readings[i] } else { none }
     }
   }
 

@@ -10,7 +10,6 @@ pub data Sighting {
   first_row: Int,
   has_changed: Bool,
   fix: Fix,
-  swung: Int,
   standing: Standing,
   gap: Int?,
 }
@@ -32,7 +31,6 @@ fn judge(row: Row, placed: [Placed?], tolerance: Margin) -> Instant {
     first_row: it.first_row,
     has_changed: it.has_changed,
     fix: it.fix,
-    swung: it.swung,
     standing: vote.standing(fixes, it.fix, tolerance),
     gap: gap_to_majority(fixes, it.fix),
   }))

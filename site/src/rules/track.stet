@@ -17,9 +17,8 @@ const least_reach = 50 * metre
 const telling_turn = 2.0
 
 // `first_row` is where the sensor began to give this very reading, and `has_changed` says that it
-// gave another before. `swung` is the part of the fix's slack that's for the ship's turn since the
-// reading was taken.
-pub data Placed { reading: Point, first_row: Int, has_changed: Bool, fix: Fix, swung: Int }
+// gave another before.
+pub data Placed { reading: Point, first_row: Int, has_changed: Bool, fix: Fix }
 
 // One sensor's readings, and what's known of them as a whole. `outlasts_turn` has an item for each
 // run.
@@ -67,7 +66,7 @@ fn Column.place(self, rows: [Row], stated: Int, at: Int) -> Placed {
     slack: min(swung + unseen + travel, widest_margin),
   }
 
-  Placed { reading: run.reading, first_row: run.first, has_changed: nth > 0, fix, swung }
+  Placed { reading: run.reading, first_row: run.first, has_changed: nth > 0, fix }
 }
 
 // The turn that a reading may not have shown yet. There's none if it outlasts a turn, since then

@@ -100,7 +100,7 @@ type Start = Int where 0 <= it <= 89
 type Pace = Int where 1 <= it <= 10
 type Rate = Int where -300 <= it <= 300
 
-test "nor is it doubted, whatever its pace, and whenever the turn begins" (
+test "nor is it doubted or listed, whatever its pace, and whenever the turn begins" (
   mount: (Place, Place),
   pivot: (Place, Place),
   start: Start,
@@ -118,6 +118,11 @@ test "nor is it doubted, whatever its pace, and whenever the turn begins" (
     true,
   )
   expect replay(log, tolerance).all(it => it.verdict() == :agreed)
+  expect labels(log).is_empty()
+}
+
+test "a slow sensor that has long been steady isn't suspected when a turn begins" {
+  expect labels(slow_in_turn(aft, Mount {}, 40, 1.0, 8, none, true)).is_empty()
 }
 
 // The wire repeats its reading of second 40 for `length` seconds, and then takes up its pace again.
