@@ -152,3 +152,71 @@ test "a repeat is an old reading for twice its sensor's pace, or 10 seconds, and
 test "a slow sensor that repeats its reading for half a minute of a turn has frozen" {
   expect labels(held_for(each(1, 4, 8, 10), 30)) == ["Wire Froze 40-70"]
 }
+
+// The slack of a sensor that's mounted 10 m forward, in each row. `place` is in metres north.
+fn slacks(seconds: Size, heading: fn(Int) -> F64, place: fn(Int) -> F64?) -> List<Int?> {
+  sensors = [Sensor { ..three_sensors[0], mount: Mount { forward: 10_000 } }]
+  log = log_of(sensors, seconds, heading, (_, at) => place(at).map(north))
+  track(log, 0).map(each => each?.fix.slack)
+}
+
+// The length in millimetres of an arc, rounded up.
+fn arc(radius_in_metres: Int, degrees: Int) -> Int? {
+  (F64(radius_in_metres * degrees) * 17.453292519943).ceil().to_int()
+}
+
+type Degrees = Int where -9 <= it <= 9
+
+test "an old reading's slack is the swing of a point 50 m out, and a first one's is more" (
+  rate: Degrees,
+  pace: Pace,
+) {
+  found = slacks(
+    4 * pace,
+    at => F64(at * rate).floor_mod(360.0),
+    at => if at % pace == 0 { 0.0 } else { none },
+  )
+  before_the_log = arc(50 + 10, (pace - 1) * rate.abs()) else 0
+  for at, slack in found {
+    swung = arc(50, at % pace * rate.abs()) else 0
+    expect slack == swung + if at < pace { before_the_log } else { 0 }
+  }
+}
+
+test "the swing is that of the farthest sensor, if it's more than 50 m out" {
+  var log = slow_in_turn(aft, Mount {}, 0, 1.0, 8, none, true)
+  log.sensors[0].mount = Mount { forward: 48_000, starboard: -64_000 }
+  expect track(log, 2)[23]?.fix.slack == arc(80, 7)
+}
+
+test "an old reading's slack for travel goes by the lesser of its last two speeds" {
+  // Every 4 seconds it has gone 0.4, 0.8, 9 and 0.2 m.
+  places = [0.0, 0.4, 1.2, 10.2, 10.4]
+  found = slacks(20, _ => 0.0, at => places[at / 4])
+  expect found.chunks(4).list().map(ages => ages.map(slack => slack else -1))
+    == [[0, 0, 0, 0], [0, 0, 0, 0], [0, 100, 200, 300], [0, 200, 400, 600], [0, 50, 100, 150]]
+}
+
+test "a reading that goes on being repeated gets nothing for travel" {
+  expect slacks(40, _ => 0.0, at => F64(min(at, 10))).all(slack => slack == 0)
+}
+
+test "a long run's slack is for the turn in twice its sensor's pace, at its own distance too" {
+  log = slow_in_turn(aft, Mount {}, 41, 0.1, 8, 48, true)
+  expect track(log, 2)[..=41].all(each => each?.fix.slack == 0)
+  expect track(log, 2)[51]?.fix.slack == arc(50 + 30, 1)
+
+  // This one outlasts the turn, but the next reading doesn't.
+  held = track(held_for(4, 30), 2)
+  expect held[40..=62].all(each => each?.fix.slack == 0)
+  expect held[63..=70].all(each => each?.fix.slack == arc(50 + 30, 7))
+}
+
+test "a reading has to outlast a turn of 2 degrees to lose its slack" {
+  for (turned, slack) in [(1.9, 1990), (2.0, 0)] {
+    var log =
+      log_of(sensors_on([0]), 70, at => if at < 30 { 0.0 } else { turned }, (_, _) => Point {})
+    log.sensors[0].mount = Mount { forward: 10_000 }
+    expect track(log, 0)[30]?.fix.slack == slack
+  }
+}
