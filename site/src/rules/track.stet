@@ -94,6 +94,7 @@ fn outlasts_turn(rows: [Row], sensor: Int, run: Run, pace: Int) -> Bool {
 
 // The most that the ship can have turned between taking a run's reading and giving it in this row.
 fn turn_since_taken(rows: [Row], run: Run, row: Int, pace: Int) -> F64 {
+  if row == run.first and row > 0 { return 0.0 }
   earliest = rows[row].time - longest_lag(pace)
   from = rows.partition_point(each => each.time <= earliest)
   since = widest_turn(rows[max(from, run.first)..=row], rows[row])
