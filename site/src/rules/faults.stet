@@ -23,11 +23,31 @@ const rows_after = 5
 const rows_before = 30
 
 pub fn faults(instants: [Instant], sensor: Int, tolerance: Margin) -> List<Fault> {
+  // Only a sensor that was outvoted has a fault, and each instant at which it was is in one.
+  claim every fault in result { fault.sensor == sensor and is_founded(fault, instants) }
+  claim every row, instant in instants {
+    instant.standing(sensor) != :outvoted or is_covered(result, row)
+  }
+
   marks = instants.map(instant => mark(instants, instant, sensor, tolerance))
   var found = List<Fault>()
-  for stretch in stretches(marks, instants.map(instant => instant.time), bridge) {
+  all = stretches(marks, instants.map(instant => instant.time), bridge)
+  for done, stretch in all {
+    invariant every fault in found { fault.sensor == sensor and is_founded(fault, instants) }
+    invariant every earlier in all[..done] {
+      every at in earlier.first..=earlier.last { is_covered(found, at) }
+    }
+
     var first = stretch.first, step: Point? = none
-    for row in stretch.first + 1..=stretch.last {
+    for row in stretch.first + 1..stretch.last + 1 {
+      invariant stretch.first <= first < row and instants[first].standing(sensor) == :outvoted
+      invariant every fault in found { fault.sensor == sensor and is_founded(fault, instants) }
+      invariant every earlier in all[..done] {
+        every at in earlier.first..=earlier.last { is_covered(found, at) }
+      }
+
+      invariant every at in stretch.first..first { is_covered(found, at) }
+
       next_step = further_jump(instants, sensor, row, tolerance) else continue
       found.push(explain(instants, sensor, Stretch { first, last: row - 1 }, step, tolerance))
       (first, step) = (row, next_step)
@@ -37,6 +57,17 @@ pub fn faults(instants: [Instant], sensor: Int, tolerance: Margin) -> List<Fault
   }
 
   found
+}
+
+// The vote went against the sensor in the row that the fault names, which is one of its own.
+pub spec fn is_founded(fault: Fault, instants: [Instant]) -> Bool {
+  0 <= fault.caught < instants.size
+    and fault.caught <= fault.last
+    and instants[fault.caught].standing(fault.sensor) == :outvoted
+}
+
+pub spec fn is_covered(found: [Fault], row: Int) -> Bool {
+  any fault in found { fault.caught <= row <= fault.last }
 }
 
 // A fault is over once the sensor is well back among the others. A frozen one hasn't recovered just
@@ -69,6 +100,8 @@ fn explain(
   step: Point?,
   tolerance: Margin,
 ) -> Fault {
+  claim result.sensor == sensor and result.caught == stretch.first and result.last >= stretch.last
+
   outvoted = instants[stretch.first..=stretch.last].filter(it => it.standing(sensor) == :outvoted)
   worst = outvoted.filter_map(it => it.offset(sensor)).max_by(offset => offset.length())
     else panic("a sensor is only outvoted while other sources report")

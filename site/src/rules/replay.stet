@@ -20,11 +20,35 @@ pub type Verdict = agreed | outvoted | undecided | unchecked
 pub data Instant { time: Int, heading: F64, sightings: List<Sighting?> }
 
 pub fn replay(log: Log, tolerance: Margin) -> List<Instant> {
+  claim result.size == log.rows.size
+  claim every at, instant in result {
+    instant.time == log.rows[at].time
+      and instant.sightings.size == log.sensors.size
+      and is_judged(instant, tolerance)
+  }
+
+  claim every at, instant in result {
+    every sensor, sighting in instant.sightings { sighting?.fix == track(log, sensor)[at]?.fix }
+  }
+
   tracks = List.filled_by(log.sensors.size, sensor => track(log, sensor))
   List.filled_by(log.rows.size, at => judge(log.rows[at], tracks.map(each => each[at]), tolerance))
 }
 
+// Each sensor's standing is the vote's, among all the sensors that are reporting.
+pub spec fn is_judged(instant: Instant, tolerance: Margin) -> Bool {
+  every sighting in instant.sightings {
+    if sighting is some(it) {
+      it.standing == vote.standing(instant.fixes(), it.fix, tolerance)
+    }
+  }
+}
+
 fn judge(row: Row, placed: [Placed?], tolerance: Margin) -> Instant {
+  claim result.time == row.time and result.sightings.size == placed.size
+  claim every sensor, sighting in result.sightings { sighting?.fix == placed[sensor]?.fix }
+  claim is_judged(result, tolerance)
+
   fixes = placed.filter_map(each => each?.fix)
   sightings = placed.map(each => each.map(it => Sighting {
     reading: it.reading,
@@ -35,7 +59,17 @@ fn judge(row: Row, placed: [Placed?], tolerance: Margin) -> Instant {
     gap: gap_to_majority(fixes, it.fix),
   }))
 
+  prove sightings.filter_map(each => each?.fix) == fixes by { same_fixes(sightings, placed) }
   Instant { time: row.time, heading: row.heading, sightings }
+}
+
+proof fn same_fixes(sightings: [Sighting?], placed: [Placed?]) {
+  require sightings.size == placed.size
+  require every i, sighting in sightings { sighting?.fix == placed[i]?.fix }
+  claim sightings.filter_map(each => each?.fix) == placed.filter_map(each => each?.fix)
+
+  last = placed.size - 1
+  if last >= 0 { same_fixes(sightings[..last], placed[..last]) }
 }
 
 // How wide the tolerance would have to be for a majority of the sources to agree with this fix. Of

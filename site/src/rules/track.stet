@@ -33,6 +33,11 @@ data Column {
 
 // The result has an item for each row, which is none where the sensor is silent.
 pub fn track(log: Log, sensor: Int) -> List<Placed?> {
+  claim result.size == log.rows.size
+  claim every each in result {
+    if each is some(it) { it.fix.source == log.sensors[sensor].source }
+  }
+
   (rows, column) = (log.rows[..], column_of(log, sensor))
   stated = stated_rows(rows, sensor)
   List.filled_by(rows.size, at => stated[at].map(row => column.place(rows, row, at)))
