@@ -1,5 +1,5 @@
 // Everything that the report lists: the faults, what can't be decided, and who fell silent.
-import ./faults { Fault, bridge, faults, unchanged_run }
+import ./faults { Fault, bridge, faults, is_covered, is_founded, unchanged_run }
 import ./geometry { metre }
 import ./log { second }
 import ./replay { Instant }
@@ -32,29 +32,106 @@ const suspicious_movement = metre / 2
 
 // They're in order of onset.
 pub fn findings(instants: [Instant], sensor_count: Size, tolerance: Margin) -> List<Finding> {
-  var blamed = List<Finding>(), others = List<Finding>(), doubted = List<StuckVote>()
+  claim every finding in result { has_grounds(finding, instants, sensor_count) }
+  claim every sensor in 0..sensor_count { lists_blame(result, instants, sensor) }
+  claim every doubt: Doubt { doubt == :borderline or lists_doubt(result, instants, doubt) }
+
+  (blamed, doubted) = blame(instants, sensor_count, tolerance)
+  var found = blamed
   for sensor in 0..sensor_count {
-    for fault in faults(instants, sensor, tolerance) {
+    found += still_spells(instants, sensor) + silences(instants, sensor)
+  }
+
+  found += stuck_spells(instants, doubted, found)
+  for done, doubt in Doubt.all {
+    invariant every earlier in Doubt.all[..done] {
+      earlier == :borderline or lists_doubt(found, instants, earlier)
+    }
+
+    found += notable_disputes(instants, doubt, blamed)
+  }
+
+  found.sorted_by(finding => finding.rows.first)
+}
+
+// What has to have happened for a finding to single out a sensor.
+pub spec fn has_grounds(finding: Finding, instants: [Instant], sensor_count: Int) -> Bool {
+  match finding.event {
+    :fault(fault) => 0 <= fault.sensor < sensor_count
+      and finding.sensors == [fault.sensor]
+      and is_founded(fault, instants)
+    :maybe_frozen => any instant in instants { instant.source_count() >= 3 }
+    :voted_stuck(row) => 0 <= row < instants.size and instants[row].has(:outvoted)
+    :undecided(..) | :silent => true
+  }
+}
+
+// Each instant at which the sensor is outvoted is in one of its faults.
+pub spec fn lists_blame(found: [Finding], instants: [Instant], sensor: Int) -> Bool {
+  every row, instant in instants {
+    instant.standing(sensor) != :outvoted or any finding in found { blames(finding, sensor, row) }
+  }
+}
+
+pub spec fn blames(finding: Finding, sensor: Int, row: Int) -> Bool {
+  finding.sensors == [sensor]
+    and finding.event is :fault(fault)
+    and fault.caught <= row <= finding.rows.last
+}
+
+// Each instant that has this doubt is in a stretch that's listed as undecided for that reason.
+pub spec fn lists_doubt(found: [Finding], instants: [Instant], doubt: Doubt) -> Bool {
+  every row, instant in instants {
+    doubt_at(instant) != doubt or any finding in found { leaves_open(finding, doubt, row) }
+  }
+}
+
+pub spec fn leaves_open(finding: Finding, doubt: Doubt, row: Int) -> Bool {
+  finding.event is :undecided(reason, _) and reason == doubt and finding.rows.has(row)
+}
+
+// A finding for each fault, and the votes against them that came from stuck sensors alone.
+fn blame(
+  instants: [Instant],
+  sensor_count: Size,
+  tolerance: Margin,
+) -> (List<Finding>, List<StuckVote>) {
+  claim every finding in result.0 { has_grounds(finding, instants, sensor_count) }
+  claim every sensor in 0..sensor_count { lists_blame(result.0, instants, sensor) }
+  claim every it in result.1 {
+    0 <= it.row < instants.size and instants[it.row].has(:outvoted)
+  }
+
+  var blamed = List<Finding>(), doubted = List<StuckVote>()
+  for sensor in 0..sensor_count {
+    invariant every earlier in 0..sensor { lists_blame(blamed, instants, earlier) }
+
+    all = faults(instants, sensor, tolerance)
+    for done, fault in all {
+      invariant every earlier in 0..sensor { lists_blame(blamed, instants, earlier) }
+      invariant every row in 0..instants.size {
+        not is_covered(all[..done], row) or any finding in blamed { blames(finding, sensor, row) }
+      }
+
       rows = Stretch { first: fault.onset, last: fault.last }
       votes = stuck_votes(instants, fault, tolerance)
       stuck_voters = Set.of(votes.map(it => it.sensor)).keys().sorted()
       blamed.push(Finding { event: :fault(fault), sensors: [sensor], rows, stuck_voters })
       doubted += votes
     }
-
-    others += still_spells(instants, sensor) + silences(instants, sensor)
   }
 
-  others += stuck_spells(instants, doubted, blamed + others)
-  for doubt in Doubt.all {
-    for finding in disputes(instants, doubt) {
-      // Any fault that grows or fades slowly is borderline on its way, and that isn't news.
-      is_fringe = doubt == :borderline and blamed.any(fault => touches(instants, fault, finding))
-      if not is_fringe { others.push(finding) }
-    }
-  }
+  (blamed, doubted)
+}
 
-  (blamed + others).sorted_by(finding => finding.rows.first)
+// Any fault that grows or fades slowly is borderline on its way, and that isn't news.
+fn notable_disputes(instants: [Instant], doubt: Doubt, blamed: [Finding]) -> List<Finding> {
+  claim every finding in result { finding.event is :undecided(..) }
+  claim doubt == :borderline or lists_doubt(result, instants, doubt)
+
+  all = disputes(instants, doubt)
+  if doubt != :borderline { return all }
+  all.filter(finding => not blamed.any(fault => touches(instants, fault, finding)))
 }
 
 fn touches(instants: [Instant], a: Finding, b: Finding) -> Bool {
@@ -77,6 +154,9 @@ fn stretches_where(instants: [Instant], within: Int, holds: fn(Instant) -> Bool)
 }
 
 fn disputes(instants: [Instant], doubt: Doubt) -> List<Finding> {
+  claim every finding in result { finding.event is :undecided(..) }
+  claim lists_doubt(result, instants, doubt)
+
   stretches_where(instants, bridge, instant => doubt_at(instant) == doubt).map(rows => {
     open = instants[rows.first..=rows.last].filter(instant => doubt_at(instant) == doubt)
     sensors = List
@@ -88,6 +168,8 @@ fn disputes(instants: [Instant], doubt: Doubt) -> List<Finding> {
 }
 
 fn silences(instants: [Instant], sensor: Int) -> List<Finding> {
+  claim every finding in result { finding.event == :silent }
+
   stretches_where(instants, 0, instant => instant.sightings[sensor] is none)
     .filter(rows => duration(instants, rows) >= shortest_silence)
     .map(rows => Finding { event: :silent, sensors: [sensor], rows })
@@ -95,6 +177,9 @@ fn silences(instants: [Instant], sensor: Int) -> List<Finding> {
 
 // A frozen sensor on a ship that stays put looks perfect, and is never outvoted.
 fn still_spells(instants: [Instant], sensor: Int) -> List<Finding> {
+  claim every finding in result { finding.event == :maybe_frozen }
+  claim result.is_empty() or any instant in instants { instant.source_count() >= 3 }
+
   var found = List<Finding>(), row = 0
   while row < instants.size {
     run = unchanged_run(instants, sensor, row)
@@ -110,6 +195,10 @@ fn still_spells(instants: [Instant], sensor: Int) -> List<Finding> {
 
 // A finding for each unchanged reading behind these votes, unless it's listed as frozen already.
 fn stuck_spells(instants: [Instant], votes: [StuckVote], listed: [Finding]) -> List<Finding> {
+  claim every finding in result {
+    any it in votes { finding.event == :voted_stuck(it.row) }
+  }
+
   frozen = listed.filter(
     it => it.event == :maybe_frozen or (it.event is :fault(fault) and fault.pattern == :froze)
   )
@@ -126,6 +215,10 @@ fn stuck_spells(instants: [Instant], votes: [StuckVote], listed: [Finding]) -> L
 
 // Like blame, suspicion takes the word of two other sources.
 fn is_suspicious(run: [Instant], sensor: Int) -> Bool {
+  claim if result {
+    any instant in run { instant.source_count() >= 3 }
+  }
+
   if run[run.size - 1].time - run[0].time < suspicious_wait { return false }
   if run.any(instant => instant.standing(sensor) == :outvoted) { return false }
   witnessed = run.filter(
@@ -139,6 +232,8 @@ fn is_suspicious(run: [Instant], sensor: Int) -> Bool {
 // How far another source moves, as seen from this sensor. An old reading seems to move in a turn,
 // so what its slack could explain doesn't count.
 fn movement(instants: [Instant], sensor: Int, source: Source) -> Int {
+  claim if instants.is_empty() { result == 0 }
+
   steps = instants.filter_map(instant => {
     own = try instant.sightings[sensor]
     if own.fix.source == source { return none }

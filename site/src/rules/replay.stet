@@ -1,6 +1,6 @@
 // Takes the vote at every instant of a log.
 import ./geometry { Point, mean }
-import ./log { Log, Row }
+import ./log { Log, Row, Sensor }
 import ./track { Placed, track }
 import ./vote { Fix, Margin, Source, Standing, every_source }
 
@@ -23,7 +23,7 @@ pub fn replay(log: Log, tolerance: Margin) -> List<Instant> {
   claim result.size == log.rows.size
   claim every at, instant in result {
     instant.time == log.rows[at].time
-      and instant.sightings.size == log.sensors.size
+      and has_sources_of(instant, log.sensors)
       and is_judged(instant, tolerance)
   }
 
@@ -33,6 +33,13 @@ pub fn replay(log: Log, tolerance: Margin) -> List<Instant> {
 
   tracks = List.filled_by(log.sensors.size, sensor => track(log, sensor))
   List.filled_by(log.rows.size, at => judge(log.rows[at], tracks.map(each => each[at]), tolerance))
+}
+
+// There's a place for each sensor, and its fix counts for the source that the log gives it.
+pub spec fn has_sources_of(instant: Instant, sensors: [Sensor]) -> Bool {
+  instant.sightings.size == sensors.size and every i, sighting in instant.sightings {
+    if sighting is some(it) { it.fix.source == sensors[i].source }
+  }
 }
 
 // Each sensor's standing is the vote's, among all the sensors that are reporting.

@@ -8,6 +8,10 @@ import ./units { clock, direction, distance, period }
 import ./wording
 
 pub fn headline(found: [Finding], instants: [Instant]) -> Text {
+  claim if result == "No faults found" {
+    every finding in found { finding.event == :silent }
+  }
+
   faults = found.count(it => it.event is :fault(_))
   open = found.count(it => it.event is :undecided(..) | :maybe_frozen | :voted_stuck(_))
   blame = if faults == 0 {

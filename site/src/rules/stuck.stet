@@ -12,6 +12,10 @@ pub data StuckVote { sensor: Int, row: Int, since: Int }
 
 // The votes against a faulty sensor at each instant when all who cast them were stuck.
 pub fn stuck_votes(instants: [Instant], fault: Fault, tolerance: Margin) -> List<StuckVote> {
+  claim every it in result {
+    0 <= it.row < instants.size and instants[it.row].has(:outvoted)
+  }
+
   var found = List<StuckVote>()
   for row in fault.caught..=fault.last {
     // Blame takes two voters, so in most logs this saves counting the vote again.
