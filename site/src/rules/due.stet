@@ -4,38 +4,196 @@ import ./log { Row, second }
 // No reading stands over blanks for longer than this.
 pub const longest_hold = 10 * second
 
-pub fn waits_between(times: [Int]) -> List<Int> {
-  List.filled_by(max(0, times.size - 1), i => times[i + 1] - times[i])
-}
-
-pub fn median(waits: [Int]) -> Int? { waits.sorted().get((waits.size - 1) / 2) }
-
 // For each row, the row whose reading stands for it. A reading stands over blanks until the next is
 // due, or until it comes if that's only a little late.
 pub fn stated_rows(rows: [Row], sensor: Int) -> List<Int?> {
-  var filled = List<Int>(), stated = List<Int?>()
-  for at, row in rows {
-    if row.readings[sensor] is not none { filled.push(at) }
-    stated.push(row.readings[sensor].map(_ => at))
+  claim result.size == rows.size
+  claim every at, stated in result { (stated is not none) == has_vote(rows, sensor, at) }
+
+  // It's always the sensor's latest reading, and is never more than 10 seconds old.
+  claim every at, stated in result {
+    if stated is some(row) {
+      is_latest(rows, sensor, row, at) and rows[at].time - rows[row].time <= 10_000
+    }
   }
 
-  waits = waits_between(filled.map(at => rows[at].time))
-  usual_wait = median(waits) else return stated
-  longest_wait = min(longest_hold, usual_wait * 3 / 2)
+  var filled = List<Int>()
+  for at, row in rows {
+    invariant filled == reading_rows(rows, sensor, at)
+    invariant are_readings(rows, sensor, filled, at)
 
-  // A sensor that has no blanks while it keeps its pace is due in every row, even an early one.
-  skips_rows = List
-    .filled_by(waits.size, i => i)
-    .any(i => waits[i] <= usual_wait and filled[i + 1] > filled[i] + 1)
+    if row.readings[sensor] is not none { filled.push(at) }
+  }
+
+  habit = habit_of(rows, filled)
+  var stated: List<Int?> = List.filled(filled.first() else rows.size, none)
   for i, read_at in filled {
-    is_next_in_time = waits.get(i) is some(wait) and wait <= longest_wait
-    for at in read_at + 1..(filled.get(i + 1) else rows.size) {
+    invariant stated.size == (filled.get(i) else rows.size)
+    invariant every at, it in stated { is_stated(rows, sensor, filled, at, it) }
+
+    next = filled.get(i + 1)
+    wait = next.map(at => rows[at].time - rows[read_at].time)
+    for at in read_at..(next else rows.size) {
+      invariant stated.size == at
+      invariant every earlier, it in stated { is_stated(rows, sensor, filled, earlier, it) }
+
       age = rows[at].time - rows[read_at].time
-      is_due = not skips_rows or age >= usual_wait
-      if age > longest_hold or (is_due and not is_next_in_time) { break }
-      stated[at] = read_at
+      is_standing = at == read_at or (habit is some(it) and it.lets_stand(age, wait))
+      prove is_standing == stands(rows, filled, i, at)
+      stated.push(if is_standing { read_at } else { none })
     }
   }
 
   stated
+}
+
+// A sensor that has no blanks while it keeps its pace is due in every row, even an early one.
+data Habit { usual_wait: Int, skips_rows: Bool }
+
+// `filled` has the rows in which the sensor reads.
+fn habit_of(rows: [Row], filled: [Int]) -> Habit? {
+  claim (result is none) == (filled.size < 2)
+  claim if result is some(habit) {
+    habit.usual_wait == usual_wait(rows, filled) and habit.skips_rows == skips_rows(rows, filled)
+  }
+
+  waits = waits_between(filled.map(at => rows[at].time))
+  prove waits == waits_of(rows, filled)
+  usual = try median(waits)
+  prove usual == usual_wait(rows, filled) by {
+    prove every wait in waits {
+      if is_median(waits, wait) { wait == usual }
+    } by {
+      one_median(waits, wait, usual)
+      one_median(waits, usual, wait)
+    }
+  }
+
+  for i, wait in waits {
+    invariant every done in 1..=i {
+      waits[done - 1] > usual or filled[done] <= filled[done - 1] + 1
+    }
+
+    if wait <= usual and filled[i + 1] > filled[i] + 1 {
+      return Habit { usual_wait: usual, skips_rows: true }
+    }
+  }
+
+  Habit { usual_wait: usual, skips_rows: false }
+}
+
+// `wait` is from this reading to the next, if there is one.
+fn Habit.lets_stand(self, age: Int, wait: Int?) -> Bool {
+  is_next_in_time = wait is some(it) and it <= min(longest_hold, @usual_wait * 3 / 2)
+  is_due = not @skips_rows or age >= @usual_wait
+  age <= longest_hold and (is_next_in_time or not is_due)
+}
+
+pub fn waits_between(times: [Int]) -> List<Int> {
+  List.filled_by(max(0, times.size - 1), i => times[i + 1] - times[i])
+}
+
+pub fn median(waits: [Int]) -> Int? {
+  claim (result is none) == waits.is_empty()
+  claim if result is some(middle) { waits.has(middle) and is_median(waits, middle) }
+
+  (in_order, half) = (waits.sorted(), (waits.size - 1) / 2)
+  middle = try in_order.get(half)
+  prove in_order.count(wait => wait < middle) <= half by {
+    prove in_order == in_order[..half] + in_order[half..]
+    count_join(in_order[..half], in_order[half..], wait => wait < middle)
+    count_range(in_order[half..], wait => wait < middle)
+  }
+
+  prove in_order.count(wait => wait <= middle) > half by {
+    prove in_order == in_order[..=half] + in_order[half + 1..]
+    count_join(in_order[..=half], in_order[half + 1..], wait => wait <= middle)
+    prove in_order[..=half].count(wait => wait <= middle) == half + 1
+  }
+
+  middle
+}
+
+// The rest of this file is the rule as README.md gives it, for the claims above.
+
+pub spec fn has_vote(rows: [Row], sensor: Int, at: Int) -> Bool {
+  filled = reading_rows(rows, sensor, rows.size)
+  any i in 0..filled.size { stands(rows, filled, i, at) }
+}
+
+// Whether a sensor's ith reading gives it a vote in the row `at`.
+spec fn stands(rows: [Row], filled: [Int], i: Int, at: Int) -> Bool {
+  if not (0 <= i < filled.size and filled[i] <= at < (filled.get(i + 1) else rows.size)) {
+    return false
+  }
+
+  if at == filled[i] { return true }
+  age = time_of(rows, at) - time_of(rows, filled[i])
+  if filled.size < 2 or age > 10_000 { return false }
+  usual = usual_wait(rows, filled)
+  comes_in_time =
+    waits_of(rows, filled).get(i) is some(wait) and wait <= 10_000 and wait <= usual * 3 / 2
+  comes_in_time or (age < usual and skips_rows(rows, filled))
+}
+
+spec fn usual_wait(rows: [Row], filled: [Int]) -> Int {
+  waits = waits_of(rows, filled)
+  waits.first_where(wait => is_median(waits, wait)) else 0
+}
+
+// Of two in the middle, it's the lesser.
+spec fn is_median(waits: [Int], middle: Int) -> Bool {
+  2 * waits.count(wait => wait < middle) < waits.size <= 2 * waits.count(wait => wait <= middle)
+}
+
+spec fn skips_rows(rows: [Row], filled: [Int]) -> Bool {
+  any i in 1..filled.size {
+    filled[i] > filled[i - 1] + 1 and waits_of(rows, filled)[i - 1] <= usual_wait(rows, filled)
+  }
+}
+
+spec fn waits_of(rows: [Row], filled: [Int]) -> [Int] {
+  range_list(1, filled.size)
+    .map(i => time_of(rows, filled.get(i) else 0) - time_of(rows, filled.get(i - 1) else 0))
+}
+
+spec fn time_of(rows: [Row], at: Int) -> Int { rows.get(at)?.time else 0 }
+
+spec fn reading_rows(rows: [Row], sensor: Int, end: Int) -> [Int] {
+  range_list(0, end).filter(at => reads(rows, sensor, at))
+}
+
+pub spec fn reads(rows: [Row], sensor: Int, at: Int) -> Bool {
+  rows.get(at)?.readings.get(sensor) is some(some(_))
+}
+
+pub spec fn is_latest(rows: [Row], sensor: Int, row: Int, at: Int) -> Bool {
+  row <= at
+    and reads(rows, sensor, row)
+    and every later in row + 1..=at { not reads(rows, sensor, later) }
+}
+
+spec fn are_readings(rows: [Row], sensor: Int, filled: [Int], end: Int) -> Bool {
+  (every i, row in filled {
+    0 <= row < end and is_latest(rows, sensor, row, (filled.get(i + 1) else end) - 1)
+  })
+    and every j in 0..filled.size {
+      every i in 0..j { filled[i] < filled[j] }
+    }
+}
+
+spec fn is_stated(rows: [Row], sensor: Int, filled: [Int], at: Int, stated: Int?) -> Bool {
+  (stated is not none) == (any i in 0..filled.size { stands(rows, filled, i, at) })
+    and if stated is some(row) {
+      is_latest(rows, sensor, row, at) and time_of(rows, at) - time_of(rows, row) <= 10_000
+    }
+}
+
+proof fn one_median(waits: [Int], a: Int, b: Int) {
+  require is_median(waits, a), is_median(waits, b)
+  claim a >= b
+
+  prove if a < b {
+    waits.count(wait => wait <= a) <= waits.count(wait => wait < b)
+  }
 }

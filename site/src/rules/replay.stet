@@ -1,4 +1,5 @@
 // Takes the vote at every instant of a log.
+import ./due { has_vote }
 import ./geometry { Point, mean }
 import ./log { Log, Row, Sensor }
 import ./track { Placed, track }
@@ -28,7 +29,9 @@ pub fn replay(log: Log, tolerance: Margin) -> List<Instant> {
   }
 
   claim every at, instant in result {
-    every sensor, sighting in instant.sightings { sighting?.fix == track(log, sensor)[at]?.fix }
+    every sensor, sighting in instant.sightings {
+      (sighting is not none) == has_vote(log.rows, sensor, at)
+    }
   }
 
   tracks = List.filled_by(log.sensors.size, sensor => track(log, sensor))

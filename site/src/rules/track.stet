@@ -4,7 +4,7 @@
 // new heading would make that sensor look wrong in every turn. So a reading keeps the heading that
 // it was taken at, and is given slack for how far the ship may have moved since. Slack can also
 // hide a fault, so a reading gets none where the log shows that it isn't out of date.
-import ./due { stated_rows }
+import ./due { has_vote, stated_rows }
 import ./geometry { Mount, Point, metre, turn_between }
 import ./log { Log, Row, second }
 import ./runs { Run, longest_lag, runs, usual_pace }
@@ -34,6 +34,7 @@ data Column {
 // The result has an item for each row, which is none where the sensor is silent.
 pub fn track(log: Log, sensor: Int) -> List<Placed?> {
   claim result.size == log.rows.size
+  claim every at, each in result { (each is not none) == has_vote(log.rows, sensor, at) }
   claim every each in result {
     if each is some(it) { it.fix.source == log.sensors[sensor].source }
   }
