@@ -1,4 +1,5 @@
 // Says in which rows a sensor has a vote, when its column has blanks between its readings.
+import ./geometry { Point }
 import ./log { Row, second }
 
 // No reading stands over blanks for longer than this.
@@ -164,7 +165,11 @@ spec fn reading_rows(rows: [Row], sensor: Int, end: Int) -> [Int] {
 }
 
 pub spec fn reads(rows: [Row], sensor: Int, at: Int) -> Bool {
-  rows.get(at)?.readings.get(sensor) is some(some(_))
+  reading_at(rows, sensor, at) is not none
+}
+
+pub spec fn reading_at(rows: [Row], sensor: Int, at: Int) -> Point? {
+  if rows.get(at)?.readings.get(sensor) is some(cell) { cell } else { none }
 }
 
 pub spec fn is_latest(rows: [Row], sensor: Int, row: Int, at: Int) -> Bool {

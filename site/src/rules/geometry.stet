@@ -30,7 +30,11 @@ pub fn Point.minus(self, step: Point) -> Point {
   Point { north: @north - step.north, east: @east - step.east }
 }
 
-pub fn Point.length(self) -> Int { F64(@north).hypot(F64(@east)).round().to_int_clamped() }
+pub fn Point.length(self) -> Int {
+  claim result >= 0
+
+  F64(@north).hypot(F64(@east)).round().to_int_clamped(0)
+}
 
 // The compass bearing of a step, in degrees.
 pub fn Point.bearing(self) -> F64 { F64(@east).atan2(F64(@north)).to_degrees().floor_mod(360.0) }
@@ -70,3 +74,15 @@ pub fn Mount.to_reference(self, reading: Point, heading: F64) -> Point {
 
 // The shortest turn from one heading to another, in degrees, which is positive to starboard.
 pub fn turn_between(from: F64, to: F64) -> F64 { (to - from + 180.0).floor_mod(360.0) - 180.0 }
+
+// The size of a turn is in billionths of a radian, so that what's worked out from it can be proved.
+pub const radian = 1_000_000_000
+
+// The size of the shortest turn between two headings.
+pub fn turn_size(from: F64, to: F64) -> Int {
+  claim 0 <= result
+  claim if from == to { result == 0 }
+
+  if from == to { return 0 }
+  (turn_between(from, to).abs().to_radians() * F64(radian)).round().to_int_clamped(0, 4 * radian)
+}

@@ -20,4 +20,10 @@ pub data Row { time: Int, heading: F64, readings: List<Point?> }
 pub data Log { sensors: List<Sensor>, rows: List<Row> }
   where 1 <= sensors.size <= most_sensors and rows.size >= 2
 
+pub spec fn is_in_order(rows: [Row]) -> Bool {
+  every later in 0..rows.size {
+    every earlier in 0..later { rows[earlier].time < rows[later].time }
+  }
+}
+
 pub fn source_letter(source: Source) -> Text { "{Char('A' + u8(source))}" }

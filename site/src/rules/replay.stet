@@ -1,8 +1,7 @@
 // Takes the vote at every instant of a log.
-import ./due { has_vote }
 import ./geometry { Point, mean }
 import ./log { Log, Row, Sensor }
-import ./track { Placed, track }
+import ./track { Placed, is_tracked, track }
 import ./vote { Fix, Margin, Source, Standing, every_source }
 
 // One sensor at one instant. `gap` is how far it is from a majority, if another source is there.
@@ -29,13 +28,26 @@ pub fn replay(log: Log, tolerance: Margin) -> List<Instant> {
   }
 
   claim every at, instant in result {
-    every sensor, sighting in instant.sightings {
-      (sighting is not none) == has_vote(log.rows, sensor, at)
-    }
+    every sensor, sighting in instant.sightings { is_tracked(sighting?.fix, log, sensor, at) }
   }
 
   tracks = List.filled_by(log.sensors.size, sensor => track(log, sensor))
-  List.filled_by(log.rows.size, at => judge(log.rows[at], tracks.map(each => each[at]), tolerance))
+  prove every sensor, each in tracks {
+    each.size == log.rows.size
+      and every at, placed in each { is_tracked(placed?.fix, log, sensor, at) }
+  }
+
+  instants = List.filled_by(
+    log.rows.size,
+    at => judge(log.rows[at], tracks.map(each => each[at]), tolerance),
+  )
+  prove every at, instant in instants {
+    instant.sightings.size == tracks.size and every sensor, sighting in instant.sightings {
+      identical(sighting?.fix, tracks[sensor][at]?.fix)
+    }
+  }
+
+  instants
 }
 
 // There's a place for each sensor, and its fix counts for the source that the log gives it.

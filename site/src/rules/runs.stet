@@ -2,7 +2,7 @@
 //
 // A slow sensor's column may repeat an old reading until there's a new one. But so does that of a
 // sensor that has frozen, or is really where it was. Only the length of the run tells them apart.
-import ./due { longest_hold, median, waits_between }
+import ./due { longest_hold, median, reading_at, reads, waits_between }
 import ./geometry { Point }
 import ./log { Row }
 
@@ -10,8 +10,12 @@ import ./log { Row }
 pub data Run { reading: Point, first: Int, last: Int }
 
 pub fn runs(rows: [Row], sensor: Int) -> List<Run> {
+  claim are_runs(result, rows, sensor, rows.size)
+
   var found = List<Run>()
   for at, row in rows {
+    invariant are_runs(found, rows, sensor, at)
+
     reading = row.readings[sensor] else continue
     if found.last()?.reading == reading {
       found[found.size - 1].last = at
@@ -23,8 +27,32 @@ pub fn runs(rows: [Row], sensor: Int) -> List<Run> {
   found
 }
 
+// Each reading before the row `end` is in one of these runs, and each differs from the one before.
+pub spec fn are_runs(all: [Run], rows: [Row], sensor: Int, end: Int) -> Bool {
+  (every run in all {
+    0 <= run.first <= run.last < end and is_run(run, rows, sensor)
+  })
+    and (every j in 0..all.size {
+      every i in 0..j { all[i].last < all[j].first }
+    })
+    and (every j in 1..all.size { all[j - 1].reading != all[j].reading })
+    and every at in 0..end {
+      not reads(rows, sensor, at) or any run in all { run.first <= at <= run.last }
+    }
+}
+
+pub spec fn is_run(run: Run, rows: [Row], sensor: Int) -> Bool {
+  reading_at(rows, sensor, run.first) == run.reading
+    and reading_at(rows, sensor, run.last) == run.reading
+    and every at in run.first..=run.last {
+      not reads(rows, sensor, at) or reading_at(rows, sensor, at) == run.reading
+    }
+}
+
 // How long a sensor usually takes to give a different reading.
 pub fn usual_pace(rows: [Row], all: [Run]) -> Int {
+  claim result <= 10_000
+
   changes = all[min(1, all.size)..].map(run => rows[run.first].time)
   min(longest_hold, median(waits_between(changes)) else longest_hold)
 }

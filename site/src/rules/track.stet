@@ -4,17 +4,18 @@
 // new heading would make that sensor look wrong in every turn. So a reading keeps the heading that
 // it was taken at, and is given slack for how far the ship may have moved since. Slack can also
 // hide a fault, so a reading gets none where the log shows that it isn't out of date.
-import ./due { has_vote, stated_rows }
-import ./geometry { Mount, Point, metre, turn_between }
-import ./log { Log, Row, second }
-import ./runs { Run, longest_lag, runs, usual_pace }
+import ./due { has_vote, is_latest, reading_at, reads, stated_rows }
+import ./geometry { Mount, Point, metre, radian, turn_size }
+import ./log { Log, Row, is_in_order, second }
+import ./runs { Run, are_runs, longest_lag, runs, usual_pace }
+import ./slack_limit { is_from_row, is_placed, is_within_limit, may_be_unseen, reach }
 import ./vote { Fix, Source, widest_margin }
 
 // The ship may turn about any point this near the reference point, or as far out as any sensor.
 const least_reach = 50 * metre
 
-// In degrees. A reading that outlasts such a turn isn't merely slow to show it.
-const telling_turn = 2.0
+// This is 2 degrees. A reading that outlasts such a turn isn't merely slow to show it.
+const telling_turn = 34_906_585
 
 // `first_row` is where the sensor began to give this very reading, and `has_changed` says that it
 // gave another before.
@@ -23,6 +24,7 @@ pub data Placed { reading: Point, first_row: Int, has_changed: Bool, fix: Fix }
 // One sensor's readings, and what's known of them as a whole. `outlasts_turn` has an item for each
 // run.
 data Column {
+  sensor: Int,
   source: Source,
   mount: Mount,
   reach: Int,
@@ -34,20 +36,49 @@ data Column {
 // The result has an item for each row, which is none where the sensor is silent.
 pub fn track(log: Log, sensor: Int) -> List<Placed?> {
   claim result.size == log.rows.size
-  claim every at, each in result { (each is not none) == has_vote(log.rows, sensor, at) }
-  claim every each in result {
-    if each is some(it) { it.fix.source == log.sensors[sensor].source }
+  claim every at, each in result { is_tracked(each?.fix, log, sensor, at) }
+
+  column = column_of(log, sensor)
+  var placed = List<Placed?>()
+  for at, stated in stated_rows(log.rows, sensor) {
+    invariant placed.size == at
+    invariant every row, each in placed { is_tracked(each?.fix, log, sensor, row) }
+
+    each = stated.map(row => column.place(log.rows, row, at))
+    prove is_tracked(each?.fix, log, sensor, at) by {
+      if stated is some(row) and each is some(it) and is_in_order(log.rows) {
+        prove is_latest(log.rows, sensor, row, at)
+        prove is_from_row(it.fix, log.rows, sensor, column.mount, column.reach, row, at)
+        prove is_within_limit(it.fix, log, sensor, at)
+      }
+    }
+
+    placed.push(each)
   }
 
-  (rows, column) = (log.rows[..], column_of(log, sensor))
-  stated = stated_rows(rows, sensor)
-  List.filled_by(rows.size, at => stated[at].map(row => column.place(rows, row, at)))
+  placed
+}
+
+// A sensor has a fix just when it has a vote. That counts for its own source, and has no more slack
+// than the limit.
+pub spec fn is_tracked(fix: Fix?, log: Log, sensor: Int, at: Int) -> Bool {
+  opaque
+  it = fix else return not has_vote(log.rows, sensor, at)
+  has_vote(log.rows, sensor, at)
+    and log.sensors.get(sensor)?.source == it.source
+    and (not is_in_order(log.rows) or is_within_limit(it, log, sensor, at))
 }
 
 fn column_of(log: Log, sensor: Int) -> Column {
+  claim result.sensor == sensor and result.source == log.sensors[sensor].source
+  claim result.mount == log.sensors[sensor].mount and result.reach == reach(log)
+  claim result.pace <= 10_000
+  claim are_runs(result.runs, log.rows, sensor, log.rows.size)
+
   all = runs(log.rows, sensor)
   pace = usual_pace(log.rows, all)
   Column {
+    sensor,
     source: log.sensors[sensor].source,
     mount: log.sensors[sensor].mount,
     reach: max(least_reach, log.sensors.map(each => each.mount.length()).max() else 0),
@@ -59,6 +90,17 @@ fn column_of(log: Log, sensor: Int) -> Column {
 
 // Places the reading of the row `stated`, which stands for the row `at`.
 fn Column.place(self, rows: [Row], stated: Int, at: Int) -> Placed {
+  claim result.fix.source == @source
+  claim if is_in_order(rows)
+      and are_runs(@runs, rows, @sensor, rows.size)
+      and @pace <= 10_000
+      and reads(rows, @sensor, stated)
+      and stated <= at {
+    any nth in 0..@runs.size {
+      is_placed(result.fix, rows, @mount, @reach, @runs, nth, stated, at)
+    }
+  }
+
   nth = @runs.partition_point(run => run.last < stated)
   run = @runs[nth]
   is_old = run.is_old(rows, @pace)
@@ -78,11 +120,11 @@ fn Column.place(self, rows: [Row], stated: Int, at: Int) -> Placed {
 // The turn that a reading may not have shown yet. There's none if it outlasts a turn, since then
 // the ship turns about this sensor, or it's frozen. But the ship may go on to turn about another
 // point, so the end of such a run keeps the benefit of the doubt, unless the next is like it.
-fn Column.unseen_turn(self, rows: [Row], nth: Int, row: Int) -> F64 {
+fn Column.unseen_turn(self, rows: [Row], nth: Int, row: Int) -> Int {
   run = @runs[nth]
   is_ending = rows[run.last].time - rows[row].time < longest_lag(@pace)
   is_current = @outlasts_turn[nth] and (not is_ending or (@outlasts_turn.get(nth + 1) else true))
-  if is_current { 0.0 } else { turn_since_taken(rows, run, row, @pace) }
+  if is_current { 0 } else { turn_since_taken(rows, run, row, @pace) }
 }
 
 // Whether the sensor must have read the same at two headings that are well apart.
@@ -91,7 +133,7 @@ fn outlasts_turn(rows: [Row], sensor: Int, run: Run, pace: Int) -> Bool {
   enough = telling_turn + turn_since_taken(rows, run, run.first, pace)
   for row in run.first..=run.last {
     spare = turn(rows[run.first], rows[row]) - enough
-    if spare < 0.0 or rows[row].readings[sensor] is none { continue }
+    if spare < 0 or rows[row].readings[sensor] is none { continue }
     if spare >= turn_since_taken(rows, run, row, pace) { return true }
   }
 
@@ -99,16 +141,20 @@ fn outlasts_turn(rows: [Row], sensor: Int, run: Run, pace: Int) -> Bool {
 }
 
 // The most that the ship can have turned between taking a run's reading and giving it in this row.
-fn turn_since_taken(rows: [Row], run: Run, row: Int, pace: Int) -> F64 {
-  if row == run.first and row > 0 { return 0.0 }
+fn turn_since_taken(rows: [Row], run: Run, row: Int, pace: Int) -> Int {
+  claim if is_in_order(rows) and pace <= 10_000 and 0 <= run.first <= row {
+    may_be_unseen(result, rows, run, row)
+  }
+
+  if row == run.first and row > 0 { return 0 }
   earliest = rows[row].time - longest_lag(pace)
   from = rows.partition_point(each => each.time <= earliest)
-  since = widest_turn(rows[max(from, run.first)..=row], rows[row])
+  since = widest_turn(rows, max(from, run.first), row, row)
   if run.first > 0 or from > 0 { return since }
 
   // The reading may be older than the log. The ship is taken to have turned as it goes on to.
   until = rows.partition_point(each => each.time < rows[0].time + pace)
-  since + widest_turn(rows[..until], rows[0])
+  since + widest_turn(rows, 0, until - 1, 0)
 }
 
 // This goes by the lesser of the last two speeds, so that a jump isn't taken for the ship's travel.
@@ -125,12 +171,23 @@ fn Column.speed_into(self, rows: [Row], nth: Int) -> Int {
   to.minus(from).length() * second / (rows[after.first].time - rows[before.first].time)
 }
 
-// In degrees, either way.
-fn turn(from: Row, to: Row) -> F64 { turn_between(from.heading, to.heading).abs() }
+fn turn(from: Row, to: Row) -> Int { turn_size(from.heading, to.heading) }
 
-fn widest_turn(rows: [Row], to: Row) -> F64 { rows.map(row => turn(row, to)).max() else 0.0 }
+// The widest turn between the row `to` and any from `first` to `last`.
+fn widest_turn(rows: [Row], first: Int, last: Int, to: Int) -> Int {
+  require 0 <= first, last < rows.size, 0 <= to < rows.size
+  claim result >= 0
+  claim result == 0 or any row in first..=last { result == turn(rows[row], rows[to]) }
+
+  var widest = 0
+  for row in first..last + 1 {
+    invariant widest == 0 or any done in first..row { widest == turn(rows[done], rows[to]) }
+
+    widest = max(widest, turn(rows[row], rows[to]))
+  }
+
+  widest
+}
 
 // The farthest that a point moves in a turn, if it's this far from the pivot.
-fn swing(radius: Int, degrees: F64) -> Int {
-  (F64(radius) * degrees.to_radians()).ceil().to_int_clamped()
-}
+fn swing(radius: Int, angle: Int) -> Int { (radius * angle).ceil_div(radian) }
