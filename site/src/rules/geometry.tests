@@ -8,6 +8,33 @@ test "an arm swings clockwise with the heading" {
   expect mast.arm(30.0) == Point { north: 14_821, east: 14_330 }
 }
 
+test "every heading's bow has the length that the proofs take it to" (fraction: u16) {
+  for tenths in 0..=3600 {
+    expect bow(F64(tenths) / 10.0 + F64(fraction) / 655_360.0).is_unit()
+  }
+}
+
+test "the bow goes clockwise from north, as a compass does" {
+  expect [0.0, 30.0, 90.0, 135.0, 180.0, 300.0].map(
+    heading => (bow(heading).north, bow(heading).east)
+  )
+    == [
+      (unit, 0),
+      (866_025_404, 500_000_000),
+      (0, unit),
+      (-707_106_781, 707_106_781),
+      (-unit, 0),
+      (500_000_000, -866_025_404),
+    ]
+}
+
+test turn_size {
+  10.0, 10.0  => 0
+  359.0, 1.0  => 34_906_585
+  1.0, 359.0  => 34_906_585
+  90.0, 270.0 => 3_141_592_654
+}
+
 test "an arm agrees with the mount's range and bearing" (
   forward: i16,
   starboard: i16,

@@ -7,7 +7,7 @@
 import csv
 import time
 import unicode
-import ./geometry { Mount, Point, millimetres }
+import ./geometry { Mount, Point, farthest_place, metres, millimetres }
 import ./log { Kind, Log, Row, Sensor, second }
 import ./units { day }
 import ./vote { most_sensors }
@@ -15,8 +15,8 @@ import ./vote { most_sensors }
 // Lines count from 1.
 pub data Mistake { line: Int, message: Text }
 
-// In metres. No hull is this long, and no grid is this wide.
-pub const farthest_mount = 500.0
+// These are in metres. No grid is wider.
+pub const farthest_mount = metres(farthest_place)
 const farthest_reading = 100_000_000.0
 
 const latest_second = 1e11

@@ -97,7 +97,7 @@ pub spec fn is_placed(
 
 // It's moved with the heading of the row `taken`. Its slack is for the turn since that row, for a
 // turn that it may not have shown by then, and for travel.
-spec fn fits(
+pub spec fn fits(
   fix: Fix,
   rows: [Row],
   mount: Mount,
@@ -155,6 +155,7 @@ pub spec fn is_moved(position: Point, reading: Point, step: Point) -> Bool {
 }
 
 pub spec fn arm(rows: [Row], mount: Mount, at: Int) -> Point {
+  opaque
   mount.arm(rows.get(at)?.heading else 0.0)
 }
 

@@ -8,7 +8,9 @@ import ./due { has_vote, is_latest, reading_at, reads, stated_rows }
 import ./geometry { Mount, Point, metre, radian, turn_size }
 import ./log { Log, Row, is_in_order, second }
 import ./runs { Run, are_runs, longest_lag, runs, usual_pace }
-import ./slack_limit { is_from_row, is_placed, is_within_limit, may_be_unseen, reach }
+import ./slack_limit {
+  arm, fits, is_from_row, is_moved, is_placed, is_within_limit, may_be_unseen, reach, speed, travel,
+}
 import ./vote { Fix, Source, widest_margin }
 
 // The ship may turn about any point this near the reference point, or as far out as any sensor.
@@ -48,7 +50,6 @@ pub fn track(log: Log, sensor: Int) -> List<Placed?> {
     prove is_tracked(each?.fix, log, sensor, at) by {
       if stated is some(row) and each is some(it) and is_in_order(log.rows) {
         prove is_latest(log.rows, sensor, row, at)
-        prove is_from_row(it.fix, log.rows, sensor, column.mount, column.reach, row, at)
         prove is_within_limit(it.fix, log, sensor, at)
       }
     }
@@ -88,39 +89,60 @@ fn column_of(log: Log, sensor: Int) -> Column {
   }
 }
 
+spec fn Column.describes(self, rows: [Row]) -> Bool {
+  is_in_order(rows) and are_runs(@runs, rows, @sensor, rows.size) and @pace <= 10_000
+}
+
 // Places the reading of the row `stated`, which stands for the row `at`.
 fn Column.place(self, rows: [Row], stated: Int, at: Int) -> Placed {
   claim result.fix.source == @source
-  claim if is_in_order(rows)
-      and are_runs(@runs, rows, @sensor, rows.size)
-      and @pace <= 10_000
-      and reads(rows, @sensor, stated)
-      and stated <= at {
-    any nth in 0..@runs.size {
-      is_placed(result.fix, rows, @mount, @reach, @runs, nth, stated, at)
-    }
+  claim if @describes(rows) and reads(rows, @sensor, stated) and stated <= at {
+    is_from_row(result.fix, rows, @sensor, @mount, @reach, stated, at)
   }
 
   nth = @runs.partition_point(run => run.last < stated)
   run = @runs[nth]
+  prove if @describes(rows) and reads(rows, @sensor, stated) { run.first <= stated <= run.last }
+  fix = @fix(rows, nth, stated, at)
+  Placed { reading: run.reading, first_row: run.first, has_changed: nth > 0, fix }
+}
+
+// The same, given that the reading is in the nth run.
+fn Column.fix(self, rows: [Row], nth: Int, stated: Int, at: Int) -> Fix {
+  claim result.source == @source
+  claim if @describes(rows) and @runs[nth].first <= stated <= min(at, @runs[nth].last) {
+    is_placed(result, rows, @mount, @reach, @runs, nth, stated, at)
+  }
+
+  run = @runs[nth]
   is_old = run.is_old(rows, @pace)
   taken = if is_old { run.first } else { stated }
   swung = swing(@reach, turn(rows[taken], rows[at]))
-  unseen = swing(@reach + @mount.length(), @unseen_turn(rows, nth, taken))
-  travel = if is_old { @travel(rows, nth, rows[at].time - rows[taken].time) } else { 0 }
+  unseen = @unseen_turn(rows, nth, taken)
+  travelled = if is_old { @travel(rows, nth, at) } else { 0 }
   fix = Fix {
     source: @source,
     position: @mount.to_reference(run.reading, rows[taken].heading),
-    slack: min(swung + unseen + travel, widest_margin),
+    slack: min(swung + swing(@reach + @mount.length(), unseen) + travelled, widest_margin),
   }
 
-  Placed { reading: run.reading, first_row: run.first, has_changed: nth > 0, fix }
+  prove is_moved(fix.position, run.reading, arm(rows, @mount, taken))
+  prove if @describes(rows) and run.first <= stated { may_be_unseen(unseen, rows, run, taken) }
+  prove if @describes(rows) and run.first <= stated {
+    fits(fix, rows, @mount, @reach, run, taken, at, travelled)
+  }
+
+  fix
 }
 
 // The turn that a reading may not have shown yet. There's none if it outlasts a turn, since then
 // the ship turns about this sensor, or it's frozen. But the ship may go on to turn about another
 // point, so the end of such a run keeps the benefit of the doubt, unless the next is like it.
 fn Column.unseen_turn(self, rows: [Row], nth: Int, row: Int) -> Int {
+  claim if @describes(rows) and @runs[nth].first <= row {
+    may_be_unseen(result, rows, @runs[nth], row)
+  }
+
   run = @runs[nth]
   is_ending = rows[run.last].time - rows[row].time < longest_lag(@pace)
   is_current = @outlasts_turn[nth] and (not is_ending or (@outlasts_turn.get(nth + 1) else true))
@@ -158,13 +180,18 @@ fn turn_since_taken(rows: [Row], run: Run, row: Int, pace: Int) -> Int {
 }
 
 // This goes by the lesser of the last two speeds, so that a jump isn't taken for the ship's travel.
-fn Column.travel(self, rows: [Row], nth: Int, wait: Int) -> Int {
+fn Column.travel(self, rows: [Row], nth: Int, at: Int) -> Int {
+  claim if @describes(rows) { result == travel(rows, @mount, @runs, nth, at) }
+
+  wait = rows[at].time - rows[@runs[nth].first].time
   if wait == 0 or nth < 2 { return 0 }
   min(@speed_into(rows, nth), @speed_into(rows, nth - 1)) * wait / second
 }
 
 // How fast the reference point moved from the run before to this one, in millimetres a second.
 fn Column.speed_into(self, rows: [Row], nth: Int) -> Int {
+  claim if @describes(rows) { result == speed(rows, @mount, @runs[nth - 1], @runs[nth]) }
+
   (before, after) = (@runs[nth - 1], @runs[nth])
   from = @mount.to_reference(before.reading, rows[before.first].heading)
   to = @mount.to_reference(after.reading, rows[after.first].heading)

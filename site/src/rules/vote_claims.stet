@@ -1,5 +1,5 @@
 // What the vote promises, for any number of sensors in any positions.
-import ./geometry { Mount, Point }
+import ./geometry { Mount, Point, bow }
 import ./vote {
   Fix, Margin, Source, agree, every_source, is_outvoted, is_reporting, prefers, source_count,
   sources_against, standing, votes_for,
@@ -90,9 +90,19 @@ pub proof fn healthy_sensors_agree(fixes: [Fix], truth: Point, tolerance: Margin
   }
 }
 
-// Moving a reading to the reference point leaves only its own error, whatever the heading.
-pub proof fn heading_cancels_out(mount: Mount, heading: F64, truth: Point, error: Point) {
+// Moving a reading to the reference point leaves only its own error, whatever the heading. What
+// it takes off is the sensor's mounting place, as the ship then lies.
+pub proof fn heading_cancels_out(
+  mount: Mount,
+  heading: F64,
+  truth: Point,
+  error: Point,
+  reading: Point,
+) {
   claim mount.to_reference(truth.plus(mount.arm(heading)).plus(error), heading) == truth.plus(error)
+  claim if bow(heading).is_unit() {
+    mount.is_at(reading.minus(mount.to_reference(reading, heading)), bow(heading))
+  }
 }
 
 spec fn has_two_witnesses(fixes: [Fix], suspect: Fix, tolerance: Margin) -> Bool {
