@@ -20,6 +20,11 @@ pub data Row { time: Int, heading: F64, readings: List<Point?> }
 pub data Log { sensors: List<Sensor>, rows: List<Row> }
   where 1 <= sensors.size <= most_sensors and rows.size >= 2
 
+// The claims about slack take the order for granted, and a row that's too short would panic.
+pub spec fn is_well_formed(log: Log) -> Bool {
+  is_in_order(log.rows) and every row in log.rows { row.readings.size == log.sensors.size }
+}
+
 pub spec fn is_in_order(rows: [Row]) -> Bool {
   every later in 0..rows.size {
     every earlier in 0..later { rows[earlier].time < rows[later].time }

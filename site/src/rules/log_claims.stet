@@ -1,10 +1,15 @@
 // What the page promises about a whole log, from its rows to the findings in its report.
-import ./findings { Finding, doubt_at, findings, leaves_open }
-import ./log { Log, Sensor }
+import ./due { has_vote, reading_at }
+import ./findings { Finding, blames, doubt_at, findings, leaves_open }
+import ./geometry { Mount, Point }
+import ./log { Log, Sensor, is_in_order }
 import ./replay { Instant, has_sources_of, is_judged, replay }
+import ./slack_limit { a_new_reading_has_no_slack, arm, is_new }
+import ./track { is_tracked }
 import ./vote { Fix, Margin, Source, agree, every_source, is_reporting, source_count }
 import ./vote_claims {
-  blame_needs_two_witnesses, two_sources_blame_nobody, two_sources_leave_it_open,
+  a_stray_is_outvoted, blame_needs_two_witnesses, healthy_sensors_agree, two_sources_blame_nobody,
+  two_sources_leave_it_open,
 }
 
 // A listed fault names a row in which its sensor is outvoted, and sensors of two other sources
@@ -72,6 +77,113 @@ pub proof fn two_left_are_undecided(log: Log, tolerance: Margin, row: Int, a: In
   if disagree(instants[row], a, b, tolerance) {
     two_sources_doubt(instants[row], log.sensors, tolerance, a, b)
   }
+}
+
+// Whatever the heading has been doing, nobody is doubted in a row of new readings that are each
+// within half the tolerance of where their sensor really is.
+pub proof fn a_turn_doubts_nobody(log: Log, tolerance: Margin, row: Int, truth: Point) {
+  require has_report(log, tolerance), has_new_readings(log, row)
+  require every sensor in 0..log.sensors.size {
+    not has_vote(log.rows, sensor, row) or is_near(log, row, sensor, truth, tolerance / 2)
+  }
+
+  spec instant = replay(log, tolerance)[row]
+  claim not instant.has(:outvoted) and not instant.has(:disputed)
+
+  new_readings_are_exact(log, tolerance, row)
+  fixes_are_sightings(instant)
+  prove every fix in instant.fixes() {
+    is_within(fix.position.north - truth.north, fix.position.east - truth.east, tolerance / 2)
+  }
+
+  healthy_sensors_agree(instant.fixes(), truth, tolerance)
+}
+
+// Nor can a turn hide a fault there. The report blames a sensor if two or more other sources have a
+// vote, and all their sensors are within the tolerance of one of them, and beyond it from this one.
+pub proof fn a_turn_hides_no_fault(
+  log: Log,
+  tolerance: Margin,
+  row: Int,
+  stray: Int,
+  a: Int,
+  b: Int,
+) {
+  require has_report(log, tolerance), has_new_readings(log, row)
+  require every sensor in [stray, a, b] {
+    0 <= sensor < log.sensors.size and has_vote(log.rows, sensor, row)
+  }
+
+  require log.sensors[a].source != log.sensors[b].source
+  require every sensor in [a, b] { log.sensors[sensor].source != log.sensors[stray].source }
+  require every i, sensor in log.sensors {
+    sensor.source == log.sensors[stray].source
+      or not has_vote(log.rows, i, row)
+      or (are_near(log, row, i, a, tolerance) and not are_near(log, row, i, stray, tolerance))
+  }
+
+  spec instants = replay(log, tolerance)
+  claim any finding in findings(instants, log.sensors.size, tolerance) {
+    blames(finding, stray, row)
+  }
+
+  spec instant = instants[row]
+  new_readings_are_exact(log, tolerance, row)
+  fixes_are_sightings(instant)
+  prove every sensor in [stray, a, b] { instant.sightings[sensor] is not none }
+  if instant.sightings[stray] is some(it)
+      and instant.sightings[a] is some(first)
+      and instant.sightings[b] is some(second) {
+    prove every i, sighting in instant.sightings {
+      if sighting is some(other) and other.fix.source != it.fix.source {
+        agree(other.fix, first.fix, tolerance) and not agree(other.fix, it.fix, tolerance)
+      }
+    } by {
+      if sighting is some(other) {
+        exact_fixes_agree(log, row, i, a, other.fix, first.fix, tolerance)
+        exact_fixes_agree(log, row, i, stray, other.fix, it.fix, tolerance)
+      }
+    }
+
+    a_stray_is_outvoted(instant.fixes(), it.fix, first.fix, second.fix, tolerance)
+  }
+
+  prove instant.standing(stray) == :outvoted
+}
+
+// Each sensor that has a vote in this row gives a reading that differs from its last.
+spec fn has_new_readings(log: Log, row: Int) -> Bool {
+  is_in_order(log.rows)
+    and 0 <= row < log.rows.size
+    and log.rows[row].heading.is_finite()
+    and every sensor in 0..log.sensors.size {
+      not has_vote(log.rows, sensor, row) or is_new(log.rows, sensor, row)
+    }
+}
+
+// Where a sensor's reading puts the reference point, north and east.
+spec fn reference(log: Log, row: Int, sensor: Int) -> (Int, Int) {
+  reading = reading_at(log.rows, sensor, row) else Point {}
+  step = arm(log.rows, log.sensors.get(sensor)?.mount else Mount {}, row)
+  (reading.north - step.north, reading.east - step.east)
+}
+
+spec fn is_near(log: Log, row: Int, sensor: Int, point: Point, limit: Int) -> Bool {
+  (north, east) = reference(log, row, sensor)
+  is_within(north - point.north, east - point.east, limit)
+}
+
+spec fn are_near(log: Log, row: Int, a: Int, b: Int, limit: Int) -> Bool {
+  (first, second) = (reference(log, row, a), reference(log, row, b))
+  is_within(first.0 - second.0, first.1 - second.1, limit)
+}
+
+spec fn is_within(north: Int, east: Int, limit: Int) -> Bool {
+  north * north + east * east <= limit * limit
+}
+
+spec fn is_exactly(fix: Fix, log: Log, row: Int, sensor: Int) -> Bool {
+  fix.slack == 0 and (fix.position.north, fix.position.east) == reference(log, row, sensor)
 }
 
 // This leaves out a log that makes the code panic, as one whose rows lack a column would.
@@ -168,4 +280,35 @@ proof fn two_sources_count(fixes: [Fix], a: Source, b: Source) {
     source => is_reporting(fixes, source),
     source => (source == a and has_a) or (source == b and has_b),
   )
+}
+
+proof fn new_readings_are_exact(log: Log, tolerance: Margin, row: Int) {
+  require has_report(log, tolerance), has_new_readings(log, row)
+
+  spec instant = replay(log, tolerance)[row]
+  claim every sensor, sighting in instant.sightings {
+    (sighting is not none) == has_vote(log.rows, sensor, row)
+      and if sighting is some(it) { is_exactly(it.fix, log, row, sensor) }
+  }
+
+  prove every sensor, sighting in instant.sightings {
+    (sighting is not none) == has_vote(log.rows, sensor, row)
+      and if sighting is some(it) { is_exactly(it.fix, log, row, sensor) }
+  } by {
+    prove is_tracked(sighting?.fix, log, sensor, row)
+    if sighting is some(it) { a_new_reading_has_no_slack(it.fix, log, sensor, row) }
+  }
+}
+
+proof fn exact_fixes_agree(
+  log: Log,
+  row: Int,
+  a: Int,
+  b: Int,
+  first: Fix,
+  second: Fix,
+  tolerance: Margin,
+) {
+  require is_exactly(first, log, row, a), is_exactly(second, log, row, b)
+  claim agree(first, second, tolerance) == are_near(log, row, a, b, tolerance)
 }

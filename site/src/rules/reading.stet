@@ -8,7 +8,7 @@ import csv
 import time
 import unicode
 import ./geometry { Mount, Point, farthest_place, metres, millimetres }
-import ./log { Kind, Log, Row, Sensor, second }
+import ./log { Kind, Log, Row, Sensor, is_in_order, is_well_formed, second }
 import ./units { day }
 import ./vote { most_sensors }
 
@@ -28,6 +28,8 @@ data Line { number: Int, cells: List<Text> }
 data Declared { sensor: Sensor, source: Text }
 
 pub fn read_log(text: Str) -> Log {
+  claim if succeeds { is_well_formed(result) }
+
   lines = split_lines(text)
   if lines.is_empty() {
     fail Mistake { line: 1, message: "There's nothing to read yet." }
@@ -43,6 +45,8 @@ pub fn read_log(text: Str) -> Log {
   columns = find_columns(header, sensors)
   var rows = List<Row>()
   for line in lines[header_at + 1..] {
+    invariant is_in_order(rows) and every row in rows { row.readings.size == sensors.size }
+
     if line.cells.size < header.cells.size
         or line.cells[header.cells.size..].any(cell => cell != "") {
       fail line.mistake(
@@ -135,6 +139,8 @@ fn read_sensor(line: Line) -> Sensor {
 // Each sensor's north and east columns. Other columns are ignored, unless one looks like a reading
 // from a sensor with no mounting place, since leaving that out would change the vote.
 fn find_columns(header: Line, sensors: [Sensor]) -> List<(Int, Int)> {
+  claim if succeeds { result.size == sensors.size }
+
   columns = sensors.map(
     sensor => (header.column("{sensor.name} north"), header.column("{sensor.name} east"))
   )
@@ -158,6 +164,10 @@ fn Line.column(self, title: Str) -> Int {
 }
 
 fn read_row(line: Line, columns: [(Int, Int)], previous: Int?) -> Row {
+  claim if succeeds {
+    result.time > (previous else -1) and result.readings.size == columns.size
+  }
+
   when = read_time(line.cells[0], previous) else fail line.mistake(
     "“{line.cells[0]}” isn't a time. Write seconds, or a time such as 02:10:00."
   )
