@@ -1,7 +1,9 @@
 import ./geometry { Point }
-import ./helpers { log_of, mount_at, north, steady_log, three_sensors, tolerance }
+import ./helpers { log_of, mount_at, north, sensors_on, steady_log, three_sensors, tolerance }
+import ./log { Log, Row }
 import ./replay { replay }
 import ./report
+import ./units { clock }
 
 fn found(seconds: Size, place: fn(Int, Int) -> F64?) -> List<Finding> {
   log = steady_log(seconds, (i, at) => place(i, at).map(north))
@@ -117,4 +119,37 @@ test "a third source that returns gives a fault its onset, but no blame for the 
   expect report.account(fault, three_sensors, instants).ends_with(
     "Outvoted from 00:01:00. For part of this time only two sources remained, and the vote blamed neither."
   )
+}
+
+// What a sensor gives in one row. A new reading is in metres on a small grid.
+type Step = Int where -4 <= it <= 4
+type Cell = blank | repeat | new(Step, Step)
+data DrawnRow { wait: u16, heading: u8, cells: List<Cell> }
+
+test "any log has a report, in which each fault starts by the time that it's caught" (
+  sources: List<Source>,
+  drawn: List<DrawnRow>,
+) {
+  if sources.is_empty() or drawn.size < 2 { return }
+  sensors = sensors_on(sources[..min(sources.size, 8)].map(source => Int(source)))
+  var rows = List<Row>()
+  for it in drawn {
+    readings: List<Point?> = List.filled_by(sensors.size, i => match it.cells.get(i) else :repeat {
+      :blank => none
+      :repeat => rows.last()?.readings[i]
+      :new(ahead, aside) => Point.from_metres(F64(ahead), F64(aside))
+    })
+
+    time = (rows.last()?.time else 0) + 1 + Int(it.wait)
+    rows.push(Row { time, heading: F64(it.heading % 4), readings })
+  }
+
+  instants = replay(Log { sensors, rows }, tolerance)
+  all = findings(instants, sensors.size, tolerance)
+  expect all.map(it => it.rows.first) == all.map(it => it.rows.first).sorted()
+  for it in all {
+    expect 0 <= it.rows.first <= it.telling_row() <= it.rows.last < rows.size
+    expect report.write_report("", sensors, instants, [it], tolerance)
+      .contains(clock(rows[it.rows.first].time))
+  }
 }

@@ -127,3 +127,26 @@ test "a sensor that's already outvoted can jump right across the grid" {
   found = read_log("{sensors}\ntime,heading,A north,A east,B north,B east,C north,C east\n{rows}")
   expect findings(replay(found, 3000), 3, 3000).map(it => it.rows.first) == [0, 2]
 }
+
+type SourceName = unnamed | sky | capital_sky | sea
+
+test "two sensors share a source just when their lines name the same one" (
+  first: SourceName,
+  others: List<SourceName>,
+) {
+  names = ([first] + others[..min(others.size, 7)]).map(it => ["", "sky", "Sky", "sea"][Int(it)])
+  var text = "", header = "time,heading", cells = ""
+  for i, name in names {
+    text.add("sensor,S{i},other,0,0,{name}\n")
+    header.add(",S{i} north,S{i} east")
+    cells.add(",0,0")
+  }
+
+  sensors = read_log("{text}{header}\n0,0{cells}\n1,0{cells}").sensors
+  for a in 0..names.size {
+    for b in 0..a {
+      expect (sensors[a].source == sensors[b].source)
+        == (names[a] != "" and names[a].equals_no_case_ascii(names[b]))
+    }
+  }
+}

@@ -52,3 +52,59 @@ test "somebody is always left standing" (sensors: List<(Source, u8)>) {
   found = standings(sensors.map(((source, place)) => (source, F64(place % 8))))
   expect found.is_empty() or found.any(it => it != :outvoted)
 }
+
+// These are metres on a small grid, so that sensors are often about a tolerance apart.
+type Step = Int where -3 <= it <= 3
+type Extra = Int where 0 <= it <= 2
+data Drawn { source: Source, north: Step, east: Step, slack: Extra }
+
+fn Drawn.agrees_with(self, other: Drawn) -> Bool {
+  (@north - other.north).pow(2) + (@east - other.east).pow(2) <= (3 + @slack + other.slack).pow(2)
+}
+
+// The sources in any majority against the suspect, by README.md's words.
+fn plain_majority(all: [Drawn], suspect: Drawn) -> List<Source> {
+  var against = Set<Source>()
+  for rival in all {
+    var sides = Map<Source, Bool>()
+    for it in all {
+      sides[it.source] =
+        (sides.get(it.source) else true) and it.agrees_with(rival) and not it.agrees_with(suspect)
+    }
+
+    voters = sides.keys().filter(source => sides.get(source) == true)
+    if 2 * voters.size <= sides.size { continue }
+    for source in voters { against.add(source) }
+  }
+
+  against.keys().sorted()
+}
+
+test "the vote matches a plain count, with partners that differ and with slack" (
+  drawn: List<Drawn>,
+) {
+  all = drawn[..min(drawn.size, most_sensors)]
+  fixes = all.map(it => Fix {
+    source: it.source,
+    position: Point { north: it.north * 1000, east: it.east * 1000 },
+    slack: it.slack * 1000,
+  })
+
+  for i, it in all {
+    against = plain_majority(all, it)
+    expected: Standing = if not against.is_empty() {
+      :outvoted
+    } else if all.any(
+      other => not it.agrees_with(other) and plain_majority(all, other).is_empty()
+    ) {
+      :disputed
+    } else if all.all(other => other.source == it.source) {
+      :unchecked
+    } else {
+      :agreed
+    }
+
+    expect standing(fixes, fixes[i], tolerance) == expected
+    expect sources_against(fixes, fixes[i], tolerance) == against
+  }
+}
