@@ -130,3 +130,34 @@ test "a sensor is listed even if every sensor that's independent of it is outvot
   // The middle of the other four is a quarter of the ring's radius south of its center.
   expect found.worst.minus(north(1.25 * 2.9)).is_within(2)
 }
+
+test "a jump over a gap of up to 10 seconds is still a jump" {
+  for (back, pattern) in [(29, Pattern.jumped(north(6.0))), (30, Pattern.strayed)] {
+    expect with_error(60, at => if at < 20 { 0.0 } else if at < back { none } else { 6.0 })
+      == [fault(pattern, back, back, 59, 6.0)]
+  }
+}
+
+test "so is one between two rows of a log that has a row a minute" {
+  var log = steady_log(20, (i, at) => north(if i == 2 and at >= 10 { 6.0 } else { 0.0 }))
+  for edit row in log.rows { row.time *= 60 }
+  expect wire_faults(log) == [fault(:jumped(north(6.0)), 10, 10, 19, 6.0)]
+}
+
+test "a fast drift that starts or stops while the sensor is outvoted isn't a further jump" {
+  expect with_error(60, at => if at < 20 { 0.0 } else { 6.0 + 4.0 * F64((at - 40).clamp(0, 5)) })
+    == [fault(:jumped(north(6.0)), 20, 20, 59, 26.0)]
+}
+
+test "a quick drift that levels off isn't a jump" {
+  [found] = with_error(60, at => F64((at - 20).clamp(0, 4))) else panic("there should be one fault")
+  expect found.pattern is :drifted(_) and found.caught == 24
+}
+
+test "a sensor that had long been steady can still freeze for a short while" {
+  log = steady_log(
+    90,
+    (i, at) => north(if i == 2 and 40 <= at < 55 { 0.01 } else { F64(max(at - 40, 0)) / 2.0 }),
+  )
+  expect wire_faults(log).map(it => (it.pattern, it.onset)) == [(:froze, 40)]
+}

@@ -153,3 +153,40 @@ test "any log has a report, in which each fault starts by the time that it's cau
       .contains(clock(rows[it.rows.first].time))
   }
 }
+
+test "suspicion takes 30 seconds of stillness" {
+  for (last, expected) in [(49, 0), (50, 1)] {
+    all = found(70, (i, at) => F64(if i == 2 and at <= last { min(at, 20) } else { at }) / 25.0)
+    expect all == List.filled(expected, finding(:maybe_frozen, [2], 20, 50))
+  }
+}
+
+test "and over half a metre of movement, by two other sources" {
+  for (gps, sonar, expected) in [(0.5, 0.5, 0), (0.501, 0.501, 1), (0.0, 2.0, 0)] {
+    all = found(70, (i, at) => if at < 50 { 0.0 } else { [gps, sonar, 0.0][i] })
+    expect all.count(it => it.sensors == [2]) == expected
+  }
+}
+
+test "movement while the vote was split casts no suspicion" {
+  all = found(70, (i, at) => if at < 50 { 0.0 } else { [9.0, -9.0, 0.0][i] })
+  expect all == [finding(:undecided(:no_majority, 18_000), [0, 1, 2], 50, 69)]
+}
+
+test "a borderline dispute is only a fault's fringe within 10 seconds of it" {
+  for (start, is_listed) in [(25, true), (26, false), (69, false), (70, true)] {
+    all = found(90, (i, at) => {
+      error = if start <= at < start + 5 {
+        F64(i) * 2.0
+      } else if i == 2 and 40 <= at < 60 {
+        9.0
+      } else {
+        0.0
+      }
+
+      error + F64(at % 2) / 100.0
+    })
+
+    expect all.any(it => it.event is :undecided(:borderline, _)) == is_listed
+  }
+}

@@ -1,5 +1,5 @@
 import ./geometry { Mount }
-import ./helpers { log_of, mount_at, north, steady_log, three_sensors, tolerance }
+import ./helpers { log_of, mount_at, north, sensors_on, steady_log, three_sensors, tolerance }
 
 type Place = Int where -35 <= it <= 35
 type Pace = Int where 1 <= it <= 10
@@ -157,4 +157,11 @@ test "sensors that share a source weigh as one in the ship's position" {
   sensors = three_sensors.map(it => log.Sensor { ..it, source: it.source / 2 })
   shared = log_of(sensors, 2, _ => 0.0, (i, _) => north(if i == 2 { 2.0 } else { 0.0 }))
   expect replay(shared, tolerance)[0].center() == north(1.0)
+}
+
+test "of five sources, a sensor's gap is to the farther of the two nearest" {
+  places = [0.0, 1.0, 2.5, 7.0, 20.0]
+  log = log_of(sensors_on([0, 1, 2, 3, 4]), 2, _ => 0.0, (i, _) => north(places[i]))
+  expect replay(log, tolerance)[0].sightings.map(each => each?.gap else 0)
+    == [2500, 1500, 2500, 6000, 17_500]
 }

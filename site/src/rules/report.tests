@@ -41,3 +41,8 @@ test "the headline doesn't call a log clean if nothing could be checked or decid
   expect report_on(20, (i, _) => F64(i) * 9.0)
     .has("No sensor is blamed, and 1 stretch can't be decided.")
 }
+
+test "a log isn't called uncheckable for a spell with one source" {
+  expect report_on(20, (i, at) => if i == 0 or at >= 5 { 0.0 } else { none })
+    .has("No faults found.")
+}

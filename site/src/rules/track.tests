@@ -220,3 +220,18 @@ test "a reading has to outlast a turn of 2 degrees to lose its slack" {
     expect track(log, 0)[30]?.fix.slack == slack
   }
 }
+
+test "a turn isn't outlasted if the sensor was silent while the ship was turned away" {
+  var log = slow_in_turn(aft, Mount {}, 80, 1.0, 10, none, true)
+  for at in 30..60 {
+    (log.rows[at].heading, log.rows[at].readings[2]) = (10.0, none)
+  }
+
+  expect track(log, 2)[89]?.fix.slack == arc(50 + 30, 9)
+}
+
+test "nor if the reading may be from before the log, when the ship lay as it does later" {
+  log = log_of(sensors_on([0]), 70, at => F64(min(at, 9)), (_, _) => Point {})
+  expect track(log, 0)[9]?.fix.slack == arc(50, 9 + 9)
+  expect track(log, 0)[20]?.fix.slack == arc(50, 8)
+}
