@@ -64,17 +64,10 @@ fn habit_of(rows: [Row], filled: [Int]) -> Habit? {
   prove usual == usual_wait(rows, filled) by {
     prove every wait in waits {
       if is_median(waits, wait) { wait == usual }
-    } by {
-      one_median(waits, wait, usual)
-      one_median(waits, usual, wait)
     }
   }
 
   for i, wait in waits {
-    invariant every done in 1..=i {
-      waits[done - 1] > usual or filled[done] <= filled[done - 1] + 1
-    }
-
     if wait <= usual and filled[i + 1] > filled[i] + 1 {
       return Habit { usual_wait: usual, skips_rows: true }
     }
@@ -98,21 +91,7 @@ pub fn median(waits: [Int]) -> Int? {
   claim (result is none) == waits.is_empty()
   claim if result is some(middle) { waits.has(middle) and is_median(waits, middle) }
 
-  (in_order, half) = (waits.sorted(), (waits.size - 1) / 2)
-  middle = try in_order.get(half)
-  prove in_order.count(wait => wait < middle) <= half by {
-    prove in_order == in_order[..half] + in_order[half..]
-    count_join(in_order[..half], in_order[half..], wait => wait < middle)
-    count_range(in_order[half..], wait => wait < middle)
-  }
-
-  prove in_order.count(wait => wait <= middle) > half by {
-    prove in_order == in_order[..=half] + in_order[half + 1..]
-    count_join(in_order[..=half], in_order[half + 1..], wait => wait <= middle)
-    prove in_order[..=half].count(wait => wait <= middle) == half + 1
-  }
-
-  middle
+  waits.sorted().get((waits.size - 1) / 2)
 }
 
 // The rest of this file is the rule as README.md gives it, for the claims above.
@@ -192,13 +171,4 @@ spec fn is_stated(rows: [Row], sensor: Int, filled: [Int], at: Int, stated: Int?
     and if stated is some(row) {
       is_latest(rows, sensor, row, at) and time_of(rows, at) - time_of(rows, row) <= 10_000
     }
-}
-
-proof fn one_median(waits: [Int], a: Int, b: Int) {
-  require is_median(waits, a), is_median(waits, b)
-  claim a >= b
-
-  prove if a < b {
-    waits.count(wait => wait <= a) <= waits.count(wait => wait < b)
-  }
 }

@@ -33,7 +33,6 @@ pub fn faults(instants: [Instant], sensor: Int, tolerance: Margin) -> List<Fault
   var found = List<Fault>()
   all = stretches(marks, instants.map(instant => instant.time), bridge)
   for done, stretch in all {
-    invariant every fault in found { fault.sensor == sensor and is_founded(fault, instants) }
     invariant every earlier in all[..done] {
       every at in earlier.first..=earlier.last { is_covered(found, at) }
     }

@@ -1,5 +1,5 @@
 // Everything that the report lists: the faults, what can't be decided, and who fell silent.
-import ./faults { Fault, bridge, faults, is_covered, is_founded, unchanged_run }
+import ./faults { Fault, bridge, faults, is_founded, unchanged_run }
 import ./geometry { metre }
 import ./log { second }
 import ./replay { Instant }
@@ -104,15 +104,7 @@ fn blame(
 
   var blamed = List<Finding>(), doubted = List<StuckVote>()
   for sensor in 0..sensor_count {
-    invariant every earlier in 0..sensor { lists_blame(blamed, instants, earlier) }
-
-    all = faults(instants, sensor, tolerance)
-    for done, fault in all {
-      invariant every earlier in 0..sensor { lists_blame(blamed, instants, earlier) }
-      invariant every row in 0..instants.size {
-        not is_covered(all[..done], row) or any finding in blamed { blames(finding, sensor, row) }
-      }
-
+    for fault in faults(instants, sensor, tolerance) {
       rows = Stretch { first: fault.onset, last: fault.last }
       votes = stuck_votes(instants, fault, tolerance)
       stuck_voters = Set.of(votes.map(it => it.sensor)).keys().sorted()

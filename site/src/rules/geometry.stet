@@ -120,8 +120,6 @@ proof fn turns_back(along: Place, across: Int, north: Share, east: Share, a: Int
   claim (a * north + b * east - along * unit).abs() <= 1_010_000_000
 
   spec stretch = north * north + east * east - unit * unit
-  prove (a * north + b * east - along * unit) * unit
-    == along * stretch + off_a * north + off_b * east
   product_limit(along, farthest_place, stretch, 2 * unit)
   product_limit(off_a, unit / 2, north, unit)
   product_limit(off_b, unit / 2, east, unit)

@@ -5,8 +5,7 @@ import ./geometry { Mount, Point }
 import ./log { Log, Sensor, is_in_order }
 import ./replay { Instant, has_sources_of, is_judged, replay }
 import ./slack_limit { a_new_reading_has_no_slack, arm, is_new }
-import ./track { is_tracked }
-import ./vote { Fix, Margin, Source, agree, every_source, is_reporting, source_count }
+import ./vote { Fix, Margin, Source, agree, is_reporting, source_count }
 import ./vote_claims {
   a_stray_is_outvoted, blame_needs_two_witnesses, healthy_sensors_agree, two_sources_blame_nobody,
   two_sources_leave_it_open,
@@ -91,7 +90,6 @@ pub proof fn a_turn_doubts_nobody(log: Log, tolerance: Margin, row: Int, truth: 
   claim not instant.has(:outvoted) and not instant.has(:disputed)
 
   new_readings_are_exact(log, tolerance, row)
-  fixes_are_sightings(instant)
   prove every fix in instant.fixes() {
     is_within(fix.position.north - truth.north, fix.position.east - truth.east, tolerance / 2)
   }
@@ -130,7 +128,6 @@ pub proof fn a_turn_hides_no_fault(
   spec instant = instants[row]
   new_readings_are_exact(log, tolerance, row)
   fixes_are_sightings(instant)
-  prove every sensor in [stray, a, b] { instant.sightings[sensor] is not none }
   if instant.sightings[stray] is some(it)
       and instant.sightings[a] is some(first)
       and instant.sightings[b] is some(second) {
@@ -141,7 +138,6 @@ pub proof fn a_turn_hides_no_fault(
     } by {
       if sighting is some(other) {
         exact_fixes_agree(log, row, i, a, other.fix, first.fix, tolerance)
-        exact_fixes_agree(log, row, i, stray, other.fix, it.fix, tolerance)
       }
     }
 
@@ -248,7 +244,6 @@ proof fn two_sources_remain(
   require only_reporting(instant, sensors, a, b)
   claim not instant.has(:outvoted) and instant.source_count() <= 2
 
-  fixes_are_sightings(instant)
   two_sources_blame_nobody(instant.fixes(), a, b, tolerance)
   two_sources_count(instant.fixes(), a, b)
 }
@@ -260,12 +255,10 @@ proof fn two_sources_doubt(instant: Instant, sensors: [Sensor], tolerance: Margi
   require disagree(instant, a, b, tolerance)
   claim doubt_at(instant) == :two_sources
 
-  fixes_are_sightings(instant)
   two_sources_remain(instant, sensors, tolerance, sensors[a].source, sensors[b].source)
   two_sources_count(instant.fixes(), sensors[a].source, sensors[b].source)
   if instant.sightings[a] is some(first) and instant.sightings[b] is some(second) {
     two_sources_leave_it_open(instant.fixes(), first.fix, second.fix, tolerance)
-    prove instant.has(:disputed)
   }
 }
 
@@ -273,13 +266,6 @@ proof fn two_sources_count(fixes: [Fix], a: Source, b: Source) {
   require every fix in fixes { fix.source == a or fix.source == b }
   claim source_count(fixes) <= 2
   claim if a != b and is_reporting(fixes, a) and is_reporting(fixes, b) { source_count(fixes) == 2 }
-
-  (has_a, has_b) = (is_reporting(fixes, a), is_reporting(fixes, b))
-  count_same(
-    every_source,
-    source => is_reporting(fixes, source),
-    source => (source == a and has_a) or (source == b and has_b),
-  )
 }
 
 proof fn new_readings_are_exact(log: Log, tolerance: Margin, row: Int) {
@@ -295,7 +281,6 @@ proof fn new_readings_are_exact(log: Log, tolerance: Margin, row: Int) {
     (sighting is not none) == has_vote(log.rows, sensor, row)
       and if sighting is some(it) { is_exactly(it.fix, log, row, sensor) }
   } by {
-    prove is_tracked(sighting?.fix, log, sensor, row)
     if sighting is some(it) { a_new_reading_has_no_slack(it.fix, log, sensor, row) }
   }
 }

@@ -97,8 +97,6 @@ proof fn same_sources(few: [Fix], many: [Fix]) {
   require adds_partners(few, many)
   claim every source in every_source { is_reporting(few, source) == is_reporting(many, source) }
   claim source_count(many) == source_count(few)
-
-  prove every source in every_source { is_reporting(few, source) == is_reporting(many, source) }
 }
 
 proof fn same_blame(few: [Fix], many: [Fix], suspect: Fix, tolerance: Margin) {
@@ -130,9 +128,6 @@ proof fn same_votes(few: [Fix], many: [Fix], rival: Fix, suspect: Fix, tolerance
   prove every fix in many {
     agree(fix, rival, tolerance) == agree(rival, fix, tolerance)
       and agree(fix, suspect, tolerance) == agree(suspect, fix, tolerance)
-  } by {
-    agreement_is_mutual(fix, rival, tolerance)
-    agreement_is_mutual(fix, suspect, tolerance)
   }
 
   prove every source in every_source {
@@ -168,8 +163,4 @@ proof fn twins_are_blamed_alike(few: [Fix], many: [Fix], a: Fix, b: Fix, toleran
   } by {
     twins_get_the_same_votes(few, many, a, b, rival, tolerance)
   }
-}
-
-proof fn agreement_is_mutual(a: Fix, b: Fix, tolerance: Margin) {
-  claim agree(a, b, tolerance) == agree(b, a, tolerance)
 }

@@ -8,7 +8,7 @@ import csv
 import time
 import unicode
 import ./geometry { Mount, Point, farthest_place, metres, millimetres }
-import ./log { Kind, Log, Row, Sensor, is_in_order, is_well_formed, second }
+import ./log { Kind, Log, Row, Sensor, is_well_formed, second }
 import ./units { day }
 import ./vote { most_sensors }
 
@@ -45,8 +45,6 @@ pub fn read_log(text: Str) -> Log {
   columns = find_columns(header, sensors)
   var rows = List<Row>()
   for line in lines[header_at + 1..] {
-    invariant is_in_order(rows) and every row in rows { row.readings.size == sensors.size }
-
     if line.cells.size < header.cells.size
         or line.cells[header.cells.size..].any(cell => cell != "") {
       fail line.mistake(

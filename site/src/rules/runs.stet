@@ -14,8 +14,6 @@ pub fn runs(rows: [Row], sensor: Int) -> List<Run> {
 
   var found = List<Run>()
   for at, row in rows {
-    invariant are_runs(found, rows, sensor, at)
-
     reading = row.readings[sensor] else continue
     if found.last()?.reading == reading {
       found[found.size - 1].last = at

@@ -14,8 +14,6 @@ pub proof fn a_new_reading_has_no_slack(fix: Fix, log: Log, sensor: Int, at: Int
   spec mount = log.sensors[sensor].mount
   claim is_exact(fix, log.rows, sensor, mount, at)
 
-  prove every stated in 0..=at { not is_latest(log.rows, sensor, stated, at) or stated == at }
-  prove is_from_row(fix, log.rows, sensor, mount, reach(log), at, at)
   prove every all: List<Run> {
     every nth in 0..all.size {
       if are_runs(all, log.rows, sensor, log.rows.size)
@@ -182,12 +180,5 @@ proof fn placed_when_new(
   require is_placed(fix, rows, mount, pivot, all, nth, at, at)
   claim is_exact(fix, rows, sensor, mount, at)
 
-  prove all[nth].first <= at <= all[nth].last
-  prove all[nth].first == at
-  prove travel(rows, mount, all, nth, at) == 0
-  prove turn(rows, at, at) == 0
   prove fits(fix, rows, mount, pivot, all[nth], at, at, 0)
-  prove every unseen: Int {
-    if may_be_unseen(unseen, rows, all[nth], at) { unseen <= 0 }
-  }
 }

@@ -4,12 +4,12 @@
 // new heading would make that sensor look wrong in every turn. So a reading keeps the heading that
 // it was taken at, and is given slack for how far the ship may have moved since. Slack can also
 // hide a fault, so a reading gets none where the log shows that it isn't out of date.
-import ./due { has_vote, is_latest, reading_at, reads, stated_rows }
+import ./due { has_vote, is_latest, reads, stated_rows }
 import ./geometry { Mount, Point, metre, radian, turn_size }
 import ./log { Log, Row, is_in_order, second }
 import ./runs { Run, are_runs, longest_lag, runs, usual_pace }
 import ./slack_limit {
-  arm, fits, is_from_row, is_moved, is_placed, is_within_limit, may_be_unseen, reach, speed, travel,
+  fits, is_from_row, is_placed, is_within_limit, may_be_unseen, reach, speed, travel,
 }
 import ./vote { Fix, Source, widest_margin }
 
@@ -43,9 +43,6 @@ pub fn track(log: Log, sensor: Int) -> List<Placed?> {
   column = column_of(log, sensor)
   var placed = List<Placed?>()
   for at, stated in stated_rows(log.rows, sensor) {
-    invariant placed.size == at
-    invariant every row, each in placed { is_tracked(each?.fix, log, sensor, row) }
-
     each = stated.map(row => column.place(log.rows, row, at))
     prove is_tracked(each?.fix, log, sensor, at) by {
       if stated is some(row) and each is some(it) and is_in_order(log.rows) {
@@ -102,7 +99,6 @@ fn Column.place(self, rows: [Row], stated: Int, at: Int) -> Placed {
 
   nth = @runs.partition_point(run => run.last < stated)
   run = @runs[nth]
-  prove if @describes(rows) and reads(rows, @sensor, stated) { run.first <= stated <= run.last }
   fix = @fix(rows, nth, stated, at)
   Placed { reading: run.reading, first_row: run.first, has_changed: nth > 0, fix }
 }
@@ -126,7 +122,6 @@ fn Column.fix(self, rows: [Row], nth: Int, stated: Int, at: Int) -> Fix {
     slack: min(swung + swing(@reach + @mount.length(), unseen) + travelled, widest_margin),
   }
 
-  prove is_moved(fix.position, run.reading, arm(rows, @mount, taken))
   prove if @describes(rows) and run.first <= stated { may_be_unseen(unseen, rows, run, taken) }
   prove if @describes(rows) and run.first <= stated {
     fits(fix, rows, @mount, @reach, run, taken, at, travelled)
@@ -207,12 +202,7 @@ fn widest_turn(rows: [Row], first: Int, last: Int, to: Int) -> Int {
   claim result == 0 or any row in first..=last { result == turn(rows[row], rows[to]) }
 
   var widest = 0
-  for row in first..last + 1 {
-    invariant widest == 0 or any done in first..row { widest == turn(rows[done], rows[to]) }
-
-    widest = max(widest, turn(rows[row], rows[to]))
-  }
-
+  for row in first..last + 1 { widest = max(widest, turn(rows[row], rows[to])) }
   widest
 }
 
