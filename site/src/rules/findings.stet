@@ -136,7 +136,7 @@ pub fn doubt_at(instant: Instant) -> Doubt? {
   match instant.source_count() {
     1 => :one_source
     2 => :two_sources
-    else => if instant.has(:agreed) { :borderline } else { :no_majority }
+    else => if instant.has(:agreed) or instant.is_near_thing { :borderline } else { :no_majority }
   }
 }
 

@@ -107,3 +107,9 @@ test "a drift's onset is found to within the time that it takes to move half a m
     expect ((found.size() else 0) - size * 1000).abs() <= 1000
   }
 }
+
+// At second 226 each frozen receiver is just within the tolerance of one of the other two sensors.
+test "a freeze that the ship passes close by isn't listed as undecided too" {
+  planted = Planted { target: :both_gps, mishap: :freeze, start: 60, length: 300, size: 18 }
+  expect only_findings(planted, 18, 155).map(it => Text(kind(it))) == ["froze", "froze"]
+}

@@ -16,8 +16,9 @@ pub data Sighting {
 
 pub type Verdict = agreed | outvoted | undecided | unchecked
 
-// There's an item in `sightings` for each sensor, which is none if it's silent.
-pub data Instant { time: Int, heading: F64, sightings: List<Sighting?> }
+// There's an item in `sightings` for each sensor, which is none if it's silent. It `is_near_thing`
+// if there's a dispute, though most of the sources agree on a position.
+pub data Instant { time: Int, heading: F64, sightings: List<Sighting?>, is_near_thing: Bool }
 
 pub fn replay(log: Log, tolerance: Margin) -> List<Instant> {
   claim result.size == log.rows.size
@@ -82,7 +83,9 @@ fn judge(row: Row, placed: [Placed?], tolerance: Margin) -> Instant {
   }))
 
   prove sightings.filter_map(each => each?.fix) == fixes by { same_fixes(sightings, placed) }
-  Instant { time: row.time, heading: row.heading, sightings }
+  is_near_thing =
+    sightings.any(each => each?.standing == :disputed) and vote.has_majority(fixes, tolerance)
+  Instant { time: row.time, heading: row.heading, sightings, is_near_thing }
 }
 
 proof fn same_fixes(sightings: [Sighting?], placed: [Placed?]) {

@@ -51,6 +51,17 @@ pub fn is_outvoted(fixes: [Fix], suspect: Fix, tolerance: Margin) -> Bool {
   fixes.any(rival => 2 * votes_for(fixes, rival, suspect, tolerance) > source_count(fixes))
 }
 
+// Whether more than half of the reporting sources agree with some one sensor.
+pub fn has_majority(fixes: [Fix], tolerance: Margin) -> Bool {
+  fixes.any(rival => {
+    backers = every_source.count(
+      source => is_reporting(fixes, source)
+        and fixes.all(fix => fix.source != source or agree(fix, rival, tolerance))
+    )
+    2 * backers > source_count(fixes)
+  })
+}
+
 // The sources that are in a majority against the suspect.
 pub fn sources_against(fixes: [Fix], suspect: Fix, tolerance: Margin) -> List<Source> {
   winners =
