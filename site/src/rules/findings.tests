@@ -200,3 +200,9 @@ test "a dispute is borderline if most sources agree on a position, though each h
     expect doubt_at(replay(log, tolerance)[0]) == doubt
   }
 }
+
+test "a long borderline dispute is still listed if there's a wild reading somewhere in it" {
+  all = found(600, (i, at) => if i == 2 and at == 590 { 20.0 } else { F64(i) * 2.0 })
+  expect all.map(it => it.rows.first) == [0, 590]
+  expect all[0] == finding(:undecided(:borderline, 4000), [0, 2], 0, 599)
+}
