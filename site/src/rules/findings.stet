@@ -35,6 +35,7 @@ pub fn findings(instants: [Instant], sensor_count: Size, tolerance: Margin) -> L
   claim every finding in result { has_grounds(finding, instants, sensor_count) }
   claim every sensor in 0..sensor_count { lists_blame(result, instants, sensor) }
   claim every doubt: Doubt { doubt == :borderline or lists_doubt(result, instants, doubt) }
+  claim lists_borderline(result, result, instants)
 
   (blamed, doubted) = blame(instants, sensor_count, tolerance)
   var found = blamed
@@ -45,7 +46,11 @@ pub fn findings(instants: [Instant], sensor_count: Size, tolerance: Margin) -> L
   found += stuck_spells(instants, doubted, found)
   for done, doubt in Doubt.all {
     invariant every earlier in Doubt.all[..done] {
-      earlier == :borderline or lists_doubt(found, instants, earlier)
+      if earlier == :borderline {
+        lists_borderline(found, blamed, instants)
+      } else {
+        lists_doubt(found, instants, earlier)
+      }
     }
 
     found += notable_disputes(instants, doubt, blamed)
@@ -86,6 +91,22 @@ pub spec fn lists_doubt(found: [Finding], instants: [Instant], doubt: Doubt) -> 
   }
 }
 
+// So is each borderline instant, unless it's within 10 seconds of a listed fault.
+spec fn lists_borderline(found: [Finding], faulty: [Finding], instants: [Instant]) -> Bool {
+  every row, instant in instants {
+    doubt_at(instant) != :borderline
+      or (any finding in found { leaves_open(finding, :borderline, row) })
+      or any finding in faulty { is_fringe(instant.time, finding, instants) }
+  }
+}
+
+spec fn is_fringe(time: Int, finding: Finding, instants: [Instant]) -> Bool {
+  finding.event is :fault(_)
+    and instants.get(finding.rows.first) is some(first)
+    and instants.get(finding.rows.last) is some(last)
+    and first.time - 10_000 <= time <= last.time + 10_000
+}
+
 pub spec fn leaves_open(finding: Finding, doubt: Doubt, row: Int) -> Bool {
   finding.event is :undecided(reason, _) and reason == doubt and finding.rows.has(row)
 }
@@ -120,6 +141,7 @@ fn blame(
 fn notable_disputes(instants: [Instant], doubt: Doubt, blamed: [Finding]) -> List<Finding> {
   claim every finding in result { finding.event is :undecided(..) }
   claim doubt == :borderline or lists_doubt(result, instants, doubt)
+  claim doubt != :borderline or lists_borderline(result, blamed, instants)
 
   all = disputes(instants, doubt)
   if doubt != :borderline { return all }
