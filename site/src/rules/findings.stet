@@ -118,6 +118,7 @@ fn blame(
   tolerance: Margin,
 ) -> (List<Finding>, List<StuckVote>) {
   claim every finding in result.0 { has_grounds(finding, instants, sensor_count) }
+  claim every finding in result.0 { finding.event is :fault(_) }
   claim every sensor in 0..sensor_count { lists_blame(result.0, instants, sensor) }
   claim every it in result.1 {
     0 <= it.row < instants.size and instants[it.row].has(:outvoted)
@@ -139,21 +140,27 @@ fn blame(
 
 // Any fault that grows or fades slowly is borderline on its way, and that isn't news.
 fn notable_disputes(instants: [Instant], doubt: Doubt, blamed: [Finding]) -> List<Finding> {
+  proved require every finding in blamed { finding.event is :fault(_) }
   claim every finding in result { finding.event is :undecided(..) }
   claim doubt == :borderline or lists_doubt(result, instants, doubt)
   claim doubt != :borderline or lists_borderline(result, blamed, instants)
 
   all = disputes(instants, doubt)
   if doubt != :borderline { return all }
-  all.filter(finding => not blamed.any(fault => touches(instants, fault, finding)))
+  all.filter(
+    finding => instants[finding.rows.first..=finding.rows.last].any(
+      instant => not blamed.any(fault => fault.is_near(instant.time, instants))
+    )
+  )
 }
 
-fn touches(instants: [Instant], a: Finding, b: Finding) -> Bool {
-  instants[a.rows.first].time <= instants[b.rows.last].time + bridge
-    and instants[b.rows.first].time <= instants[a.rows.last].time + bridge
+fn Finding.is_near(self, time: Int, instants: [Instant]) -> Bool {
+  instants[@rows.first].time - bridge <= time <= instants[@rows.last].time + bridge
 }
 
 pub fn doubt_at(instant: Instant) -> Doubt? {
+  claim (result is not none) == (instant.has(:disputed) and not instant.has(:outvoted))
+
   if instant.verdict() != :undecided { return none }
   match instant.source_count() {
     1 => :one_source

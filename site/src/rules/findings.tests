@@ -173,8 +173,8 @@ test "movement while the vote was split casts no suspicion" {
   expect all == [finding(:undecided(:no_majority, 18_000), [0, 1, 2], 50, 69)]
 }
 
-test "a borderline dispute is only a fault's fringe within 10 seconds of it" {
-  for (start, is_listed) in [(25, true), (26, false), (69, false), (70, true)] {
+test "a borderline dispute is only a fault's fringe if it's all within 10 seconds of it" {
+  for start in [25, 26, 29, 30, 65, 66, 69, 70] {
     all = found(90, (i, at) => {
       error = if start <= at < start + 5 {
         F64(i) * 2.0
@@ -187,7 +187,7 @@ test "a borderline dispute is only a fault's fringe within 10 seconds of it" {
       error + F64(at % 2) / 100.0
     })
 
-    expect all.any(it => it.event is :undecided(:borderline, _)) == is_listed
+    expect all.any(it => it.event is :undecided(:borderline, _)) == not (30 <= start <= 65)
   }
 }
 
