@@ -161,3 +161,18 @@ test "a sensor that had long been steady can still freeze for a short while" {
   )
   expect wire_faults(log).map(it => (it.pattern, it.onset)) == [(:froze, 40)]
 }
+
+test "a sensor that's always a little off can recover, and have another fault" {
+  found = with_error(600, at => {
+    error = if 100 <= at < 110 { 4.0 } else { F64(max(at - 400, 0)) / 10.0 }
+    2.0 + error + F64(at % 2) / 1000.0
+  })
+
+  expect found.map(it => (it.onset, it.last)) == [(100, 109), (400, 599)]
+}
+
+test "one that hovers at the tolerance has its jump listed, with its own onset and size" {
+  found = with_error(600, at => if at == 100 { 3.1 } else if at >= 500 { 30.0 } else { 2.5 })
+  expect found.map(it => (it.onset, it.last)) == [(100, 100), (500, 599)]
+  expect found[1].pattern == :jumped(north(27.5))
+}
