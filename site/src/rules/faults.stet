@@ -18,6 +18,8 @@ pub data Fault { sensor: Int, pattern: Pattern, onset: Int, caught: Int, last: I
 // Trouble that comes back this soon is counted as the same trouble.
 pub const bridge = 10 * second
 
+const settling_time = 60 * second
+
 // How many rows the fits get beyond the moment of being caught, and at least how many before it.
 const rows_after = 5
 const rows_before = 30
@@ -25,31 +27,34 @@ const rows_before = 30
 pub fn faults(instants: [Instant], sensor: Int, tolerance: Margin) -> List<Fault> {
   // Only a sensor that was outvoted has a fault, and each instant at which it was is in one.
   claim every fault in result { fault.sensor == sensor and is_founded(fault, instants) }
-  claim every row, instant in instants {
-    instant.standing(sensor) != :outvoted or is_covered(result, row)
-  }
+  claim covers(result, instants, sensor, 0, instants.size)
 
-  marks = instants.map(instant => mark(instants, instant, sensor, tolerance))
   var found = List<Fault>()
-  all = stretches(marks, instants.map(instant => instant.time), bridge)
+  all = stretches(marks(instants, sensor, tolerance), instants.map(instant => instant.time), bridge)
   for done, stretch in all {
     invariant every earlier in all[..done] {
-      every at in earlier.first..=earlier.last { is_covered(found, at) }
+      covers(found, instants, sensor, earlier.first, earlier.last + 1)
     }
 
-    var first = stretch.first, step: Point? = none
+    var first = stretch.first, last = stretch.first, step: Point? = none
     for row in stretch.first + 1..stretch.last + 1 {
-      invariant stretch.first <= first < row and instants[first].standing(sensor) == :outvoted
+      invariant stretch.first <= first <= last < row
+      invariant instants[first].standing(sensor) == :outvoted
+      invariant every at in last + 1..row { instants[at].standing(sensor) != :outvoted }
       invariant every fault in found { fault.sensor == sensor and is_founded(fault, instants) }
       invariant every earlier in all[..done] {
-        every at in earlier.first..=earlier.last { is_covered(found, at) }
+        covers(found, instants, sensor, earlier.first, earlier.last + 1)
       }
 
-      invariant every at in stretch.first..first { is_covered(found, at) }
+      invariant covers(found, instants, sensor, stretch.first, first)
 
-      next_step = further_jump(instants, sensor, row, tolerance) else continue
-      found.push(explain(instants, sensor, Stretch { first, last: row - 1 }, step, tolerance))
-      (first, step) = (row, next_step)
+      if instants[row].standing(sensor) != :outvoted { continue }
+      if further_jump(instants, sensor, last, row, tolerance) is some(jump) {
+        found.push(explain(instants, sensor, Stretch { first, last }, step, tolerance))
+        (first, step) = (row, jump)
+      }
+
+      last = row
     }
 
     found.push(explain(instants, sensor, Stretch { first, last: stretch.last }, step, tolerance))
@@ -65,23 +70,59 @@ pub spec fn is_founded(fault: Fault, instants: [Instant]) -> Bool {
     and instants[fault.caught].standing(fault.sensor) == :outvoted
 }
 
-pub spec fn is_covered(found: [Fault], row: Int) -> Bool {
-  any fault in found { fault.caught <= row <= fault.last }
+// Each row in this range at which the sensor is outvoted is in one of the faults.
+spec fn covers(found: [Fault], instants: [Instant], sensor: Int, from: Int, to: Int) -> Bool {
+  every row in from..to {
+    instants.get(row)?.standing(sensor) != :outvoted
+      or any fault in found { fault.caught <= row <= fault.last }
+  }
 }
 
-// A fault is over once the sensor is well back among the others. A frozen one hasn't recovered just
-// because the ship has come back to where it froze.
-fn mark(instants: [Instant], instant: Instant, sensor: Int, tolerance: Margin) -> Mark {
+// A fault is over once the sensor is well back among the others. One that's always a little off
+// never gets there, so after a while it's enough to be well back from the worst of the fault.
+fn marks(instants: [Instant], sensor: Int, tolerance: Margin) -> List<Mark> {
+  claim result.size == instants.size
+  claim every row, it in result {
+    (it == :yes) == (instants[row].standing(sensor) == :outvoted)
+  }
+
+  var found = List<Mark>(), worst: Int = tolerance, last_outvoted = 0
+  for instant in instants {
+    has_settled = instant.time - last_outvoted > settling_time
+    far = if has_settled { worst } else { tolerance }
+    it = mark(instants, instant, sensor, far - tolerance / 2)
+    if it == :no { worst = tolerance }
+    if it == :yes {
+      (worst, last_outvoted) = (max(worst, instant.sightings[sensor]?.gap else 0), instant.time)
+    }
+
+    found.push(it)
+  }
+
+  found
+}
+
+// A frozen sensor hasn't recovered just because the ship has come back to where it froze.
+fn mark(instants: [Instant], instant: Instant, sensor: Int, near: Int) -> Mark {
   sighting = instant.sightings[sensor] else return :unclear
   if sighting.standing == :outvoted { return :yes }
   is_changing = instant.time - instants[sighting.first_row].time <= longest_hold
-  is_back = sighting.standing == :agreed and (sighting.gap else 0) <= tolerance / 2
+  is_back = sighting.standing == :agreed and (sighting.gap else 0) <= near
   if is_changing and is_back { :no } else { :unclear }
 }
 
-// A sensor that's already outvoted can jump again. That's one step that dwarfs its neighbours.
-fn further_jump(instants: [Instant], sensor: Int, row: Int, tolerance: Margin) -> Point? {
-  if instants[row - 1..=row].any(instant => instant.standing(sensor) != :outvoted) { return none }
+// A sensor that hasn't recovered can jump again. That's one step that dwarfs its neighbours. It was
+// last outvoted in the row `last`.
+fn further_jump(
+  instants: [Instant],
+  sensor: Int,
+  last: Int,
+  row: Int,
+  tolerance: Margin,
+) -> Point? {
+  has_rested = instants[row].time - instants[last].time > bridge
+    and instants[row - 1].standing(sensor) == :agreed
+  if last < row - 1 and not has_rested { return none }
   step = try step_into(instants, sensor, row)
   if step.is_within(tolerance) { return none }
   neighbours = [row - 1, row + 1].filter_map(other => step_into(instants, sensor, other))
