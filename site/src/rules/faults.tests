@@ -176,3 +176,17 @@ test "one that hovers at the tolerance has its jump listed, with its own onset a
   expect found.map(it => (it.onset, it.last)) == [(100, 100), (500, 599)]
   expect found[1].pattern == :jumped(north(27.5))
 }
+
+test "a sensor that's always a little off still drifts when it drifts" {
+  expect with_error(201, at => 2.5 + F64(max(at - 100, 0)) * 0.05)
+    == [fault(:drifted(north(3.0)), 100, 111, 200, 7.5)]
+}
+
+test "and freezes when it freezes" {
+  log = steady_log(600, (i, at) => {
+    seen = if i == 2 { min(at, 100) } else { at }
+    north(F64(seen % 2 - (seen - 300).clamp(0, 150)) / 100.0 + if i == 2 { 2.0 } else { 0.0 })
+  })
+
+  expect wire_faults(log).map(it => (it.pattern, it.onset)) == [(:froze, 100)]
+}
