@@ -5,34 +5,49 @@ import ./helpers { north, steady_log, tolerance }
 import ./log { Log }
 import ./replay { replay }
 
-type Mishap = jump | drift
+type Mishap = jump | drift | freeze
 type Metres = Int where 8 <= it <= 30
 
-// It lasts for `length` seconds, and a drift reaches its size at the end.
+// It lasts for `length` seconds. A drift reaches its size at the end. In a freeze, the ship holds
+// still for a while, and then goes that far off and comes back.
 data Planted { mishap: Mishap, size: Metres }
 
 const length = 100
 
 fn Planted.error(self, age: Int) -> Point {
-  if not (0 <= age < length) { return Point {} }
+  if not (0 <= age < length) or @mishap == :freeze { return Point {} }
   north(F64(@size) * if @mishap == :jump { 1.0 } else { F64(age) / F64(length) })
+}
+
+fn Planted.ship(self, age: Int) -> Point {
+  if @mishap != :freeze { return Point {} }
+  north(F64(@size * max(0, 30 - (age - 60).abs())) / 30.0)
 }
 
 // A healthy sensor's steady error, which is within the tolerance.
 type Tenths = Int where 0 <= it <= 28
 data Bias { tenths: Tenths, bearing: u8 }
 
+fn Bias.error(self) -> Point { Point.toward(F64(@bearing) * 1.5, F64(@tenths) / 10.0) }
+
 // The wire has each of these faults, from the second that's given with it.
 fn wire_log(seconds: Size, bias: Bias, planted: [(Int, Planted)]) -> Log {
-  steady_log(seconds, (i, at) => {
-    var place = Point { east: at % 2 * 10 }
-    if i == 2 {
-      place = place.plus(Point.toward(F64(bias.bearing) * 1.5, F64(bias.tenths) / 10.0))
-      for (start, fault) in planted { place = place.plus(fault.error(at - start)) }
+  var log = steady_log(seconds, (i, at) => {
+    var place = Point { east: at % 2 * 10 }.plus(if i == 2 { bias.error() } else { Point {} })
+    for (start, fault) in planted {
+      place = place.plus(fault.ship(at - start))
+      if i == 2 { place = place.plus(fault.error(at - start)) }
     }
 
     some(place)
   })
+
+  for (start, fault) in planted {
+    if fault.mishap != :freeze { continue }
+    for at in start..start + length { log.rows[at].readings[2] = log.rows[start].readings[2] }
+  }
+
+  log
 }
 
 fn wire_faults(log: Log) -> List<Fault> { faults(replay(log, tolerance), 2, tolerance) }
@@ -45,6 +60,7 @@ fn expect_found(found: Fault, start: Int, planted: Planted) {
       expect found.pattern is :jumped(step) and step.minus(planted.error(0)).is_within(100)
     }
     :drift => expect found.pattern is :drifted(_) and (found.onset - start).abs() <= 1
+    :freeze => expect found.pattern == :froze and found.onset == start
   }
 }
 
@@ -60,4 +76,23 @@ test "two faults over a minute apart are both listed, whatever the sensor's stea
   found = wire_faults(wire_log(450, bias, planted))
   expect found.size == 2
   for i, (start, fault) in planted { expect_found(found[i], start, fault) }
+}
+
+type Centimetres = Int where 110 <= it <= 600
+
+test "a freeze is a freeze, however much of the error was there before it" (
+  bias: Bias,
+  moved: Centimetres,
+) {
+  // The ship moves the way that adds to the wire's error.
+  var log = steady_log(200, (i, at) => {
+    away = F64(moved * (at - 100).clamp(0, 50)) / 5000.0
+    ship = Point { east: at % 2 * 10 }.minus(Point.toward(F64(bias.bearing) * 1.5, away))
+    some(if i == 2 { ship.plus(bias.error()) } else { ship })
+  })
+
+  for at in 40..200 { log.rows[at].readings[2] = log.rows[40].readings[2] }
+  found = wire_faults(log)
+  expect found.all(it => it.pattern == :froze and it.onset == 40)
+  if 10 * bias.tenths + moved > 302 { expect found.size == 1 }
 }
