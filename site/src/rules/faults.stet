@@ -50,14 +50,25 @@ pub fn faults(instants: [Instant], sensor: Int, tolerance: Margin) -> List<Fault
 
       if instants[row].standing(sensor) != :outvoted { continue }
       if further_jump(instants, sensor, last, row, tolerance) is some(jump) {
-        found.push(explain(instants, sensor, Stretch { first, last }, step, tolerance))
+        found.push(
+          explain(instants, sensor, Stretch { first, last }, step, found.last(), tolerance)
+        )
         (first, step) = (row, jump)
       }
 
       last = row
     }
 
-    found.push(explain(instants, sensor, Stretch { first, last: stretch.last }, step, tolerance))
+    found.push(
+      explain(
+        instants,
+        sensor,
+        Stretch { first, last: stretch.last },
+        step,
+        found.last(),
+        tolerance,
+      )
+    )
   }
 
   found
@@ -138,6 +149,7 @@ fn explain(
   sensor: Int,
   stretch: Stretch,
   step: Point?,
+  previous: Fault?,
   tolerance: Margin,
 ) -> Fault {
   claim result.sensor == sensor and result.caught == stretch.first and result.last >= stretch.last
@@ -164,8 +176,12 @@ fn explain(
     }
   }
 
-  samples = lead_up(instants, sensor, stretch, tolerance)
-  (pattern, onset) = change(samples, fault.caught, tolerance) else return fault
+  from = min((previous?.last else -1) + 1, fault.caught)
+  rows = Stretch { first: from, last: min(fault.caught + rows_after, stretch.last) }
+  samples = lead_up(instants, sensor, rows, fault.caught, tolerance)
+  (pattern, onset) = change(samples, fault.caught, tolerance)
+    else longer_change(instants, sensor, from, stretch, tolerance)
+    else return fault
   Fault { ..fault, pattern, onset }
 }
 
@@ -183,30 +199,39 @@ pub fn unchanged_run(instants: [Instant], sensor: Int, row: Int) -> Stretch? {
 }
 
 // A frozen sensor is caught on a reading that was good when it was new, and that it kept for longer
-// than a slow sensor would. Most of its error has to come while it does, since a coarse sensor
+// than a slow sensor would. The ship has to move away from it meanwhile, since a coarse sensor
 // that's drifting also repeats itself.
 fn freeze(instants: [Instant], sensor: Int, caught: Int, tolerance: Margin) -> Stretch? {
   run = try unchanged_run(instants, sensor, caught)
   start = instants[run.first]
-  gaps = instants[run.first..=run.last].map(it => it.sightings[sensor]?.gap else 0)
-  if run.first == caught or gaps[0] > min(tolerance, (gaps.max() else 0) / 2) { return none }
+  if run.first == caught or (start.sightings[sensor]?.gap else 0) > tolerance { return none }
+  at_first = start.offset(sensor) else Point {}
+  has_moved = instants[run.first..=run.last].any(
+    it => it.offset(sensor) is some(offset) and not offset.minus(at_first).is_within(tolerance / 3)
+  )
+  if not has_moved { return none }
   earlier = instants.get(run.first - 1)?.sightings[sensor]?.first_row else run.first
   usual_wait = start.time - instants[earlier].time
   if instants[run.last].time - start.time > min(longest_hold, 2 * usual_wait) { run } else { none }
 }
 
-// The offsets that the fits get. They begin a good way before the sensor last looked settled, but
-// leave out any earlier trouble, and the slow wander that a long log would add.
-fn lead_up(instants: [Instant], sensor: Int, stretch: Stretch, tolerance: Margin) -> List<Sample> {
+// The offsets that the fits get from these rows. They begin a good way before the sensor last
+// looked settled, but leave out the slow wander that a long log would add.
+fn lead_up(
+  instants: [Instant],
+  sensor: Int,
+  rows: Stretch,
+  caught: Int,
+  tolerance: Margin,
+) -> List<Sample> {
   var samples = List<Sample>(), settled: Int? = none
-  for row in reverse 0..=min(stretch.first + rows_after, stretch.last) {
+  for row in reverse rows.first..=rows.last {
     instant = instants[row]
-    if row < stretch.first and instant.standing(sensor) == :outvoted { break }
     offset = instant.offset(sensor) else continue
     if settled is some(calm) {
-      is_too_early = calm - row > max(rows_before, 3 * (stretch.first - calm))
+      is_too_early = calm - row > max(rows_before, 3 * (caught - calm))
       if is_too_early or not offset.is_within(tolerance) { break }
-    } else if row < stretch.first and offset.is_within(tolerance / 3) {
+    } else if row < caught and offset.is_within(tolerance / 3) {
       settled = row
     }
 
@@ -230,6 +255,25 @@ fn change(samples: [Sample], caught: Int, tolerance: Margin) -> (Pattern, Int)? 
   rise = ramp.change.length() * (samples[latest].time - samples[ramp.start].time) / (60 * second)
   if rise < tolerance / 3 { return none }
   (Pattern.drifted(ramp.change), samples[ramp.start].row)
+}
+
+// A sensor that's always a little off is caught before its drift has gone far enough to show. So
+// this looks again, from when it's well past the tolerance.
+fn longer_change(
+  instants: [Instant],
+  sensor: Int,
+  from: Int,
+  stretch: Stretch,
+  tolerance: Margin,
+) -> (Pattern, Int)? {
+  later = try instants[stretch.first..=stretch.last].find_where(
+    it => it.standing(sensor) == :outvoted
+      and it.offset(sensor)?.is_within(tolerance * 3 / 2) == false
+  )
+  end = stretch.first + later
+  samples = lead_up(instants, sensor, Stretch { first: from, last: end }, stretch.first, tolerance)
+  (pattern, onset) = try change(samples, end, tolerance)
+  if onset <= stretch.first { (pattern, onset) } else { none }
 }
 
 // Most of a jump comes between one reading and the next. If only one reading shows it, a ramp fits

@@ -33,7 +33,7 @@ fn Bias.error(self) -> Point { Point.toward(F64(@bearing) * 1.5, F64(@tenths) / 
 // The wire has each of these faults, from the second that's given with it.
 fn wire_log(seconds: Size, bias: Bias, planted: [(Int, Planted)]) -> Log {
   var log = steady_log(seconds, (i, at) => {
-    var place = Point { east: at % 2 * 10 }.plus(if i == 2 { bias.error() } else { Point {} })
+    var place = Point { east: at % 3 * 5 }.plus(if i == 2 { bias.error() } else { Point {} })
     for (start, fault) in planted {
       place = place.plus(fault.ship(at - start))
       if i == 2 { place = place.plus(fault.error(at - start)) }
@@ -87,7 +87,7 @@ test "a freeze is a freeze, however much of the error was there before it" (
   // The ship moves the way that adds to the wire's error.
   var log = steady_log(200, (i, at) => {
     away = F64(moved * (at - 100).clamp(0, 50)) / 5000.0
-    ship = Point { east: at % 2 * 10 }.minus(Point.toward(F64(bias.bearing) * 1.5, away))
+    ship = Point { east: at % 3 * 5 }.minus(Point.toward(F64(bias.bearing) * 1.5, away))
     some(if i == 2 { ship.plus(bias.error()) } else { ship })
   })
 
