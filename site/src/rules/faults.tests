@@ -190,3 +190,10 @@ test "and freezes when it freezes" {
 
   expect wire_faults(log).map(it => (it.pattern, it.onset)) == [(:froze, 100)]
 }
+
+test "a harmless shift long before isn't taken for a fault's onset" {
+  expect with_error(1100, at => if at < 300 { 0.0 } else if at < 1000 { 2.0 } else { 8.0 })
+    == [fault(:jumped(north(6.0)), 1000, 1000, 1099, 8.0)]
+  expect with_error(1101, at => if at < 300 { 0.0 } else { 2.0 + F64(max(at - 1000, 0)) * 0.08 })
+    == [fault(:drifted(north(4.8)), 1000, 1013, 1100, 10.0)]
+}
