@@ -96,3 +96,27 @@ test "a freeze is a freeze, however much of the error was there before it" (
   expect found.all(it => it.pattern == :froze and it.onset == 40)
   if 10 * bias.tenths + moved > 302 { expect found.size == 1 }
 }
+
+type Creep = Int where 1 <= it <= 100
+type Wait = Int where 300 <= it <= 600
+
+test "a fault has its own onset and size, however the sensor came by its steady error" (
+  bias: Bias,
+  creep: Creep,
+  wait: Wait,
+  planted: Planted,
+) {
+  start = 200 + creep + wait
+  var log = wire_log(start + 120, bias, [(start, planted)])
+  for at in 0..200 + creep {
+    to_come = Point.toward(
+      F64(bias.bearing) * 1.5,
+      F64(bias.tenths * min(200 + creep - at, creep)) / F64(10 * creep),
+    )
+    log.rows[at].readings[2] = log.rows[at].readings[2]?.minus(to_come)
+  }
+
+  found = wire_faults(log)
+  expect found.size == 1
+  expect_found(found[0], start, planted)
+}
