@@ -18,6 +18,7 @@ pub data Fault { sensor: Int, pattern: Pattern, onset: Int, caught: Int, last: I
 // Trouble that comes back this soon is counted as the same trouble.
 pub const bridge = 10 * second
 
+// A sensor has settled if it goes this long without trouble.
 const settling_time = 60 * second
 
 // How many rows the fits get beyond the moment of being caught, and at least how many before it.
@@ -179,9 +180,11 @@ fn explain(
   from = min((previous?.last else -1) + 1, fault.caught)
   rows = Stretch { first: from, last: min(fault.caught + rows_after, stretch.last) }
   samples = lead_up(instants, sensor, rows, fault.caught, tolerance)
-  (pattern, onset) = change(samples, fault.caught, tolerance)
-    else longer_change(instants, sensor, from, stretch, tolerance)
-    else return fault
+  changes = [
+    latest_change(samples, fault.caught, tolerance),
+    longer_change(instants, sensor, from, stretch, tolerance),
+  ]
+  (pattern, onset) = changes.filter_map(it => it).max_by(((_, row)) => row) else return fault
   Fault { ..fault, pattern, onset }
 }
 
@@ -241,6 +244,25 @@ fn lead_up(
   samples.reversed()
 }
 
+// An earlier shift that did no harm can outweigh the fault. So this looks only as far back as it
+// takes to find a change that follows a steady spell at least as long as itself.
+fn latest_change(samples: [Sample], caught: Int, tolerance: Margin) -> (Pattern, Int)? {
+  end = try samples.last()
+  var count = rows_before
+  while count < samples.size {
+    recent = samples[samples.size - count..]
+    if end.time - recent[0].time >= settling_time
+        and change(recent, caught, tolerance) is some((pattern, onset))
+        and onset >= recent[count / 2].row {
+      return (pattern, onset)
+    }
+
+    count += count / 2
+  }
+
+  change(samples, caught, tolerance)
+}
+
 // The jump or the drift that best explains the samples, and the row of its onset.
 fn change(samples: [Sample], caught: Int, tolerance: Margin) -> (Pattern, Int)? {
   latest = try samples.find_where(sample => sample.row == caught)
@@ -272,7 +294,7 @@ fn longer_change(
   )
   end = stretch.first + later
   samples = lead_up(instants, sensor, Stretch { first: from, last: end }, stretch.first, tolerance)
-  (pattern, onset) = try change(samples, end, tolerance)
+  (pattern, onset) = try latest_change(samples, end, tolerance)
   if onset <= stretch.first { (pattern, onset) } else { none }
 }
 
