@@ -197,3 +197,18 @@ test "a harmless shift long before isn't taken for a fault's onset" {
   expect with_error(1101, at => if at < 300 { 0.0 } else { 2.0 + F64(max(at - 1000, 0)) * 0.08 })
     == [fault(:drifted(north(4.8)), 1000, 1013, 1100, 10.0)]
 }
+
+test "a frozen sensor doesn't jump when the ship moves between two rows" {
+  var log = steady_log(20, (i, at) => {
+    seen = if i == 2 { min(at, 5) } else { at }
+    north(F64(seen % 2) / 100.0 + if seen >= 14 { 10.0 } else if seen >= 9 { 5.0 } else { 0.0 })
+  })
+
+  for edit row in log.rows { row.time *= 30 }
+  expect wire_faults(log).map(it => (it.pattern, it.onset)) == [(:froze, 5)]
+}
+
+test "a slow sensor's fast drift is one drift, and not a jump at each reading" {
+  found = with_error(200, at => if at % 10 == 0 { F64(max(at - 100, 0)) * 0.5 } else { none })
+  expect found.size == 1 and found[0].pattern is :drifted(_) and (found[0].onset - 100).abs() < 10
+}
