@@ -120,3 +120,41 @@ test "a fault has its own onset and size, however the sensor came by its steady 
   expect found.size == 1
   expect_found(found[0], start, planted)
 }
+
+type Pace = Int where 1 <= it <= 10
+type Speed = Int where 0 <= it <= 5
+
+// The ship goes steadily east, by up to half a metre a second.
+test "a slow sensor's jump or drift is one fault, which begins within a reading of when it did" (
+  pace: Pace,
+  repeats: Bool,
+  speed: Speed,
+  is_jump: Bool,
+  size: Metres,
+) {
+  var log = steady_log(160, (i, at) => {
+    error = if is_jump { size * 1000 } else { size * 25 * (at - 100) }
+    Point { north: if i == 2 and at >= 100 { error } else { 0 }, east: at * speed * 100 + at % 7 }
+  })
+
+  for at in 1..160 {
+    if at % pace == 0 { continue }
+    log.rows[at].readings[2] = if repeats { log.rows[at - 1].readings[2] } else { none }
+  }
+
+  found = wire_faults(log)
+  expect found.size == 1 and (found[0].onset - 100).abs() <= pace
+  expect if is_jump { found[0].pattern is :jumped(_) } else { found[0].pattern is :drifted(_) }
+}
+
+test "a frozen sensor has just that fault, however the ship lurches about" (
+  lurches: List<(i8, i8)>,
+) {
+  var ship = List.filled_by(40, at => Point { east: at })
+  for (ahead, aside) in lurches {
+    ship += List.filled(4, Point { north: Int(ahead) * 100, east: Int(aside) * 100 })
+  }
+
+  log = steady_log(ship.size, (i, at) => ship[if i == 2 { min(at, 20) } else { at }])
+  expect wire_faults(log).map(it => (it.pattern, it.onset)) is [] | [(:froze, 20)]
+}
