@@ -21,8 +21,9 @@ pub const bridge = 10 * second
 // A sensor has settled if it goes this long without trouble.
 const settling_time = 60 * second
 
-// How many rows the fits get beyond the moment of being caught, and at least how many before it.
+// The least that the fits get beyond the moment of being caught, and before it.
 const rows_after = 5
+const readings_after = 2
 const rows_before = 30
 
 pub fn faults(instants: [Instant], sensor: Int, tolerance: Margin) -> List<Fault> {
@@ -137,12 +138,38 @@ fn further_jump(
   if last < row - 1 and not has_rested { return none }
   step = try step_into(instants, sensor, row)
   if step.is_within(tolerance) { return none }
-  neighbours = [row - 1, row + 1].filter_map(other => step_into(instants, sensor, other))
+  neighbours = [
+    previous_reading(instants, sensor, row),
+    next_reading(instants, sensor, row),
+  ].filter_map(other => step_into(instants, sensor, try other))
   if neighbours.all(other => 3 * other.length() <= step.length()) { step } else { none }
 }
 
+// How far the sensor's error moved with a new reading in this row. It's measured from when the last
+// reading was new, since the ship's travel adds to an old one's.
 fn step_into(instants: [Instant], sensor: Int, row: Int) -> Point? {
-  (try instants.get(row)?.offset(sensor)).minus(try instants.get(row - 1)?.offset(sensor))
+  if instants[row].sightings[sensor]?.first_row != row { return none }
+  before = previous_reading(instants, sensor, row) else row - 1
+  (try instants[row].offset(sensor)).minus(try instants.get(before)?.offset(sensor))
+}
+
+// The rows in which the readings before and after this row's were new, if that's close to it.
+fn previous_reading(instants: [Instant], sensor: Int, row: Int) -> Int? {
+  other = try instants.get(row - 1)?.sightings[sensor]?.first_row
+  if are_close(instants, other, row) { other } else { none }
+}
+
+fn next_reading(instants: [Instant], sensor: Int, row: Int) -> Int? {
+  for other in row + 1..instants.size {
+    if not are_close(instants, row, other) { break }
+    if instants[other].sightings[sensor]?.first_row == other { return other }
+  }
+
+  none
+}
+
+fn are_close(instants: [Instant], earlier: Int, later: Int) -> Bool {
+  later == earlier + 1 or instants[later].time - instants[earlier].time <= longest_hold
 }
 
 fn explain(
@@ -177,15 +204,31 @@ fn explain(
     }
   }
 
-  from = min((previous?.last else -1) + 1, fault.caught)
-  rows = Stretch { first: from, last: min(fault.caught + rows_after, stretch.last) }
-  samples = lead_up(instants, sensor, rows, fault.caught, tolerance)
-  changes = [
-    latest_change(samples, fault.caught, tolerance),
-    longer_change(instants, sensor, from, stretch, tolerance),
-  ]
-  (pattern, onset) = changes.filter_map(it => it).max_by(((_, row)) => row) else return fault
+  (pattern, onset) = jump_or_drift(instants, fault, previous, tolerance) else return fault
   Fault { ..fault, pattern, onset }
+}
+
+// A sensor that's always a little off is caught before its drift has gone far enough to show. So
+// this takes a second look once it's well past the tolerance, and keeps the later onset.
+fn jump_or_drift(
+  instants: [Instant],
+  fault: Fault,
+  previous: Fault?,
+  tolerance: Margin,
+) -> (Pattern, Int)? {
+  first = min((previous?.last else -1) + 1, fault.caught)
+  soon = min(shown_by(instants, fault.sensor, fault.caught), fault.last)
+  further = instants[soon..=fault.last].find_where(
+    it => it.standing(fault.sensor) == :outvoted
+      and it.offset(fault.sensor)?.is_within(tolerance * 3 / 2) == false
+  ) else 0
+  [(fault.caught, soon), (soon + further, soon + further)]
+    .filter_map(((seen, last)) => {
+      samples = lead_up(instants, fault.sensor, Stretch { first, last }, fault.caught, tolerance)
+      latest_change(samples, seen, tolerance)
+    })
+    .filter(((_, onset)) => onset <= fault.caught)
+    .max_by(((_, onset)) => onset)
 }
 
 // The rows in which a sensor gave the same reading as it did at `row`.
@@ -218,6 +261,13 @@ fn freeze(instants: [Instant], sensor: Int, caught: Int, tolerance: Margin) -> S
   if instants[run.last].time - start.time > min(longest_hold, 2 * usual_wait) { run } else { none }
 }
 
+// A slow sensor's drift looks like a jump until it has given a reading or two more.
+fn shown_by(instants: [Instant], sensor: Int, caught: Int) -> Int {
+  var row = caught
+  for _ in 0..readings_after { row = next_reading(instants, sensor, row) else row }
+  max(row, caught + rows_after)
+}
+
 // The offsets that the fits get from these rows. They begin a good way before the sensor last
 // looked settled, but leave out the slow wander that a long log would add.
 fn lead_up(
@@ -230,7 +280,11 @@ fn lead_up(
   var samples = List<Sample>(), settled: Int? = none
   for row in reverse rows.first..=rows.last {
     instant = instants[row]
-    offset = instant.offset(sensor) else continue
+    first_row = instant.sightings[sensor]?.first_row else continue
+
+    // The ship's travel since an old reading isn't the sensor's error.
+    taken = if instant.time - instants[first_row].time <= longest_hold { first_row } else { row }
+    offset = instants[taken].offset(sensor) else continue
     if settled is some(calm) {
       is_too_early = calm - row > max(rows_before, 3 * (caught - calm))
       if is_too_early or not offset.is_within(tolerance) { break }
@@ -277,25 +331,6 @@ fn change(samples: [Sample], caught: Int, tolerance: Margin) -> (Pattern, Int)? 
   rise = ramp.change.length() * (samples[latest].time - samples[ramp.start].time) / (60 * second)
   if rise < tolerance / 3 { return none }
   (Pattern.drifted(ramp.change), samples[ramp.start].row)
-}
-
-// A sensor that's always a little off is caught before its drift has gone far enough to show. So
-// this looks again, from when it's well past the tolerance.
-fn longer_change(
-  instants: [Instant],
-  sensor: Int,
-  from: Int,
-  stretch: Stretch,
-  tolerance: Margin,
-) -> (Pattern, Int)? {
-  later = try instants[stretch.first..=stretch.last].find_where(
-    it => it.standing(sensor) == :outvoted
-      and it.offset(sensor)?.is_within(tolerance * 3 / 2) == false
-  )
-  end = stretch.first + later
-  samples = lead_up(instants, sensor, Stretch { first: from, last: end }, stretch.first, tolerance)
-  (pattern, onset) = try latest_change(samples, end, tolerance)
-  if onset <= stretch.first { (pattern, onset) } else { none }
 }
 
 // Most of a jump comes between one reading and the next. If only one reading shows it, a ramp fits
