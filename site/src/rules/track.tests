@@ -235,3 +235,29 @@ test "nor if the reading may be from before the log, when the ship lay as it doe
   expect track(log, 0)[9]?.fix.slack == arc(50, 9 + 9)
   expect track(log, 0)[20]?.fix.slack == arc(50, 8)
 }
+
+// The ship is `ship` metres north. Each sensor reads at its own pace, with blanks or repeats
+// between, and with a few millimetres of noise.
+fn slow_on_the_move(paces: [Int], repeats: Bool, ship: fn(Int) -> F64) -> Log {
+  var log =
+    log_of(three_sensors, 150, _ => 0.0, (_, at) => north(ship(at)).plus(Point { east: at }))
+  for i, pace in paces {
+    for at in 1..150 {
+      if at % pace == 0 { continue }
+      log.rows[at].readings[i] = if repeats { log.rows[at - 1].readings[i] } else { none }
+    }
+  }
+
+  log
+}
+
+test "no healthy sensor is blamed when the ship sets off, whether one is slow or two are" {
+  paces = each([1, 8, 1], [1, 8, 8])
+  expect labels(slow_on_the_move(paces, false, at => F64(max(at - 80, 0)) / 2.0)).is_empty()
+}
+
+test "nor when it turns about a point that's 100 m away" {
+  var log = slow_in_turn(aft, Mount { forward: 100_000 }, 40, 0.5, 10, none, false)
+  for at, edit row in log.rows { row.readings[2] = row.readings[2]?.plus(Point { east: at }) }
+  expect labels(log).is_empty()
+}
