@@ -261,3 +261,26 @@ test "nor when it turns about a point that's 100 m away" {
   for at, edit row in log.rows { row.readings[2] = row.readings[2]?.plus(Point { east: at }) }
   expect labels(log).is_empty()
 }
+
+type Way = Int where -30 <= it <= 30
+type Gathering = Int where 1 <= it <= 40
+
+// It reaches up to 3 m a second, in as little as a second, and may lose way again as quickly.
+test "a ship that sets off, and keeps going for half a minute, puts no sensor in doubt" (
+  paces: (Pace, Pace, Pace),
+  repeats: Bool,
+  start: Onset,
+  tenths: Way,
+  gathering: Gathering,
+  stops: Bool,
+) {
+  var ship: List<F64> = [0.0]
+  for at in 1..150 {
+    until = if stops { start + 2 * gathering + 30 - at } else { gathering }
+    share = F64(min(at - start, until).clamp(0, gathering)) / F64(gathering)
+    ship.push(ship[at - 1] + share * F64(tenths) / 10.0)
+  }
+
+  log = slow_on_the_move([paces.0, paces.1, paces.2], repeats, at => ship[at])
+  expect replay(log, tolerance).all(it => it.verdict() == :agreed)
+}
