@@ -87,9 +87,17 @@ pub spec fn is_placed(
   opaque
   run = all.get(nth) else return false
   length = time(rows, run.last) - time(rows, run.first)
-  as_old = length <= 20_000
-    and fits(fix, rows, mount, pivot, run, run.first, at, travel(rows, mount, all, nth, at))
-  as_present = length > 10_000 and fits(fix, rows, mount, pivot, run, stated, at, 0)
+  going = travel(rows, mount, all, nth, at)
+  as_old = length <= 20_000 and any seen: Int {
+    is_seen_travel(seen, rows, mount, all, nth, run.first, at)
+      and fits(fix, rows, mount, pivot, run, run.first, at, max(going, seen))
+  }
+
+  as_present = length > 10_000 and any seen: Int {
+    is_seen_travel(seen, rows, mount, all, nth, stated, at)
+      and fits(fix, rows, mount, pivot, run, stated, at, seen)
+  }
+
   run.first <= stated <= run.last and (as_old or as_present)
 }
 
@@ -135,6 +143,43 @@ pub spec fn travel(rows: [Row], mount: Mount, all: [Run], nth: Int, at: Int) -> 
   slower =
     min(speed(rows, mount, all[nth - 2], all[nth - 1]), speed(rows, mount, all[nth - 1], all[nth]))
   slower * (time(rows, at) - time(rows, all[nth].first)) / 1000
+}
+
+// Or it may have gone as far as both its own next reading and another sensor's latest show.
+pub spec fn is_seen_travel(
+  seen: Int,
+  rows: [Row],
+  mount: Mount,
+  all: [Run],
+  nth: Int,
+  taken: Int,
+  at: Int,
+) -> Bool {
+  if seen == 0 { return true }
+  run = all.get(nth) else return false
+  next = all.get(nth + 1) else return false
+  (from, to) = (arm(rows, mount, taken), arm(rows, mount, next.first))
+  north = (next.reading.north - to.north) - (run.reading.north - from.north)
+  east = (next.reading.east - to.east) - (run.reading.east - from.east)
+  at != taken and is_as_long(north, east, seen) and any other: Int {
+    any before: Point {
+      any now: Point {
+        is_latest_reading(rows, other, before, taken)
+          and is_latest_reading(rows, other, now, at)
+          and is_as_long(now.north - before.north, now.east - before.east, seen)
+      }
+    }
+  }
+}
+
+pub spec fn is_latest_reading(rows: [Row], sensor: Int, reading: Point, at: Int) -> Bool {
+  any row in 0..=at {
+    is_latest(rows, sensor, row, at) and reading_at(rows, sensor, row) == reading
+  }
+}
+
+spec fn is_as_long(north: Int, east: Int, length: Int) -> Bool {
+  is_int(north) and is_int(east) and length <= Point { north, east }.length()
 }
 
 pub spec fn speed(rows: [Row], mount: Mount, before: Run, after: Run) -> Int {

@@ -4,12 +4,13 @@
 // new heading would make that sensor look wrong in every turn. So a reading keeps the heading that
 // it was taken at, and is given slack for how far the ship may have moved since. Slack can also
 // hide a fault, so a reading gets none where the log shows that it isn't out of date.
-import ./due { has_vote, is_latest, reads, stated_rows }
+import ./due { has_vote, is_latest, longest_hold, reads, stated_rows }
 import ./geometry { Mount, Point, metre, radian, turn_size }
 import ./log { Log, Row, is_in_order, second }
 import ./runs { Run, are_runs, longest_lag, runs, usual_pace }
 import ./slack_limit {
-  fits, is_from_row, is_placed, is_within_limit, may_be_unseen, reach, speed, travel,
+  fits, is_from_row, is_latest_reading, is_placed, is_seen_travel, is_within_limit, may_be_unseen,
+  reach, speed, travel,
 }
 import ./vote { Fix, Source, widest_margin }
 
@@ -24,7 +25,7 @@ const telling_turn = 34_906_585
 pub data Placed { reading: Point, first_row: Int, has_changed: Bool, fix: Fix }
 
 // One sensor's readings, and what's known of them as a whole. `outlasts_turn` has an item for each
-// run.
+// run, and `witnesses` are the sensors of the other sources.
 data Column {
   sensor: Int,
   source: Source,
@@ -33,6 +34,7 @@ data Column {
   pace: Int,
   runs: List<Run>,
   outlasts_turn: List<Bool>,
+  witnesses: List<Int>,
 }
 
 // The result has an item for each row, which is none where the sensor is silent.
@@ -83,6 +85,9 @@ fn column_of(log: Log, sensor: Int) -> Column {
     pace,
     runs: all,
     outlasts_turn: all.map(run => outlasts_turn(log.rows, sensor, run, pace)),
+    witnesses: List
+      .filled_by(log.sensors.size, other => other)
+      .filter(other => log.sensors[other].source != log.sensors[sensor].source),
   }
 }
 
@@ -115,7 +120,8 @@ fn Column.fix(self, rows: [Row], nth: Int, stated: Int, at: Int) -> Fix {
   taken = if is_old { run.first } else { stated }
   swung = swing(@reach, turn(rows[taken], rows[at]))
   unseen = @unseen_turn(rows, nth, taken)
-  travelled = if is_old { @travel(rows, nth, at) } else { 0 }
+  seen = @seen_travel(rows, nth, taken, at)
+  travelled = if is_old { max(@travel(rows, nth, at), seen) } else { seen }
   fix = Fix {
     source: @source,
     position: @mount.to_reference(run.reading, rows[taken].heading),
@@ -181,6 +187,42 @@ fn Column.travel(self, rows: [Row], nth: Int, at: Int) -> Int {
   wait = rows[at].time - rows[@runs[nth].first].time
   if wait == 0 or nth < 2 { return 0 }
   min(@speed_into(rows, nth), @speed_into(rows, nth - 1)) * wait / second
+}
+
+// A ship that's only now setting off has no past speed to go by. It has gone as far as another
+// source has moved since this reading was taken, if this sensor's next reading bears that out.
+fn Column.seen_travel(self, rows: [Row], nth: Int, taken: Int, at: Int) -> Int {
+  claim is_seen_travel(result, rows, @mount, @runs, nth, taken, at)
+
+  if at == taken { return 0 }
+  next = @runs.get(nth + 1) else return 0
+  from = @mount.to_reference(@runs[nth].reading, rows[taken].heading)
+  step = @mount.to_reference(next.reading, rows[next.first].heading).minus(from).length()
+  var seen = 0
+  for other in @witnesses {
+    invariant is_seen_travel(seen, rows, @mount, @runs, nth, taken, at)
+
+    if seen == step { break }
+    before = standing_reading(rows, other, taken) else continue
+    now = standing_reading(rows, other, at) else continue
+    seen = max(seen, min(step, now.minus(before).length()))
+  }
+
+  seen
+}
+
+// A sensor's latest reading, unless it has been silent for too long.
+fn standing_reading(rows: [Row], sensor: Int, at: Int) -> Point? {
+  claim if result is some(reading) { is_latest_reading(rows, sensor, reading, at) }
+
+  for row in reverse 0..=at {
+    invariant every later in row + 1..=at { not reads(rows, sensor, later) }
+
+    if rows[at].time - rows[row].time > longest_hold { break }
+    if rows[row].readings[sensor] is some(reading) { return reading }
+  }
+
+  none
 }
 
 // How fast the reference point moved from the run before to this one, in millimetres a second.

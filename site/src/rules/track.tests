@@ -284,3 +284,28 @@ test "a ship that sets off, and keeps going for half a minute, puts no sensor in
   log = slow_on_the_move([paces.0, paces.1, paces.2], repeats, at => ship[at])
   expect replay(log, tolerance).all(it => it.verdict() == :agreed)
 }
+
+test "slack for setting off takes the word of another source, and of the sensor's next reading" {
+  // S0 reads every 4 seconds, and has moved `own` metres by second 8. S1 moves a metre a second.
+  (source, own, expected) = each(
+    (1, 9.0, [0, 1000, 2000, 3000]),
+    (1, 1.5, [0, 1000, 1500, 1500]),
+    (1, 0.0, [0, 0, 0, 0]),
+    (0, 9.0, [0, 0, 0, 0]),
+  )
+  log = log_of(
+    sensors_on([0, source, 2]),
+    12,
+    _ => 0.0,
+    (i, at) => match i {
+      0 => if at % 4 != 0 {
+        none
+      } else {
+        north(if at == 8 { own } else { 0.0 })
+      }
+      1 => north(F64(max(at - 4, 0)))
+      else => north(0.0)
+    },
+  )
+  expect track(log, 0)[4..8].map(it => it?.fix.slack else -1) == expected
+}
