@@ -212,3 +212,25 @@ test "a slow sensor's fast drift is one drift, and not a jump at each reading" {
   found = with_error(200, at => if at % 10 == 0 { F64(max(at - 100, 0)) * 0.5 } else { none })
   expect found.size == 1 and found[0].pattern is :drifted(_) and (found[0].onset - 100).abs() < 10
 }
+
+test "a fault that begins during another has its own onset and size" {
+  wrong = each(9.0, 100.0, -30.0)
+  log = steady_log(140, (i, at) => north(match i {
+    1 if 20 <= at < 60 => wrong
+    2 if 40 <= at < 100 => -9.0
+    else => 0.0
+  }))
+
+  expect faults(replay(log, tolerance), 2, tolerance)
+    == [fault(:jumped(north(-9.0)), 40, 60, 99, -9.0)]
+}
+
+test "if two go wrong at once, the one that's caught later gets no made-up story" {
+  log = steady_log(140, (i, at) => north(match i {
+    1 if 20 <= at < 60 => 30.0
+    2 if 20 <= at < 100 => -9.0
+    else => 0.0
+  }))
+
+  expect wire_faults(log) == [fault(:strayed, 60, 60, 99, -9.0)]
+}
