@@ -158,3 +158,26 @@ test "a frozen sensor has just that fault, however the ship lurches about" (
   log = steady_log(ship.size, (i, at) => ship[if i == 2 { min(at, 20) } else { at }])
   expect wire_faults(log).map(it => (it.pattern, it.onset)) is [] | [(:froze, 20)]
 }
+
+type Far = Int where 10 <= it <= 200
+
+// A freeze only shows for a while, so the sonar is back by the middle of that.
+type Overlap = Int where 5 <= it <= 60
+
+// The sonar is far off to the east or west, from well before the wire's fault until partway in.
+test "another sensor's fault changes nothing about this one's" (
+  planted: Planted,
+  far: Far,
+  is_west: Bool,
+  overlap: Overlap,
+) {
+  var log = wire_log(220, Bias { tenths: 0, bearing: 0 }, [(100, planted)])
+  error = Point { east: far * if is_west { -1000 } else { 1000 } }
+  for at in 50..100 + overlap {
+    log.rows[at].readings[1] = log.rows[at].readings[1]?.plus(error)
+  }
+
+  found = wire_faults(log)
+  expect found.size == 1
+  expect_found(found[0], 100, planted)
+}
