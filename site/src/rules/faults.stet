@@ -277,14 +277,16 @@ fn lead_up(
   caught: Int,
   tolerance: Margin,
 ) -> List<Sample> {
-  var samples = List<Sample>(), settled: Int? = none
+  var samples = List<Sample>(), settled: Int? = none, decided = rows.last
   for row in reverse rows.first..=rows.last {
     instant = instants[row]
     first_row = instant.sightings[sensor]?.first_row else continue
 
     // The ship's travel since an old reading isn't the sensor's error.
     taken = if instant.time - instants[first_row].time <= longest_hold { first_row } else { row }
-    offset = instants[taken].offset(sensor) else continue
+    decided = last_decided(instants, min(decided, taken))
+    suspects = instants[decided].sensors_that_are(:outvoted)
+    offset = instants[taken].sure_offset(sensor, suspects, tolerance) else continue
     if settled is some(calm) {
       is_too_early = calm - row > max(rows_before, 3 * (caught - calm))
       if is_too_early or not offset.is_within(tolerance) { break }
@@ -296,6 +298,11 @@ fn lead_up(
   }
 
   samples.reversed()
+}
+
+// The last row up to this one whose vote wasn't left open, or else the log's first.
+fn last_decided(instants: [Instant], row: Int) -> Int {
+  instants[..=row].find_last_where(it => it.verdict() != :undecided) else 0
 }
 
 // An earlier shift that did no harm can outweigh the fault. So this looks only as far back as it

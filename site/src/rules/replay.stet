@@ -181,6 +181,24 @@ pub fn Instant.offset(self, sensor: Int) -> Point? {
   fix.position.minus(try ship)
 }
 
+// Where there's no majority, a faulty sensor may be among the others. So this leaves out those
+// that are already suspected, and is none unless the rest agree.
+pub fn Instant.sure_offset(self, sensor: Int, suspects: [Int], tolerance: Margin) -> Point? {
+  if @verdict() != :undecided or @is_near_thing { return @offset(sensor) }
+  source = try @sightings[sensor]?.fix.source
+  var rest = copy self
+  for suspect in suspects {
+    if suspect != sensor { rest.sightings[suspect] = none }
+  }
+
+  others = rest.fixes().filter(fix => fix.source != source)
+  if others.all(a => others.all(b => vote.agree(a, b, tolerance))) {
+    rest.offset(sensor)
+  } else {
+    none
+  }
+}
+
 fn Instant.position_by_all_of(self, source: Source) -> Point? {
   mean(@fixes().filter(fix => fix.source == source).map(fix => fix.position))
 }
