@@ -26,6 +26,9 @@ const rows_after = 5
 const readings_after = 2
 const rows_before = 30
 
+// In any less, a slow sensor has so few readings that its noise can pass for a change.
+const shortest_look_back = 300 * second
+
 pub fn faults(instants: [Instant], sensor: Int, tolerance: Margin) -> List<Fault> {
   // Only a sensor that was outvoted has a fault, and each instant at which it was is in one.
   claim every fault in result { fault.sensor == sensor and is_founded(fault, instants) }
@@ -308,17 +311,17 @@ fn last_decided(instants: [Instant], row: Int) -> Int {
 // An earlier shift that did no harm can outweigh the fault. So this looks only as far back as it
 // takes to find a change that follows a steady spell at least as long as itself.
 fn latest_change(samples: [Sample], caught: Int, tolerance: Margin) -> (Pattern, Int)? {
-  end = try samples.last()
-  var count = rows_before
-  while count < samples.size {
-    recent = samples[samples.size - count..]
-    if end.time - recent[0].time >= settling_time
+  end = try samples.last()?.time
+  var look_back = shortest_look_back
+  while end - look_back > samples[0].time {
+    recent = samples[samples.partition_point(it => it.time < end - look_back)..]
+    if recent.size >= rows_before
         and change(recent, caught, tolerance) is some((pattern, onset))
-        and onset >= recent[count / 2].row {
+        and onset >= recent[recent.size / 2].row {
       return (pattern, onset)
     }
 
-    count += count / 2
+    look_back += look_back / 2
   }
 
   change(samples, caught, tolerance)

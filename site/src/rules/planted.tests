@@ -1,4 +1,5 @@
 // Plants faults in a sensor that's less tidy than the simulator's, and expects to find just those.
+import random
 import ./faults { Fault, faults }
 import ./geometry { Point }
 import ./helpers { north, steady_log, tolerance }
@@ -180,4 +181,19 @@ test "another sensor's fault changes nothing about this one's" (
   found = wire_faults(log)
   expect found.size == 1
   expect_found(found[0], 100, planted)
+}
+
+test "noise in a slow sensor's drift isn't taken for its last change" {
+  var rng = random.new(each(0..30))
+  readings = List.filled_by(
+    90,
+    i => Point.from_metres(F64(max(i - 60, 0)) / 4.0 + 0.3 * rng.normal(), 0.3 * rng.normal()),
+  )
+  [found] = wire_faults(steady_log(900, (i, at) => if i == 2 {
+    readings[at / 10]
+  } else {
+    Point {}
+  })) else panic("there should be one fault")
+
+  expect found.pattern is :drifted(_) and (found.onset - 600).abs() <= 40
 }
