@@ -150,3 +150,8 @@ test "two sensors share a source just when their lines name the same one" (
     }
   }
 }
+
+test "a sensor line with too many cells is refused, and not read in part" {
+  expect complaint("sensor, B, wire, 26,5, -4,2, Sky\n{top}")
+    .starts_with("1: This sensor line has 8 cells")
+}
