@@ -155,3 +155,18 @@ test "a sensor line with too many cells is refused, and not read in part" {
   expect complaint("sensor, B, wire, 26,5, -4,2, Sky\n{top}")
     .starts_with("1: This sensor line has 8 cells")
 }
+
+test "a stray cell at the end of any sensor line or row is refused, and a blank one isn't" (
+  stray: i8?,
+) {
+  var lines: List<Text> = [
+    "sensor,A,wire,1,2,Sky",
+    "sensor,B,wire,3,4,",
+    "time,heading,A north,A east,B north,B east",
+    "0,0,1,2,3,4",
+    "1,0,1,2,,",
+  ]
+  at = each(0, 1, 3, 4)
+  lines[at].add(stray.map(number => ",{number}") else ",")
+  expect (complaint(lines.join("\n")) == "none") == (stray is none)
+}
