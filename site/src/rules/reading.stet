@@ -124,6 +124,12 @@ fn read_sensor(line: Line) -> Sensor {
     fail line.mistake("A sensor line has a name, a kind, and the metres forward and to starboard.")
   }
 
+  if line.cells[min(6, line.cells.size)..].any(cell => cell != "") {
+    fail line.mistake(
+      "This sensor line has {line.cells.size} cells, and can have six. Write decimals with a point."
+    )
+  }
+
   kind = Kind.from_name(line.word(2))
     else fail line.mistake("A sensor's kind is satellite, acoustic, wire or other.")
   mount = Mount {
