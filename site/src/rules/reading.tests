@@ -170,3 +170,8 @@ test "a stray cell at the end of any sensor line or row is refused, and a blank 
   lines[at].add(stray.map(number => ",{number}") else ",")
   expect (complaint(lines.join("\n")) == "none") == (stray is none)
 }
+
+test "rows that are swapped across midnight are refused, as they are at any other time" {
+  expect complaint("{top}23:59:58,0,1,2\n00:00:00,0,1,2\n23:59:59,0,1,2")
+    == "5: This row's time isn't later than the one before it."
+}
