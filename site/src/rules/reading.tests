@@ -175,3 +175,19 @@ test "rows that are swapped across midnight are refused, as they are at any othe
   expect complaint("{top}23:59:58,0,1,2\n00:00:00,0,1,2\n23:59:59,0,1,2")
     == "5: This row's time isn't later than the one before it."
 }
+
+type Seconds = Int where -3600 <= it <= 3600
+
+test "a clock's step of up to an hour is read as just that, or refused if it isn't forward" (
+  from_midnight: Seconds,
+  step: Seconds,
+) {
+  cells = [from_midnight, from_midnight + step].map(seconds => units.clock(seconds * 1000))
+  if step > 0 {
+    expect times([cells[0], cells[1]]) is [first, next] and next - first == step * 1000
+  } else {
+    expect times([cells[0], cells[1]]) fails Mistake { line: 4, .. }
+  }
+}
+
+expect times(["00:30:00", "23:00:00"]) == [1_800_000, day - 3_600_000]
