@@ -20,6 +20,7 @@ pub const farthest_mount = metres(farthest_place)
 const farthest_reading = 100_000_000.0
 
 const latest_second = 1e11
+const longest_step_back = 60 * 60 * second
 
 // A line that isn't blank or a comment.
 data Line { number: Int, cells: List<Text> }
@@ -218,8 +219,10 @@ fn read_time(cell: Str, previous: Int?) -> Int? {
   of_day = try read_clock(cell)
   before = previous else return of_day
 
-  // A clock that seems to go back by more than half a day has passed midnight.
+  // A clock that seems to go back by more than half a day has passed midnight. One that seems to
+  // go on by nearly a whole day has gone back over it.
   today = before - before % day + of_day
+  if today >= before + day - longest_step_back { return today - day }
   if today < before - day / 2 { today + day } else { today }
 }
 
