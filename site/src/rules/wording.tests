@@ -19,3 +19,11 @@ test "sensors that only agree by their slack aren't said to be within the tolera
   expect verdicts(1.5, 6.0)[89]
     == "Readings are up to 6.0 m apart, but some may be out of date by enough to explain that."
 }
+
+type Tenths = Int where 0 <= it <= 100
+
+test "they're said to be within the tolerance just when they are" (yaw: Tenths, jump: Tenths) {
+  for at, said in verdicts(F64(yaw) / 10.0, F64(jump) / 10.0) {
+    expect said.starts_with("No two sensors disagree") == (at < 30 or jump <= 30)
+  }
+}
