@@ -66,13 +66,26 @@ pub fn verdict(instant: Instant, sensors: [Sensor], tolerance: Margin) -> (Text,
         "{instant.majority(tolerance)} of the {sources} sources agree on a position more than {distance(tolerance)} from {pronoun}.",
       )
     }
-    :agreed if sources == 2 =>
-      ("Both sources agree", "If they part, there's no third to say which is right.")
-    :agreed =>
-      ("All {sources} sources agree", "No two sensors disagree by more than {distance(tolerance)}.")
+    :agreed => (
+      if sources == 2 { "Both sources agree" } else { "All {sources} sources agree" },
+      agreement(instant, tolerance),
+    )
     _ if sources == 1 => ("Only one source", "There's nothing independent to check it against.")
     else => ("No readings", "Every sensor is silent.")
   }
+}
+
+fn agreement(instant: Instant, tolerance: Margin) -> Text {
+  gap = instant.widest_gap()
+  if gap > tolerance {
+    return "Readings are up to {distance(gap)} apart, but some may be out of date by enough to explain that."
+  }
+
+  if instant.source_count() == 2 {
+    return "If they part, there's no third to say which is right."
+  }
+
+  "No two sensors disagree by more than {distance(tolerance)}."
 }
 
 pub fn reason(doubt: Doubt, gap: Int) -> Text {
