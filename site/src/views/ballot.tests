@@ -30,3 +30,28 @@ test "a reading that has stopped changing says for how long" {
   expect tab.texts(css(".instant h2")) == ["02:17:24"]
   expect tab.texts(css(".member small")).filter(note => note != "") == ["same for 1 min 14 s"]
 }
+
+// Two receivers share a source, and the first is at 0. The other sensors are this far north.
+fn votes_shown(partner: Int, sonar: Int, wire: Int) -> List<Text> {
+  cells = "0,0,0,{partner},0,{sonar},0,{wire},0"
+  tab = open_tab("/")
+  tab.click("Paste a log")
+  tab.paste(
+    "Readings",
+    """
+      sensor,A,satellite,0,0,Sky
+      sensor,B,satellite,0,0,Sky
+      sensor,C,acoustic,0,0
+      sensor,D,wire,0,0
+      time,heading,A north,A east,B north,B east,C north,C east,D north,D east
+      0,{cells}
+      1,{cells}
+      """,
+  )
+  tab.click("Open")
+  tab.texts(css(".source small"))
+}
+
+test "a split source abstains even if nobody is outvoted, which is why there's no majority" {
+  expect votes_shown(9, 0, -9) == ["abstains", "1 vote", "1 vote"]
+}
