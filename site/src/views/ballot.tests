@@ -55,3 +55,8 @@ fn votes_shown(partner: Int, sonar: Int, wire: Int) -> List<Text> {
 test "a split source abstains even if nobody is outvoted, which is why there's no majority" {
   expect votes_shown(9, 0, -9) == ["abstains", "1 vote", "1 vote"]
 }
+
+test "wherever the others are, partners that no position could satisfy have no vote" {
+  (partner, sonar, wire) = (each(0, 9), each(0, 9, 20), each(-9, 20))
+  expect votes_shown(partner, sonar, wire)[0] == if partner == 0 { "1 vote" } else { "abstains" }
+}
