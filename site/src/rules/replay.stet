@@ -157,6 +157,16 @@ pub fn Instant.voters_against(self, sensor: Int, tolerance: Margin) -> List<Int>
     .filter(other => @sightings[other] is some(it) and sources.has(it.fix.source))
 }
 
+// Whether a source's sensors give different answers: only some are outvoted, or there's no position
+// that they all agree with.
+pub fn Instant.is_split(self, source: Source, tolerance: Margin) -> Bool {
+  own = @sightings.filter_map(each => each).filter(it => it.fix.source == source)
+  if own.is_empty() { return false }
+  fixes = @fixes()
+  0 < own.count(it => it.standing == :outvoted) < own.size
+    or not fixes.any(rival => vote.backs(fixes, source, rival, tolerance))
+}
+
 // Where a source puts the ship, going by its sensors that aren't outvoted.
 pub fn Instant.position_by(self, source: Source) -> Point? {
   trusted = @sightings

@@ -54,12 +54,15 @@ pub fn is_outvoted(fixes: [Fix], suspect: Fix, tolerance: Margin) -> Bool {
 // Whether more than half of the reporting sources agree with some one sensor.
 pub fn has_majority(fixes: [Fix], tolerance: Margin) -> Bool {
   fixes.any(rival => {
-    backers = every_source.count(
-      source => is_reporting(fixes, source)
-        and fixes.all(fix => fix.source != source or agree(fix, rival, tolerance))
-    )
+    backers = every_source.count(source => backs(fixes, source, rival, tolerance))
     2 * backers > source_count(fixes)
   })
+}
+
+// Whether all of a source's sensors agree with this one.
+pub fn backs(fixes: [Fix], source: Source, rival: Fix, tolerance: Margin) -> Bool {
+  is_reporting(fixes, source)
+    and fixes.all(fix => fix.source != source or agree(fix, rival, tolerance))
 }
 
 // The sources that are in a majority against the suspect.

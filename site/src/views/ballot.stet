@@ -2,7 +2,7 @@
 import ../rules/log { source_letter }
 import ../rules/due { longest_hold }
 import ../rules/units
-import ../rules/vote { Source, every_source }
+import ../rules/vote { Source, every_source, is_reporting }
 import ../rules/wording
 import ../session
 import ../viewport
@@ -22,17 +22,14 @@ pub view Ballot() {
 }
 
 view Voter(source: Source) {
-  live standings = viewport.instant.sightings
-    .filter_map(each => each)
-    .filter(it => it.fix.source == source)
-    .map(it => it.standing)
-  live is_split = @standings.has(:outvoted) and @standings.any(it => it != :outvoted)
+  live is_silent = not is_reporting(viewport.instant.fixes(), source)
+  live is_split = viewport.instant.is_split(source, session.tolerance)
 
   <li>
     <div class="source">
       "Source {source_letter(source)}"
       <small>
-        if @standings.is_empty() { "no vote" } else if @is_split { "abstains" } else { "1 vote" }
+        if @is_silent { "no vote" } else if @is_split { "abstains" } else { "1 vote" }
       </small>
     </div>
     <div class="members">
