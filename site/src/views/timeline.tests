@@ -143,3 +143,25 @@ test "while two sources disagree, the chart and the lanes single out neither" {
   expect tab.texts(css(".details .label")) == ["Jumped", "Undecided"]
   expect tab.attribute(css(lane(1, ".caption")), "style")?.contains("left: 87.5%") == true
 }
+
+// Opens a log with rows at these seconds, in which C jumps at the row `jump`.
+fn open_rows(seconds: [Int], jump: Int) -> BrowserTab {
+  var text = "sensor,A,wire,0,0\nsensor,B,wire,0,0\nsensor,C,wire,0,0\n"
+  text.add("time,heading,A north,A east,B north,B east,C north,C east")
+  for row, at in seconds {
+    text.add("\n{at},0,0,0,0,0,{if row >= jump { 9 } else { 0 }},0")
+  }
+
+  tab = open_tab("/")
+  tab.click("Paste a log")
+  tab.paste("Readings", text)
+  tab.click("Open")
+  tab
+}
+
+test "each vote can be seen where a slow log speeds up for an incident" {
+  tab = open_rows(List.filled_by(100, row => 60 * row) + List.filled_by(90, row => 6000 + row), 130)
+  tab.click("Each vote")
+  expect tab.texts(css(".vote-lane .cell"))
+    == List.filled(6, Text("3/3")) + List.filled(7, Text("2/3"))
+}
