@@ -165,3 +165,16 @@ test "each vote can be seen where a slow log speeds up for an incident" {
   expect tab.texts(css(".vote-lane .cell"))
     == List.filled(6, Text("3/3")) + List.filled(7, Text("2/3"))
 }
+
+test "and at any instant, however unevenly the rows are spaced" {
+  waits = each([600, 1, 600], [1, 600, 1], [30, 1, 600])
+  var seconds: List<Int> = [0]
+  for wait in waits {
+    for _ in 0..60 { seconds.push(seconds[seconds.size - 1] + wait) }
+  }
+
+  tab = open_rows(seconds, each(1, 59, 90, 121, 180))
+  tab.click("Each vote")
+  cells = tab.texts(css(".vote-lane .cell"))
+  expect cells.has("2/3") and cells.size <= 15
+}
