@@ -40,8 +40,18 @@ pub live shows_cells = @times.size <= most_cells
 
 fn bounds_of(all: [Int]) -> Bounds {
   whole = Span { from: all[0], to: all[all.size - 1] }
-  usual_wait = List.filled_by(all.size - 1, i => all[i + 1] - all[i]).sorted()[(all.size - 1) / 2]
-  Bounds { whole, shortest: min(whole.length(), usual_wait * fewest_cells) }
+  Bounds { whole, shortest: least_time(all, fewest_cells) }
+}
+
+// The time that this many cells take, where the rows are closest.
+fn least_time(all: [Int], cells: Int) -> Int {
+  steps = min(cells, all.size - 1)
+  List.filled_by(all.size - steps, i => all[i + steps] - all[i]).min() else panic("a log has rows")
+}
+
+// The same for the cells around one row, since a log's pace can change.
+fn least_time_at(at: Int, cells: Int) -> Int {
+  least_time(session.times[max(0, at - cells)..min(session.times.size, at + cells + 1)], cells)
 }
 
 pub fn reset() { (@asked_span, @asked_time) = (none, none) }
@@ -81,14 +91,14 @@ pub fn zoom_and_slide(about: F64, factor: F64, slide: F64) {
 }
 
 pub fn show_each_vote() {
-  length = each_vote_cells * @bounds.shortest / fewest_cells
+  length = least_time_at(@row, each_vote_cells)
   show(@instant.time - length / 2, length)
 }
 
 // Shows a finding with some room on each side, and picks the instant that tells most about it.
 pub fn show_finding(finding: Finding) {
   (from, to) = (session.times[finding.rows.first], session.times[finding.rows.last])
-  room = max((to - from) / 4, @bounds.shortest)
+  room = max((to - from) / 4, least_time_at(finding.telling_row(), fewest_cells))
   show(from - room, to - from + 2 * room)
   pick(session.times[finding.telling_row()])
 }

@@ -1,4 +1,5 @@
 import test_tabs { BrowserTab, css, open_blank_tab, open_tab }
+import ../rules/units { clock }
 
 with test_tabs
 
@@ -145,36 +146,39 @@ test "while two sources disagree, the chart and the lanes single out neither" {
 }
 
 // Opens a log with rows at these seconds, in which C jumps at the row `jump`.
-fn open_rows(seconds: [Int], jump: Int) -> BrowserTab {
+fn open_rows(tab: BrowserTab, seconds: [Int], jump: Int) {
   var text = "sensor,A,wire,0,0\nsensor,B,wire,0,0\nsensor,C,wire,0,0\n"
   text.add("time,heading,A north,A east,B north,B east,C north,C east")
   for row, at in seconds {
     text.add("\n{at},0,0,0,0,0,{if row >= jump { 9 } else { 0 }},0")
   }
 
-  tab = open_tab("/")
+  tab.add_file("rows.csv", "text/csv", text.bytes)
   tab.click("Paste a log")
-  tab.paste("Readings", text)
-  tab.click("Open")
-  tab
+  tab.drop_files("Readings", ["rows.csv"])
 }
 
 test "each vote can be seen where a slow log speeds up for an incident" {
-  tab = open_rows(List.filled_by(100, row => 60 * row) + List.filled_by(90, row => 6000 + row), 130)
+  tab = open_tab("/")
+  open_rows(tab, List.filled_by(100, row => 60 * row) + List.filled_by(90, row => 6000 + row), 130)
   tab.click("Each vote")
   expect tab.texts(css(".vote-lane .cell"))
     == List.filled(6, Text("3/3")) + List.filled(7, Text("2/3"))
 }
 
 test "and at any instant, however unevenly the rows are spaced" {
+  set_time_limit(120s)
   waits = each([600, 1, 600], [1, 600, 1], [30, 1, 600])
   var seconds: List<Int> = [0]
   for wait in waits {
     for _ in 0..60 { seconds.push(seconds[seconds.size - 1] + wait) }
   }
 
-  tab = open_rows(seconds, each(1, 59, 90, 121, 180))
-  tab.click("Each vote")
-  cells = tab.texts(css(".vote-lane .cell"))
-  expect cells.has("2/3") and cells.size <= 15
+  tab = open_tab("/")
+  for jump in [1, 59, 90, 121, 180] {
+    open_rows(tab, seconds, jump)
+    tab.click("Each vote")
+    cells = tab.texts(css(".vote-lane .cell"))
+    expect picked(tab) == clock(seconds[jump] * 1000) and cells.has("2/3") and cells.size <= 15
+  }
 }
