@@ -113,3 +113,9 @@ test "eight hours of readings open, with each of their faults" {
   tab.type("Log", "The frozen wire")
   expect tab.texts(css(".onset")) == ["02:15:00"]
 }
+
+test "the browser asks before a pasted log is lost to a reload" {
+  tab = open_example()
+  tab.reload()
+  expect tab.browser_messages() == ["Leave site?"]
+}

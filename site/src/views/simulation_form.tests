@@ -26,3 +26,13 @@ test "removing a fault leaves the others as they were, and can be undone" {
   tab.click("Undo my changes")
   expect tab.value("Fault 4: Kind") == "dropout" and tab.is_disabled("Undo my changes")
 }
+
+test "planted faults are still there after a look at another log" {
+  tab = open_tab("/")
+  tab.click("Simulation")
+  tab.click("Plant a fault")
+  tab.type("Log", "The frozen wire")
+  expect tab.count(css("li.fields")) == 1
+  tab.type("Log", "One bad night")
+  expect tab.count(css("li.fields")) == 6 and tab.is_visible("Simulated, with your changes.")
+}
