@@ -65,3 +65,31 @@ test "random clicks and typing never make the page panic" {
   tab.set_frame_rate(2)
   tab.run_random_steps(60)
 }
+
+type Work = nothing | draft | own_log | planted | mount | source
+
+test "any work outlasts a look at another log, and the browser asks just when there's some to lose" {
+  work = each(Work.nothing, Work.draft, Work.own_log, Work.planted, Work.mount, Work.source)
+  tab = open_tab("/")
+  tab.click(if work == :planted { "Simulation" } else { "Sensors" })
+  if work is :draft | :own_log {
+    tab.click("Paste a log")
+    tab.click("Fill in an example")
+    tab.click(if work == :draft { "Cancel" } else { "Open" })
+  }
+
+  if work == :planted { tab.click("Remove fault 1") }
+  if work == :source { tab.type("GPS 2: Source", "D, by itself") }
+  if work == :mount {
+    tab.type("Acoustic: Forward", "9")
+    tab.press("enter")
+  }
+
+  before = tab.texts(css(".summary, .sources, .sensor-lane .caption"))
+  tab.type("Log", "The frozen wire")
+  tab.type("Log", if work == :own_log { "Pasted log" } else { "One bad night" })
+  expect tab.texts(css(".summary, .sources, .sensor-lane .caption")) == before
+  tab.type("Log", "The frozen wire")
+  tab.reload()
+  expect tab.browser_messages().size == if work == :nothing { 0 } else { 1 }
+}
