@@ -1,5 +1,6 @@
 import browser
 import icons { Icon }
+import router
 import widgets/shortcuts
 import widgets/tabs
 import widgets/tooltips
@@ -25,6 +26,13 @@ table Detail | label: Str {
   report     | "Report"
   sensors    | "Sensors"
   simulation | "Simulation"
+}
+
+// Nothing is saved, since a log can be too large for the browser's storage.
+task guard_work {
+  run while session.has_work or open_dialog.has_draft
+
+  await router.ask_before_leaving("Leave, and lose your log and changes?")
 }
 
 view Page() {

@@ -18,8 +18,18 @@ var own_sensors: List<Sensor> = []
 
 // This is none while their own log is open.
 pub var incident: Incident? = Incident.bad_night
-pub var plan = incidents.plan(Incident.bad_night)
-var simulated_sensors = simulator.sensors
+
+// Each incident keeps its own changes. These have an item for each.
+const given_plans = Incident.all.map(incidents.plan)
+var plans = given_plans
+var simulated_sensors = Incident.all.map(_ => simulator.sensors)
+
+live shown = Int(@incident else Incident.bad_night)
+pub live plan = @plans[@shown]
+
+// Whether a reload would lose anything.
+pub live has_work =
+  @own is not none or @plans != given_plans or @simulated_sensors.any(it => it != simulator.sensors)
 
 pub var tolerance: Margin = 3000
 
@@ -30,11 +40,11 @@ live recorded = if @is_simulated {
 }
 
 // These start as the log's own. Changing them changes the vote, and never the readings.
-pub live sensors = if @is_simulated { @simulated_sensors } else { @own_sensors }
+pub live sensors = if @is_simulated { @simulated_sensors[@shown] } else { @own_sensors }
 
 pub live is_simulated = @incident is not none
 pub live title = @incident.map(it => Text(it.title)) else @own?.name else ""
-pub live is_plan_changed = @incident is some(chosen) and @plan != incidents.plan(chosen)
+pub live is_plan_changed = @is_simulated and @plan != given_plans[@shown]
 pub live are_sensors_changed = @sensors != @recorded.sensors
 pub live log = Log { sensors: @sensors, rows: @recorded.rows }
 pub live times = @recorded.rows.map(row => row.time)
@@ -43,8 +53,6 @@ pub live found = findings.findings(@instants, @sensors.size, @tolerance)
 
 pub fn choose(chosen: Incident?) {
   @incident = chosen
-  restore_plan()
-  @simulated_sensors = simulator.sensors
   playback.pause()
   viewport.reset()
 }
@@ -54,17 +62,15 @@ pub fn open(opened: OwnLog) {
   choose(none)
 }
 
-pub fn set_plan(changed: Plan) { @plan = changed }
+pub fn set_plan(changed: Plan) { @plans[@shown] = changed }
 
-pub fn plant(fault: Planted) { @plan.planted.push(fault) }
+pub fn plant(fault: Planted) { @plans[@shown].planted.push(fault) }
 
-pub fn replant(index: Int, fault: Planted) { @plan.planted[index] = fault }
+pub fn replant(index: Int, fault: Planted) { @plans[@shown].planted[index] = fault }
 
-pub fn remove_planted(index: Int) { _ = @plan.planted.remove(index) }
+pub fn remove_planted(index: Int) { _ = @plans[@shown].planted.remove(index) }
 
-pub fn restore_plan() {
-  if @incident is some(chosen) { @plan = incidents.plan(chosen) }
-}
+pub fn restore_plan() { set_plan(given_plans[@shown]) }
 
 pub fn set_tolerance(chosen: Margin) { @tolerance = chosen }
 
@@ -81,5 +87,9 @@ pub fn restore_sensors() {
 }
 
 fn set_sensor(index: Int, sensor: Sensor) {
-  if @is_simulated { @simulated_sensors[index] = sensor } else { @own_sensors[index] = sensor }
+  if @is_simulated {
+    @simulated_sensors[@shown][index] = sensor
+  } else {
+    @own_sensors[index] = sensor
+  }
 }

@@ -27,6 +27,7 @@ pub var is_open = false
 
 // What's typed outlasts the dialog, so closing it by mistake loses nothing.
 var draft = ""
+pub live has_draft = not @draft.is_blank()
 
 // What's wrong with the draft or a file. `line` is the draft's line, if that's where it is.
 data Problem { message: Text, line: Size? = none }

@@ -22,7 +22,7 @@ test "two receivers only outvote the acoustic if they're marked as independent" 
   expect tab.is_disabled("Restore the log's settings")
 }
 
-test "a wrong mounting place shows, until it's restored or another log is opened" {
+test "a wrong mounting place shows, until it's restored, and only in its own log" {
   tab = open_tab("/")
   tab.type("Log", "A turn on the spot")
   tab.click("Sensors")
