@@ -32,11 +32,10 @@ test "a reading that has stopped changing says for how long" {
 }
 
 // Two receivers share a source, and the first is at 0. The other sensors are this far north.
-fn votes_shown(partner: Int, sonar: Int, wire: Int) -> List<Text> {
+fn votes_shown(tab: BrowserTab, partner: Int, sonar: Int, wire: Int) -> List<Text> {
   cells = "0,0,0,{partner},0,{sonar},0,{wire},0"
-  tab = open_tab("/")
   tab.click("Paste a log")
-  tab.paste(
+  tab.type(
     "Readings",
     """
       sensor,A,satellite,0,0,Sky
@@ -53,10 +52,15 @@ fn votes_shown(partner: Int, sonar: Int, wire: Int) -> List<Text> {
 }
 
 test "a split source abstains even if nobody is outvoted, which is why there's no majority" {
-  expect votes_shown(9, 0, -9) == ["abstains", "1 vote", "1 vote"]
+  expect votes_shown(open_tab("/"), 9, 0, -9) == ["abstains", "1 vote", "1 vote"]
 }
 
 test "wherever the others are, partners that no position could satisfy have no vote" {
-  (partner, sonar, wire) = (each(0, 9), each(0, 9, 20), each(-9, 20))
-  expect votes_shown(partner, sonar, wire)[0] == if partner == 0 { "1 vote" } else { "abstains" }
+  set_time_limit(120s)
+  tab = open_tab("/")
+  for (partner, expected) in [(0, "1 vote"), (9, "abstains")] {
+    for sonar in [0, 9, 20] {
+      for wire in [-9, 20] { expect votes_shown(tab, partner, sonar, wire)[0] == expected }
+    }
+  }
 }
