@@ -234,3 +234,12 @@ test "if two go wrong at once, the one that's caught later gets no made-up story
 
   expect wire_faults(log) == [fault(:strayed, 60, 60, 99, -9.0)]
 }
+
+test "a freeze is listed once, even if the ship goes and comes back in its first seconds" {
+  log = steady_log(120, (i, at) => {
+    seen = if i == 2 { min(at, 20) } else { at }
+    north(F64(seen % 2) / 100.0 + if 22 <= seen < 25 or seen >= 60 { 6.0 } else { 0.0 })
+  })
+
+  expect wire_faults(log).map(it => (it.pattern, it.onset, it.last)) == [(:froze, 20, 119)]
+}
