@@ -148,11 +148,16 @@ test "a slow sensor's jump or drift is one fault, which begins within a reading 
   expect if is_jump { found[0].pattern is :jumped(_) } else { found[0].pattern is :drifted(_) }
 }
 
+type Calm = Int where 21 <= it <= 40
+
+// It lurches to each place that's drawn, or back to where it began.
 test "a frozen sensor has just that fault, however the ship lurches about" (
-  lurches: List<(i8, i8)>,
+  calm: Calm,
+  lurches: List<(i8, i8)?>,
 ) {
-  var ship = List.filled_by(40, at => Point { east: at })
-  for (ahead, aside) in lurches {
+  var ship = List.filled_by(calm, at => Point { east: at })
+  for lurch in lurches {
+    (ahead, aside) = lurch else (0, 0)
     ship += List.filled(4, Point { north: Int(ahead) * 100, east: Int(aside) * 100 })
   }
 
