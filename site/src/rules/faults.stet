@@ -105,26 +105,34 @@ fn marks(instants: [Instant], sensor: Int, tolerance: Margin) -> List<Mark> {
   var found = List<Mark>(), worst: Int = tolerance, last_outvoted = 0
   for instant in instants {
     has_settled = instant.time - last_outvoted > settling_time
-    far = if has_settled { worst } else { tolerance }
-    it = mark(instants, instant, sensor, far - tolerance / 2)
-    if it == :no { worst = tolerance }
-    if it == :yes {
+    near = (if has_settled { worst } else { tolerance }) - tolerance / 2
+    if instant.standing(sensor) == :outvoted {
       (worst, last_outvoted) = (max(worst, instant.sightings[sensor]?.gap else 0), instant.time)
+      found.push(:yes)
+    } else if is_back(instants, instant, sensor, near, last_outvoted) {
+      worst = tolerance
+      found.push(:no)
+    } else {
+      found.push(:unclear)
     }
-
-    found.push(it)
   }
 
   found
 }
 
-// A frozen sensor hasn't recovered just because the ship has come back to where it froze.
-fn mark(instants: [Instant], instant: Instant, sensor: Int, near: Int) -> Mark {
-  sighting = instant.sightings[sensor] else return :unclear
-  if sighting.standing == :outvoted { return :yes }
-  is_changing = instant.time - instants[sighting.first_row].time <= longest_hold
-  is_back = sighting.standing == :agreed and (sighting.gap else 0) <= near
-  if is_changing and is_back { :no } else { :unclear }
+// It takes a fresh reading, since a frozen sensor hasn't recovered just because the ship has come
+// back to where it froze.
+fn is_back(
+  instants: [Instant],
+  instant: Instant,
+  sensor: Int,
+  near: Int,
+  last_outvoted: Int,
+) -> Bool {
+  sighting = instant.sightings[sensor] else return false
+  taken = instants[sighting.first_row].time
+  is_fresh = taken > last_outvoted and instant.time - taken <= longest_hold
+  is_fresh and sighting.standing == :agreed and (sighting.gap else 0) <= near
 }
 
 // A sensor that hasn't recovered can jump again. That's one step that dwarfs its neighbours. It was
@@ -225,6 +233,8 @@ fn jump_or_drift(
     it => it.standing(fault.sensor) == :outvoted
       and it.offset(fault.sensor)?.is_within(tolerance * 3 / 2) == false
   ) else 0
+
+  // Each look has the row by which the change must have come, and the last row that's fitted.
   [(fault.caught, soon), (soon + further, soon + further)]
     .filter_map(((seen, last)) => {
       samples = lead_up(instants, fault.sensor, Stretch { first, last }, fault.caught, tolerance)
