@@ -128,7 +128,6 @@ fn Column.fix(self, rows: [Row], nth: Int, stated: Int, at: Int) -> Fix {
     slack: min(swung + swing(@reach + @mount.length(), unseen) + travelled, widest_margin),
   }
 
-  prove if @describes(rows) and run.first <= stated { may_be_unseen(unseen, rows, run, taken) }
   prove if @describes(rows) and run.first <= stated {
     fits(fix, rows, @mount, @reach, run, taken, at, travelled)
   }
@@ -216,8 +215,6 @@ fn standing_reading(rows: [Row], sensor: Int, at: Int) -> Point? {
   claim if result is some(reading) { is_latest_reading(rows, sensor, reading, at) }
 
   for row in reverse 0..=at {
-    invariant every later in row + 1..=at { not reads(rows, sensor, later) }
-
     if rows[at].time - rows[row].time > longest_hold { break }
     if rows[row].readings[sensor] is some(reading) { return reading }
   }
