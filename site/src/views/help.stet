@@ -14,6 +14,11 @@ pub view Help() {
           "to the same reference point, so a turn changes nothing."
         </p>
         <p>
+          <strong>"Two limits in a turn. "</strong>
+          "A healthy sensor that repeats its reading for over 20 seconds, or through two missed readings, can be listed as “Froze”. "
+          "One whose readings come a few seconds late can be listed as “Drifted”. The log can't tell either from a fault."
+        </p>
+        <p>
           <strong>"One vote a source. "</strong>
           "Sensors that can fail together, such as receivers with the same corrections, share a vote. "
           "If they give different answers, their source takes neither side."
