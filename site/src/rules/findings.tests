@@ -144,12 +144,13 @@ test "any log has a report, in which each fault starts by the time that it's cau
     rows.push(Row { time, heading: F64(it.heading % 4), readings })
   }
 
-  instants = replay(Log { sensors, rows }, tolerance)
+  log = Log { sensors, rows }
+  instants = replay(log, tolerance)
   all = findings(instants, sensors.size, tolerance)
   expect all.map(it => it.rows.first) == all.map(it => it.rows.first).sorted()
   for it in all {
     expect 0 <= it.rows.first <= it.telling_row() <= it.rows.last < rows.size
-    expect report.write_report("", sensors, instants, [it], tolerance)
+    expect report.write_report("", log, instants, [it], tolerance)
       .contains(clock(rows[it.rows.first].time))
   }
 }

@@ -3,6 +3,7 @@ import ./findings { findings }
 import ./geometry { Mount, Point }
 import ./log { Log, Row, Sensor }
 import ./replay { replay }
+import ./report { write_report }
 import ./wording
 
 pub const tolerance = 3000
@@ -77,4 +78,15 @@ pub fn labels(log: Log) -> List<Text> {
   findings(replay(log, tolerance), log.sensors.size, tolerance).map(
     it => "{wording.names(log.sensors, it.sensors)} {wording.label(it)} {it.rows.first}-{it.rows.last}"
   )
+}
+
+pub fn written_report(log: Log) -> Text {
+  instants = replay(log, tolerance)
+  write_report("", log, instants, findings(instants, log.sensors.size, tolerance), tolerance)
+}
+
+// The written report, from its headline on, without its blank lines.
+pub fn report_on(log: Log) -> List<Text> {
+  text = written_report(log)
+  text.lines()[4 + log.sensors.size..].filter(line => line != "").map(line => Text(line))
 }

@@ -60,7 +60,7 @@ pub fn read_log(text: Str) -> Log {
     fail header.mistake("The header needs at least two rows of readings below it.")
   }
 
-  Log { sensors, rows }
+  Log { sensors, rows, has_dates: read_timestamp(lines[header_at + 1].cells[0]) is not none }
 }
 
 fn Line.word(self, at: Int) -> Text { unicode.name_key(@cells.get(at) else "") }
@@ -214,8 +214,7 @@ fn read_time(cell: Str, previous: Int?) -> Int? {
     return if 0.0 <= seconds <= latest_second { (seconds * 1000.0).round().to_int() } else { none }
   }
 
-  stamp = cell.replace(" ", "T")
-  if (time.parse(stamp) else time.parse("{stamp}Z")) is some(moment) { return moment.ms() }
+  if read_timestamp(cell) is some(moment) { return moment.ms() }
   of_day = try read_clock(cell)
   before = previous else return of_day
 
@@ -224,6 +223,11 @@ fn read_time(cell: Str, previous: Int?) -> Int? {
   today = before - before % day + of_day
   if today >= before + day - longest_step_back { return today - day }
   if today < before - day / 2 { today + day } else { today }
+}
+
+fn read_timestamp(cell: Str) -> Moment? {
+  stamp = cell.replace(" ", "T")
+  time.parse(stamp) else time.parse("{stamp}Z")
 }
 
 fn read_clock(cell: Str) -> Int? {

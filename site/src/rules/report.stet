@@ -1,8 +1,9 @@
 // The findings, put into words for the report.
+import ./calendar { calendar_of }
 import ./faults { Fault }
 import ./findings { Finding, duration }
 import ./geometry { metres }
-import ./log { Sensor, source_letter }
+import ./log { Log, Sensor, source_letter }
 import ./replay { Instant }
 import ./units { clock, direction, distance, period }
 import ./wording
@@ -66,14 +67,16 @@ fn fault_account(fault: Fault) -> Text {
 // The whole report, with the settings that it depends on, as plain text.
 pub fn write_report(
   title: Str,
-  sensors: [Sensor],
+  log: Log,
   instants: [Instant],
   found: [Finding],
   tolerance: Int,
 ) -> Text {
+  sensors = log.sensors
+  calendar = calendar_of(log)
   var lines: List<Text> = [
     "Position reference report: {title}",
-    "{clock(instants[0].time)} to {clock(instants[instants.size - 1].time)}, with a tolerance of {metres(tolerance)} m",
+    "{calendar.extent()}, with a tolerance of {metres(tolerance)} m",
     "",
   ]
   lines += sensors.map(sensor_line)
@@ -82,7 +85,7 @@ pub fn write_report(
     size = finding.size().map(it => ", {distance(it)}") else ""
     lines += [
       "",
-      "{clock(instants[finding.rows.first].time)}  {wording.names(sensors, finding.sensors)}: {wording.label(finding)}{size}, for {period(duration(instants, finding.rows))}",
+      "{calendar.when(instants[finding.rows.first].time)}  {wording.names(sensors, finding.sensors)}: {wording.label(finding)}{size}, for {period(duration(instants, finding.rows))}",
       account(finding, sensors, instants),
     ]
   }

@@ -1,10 +1,11 @@
 import ./findings { findings }
-import ./helpers { north, steady_log, three_sensors, tolerance }
+import ./helpers { north, steady_log, tolerance }
 import ./replay { replay }
 
 fn report_on(seconds: Size, place: fn(Int, Int) -> F64?) -> List<Text> {
-  instants = replay(steady_log(seconds, (i, at) => place(i, at).map(north)), tolerance)
-  write_report("Trial", three_sensors, instants, findings(instants, 3, tolerance), tolerance)
+  log = steady_log(seconds, (i, at) => place(i, at).map(north))
+  instants = replay(log, tolerance)
+  write_report("Trial", log, instants, findings(instants, 3, tolerance), tolerance)
     .lines()
     .map(line => Text(line))
 }

@@ -1,18 +1,12 @@
 import ./findings { Finding, findings }
-import ./helpers { centered_log, labels, log_of, north, sensors_on, three_sensors, tolerance }
+import ./helpers {
+  centered_log, labels, log_of, north, report_on, sensors_on, three_sensors, tolerance,
+}
 import ./log { Log, Sensor }
 import ./replay { replay }
 import ./report { write_report }
 import ./units { listed }
 import ./wording
-
-// The downloaded report, from its headline on, without its blank lines.
-fn report_on(log: Log) -> List<Text> {
-  instants = replay(log, tolerance)
-  found = findings(instants, log.sensors.size, tolerance)
-  lines = write_report("", log.sensors, instants, found, tolerance).lines()
-  lines[4 + log.sensors.size..].filter(line => line != "").map(line => Text(line))
-}
 
 // The ship moves north by a tenth of a metre a second. The GPS follows it, and the others stop
 // at second 20.
@@ -178,8 +172,8 @@ test "the report says so just when a sensor is blamed on the word of stuck senso
   sources = drawn.map(it => it.0)
   columns = drawn.map(it => column(it.1)[..row_count].list())
   sensors = sensors_on(sources)
-  instants =
-    replay(log_of(sensors, row_count, _ => 0.0, (i, at) => columns[i][at].map(north)), tolerance)
+  log = log_of(sensors, row_count, _ => 0.0, (i, at) => columns[i][at].map(north))
+  instants = replay(log, tolerance)
   found = findings(instants, sensors.size, tolerance)
   var suspected = Set<(Int, Int, Int)>()
   for finding in found {
@@ -195,7 +189,7 @@ test "the report says so just when a sensor is blamed on the word of stuck senso
       }
     }
 
-    text = write_report("", sensors, instants, [finding], tolerance)
+    text = write_report("", log, instants, [finding], tolerance)
     if named.size == 0 {
       expect not text.contains("may have frozen")
     } else {

@@ -1,5 +1,6 @@
 // Writes a log in the form that reading.stet reads.
 import csv
+import ./calendar { date }
 import ./geometry { metres }
 import ./log { Log, source_letter }
 import ./units { clock, day }
@@ -22,7 +23,14 @@ pub fn write_log(log: Log) -> Text {
   out.write_row(["time", "heading"] + titles)
   is_one_day = log.rows.all(row => row.time < day)
   for row in log.rows {
-    out.write_cell(if is_one_day { clock(row.time) } else { (F64(row.time) / 1000.0).to_fixed(3) })
+    if log.has_dates {
+      out.write_cell("{date(row.time)}T{clock(row.time)}Z")
+    } else if is_one_day {
+      out.write_cell(clock(row.time))
+    } else {
+      out.write_cell((F64(row.time) / 1000.0).to_fixed(3))
+    }
+
     out.write_cell("{row.heading}")
     for reading in row.readings {
       out.write_cell(reading.map(point => metres(point.north).to_fixed(3)) else "")

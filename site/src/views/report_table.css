@@ -1,3 +1,4 @@
+.dates { margin-bottom: 0.5rem }
 .onset { color: var(--primary-text); font-weight: 600 }
 
 .label {

@@ -38,6 +38,9 @@ pub view Report() {
   ]
   live table = data_table.table(@entries, it => "{it.index}", @columns, default_sort: "onset")
 
+  if session.calendar.has_dates {
+    <p class="hint dates">"The log runs from {session.calendar.extent()}."</p>
+  }
   <data_table.Table table={@table} label="Findings" empty="Nothing to report.">
     view cell(it, field) { <Cell entry={it} field={field}/> }
   </data_table.Table>
@@ -72,11 +75,11 @@ view Cell(entry: Entry, field: Str) {
   match field {
     "onset" => <button
       class="plain row-link onset"
-      aria-label="Show {entry.sensors} at {units.clock(entry.onset)}"
+      aria-label="Show {entry.sensors} at {session.calendar.when(entry.onset)}"
       aria-current={finding.rows.has(viewport.row)}
       on.click={show(finding)}
     >
-      {units.clock(entry.onset)}
+      {session.calendar.when(entry.onset)}
     </button>
     "label" => <span class="label {wording.tone(finding)}">{entry.label}</span>
     "sensors" => <span class="sensors">
@@ -95,7 +98,7 @@ fn show(finding: Finding) {
 
 fn download() {
   text = report.write_report(
-    session.title, session.sensors, session.instants, session.found, session.tolerance,
+    session.title, session.log, session.instants, session.found, session.tolerance,
   )
   Files.download(File([text], "position-report.txt"))
 }

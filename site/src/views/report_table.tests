@@ -1,4 +1,6 @@
 import test_tabs { css, open_tab, role }
+import ../rules/helpers { centered_log }
+import ./page_helpers { open_log }
 
 with test_tabs
 
@@ -57,4 +59,17 @@ test "two frozen sensors that outvote a third are named on the page, in the down
   expect tab.downloads()[0].text().contains("Sonar and Wire may have frozen.")
   tab.click("Help")
   expect tab.has_text(role(:dialog), "exactly the same for 30 seconds or more")
+}
+
+test "a log with timestamps has its dates on the page and in the download" {
+  var log = centered_log(60, (i, at) => if i == 2 and at >= 40 { 9.0 } else { 0.0 })
+  log.has_dates = true
+  for edit row in log.rows { row.time += 1_798_761_570_000 }
+  tab = open_tab("/")
+  expect tab.count(css(".dates")) == 0
+  open_log(tab, log)
+  expect tab.is_visible("The log runs from 2026-12-31 23:59:30 to 2027-01-01 00:00:29 UTC.")
+  expect tab.texts(css(".onset")) == ["2027-01-01 00:00:10"]
+  tab.click("Download report")
+  expect tab.downloads()[0].text().contains("2027-01-01 00:00:10  Wire: Jumped")
 }
