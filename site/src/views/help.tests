@@ -1,4 +1,4 @@
-import test_tabs { open_tab, role }
+import test_tabs { css, open_tab, role }
 
 with test_tabs
 
@@ -7,4 +7,11 @@ test "Help gives both limits on the rule about turns" {
   tab.click("Help")
   expect tab.has_text(role(:dialog), "repeats its reading for over 20 seconds")
   expect tab.has_text(role(:dialog), "readings come a few seconds late")
+}
+
+test "on a phone, Help opens at its top" {
+  tab = open_tab("/")
+  tab.resize(390, 700)
+  tab.click("Help")
+  expect 0.0 <= tab.bounding_box(css("h2", text: "How the vote works")).y <= 100.0
 }
