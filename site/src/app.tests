@@ -93,3 +93,15 @@ test "any work outlasts a look at another log, and the browser asks just when th
   tab.reload()
   expect tab.browser_messages().size == if work == :nothing { 0 } else { 1 }
 }
+
+test "each dialog opens with its first heading in view, on a phone either way up or a desktop" {
+  (width, height) = each((320, 480), (700, 390), (1280, 720))
+  tab = open_tab("/")
+  tab.resize(width, height)
+  for opener in ["Help", "Paste a log"] {
+    tab.click(opener)
+    (frame, heading) = (tab.bounding_box(css("dialog")), tab.bounding_boxes(css("dialog h2"))[0])
+    expect 0.0 <= frame.y <= heading.y and heading.y + heading.height <= F64(height)
+    tab.press("escape")
+  }
+}
