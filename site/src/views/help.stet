@@ -7,7 +7,8 @@ pub view Help() {
   <dialog.Dialog class="help" aria-label="Help" on.close={commands.close_help()}>
     <div class="columns">
       <div class="wide stack">
-        <h2>"How the vote works"</h2>
+        // The focus would otherwise start on Close, and scroll to the end.
+        <h2 tabindex="-1" autofocus>"How the vote works"</h2>
         <p>
           <strong>"One point. "</strong>
           "Each sensor measures its own place on the hull. The heading and the mounting places move every reading "
