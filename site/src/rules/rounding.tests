@@ -1,5 +1,5 @@
 import ./geometry { Mount, Point }
-import ./helpers { labels, log_of, mount_at, three_sensors }
+import ./helpers { centered_log, labels, log_of, mount_at, three_sensors }
 import ./log { Log }
 
 // The log with these sensors' readings rounded to whole metres.
@@ -35,4 +35,76 @@ test "a turn in whole metres casts no suspicion on the sensor that the ship turn
   expect log.rows[30].readings
     == [Point {}, Point.from_metres(-52.0, -30.0), Point.from_metres(-31.0, -6.0)]
   expect labels(log) == []
+}
+
+type Near = Int where -1000 <= it <= 1000
+type Rate = Int where -100 <= it <= 100
+type Pace = Int where 1 <= it <= 10
+type Start = Int where 0 <= it <= 80
+
+// The pivot is within a metre of the GPS, or else 20 times as far.
+test "nor does any turn on the spot, wherever the grid's lines fall and whichever sensors are slow" (
+  off: (Near, Near),
+  is_far: Bool,
+  spot: (Near, Near),
+  start: Start,
+  rate: Rate,
+  paces: (Pace, Pace, Pace),
+  repeats: Bool,
+) {
+  scale = if is_far { 20 } else { 1 }
+  pivot = Mount { forward: 30_000 + scale * off.0, starboard: scale * off.1 }
+  exact = turning(
+    pivot,
+    Point { north: spot.0, east: spot.1 },
+    at => F64(max(at - start, 0) * rate) / 10.0,
+  )
+  var log = rounded(exact, [0, 1, 2])
+  for i, pace in [paces.0, paces.1, paces.2] {
+    for at in 1..120 {
+      if at % pace == 0 { continue }
+      log.rows[at].readings[i] = if repeats { log.rows[at - 1].readings[i] } else { none }
+    }
+  }
+
+  expect labels(log) == []
+}
+
+test "nor one in which only the others are in whole metres" (spot: (Near, Near), rate: Rate) {
+  exact = turning(
+    Mount { forward: 30_000 },
+    Point { north: spot.0, east: spot.1 },
+    at => F64(at * rate) / 10.0,
+  )
+  expect labels(rounded(exact, [1, 2])) == []
+}
+
+test "nor one in which only the sensor beside the pivot is" {
+  exact = turning(Mount { forward: 30_700 }, Point {}, at => F64(at) * 1.5)
+  expect labels(rounded(exact, [0])) == []
+}
+
+test "a freeze in a log with decimals is listed once the others move over half a metre" {
+  // The GPS is frozen from the first row, and only by chance on a whole metre.
+  (moved, expected) = each((490, 0), (510, 1))
+  rate = each(0.0, 1.0)
+  var log = turning(Mount { forward: 30_000 }, Point {}, at => F64(at) * rate)
+  for edit row in log.rows[60..] {
+    for i in [1, 2] {
+      row.readings[i] = row.readings[i]?.plus(Point { north: moved })
+    }
+  }
+
+  expect labels(log) == List.filled(expected, Text("GPS May have frozen 0-119"))
+}
+
+test "on a steady heading, that's so even if the others are in whole metres" {
+  log = centered_log(70, (i, at) => if i == 2 { 0.25 } else { F64(at / 50) })
+  expect labels(log) == ["Wire May have frozen 0-69"]
+}
+
+test "a freeze in whole metres is listed once rounding can't explain it" {
+  (moved, expected) = each((2, 0), (3, 1))
+  log = centered_log(70, (i, at) => if i == 2 { 0.0 } else { F64(at / 50 * moved) })
+  expect labels(log) == List.filled(expected, Text("Wire May have frozen 0-69"))
 }
