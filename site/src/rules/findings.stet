@@ -3,6 +3,7 @@ import ./faults { Fault, bridge, faults, is_founded, unchanged_run }
 import ./geometry { metre }
 import ./log { second }
 import ./replay { Instant }
+import ./rounding { Precision }
 import ./stretches { Mark, Stretch, stretches }
 import ./stuck { StuckVote, stuck_votes }
 import ./due { longest_hold }
@@ -38,9 +39,10 @@ pub fn findings(instants: [Instant], sensor_count: Size, tolerance: Margin) -> L
   claim lists_borderline(result, result, instants)
 
   (blamed, doubted) = blame(instants, sensor_count, tolerance)
+  precisions = List.filled_by(sensor_count, sensor => rounding.precision(instants, sensor))
   var found = blamed
   for sensor in 0..sensor_count {
-    found += still_spells(instants, sensor) + silences(instants, sensor)
+    found += still_spells(instants, sensor, precisions) + silences(instants, sensor)
   }
 
   found += stuck_spells(instants, doubted, found)
@@ -197,14 +199,14 @@ fn silences(instants: [Instant], sensor: Int) -> List<Finding> {
 }
 
 // A frozen sensor on a ship that stays put looks perfect, and is never outvoted.
-fn still_spells(instants: [Instant], sensor: Int) -> List<Finding> {
+fn still_spells(instants: [Instant], sensor: Int, precisions: [Precision]) -> List<Finding> {
   claim every finding in result { finding.event == :maybe_frozen }
   claim result.is_empty() or any instant in instants { instant.source_count() >= 3 }
 
   var found = List<Finding>(), row = 0
   while row < instants.size {
     run = unchanged_run(instants, sensor, row)
-    if run is some(rows) and is_suspicious(instants[rows.first..=rows.last], sensor) {
+    if run is some(rows) and is_suspicious(instants[rows.first..=rows.last], sensor, precisions) {
       found.push(Finding { event: :maybe_frozen, sensors: [sensor], rows })
     }
 
@@ -235,7 +237,7 @@ fn stuck_spells(instants: [Instant], votes: [StuckVote], listed: [Finding]) -> L
 }
 
 // Like blame, suspicion takes the word of two other sources.
-fn is_suspicious(run: [Instant], sensor: Int) -> Bool {
+fn is_suspicious(run: [Instant], sensor: Int, precisions: [Precision]) -> Bool {
   claim if result {
     any instant in run { instant.source_count() >= 3 }
   }
@@ -247,12 +249,17 @@ fn is_suspicious(run: [Instant], sensor: Int) -> Bool {
       and it.source_count() >= 3
       and it.standing(sensor) == :agreed
   )
-  every_source.count(source => movement(witnessed, sensor, source) > suspicious_movement) >= 2
+  moving = every_source.count(source => {
+    play = rounding.play(precisions, run, sensor, source)
+    movement(witnessed, sensor, source, play) > suspicious_movement
+  })
+
+  moving >= 2
 }
 
 // How far another source moves, as seen from this sensor. An old reading seems to move in a turn,
-// so what its slack could explain doesn't count.
-fn movement(instants: [Instant], sensor: Int, source: Source) -> Int {
+// so what its slack could explain doesn't count, and nor does the play that rounding gives.
+fn movement(instants: [Instant], sensor: Int, source: Source, play: Int) -> Int {
   claim if instants.is_empty() { result == 0 }
 
   steps = instants.filter_map(instant => {
@@ -263,7 +270,7 @@ fn movement(instants: [Instant], sensor: Int, source: Source) -> Int {
   })
 
   (start, start_slack) = steps.min_by(((_, slack)) => slack) else return 0
-  steps.map(((step, slack)) => step.minus(start).length() - slack - start_slack).max() else 0
+  steps.map(((step, slack)) => rounding.beyond(step.minus(start), play) - slack - start_slack).max() else 0
 }
 
 // A stretch lasts until the next row, if there is one.
