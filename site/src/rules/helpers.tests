@@ -90,3 +90,9 @@ pub fn report_on(log: Log) -> List<Text> {
   text = written_report(log)
   text.lines()[4 + log.sensors.size..].filter(line => line != "").map(line => Text(line))
 }
+
+// The log with this many seconds of no rows before the row `after`.
+pub fn with_gap(take log: Log, after: Int, seconds: Int) -> Log {
+  for edit row in log.rows[after..] { row.time += seconds * 1000 }
+  log
+}
