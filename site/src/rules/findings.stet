@@ -1,4 +1,4 @@
-// Everything that the report lists: the faults, what can't be decided, and who fell silent.
+// Everything that the report lists: the faults, what can't be decided, the gaps, and who fell silent.
 import ./faults { Fault, bridge, faults, is_founded, unchanged_run }
 import ./geometry { metre }
 import ./log { second }
@@ -13,13 +13,15 @@ import ./vote { Margin, Source, every_source }
 pub type Doubt = one_source | two_sources | no_majority | borderline
 
 // A sensor is `maybe_frozen` if it was still while others moved. It `voted_stuck` if, at that row,
-// it helped to outvote another, and all that did so were stuck.
+// it helped to outvote another, and all that did so were stuck. `no_rows` is a gap, and
+// its finding has the row on each side.
 pub type Event =
   | fault(Fault)
   | undecided(doubt: Doubt, gap: Int)
   | maybe_frozen
   | voted_stuck(row: Int)
   | silent
+  | no_rows(length: Int)
 
 // `rows` runs from the onset to the last row that shows it. `stuck_voters` are the sensors that
 // outvoted a faulty one at an instant when all of them were stuck.
@@ -40,7 +42,7 @@ pub fn findings(instants: [Instant], sensor_count: Size, tolerance: Margin) -> L
 
   (blamed, doubted) = blame(instants, sensor_count, tolerance)
   precisions = List.filled_by(sensor_count, sensor => rounding.precision(instants, sensor))
-  var found = blamed
+  var found = blamed + gaps_in(instants)
   for sensor in 0..sensor_count {
     found += still_spells(instants, sensor, precisions) + silences(instants, sensor)
   }
@@ -58,7 +60,7 @@ pub fn findings(instants: [Instant], sensor_count: Size, tolerance: Margin) -> L
     found += notable_disputes(instants, doubt, blamed)
   }
 
-  found.sorted_by(finding => finding.rows.first)
+  found.sorted_by(finding => finding.onset(instants))
 }
 
 // What has to have happened for a finding to single out a sensor.
@@ -69,7 +71,7 @@ pub spec fn has_grounds(finding: Finding, instants: [Instant], sensor_count: Int
       and is_founded(fault, instants)
     :maybe_frozen => any instant in instants { instant.source_count() >= 3 }
     :voted_stuck(row) => 0 <= row < instants.size and instants[row].has(:outvoted)
-    :undecided(..) | :silent => true
+    :undecided(..) | :silent | :no_rows(_) => true
   }
 }
 
@@ -198,6 +200,20 @@ fn silences(instants: [Instant], sensor: Int) -> List<Finding> {
     .map(rows => Finding { event: :silent, sensors: [sensor], rows })
 }
 
+fn gaps_in(instants: [Instant]) -> List<Finding> {
+  claim every finding in result { finding.event is :no_rows(_) }
+
+  var found = List<Finding>()
+  for row in 1..instants.size {
+    length = instants[row].unseen_since(instants[row - 1])
+    if length == 0 { continue }
+    rows = Stretch { first: row - 1, last: row }
+    found.push(Finding { event: :no_rows(length), sensors: [], rows })
+  }
+
+  found
+}
+
 // A frozen sensor on a ship that stays put looks perfect, and is never outvoted.
 fn still_spells(instants: [Instant], sensor: Int, precisions: [Precision]) -> List<Finding> {
   claim every finding in result { finding.event == :maybe_frozen }
@@ -242,7 +258,7 @@ fn is_suspicious(run: [Instant], sensor: Int, precisions: [Precision]) -> Bool {
     any instant in run { instant.source_count() >= 3 }
   }
 
-  if run[run.size - 1].time - run[0].time < suspicious_wait { return false }
+  if run[run.size - 1].seen_since(run[0]) < suspicious_wait { return false }
   if run.any(instant => instant.standing(sensor) == :outvoted) { return false }
   witnessed = run.filter(
     it => it.time - run[0].time > longest_hold
@@ -273,9 +289,17 @@ fn movement(instants: [Instant], sensor: Int, source: Source, play: Int) -> Int 
   steps.map(((step, slack)) => rounding.beyond(step.minus(start), play) - slack - start_slack).max() else 0
 }
 
-// A stretch lasts until the next row, if there is one.
+// A stretch lasts until the next row, if there is one, but not through a gap.
 pub fn duration(instants: [Instant], rows: Stretch) -> Int {
-  instants[min(rows.last + 1, instants.size - 1)].time - instants[rows.first].time
+  instants[min(rows.last + 1, instants.size - 1)].seen_since(instants[rows.first])
+}
+
+pub fn Finding.onset(self, instants: [Instant]) -> Int {
+  if @event is :no_rows(length) { instants[@rows.last].time - length } else { instants[@rows.first].time }
+}
+
+pub fn Finding.length(self, instants: [Instant]) -> Int {
+  if @event is :no_rows(length) { length } else { duration(instants, @rows) }
 }
 
 // A jump's size is its step. Any other fault's is the farthest that it got from the other sources.
@@ -287,7 +311,7 @@ pub fn Finding.size(self) -> Int? {
       fault.worst.length()
     }
     :undecided(_, gap) => gap
-    :maybe_frozen | :voted_stuck(_) | :silent => none
+    :maybe_frozen | :voted_stuck(_) | :silent | :no_rows(_) => none
   }
 }
 
@@ -303,7 +327,7 @@ pub fn Finding.telling_row(self) -> Int {
 // A third source can show, before or afterward, which of two was wrong. But while they alone
 // disagree neither may be singled out, so these are a finding's rows up to any such instant.
 pub fn Finding.witnessed_rows(self, instants: [Instant]) -> Stretch {
-  if @event is :silent | :undecided(..) { return @rows }
+  if @event is :silent | :undecided(..) | :no_rows(_) { return @rows }
   var first = @telling_row(), last = @telling_row()
   while first > @rows.first and @can_caption(instants[first - 1]) { first -= 1 }
   while last < @rows.last and @can_caption(instants[last + 1]) { last += 1 }

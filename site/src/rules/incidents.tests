@@ -19,6 +19,7 @@ fn kind(finding: Finding) -> Str {
     :maybe_frozen => "maybe frozen"
     :voted_stuck(_) => "voted stuck"
     :silent => "silent"
+    :no_rows(_) => "no rows"
   }
 }
 

@@ -38,7 +38,7 @@ pub proof fn two_sources_single_out_nobody(log: Log, tolerance: Margin, a: Sourc
 
   spec instants = replay(log, tolerance)
   claim every finding in findings(instants, log.sensors.size, tolerance) {
-    finding.event is :undecided(..) | :silent
+    finding.event is :undecided(..) | :silent | :no_rows(_)
   }
 
   prove every instant in instants {

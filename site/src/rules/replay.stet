@@ -1,4 +1,5 @@
 // Takes the vote at every instant of a log.
+import ./gaps { unseen_times }
 import ./geometry { Point, mean }
 import ./log { Log, Row, Sensor }
 import ./track { Placed, is_tracked, track }
@@ -17,8 +18,9 @@ pub data Sighting {
 pub type Verdict = agreed | outvoted | undecided | unchecked
 
 // There's an item in `sightings` for each sensor, which is none if it's silent. It `is_near_thing`
-// if there's a dispute, though most of the sources agree on a position.
-pub data Instant { time: Int, heading: F64, sightings: List<Sighting?>, is_near_thing: Bool }
+// if there's a dispute, though most of the sources agree on a position. `unseen` is how much of the
+// log before it is gaps.
+pub data Instant { time: Int, unseen: Int, heading: F64, sightings: List<Sighting?>, is_near_thing: Bool }
 
 pub fn replay(log: Log, tolerance: Margin) -> List<Instant> {
   claim result.size == log.rows.size
@@ -38,9 +40,10 @@ pub fn replay(log: Log, tolerance: Margin) -> List<Instant> {
       and every at, placed in each { is_tracked(placed?.fix, log, sensor, at) }
   }
 
+  unseen = unseen_times(log.rows)
   instants = List.filled_by(
     log.rows.size,
-    at => judge(log.rows[at], tracks.map(each => each[at]), tolerance),
+    at => judge(log.rows[at], unseen[at], tracks.map(each => each[at]), tolerance),
   )
   prove every at, instant in instants {
     instant.sightings.size == tracks.size and every sensor, sighting in instant.sightings {
@@ -67,7 +70,7 @@ pub spec fn is_judged(instant: Instant, tolerance: Margin) -> Bool {
   }
 }
 
-fn judge(row: Row, placed: [Placed?], tolerance: Margin) -> Instant {
+fn judge(row: Row, unseen: Int, placed: [Placed?], tolerance: Margin) -> Instant {
   claim result.time == row.time and result.sightings.size == placed.size
   claim every sensor, sighting in result.sightings { sighting?.fix == placed[sensor]?.fix }
   claim is_judged(result, tolerance)
@@ -85,7 +88,7 @@ fn judge(row: Row, placed: [Placed?], tolerance: Margin) -> Instant {
   prove sightings.filter_map(each => each?.fix) == fixes by { same_fixes(sightings, placed) }
   is_near_thing =
     sightings.any(each => each?.standing == :disputed) and vote.has_majority(fixes, tolerance)
-  Instant { time: row.time, heading: row.heading, sightings, is_near_thing }
+  Instant { time: row.time, unseen, heading: row.heading, sightings, is_near_thing }
 }
 
 proof fn same_fixes(sightings: [Sighting?], placed: [Placed?]) {
@@ -110,6 +113,14 @@ fn gap_to_majority(fixes: [Fix], fix: Fix) -> Int? {
   gaps = farthest.filter_map(gap => gap).sorted()
   if gaps.is_empty() { none } else { gaps[(gaps.size - 1) / 2] }
 }
+
+// How long the log was watching, from an earlier instant to this one.
+pub fn Instant.seen_since(self, earlier: Instant) -> Int {
+  @time - earlier.time - @unseen_since(earlier)
+}
+
+// The rest of that time, which is in gaps.
+pub fn Instant.unseen_since(self, earlier: Instant) -> Int { @unseen - earlier.unseen }
 
 pub fn Instant.standing(self, sensor: Int) -> Standing? { @sightings[sensor]?.standing }
 

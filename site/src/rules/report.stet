@@ -1,7 +1,7 @@
 // The findings, put into words for the report.
 import ./calendar { calendar_of }
 import ./faults { Fault }
-import ./findings { Finding, duration }
+import ./findings { Finding }
 import ./geometry { metres }
 import ./log { Log, Sensor, source_letter }
 import ./replay { Instant }
@@ -14,7 +14,7 @@ pub fn headline(found: [Finding], instants: [Instant]) -> Text {
   }
 
   faults = found.count(it => it.event is :fault(_))
-  open = found.count(it => it.event is :undecided(..) | :maybe_frozen | :voted_stuck(_))
+  open = found.count(it => it.event is :undecided(..) | :maybe_frozen | :voted_stuck(_) | :no_rows(_))
   blame = if faults == 0 {
     "No sensor is blamed"
   } else {
@@ -50,6 +50,7 @@ pub fn account(finding: Finding, sensors: [Sensor], instants: [Instant]) -> Text
       "Its reading never changed while the others moved, but the vote never went against it."
     :voted_stuck(_) => "Its reading had stopped changing when it helped to outvote another sensor, and so had those of all that voted with it."
     :silent => "It gave no readings, so it had no part in the vote."
+    :no_rows(_) => "The log has no rows here, so no sensor was seen to be right or wrong."
   }
 }
 
@@ -82,10 +83,11 @@ pub fn write_report(
   lines += sensors.map(sensor_line)
   lines += ["", "{headline(found, instants)}."]
   for finding in found {
+    who = if finding.sensors.is_empty() { "" } else { "{wording.names(sensors, finding.sensors)}: " }
     size = finding.size().map(it => ", {distance(it)}") else ""
     lines += [
       "",
-      "{calendar.when(instants[finding.rows.first].time)}  {wording.names(sensors, finding.sensors)}: {wording.label(finding)}{size}, for {period(duration(instants, finding.rows))}",
+      "{calendar.when(finding.onset(instants))}  {who}{wording.label(finding)}{size}, for {period(finding.length(instants))}",
       account(finding, sensors, instants),
     ]
   }

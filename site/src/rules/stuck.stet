@@ -37,5 +37,5 @@ fn stuck_vote(instants: [Instant], sensor: Int, row: Int) -> StuckVote? {
 
 // A sensor is stuck if its reading has long been exactly the same, and was once different.
 fn is_stuck(instants: [Instant], row: Int, sighting: Sighting) -> Bool {
-  sighting.has_changed and instants[row].time - instants[sighting.first_row].time >= shortest_stick
+  sighting.has_changed and instants[row].seen_since(instants[sighting.first_row]) >= shortest_stick
 }

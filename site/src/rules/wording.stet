@@ -16,6 +16,7 @@ pub fn label(finding: Finding) -> Str {
     :undecided(..) => "Undecided"
     :maybe_frozen | :voted_stuck(_) => "May have frozen"
     :silent => "Silent"
+    :no_rows(_) => "No rows"
   }
 }
 
@@ -23,7 +24,7 @@ pub fn label(finding: Finding) -> Str {
 pub fn tone(finding: Finding) -> Literal {
   match finding.event {
     :fault(_) => "tone-outvoted"
-    :undecided(..) | :maybe_frozen | :voted_stuck(_) => "tone-undecided"
+    :undecided(..) | :maybe_frozen | :voted_stuck(_) | :no_rows(_) => "tone-undecided"
     :silent => "tone-silent"
   }
 }

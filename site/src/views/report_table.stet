@@ -3,7 +3,7 @@ import browser
 import fields
 import icons { Icon }
 import extra/data_table { column }
-import ../rules/findings { Finding, duration }
+import ../rules/findings { Finding }
 import ../rules/report
 import ../rules/units
 import ../rules/wording
@@ -60,22 +60,23 @@ pub view Report() {
 fn entry(index: Int, finding: Finding) -> Entry {
   Entry {
     index,
-    onset: session.times[finding.rows.first],
+    onset: finding.onset(session.instants),
     sensors: wording.names(session.sensors, finding.sensors),
     label: wording.label(finding),
     size: finding.size(),
-    lasted: duration(session.instants, finding.rows),
+    lasted: finding.length(session.instants),
     account: report.account(finding, session.sensors, session.instants),
   }
 }
 
 view Cell(entry: Entry, field: Str) {
   finding = session.found.get(entry.index) else return
+  subject = if finding.event is :no_rows(_) { "the gap" } else { entry.sensors }
 
   match field {
     "onset" => <button
       class="plain row-link onset"
-      aria-label="Show {entry.sensors} at {session.calendar.when(entry.onset)}"
+      aria-label="Show {subject} at {session.calendar.when(entry.onset)}"
       aria-current={finding.rows.has(viewport.row)}
       on.click={show(finding)}
     >
