@@ -36,7 +36,11 @@ pub spec fn missing(rows: [Row], at: Int) -> Int {
   is_gap = waited(rows, at) > 10_000
     and (at == 1 or waited(rows, at) > 5 * waited(rows, at - 1))
     and (at == rows.size - 1 or waited(rows, at) > 5 * waited(rows, at + 1))
-  if is_gap { waited(rows, at) - waited(rows, if at == 1 { 2 } else { at - 1 }) } else { 0 }
+  if is_gap {
+    waited(rows, at) - waited(rows, if at == 1 { 2 } else { at - 1 })
+  } else {
+    0
+  }
 }
 
 pub spec fn waited(rows: [Row], at: Int) -> Int {

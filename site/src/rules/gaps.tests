@@ -89,3 +89,8 @@ test "a gap doesn't make up the time that it takes to be silent, suspected or st
     centered_log(45, (i, at) => if i == 2 and at >= 40 { 9.0 } else { F64(min(at, 20)) / 100.0 })
   expect labels(with_gap(stuck, 30, 600)) == [" No rows 29-30", "Wire Jumped 40-44"]
 }
+
+test "an error that appears across a gap strayed" {
+  expect entries(hour_apart(60, 119))
+    == ["00:01:00  No rows, for 1 h 0 min", "01:01:00  Wire: Strayed, 9.0 m, for 59 s"]
+}
