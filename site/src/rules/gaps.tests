@@ -94,3 +94,65 @@ test "an error that appears across a gap strayed" {
   expect entries(hour_apart(60, 119))
     == ["00:01:00  No rows, for 1 h 0 min", "01:01:00  Wire: Strayed, 9.0 m, for 59 s"]
 }
+
+type Unseen = jumps | drifts | is_left_behind | jumps_again
+type Metres = Int where 4 <= it <= 30
+type Pace = Int where 1 <= it <= 5
+
+test "so did any other, whatever really happened while there were no rows" (
+  unseen: Unseen,
+  size: Metres,
+  seconds: Seconds,
+  pace: Pace,
+) {
+  log = centered_log(120, (i, row) => {
+    at = if i == 2 { row - row % pace } else { row }
+    shift = if at < 60 { 0.0 } else { F64(size) }
+    noise = F64(at % 7) / 1000.0
+    match unseen {
+      :is_left_behind => if i == 2 { 0.0 } else { shift + noise }
+      _ if i < 2 => 0.0
+      :jumps => shift + noise
+      :drifts => shift * F64(at - 60 + seconds) / F64(seconds) + noise
+      :jumps_again => shift + noise + if at < 30 { 0.0 } else { 6.0 }
+    }
+  })
+
+  earlier: List<Text> = if unseen == :jumps_again { ["Wire Jumped 30-59"] } else { [] }
+  expect labels(with_gap(log, 60, seconds)) == earlier + [" No rows 59-60", "Wire Strayed 60-119"]
+}
+
+test "it strayed from the gap's end, even if it's only outvoted later" {
+  log = centered_log(200, (i, at) => if i == 2 and at >= 60 {
+    2.0 + F64(at - 60) / 100.0
+  } else {
+    0.0
+  })
+
+  expect labels(with_gap(log, 60, each(200, 3600))) == [" No rows 59-60", "Wire Strayed 60-199"]
+}
+
+type Seen = jumped | drifted | froze
+type Later = Int where 65 <= it <= 150
+
+// The fault begins at the row 40, and has gone over a metre by the gap. The ship or the drift may
+// go on meanwhile, or wait.
+test "a fault that's seen to begin keeps its kind and onset, wherever a later gap falls" (
+  seen: Seen,
+  after: Later,
+  goes_on: Bool,
+) {
+  seconds = if goes_on { 20 } else { 3600 }
+  log = centered_log(160, (i, row) => {
+    at = if goes_on and row >= after { row + seconds } else { row }
+    gone = F64(max(at - 40, 0)) / 20.0
+    match seen {
+      :jumped => if i == 2 and at >= 40 { 9.0 } else { 0.0 }
+      :drifted => if i == 2 { gone } else { 0.0 }
+      :froze => F64(min(at, 40)) / 1000.0 + if i == 2 { 0.0 } else { gone }
+    }
+  })
+
+  expect labels(with_gap(log, after, seconds)).map(it => it.lower_ascii())
+    == ["wire {seen.name} 40-159", " no rows {after - 1}-{after}"]
+}
