@@ -8,7 +8,8 @@ import ./stretches { Mark, Stretch, stretches }
 import ./due { longest_hold }
 import ./vote { Margin }
 
-// A sensor has `strayed` if its readings don't show how it went wrong, as when it starts out wrong.
+// A sensor has `strayed` if its readings don't show how it went wrong, as when it starts out wrong,
+// or goes wrong in a gap.
 pub type Pattern = froze | jumped(step: Point) | drifted(per_minute: Point) | strayed
 
 // `onset`, `caught` and `last` are rows. It's caught when it's first outvoted, and `worst` is the
@@ -205,7 +206,11 @@ fn explain(
     worst,
   }
 
-  if step is some(jump) { return Fault { ..fault, pattern: :jumped(jump) } }
+  if step is some(jump) {
+    is_after_gap = instants[fault.caught].unseen_since(instants[fault.caught - 1]) > 0
+    return if is_after_gap { fault } else { Fault { ..fault, pattern: :jumped(jump) } }
+  }
+
   if freeze(instants, sensor, fault.caught, tolerance) is some(frozen) {
     return Fault {
       ..fault,
@@ -264,21 +269,32 @@ fn freeze(instants: [Instant], sensor: Int, caught: Int, tolerance: Margin) -> S
   run = try unchanged_run(instants, sensor, caught)
   start = instants[run.first]
   if run.first == caught or (start.sightings[sensor]?.gap else 0) > tolerance { return none }
-  at_first = start.offset(sensor) else Point {}
-  has_moved = instants[run.first..=run.last].any(
-    it => it.offset(sensor) is some(offset) and not offset.minus(at_first).is_within(tolerance / 3)
-  )
-  if not has_moved { return none }
+  if not is_seen_to_move(instants[run.first..=run.last], sensor, tolerance / 3) { return none }
   earlier = instants.get(run.first - 1)?.sightings[sensor]?.first_row else run.first
   usual_wait = start.time - instants[earlier].time
-  if instants[run.last].time - start.time > min(longest_hold, 2 * usual_wait) { run } else { none }
+  if instants[run.last].seen_since(start) > min(longest_hold, 2 * usual_wait) { run } else { none }
 }
 
-// A slow sensor's drift looks like a jump until it has given a reading or two more.
+// Whether a sensor's error moves farther than this, leaving out what it does across a gap.
+fn is_seen_to_move(run: [Instant], sensor: Int, limit: Int) -> Bool {
+  var moved = Point {}, latest = run[0].offset(sensor) else Point {}, unseen = run[0].unseen
+  for instant in run {
+    offset = instant.offset(sensor) else continue
+    if instant.unseen == unseen { moved = moved.plus(offset.minus(latest)) }
+    if not moved.is_within(limit) { return true }
+    (latest, unseen) = (offset, instant.unseen)
+  }
+
+  false
+}
+
+// A slow sensor's drift looks like a jump until it has given a reading or two more. Those after a
+// gap don't show how it began.
 fn shown_by(instants: [Instant], sensor: Int, caught: Int) -> Int {
   var row = caught
   for _ in 0..readings_after { row = next_reading(instants, sensor, row) else row }
-  max(row, caught + rows_after)
+  before_gap = instants.partition_point(it => it.unseen <= instants[caught].unseen) - 1
+  min(max(row, caught + rows_after), before_gap)
 }
 
 // The offsets that the fits get from these rows. They begin a good way before the sensor last
@@ -307,7 +323,7 @@ fn lead_up(
       settled = row
     }
 
-    samples.push(Sample { row, time: instant.time, offset })
+    samples.push(Sample { row, time: instant.time, unseen: instant.unseen, offset })
   }
 
   samples.reversed()
@@ -344,13 +360,26 @@ fn change(samples: [Sample], caught: Int, tolerance: Margin) -> (Pattern, Int)? 
   ramp = try fit.best(:ramp, samples, latest - 1)
   if is_jump(samples, step, ramp, tolerance) {
     (before, after) = (samples[step.start - 1], samples[step.start])
-    was_watched = after.row == before.row + 1 or after.time - before.time <= longest_hold
+    was_watched = after.unseen == before.unseen and (after.row == before.row + 1 or after.time - before.time <= longest_hold)
     return (if was_watched { Pattern.jumped(step.change) } else { Pattern.strayed }, after.row)
   }
 
-  rise = ramp.change.length() * (samples[latest].time - samples[ramp.start].time) / (60 * second)
-  if rise < tolerance / 3 { return none }
+  if rise(ramp, samples[ramp.start], samples[latest]) < tolerance / 3 { return none }
+  for i in max(1, ramp.start)..=latest {
+    (before, after) = (samples[i - 1], samples[i])
+    if after.unseen == before.unseen or rise(ramp, before, after) < tolerance / 3 { continue }
+
+    // This gap is long enough to hide much of a drift, so the rows before it speak for themselves.
+    earlier = change(samples[..i], before.row, tolerance)
+    if earlier is some((:drifted(_), _)) { return earlier }
+    if i > ramp.start { return (Pattern.strayed, after.row) }
+  }
+
   (Pattern.drifted(ramp.change), samples[ramp.start].row)
+}
+
+fn rise(ramp: Fit, from: Sample, to: Sample) -> Int {
+  ramp.change.length() * (to.time - from.time) / (60 * second)
 }
 
 // Most of a jump comes between one reading and the next. If only one reading shows it, a ramp fits

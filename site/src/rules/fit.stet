@@ -2,7 +2,8 @@
 // each sample in turn, and the shape that explains more of the change is the better account of it.
 import ./geometry { Point, metres }
 
-pub data Sample { row: Int, time: Int, offset: Point }
+// Two samples have a gap between them if they differ in `unseen`.
+pub data Sample { row: Int, time: Int, offset: Point, unseen: Int = 0 }
 
 // A step is level, and then level somewhere else. A ramp is level, and then moves steadily.
 pub type Shape = step | ramp

@@ -118,7 +118,12 @@ test "so did any other, whatever really happened while there were no rows" (
     }
   })
 
-  earlier: List<Text> = if unseen == :jumps_again { ["Wire Jumped 30-59"] } else { [] }
+  earlier: List<Text> = if unseen == :jumps_again {
+    ["Wire Jumped {(29 / pace + 1) * pace}-59"]
+  } else {
+    []
+  }
+
   expect labels(with_gap(log, 60, seconds)) == earlier + [" No rows 59-60", "Wire Strayed 60-119"]
 }
 
