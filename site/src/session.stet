@@ -1,4 +1,5 @@
 // The log that's open, and all that's worked out from it.
+import ./chart/span { Span }
 import ./playback
 import ./rules/calendar { calendar_of }
 import ./rules/findings
@@ -52,6 +53,8 @@ pub live calendar = calendar_of(@recorded)
 pub live times = @recorded.rows.map(row => row.time)
 pub live instants = replay(@log, @tolerance)
 pub live found = findings.findings(@instants, @sensors.size, @tolerance)
+
+pub live gaps = @found.filter(it => it.event is :no_rows(_)).map(it => Span { from: it.onset(@instants), to: @times[it.rows.last] })
 
 pub fn choose(chosen: Incident?) {
   @incident = chosen

@@ -1,4 +1,5 @@
-// Turns a value for each instant into what a chart draws, in a box of 1000 by 100.
+// Turns a value for each instant into what a chart draws, in a box of 1000 by 100. It draws nothing
+// in the log's `gaps`, which are in order, and each end at an instant.
 import ./axis { Axis }
 import ./span { Span }
 
@@ -20,9 +21,14 @@ pub fn nearest_row(times: [Int], time: Int) -> Int {
   if after > 0 and time - times[after - 1] <= times[after] - time { after - 1 } else { after }
 }
 
-// An SVG path, which breaks where there's no value. It keeps each column's least and greatest
-// value, so a single wild reading shows at any zoom.
-pub fn line(times: [Int], values: [F64?], span: Span, axis: Axis) -> Text {
+fn gap_ending(gaps: [Span], time: Int) -> Span? {
+  gap = try gaps.get(gaps.partition_point(it => it.to < time))
+  if gap.to == time { gap } else { none }
+}
+
+// An SVG path, which breaks at a gap or where there's no value. It keeps each column's least and
+// greatest value, so a single wild reading shows at any zoom.
+pub fn line(times: [Int], gaps: [Span], values: [F64?], span: Span, axis: Axis) -> Text {
   var path = "", at = 0
   while at < values.size {
     first = values[at] else {
@@ -30,10 +36,12 @@ pub fn line(times: [Int], values: [F64?], span: Span, axis: Axis) -> Text {
       continue
     }
 
-    starts_anew = at == 0 or values[at - 1] is none
+    starts_anew = at == 0 or values[at - 1] is none or gap_ending(gaps, times[at]) is not none
     column = (span.share(times[at]) * columns).floor()
     var least = (at, first), greatest = (at, first)
+    at += 1
     while values.get(at) is some(some(value))
+        and gap_ending(gaps, times[at]) is none
         and (span.share(times[at]) * columns).floor() == column {
       if value < least.1 { least = (at, value) }
       if value > greatest.1 { greatest = (at, value) }
@@ -57,21 +65,40 @@ fn corner(across: F64, down: F64) -> Text {
   "{(across * width).round_to(1)} {(down * height).round_to(1)}"
 }
 
-// An instant's cell reaches halfway to each of its neighbours.
-pub fn cell(times: [Int], row: Int, span: Span) -> (F64, F64) {
-  edges = [max(row - 1, 0), min(row + 1, times.size - 1)].map(
-    other => ((span.share(times[row]) + span.share(times[other])) / 2.0).clamp(0.0, 1.0)
-  )
+// An instant's cell reaches halfway to each of its neighbours. Before a gap it reaches halfway to
+// when the next was due. After one it starts at the instant, unless that leaves it no room at all.
+pub fn cell(times: [Int], gaps: [Span], row: Int, span: Span) -> (F64, F64) {
+  time = times[row]
+  var before = times.get(row - 1) else time
+  after = times.get(row + 1).map(next => gap_ending(gaps, next)?.from else next) else time
+  if gap_ending(gaps, time) is some(gap) {
+    before = if after > time { time } else { time - (gap.from - before) }
+  }
+
+  edges =
+    [before, after].map(other => ((span.share(time) + span.share(other)) / 2.0).clamp(0.0, 1.0))
   (edges[0], edges[1])
+}
+
+// The parts of the view from `left` to `right` that aren't in a gap.
+pub fn outside_gaps(gaps: [Span], left: F64, right: F64, span: Span) -> List<(F64, F64)> {
+  var parts = List<(F64, F64)>(), from = left
+  for gap in gaps[gaps.partition_point(it => span.share(it.to) <= left)..] {
+    if span.share(gap.from) >= right { break }
+    parts.push((from, span.share(gap.from)))
+    from = span.share(gap.to)
+  }
+
+  (parts + [(from, right)]).filter(((start, end)) => start < end)
 }
 
 // An SVG path that fills the cells of the rows that pass a test. It fills at least a column for
 // each.
-pub fn bands(times: [Int], span: Span, holds: fn(Int) -> Bool) -> Text {
+pub fn bands(times: [Int], gaps: [Span], span: Span, holds: fn(Int) -> Bool) -> Text {
   var runs = List<(F64, F64)>()
   for row in 0..times.size {
     if not holds(row) { continue }
-    (left, right) = cell(times, row, span)
+    (left, right) = cell(times, gaps, row, span)
     if right <= left { continue }
     if runs.last() is some((start, end)) and left <= end {
       runs[runs.size - 1] = (start, max(end, right))

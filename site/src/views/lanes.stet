@@ -9,6 +9,9 @@ import ../session
 import ../viewport
 import ./marks { SensorName }
 
+// This is a share of the view's width.
+const narrowest_caption = 0.005
+
 pub view Lanes() {
   <div class="lanes">
     for sensor in 0..session.sensors.size { <SensorLane sensor={sensor}/> }
@@ -27,7 +30,12 @@ view SensorLane(sensor: Int) {
       for standing in Standing.all {
         <path
           class="tone-{standing.name}"
-          d={shapes.bands(viewport.times, viewport.span, row => @standings[row] == standing)}
+          d={shapes.bands(
+            viewport.times,
+            session.gaps,
+            viewport.span,
+            row => @standings[row] == standing,
+          )}
         />
       }
     </svg>
@@ -46,7 +54,12 @@ view VoteLane() {
       for verdict in Verdict.all {
         <path
           class="tone-{verdict.name}"
-          d={shapes.bands(viewport.times, viewport.span, row => @verdicts[row] == verdict)}
+          d={shapes.bands(
+            viewport.times,
+            session.gaps,
+            viewport.span,
+            row => @verdicts[row] == verdict,
+          )}
         />
       }
     </svg>
@@ -55,12 +68,13 @@ view VoteLane() {
     } else {
       for i, finding in @open key i { <Caption finding={finding} rows={finding.rows}/> }
     }
+    <GapCaptions/>
   </div>
 }
 
 view Cells(has_tallies: Bool) {
   for row, instant in viewport.instants key instant.time {
-    (left, right) = shapes.cell(viewport.times, row, viewport.span)
+    (left, right) = shapes.cell(viewport.times, session.gaps, row, viewport.span)
     if right <= left { continue }
     <div class="cell" style.left="{100.0 * left}%" style.width="{100.0 * (right - left)}%">
       if has_tallies { <span>{wording.tally(instant, session.tolerance)}</span> }
@@ -70,17 +84,33 @@ view Cells(has_tallies: Bool) {
 
 // A caption runs from a finding's onset, which for a drift or a freeze is before the vote turns.
 view Caption(finding: Finding, rows: Stretch) {
-  left = shapes.cell(session.times, rows.first, viewport.span).0
-  right = shapes.cell(session.times, rows.last, viewport.span).1
+  left = shapes.cell(session.times, session.gaps, rows.first, viewport.span).0
+  right = shapes.cell(session.times, session.gaps, rows.last, viewport.span).1
 
-  if right - left < 0.005 { return }
-  <div
-    class="caption {wording.tone(finding)}"
-    style.left="{100.0 * left}%"
-    style.width="{100.0 * (right - left)}%"
-  >
-    <span>{wording.label(finding)}</span>
-  </div>
+  for i, (from, to) in shapes.outside_gaps(session.gaps, left, right, viewport.span) key i {
+    if to - from < narrowest_caption { continue }
+    <div
+      class="caption {wording.tone(finding)}"
+      style.left="{100.0 * from}%"
+      style.width="{100.0 * (to - from)}%"
+    >
+      <span>{wording.label(finding)}</span>
+    </div>
+  }
+}
+
+view GapCaptions() {
+  for gap in session.gaps key gap.from {
+    (left, right) = (max(0.0, viewport.span.share(gap.from)), min(1.0, viewport.span.share(gap.to)))
+    if right - left < narrowest_caption { continue }
+    <div
+      class="caption tone-silent"
+      style.left="{100.0 * left}%"
+      style.width="{100.0 * (right - left)}%"
+    >
+      <span>"No rows"</span>
+    </div>
+  }
 }
 
 pub view Legend() {

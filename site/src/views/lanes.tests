@@ -16,6 +16,9 @@ test "the vote and the lines stop at a gap, and start again at its end" {
   expect tab.attribute(css(".vote-lane path.tone-agreed"), "d")
     == "M0 0V100H95V0ZM910 0V100H1000V0Z"
   expect tab.attribute(css(".heading path"), "d")?.contains("L90 100M910 100") == true
+  expect tab.texts(css(".vote-lane .caption")) == ["No rows"]
+  expect tab.texts(css(".onset, .details .label, .size, .lasted"))
+    == ["00:00:10", "No rows", "–", "1 min 21 s"]
 }
 
 // Whether any stroke of a path has points on both sides of the chart's middle.

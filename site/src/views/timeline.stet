@@ -126,7 +126,7 @@ view Scrubber() {
 view Cursor() {
   middle = viewport.span.share(viewport.instant.time)
   (left, right) = if viewport.shows_cells {
-    shapes.cell(session.times, viewport.row, viewport.span)
+    shapes.cell(session.times, session.gaps, viewport.row, viewport.span)
   } else {
     (middle, middle)
   }
@@ -171,7 +171,7 @@ view Overview() {
   live whole = viewport.bounds.whole
   live verdicts = session.instants.map(instant => instant.verdict())
   live strips = Verdict.all.map(
-    verdict => shapes.bands(session.times, @whole, row => @verdicts[row] == verdict)
+    verdict => shapes.bands(session.times, session.gaps, @whole, row => @verdicts[row] == verdict)
   )
 
   fn center_on(event: PointerEvent) {
