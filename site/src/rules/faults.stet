@@ -364,10 +364,10 @@ fn change(samples: [Sample], caught: Int, tolerance: Margin) -> (Pattern, Int)? 
     return (if was_watched { Pattern.jumped(step.change) } else { Pattern.strayed }, after.row)
   }
 
-  if rise(ramp, samples[ramp.start], samples[latest]) < tolerance / 3 { return none }
+  if not shows(ramp, samples[ramp.start], samples[latest], tolerance) { return none }
   for i in max(1, ramp.start)..=latest {
     (before, after) = (samples[i - 1], samples[i])
-    if after.unseen == before.unseen or rise(ramp, before, after) < tolerance / 3 { continue }
+    if after.unseen == before.unseen or not shows(ramp, before, after, tolerance) { continue }
 
     // This gap is long enough to hide much of a drift, so the rows before it speak for themselves.
     earlier = change(samples[..i], before.row, tolerance)
@@ -378,8 +378,9 @@ fn change(samples: [Sample], caught: Int, tolerance: Margin) -> (Pattern, Int)? 
   (Pattern.drifted(ramp.change), samples[ramp.start].row)
 }
 
-fn rise(ramp: Fit, from: Sample, to: Sample) -> Int {
-  ramp.change.length() * (to.time - from.time) / (60 * second)
+// Whether a drift goes far enough to show, between two samples.
+fn shows(ramp: Fit, from: Sample, to: Sample, tolerance: Margin) -> Bool {
+  i128(ramp.change.length()) * (to.time - from.time) / (60 * second) >= tolerance / 3
 }
 
 // Most of a jump comes between one reading and the next. If only one reading shows it, a ramp fits

@@ -161,3 +161,9 @@ test "a fault that's seen to begin keeps its kind and onset, wherever a later ga
   expect labels(with_gap(log, after, seconds)).map(it => it.lower_ascii())
     == ["wire {seen.name} 40-159", " no rows {after - 1}-{after}"]
 }
+
+test "a drift right across the grid in a few milliseconds can follow a long gap" {
+  var log = centered_log(8, (i, at) => if i == 2 { F64(max(at - 3, 0)) * 2e7 } else { 0.0 })
+  for edit row in log.rows { row.time /= 1000 }
+  expect labels(with_gap(log, 3, 3600)) == [" No rows 2-3", "Wire Drifted 3-7"]
+}
