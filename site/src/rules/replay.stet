@@ -1,6 +1,7 @@
 // Takes the vote at every instant of a log.
 import ./gaps { unseen_times }
 import ./geometry { Point, mean }
+import ./last_reading { is_past_last, voting_with }
 import ./log { Log, Row, Sensor }
 import ./track { Placed, is_tracked, track }
 import ./vote { Fix, Margin, Source, Standing, every_source }
@@ -31,7 +32,7 @@ pub fn replay(log: Log, tolerance: Margin) -> List<Instant> {
   }
 
   claim every at, instant in result {
-    every sensor, sighting in instant.sightings { is_tracked(sighting?.fix, log, sensor, at) }
+    every sensor, sighting in instant.sightings { is_from_log(sighting?.fix, log, sensor, at) }
   }
 
   tracks = List.filled_by(log.sensors.size, sensor => track(log, sensor))
@@ -41,17 +42,20 @@ pub fn replay(log: Log, tolerance: Margin) -> List<Instant> {
   }
 
   unseen = unseen_times(log.rows)
-  instants = List.filled_by(
-    log.rows.size,
-    at => judge(log.rows[at], unseen[at], tracks.map(each => each[at]), tolerance),
-  )
-  prove every at, instant in instants {
-    instant.sightings.size == tracks.size and every sensor, sighting in instant.sightings {
-      identical(sighting?.fix, tracks[sensor][at]?.fix)
-    }
-  }
+  instants = List.filled_by(log.rows.size, at => {
+    placed = List.filled_by(tracks.size, sensor => voting_with(log.rows, tracks, sensor, at, tolerance))
+    judge(log.rows[at], unseen[at], placed, tolerance)
+  })
 
   instants
+}
+
+// It's the sensor's tracked fix, though after a last reading it may have other slack.
+pub spec fn is_from_log(fix: Fix?, log: Log, sensor: Int, at: Int) -> Bool {
+  is_tracked(fix, log, sensor, at)
+    or (fix is some(it) and is_past_last(log.rows, sensor, at) and any slack: Margin {
+      is_tracked(Fix { ..it, slack }, log, sensor, at)
+    })
 }
 
 // There's a place for each sensor, and its fix counts for the source that the log gives it.
