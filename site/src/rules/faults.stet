@@ -3,6 +3,7 @@
 import ./fit { Fit, Sample }
 import ./geometry { Point }
 import ./log { second }
+import ./recovery { recoveries, recovery_time, settling_time }
 import ./replay { Instant }
 import ./stretches { Mark, Stretch, stretches }
 import ./due { longest_hold }
@@ -19,9 +20,6 @@ pub data Fault { sensor: Int, pattern: Pattern, onset: Int, caught: Int, last: I
 // Trouble that comes back this soon is counted as the same trouble.
 pub const bridge = 10 * second
 
-// A sensor has settled if it goes this long without trouble.
-const settling_time = 60 * second
-
 // The least that the fits get beyond the moment of being caught, and before it.
 const rows_after = 5
 const readings_after = 2
@@ -32,6 +30,45 @@ const shortest_look_back = 300 * second
 
 pub fn faults(instants: [Instant], sensor: Int, tolerance: Margin) -> List<Fault> {
   // Only a sensor that was outvoted has a fault, and each instant at which it was is in one.
+  claim every fault in result { fault.sensor == sensor and is_founded(fault, instants) }
+  claim covers(result, instants, sensor, 0, instants.size)
+
+  all = bouts(instants, sensor, tolerance)
+  if all.size < 2 { return all }
+  recovered = recoveries(instants, sensor, tolerance)
+  var found = List<Fault>(), first = all[0], last = first.last
+  for bout in all[1..] {
+    if recovered[min(last, bout.caught)..bout.caught].has(true)
+        or bout.pattern.is_sudden(tolerance)
+        or further_jump(instants, sensor, last, bout.caught, tolerance) is not none {
+      found.push(prolonged(instants, first, last, found.last(), tolerance))
+      (first, last) = (bout, bout.last)
+    } else {
+      last = max(last, bout.last)
+    }
+  }
+
+  found + [prolonged(instants, first, last, found.last(), tolerance)]
+}
+
+// Noise can't make a freeze, or a jump of more than the tolerance, out of a drift.
+fn Pattern.is_sudden(self, tolerance: Margin) -> Bool {
+  self == :froze or (self is :jumped(step) and not step.is_within(tolerance))
+}
+
+// The fault that begins with this bout, and whose trouble keeps coming back until the row `last`.
+// Seen whole, what looked like a blip may be a drift.
+fn prolonged(instants: [Instant], bout: Fault, last: Int, previous: Fault?, tolerance: Margin) -> Fault {
+  claim result.sensor == bout.sensor and result.caught == bout.caught and result.last >= last
+
+  if last == bout.last { return bout }
+  whole = explain(instants, bout.sensor, Stretch { first: bout.caught, last }, none, previous, tolerance)
+  if whole.pattern is :drifted(_) and not bout.pattern.is_sudden(tolerance) { return whole }
+  Fault { ..whole, pattern: bout.pattern, onset: bout.onset }
+}
+
+// Each bout of trouble, explained as if it were a fault of its own.
+fn bouts(instants: [Instant], sensor: Int, tolerance: Margin) -> List<Fault> {
   claim every fault in result { fault.sensor == sensor and is_founded(fault, instants) }
   claim covers(result, instants, sensor, 0, instants.size)
 
@@ -95,8 +132,7 @@ spec fn covers(found: [Fault], instants: [Instant], sensor: Int, from: Int, to: 
   }
 }
 
-// A fault is over once the sensor is well back among the others. One that's always a little off
-// never gets there, so after a while it's enough to be well back from the worst of the fault.
+// A bout is over as soon as the sensor looks to have recovered, however briefly.
 fn marks(instants: [Instant], sensor: Int, tolerance: Margin) -> List<Mark> {
   claim result.size == instants.size
   claim every row, it in result {
@@ -224,7 +260,7 @@ fn explain(
   Fault { ..fault, pattern, onset }
 }
 
-// A sensor that's always a little off is caught before its drift has gone far enough to show. So
+// A plain jump shows at once. But a sensor that's always a little off is caught before its drift has gone far enough to show. So
 // this takes a second look once it's well past the tolerance, and keeps the later onset.
 fn jump_or_drift(
   instants: [Instant],
@@ -234,15 +270,21 @@ fn jump_or_drift(
 ) -> (Pattern, Int)? {
   first = min((previous?.last else -1) + 1, fault.caught)
   soon = min(shown_by(instants, fault.sensor, fault.caught), fault.last)
+  lately = lead_up(instants, fault, Stretch { first, last: soon }, 0, tolerance)
+  if latest_change(lately, fault.caught, tolerance) is some((pattern, onset)) and pattern.is_sudden(tolerance) and onset == fault.caught {
+    return (pattern, onset)
+  }
+
   further = instants[soon..=fault.last].find_where(
     it => it.standing(fault.sensor) == :outvoted
       and it.offset(fault.sensor)?.is_within(tolerance * 3 / 2) == false
   ) else 0
 
-  // Each look has the row by which the change must have come, and the last row that's fitted.
+  // Each look has the row by which the change must have come, and the last row that's fitted. A
+  // noisy drift often looks settled for a moment, so these go back to a lasting calm.
   [(fault.caught, soon), (soon + further, soon + further)]
     .filter_map(((seen, last)) => {
-      samples = lead_up(instants, fault.sensor, Stretch { first, last }, fault.caught, tolerance)
+      samples = lead_up(instants, fault, Stretch { first, last }, recovery_time, tolerance)
       latest_change(samples, seen, tolerance)
     })
     .filter(((_, onset)) => onset <= fault.caught)
@@ -298,15 +340,10 @@ fn shown_by(instants: [Instant], sensor: Int, caught: Int) -> Int {
 }
 
 // The offsets that the fits get from these rows. They begin a good way before the sensor last
-// looked settled, but leave out the slow wander that a long log would add.
-fn lead_up(
-  instants: [Instant],
-  sensor: Int,
-  rows: Stretch,
-  caught: Int,
-  tolerance: Margin,
-) -> List<Sample> {
-  var samples = List<Sample>(), settled: Int? = none, decided = rows.last
+// looked settled for the time `calm_for`, but leave out the slow wander that a long log would add.
+fn lead_up(instants: [Instant], fault: Fault, rows: Stretch, calm_for: Int, tolerance: Margin) -> List<Sample> {
+  (sensor, caught) = (fault.sensor, fault.caught)
+  var samples = List<Sample>(), settled: Int? = none, near_until: Int? = none, decided = rows.last
   for row in reverse rows.first..=rows.last {
     instant = instants[row]
     first_row = instant.sightings[sensor]?.first_row else continue
@@ -320,7 +357,11 @@ fn lead_up(
       is_too_early = calm - row > max(rows_before, 3 * (caught - calm))
       if is_too_early or not offset.is_within(tolerance) { break }
     } else if row < caught and offset.is_within(tolerance / 3) {
-      settled = row
+      until = near_until else row
+      near_until = until
+      if instants[until].seen_since(instant) >= calm_for { settled = until }
+    } else {
+      near_until = none
     }
 
     samples.push(Sample { row, time: instant.time, unseen: instant.unseen, offset })
@@ -335,7 +376,7 @@ fn last_decided(instants: [Instant], row: Int) -> Int {
 }
 
 // An earlier shift that did no harm can outweigh the fault. So this looks only as far back as it
-// takes to find a change that follows a steady spell at least as long as itself.
+// takes to find a change that follows a steady spell at least as long as itself, and isn't just noise.
 fn latest_change(samples: [Sample], caught: Int, tolerance: Margin) -> (Pattern, Int)? {
   end = try samples.last()?.time
   var look_back = shortest_look_back
@@ -343,7 +384,8 @@ fn latest_change(samples: [Sample], caught: Int, tolerance: Margin) -> (Pattern,
     recent = samples[samples.partition_point(it => it.time < end - look_back)..]
     if recent.size >= rows_before
         and change(recent, caught, tolerance) is some((pattern, onset))
-        and onset >= recent[recent.size / 2].row {
+        and onset >= recent[recent.size / 2].row
+        and (pattern.is_sudden(tolerance) or fit.stands_out(recent)) {
       return (pattern, onset)
     }
 

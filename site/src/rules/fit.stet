@@ -1,6 +1,9 @@
 // Finds where a sensor's offset began to change, by least squares. It tries a step and a ramp from
 // each sample in turn, and the shape that explains more of the change is the better account of it.
-import ./geometry { Point, metres }
+import ./geometry { Point, mean, metres }
+
+// Noise hardly ever explains this many times its own variance, which is five standard deviations.
+const luckiest_noise = 25.0
 
 // Two samples have a gap between them if they differ in `unseen`.
 pub data Sample { row: Int, time: Int, offset: Point, unseen: Int = 0 }
@@ -65,4 +68,14 @@ fn regress(shape: Shape, start: Int, time: F64, tail: Totals, all: Totals) -> Fi
   slope = (products - all.offset * (sum / all.count)) / variance
   explained = (slope.north * slope.north + slope.east * slope.east) * variance
   Fit { start, change: Point.from_metres(slope.north, slope.east), explained }
+}
+
+// Whether a step or a ramp explains more than noise could. An offset that's held over several
+// samples is just one throw of the dice.
+pub fn stands_out(samples: [Sample]) -> Bool {
+  middle = mean(samples.map(it => it.offset)) else return false
+  total = samples.sum(it => metres(it.offset.minus(middle).length()).powi(2))
+  explained = Shape.all.filter_map(shape => best(shape, samples, samples.size)?.explained).max() else 0.0
+  changes = List.filled_by(samples.size, i => i == 0 or samples[i].offset != samples[i - 1].offset).count(it => it)
+  explained >= luckiest_noise * (total - explained) / F64(changes)
 }
