@@ -9,6 +9,17 @@ main { display: grid; gap: 0.85rem; grid-template-columns: minmax(0, 1fr) }
 .summary h2 { margin: 0; font-size: 1.35rem }
 .summary p { margin: 0.1rem 0 0; color: var(--quiet); font-size: 0.9rem; overflow-wrap: anywhere }
 
+.slack-note {
+  display: block;
+  margin-block: 0.2rem;
+  color: var(--undecided);
+  font-size: 0.9rem;
+  text-align: start;
+  white-space: normal;
+  text-decoration: underline dotted;
+  text-underline-offset: 0.2em;
+}
+
 .details { padding-top: 0.3rem }
 .details :global([role=tabpanel]) { padding-top: 0.8rem }
 

@@ -85,6 +85,11 @@ view Masthead() {
 view Summary() {
   <div class="summary">
     <h2>{report.headline(session.found, session.instants)}</h2>
+    if session.note is some(note) {
+      <button class="plain slack-note" on.click={viewport.pick(session.times[note.row])}>
+        {report.note_text(note, session.instants, session.calendar)}
+      </button>
+    }
     <p>
       if session.is_plan_changed {
         "Simulated, with your changes."

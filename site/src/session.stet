@@ -8,6 +8,7 @@ import ./rules/incidents { Incident }
 import ./rules/log { Log, Sensor }
 import ./rules/replay { replay }
 import ./rules/simulator { Plan, Planted, simulate }
+import ./rules/slack_note { slack_note }
 import ./rules/vote { Margin, Source }
 import ./viewport
 
@@ -53,6 +54,7 @@ pub live calendar = calendar_of(@recorded)
 pub live times = @recorded.rows.map(row => row.time)
 pub live instants = replay(@log, @tolerance)
 pub live found = findings.findings(@instants, @sensors.size, @tolerance)
+pub live note = slack_note(@instants, @tolerance)
 
 pub live gaps = @found.filter(it => it.event is :no_rows(_)).map(it => Span { from: it.onset(@instants), to: @times[it.rows.last] })
 

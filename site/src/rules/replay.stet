@@ -152,6 +152,13 @@ pub fn Instant.widest_gap(self) -> Int {
   fixes.flat_map(a => fixes.map(b => a.position.minus(b.position).length())).max() else 0
 }
 
+// Whether two sensors are more than the tolerance apart, and yet the vote has no quarrel with any.
+pub fn Instant.rests_on_slack(self, tolerance: Margin) -> Bool {
+  if @has(:outvoted) or @has(:disputed) { return false }
+  fixes = @fixes()
+  fixes.any(a => fixes.any(b => not a.position.minus(b.position).is_within(tolerance)))
+}
+
 // The most votes that went against any sensor that's outvoted.
 pub fn Instant.majority(self, tolerance: Margin) -> Int {
   fixes = @fixes()

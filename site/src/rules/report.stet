@@ -1,11 +1,13 @@
 // The findings, put into words for the report.
-import ./calendar { calendar_of }
+import ./calendar { Calendar, calendar_of }
 import ./faults { Fault }
 import ./findings { Finding }
 import ./geometry { metres }
 import ./log { Log, Sensor, source_letter }
 import ./replay { Instant }
+import ./slack_note { SlackNote, slack_note }
 import ./units { clock, direction, distance, period }
+import ./vote { Margin }
 import ./wording
 
 pub fn headline(found: [Finding], instants: [Instant]) -> Text {
@@ -31,6 +33,10 @@ pub fn headline(found: [Finding], instants: [Instant]) -> Text {
   }
 
   "No faults found"
+}
+
+pub fn note_text(note: SlackNote, instants: [Instant], calendar: Calendar) -> Text {
+  "For {period(note.length)} in all, the sensors agree only by the slack that old readings get. They were up to {distance(note.widest)} apart, first at {calendar.when(instants[note.row].time)}. A fault could be hidden there."
 }
 
 pub fn account(finding: Finding, sensors: [Sensor], instants: [Instant]) -> Text {
@@ -71,7 +77,7 @@ pub fn write_report(
   log: Log,
   instants: [Instant],
   found: [Finding],
-  tolerance: Int,
+  tolerance: Margin,
 ) -> Text {
   sensors = log.sensors
   calendar = calendar_of(log)
@@ -82,6 +88,7 @@ pub fn write_report(
   ]
   lines += sensors.map(sensor_line)
   lines += ["", "{headline(found, instants)}."]
+  if slack_note(instants, tolerance) is some(note) { lines.push(note_text(note, instants, calendar)) }
   for finding in found {
     who = if finding.sensors.is_empty() { "" } else { "{wording.names(sensors, finding.sensors)}: " }
     size = finding.size().map(it => ", {distance(it)}") else ""

@@ -77,9 +77,8 @@ pub fn verdict(instant: Instant, sensors: [Sensor], tolerance: Margin) -> (Text,
 }
 
 fn agreement(instant: Instant, tolerance: Margin) -> Text {
-  gap = instant.widest_gap()
-  if gap > tolerance {
-    return "Readings are up to {distance(gap)} apart, but some may be out of date by enough to explain that."
+  if instant.rests_on_slack(tolerance) {
+    return "Readings are up to {distance(instant.widest_gap())} apart, but some may be out of date by enough to explain that."
   }
 
   if instant.source_count() == 2 {

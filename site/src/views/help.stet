@@ -30,6 +30,11 @@ pub view Help() {
           "Two sources can disagree, but neither can outvote the other."
         </p>
         <p>
+          <strong>"Old readings get slack. "</strong>
+          "A reading that may be out of date is allowed as much as the ship may have turned or travelled since. "
+          "That can hide a fault, so a note under the headline says when sensors agree only by their slack."
+        </p>
+        <p>
           <strong>"A majority can be wrong. "</strong>
           "If two sources fail in the same way, they outvote the healthy one. Mark whatever they have in common under Sensors."
         </p>

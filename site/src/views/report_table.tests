@@ -73,3 +73,23 @@ test "a log with timestamps has its dates on the page and in the download" {
   tab.click("Download report")
   expect tab.downloads()[0].text().contains("2027-01-01 00:00:10  Wire: Jumped")
 }
+
+test "agreement by slack gets a note under the headline, which leads to its widest instant" {
+  var log = centered_log(120, (i, at) => if i == 1 and at >= 30 { 6.0 } else { 0.0 })
+  for at, edit row in log.rows {
+    row.heading = if at % 2 == 0 { 357.0 } else { 3.0 }
+  }
+
+  tab = open_tab("/")
+  open_log(tab, log)
+  [note] = tab.texts(css(".summary h2 + .slack-note")) else panic("there should be one note")
+  expect ["1 min 29 s", "6.0 m", "00:00:30"].all(figure => note.contains(figure))
+  expect tab.is_visible("No faults found") and tab.is_visible("Nothing to report.")
+  tab.click(css(".slack-note"))
+  expect tab.texts(css(".instant h2")) == ["00:00:30"]
+  tab.click("Download report")
+  expect tab.downloads()[0].text().ends_with("No faults found.\n{note}\n")
+  tab.type("Tolerance", "6")
+  tab.press("enter")
+  expect tab.count(css(".slack-note")) == 0
+}
