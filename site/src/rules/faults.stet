@@ -260,31 +260,42 @@ fn explain(
   Fault { ..fault, pattern, onset }
 }
 
-// A plain jump shows at once. But a sensor that's always a little off is caught before its drift has gone far enough to show. So
-// this takes a second look once it's well past the tolerance, and keeps the later onset.
+// A noisy drift often looks settled for a moment, and its last stretch can then pass for the whole.
+// So this also goes back to a lasting calm, and takes a drift that was well under way by then.
 fn jump_or_drift(
   instants: [Instant],
   fault: Fault,
   previous: Fault?,
   tolerance: Margin,
 ) -> (Pattern, Int)? {
+  near = change_since_calm(instants, fault, previous, 0, tolerance)
+  if near is some((pattern, _)) and pattern.is_sudden(tolerance) { return near }
+  far = change_since_calm(instants, fault, previous, recovery_time, tolerance)
+  some((:drifted(rate), began)) = far else return near
+  (_, onset) = near else return far
+  if distance_drifted(rate, instants[onset].time - instants[began].time) > tolerance / 12 { far } else { near }
+}
+
+// A sensor that's always a little off is caught before its drift has gone far enough to show. So
+// this takes a second look once it's well past the tolerance, and keeps the later onset.
+fn change_since_calm(
+  instants: [Instant],
+  fault: Fault,
+  previous: Fault?,
+  calm_for: Int,
+  tolerance: Margin,
+) -> (Pattern, Int)? {
   first = min((previous?.last else -1) + 1, fault.caught)
   soon = min(shown_by(instants, fault.sensor, fault.caught), fault.last)
-  lately = lead_up(instants, fault, Stretch { first, last: soon }, 0, tolerance)
-  if latest_change(lately, fault.caught, tolerance) is some((pattern, onset)) and pattern.is_sudden(tolerance) and onset == fault.caught {
-    return (pattern, onset)
-  }
-
   further = instants[soon..=fault.last].find_where(
     it => it.standing(fault.sensor) == :outvoted
       and it.offset(fault.sensor)?.is_within(tolerance * 3 / 2) == false
   ) else 0
 
-  // Each look has the row by which the change must have come, and the last row that's fitted. A
-  // noisy drift often looks settled for a moment, so these go back to a lasting calm.
+  // Each look has the row by which the change must have come, and the last row that's fitted.
   [(fault.caught, soon), (soon + further, soon + further)]
     .filter_map(((seen, last)) => {
-      samples = lead_up(instants, fault, Stretch { first, last }, recovery_time, tolerance)
+      samples = lead_up(instants, fault, Stretch { first, last }, calm_for, tolerance)
       latest_change(samples, seen, tolerance)
     })
     .filter(((_, onset)) => onset <= fault.caught)
@@ -422,7 +433,11 @@ fn change(samples: [Sample], caught: Int, tolerance: Margin) -> (Pattern, Int)? 
 
 // Whether a drift goes far enough to show, between two samples.
 fn shows(ramp: Fit, from: Sample, to: Sample, tolerance: Margin) -> Bool {
-  i128(ramp.change.length()) * (to.time - from.time) / (60 * second) >= tolerance / 3
+  distance_drifted(ramp.change, to.time - from.time) >= tolerance / 3
+}
+
+fn distance_drifted(per_minute: Point, time: Int) -> i128 {
+  i128(per_minute.length()) * time / (60 * second)
 }
 
 // Most of a jump comes between one reading and the next. If only one reading shows it, a ramp fits
