@@ -56,7 +56,9 @@ pub live instants = replay(@log, @tolerance)
 pub live found = findings.findings(@instants, @sensors.size, @tolerance)
 pub live note = slack_note(@instants, @tolerance)
 
-pub live gaps = @found.filter(it => it.event is :no_rows(_)).map(it => Span { from: it.onset(@instants), to: @times[it.rows.last] })
+pub live gaps = @found
+  .filter(it => it.event is :no_rows(_))
+  .map(it => Span { from: it.onset(@instants), to: @times[it.rows.last] })
 
 pub fn choose(chosen: Incident?) {
   @incident = chosen

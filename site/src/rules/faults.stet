@@ -37,7 +37,17 @@ pub fn faults(instants: [Instant], sensor: Int, tolerance: Margin) -> List<Fault
   if all.size < 2 { return all }
   recovered = recoveries(instants, sensor, tolerance)
   var found = List<Fault>(), first = all[0], last = first.last
-  for bout in all[1..] {
+  for next in 1..all.size {
+    invariant every fault in found { fault.sensor == sensor and is_founded(fault, instants) }
+    invariant first.caught <= all[next - 1].caught
+    invariant first.sensor == sensor and is_founded(first, instants) and first.last <= last
+    invariant every earlier in all[..next] {
+      every row in earlier.caught..=earlier.last {
+        first.caught <= row <= last or any fault in found { fault.caught <= row <= fault.last }
+      }
+    }
+
+    bout = all[next]
     if recovered[min(last, bout.caught)..bout.caught].has(true)
         or bout.pattern.is_sudden(tolerance)
         or further_jump(instants, sensor, last, bout.caught, tolerance) is not none {
@@ -58,11 +68,18 @@ fn Pattern.is_sudden(self, tolerance: Margin) -> Bool {
 
 // The fault that begins with this bout, and whose trouble keeps coming back until the row `last`.
 // Seen whole, what looked like a blip may be a drift.
-fn prolonged(instants: [Instant], bout: Fault, last: Int, previous: Fault?, tolerance: Margin) -> Fault {
+fn prolonged(
+  instants: [Instant],
+  bout: Fault,
+  last: Int,
+  previous: Fault?,
+  tolerance: Margin,
+) -> Fault {
   claim result.sensor == bout.sensor and result.caught == bout.caught and result.last >= last
 
   if last == bout.last { return bout }
-  whole = explain(instants, bout.sensor, Stretch { first: bout.caught, last }, none, previous, tolerance)
+  whole =
+    explain(instants, bout.sensor, Stretch { first: bout.caught, last }, none, previous, tolerance)
   if whole.pattern is :drifted(_) and not bout.pattern.is_sudden(tolerance) { return whole }
   Fault { ..whole, pattern: bout.pattern, onset: bout.onset }
 }
@@ -71,10 +88,13 @@ fn prolonged(instants: [Instant], bout: Fault, last: Int, previous: Fault?, tole
 fn bouts(instants: [Instant], sensor: Int, tolerance: Margin) -> List<Fault> {
   claim every fault in result { fault.sensor == sensor and is_founded(fault, instants) }
   claim covers(result, instants, sensor, 0, instants.size)
+  claim are_in_order(result)
 
   var found = List<Fault>()
   all = stretches(marks(instants, sensor, tolerance), instants.map(instant => instant.time), bridge)
   for done, stretch in all {
+    invariant are_in_order(found)
+    invariant every fault in found { done > 0 and fault.caught <= all[done - 1].last }
     invariant every earlier in all[..done] {
       covers(found, instants, sensor, earlier.first, earlier.last + 1)
     }
@@ -82,6 +102,7 @@ fn bouts(instants: [Instant], sensor: Int, tolerance: Margin) -> List<Fault> {
     var first = stretch.first, last = stretch.first, step: Point? = none
     for row in stretch.first + 1..stretch.last + 1 {
       invariant stretch.first <= first <= last < row
+      invariant are_in_order(found) and every fault in found { fault.caught <= first }
       invariant instants[first].standing(sensor) == :outvoted
       invariant every at in last + 1..row { instants[at].standing(sensor) != :outvoted }
       invariant every fault in found { fault.sensor == sensor and is_founded(fault, instants) }
@@ -122,6 +143,10 @@ pub spec fn is_founded(fault: Fault, instants: [Instant]) -> Bool {
   0 <= fault.caught < instants.size
     and fault.caught <= fault.last
     and instants[fault.caught].standing(fault.sensor) == :outvoted
+}
+
+spec fn are_in_order(found: [Fault]) -> Bool {
+  every i in 1..found.size { found[i - 1].caught <= found[i].caught }
 }
 
 // Each row in this range at which the sensor is outvoted is in one of the faults.
@@ -273,7 +298,11 @@ fn jump_or_drift(
   far = change_since_calm(instants, fault, previous, recovery_time, tolerance)
   some((:drifted(rate), began)) = far else return near
   (_, onset) = near else return far
-  if distance_drifted(rate, instants[onset].time - instants[began].time) > tolerance / 12 { far } else { near }
+  if distance_drifted(rate, instants[onset].time - instants[began].time) > tolerance / 12 {
+    far
+  } else {
+    near
+  }
 }
 
 // A sensor that's always a little off is caught before its drift has gone far enough to show. So
@@ -352,7 +381,13 @@ fn shown_by(instants: [Instant], sensor: Int, caught: Int) -> Int {
 
 // The offsets that the fits get from these rows. They begin a good way before the sensor last
 // looked settled for the time `calm_for`, but leave out the slow wander that a long log would add.
-fn lead_up(instants: [Instant], fault: Fault, rows: Stretch, calm_for: Int, tolerance: Margin) -> List<Sample> {
+fn lead_up(
+  instants: [Instant],
+  fault: Fault,
+  rows: Stretch,
+  calm_for: Int,
+  tolerance: Margin,
+) -> List<Sample> {
   (sensor, caught) = (fault.sensor, fault.caught)
   var samples = List<Sample>(), settled: Int? = none, near_until: Int? = none, decided = rows.last
   for row in reverse rows.first..=rows.last {
@@ -387,7 +422,8 @@ fn last_decided(instants: [Instant], row: Int) -> Int {
 }
 
 // An earlier shift that did no harm can outweigh the fault. So this looks only as far back as it
-// takes to find a change that follows a steady spell at least as long as itself, and isn't just noise.
+// takes to find a change that follows a steady spell at least as long as itself, and isn't just
+// noise.
 fn latest_change(samples: [Sample], caught: Int, tolerance: Margin) -> (Pattern, Int)? {
   end = try samples.last()?.time
   var look_back = shortest_look_back
@@ -413,7 +449,8 @@ fn change(samples: [Sample], caught: Int, tolerance: Margin) -> (Pattern, Int)? 
   ramp = try fit.best(:ramp, samples, latest - 1)
   if is_jump(samples, step, ramp, tolerance) {
     (before, after) = (samples[step.start - 1], samples[step.start])
-    was_watched = after.unseen == before.unseen and (after.row == before.row + 1 or after.time - before.time <= longest_hold)
+    was_watched = after.unseen == before.unseen
+      and (after.row == before.row + 1 or after.time - before.time <= longest_hold)
     return (if was_watched { Pattern.jumped(step.change) } else { Pattern.strayed }, after.row)
   }
 

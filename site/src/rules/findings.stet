@@ -1,4 +1,5 @@
-// Everything that the report lists: the faults, what can't be decided, the gaps, and who fell silent.
+// Everything that the report lists: the faults, what can't be decided, the gaps, and who fell
+// silent.
 import ./faults { Fault, bridge, faults, is_founded, unchanged_run }
 import ./geometry { metre }
 import ./log { second }
@@ -39,6 +40,7 @@ pub fn findings(instants: [Instant], sensor_count: Size, tolerance: Margin) -> L
   claim every sensor in 0..sensor_count { lists_blame(result, instants, sensor) }
   claim every doubt: Doubt { doubt == :borderline or lists_doubt(result, instants, doubt) }
   claim lists_borderline(result, result, instants)
+  claim lists_gaps(result, instants)
 
   (blamed, doubted) = blame(instants, sensor_count, tolerance)
   precisions = List.filled_by(sensor_count, sensor => rounding.precision(instants, sensor))
@@ -63,7 +65,7 @@ pub fn findings(instants: [Instant], sensor_count: Size, tolerance: Margin) -> L
   found.sorted_by(finding => finding.onset(instants))
 }
 
-// What has to have happened for a finding to single out a sensor.
+// What has to have happened for a finding to single out a sensor, or to be a gap.
 pub spec fn has_grounds(finding: Finding, instants: [Instant], sensor_count: Int) -> Bool {
   match finding.event {
     :fault(fault) => 0 <= fault.sensor < sensor_count
@@ -71,7 +73,8 @@ pub spec fn has_grounds(finding: Finding, instants: [Instant], sensor_count: Int
       and is_founded(fault, instants)
     :maybe_frozen => any instant in instants { instant.source_count() >= 3 }
     :voted_stuck(row) => 0 <= row < instants.size and instants[row].has(:outvoted)
-    :undecided(..) | :silent | :no_rows(_) => true
+    :no_rows(_) => is_gap_before(finding, instants, finding.rows.last)
+    :undecided(..) | :silent => true
   }
 }
 
@@ -113,6 +116,22 @@ spec fn is_fringe(time: Int, finding: Finding, instants: [Instant]) -> Bool {
 
 pub spec fn leaves_open(finding: Finding, doubt: Doubt, row: Int) -> Bool {
   finding.event is :undecided(reason, _) and reason == doubt and finding.rows.has(row)
+}
+
+pub spec fn lists_gaps(found: [Finding], instants: [Instant]) -> Bool {
+  every row in 1..instants.size {
+    instants[row].unseen == instants[row - 1].unseen
+      or any finding in found { is_gap_before(finding, instants, row) }
+  }
+}
+
+pub spec fn is_gap_before(finding: Finding, instants: [Instant], row: Int) -> Bool {
+  1 <= row < instants.size
+    and finding.event is :no_rows(length)
+    and length != 0
+    and length == instants[row].unseen - instants[row - 1].unseen
+    and finding.sensors.is_empty()
+    and finding.rows.last == row
 }
 
 // A finding for each fault, and the votes against them that came from stuck sensors alone.
@@ -201,7 +220,8 @@ fn silences(instants: [Instant], sensor: Int) -> List<Finding> {
 }
 
 fn gaps_in(instants: [Instant]) -> List<Finding> {
-  claim every finding in result { finding.event is :no_rows(_) }
+  claim every finding in result { is_gap_before(finding, instants, finding.rows.last) }
+  claim lists_gaps(result, instants)
 
   var found = List<Finding>()
   for row in 1..instants.size {
@@ -286,7 +306,8 @@ fn movement(instants: [Instant], sensor: Int, source: Source, play: Int) -> Int 
   })
 
   (start, start_slack) = steps.min_by(((_, slack)) => slack) else return 0
-  steps.map(((step, slack)) => rounding.beyond(step.minus(start), play) - slack - start_slack).max() else 0
+  steps.map(((step, slack)) => rounding.beyond(step.minus(start), play) - slack - start_slack).max()
+    else 0
 }
 
 // A stretch lasts until the next row, if there is one, but not through a gap.
@@ -295,7 +316,11 @@ pub fn duration(instants: [Instant], rows: Stretch) -> Int {
 }
 
 pub fn Finding.onset(self, instants: [Instant]) -> Int {
-  if @event is :no_rows(length) { instants[@rows.last].time - length } else { instants[@rows.first].time }
+  if @event is :no_rows(length) {
+    instants[@rows.last].time - length
+  } else {
+    instants[@rows.first].time
+  }
 }
 
 pub fn Finding.length(self, instants: [Instant]) -> Int {

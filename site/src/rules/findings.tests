@@ -150,9 +150,13 @@ test "any log has a report, in which each fault starts by the time that it's cau
   expect all.map(it => it.rows.first) == all.map(it => it.rows.first).sorted()
   for it in all {
     expect 0 <= it.rows.first <= it.telling_row() <= it.rows.last < rows.size
-    onset = if it.event is :no_rows(length) { rows[it.rows.last].time - length } else { rows[it.rows.first].time }
-    expect report.write_report("", log, instants, [it], tolerance)
-      .contains(clock(onset))
+    onset = if it.event is :no_rows(length) {
+      rows[it.rows.last].time - length
+    } else {
+      rows[it.rows.first].time
+    }
+
+    expect report.write_report("", log, instants, [it], tolerance).contains(clock(onset))
   }
 }
 

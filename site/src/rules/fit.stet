@@ -75,7 +75,10 @@ fn regress(shape: Shape, start: Int, time: F64, tail: Totals, all: Totals) -> Fi
 pub fn stands_out(samples: [Sample]) -> Bool {
   middle = mean(samples.map(it => it.offset)) else return false
   total = samples.sum(it => metres(it.offset.minus(middle).length()).powi(2))
-  explained = Shape.all.filter_map(shape => best(shape, samples, samples.size)?.explained).max() else 0.0
-  changes = List.filled_by(samples.size, i => i == 0 or samples[i].offset != samples[i - 1].offset).count(it => it)
+  explained =
+    Shape.all.filter_map(shape => best(shape, samples, samples.size)?.explained).max() else 0.0
+  changes = List
+    .filled_by(samples.size, i => i == 0 or samples[i].offset != samples[i - 1].offset)
+    .count(it => it)
   explained >= luckiest_noise * (total - explained) / F64(changes)
 }

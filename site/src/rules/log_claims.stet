@@ -1,10 +1,13 @@
 // What the page promises about a whole log, from its rows to the findings in its report.
 import ./due { has_vote, reading_at }
 import ./findings { Finding, blames, doubt_at, findings, leaves_open }
+import ./gaps { missing, waited }
 import ./geometry { Mount, Point }
 import ./log { Log, Sensor, is_in_order }
 import ./replay { Instant, has_sources_of, is_judged, replay }
+import ./report { headline }
 import ./slack_limit { a_new_reading_has_no_slack, arm, is_new }
+import ./slack_note { slack_note }
 import ./vote { Fix, Margin, Source, agree, is_reporting, source_count }
 import ./vote_claims {
   a_stray_is_outvoted, blame_needs_two_witnesses, healthy_sensors_agree, two_sources_blame_nobody,
@@ -145,6 +148,70 @@ pub proof fn a_turn_hides_no_fault(
   }
 
   prove instant.standing(stray) == :outvoted
+}
+
+// Each gap is listed with its length, and nothing else is listed as one.
+pub proof fn gaps_are_listed(log: Log, tolerance: Margin, row: Int) {
+  require has_report(log, tolerance), 1 <= row < log.rows.size
+
+  spec found = findings(replay(log, tolerance), log.sensors.size, tolerance)
+  claim missing(log.rows, row) == 0
+    or any finding in found { finding.event is :no_rows(_) and finding.rows.last == row }
+  claim every finding in found {
+    if finding.event is :no_rows(length) {
+      length != 0 and length == missing(log.rows, finding.rows.last) and finding.sensors.is_empty()
+    }
+  }
+}
+
+// Any other finding lasts for the wait after each of its rows, less whatever part of that is a gap.
+pub proof fn a_length_counts_no_gap(log: Log, tolerance: Margin, finding: Finding) {
+  require has_report(log, tolerance), finding.event is not :no_rows(_)
+  require 0 <= finding.rows.first, finding.rows.last < log.rows.size
+
+  spec instants = replay(log, tolerance)
+  spec end = min(finding.rows.last + 1, log.rows.size - 1)
+  claim if finding.length(instants) returns length {
+    length == time_seen(log, finding.rows.first, end)
+  }
+
+  gaps_add_up(log, instants, finding.rows.first, end)
+}
+
+// "No faults found" is never all that's said, if two voting sensors are more than the tolerance
+// apart.
+pub proof fn no_clean_report_hides_a_distance(
+  log: Log,
+  tolerance: Margin,
+  row: Int,
+  a: Fix,
+  b: Fix,
+) {
+  require has_report(log, tolerance), 0 <= row < log.rows.size
+
+  spec instants = replay(log, tolerance)
+
+  require instants[row].fixes().has(a), instants[row].fixes().has(b)
+  require not is_within(
+    a.position.north - b.position.north,
+    a.position.east - b.position.east,
+    tolerance,
+  )
+
+  spec found = findings(instants, log.sensors.size, tolerance)
+  claim if headline(found, instants) returns said and slack_note(instants, tolerance) returns note {
+    said != "No faults found" or note is not none
+  }
+
+  if every finding in found { finding.event == :silent } {
+    prove not instants[row].has(:outvoted)
+    prove doubt_at(instants[row]) is none
+    prove instants[row].rests_on_slack(tolerance)
+  }
+}
+
+spec fn time_seen(log: Log, first: Int, end: Int) -> Int {
+  range_list(first + 1, end + 1).sum(row => waited(log.rows, row) - missing(log.rows, row))
 }
 
 // Each sensor that has a vote in this row gives a reading that differs from its last.
@@ -296,4 +363,17 @@ proof fn exact_fixes_agree(
 ) {
   require is_exactly(first, log, row, a), is_exactly(second, log, row, b)
   claim agree(first, second, tolerance) == are_near(log, row, a, b, tolerance)
+}
+
+proof fn gaps_add_up(log: Log, instants: [Instant], first: Int, end: Int) {
+  require 0 <= first <= end < instants.size, instants.size == log.rows.size
+  require every at, instant in instants { instant.time == log.rows[at].time }
+  require every at in 1..instants.size {
+    instants[at].unseen - instants[at - 1].unseen == missing(log.rows, at)
+  }
+
+  claim time_seen(log, first, end)
+    == instants[end].time - instants[first].time - (instants[end].unseen - instants[first].unseen)
+
+  if end > first { gaps_add_up(log, instants, first, end - 1) }
 }

@@ -1,5 +1,5 @@
 // Takes the vote at every instant of a log.
-import ./gaps { unseen_times }
+import ./gaps { missing, unseen_times }
 import ./geometry { Point, mean }
 import ./last_reading { is_past_last, voting_with }
 import ./log { Log, Row, Sensor }
@@ -21,7 +21,13 @@ pub type Verdict = agreed | outvoted | undecided | unchecked
 // There's an item in `sightings` for each sensor, which is none if it's silent. It `is_near_thing`
 // if there's a dispute, though most of the sources agree on a position. `unseen` is how much of the
 // log before it is gaps.
-pub data Instant { time: Int, unseen: Int, heading: F64, sightings: List<Sighting?>, is_near_thing: Bool }
+pub data Instant {
+  time: Int,
+  unseen: Int,
+  heading: F64,
+  sightings: List<Sighting?>,
+  is_near_thing: Bool,
+}
 
 pub fn replay(log: Log, tolerance: Margin) -> List<Instant> {
   claim result.size == log.rows.size
@@ -35,6 +41,10 @@ pub fn replay(log: Log, tolerance: Margin) -> List<Instant> {
     every sensor, sighting in instant.sightings { is_from_log(sighting?.fix, log, sensor, at) }
   }
 
+  claim every at in 1..result.size {
+    result[at].unseen - result[at - 1].unseen == missing(log.rows, at)
+  }
+
   tracks = List.filled_by(log.sensors.size, sensor => track(log, sensor))
   prove every sensor, each in tracks {
     each.size == log.rows.size
@@ -42,20 +52,41 @@ pub fn replay(log: Log, tolerance: Margin) -> List<Instant> {
   }
 
   unseen = unseen_times(log.rows)
-  instants = List.filled_by(log.rows.size, at => {
-    placed = List.filled_by(tracks.size, sensor => voting_with(log.rows, tracks, sensor, at, tolerance))
-    judge(log.rows[at], unseen[at], placed, tolerance)
-  })
+  List.filled_by(
+    log.rows.size,
+    at => judge(log.rows[at], unseen[at], voters(log, tracks, at, tolerance), tolerance),
+  )
+}
 
-  instants
+fn voters(log: Log, tracks: [List<Placed?>], at: Int, tolerance: Margin) -> List<Placed?> {
+  proved require every sensor, each in tracks {
+    0 <= at < each.size and is_tracked(each[at]?.fix, log, sensor, at)
+  }
+
+  claim result.size == tracks.size
+  claim every sensor, placed in result { is_from_log(placed?.fix, log, sensor, at) }
+
+  var found = List<Placed?>()
+  for sensor in 0..tracks.size {
+    placed = voting_with(log.rows, tracks, sensor, at, tolerance)
+    prove is_from_log(placed?.fix, log, sensor, at) by {
+      if placed is some(it) and tracks[sensor][at] is some(tracked) {
+        prove identical(Fix { ..it.fix, slack: tracked.fix.slack }, tracked.fix)
+      }
+    }
+
+    found.push(placed)
+  }
+
+  found
 }
 
 // It's the sensor's tracked fix, though after a last reading it may have other slack.
 pub spec fn is_from_log(fix: Fix?, log: Log, sensor: Int, at: Int) -> Bool {
   is_tracked(fix, log, sensor, at)
-    or (fix is some(it) and is_past_last(log.rows, sensor, at) and any slack: Margin {
-      is_tracked(Fix { ..it, slack }, log, sensor, at)
-    })
+    or (fix is some(it)
+      and is_past_last(log.rows, sensor, at)
+      and any slack: Margin { is_tracked(Fix { ..it, slack }, log, sensor, at) })
 }
 
 // There's a place for each sensor, and its fix counts for the source that the log gives it.
@@ -75,7 +106,7 @@ pub spec fn is_judged(instant: Instant, tolerance: Margin) -> Bool {
 }
 
 fn judge(row: Row, unseen: Int, placed: [Placed?], tolerance: Margin) -> Instant {
-  claim result.time == row.time and result.sightings.size == placed.size
+  claim result.time == row.time and result.unseen == unseen and result.sightings.size == placed.size
   claim every sensor, sighting in result.sightings { sighting?.fix == placed[sensor]?.fix }
   claim is_judged(result, tolerance)
 

@@ -16,7 +16,8 @@ pub fn headline(found: [Finding], instants: [Instant]) -> Text {
   }
 
   faults = found.count(it => it.event is :fault(_))
-  open = found.count(it => it.event is :undecided(..) | :maybe_frozen | :voted_stuck(_) | :no_rows(_))
+  open =
+    found.count(it => it.event is :undecided(..) | :maybe_frozen | :voted_stuck(_) | :no_rows(_))
   blame = if faults == 0 {
     "No sensor is blamed"
   } else {
@@ -88,9 +89,17 @@ pub fn write_report(
   ]
   lines += sensors.map(sensor_line)
   lines += ["", "{headline(found, instants)}."]
-  if slack_note(instants, tolerance) is some(note) { lines.push(note_text(note, instants, calendar)) }
+  if slack_note(instants, tolerance) is some(note) {
+    lines.push(note_text(note, instants, calendar))
+  }
+
   for finding in found {
-    who = if finding.sensors.is_empty() { "" } else { "{wording.names(sensors, finding.sensors)}: " }
+    who = if finding.sensors.is_empty() {
+      ""
+    } else {
+      "{wording.names(sensors, finding.sensors)}: "
+    }
+
     size = finding.size().map(it => ", {distance(it)}") else ""
     lines += [
       "",

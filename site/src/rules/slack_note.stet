@@ -11,7 +11,8 @@ pub data SlackNote { length: Int, widest: Int, row: Int }
 pub fn slack_note(instants: [Instant], tolerance: Margin) -> SlackNote? {
   claim (result is not none) == any instant in instants { instant.rests_on_slack(tolerance) }
 
-  rows = List.filled_by(instants.size, row => row).filter(row => instants[row].rests_on_slack(tolerance))
+  rows =
+    List.filled_by(instants.size, row => row).filter(row => instants[row].rests_on_slack(tolerance))
   widest_row = try rows.max_by(row => instants[row].widest_gap())
   SlackNote {
     length: rows.sum(row => duration(instants, Stretch { first: row, last: row })),

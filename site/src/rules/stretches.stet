@@ -12,6 +12,7 @@ pub fn Stretch.has(self, row: Int) -> Bool { @first <= row <= @last }
 pub fn stretches(marks: [Mark], times: [Int], bridge: Int) -> List<Stretch> {
   require marks.size == times.size
   claim every row, mark in marks { mark != :yes or result.any(stretch => stretch.has(row)) }
+  claim every i in 1..result.size { result[i - 1].last < result[i].first }
   claim every stretch in result {
     0 <= stretch.first
       and stretch.last < marks.size

@@ -209,7 +209,9 @@ view CloseUp(center: Point) {
 
 // Where a sensor has put the reference point lately, since any gap.
 fn trail(sensor: Int, lens: Projection) -> Text {
-  recent = session.instants[max(0, viewport.row - trail_rows)..=viewport.row].filter(it => it.unseen == viewport.instant.unseen)
+  recent = session.instants[max(0, viewport.row - trail_rows)..=viewport.row].filter(
+    it => it.unseen == viewport.instant.unseen
+  )
   corners = recent.filter_map(it => it.sightings[sensor]?.fix).map(fix => lens.corner(fix.position))
   "M{corners.join("L")}"
 }

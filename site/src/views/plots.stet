@@ -116,10 +116,16 @@ view Plot(
       aria-label={label}
     >
       for i, values in lines key i {
-        <path class="sensor-{i}" d={shapes.line(viewport.times, session.gaps, values, viewport.span, axis)}/>
+        <path
+          class="sensor-{i}"
+          d={shapes.line(viewport.times, session.gaps, values, viewport.span, axis)}
+        />
       }
       for i, values in disputed key i {
-        <path class="disputed" d={shapes.line(viewport.times, session.gaps, values, viewport.span, axis)}/>
+        <path
+          class="disputed"
+          d={shapes.line(viewport.times, session.gaps, values, viewport.span, axis)}
+        />
       }
     </svg>
     children()
