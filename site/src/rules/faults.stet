@@ -28,6 +28,7 @@ const rows_before = 30
 // In any less, a slow sensor has so few readings that its noise can pass for a change.
 const shortest_look_back = 300 * second
 
+// A fault is a run of bouts with no recovery between them, of which only the first may be sudden.
 pub fn faults(instants: [Instant], sensor: Int, tolerance: Margin) -> List<Fault> {
   // Only a sensor that was outvoted has a fault, and each instant at which it was is in one.
   claim every fault in result { fault.sensor == sensor and is_founded(fault, instants) }
@@ -61,7 +62,7 @@ pub fn faults(instants: [Instant], sensor: Int, tolerance: Margin) -> List<Fault
   found + [prolonged(instants, first, last, found.last(), tolerance)]
 }
 
-// Noise can't make a freeze, or a jump of more than the tolerance, out of a drift.
+// A freeze, or a jump of more than the tolerance, is never taken for part of a drift.
 fn Pattern.is_sudden(self, tolerance: Margin) -> Bool {
   self == :froze or (self is :jumped(step) and not step.is_within(tolerance))
 }

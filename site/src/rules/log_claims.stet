@@ -206,7 +206,6 @@ pub proof fn no_clean_report_hides_a_distance(
   if every finding in found { finding.event == :silent } {
     prove not instants[row].has(:outvoted)
     prove doubt_at(instants[row]) is none
-    prove instants[row].rests_on_slack(tolerance)
   }
 }
 

@@ -66,19 +66,7 @@ fn voters(log: Log, tracks: [List<Placed?>], at: Int, tolerance: Margin) -> List
   claim result.size == tracks.size
   claim every sensor, placed in result { is_from_log(placed?.fix, log, sensor, at) }
 
-  var found = List<Placed?>()
-  for sensor in 0..tracks.size {
-    placed = voting_with(log.rows, tracks, sensor, at, tolerance)
-    prove is_from_log(placed?.fix, log, sensor, at) by {
-      if placed is some(it) and tracks[sensor][at] is some(tracked) {
-        prove identical(Fix { ..it.fix, slack: tracked.fix.slack }, tracked.fix)
-      }
-    }
-
-    found.push(placed)
-  }
-
-  found
+  List.filled_by(tracks.size, sensor => voting_with(log.rows, tracks, sensor, at, tolerance))
 }
 
 // It's the sensor's tracked fix, though after a last reading it may have other slack.
