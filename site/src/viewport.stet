@@ -1,4 +1,5 @@
-// Which part of the log is in view, and which instant is picked.
+// Which part of the log is in view, which instant is picked, and which way the position is plotted.
+import ./chart/direction { Direction, best_for, best_for_log }
 import ./chart/shapes
 import ./chart/span { Bounds, Span }
 import ./rules/findings { Finding }
@@ -14,6 +15,7 @@ const each_vote_cells = 13
 // What was asked for is fitted to the log as it's used, so it can't outlast a change of log.
 var asked_span: Span? = none
 var asked_time: Int? = none
+var asked_direction: Direction? = none
 
 pub live bounds = bounds_of(session.times)
 pub live span = @asked_span.map(it => @bounds.fit(it.from, it.length())) else @bounds.whole
@@ -26,6 +28,8 @@ pub live row = match @asked_time {
 
 pub live instant = session.instants[@row]
 pub live is_at_end = @row == session.times.size - 1
+
+pub live plotted = @asked_direction else best_for_log(session.found, session.instants)
 
 pub live previous_finding =
   session.found.filter(it => it.telling_row() < @row).max_by(it => it.telling_row())
@@ -54,7 +58,9 @@ fn least_time_at(at: Int, cells: Int) -> Int {
   least_time(session.times[max(0, at - cells)..min(session.times.size, at + cells + 1)], cells)
 }
 
-pub fn reset() { (@asked_span, @asked_time) = (none, none) }
+pub fn reset() { (@asked_span, @asked_time, @asked_direction) = (none, none, none) }
+
+pub fn plot(chosen: Direction) { @asked_direction = chosen }
 
 // The picked instant is pinned too, or a change of settings could move it out of the view.
 pub fn show(from: Int, length: Int) {
@@ -101,4 +107,5 @@ pub fn show_finding(finding: Finding) {
   room = max((to - from) / 4, least_time_at(finding.telling_row(), fewest_cells))
   show(from - room, to - from + 2 * room)
   pick(session.times[finding.telling_row()])
+  if best_for(finding, session.instants) is some(best) { plot(best) }
 }

@@ -1,16 +1,12 @@
 // The timeline's line charts.
 import ../chart/axis { Axis }
+import ../chart/direction { Direction }
 import ../chart/shapes
 import ../rules/geometry { Point, metres }
 import ../rules/replay { Instant }
 import ../rules/units
 import ../session
 import ../viewport
-
-table Direction | label: Str {
-  north         | "North"
-  east          | "East"
-}
 
 pub view Disagreement() {
   live gaps = for_each_sensor((instant, sensor) => instant.sightings[sensor]?.gap.map(metres))
@@ -39,23 +35,26 @@ pub view Disagreement() {
 }
 
 pub view Position() {
-  var direction = Direction.east
   var is_moved = true
   live origin = session.instants.first_where(it => it.source_count() > 0)?.center() else Point {}
   live places = for_each_sensor((instant, sensor) => {
     sighting = try instant.sightings[sensor]
     place = (if @is_moved { sighting.fix.position } else { sighting.reading }).minus(@origin)
-    some(metres(if @direction == :north { place.north } else { place.east }))
+    some(metres(if viewport.plotted == :north { place.north } else { place.east }))
   })
 
   live range = extremes(@places)
 
   <div class="caption">
-    <h3>"Position"</h3>"metres {@direction.name} of the start"
+    <h3>"Position"</h3>"metres {viewport.plotted.name} of the start"
     <div class="choices">
       <div class="segmented" role="group" aria-label="Direction">
         for choice in Direction.all {
-          <button class="small" aria-pressed={@direction == choice} on.click={@direction = choice}>
+          <button
+            class="small"
+            aria-pressed={viewport.plotted == choice}
+            on.click={viewport.plot(choice)}
+          >
             {choice.label}
           </button>
         }
