@@ -24,10 +24,13 @@ path, .legend li::before {
 .cell { justify-content: center; border-right: 2px solid var(--surface) }
 .caption { box-shadow: inset 2px 0 var(--tone), inset 0 -2px var(--tone); font-weight: 600 }
 .caption.tone-silent { box-shadow: none; color: var(--quiet); font-weight: 400 }
-.caption span { overflow: hidden; padding-left: 0.4rem; text-overflow: ellipsis }
+
+/* Words that don't fit beside this strut wrap below it, which is out of sight. */
+.caption { flex-wrap: wrap }
+.caption::before { content: ""; width: 0.4rem; height: 100% }
+.caption span { flex: none }
 
 @container (width < 1.1rem) { .cell span { visibility: hidden } }
-@container (width < 2.4rem) { .caption span { visibility: hidden } }
 
 .legend { display: flex; flex-wrap: wrap; gap: 0 0.8rem; margin: 0; padding: 0; color: var(--quiet); font-size: 0.75rem }
 .legend li { display: flex; align-items: center; gap: 0.3rem; margin: 0 }

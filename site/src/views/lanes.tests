@@ -57,3 +57,26 @@ test "the close-up's trails and a reading's age leave the gap out" {
   expect tab.attribute(css(".sensor-0 .trail"), "d")?.split('L').list().size == 10
   expect tab.texts(css(".member small")) == List.filled(3, Text("same for 19 s"))
 }
+
+test "a caption's words are shown whole or not at all" {
+  tab = open_tab("/")
+  var shown = 0, hidden = 0
+  for width in [320, 390, 600, 800, 1280] {
+    tab.resize(width, 800)
+    captions = tab.bounding_boxes(css(".lane .caption"))
+    for i, words in tab.bounding_boxes(css(".lane .caption span")) {
+      box = captions[i]
+      if words.y >= box.y + box.height - 0.1 {
+        hidden += 1
+      } else {
+        shown += 1
+        expect words.x + words.width <= box.x + box.width + 0.1
+        expect words.y + words.height <= box.y + box.height + 0.1
+      }
+    }
+
+    expect not tab.overflows_horizontally(css(".vote-lane .caption span"))
+  }
+
+  expect shown > 0 and hidden > 0
+}

@@ -36,3 +36,7 @@ test "with no fault it goes by the first dispute" {
   open_log(tab, centered_log(20, (_, _) => 0.0))
   expect plotted(tab) == "East"
 }
+
+test "the disagreement's caption says that slack is taken off" {
+  expect open_tab("/").has_text(css(".charts"), "metres from the majority, with slack taken off")
+}
