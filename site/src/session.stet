@@ -49,7 +49,7 @@ pub live is_simulated = @incident is not none
 pub live title = @incident.map(it => Text(it.title)) else @own?.name else ""
 pub live is_plan_changed = @is_simulated and @plan != given_plans[@shown]
 pub live are_sensors_changed = @sensors != @recorded.sensors
-pub live log = Log { sensors: @sensors, rows: @recorded.rows, has_dates: @recorded.has_dates }
+pub live log = Log { ..@recorded, sensors: @sensors }
 pub live calendar = calendar_of(@recorded)
 pub live times = @recorded.rows.map(row => row.time)
 pub live instants = replay(@log, @tolerance)

@@ -16,9 +16,17 @@ pub data Sensor { name: Text, kind: Kind, mount: Mount, source: Source }
 // There's a reading for each sensor, which is where the sensor itself was, or none for a blank.
 pub data Row { time: Int, heading: F64, readings: List<Point?> }
 
+// The bad rows that a log was opened without. `first_line` is in the text that had them.
+pub data LeftOut { count: Int, first_line: Int }
+
 // The rows are in order of time, and no two have the same time. If it `has_dates`, its times count
 // from the start of 1970 in UTC.
-pub data Log { sensors: List<Sensor>, rows: List<Row>, has_dates: Bool = false }
+pub data Log {
+  sensors: List<Sensor>,
+  rows: List<Row>,
+  has_dates: Bool = false,
+  left_out: LeftOut? = none,
+}
   where 1 <= sensors.size <= most_sensors and rows.size >= 2
 
 // The claims about slack take the order for granted, and a row that's too short would panic.

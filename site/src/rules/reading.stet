@@ -8,12 +8,15 @@ import csv
 import time
 import unicode
 import ./geometry { Mount, Point, farthest_place, metres, millimetres }
-import ./log { Kind, Log, Row, Sensor, is_well_formed, second }
+import ./log { Kind, LeftOut, Log, Row, Sensor, is_in_order, is_well_formed, second }
 import ./units { day }
 import ./vote { most_sensors }
 
 // Lines count from 1.
-pub data Mistake { line: Int, message: Text }
+pub data Mistake { line: Int, message: Text, offer: Offer? = none }
+
+// The log that could be opened, if its bad rows were left out.
+pub data Offer { bad_rows: Int, log: Log }
 
 // These are in metres. No grid is wider.
 pub const farthest_mount = metres(farthest_place)
@@ -22,46 +25,108 @@ const farthest_reading = 100_000_000.0
 const latest_second = 1e11
 const longest_step_back = 60 * 60 * second
 
-// A line that isn't blank or a comment.
-data Line { number: Int, cells: List<Text> }
+const no_header = "After the sensor lines comes a header, which begins “time, heading”."
+
+// A comment has no cells.
+data Line { number: Int, cells: List<Text>, separator: csv.Separator }
 
 // `source` is the name that the log gives it, which is empty if it has one to itself.
 data Declared { sensor: Sensor, source: Text }
 
+// What could be read below the header, and what's wrong with each of the other rows.
+data Body { rows: List<Row> = [], bad: List<Mistake> = [], has_dates: Bool = false }
+
 pub fn read_log(text: Str) -> Log {
   claim if succeeds { is_well_formed(result) }
 
-  lines = split_lines(text)
-  if lines.is_empty() {
-    fail Mistake { line: 1, message: "There's nothing to read yet." }
+  texts = (text.strip_prefix("\u{feff}") else text).lines()
+  (above, header) = read_top(texts)
+  sensors = read_sensors(lines_of(above, "sensor"), header)
+  earlier = read_left_out(above)
+  body = read_body(texts, header, find_columns(header, sensors))
+  if body.rows.size < 2 {
+    fail body.bad.first()
+      else header.mistake("The header needs at least two rows of readings below it.")
   }
 
-  header_at = lines.find_where(line => line.word(0) != "sensor") else lines.size
-  header = lines.get(header_at) else lines[lines.size - 1]
-  if header.word(0) != "time" or header.word(1) != "heading" {
-    fail header.mistake("After the sensor lines comes a header, which begins “time, heading”.")
+  log = Log { sensors, rows: body.rows, has_dates: body.has_dates, left_out: earlier }
+  first = body.bad.first() else return log
+  left_out = LeftOut {
+    count: body.bad.size + (earlier?.count else 0),
+    first_line: earlier?.first_line else first.line,
   }
 
-  sensors = read_sensors(lines[..header_at], header)
-  columns = find_columns(header, sensors)
-  var rows = List<Row>()
-  for line in lines[header_at + 1..] {
-    if line.cells.size < header.cells.size
-        or line.cells[header.cells.size..].any(cell => cell != "") {
-      fail line.mistake(
-        "This row has {line.cells.size} cells, and the header has {header.cells.size}."
-      )
-    }
-
-    rows.push(read_row(line, columns, rows.last()?.time))
-  }
-
-  if rows.size < 2 {
-    fail header.mistake("The header needs at least two rows of readings below it.")
-  }
-
-  Log { sensors, rows, has_dates: read_timestamp(lines[header_at + 1].cells[0]) is not none }
+  fail Mistake { ..first, offer: Offer { bad_rows: body.bad.size, log: Log { ..log, left_out } } }
 }
+
+// The lines above the header, and the header.
+fn read_top(texts: [Str]) -> (List<Line>, Line) {
+  var above = List<Line>(), separator: csv.Separator = ','
+  for i, text in texts {
+    line = split_line(i + 1, text, separator)
+    separator = line.separator
+    if line.is_blank() { continue }
+    if line.word(0) == "time" and line.word(1) == "heading" { return (above, line) }
+    if line.word(0) is not "sensor" | "left out" { fail line.mistake(no_header) }
+    above.push(line)
+  }
+
+  fail above.last()?.mistake(no_header)
+    else Mistake { line: 1, message: "There's nothing to read yet." }
+}
+
+fn lines_of(lines: [Line], word: Str) -> List<Line> { lines.filter(line => line.word(0) == word) }
+
+// A bad row has no say in how the next is split, or in how late it has to be.
+fn read_body(texts: [Str], header: Line, columns: [(Int, Int)]) -> Body {
+  claim is_in_order(result.rows)
+  claim every row in result.rows { row.readings.size == columns.size }
+
+  var body = Body {}, separator = header.separator
+  for i in header.number..texts.size {
+    _ = {
+      line = split_line(i + 1, texts[i], separator)
+      if not line.is_blank() {
+        body.rows.push(read_row(line, header, columns, body.rows.last()?.time))
+        if body.rows.size == 1 { body.has_dates = read_timestamp(line.cells[0]) is not none }
+      }
+
+      separator = line.separator
+    } catch mistake {
+      body.bad.push(mistake)
+    }
+  }
+
+  body
+}
+
+// A log that was downloaded after its bad rows were left out still says so.
+fn read_left_out(above: [Line]) -> LeftOut? {
+  line = try only_line(above, "left out")
+  line.check_size(3, "left out, 3, 25")
+  [count, first_line] = line.cells[1..3].filter_map(cell => u32.of(try cell.parse_digits(10)))
+    else fail line.mistake("This line should give a number of rows, and the first one's line.")
+  if count == 0 { none } else { LeftOut { count, first_line } }
+}
+
+fn only_line(above: [Line], word: Str) -> Line? {
+  lines = lines_of(above, word)
+  if lines.get(1) is some(again) { fail again.mistake("There's already a “{word}” line.") }
+  lines.first()
+}
+
+fn Line.check_size(self, size: Int, example: Str) {
+  if not @has_size(size) {
+    fail @mistake("This line should have {size} cells, as in “{example}”.")
+  }
+}
+
+// Blank cells at the end don't count.
+fn Line.has_size(self, size: Int) -> Bool {
+  @cells.size >= size and @cells[size..].all(cell => cell == "")
+}
+
+fn Line.is_blank(self) -> Bool { @has_size(0) }
 
 fn Line.word(self, at: Int) -> Text { unicode.name_key(@cells.get(at) else "") }
 
@@ -69,23 +134,20 @@ fn Line.mistake(self, message: Str) -> Mistake { Mistake { line: @number, messag
 
 // The first line decides whether cells are parted by commas, semicolons or tabs. A sensor line or
 // the header may decide again, since the rows are often pasted from elsewhere.
-fn split_lines(text: Str) -> List<Line> {
-  var lines = List<Line>(), separator: csv.Separator = ','
-  for i, line in (text.strip_prefix("\u{feff}") else text).lines() {
-    if line.is_blank() or line.trim().starts_with("#") { continue }
-    if not line.trim()[0].is_digit() { separator = first_separator(line) else separator }
-    rows = csv.rows(line, separator) catch e {
-      fail Mistake {
-        line: i + 1,
-        message: "This line can't be split into cells: {e.kind.message()}.",
-      }
-    }
-
-    cells = rows.flat_map(row => row.map(cell => Text(cell.trim())))
-    if cells.any(cell => cell != "") { lines.push(Line { number: i + 1, cells }) }
+fn split_line(number: Int, text: Str, so_far: csv.Separator) -> Line {
+  if text.is_blank() or text.trim().starts_with("#") {
+    return Line { number, cells: [], separator: so_far }
   }
 
-  lines
+  separator = if text.trim()[0].is_digit() { so_far } else { first_separator(text) else so_far }
+  rows = csv.rows(text, separator) catch e {
+    fail Mistake {
+      line: number,
+      message: "This line can't be split into cells: {e.kind.message()}.",
+    }
+  }
+
+  Line { number, cells: rows.flat_map(row => row.map(cell => Text(cell.trim()))), separator }
 }
 
 fn first_separator(line: Str) -> csv.Separator? {
@@ -168,9 +230,15 @@ fn Line.column(self, title: Str) -> Int {
     else fail @mistake("The header needs a column called “{title}”.")
 }
 
-fn read_row(line: Line, columns: [(Int, Int)], previous: Int?) -> Row {
+fn read_row(line: Line, header: Line, columns: [(Int, Int)], previous: Int?) -> Row {
   claim if succeeds {
     result.time > (previous else -1) and result.readings.size == columns.size
+  }
+
+  if not line.has_size(header.cells.size) {
+    fail line.mistake(
+      "This row has {line.cells.size} cells, and the header has {header.cells.size}."
+    )
   }
 
   when = read_time(line.cells[0], previous) else fail line.mistake(

@@ -1,5 +1,7 @@
 import ./findings { findings }
+import ./helpers { report_on }
 import ./incidents { Incident }
+import ./recorded { complaint, metres_header, offer_for, three_bad_rows, three_lines }
 import ./replay { replay }
 import ./simulator { simulate }
 import ./writing { write_log }
@@ -46,11 +48,6 @@ fn times(cells: [Str]) -> List<Int> {
 
 expect times(["23:59:59", "00:00:00.5", "00:00:02"]) == [day - 1000, day + 500, day + 2000]
 expect times(["1970-01-02 00:00:01", "1970-01-02T01:00:02+01:00"]) == [day + 1000, day + 2000]
-
-fn complaint(text: Str) -> Text {
-  _ = read_log(text) catch mistake { return "{mistake.line}: {mistake.message}" }
-  "none"
-}
 
 test "a mistake is given with its line" {
   expect complaint(" \n# nothing") == "1: There's nothing to read yet."
@@ -191,3 +188,63 @@ test "a clock's step of up to an hour is read as just that, or refused if it isn
 }
 
 expect times(["00:30:00", "23:00:00"]) == [1_800_000, day - 3_600_000]
+
+test "bad rows refuse a log, with an offer whose report and download both say what was left out" {
+  text = three_bad_rows("{three_lines}\n{metres_header}", "1, 2, 1, 2, 1, 2")
+  expect complaint(text) == "25: Cell 2 is blank, and should be a heading."
+  offer = offer_for(text) else panic("there should be an offer")
+  expect offer.bad_rows == 3 and offer.log.rows.size == 178
+  expect report_on(offer.log) == ["No faults found.", "3 rows were left out, the first at line 25."]
+  expect read_log(write_log(offer.log)) == offer.log
+
+  again = offer_for("{write_log(offer.log)}junk")
+  expect again?.bad_rows == 1 and again?.log.left_out == LeftOut { count: 4, first_line: 25 }
+}
+
+test "there's no offer if under two rows would remain, or for a mistake above the rows" {
+  expect offer_for("{top}0,0,1,2\n1,,1,2") is none
+  expect offer_for("{top}0,0,1,2\n1,,1,2\n2,0,1,2")?.bad_rows == 1
+  for line in ["sensor, B, laser, 0, 0", "left out, 3", "left out, 3, x", "hello"] {
+    text = "{line}\n{top}0,0,1,2\n1,,1,2\n2,0,1,2"
+    expect offer_for(text) is none and complaint(text).starts_with("1: ")
+  }
+}
+
+test "a bad first row doesn't decide whether the log has dates" {
+  rows = "5;;1;2\n2027-01-09 10:00:00;0;1;2\n2027-01-09 10:00:01;0;1;2"
+  expect offer_for("sensor;A;wire;0;0\ntime;heading;A north;A east\n{rows}")?.log.has_dates == true
+}
+
+type Flaw = sound | comment | no_heading | cut_short | open_quote | prose
+
+test "just the bad rows are left out, and each time is compared with the last row kept" (
+  rows: List<(u8, Flaw)>,
+) {
+  var text = "sensor;A;wire;0;0\ntime;heading;A north;A east"
+  var kept = List<Int>(), bad = List<Int>()
+  for i, (at, flaw) in rows {
+    text.add(match flaw {
+      :sound => "\n{at};0,5;1;2"
+      :comment => "\n# {at}"
+      :no_heading => "\n{at};;1;2"
+      :cut_short => "\n{at};0"
+      :open_quote => "\n{at};\"0;1;2"
+      :prose => "\nNo fix, trying again"
+    })
+
+    if flaw == :sound and Int(at) * 1000 > (kept.last() else -1) {
+      kept.push(Int(at) * 1000)
+    } else if flaw != :comment {
+      bad.push(i + 3)
+    }
+  }
+
+  if kept.size < 2 {
+    expect offer_for(text) is none
+    return
+  }
+
+  log = if bad.is_empty() { read_log(text) } else { offer_for(text)?.log else panic("no offer") }
+  expect log.rows.map(row => row.time) == kept
+  expect log.left_out == bad.first().map(first_line => LeftOut { count: bad.size, first_line })
+}

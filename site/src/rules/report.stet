@@ -3,7 +3,7 @@ import ./calendar { Calendar, calendar_of }
 import ./faults { Fault }
 import ./findings { Finding }
 import ./geometry { metres }
-import ./log { Log, Sensor, source_letter }
+import ./log { LeftOut, Log, Sensor, source_letter }
 import ./replay { Instant }
 import ./slack_note { SlackNote, slack_note }
 import ./units { clock, direction, distance, period }
@@ -38,6 +38,13 @@ pub fn headline(found: [Finding], instants: [Instant]) -> Text {
 
 pub fn note_text(note: SlackNote, instants: [Instant], calendar: Calendar) -> Text {
   "For {period(note.length)} in all, the sensors agree only by the slack that old readings get. They were up to {distance(note.widest)} apart, first at {calendar.when(instants[note.row].time)}. A fault could be hidden there."
+}
+
+// What was done to the log before the vote.
+pub fn warnings(log: Log) -> List<Text> {
+  LeftOut { count, first_line } = log.left_out else return []
+  if count == 1 { return ["1 row was left out, at line {first_line}."] }
+  ["{count} rows were left out, the first at line {first_line}."]
 }
 
 pub fn account(finding: Finding, sensors: [Sensor], instants: [Instant]) -> Text {
@@ -93,6 +100,7 @@ pub fn write_report(
     lines.push(note_text(note, instants, calendar))
   }
 
+  lines += warnings(log)
   for finding in found {
     who = if finding.sensors.is_empty() {
       ""

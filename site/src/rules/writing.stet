@@ -19,6 +19,7 @@ pub fn write_log(log: Log) -> Text {
     ])
   }
 
+  if log.left_out is some(it) { out.write_row(["left out", "{it.count}", "{it.first_line}"]) }
   titles = log.sensors.flat_map(sensor => ["{sensor.name} north", "{sensor.name} east"])
   out.write_row(["time", "heading"] + titles)
   is_one_day = log.rows.all(row => row.time < day)

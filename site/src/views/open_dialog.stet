@@ -3,7 +3,7 @@ import browser
 import uploads
 import extra/code_view
 import widgets/dialog
-import ../rules/reading { read_log }
+import ../rules/reading { Offer, read_log }
 import ../session { OwnLog }
 
 // The ship swings from north to east without moving, and then the wire jumps 6 m north.
@@ -23,6 +23,8 @@ const example = """
   14:03:30, 90, 0.1, 20.0, 0.1, 9.9, , , 11.0, 0.0
   """
 
+const draft_name = "Pasted log"
+
 pub var is_open = false
 
 // What's typed outlasts the dialog, so closing it by mistake loses nothing.
@@ -30,7 +32,7 @@ var draft = ""
 pub live has_draft = not @draft.is_blank()
 
 // What's wrong with the draft or a file. `line` is the draft's line, if that's where it is.
-data Problem { message: Text, line: Size? = none }
+data Problem { message: Text, line: Size? = none, name: Text = draft_name, offer: Offer? = none }
 
 var problem: Problem? = none
 
@@ -43,11 +45,22 @@ fn close() {
 
 fn open_draft() {
   log = read_log(@draft) catch mistake {
-    @problem = Problem { message: "Line {mistake.line}: {mistake.message}", line: mistake.line }
+    @problem = Problem {
+      message: "Line {mistake.line}: {mistake.message}",
+      line: mistake.line,
+      offer: mistake.offer,
+    }
+
     return
   }
 
-  session.open(OwnLog { name: "Pasted log", log })
+  session.open(OwnLog { name: draft_name, log })
+  close()
+}
+
+fn take_offer() {
+  (name, log) = (@problem?.name else return, @problem?.offer?.log else return)
+  session.open(OwnLog { name, log })
   close()
 }
 
@@ -61,7 +74,12 @@ action open_file(file: File) {
   }
 
   log = read_log(text) catch mistake {
-    @problem = Problem { message: "{name}, line {mistake.line}: {mistake.message}" }
+    @problem = Problem {
+      message: "{name}, line {mistake.line}: {mistake.message}",
+      name,
+      offer: mistake.offer,
+    }
+
     return
   }
 
@@ -94,6 +112,14 @@ pub view OpenDialog() {
       />
     </uploads.DropZone>
     if @problem is some(found) { <p class="alert danger" role="alert">{found.message}</p> }
+    if @problem?.offer is some(offer) {
+      <div class="row offer">
+        <button on.click={take_offer()}>
+          "Leave out {offer.bad_rows.with_noun("row", "rows")}"
+        </button>
+        <span class="hint">"The rest of the log can be opened, and the report will say so."</span>
+      </div>
+    }
     <footer>
       <uploads.FileButton multiple={false} on.files={open_first(value)}>
         "Choose a file"

@@ -1,4 +1,5 @@
 import test_tabs { BrowserTab, css, open_tab, role }
+import ../rules/recorded { metres_header, three_bad_rows, three_lines }
 
 with test_tabs
 
@@ -118,4 +119,35 @@ test "the browser asks before a pasted log is lost to a reload" {
   tab = open_example()
   tab.reload()
   expect tab.browser_messages() == ["Leave site?"]
+}
+
+test "a pasted log or a file opens without its bad rows only when the offer is taken" {
+  text = three_bad_rows("{three_lines}\n{metres_header}", "1, 2, 1, 2, 1, 2")
+  name = each("Pasted log", "ship.csv")
+  tab = open_tab("/")
+  tab.add_file("ship.csv", "text/csv", text.bytes)
+  tab.click("Paste a log")
+  if name == "ship.csv" {
+    tab.drop_files("Readings", [name])
+  } else {
+    tab.paste("Readings", text)
+    tab.click("Open")
+  }
+
+  expect tab.has_text(role(:alert), "ine 25: Cell 2 is blank") and tab.value("Log") == "bad_night"
+  tab.click("Leave out 3 rows")
+  expect tab.is_visible("{name} has 178 rows from 3 sensors.")
+  expect tab.texts(css(".details .warning")) == ["3 rows were left out, the first at line 25."]
+  tab.click("Download report")
+  expect tab.downloads()[0].text().contains("3 rows were left out, the first at line 25.")
+}
+
+test "the offer goes when the text is changed" {
+  tab = open_tab("/")
+  tab.click("Paste a log")
+  tab.type("Readings", "sensor,A,wire,0,0\ntime,heading,A north,A east\n0,0,1,2\n1,0,1,2\n2")
+  tab.click("Open")
+  expect tab.is_visible("Leave out 1 row")
+  tab.type("Readings", "sensor")
+  expect tab.count(css(".offer")) == 0
 }

@@ -1,4 +1,5 @@
 .dates { margin-bottom: 0.5rem }
+.warning { margin: 0 0 0.5rem; color: var(--undecided); font-size: 0.9rem; overflow-wrap: anywhere }
 .onset { color: var(--primary-text); font-weight: 600 }
 
 .label {
