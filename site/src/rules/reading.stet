@@ -33,6 +33,9 @@ data Line { number: Int, cells: List<Text>, separator: csv.Separator }
 // `source` is the name that the log gives it, which is empty if it has one to itself.
 data Declared { sensor: Sensor, source: Text }
 
+// Where a sensor's two cells are in a row. A number in `missing` stands for no reading.
+data Columns { north: Int, east: Int, missing: List<F64> = [] }
+
 // What could be read below the header, and what's wrong with each of the other rows.
 data Body { rows: List<Row> = [], bad: List<Mistake> = [], has_dates: Bool = false }
 
@@ -43,7 +46,14 @@ pub fn read_log(text: Str) -> Log {
   (above, header) = read_top(texts)
   sensors = read_sensors(lines_of(above, "sensor"), header)
   earlier = read_left_out(above)
-  body = read_body(texts, header, find_columns(header, sensors))
+  var columns = find_columns(header, sensors)
+  for line in lines_of(above, "missing") {
+    line.check_size(3, "missing, Wire, -9999")
+    number = line.number_at(2, "a missing reading", F64.max_value())
+    columns[line.named_sensor(sensors)].missing.push(number)
+  }
+
+  body = read_body(texts, header, columns)
   if body.rows.size < 2 {
     fail body.bad.first()
       else header.mistake("The header needs at least two rows of readings below it.")
@@ -67,7 +77,7 @@ fn read_top(texts: [Str]) -> (List<Line>, Line) {
     separator = line.separator
     if line.is_blank() { continue }
     if line.word(0) == "time" and line.word(1) == "heading" { return (above, line) }
-    if line.word(0) is not "sensor" | "left out" { fail line.mistake(no_header) }
+    if line.word(0) is not "sensor" | "missing" | "left out" { fail line.mistake(no_header) }
     above.push(line)
   }
 
@@ -78,7 +88,7 @@ fn read_top(texts: [Str]) -> (List<Line>, Line) {
 fn lines_of(lines: [Line], word: Str) -> List<Line> { lines.filter(line => line.word(0) == word) }
 
 // A bad row has no say in how the next is split, or in how late it has to be.
-fn read_body(texts: [Str], header: Line, columns: [(Int, Int)]) -> Body {
+fn read_body(texts: [Str], header: Line, columns: [Columns]) -> Body {
   claim is_in_order(result.rows)
   claim every row in result.rows { row.readings.size == columns.size }
 
@@ -113,6 +123,11 @@ fn only_line(above: [Line], word: Str) -> Line? {
   lines = lines_of(above, word)
   if lines.get(1) is some(again) { fail again.mistake("There's already a “{word}” line.") }
   lines.first()
+}
+
+fn Line.named_sensor(self, sensors: [Sensor]) -> Int {
+  sensors.find_where(sensor => unicode.name_key(sensor.name) == @word(1))
+    else fail @mistake("There's no sensor called “{@cells[1]}”.")
 }
 
 fn Line.check_size(self, size: Int, example: Str) {
@@ -205,14 +220,16 @@ fn read_sensor(line: Line) -> Sensor {
 
 // Each sensor's north and east columns. Other columns are ignored, unless one looks like a reading
 // from a sensor with no mounting place, since leaving that out would change the vote.
-fn find_columns(header: Line, sensors: [Sensor]) -> List<(Int, Int)> {
+fn find_columns(header: Line, sensors: [Sensor]) -> List<Columns> {
   claim if succeeds { result.size == sensors.size }
 
-  columns = sensors.map(
-    sensor => (header.column("{sensor.name} north"), header.column("{sensor.name} east"))
-  )
+  columns = sensors.map(sensor => Columns {
+    north: header.column("{sensor.name} north"),
+    east: header.column("{sensor.name} east"),
+  })
+
   for at, title in header.cells {
-    if header.word(at).ends_with(" north") and not columns.any(((north, _)) => north == at) {
+    if header.word(at).ends_with(" north") and not columns.any(it => it.north == at) {
       fail header.mistake("The column “{title}” has no sensor line to say where it's mounted.")
     }
   }
@@ -230,7 +247,7 @@ fn Line.column(self, title: Str) -> Int {
     else fail @mistake("The header needs a column called “{title}”.")
 }
 
-fn read_row(line: Line, header: Line, columns: [(Int, Int)], previous: Int?) -> Row {
+fn read_row(line: Line, header: Line, columns: [Columns], previous: Int?) -> Row {
   claim if succeeds {
     result.time > (previous else -1) and result.readings.size == columns.size
   }
@@ -249,15 +266,21 @@ fn read_row(line: Line, header: Line, columns: [(Int, Int)], previous: Int?) -> 
   }
 
   heading = line.number_at(1, "a heading", 360.0).floor_mod(360.0)
-  Row { time: when, heading, readings: columns.map(((north, east)) => line.reading(north, east)) }
+  Row { time: when, heading, readings: columns.map(it => line.reading(it)) }
 }
 
-fn Line.reading(self, north: Int, east: Int) -> Point? {
-  if [north, east].all(at => @cells[at].lower_ascii() is "" | "nan") { return none }
+fn Line.reading(self, columns: Columns) -> Point? {
+  if @is_missing(columns) { return none }
   Point.from_metres(
-    @number_at(north, "a position north", farthest_reading),
-    @number_at(east, "a position east", farthest_reading),
+    @number_at(columns.north, "a position north", farthest_reading),
+    @number_at(columns.east, "a position east", farthest_reading),
   )
+}
+
+fn Line.is_missing(self, columns: Columns) -> Bool {
+  both = [columns.north, columns.east]
+  both.all(at => @cells[at].lower_ascii() is "" | "nan")
+    or columns.missing.any(number => both.all(at => read_number(@cells[at]) == number))
 }
 
 fn Line.number_at(self, at: Int, what: Str, limit: F64) -> F64 {

@@ -248,3 +248,26 @@ test "just the bad rows are left out, and each time is compared with the last ro
   expect log.rows.map(row => row.time) == kept
   expect log.left_out == bad.first().map(first_line => LeftOut { count: bad.size, first_line })
 }
+
+test "a missing line makes a blank of its own sensor's readings with that number in both cells" {
+  found = read_log("""
+    missing, b, -9999
+    sensor, A, wire, 0, 0
+    sensor, B, wire, 0, 0
+    missing, B, 1e30
+    time, heading, A north, A east, B north, B east
+    0, 0, -9999, -9999, -9999.0, -9999
+    1, 0, 0, 0, -9999, 0
+    2, 0, 0, 0, 1e30, 1e30
+    """)
+  expect found.rows.map(row => row.readings[1]) == [none, Point { north: -9_999_000 }, none]
+  expect found.rows.all(row => row.readings[0] is not none)
+}
+
+test "a missing line is refused unless it has just a sensor and a number" {
+  expect complaint("missing, B, -9999\n{top}") == "1: There's no sensor called “B”."
+  expect complaint("missing, A, none\n{top}").starts_with("1: “none” should be a number")
+  for line in ["missing", "missing, A", "missing, A, -9999,5"] {
+    expect complaint("{line}\n{top}").starts_with("1: This line should have 3 cells")
+  }
+}
