@@ -44,7 +44,12 @@ pub fn read_log(text: Str) -> Log {
 
   texts = (text.strip_prefix("\u{feff}") else text).lines()
   (above, header) = read_top(texts)
-  sensors = read_sensors(lines_of(above, "sensor"), header)
+  var sensors = read_sensors(lines_of(above, "sensor"), header)
+  for line in lines_of(above, "origin") {
+    line.check_size(2, "origin, Sonar")
+    sensors[line.named_sensor(sensors)].frame = :own_origin
+  }
+
   earlier = read_left_out(above)
   var columns = find_columns(header, sensors)
   for line in lines_of(above, "missing") {
@@ -59,7 +64,8 @@ pub fn read_log(text: Str) -> Log {
       else header.mistake("The header needs at least two rows of readings below it.")
   }
 
-  log = Log { sensors, rows: body.rows, has_dates: body.has_dates, left_out: earlier }
+  minute = read_minute(above, body.rows)
+  log = Log { sensors, rows: body.rows, has_dates: body.has_dates, left_out: earlier, minute }
   first = body.bad.first() else return log
   left_out = LeftOut {
     count: body.bad.size + (earlier?.count else 0),
@@ -77,7 +83,10 @@ fn read_top(texts: [Str]) -> (List<Line>, Line) {
     separator = line.separator
     if line.is_blank() { continue }
     if line.word(0) == "time" and line.word(1) == "heading" { return (above, line) }
-    if line.word(0) is not "sensor" | "missing" | "left out" { fail line.mistake(no_header) }
+    if line.word(0) is not "sensor" | "origin" | "missing" | "minute" | "left out" {
+      fail line.mistake(no_header)
+    }
+
     above.push(line)
   }
 
@@ -117,6 +126,17 @@ fn read_left_out(above: [Line]) -> LeftOut? {
   [count, first_line] = line.cells[1..3].filter_map(cell => u32.of(try cell.parse_digits(10)))
     else fail line.mistake("This line should give a number of rows, and the first one's line.")
   if count == 0 { none } else { LeftOut { count, first_line } }
+}
+
+// A clock time is the first such time in the log.
+fn read_minute(above: [Line], rows: [Row]) -> Int? {
+  line = try only_line(above, "minute")
+  line.check_size(2, "minute, 02:10:00")
+  (first, last) = (rows[0].time, rows[rows.size - 1].time)
+  start = read_clock(line.cells[1]).map(of_day => first + (of_day - first).floor_mod(day))
+    else read_time(line.cells[1], none)
+  if start is some(it) and first <= it <= last { return it }
+  fail line.mistake("“{line.cells[1]}” isn't a time in this log.")
 }
 
 fn only_line(above: [Line], word: Str) -> Line? {

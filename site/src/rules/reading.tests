@@ -271,3 +271,35 @@ test "a missing line is refused unless it has just a sensor and a number" {
     expect complaint("{line}\n{top}").starts_with("1: This line should have 3 cells")
   }
 }
+
+test "an origin line marks its sensor, and is refused unless it has just a sensor's name" {
+  found = read_log("origin, sonar\n{three_lines}\n{metres_header}\n0,0,,,,,,\n1,0,,,,,,")
+  expect found.sensors.map(it => it.frame == :own_origin) == [false, true, false]
+  expect read_log(write_log(found)) == found
+  expect complaint("origin, B\n{top}") == "1: There's no sensor called “B”."
+  for line in ["origin", "origin, A, 80, -40"] {
+    expect complaint("{line}\n{top}").starts_with("1: This line should have 2 cells")
+  }
+}
+
+test "the trusted minute reads back the same, however the log gives its times" {
+  (first, last) = each(
+    ("0", "9.25"),
+    ("00:10:00", "23:00:00.5"),
+    ("23:59:59", "00:00:01"),
+    ("0", "200000"),
+    ("2027-01-09T23:59:59", "2027-01-11T00:00:01"),
+  )
+  found = read_log("minute, {last}\n{top}{first},0,1,2\n{last},0,1,2")
+  expect found.minute == found.rows[1].time and read_log(write_log(found)) == found
+}
+
+test "a minute that isn't in the log is refused, and so is a second one" {
+  for cell in ["4", "7", "00:00:04", "noon"] {
+    expect complaint("minute, {cell}\n{top}5,0,1,2\n6,0,1,2")
+      == "1: “{cell}” isn't a time in this log."
+  }
+
+  expect complaint("minute, 5\nminute, 6\n{top}5,0,1,2\n6,0,1,2")
+    == "2: There's already a “minute” line."
+}

@@ -19,19 +19,17 @@ pub fn write_log(log: Log) -> Text {
     ])
   }
 
+  for sensor in log.sensors {
+    if sensor.frame == :own_origin { out.write_row(["origin", sensor.name]) }
+  }
+
+  is_one_day = log.rows.all(row => row.time < day)
+  if log.minute is some(start) { out.write_row(["minute", time_cell(start, log.has_dates, is_one_day)]) }
   if log.left_out is some(it) { out.write_row(["left out", "{it.count}", "{it.first_line}"]) }
   titles = log.sensors.flat_map(sensor => ["{sensor.name} north", "{sensor.name} east"])
   out.write_row(["time", "heading"] + titles)
-  is_one_day = log.rows.all(row => row.time < day)
   for row in log.rows {
-    if log.has_dates {
-      out.write_cell("{date(row.time)}T{clock(row.time)}Z")
-    } else if is_one_day {
-      out.write_cell(clock(row.time))
-    } else {
-      out.write_cell((F64(row.time) / 1000.0).to_fixed(3))
-    }
-
+    out.write_cell(time_cell(row.time, log.has_dates, is_one_day))
     out.write_cell("{row.heading}")
     for reading in row.readings {
       out.write_cell(reading.map(point => metres(point.north).to_fixed(3)) else "")
@@ -42,4 +40,9 @@ pub fn write_log(log: Log) -> Text {
   }
 
   "# sensor, name, kind, metres forward, metres to starboard, source\n{out.take_text()}"
+}
+
+fn time_cell(time: Int, has_dates: Bool, is_one_day: Bool) -> Text {
+  if has_dates { return "{date(time)}T{clock(time)}Z" }
+  if is_one_day { clock(time) } else { (F64(time) / 1000.0).to_fixed(3) }
 }
