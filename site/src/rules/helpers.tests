@@ -96,3 +96,13 @@ pub fn with_gap(take log: Log, after: Int, seconds: Int) -> Log {
   for edit row in log.rows[after..] { row.time += seconds * 1000 }
   log
 }
+
+// The log with a sensor's readings measured from another origin, so that each gains these metres.
+pub fn with_origin(take log: Log, sensor: Int, ahead: Int, aside: Int) -> Log {
+  log.sensors[sensor].frame = :own_origin
+  for edit row in log.rows {
+    row.readings[sensor] = row.readings[sensor]?.plus(Point { north: ahead * 1000, east: aside * 1000 })
+  }
+
+  log
+}

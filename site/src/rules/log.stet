@@ -3,6 +3,7 @@ import ./geometry { Mount, Point }
 import ./vote { Source, most_sensors }
 
 pub const second = 1000
+pub const trusted_time = 60 * second
 
 pub table Kind | label: Str {
   satellite    | "Satellite"
@@ -34,6 +35,11 @@ pub data Log {
   where 1 <= sensors.size <= most_sensors and rows.size >= 2
 
 pub fn Log.minute_start(self) -> Int { @minute else @rows[0].time }
+
+pub fn Log.minute_rows(self) -> List<Int> {
+  start = @minute_start()
+  List.filled_by(@rows.size, at => at).filter(at => start <= @rows[at].time < start + trusted_time)
+}
 
 // The claims about slack take the order for granted, and a row that's too short would panic.
 pub spec fn is_well_formed(log: Log) -> Bool {

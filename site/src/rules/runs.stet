@@ -63,3 +63,8 @@ pub fn longest_lag(pace: Int) -> Int { 2 * pace }
 pub fn Run.is_old(self, rows: [Row], pace: Int) -> Bool {
   rows[@last].time - rows[@first].time <= max(longest_hold, longest_lag(pace))
 }
+
+// The row that the reading given in the row `stated` is from.
+pub fn Run.taken(self, rows: [Row], pace: Int, stated: Int) -> Int {
+  if @is_old(rows, pace) { @first } else { stated }
+}

@@ -21,8 +21,8 @@ const least_reach = 50 * metre
 const telling_turn = 34_906_585
 
 // `first_row` is where the sensor began to give this very reading, and `has_changed` says that it
-// gave another before.
-pub data Placed { reading: Point, first_row: Int, has_changed: Bool, fix: Fix }
+// gave another before. The fix is where the reference point was in the row `taken`.
+pub data Placed { reading: Point, first_row: Int, has_changed: Bool, taken: Int, fix: Fix }
 
 // One sensor's readings, and what's known of them as a whole. `outlasts_turn` has an item for each
 // run, and `witnesses` are the sensors of the other sources.
@@ -105,7 +105,8 @@ fn Column.place(self, rows: [Row], stated: Int, at: Int) -> Placed {
   nth = @runs.partition_point(run => run.last < stated)
   run = @runs[nth]
   fix = @fix(rows, nth, stated, at)
-  Placed { reading: run.reading, first_row: run.first, has_changed: nth > 0, fix }
+  taken = run.taken(rows, @pace, stated)
+  Placed { reading: run.reading, first_row: run.first, has_changed: nth > 0, taken, fix }
 }
 
 // The same, given that the reading is in the nth run.
@@ -117,7 +118,7 @@ fn Column.fix(self, rows: [Row], nth: Int, stated: Int, at: Int) -> Fix {
 
   run = @runs[nth]
   is_old = run.is_old(rows, @pace)
-  taken = if is_old { run.first } else { stated }
+  taken = run.taken(rows, @pace, stated)
   swung = swing(@reach, turn(rows[taken], rows[at]))
   unseen = @unseen_turn(rows, nth, taken)
   seen = @seen_travel(rows, nth, taken, at)
