@@ -5,6 +5,7 @@ import ./rules/calendar { calendar_of }
 import ./rules/findings
 import ./rules/geometry { Mount }
 import ./rules/incidents { Incident }
+import ./rules/lineup { line_up }
 import ./rules/log { Log, Sensor }
 import ./rules/replay { replay }
 import ./rules/simulator { Plan, Planted, simulate }
@@ -52,8 +53,9 @@ pub live are_sensors_changed = @sensors != @recorded.sensors
 pub live log = Log { ..@recorded, sensors: @sensors }
 pub live calendar = calendar_of(@recorded)
 pub live times = @recorded.rows.map(row => row.time)
-pub live instants = replay(@log, @tolerance)
-pub live found = findings.findings(@instants, @sensors.size, @tolerance)
+pub live lined = line_up(@log, @tolerance)
+pub live instants = replay(@lined.log, @tolerance)
+pub live found = findings.findings(@instants, @lined, @tolerance)
 pub live note = slack_note(@instants, @tolerance)
 
 pub live gaps = @found

@@ -58,7 +58,9 @@ fn least_time_at(at: Int, cells: Int) -> Int {
   least_time(session.times[max(0, at - cells)..min(session.times.size, at + cells + 1)], cells)
 }
 
-pub fn reset() { (@asked_span, @asked_time, @asked_direction) = (none, none, none) }
+pub fn reset() {
+  (@asked_span, @asked_time, @asked_direction) = (none, none, none)
+}
 
 pub fn plot(chosen: Direction) { @asked_direction = chosen }
 

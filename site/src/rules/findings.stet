@@ -2,6 +2,7 @@
 // silent.
 import ./faults { Fault, bridge, faults, is_founded, unchanged_run }
 import ./geometry { metre }
+import ./lineup { Lineup, Refusal }
 import ./log { second }
 import ./replay { Instant }
 import ./rounding { Precision }
@@ -23,6 +24,7 @@ pub type Event =
   | voted_stuck(row: Int)
   | silent
   | no_rows(length: Int)
+  | not_lined_up(Refusal)
 
 // `rows` runs from the onset to the last row that shows it. `stuck_voters` are the sensors that
 // outvoted a faulty one at an instant when all of them were stuck.
@@ -34,19 +36,23 @@ const shortest_silence = 10 * second
 const suspicious_wait = 30 * second
 const suspicious_movement = metre / 2
 
-// They're in order of onset.
-pub fn findings(instants: [Instant], sensor_count: Size, tolerance: Margin) -> List<Finding> {
-  claim every finding in result { has_grounds(finding, instants, sensor_count) }
-  claim every sensor in 0..sensor_count { lists_blame(result, instants, sensor) }
+// They're in order of onset. `instants` are the votes on the log that's lined up.
+pub fn findings(instants: [Instant], lined: Lineup, tolerance: Margin) -> List<Finding> {
+  claim every finding in result { has_grounds(finding, instants, lined.linings.size) }
+  claim every sensor in 0..lined.linings.size { lists_blame(result, instants, sensor) }
   claim every doubt: Doubt { doubt == :borderline or lists_doubt(result, instants, doubt) }
   claim lists_borderline(result, result, instants)
   claim lists_gaps(result, instants)
 
-  (blamed, doubted) = blame(instants, sensor_count, tolerance)
-  precisions = List.filled_by(sensor_count, sensor => rounding.precision(instants, sensor))
+  (blamed, doubted) = blame(instants, lined.linings.size, tolerance)
   var found = blamed + gaps_in(instants)
-  for sensor in 0..sensor_count {
-    found += still_spells(instants, sensor, precisions) + silences(instants, sensor)
+  for sensor, lining in lined.linings {
+    if lining is :refused(why) {
+      whole = Stretch { first: 0, last: instants.size - 1 }
+      found.push(Finding { event: :not_lined_up(why), sensors: [sensor], rows: whole })
+    } else {
+      found += still_spells(instants, sensor, lined.precisions) + silences(instants, sensor)
+    }
   }
 
   found += stuck_spells(instants, doubted, found)
@@ -74,7 +80,7 @@ pub spec fn has_grounds(finding: Finding, instants: [Instant], sensor_count: Int
     :maybe_frozen => any instant in instants { instant.source_count() >= 3 }
     :voted_stuck(row) => 0 <= row < instants.size and instants[row].has(:outvoted)
     :no_rows(_) => is_gap_before(finding, instants, finding.rows.last)
-    :undecided(..) | :silent => true
+    :undecided(..) | :silent | :not_lined_up(_) => true
   }
 }
 
@@ -336,7 +342,7 @@ pub fn Finding.size(self) -> Int? {
       fault.worst.length()
     }
     :undecided(_, gap) => gap
-    :maybe_frozen | :voted_stuck(_) | :silent | :no_rows(_) => none
+    :maybe_frozen | :voted_stuck(_) | :silent | :no_rows(_) | :not_lined_up(_) => none
   }
 }
 
@@ -352,7 +358,7 @@ pub fn Finding.telling_row(self) -> Int {
 // A third source can show, before or afterward, which of two was wrong. But while they alone
 // disagree neither may be singled out, so these are a finding's rows up to any such instant.
 pub fn Finding.witnessed_rows(self, instants: [Instant]) -> Stretch {
-  if @event is :silent | :undecided(..) | :no_rows(_) { return @rows }
+  if @event is :silent | :undecided(..) | :no_rows(_) | :not_lined_up(_) { return @rows }
   var first = @telling_row(), last = @telling_row()
   while first > @rows.first and @can_caption(instants[first - 1]) { first -= 1 }
   while last < @rows.last and @can_caption(instants[last + 1]) { last += 1 }

@@ -1,13 +1,15 @@
 import ./geometry { Point }
-import ./helpers { log_of, mount_at, north, sensors_on, steady_log, three_sensors, tolerance }
+import ./helpers {
+  findings_in, log_of, mount_at, north, sensors_on, steady_log, three_sensors, tolerance,
+}
+import ./lineup { line_up }
 import ./log { Log, Row }
 import ./replay { replay }
 import ./report
 import ./units { clock }
 
 fn found(seconds: Size, place: fn(Int, Int) -> F64?) -> List<Finding> {
-  log = steady_log(seconds, (i, at) => place(i, at).map(north))
-  findings(replay(log, tolerance), 3, tolerance)
+  findings_in(steady_log(seconds, (i, at) => place(i, at).map(north)))
 }
 
 fn finding(event: Event, sensors: List<Int>, first: Int, last: Int) -> Finding {
@@ -77,7 +79,7 @@ fn found_in_turn(pivot: Int, paces: [Int], rate: F64, repeats: Bool = false) -> 
     }
   }
 
-  findings(replay(turn, tolerance), 3, tolerance)
+  findings_in(turn)
 }
 
 test "the sensor that the ship turns about isn't suspected, when the others are slow" {
@@ -112,7 +114,8 @@ test "a third source that returns gives a fault its onset, but no blame for the 
   })
 
   instants = replay(log, tolerance)
-  [fault] = findings(instants, 3, tolerance).filter(it => it.event is :fault(_))
+  [fault] = findings(instants, line_up(log, tolerance), tolerance)
+      .filter(it => it.event is :fault(_))
     else panic("there should be one fault")
   expect fault.rows == Stretch { first: 30, last: 74 }
   expect fault.witnessed_rows(instants) == Stretch { first: 60, last: 74 }
@@ -146,7 +149,7 @@ test "any log has a report, in which each fault starts by the time that it's cau
 
   log = Log { sensors, rows }
   instants = replay(log, tolerance)
-  all = findings(instants, sensors.size, tolerance)
+  all = findings(instants, line_up(log, tolerance), tolerance)
   expect all.map(it => it.rows.first) == all.map(it => it.rows.first).sorted()
   for it in all {
     expect 0 <= it.rows.first <= it.telling_row() <= it.rows.last < rows.size
@@ -156,7 +159,8 @@ test "any log has a report, in which each fault starts by the time that it's cau
       rows[it.rows.first].time
     }
 
-    expect report.write_report("", log, instants, [it], tolerance).contains(clock(onset))
+    expect report.write_report("", line_up(log, tolerance), instants, [it], tolerance)
+      .contains(clock(onset))
   }
 }
 

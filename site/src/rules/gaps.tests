@@ -1,6 +1,4 @@
-import ./helpers { centered_log, labels, report_on, tolerance, with_gap }
-import ./findings { findings }
-import ./replay { replay }
+import ./helpers { centered_log, findings_in, labels, report_on, with_gap }
 import ./log { Log }
 import ./units { clock, period }
 
@@ -75,7 +73,7 @@ test "each gap is listed, and any other finding lasts a second for each of its r
   listed = entries(log)
   expect listed.filter(line => line.contains("No rows")) == expected
   expect listed.map(line => Text(line[..8])) == listed.map(line => Text(line[..8])).sorted()
-  for i, it in findings(replay(log, tolerance), 3, tolerance) {
+  for i, it in findings_in(log) {
     seconds = min(it.rows.last + 1, places.size - 1) - it.rows.first
     expect it.sensors.is_empty() or listed[i].ends_with(", for {period(seconds * 1000)}")
   }

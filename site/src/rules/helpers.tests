@@ -1,6 +1,7 @@
 // Builds logs for tests, with its own trigonometry, so that it shares no slip with the rules.
-import ./findings { findings }
+import ./findings { Finding, findings }
 import ./geometry { Mount, Point }
+import ./lineup { line_up }
 import ./log { Log, Row, Sensor }
 import ./replay { replay }
 import ./report { write_report }
@@ -73,16 +74,22 @@ pub fn sensors_on(sources: [Int]) -> List<Sensor> {
   })
 }
 
+pub fn findings_in(log: Log) -> List<Finding> {
+  lined = line_up(log, tolerance)
+  findings(replay(lined.log, tolerance), lined, tolerance)
+}
+
 // Each finding's sensors, label and rows.
 pub fn labels(log: Log) -> List<Text> {
-  findings(replay(log, tolerance), log.sensors.size, tolerance).map(
+  findings_in(log).map(
     it => "{wording.names(log.sensors, it.sensors)} {wording.label(it)} {it.rows.first}-{it.rows.last}"
   )
 }
 
 pub fn written_report(log: Log) -> Text {
-  instants = replay(log, tolerance)
-  write_report("", log, instants, findings(instants, log.sensors.size, tolerance), tolerance)
+  lined = line_up(log, tolerance)
+  instants = replay(lined.log, tolerance)
+  write_report("", lined, instants, findings(instants, lined, tolerance), tolerance)
 }
 
 // The written report, from its headline on, without its blank lines.
@@ -101,7 +108,21 @@ pub fn with_gap(take log: Log, after: Int, seconds: Int) -> Log {
 pub fn with_origin(take log: Log, sensor: Int, ahead: Int, aside: Int) -> Log {
   log.sensors[sensor].frame = :own_origin
   for edit row in log.rows {
-    row.readings[sensor] = row.readings[sensor]?.plus(Point { north: ahead * 1000, east: aside * 1000 })
+    row.readings[sensor] =
+      row.readings[sensor]?.plus(Point { north: ahead * 1000, east: aside * 1000 })
+  }
+
+  log
+}
+
+// The log with these sensors' readings rounded to whole metres.
+pub fn rounded(take log: Log, sensors: [Int]) -> Log {
+  for edit row in log.rows {
+    for i in sensors {
+      row.readings[i] = row.readings[i].map(
+        it => Point.from_metres((F64(it.north) / 1000.0).round(), (F64(it.east) / 1000.0).round())
+      )
+    }
   }
 
   log

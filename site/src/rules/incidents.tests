@@ -1,11 +1,8 @@
 // The findings are compared with what was planted, which the rules never see.
-import ./findings { Finding, findings }
-import ./helpers { tolerance }
+import ./findings { Finding }
+import ./helpers { findings_in }
 import ./log { Log }
-import ./replay { replay }
 import ./simulator { Target, simulate }
-
-fn findings_in(log: Log) -> List<Finding> { findings(replay(log, tolerance), 4, tolerance) }
 
 fn kind(finding: Finding) -> Str {
   match finding.event {
@@ -20,6 +17,7 @@ fn kind(finding: Finding) -> Str {
     :voted_stuck(_) => "voted stuck"
     :silent => "silent"
     :no_rows(_) => "no rows"
+    :not_lined_up(_) => "not lined up"
   }
 }
 

@@ -2,6 +2,7 @@
 import ./geometry { Point }
 import ./last_reading { voting_with }
 import ./log { Log, Row, Sensor }
+import ./rounding { Precision, precision }
 import ./shift { shift_for }
 import ./track { Placed, track }
 import ./vote { Fix, Margin, agree }
@@ -12,18 +13,27 @@ pub type Refusal = never_beside | anchors_differ | disagrees(agreeing: Int, besi
 pub type Lining = anchor | shifted(Point) | refused(Refusal)
 
 // `log` is what the vote gets. In it, a sensor that's refused has no readings.
-pub data Lineup { log: Log, linings: List<Lining> } where linings.size == log.sensors.size
+pub data Lineup { log: Log, linings: List<Lining>, precisions: List<Precision> }
+  where linings.size == log.sensors.size
 
 pub fn line_up(log: Log, tolerance: Margin) -> Lineup {
-  if anchors_of(log.sensors).size == log.sensors.size {
-    return Lineup { log, linings: log.sensors.map(_ => Lining.anchor) }
-  }
-
   linings = linings_for(log, tolerance)
+  precisions = List.filled_by(linings.size, sensor => if linings[sensor] is :refused(_) {
+    Precision.unknown
+  } else {
+    precision(log, sensor)
+  })
+
+  if linings.all(it => it == :anchor) { return Lineup { log, linings, precisions } }
   zero = grid_zero(log)
   rows = log.rows.map(row => Row { ..row, readings: on_grid(row.readings, linings, zero) })
-  Lineup { log: Log { ..log, rows }, linings }
+  Lineup { log: Log { ..log, rows }, linings, precisions }
 }
+
+pub fn Lineup.is_refused(self, sensor: Int) -> Bool { @linings[sensor] is :refused(_) }
+
+// Whether the trusted minute is of any use.
+pub fn Lineup.needs_minute(self) -> Bool { @linings.any(it => it != :anchor) }
 
 pub fn anchors_of(sensors: [Sensor]) -> List<Int> {
   found = List.filled_by(sensors.size, i => i).filter(i => sensors[i].frame != :own_origin)
@@ -47,6 +57,7 @@ fn on_grid(readings: [Point?], linings: [Lining], zero: Point) -> List<Point?> {
 
 fn linings_for(log: Log, tolerance: Margin) -> List<Lining> {
   (count, anchors, minute) = (log.sensors.size, anchors_of(log.sensors), log.minute_rows())
+  if anchors.size == count { return List.filled(count, :anchor) }
   tracks = List.filled_by(count, sensor => track(log, sensor))
   shifts: List<Point?> = List.filled_by(count, sensor => if anchors.has(sensor) {
     Point {}

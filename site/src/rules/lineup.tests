@@ -1,4 +1,10 @@
-import ./helpers { centered_log, log_of, north, sensors_on, tolerance, with_gap, with_origin }
+import random
+import ./helpers {
+  centered_log, findings_in, labels, log_of, north, report_on, rounded, sensors_on, three_sensors,
+  tolerance, with_gap, with_origin,
+}
+import ./reading { read_log }
+import ./recorded { metres_header, text_of, three_lines }
 
 // Sonar and Wire have their own origins. `place` is where each truly puts the ship.
 fn three(place: fn(Int, Int) -> F64?) -> Log {
@@ -72,4 +78,85 @@ test "anchors that disagree line nobody up, even a sensor that would agree with 
   log = log_of(sensors_on([0, 1, 2]), 70, _ => 0.0, (i, _) => north([0.0, 4.0, 2.0][i]))
   expect linings(with_origin(log, 2, 9, 9))[2] == :refused(:anchors_differ)
   expect line_up(with_origin(log, 2, 9, 9), 4000).linings[2] == by(-9.0, -9.0)
+}
+
+// The written report from its headline on, without the sentence under each finding.
+fn summary(log: Log) -> List<Text> { report_on(log).filter(line => not line.starts_with("It ")) }
+
+fn on_a_map(origins: Str) -> Log {
+  read_log(text_of("{three_lines}\n{origins}\n{metres_header}", at => {
+    sonar = if at == 10 { 130 } else if at >= 100 { 88 } else { 80 }
+    "0, 6512000, 431000, {sonar}, -40, 5, 12"
+  }))
+}
+
+test "the report gives the minute and each shift, and finds faults in and after the minute" {
+  expect summary(on_a_map("origin, Sonar\norigin, Wire")) == [
+    "2 faults found.",
+    "Sonar and Wire were lined up in the minute from 00:00:00, against GPS. An error already present then can't be seen.",
+    "Sonar is shifted 6511920 m north and 431040 m east.",
+    "Wire is shifted 6511995 m north and 430988 m east.",
+    "00:00:10  Sonar: Jumped, 50.0 m, for 1 s",
+    "00:01:40  Sonar: Jumped, 8.0 m, for 1 min 19 s",
+  ]
+  expect labels(on_a_map("")) == ["GPS, Sonar and Wire Undecided 0-179"]
+}
+
+test "a sensor that isn't lined up is listed over the whole log, with the reason, and isn't silent" {
+  expect report_on(three((i, at) => if i == 1 and at >= 20 { 8.0 } else { 0.0 })) == [
+    "No sensor is blamed, and 1 stretch can't be decided.",
+    "Wire was lined up in the minute from 00:00:00, against GPS. An error already present then can't be seen.",
+    "Wire is shifted -5 m north and -12 m east.",
+    "00:00:00  Sonar: Not lined up, for 2 min 59 s",
+    "Once shifted, it agrees with GPS in only 40 of 60 rows of the trusted minute, and it takes nine in ten. So it has no vote anywhere. Choose another minute: pick its start, and then Line up here.",
+  ]
+
+  late = three((i, at) => if i == 2 and at < 90 { none } else { 0.0 })
+  expect labels(late) == ["Wire Not lined up 0-179"]
+  expect labels(Log { ..late, minute: 90_000 }) == ["Wire Silent 0-89"]
+}
+
+type Metres = Int where -90_000_000 <= it <= 90_000_000
+data Spell { sensor: u8, from: u8, length: u8, error: i16?, is_drift: Bool }
+
+// Sensors that scatter, in whole metres or not, and that go wrong or silent in these spells.
+fn drawn_log(spells: [Spell], is_whole: Bool, rate: i8, seed: u8) -> Log {
+  var rng = random.new(seed)
+  sensors = three_sensors + [Sensor { ..three_sensors[0], name: "GPS 2" }]
+  var log = log_of(
+    sensors,
+    150,
+    at => F64(at * rate / 50).floor_mod(360.0),
+    (_, _) => Point.from_metres(rng.normal() * 0.3, rng.normal() * 0.3),
+  )
+  for it in spells[..min(spells.size, 4)] {
+    for at in Int(it.from)..min(150, Int(it.from) + it.length) {
+      edit reading = log.rows[at].readings[it.sensor % 4]
+      error = it.error.map(size => if it.is_drift {
+        Int(size) * (at - it.from) / it.length
+      } else {
+        Int(size)
+      })
+
+      reading = error.map(size => reading?.plus(Point { north: size })) else none
+    }
+  }
+
+  if is_whole { rounded(log, [0, 1, 2, 3]) } else { log }
+}
+
+test "moving a sensor's own origin by whole metres never changes a finding" (
+  spells: List<Spell>,
+  is_whole: Bool,
+  rate: i8,
+  seed: u8,
+  anchors: u8,
+  moved: u8,
+  step: (Metres, Metres),
+) {
+  set_time_limit(120s)
+  var log = drawn_log(spells, is_whole, rate, seed)
+  for i in Int(anchors % 4)..4 { log = with_origin(log, i, 0, 0) }
+  sensor = max(Int(anchors % 4), Int(moved % 4))
+  expect findings_in(with_origin(log, sensor, step.0, step.1)) == findings_in(log)
 }

@@ -15,7 +15,13 @@ pub table Kind | label: Str {
 // What a sensor's readings are measured from.
 pub type Frame = shared_grid | own_origin
 
-pub data Sensor { name: Text, kind: Kind, mount: Mount, source: Source, frame: Frame = :shared_grid }
+pub data Sensor {
+  name: Text,
+  kind: Kind,
+  mount: Mount,
+  source: Source,
+  frame: Frame = :shared_grid,
+}
 
 // There's a reading for each sensor, which is where the sensor itself was, or none for a blank.
 pub data Row { time: Int, heading: F64, readings: List<Point?> }
@@ -24,15 +30,15 @@ pub data Row { time: Int, heading: F64, readings: List<Point?> }
 pub data LeftOut { count: Int, first_line: Int }
 
 // The rows are in order of time, and no two have the same time. If it `has_dates`, its times count
-// from the start of 1970 in UTC. `minute` is when the trusted minute starts, if that has been chosen.
+// from the start of 1970 in UTC. `minute` is when the trusted minute starts, if that has been
+// chosen.
 pub data Log {
   sensors: List<Sensor>,
   rows: List<Row>,
   has_dates: Bool = false,
   left_out: LeftOut? = none,
   minute: Int? = none,
-}
-  where 1 <= sensors.size <= most_sensors and rows.size >= 2
+} where 1 <= sensors.size <= most_sensors and rows.size >= 2
 
 pub fn Log.minute_start(self) -> Int { @minute else @rows[0].time }
 

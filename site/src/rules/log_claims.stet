@@ -1,8 +1,10 @@
-// What the page promises about a whole log, from its rows to the findings in its report.
+// What the page promises about a whole log, from its rows once they're lined up to the findings in
+// its report.
 import ./due { has_vote, reading_at }
 import ./findings { Finding, blames, doubt_at, findings, leaves_open }
 import ./gaps { missing, waited }
 import ./geometry { Mount, Point }
+import ./lineup { Lineup }
 import ./log { Log, Sensor, is_in_order }
 import ./replay { Instant, has_sources_of, is_judged, replay }
 import ./report { headline }
@@ -16,12 +18,14 @@ import ./vote_claims {
 
 // A listed fault names a row in which its sensor is outvoted, and sensors of two other sources
 // disagree with it.
-pub proof fn a_fault_has_two_witnesses(log: Log, tolerance: Margin, finding: Finding) {
-  require has_report(log, tolerance)
+pub proof fn a_fault_has_two_witnesses(lined: Lineup, tolerance: Margin, finding: Finding) {
+  spec log = lined.log
+
+  require has_report(lined, tolerance)
 
   spec instants = replay(log, tolerance)
 
-  require findings(instants, log.sensors.size, tolerance).has(finding)
+  require findings(instants, lined, tolerance).has(finding)
 
   claim if finding.event is :fault(fault) {
     finding.sensors == [fault.sensor]
@@ -35,13 +39,15 @@ pub proof fn a_fault_has_two_witnesses(log: Log, tolerance: Margin, finding: Fin
 }
 
 // A log of two sources has no fault and no suspect, however many sensors each source has.
-pub proof fn two_sources_single_out_nobody(log: Log, tolerance: Margin, a: Source, b: Source) {
-  require has_report(log, tolerance)
+pub proof fn two_sources_single_out_nobody(lined: Lineup, tolerance: Margin, a: Source, b: Source) {
+  spec log = lined.log
+
+  require has_report(lined, tolerance)
   require every sensor in log.sensors { sensor.source == a or sensor.source == b }
 
   spec instants = replay(log, tolerance)
-  claim every finding in findings(instants, log.sensors.size, tolerance) {
-    finding.event is :undecided(..) | :silent | :no_rows(_)
+  claim every finding in findings(instants, lined, tolerance) {
+    finding.event is :undecided(..) | :silent | :no_rows(_) | :not_lined_up(_)
   }
 
   prove every instant in instants {
@@ -53,8 +59,10 @@ pub proof fn two_sources_single_out_nobody(log: Log, tolerance: Margin, a: Sourc
 
 // In any log, nobody is outvoted in a row in which all but two sources are silent. If sensors of
 // those two disagree there, the report lists it as undecided.
-pub proof fn two_left_are_undecided(log: Log, tolerance: Margin, row: Int, a: Int, b: Int) {
-  require has_report(log, tolerance)
+pub proof fn two_left_are_undecided(lined: Lineup, tolerance: Margin, row: Int, a: Int, b: Int) {
+  spec log = lined.log
+
+  require has_report(lined, tolerance)
   require 0 <= row < log.rows.size, 0 <= a < log.sensors.size, 0 <= b < log.sensors.size
   require log.sensors[a].source != log.sensors[b].source
 
@@ -64,9 +72,7 @@ pub proof fn two_left_are_undecided(log: Log, tolerance: Margin, row: Int, a: In
 
   claim not instants[row].has(:outvoted)
   claim if disagree(instants[row], a, b, tolerance) {
-    any finding in findings(instants, log.sensors.size, tolerance) {
-      leaves_open(finding, :two_sources, row)
-    }
+    any finding in findings(instants, lined, tolerance) { leaves_open(finding, :two_sources, row) }
   }
 
   two_sources_remain(
@@ -83,8 +89,10 @@ pub proof fn two_left_are_undecided(log: Log, tolerance: Margin, row: Int, a: In
 
 // Whatever the heading has been doing, nobody is doubted in a row of new readings that are each
 // within half the tolerance of where their sensor really is.
-pub proof fn a_turn_doubts_nobody(log: Log, tolerance: Margin, row: Int, truth: Point) {
-  require has_report(log, tolerance), has_new_readings(log, row)
+pub proof fn a_turn_doubts_nobody(lined: Lineup, tolerance: Margin, row: Int, truth: Point) {
+  spec log = lined.log
+
+  require has_report(lined, tolerance), has_new_readings(log, row)
   require every sensor in 0..log.sensors.size {
     not has_vote(log.rows, sensor, row) or is_near(log, row, sensor, truth, tolerance / 2)
   }
@@ -103,14 +111,16 @@ pub proof fn a_turn_doubts_nobody(log: Log, tolerance: Margin, row: Int, truth: 
 // Nor can a turn hide a fault there. The report blames a sensor if two or more other sources have a
 // vote, and all their sensors are within the tolerance of one of them, and beyond it from this one.
 pub proof fn a_turn_hides_no_fault(
-  log: Log,
+  lined: Lineup,
   tolerance: Margin,
   row: Int,
   stray: Int,
   a: Int,
   b: Int,
 ) {
-  require has_report(log, tolerance), has_new_readings(log, row)
+  spec log = lined.log
+
+  require has_report(lined, tolerance), has_new_readings(log, row)
   require every sensor in [stray, a, b] {
     0 <= sensor < log.sensors.size and has_vote(log.rows, sensor, row)
   }
@@ -124,9 +134,7 @@ pub proof fn a_turn_hides_no_fault(
   }
 
   spec instants = replay(log, tolerance)
-  claim any finding in findings(instants, log.sensors.size, tolerance) {
-    blames(finding, stray, row)
-  }
+  claim any finding in findings(instants, lined, tolerance) { blames(finding, stray, row) }
 
   spec instant = instants[row]
   new_readings_are_exact(log, tolerance, row)
@@ -151,10 +159,12 @@ pub proof fn a_turn_hides_no_fault(
 }
 
 // Each gap is listed with its length, and nothing else is listed as one.
-pub proof fn gaps_are_listed(log: Log, tolerance: Margin, row: Int) {
-  require has_report(log, tolerance), 1 <= row < log.rows.size
+pub proof fn gaps_are_listed(lined: Lineup, tolerance: Margin, row: Int) {
+  spec log = lined.log
 
-  spec found = findings(replay(log, tolerance), log.sensors.size, tolerance)
+  require has_report(lined, tolerance), 1 <= row < log.rows.size
+
+  spec found = findings(replay(log, tolerance), lined, tolerance)
   claim missing(log.rows, row) == 0
     or any finding in found { finding.event is :no_rows(_) and finding.rows.last == row }
   claim every finding in found {
@@ -165,8 +175,10 @@ pub proof fn gaps_are_listed(log: Log, tolerance: Margin, row: Int) {
 }
 
 // Any other finding lasts for the wait after each of its rows, less whatever part of that is a gap.
-pub proof fn a_length_counts_no_gap(log: Log, tolerance: Margin, finding: Finding) {
-  require has_report(log, tolerance), finding.event is not :no_rows(_)
+pub proof fn a_length_counts_no_gap(lined: Lineup, tolerance: Margin, finding: Finding) {
+  spec log = lined.log
+
+  require has_report(lined, tolerance), finding.event is not :no_rows(_)
   require 0 <= finding.rows.first, finding.rows.last < log.rows.size
 
   spec instants = replay(log, tolerance)
@@ -181,13 +193,15 @@ pub proof fn a_length_counts_no_gap(log: Log, tolerance: Margin, finding: Findin
 // "No faults found" is never all that's said, if two voting sensors are more than the tolerance
 // apart.
 pub proof fn no_clean_report_hides_a_distance(
-  log: Log,
+  lined: Lineup,
   tolerance: Margin,
   row: Int,
   a: Fix,
   b: Fix,
 ) {
-  require has_report(log, tolerance), 0 <= row < log.rows.size
+  spec log = lined.log
+
+  require has_report(lined, tolerance), 0 <= row < log.rows.size
 
   spec instants = replay(log, tolerance)
 
@@ -198,7 +212,7 @@ pub proof fn no_clean_report_hides_a_distance(
     tolerance,
   )
 
-  spec found = findings(instants, log.sensors.size, tolerance)
+  spec found = findings(instants, lined, tolerance)
   claim if headline(found, instants) returns said and slack_note(instants, tolerance) returns note {
     said != "No faults found" or note is not none
   }
@@ -249,9 +263,9 @@ spec fn is_exactly(fix: Fix, log: Log, row: Int, sensor: Int) -> Bool {
 }
 
 // This leaves out a log that makes the code panic, as one whose rows lack a column would.
-spec fn has_report(log: Log, tolerance: Margin) -> Bool {
-  replay(log, tolerance) returns _
-    and findings(replay(log, tolerance), log.sensors.size, tolerance) returns _
+spec fn has_report(lined: Lineup, tolerance: Margin) -> Bool {
+  replay(lined.log, tolerance) returns _
+    and findings(replay(lined.log, tolerance), lined, tolerance) returns _
 }
 
 spec fn disagree(instant: Instant, a: Int, b: Int, tolerance: Margin) -> Bool {
@@ -335,7 +349,7 @@ proof fn two_sources_count(fixes: [Fix], a: Source, b: Source) {
 }
 
 proof fn new_readings_are_exact(log: Log, tolerance: Margin, row: Int) {
-  require has_report(log, tolerance), has_new_readings(log, row)
+  require replay(log, tolerance) returns _, has_new_readings(log, row)
 
   spec instant = replay(log, tolerance)[row]
   claim every sensor, sighting in instant.sightings {

@@ -1,8 +1,6 @@
-import ./findings { findings }
-import ./helpers { report_on }
+import ./helpers { findings_in, report_on }
 import ./incidents { Incident }
 import ./recorded { complaint, metres_header, offer_for, three_bad_rows, three_lines }
-import ./replay { replay }
 import ./simulator { simulate }
 import ./writing { write_log }
 
@@ -115,14 +113,14 @@ test "whatever is pasted is refused or explained, with no panic" (
   }
 
   found = read_log(text) catch _ { return }
-  expect findings(replay(found, 3000), 3, 3000).all(it => it.rows.last < found.rows.size)
+  expect findings_in(found).all(it => it.rows.last < found.rows.size)
 }
 
 test "a sensor that's already outvoted can jump right across the grid" {
   rows = "0,0,0,0,0,0,9,0\n1,0,0,0,0,0,9,0\n2,0,0,0,0,0,1e8,0\n3,0,0,0,0,0,1e8,5e6"
   sensors = "sensor,A,wire,0,0\nsensor,B,wire,0,0\nsensor,C,wire,0,0"
   found = read_log("{sensors}\ntime,heading,A north,A east,B north,B east,C north,C east\n{rows}")
-  expect findings(replay(found, 3000), 3, 3000).map(it => it.rows.first) == [0, 2]
+  expect findings_in(found).map(it => it.rows.first) == [0, 2]
 }
 
 type SourceName = unnamed | sky | capital_sky | sea

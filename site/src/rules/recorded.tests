@@ -1,9 +1,11 @@
 // Builds the text of a log as a ship might have recorded it, for the tests of reading one.
 import ./reading { Offer, read_log }
 
-pub const three_lines = "sensor, GPS, satellite, 0, 0\nsensor, Sonar, acoustic, 0, 0\nsensor, Wire, wire, 0, 0"
+pub const three_lines =
+  "sensor, GPS, satellite, 0, 0\nsensor, Sonar, acoustic, 0, 0\nsensor, Wire, wire, 0, 0"
 
-pub const metres_header = "time, heading, GPS north, GPS east, Sonar north, Sonar east, Wire north, Wire east"
+pub const metres_header =
+  "time, heading, GPS north, GPS east, Sonar north, Sonar east, Wire north, Wire east"
 
 // A row for each second from 0 to 179. `cells` gives all that follows its time.
 pub fn text_of(top: Str, cells: fn(Int) -> Text) -> Text {

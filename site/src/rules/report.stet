@@ -2,8 +2,9 @@
 import ./calendar { Calendar, calendar_of }
 import ./faults { Fault }
 import ./findings { Finding }
-import ./geometry { metres }
-import ./log { LeftOut, Log, Sensor, source_letter }
+import ./geometry { Point, metres }
+import ./lineup { Lineup, Refusal, anchors_of }
+import ./log { LeftOut, Sensor, source_letter }
 import ./replay { Instant }
 import ./slack_note { SlackNote, slack_note }
 import ./units { clock, direction, distance, period }
@@ -16,8 +17,13 @@ pub fn headline(found: [Finding], instants: [Instant]) -> Text {
   }
 
   faults = found.count(it => it.event is :fault(_))
-  open =
-    found.count(it => it.event is :undecided(..) | :maybe_frozen | :voted_stuck(_) | :no_rows(_))
+  open = found.count(
+    it => it.event is :undecided(..)
+      | :maybe_frozen
+      | :voted_stuck(_)
+      | :no_rows(_)
+      | :not_lined_up(_)
+  )
   blame = if faults == 0 {
     "No sensor is blamed"
   } else {
@@ -41,11 +47,36 @@ pub fn note_text(note: SlackNote, instants: [Instant], calendar: Calendar) -> Te
 }
 
 // What was done to the log before the vote.
-pub fn warnings(log: Log) -> List<Text> {
-  LeftOut { count, first_line } = log.left_out else return []
-  if count == 1 { return ["1 row was left out, at line {first_line}."] }
-  ["{count} rows were left out, the first at line {first_line}."]
+pub fn warnings(lined: Lineup) -> List<Text> {
+  var said = List<Text>()
+  if lined.needs_minute() { said.push(minute_text(lined)) }
+  for sensor, lining in lined.linings {
+    if lining is :shifted(step) { said.push(shift_text(lined.log.sensors[sensor], step)) }
+  }
+
+  if lined.log.left_out is some(rows) { said.push(left_out_text(rows)) }
+  said
 }
+
+fn minute_text(lined: Lineup) -> Text {
+  sensors = lined.log.sensors
+  minute = "the minute from {calendar_of(lined.log).when(lined.log.minute_start())}"
+  shifted = List.filled_by(sensors.size, i => i).filter(i => lined.linings[i] is :shifted(_))
+  if shifted.is_empty() { return "No sensor could be lined up in {minute}." }
+  verb = if shifted.size == 1 { "was" } else { "were" }
+  "{wording.names(sensors, shifted)} {verb} lined up in {minute}, against {anchor_names(sensors)}. An error already present then can't be seen."
+}
+
+fn shift_text(sensor: Sensor, step: Point) -> Text {
+  "{sensor.name} is shifted {metres(step.north)} m north and {metres(step.east)} m east."
+}
+
+fn left_out_text(rows: LeftOut) -> Text {
+  if rows.count == 1 { return "1 row was left out, at line {rows.first_line}." }
+  "{rows.count} rows were left out, the first at line {rows.first_line}."
+}
+
+fn anchor_names(sensors: [Sensor]) -> Text { wording.names(sensors, anchors_of(sensors)) }
 
 pub fn account(finding: Finding, sensors: [Sensor], instants: [Instant]) -> Text {
   match finding.event {
@@ -65,6 +96,15 @@ pub fn account(finding: Finding, sensors: [Sensor], instants: [Instant]) -> Text
     :voted_stuck(_) => "Its reading had stopped changing when it helped to outvote another sensor, and so had those of all that voted with it."
     :silent => "It gave no readings, so it had no part in the vote."
     :no_rows(_) => "The log has no rows here, so no sensor was seen to be right or wrong."
+    :not_lined_up(why) => "{refusal_account(why, anchor_names(sensors))} So it has no vote anywhere. Choose another minute: pick its start, and then Line up here."
+  }
+}
+
+fn refusal_account(why: Refusal, anchors: Str) -> Text {
+  match why {
+    :never_beside => "It never votes beside {anchors} in the trusted minute."
+    :anchors_differ => "The anchors, {anchors}, disagree in the trusted minute."
+    :disagrees(agreeing, beside) => "Once shifted, it agrees with {anchors} in only {agreeing} of {beside} rows of the trusted minute, and it takes nine in ten."
   }
 }
 
@@ -82,13 +122,13 @@ fn fault_account(fault: Fault) -> Text {
 // The whole report, with the settings that it depends on, as plain text.
 pub fn write_report(
   title: Str,
-  log: Log,
+  lined: Lineup,
   instants: [Instant],
   found: [Finding],
   tolerance: Margin,
 ) -> Text {
-  sensors = log.sensors
-  calendar = calendar_of(log)
+  sensors = lined.log.sensors
+  calendar = calendar_of(lined.log)
   var lines: List<Text> = [
     "Position reference report: {title}",
     "{calendar.extent()}, with a tolerance of {metres(tolerance)} m",
@@ -100,7 +140,7 @@ pub fn write_report(
     lines.push(note_text(note, instants, calendar))
   }
 
-  lines += warnings(log)
+  lines += warnings(lined)
   for finding in found {
     who = if finding.sensors.is_empty() {
       ""

@@ -1,11 +1,11 @@
-import ./findings { findings }
-import ./helpers { north, steady_log, tolerance }
+import ./helpers { findings_in, north, steady_log, tolerance }
+import ./lineup { line_up }
 import ./replay { replay }
 
 fn report_on(seconds: Size, place: fn(Int, Int) -> F64?) -> List<Text> {
   log = steady_log(seconds, (i, at) => place(i, at).map(north))
   instants = replay(log, tolerance)
-  write_report("Trial", log, instants, findings(instants, 3, tolerance), tolerance)
+  write_report("Trial", line_up(log, tolerance), instants, findings_in(log), tolerance)
     .lines()
     .map(line => Text(line))
 }

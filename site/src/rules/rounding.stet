@@ -1,6 +1,7 @@
 // Readings in whole metres seem to move against each other, though the sensors haven't. This says
 // how much of a movement may be no more than that.
 import ./geometry { Point, metre }
+import ./log { Log }
 import ./replay { Instant }
 import ./vote { Source }
 
@@ -8,15 +9,11 @@ import ./vote { Source }
 // there by chance.
 pub type Precision = whole | decimal | unknown
 
-pub fn precision(instants: [Instant], sensor: Int) -> Precision {
-  var found = Precision.unknown
-  for instant in instants {
-    it = instant.sightings[sensor] else continue
-    if it.reading.north % metre != 0 or it.reading.east % metre != 0 { return :decimal }
-    if it.has_changed { found = :whole }
-  }
-
-  found
+// This goes by the readings as they were recorded, since a shift gives whole ones decimals.
+pub fn precision(recorded: Log, sensor: Int) -> Precision {
+  readings = recorded.rows.filter_map(row => row.readings[sensor])
+  if readings.any(it => it.north % metre != 0 or it.east % metre != 0) { return :decimal }
+  if readings.any(it => it != readings[0]) { :whole } else { :unknown }
 }
 
 // How far rounding can move a source against a sensor during a run, both north and east. It's a

@@ -1,19 +1,6 @@
 import ./geometry { Mount, Point }
-import ./helpers { centered_log, labels, log_of, mount_at, three_sensors }
+import ./helpers { centered_log, labels, log_of, mount_at, rounded, three_sensors }
 import ./log { Log }
-
-// The log with these sensors' readings rounded to whole metres.
-fn rounded(take log: Log, sensors: [Int]) -> Log {
-  for edit row in log.rows {
-    for i in sensors {
-      row.readings[i] = row.readings[i].map(
-        it => Point.from_metres((F64(it.north) / 1000.0).round(), (F64(it.east) / 1000.0).round())
-      )
-    }
-  }
-
-  log
-}
 
 // Two minutes in which the ship turns about `pivot`, which stays at `spot`.
 fn turning(pivot: Mount, spot: Point, heading: fn(Int) -> F64) -> Log {

@@ -1,14 +1,15 @@
 // Finds the step from a sensor's own origin to the anchors' grid.
 //
-// An old reading is behind a ship that turns or travels, and a shift that took in that lag would make
-// the sensor look wrong for the rest of the log. So two sensors are compared as of the same instant.
+// An old reading is behind a ship that turns or travels, and a shift that took in that lag would
+// make the sensor look wrong for the rest of the log. So two sensors are compared as of the same
+// instant.
 import ./geometry { Point, mean }
 import ./log { Log, Row }
 import ./track { Placed }
 import ./vote { every_source }
 
-// The step from the sensor to an anchor. `slack` is how far out of date that may be, and `age` is the
-// time between the two readings.
+// The step from the sensor to an anchor. `slack` is how far out of date that may be, and `age` is
+// the time between the two readings.
 data Difference { step: Point, slack: Int, age: Int }
 
 // The median difference in these rows, or none if the sensor never votes beside an anchor in them.
@@ -44,11 +45,15 @@ fn from_anchors(
   anchors: [Int],
   at: Int,
 ) -> Difference? {
-  average(every_source.filter_map(source => average(
-    anchors
-      .filter(anchor => log.sensors[anchor].source == source)
-      .filter_map(anchor => difference(log.rows, tracks[sensor], tracks[anchor], at))
-  )))
+  average(
+    every_source.filter_map(
+      source => average(
+        anchors
+          .filter(anchor => log.sensors[anchor].source == source)
+          .filter_map(anchor => difference(log.rows, tracks[sensor], tracks[anchor], at))
+      )
+    )
+  )
 }
 
 // It's worked out from the first, so that how it's rounded doesn't depend on where an origin is.

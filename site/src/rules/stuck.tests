@@ -2,6 +2,7 @@ import ./findings { Finding, findings }
 import ./helpers {
   centered_log, labels, log_of, north, report_on, sensors_on, three_sensors, tolerance,
 }
+import ./lineup { line_up }
 import ./log { Log, Sensor }
 import ./replay { replay }
 import ./report { write_report }
@@ -92,7 +93,7 @@ test "a reading that's already listed as a freeze or a possible one isn't listed
 test "a stuck sensor's caption starts after its own fault's, so that both can be read" {
   log = centered_log(90, (i, at) => if at >= [90, 20, 40][i] { 9.0 } else { 0.0 })
   instants = replay(log, tolerance)
-  sonar = findings(instants, 3, tolerance).filter(it => it.sensors == [1])
+  sonar = findings(instants, line_up(log, tolerance), tolerance).filter(it => it.sensors == [1])
   expect sonar.map(it => (it.rows.first, it.rows.last)) == [(20, 39), (20, 89)]
   expect sonar.map(it => it.witnessed_rows(instants).first) == [20, 40]
 }
@@ -174,7 +175,7 @@ test "the report says so just when a sensor is blamed on the word of stuck senso
   sensors = sensors_on(sources)
   log = log_of(sensors, row_count, _ => 0.0, (i, at) => columns[i][at].map(north))
   instants = replay(log, tolerance)
-  found = findings(instants, sensors.size, tolerance)
+  found = findings(instants, line_up(log, tolerance), tolerance)
   var suspected = Set<(Int, Int, Int)>()
   for finding in found {
     :fault(fault) = finding.event else continue
@@ -189,7 +190,7 @@ test "the report says so just when a sensor is blamed on the word of stuck senso
       }
     }
 
-    text = write_report("", log, instants, [finding], tolerance)
+    text = write_report("", line_up(log, tolerance), instants, [finding], tolerance)
     if named.size == 0 {
       expect not text.contains("may have frozen")
     } else {

@@ -1,5 +1,6 @@
-import ./findings
-import ./helpers { labels, log_of, mount_at, north, sensors_on, three_sensors, tolerance }
+import ./helpers {
+  findings_in, labels, log_of, mount_at, north, sensors_on, three_sensors, tolerance,
+}
 import ./log { Sensor }
 import ./replay { replay }
 
@@ -20,7 +21,7 @@ fn spinning(mount: Mount, rate: F64, error: fn(Int) -> F64) -> Log {
 test "a turn doesn't hide a jump among readings that never change" {
   log = spinning(Mount {}, each(0.0, 1.0), at => if at >= 30 { 9.0 } else { 0.0 })
   expect labels(log) == ["S2 Jumped 30-89"]
-  expect findings.findings(replay(log, tolerance), 3, tolerance)[0].size() == 9000
+  expect findings_in(log)[0].size() == 9000
 }
 
 type Place = Int where -35 <= it <= 35

@@ -17,6 +17,7 @@ pub fn label(finding: Finding) -> Str {
     :maybe_frozen | :voted_stuck(_) => "May have frozen"
     :silent => "Silent"
     :no_rows(_) => "No rows"
+    :not_lined_up(_) => "Not lined up"
   }
 }
 
@@ -24,7 +25,8 @@ pub fn label(finding: Finding) -> Str {
 pub fn tone(finding: Finding) -> Literal {
   match finding.event {
     :fault(_) => "tone-outvoted"
-    :undecided(..) | :maybe_frozen | :voted_stuck(_) | :no_rows(_) => "tone-undecided"
+    :undecided(..) | :maybe_frozen | :voted_stuck(_) | :no_rows(_) | :not_lined_up(_) =>
+      "tone-undecided"
     :silent => "tone-silent"
   }
 }

@@ -24,7 +24,10 @@ pub fn write_log(log: Log) -> Text {
   }
 
   is_one_day = log.rows.all(row => row.time < day)
-  if log.minute is some(start) { out.write_row(["minute", time_cell(start, log.has_dates, is_one_day)]) }
+  if log.minute is some(start) {
+    out.write_row(["minute", time_cell(start, log.has_dates, is_one_day)])
+  }
+
   if log.left_out is some(it) { out.write_row(["left out", "{it.count}", "{it.first_line}"]) }
   titles = log.sensors.flat_map(sensor => ["{sensor.name} north", "{sensor.name} east"])
   out.write_row(["time", "heading"] + titles)

@@ -41,7 +41,7 @@ pub view Report() {
   if session.calendar.has_dates {
     <p class="hint dates">"The log runs from {session.calendar.extent()}."</p>
   }
-  for i, warning in report.warnings(session.log) key i { <p class="warning">{warning}</p> }
+  for i, warning in report.warnings(session.lined) key i { <p class="warning">{warning}</p> }
   <data_table.Table table={@table} label="Findings" empty="Nothing to report.">
     view cell(it, field) { <Cell entry={it} field={field}/> }
   </data_table.Table>
@@ -100,7 +100,7 @@ fn show(finding: Finding) {
 
 fn download() {
   text = report.write_report(
-    session.title, session.log, session.instants, session.found, session.tolerance,
+    session.title, session.lined, session.instants, session.found, session.tolerance,
   )
   Files.download(File([text], "position-report.txt"))
 }
