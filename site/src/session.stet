@@ -13,12 +13,13 @@ import ./rules/slack_note { slack_note }
 import ./rules/vote { Margin, Source }
 import ./viewport
 
-// The person's own log. It's kept, with any changes to its sensors, while they look at a
+// The person's own log. It's kept, with any changes to its settings, while they look at a
 // simulation.
 pub data OwnLog { name: Text, log: Log }
 
 pub var own: OwnLog? = none
 var own_sensors: List<Sensor> = []
+var own_minute: Int? = none
 
 // This is none while their own log is open.
 pub var incident: Incident? = Incident.bad_night
@@ -27,13 +28,14 @@ pub var incident: Incident? = Incident.bad_night
 const given_plans = Incident.all.map(incidents.plan)
 var plans = given_plans
 var simulated_sensors = Incident.all.map(_ => simulator.sensors)
+var simulated_minutes: List<Int?> = Incident.all.map(_ => none)
 
 live shown = Int(@incident else Incident.bad_night)
 pub live plan = @plans[@shown]
 
 // Whether a reload would lose anything.
 pub live has_work =
-  @own is not none or @plans != given_plans or @simulated_sensors.any(it => it != simulator.sensors)
+  @own is not none or @plans != given_plans or @simulated_sensors.any(it => it != simulator.sensors) or @simulated_minutes.any(it => it is not none)
 
 pub var tolerance: Margin = 3000
 
@@ -45,12 +47,13 @@ live recorded = if @is_simulated {
 
 // These start as the log's own. Changing them changes the vote, and never the readings.
 pub live sensors = if @is_simulated { @simulated_sensors[@shown] } else { @own_sensors }
+live minute = if @is_simulated { @simulated_minutes[@shown] } else { @own_minute }
 
 pub live is_simulated = @incident is not none
 pub live title = @incident.map(it => Text(it.title)) else @own?.name else ""
 pub live is_plan_changed = @is_simulated and @plan != given_plans[@shown]
-pub live are_sensors_changed = @sensors != @recorded.sensors
-pub live log = Log { ..@recorded, sensors: @sensors }
+pub live are_settings_changed = @sensors != @recorded.sensors or @minute != @recorded.minute
+pub live log = Log { ..@recorded, sensors: @sensors, minute: @minute }
 pub live calendar = calendar_of(@recorded)
 pub live times = @recorded.rows.map(row => row.time)
 pub live lined = line_up(@log, @tolerance)
@@ -69,7 +72,7 @@ pub fn choose(chosen: Incident?) {
 }
 
 pub fn open(opened: OwnLog) {
-  (@own, @own_sensors) = (opened, opened.log.sensors)
+  (@own, @own_sensors, @own_minute) = (opened, opened.log.sensors, opened.log.minute)
   choose(none)
 }
 
@@ -93,8 +96,17 @@ pub fn set_source(index: Int, source: Source) {
   set_sensor(index, Sensor { ..@sensors[index], source })
 }
 
-pub fn restore_sensors() {
+pub fn set_own_origin(index: Int, has_one: Bool) {
+  set_sensor(index, Sensor { ..@sensors[index], frame: if has_one { :own_origin } else { :shared_grid } })
+}
+
+pub fn set_minute(start: Int?) {
+  if @is_simulated { @simulated_minutes[@shown] = start } else { @own_minute = start }
+}
+
+pub fn restore_settings() {
   for index, sensor in copy @recorded.sensors { set_sensor(index, sensor) }
+  set_minute(@recorded.minute)
 }
 
 fn set_sensor(index: Int, sensor: Sensor) {

@@ -103,6 +103,12 @@ pub fn show_each_vote() {
   show(@instant.time - length / 2, length)
 }
 
+// The picked instant is pinned, or the new findings could move it.
+pub fn line_up_here() {
+  @asked_time = @instant.time
+  session.set_minute(@instant.time)
+}
+
 // Shows a finding with some room on each side, and picks the instant that tells most about it.
 pub fn show_finding(finding: Finding) {
   (from, to) = (session.times[finding.rows.first], session.times[finding.rows.last])

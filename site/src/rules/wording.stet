@@ -1,5 +1,6 @@
 // What the page says about a vote or a finding.
 import ./findings { Doubt, Finding, doubt_at }
+import ./lineup { Lineup }
 import ./log { Sensor }
 import ./replay { Instant }
 import ./units { distance, listed }
@@ -54,7 +55,7 @@ pub table standing_word(standing: Standing) -> Str {
 }
 
 // A heading and a sentence that say how one vote went.
-pub fn verdict(instant: Instant, sensors: [Sensor], tolerance: Margin) -> (Text, Text) {
+pub fn verdict(instant: Instant, lined: Lineup, tolerance: Margin) -> (Text, Text) {
   sources = instant.source_count()
   if doubt_at(instant) is some(doubt) {
     return ("Can't be decided", reason(doubt, instant.widest_gap()))
@@ -65,7 +66,7 @@ pub fn verdict(instant: Instant, sensors: [Sensor], tolerance: Margin) -> (Text,
       blamed = instant.sensors_that_are(:outvoted)
       (verb, pronoun) = if blamed.size == 1 { ("is", "it") } else { ("are", "them") }
       (
-        "{names(sensors, blamed)} {verb} outvoted",
+        "{names(lined.log.sensors, blamed)} {verb} outvoted",
         "{instant.majority(tolerance)} of the {sources} sources agree on a position more than {distance(tolerance)} from {pronoun}.",
       )
     }
@@ -74,6 +75,8 @@ pub fn verdict(instant: Instant, sensors: [Sensor], tolerance: Margin) -> (Text,
       agreement(instant, tolerance),
     )
     _ if sources == 1 => ("Only one source", "There's nothing independent to check it against.")
+    _ if lined.linings.any(it => it is :refused(_)) =>
+      ("No votes", "Every sensor is either silent or not lined up.")
     else => ("No readings", "Every sensor is silent.")
   }
 }

@@ -1,5 +1,6 @@
 import ./geometry { Point }
 import ./helpers { log_of, north, sensors_on, tolerance }
+import ./lineup { line_up }
 import ./replay { replay }
 
 // What's said of each row, when readings never change but for a jump, and the bow yaws.
@@ -11,7 +12,8 @@ fn verdicts(yaw: F64, jump: F64) -> List<Text> {
     at => yaw * (F64(at) / 3.0).sin(),
     (i, at) => if i == 2 and at >= 30 { north(jump) } else { Point {} },
   )
-  replay(log, tolerance).map(instant => verdict(instant, sensors, tolerance).1)
+  lined = line_up(log, tolerance)
+  replay(log, tolerance).map(instant => verdict(instant, lined, tolerance).1)
 }
 
 test "sensors that only agree by their slack aren't said to be within the tolerance" {

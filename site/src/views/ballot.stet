@@ -9,7 +9,7 @@ import ../viewport
 import ./marks { SensorName }
 
 pub view Ballot() {
-  live verdict = wording.verdict(viewport.instant, session.sensors, session.tolerance)
+  live verdict = wording.verdict(viewport.instant, session.lined, session.tolerance)
   live sources = every_source.filter(source => session.sensors.any(it => it.source == source))
 
   <div class="verdict tone-{viewport.instant.verdict().name}">
@@ -54,6 +54,8 @@ view Member(sensor: Int) {
       <strong class="tone-{sighting.standing.name}">
         {wording.standing_word(sighting.standing)}
       </strong>
+    } else if session.lined.is_refused(sensor) {
+      <strong class="tone-undecided">"Not lined up"</strong>
     } else {
       <strong class="tone-silent">"Silent"</strong>
     }

@@ -1,4 +1,5 @@
-// The settings that the vote depends on: where each sensor is, its source, and the tolerance.
+// The settings that the vote depends on: where each sensor is, its source and origin, and the
+// tolerance.
 import ../rules/geometry { Mount, metres, millimetres }
 import ../rules/log { Sensor, source_letter }
 import ../rules/reading { farthest_mount }
@@ -17,12 +18,13 @@ pub view Sensors() {
   <footer>
     <p class="hint">
       "Mounting places are in metres from the reference point, so aft and port are negative. "
-      "Sensors with the same source get one vote between them."
+      "Sensors with the same source get one vote between them. "
+      "One with its own origin is lined up with the anchors in the trusted minute."
     </p>
     <button
       class="small"
-      disabled={not session.are_sensors_changed}
-      on.click={session.restore_sensors()}
+      disabled={not session.are_settings_changed}
+      on.click={session.restore_settings()}
     >
       "Restore the log's settings"
     </button>
@@ -55,6 +57,16 @@ view SensorCard(index: Int, sensor: Sensor) {
           <option value="{source}">{source_choice(index, source)}</option>
         }
       </select>
+    </label>
+    <label class="origin">
+      <input
+        type="checkbox"
+        role="switch"
+        aria-label="{sensor.name}: Own origin"
+        checked={sensor.frame == :own_origin}
+        on.change={session.set_own_origin(index, checked)}
+      />
+      "Own origin"
     </label>
   </fieldset>
 }

@@ -12,6 +12,18 @@ footer { justify-content: space-between; margin-top: 0.6rem }
 
 .scrubber { position: absolute; inset: 1.6rem 0 1.4rem; cursor: col-resize; touch-action: pan-y; user-select: none }
 
+.minute {
+  position: absolute;
+  inset-block: 1.6rem 1.4rem;
+  border-inline: 1px dashed var(--primary-text);
+  background: color-mix(in srgb, var(--primary-text) 7%, transparent);
+  color: var(--primary-text);
+  font-size: 0.7rem;
+}
+
+.minute span { position: absolute; top: 0.1rem; left: 0.5rem; white-space: nowrap }
+.minute.late span { left: auto; right: 0.5rem }
+
 .cursor {
   position: absolute;
   inset-block: 0;

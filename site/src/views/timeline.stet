@@ -4,6 +4,7 @@ import extra/gestures
 import ../chart/axis { time_ticks }
 import ../chart/shapes
 import ../commands
+import ../rules/log { trusted_time }
 import ../rules/replay { Verdict }
 import ../rules/units
 import ../session
@@ -32,6 +33,7 @@ pub view Timeline() {
       <plots.Position/>
       <plots.Heading/>
       <TimeAxis/>
+      if session.lined.needs_minute() { <TrustedMinute/> }
       <Scrubber/>
     </div>
     <Overview/>
@@ -73,6 +75,15 @@ view Toolbar() {
     />
     <button class="small" on.click={viewport.show_each_vote()}>"Each vote"</button>
     <button class="small" disabled={@is_whole} on.click={viewport.show_all()}>"Whole log"</button>
+    if session.lined.needs_minute() {
+      <button
+        class="small"
+        data-tip="Start the trusted minute at the picked instant"
+        on.click={viewport.line_up_here()}
+      >
+        "Line up here"
+      </button>
+    }
     <p class="hint in-view">"{units.period(viewport.span.length())} in view"</p>
     <Tolerance/>
   </div>
@@ -84,6 +95,23 @@ view TimeAxis() {
       <span style.left="{100.0 * viewport.span.share(time)}%">{units.clock(time)}</span>
     }
   </div>
+}
+
+// Its name runs toward whichever side has more room, since a minute can be very narrow.
+view TrustedMinute() {
+  start = session.log.minute_start()
+  (left, right) = (max(0.0, viewport.span.share(start)), min(1.0, viewport.span.share(start + trusted_time)))
+
+  if left <= right {
+    <div
+      class="minute"
+      class.late={left > 0.5}
+      style.left="{100.0 * left}%"
+      style.right="{100.0 - 100.0 * right}%"
+    >
+      <span>"Trusted minute"</span>
+    </div>
+  }
 }
 
 // A clear layer over the charts, which takes the pointer and the arrow keys.
