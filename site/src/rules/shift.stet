@@ -3,10 +3,13 @@
 // An old reading is behind a ship that turns or travels, and a shift that took in that lag would
 // make the sensor look wrong for the rest of the log. So two sensors are compared as of the same
 // instant.
-import ./geometry { Point, mean }
+import ./geometry { Point, mean, metres, turn_between }
 import ./log { Log, Row }
 import ./track { Placed }
-import ./vote { every_source }
+import ./vote { Fix, every_source }
+
+// This is in metres from the reference point.
+const farthest_pivot = 100.0
 
 // The step from the sensor to an anchor. `slack` is how far out of date that may be, and `age` is
 // the time between the two readings.
@@ -66,17 +69,51 @@ fn average(all: [Difference]) -> Difference? {
   }
 }
 
-// Of the two readings that vote in this row, it goes back to when the older was taken.
+// It goes back to when the older of this row's two readings was taken, or else the newer. If
+// neither sensor has a reading on each side of the other's, there's only how they stand.
 fn difference(rows: [Row], own: [Placed?], anchor: [Placed?], at: Int) -> Difference? {
-  older = min(try own[at]?.taken, try anchor[at]?.taken)
-  as_they_stand(rows, own, anchor, older) else as_they_stand(rows, own, anchor, at)
+  (from, to) = (try own[at], try anchor[at])
+  age = (rows[to.taken].time - rows[from.taken].time).abs()
+  for row in [from.taken, to.taken].sorted() {
+    start = fix_at(rows, own, row) else continue
+    end = fix_at(rows, anchor, row) else continue
+    return between(start, end, if is_taken(own, row) and is_taken(anchor, row) { 0 } else { age })
+  }
+
+  between(from.fix, to.fix, age)
 }
 
-fn as_they_stand(rows: [Row], own: [Placed?], anchor: [Placed?], at: Int) -> Difference? {
-  (from, to) = (try own[at], try anchor[at])
-  Difference {
-    step: to.fix.position.minus(from.fix.position),
-    slack: from.fix.slack + to.fix.slack,
-    age: (rows[to.taken].time - rows[from.taken].time).abs(),
-  }
+fn between(from: Fix, to: Fix, age: Int) -> Difference {
+  Difference { step: to.position.minus(from.position), slack: from.slack + to.slack, age }
 }
+
+fn is_taken(track: [Placed?], at: Int) -> Bool { track[at]?.taken == at }
+
+// What a sensor would have given in this row, going by its readings on each side.
+fn fix_at(rows: [Row], track: [Placed?], at: Int) -> Fix? {
+  if is_taken(track, at) { return track[at]?.fix }
+  first = try (try track[..=at].last_where(it => it is not none))?.taken
+  next = try (try track[at..].first_where(it => (it?.taken else at) > at))
+  before = try track[first]?.fix
+  step = part_of(next.fix.position.minus(before.position), rows[first], rows[at], rows[next.taken])
+  Fix { ..before, position: before.position.plus(step), slack: max(before.slack, next.fix.slack) }
+}
+
+// How much of a step from the row `first` to `last` is made by the row `at`. If a turn on the spot
+// can explain the step, it follows that circle. Any other is taken to be steady travel.
+fn part_of(step: Point, first: Row, at: Row, last: Row) -> Point {
+  (so_far, whole) =
+    (turn_between(first.heading, at.heading), turn_between(first.heading, last.heading))
+  length = metres(step.length())
+  if length < farthest_pivot * chord(whole).abs() {
+    return Point.toward(
+      step.bearing() + (so_far - whole) / 2.0,
+      length * chord(so_far) / chord(whole),
+    )
+  }
+
+  Point.toward(step.bearing(), length * F64(at.time - first.time) / F64(last.time - first.time))
+}
+
+// How far a turn moves a point that's a metre from the pivot.
+fn chord(turn: F64) -> F64 { 2.0 * (turn / 2.0).to_radians().sin() }

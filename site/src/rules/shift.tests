@@ -1,0 +1,78 @@
+import ./geometry { Mount }
+import ./helpers { labels, log_of, mount_at, north, rounded, three_sensors, tolerance, with_origin }
+import ./lineup { line_up }
+
+// The sensor reads when the second is `phase` past a multiple of `pace`, with repeats or blanks
+// between.
+data Habit { pace: Int, phase: Int }
+
+// These rows are cut off the start, so that a first repeat can be older than the log.
+const lead = 20
+
+fn slowed(take log: Log, habits: [Habit], repeats: Bool) -> Log {
+  for i, habit in habits {
+    for at in 1..log.rows.size {
+      if at % habit.pace == habit.phase % habit.pace { continue }
+      log.rows[at].readings[i] = if repeats { log.rows[at - 1].readings[i] } else { none }
+    }
+  }
+
+  log.rows.remove_range(0, lead)
+  with_origin(with_origin(log, 1, 80, -40), 2, 5, 12)
+}
+
+// The ship turns about `pivot` from the second `start`, which may be before the log begins.
+fn turning(pivot: Mount, start: Int, rate: F64) -> Log {
+  headings = List.filled_by(140, at => (F64(max(at - start, 0)) * rate).floor_mod(360.0))
+  log_of(
+    three_sensors,
+    140,
+    at => headings[at],
+    (_, at) => Point {}.minus(mount_at(pivot, Point {}, headings[at])),
+  )
+}
+
+// How far the worse of the two shifts is from the truth, or none if either is refused.
+fn error(log: Log) -> Int? {
+  [_, :shifted(sonar), :shifted(wire)] = line_up(log, tolerance).linings else return none
+  max(
+    sonar.plus(Point.from_metres(80.0, -40.0)).length(),
+    wire.plus(Point.from_metres(5.0, 12.0)).length(),
+  )
+}
+
+test "slow sensors that never read in the same row are still lined up truly, in a turn" {
+  habits = [Habit { pace: 10, phase: 3 }, Habit { pace: 10, phase: 8 }, Habit { pace: 1, phase: 0 }]
+  log = slowed(turning(Mount { starboard: 45_000 }, 0, each(1.0, 9.0)), habits, each(true, false))
+  expect (error(log) else 9999) <= 5 and labels(log) == []
+}
+
+test "and on a ship that travels" {
+  habits = [Habit { pace: 10, phase: 3 }, Habit { pace: 10, phase: 8 }, Habit { pace: 7, phase: 0 }]
+  yaw = each(0.0, 1.0)
+  moving =
+    log_of(three_sensors, 140, at => 90.0 + yaw * (F64(at) / 3.0).sin(), (_, at) => north(F64(at)))
+  expect (error(slowed(moving, habits, false)) else 9999) <= 5
+}
+
+type Place = Int where -35_000 <= it <= 35_000
+type Pace = Int where 1 <= it <= 10
+type Rate = Int where -100 <= it <= 100
+type Start = Int where 0 <= it <= 110
+
+test "no turn on the spot makes a sensor look wrong that's lined up in it, whatever their paces" (
+  pivot: (Place, Place),
+  start: Start,
+  rate: Rate,
+  habits: ((Pace, Pace), (Pace, Pace), (Pace, Pace)),
+  repeats: Bool,
+  minute: Start,
+  is_whole: Bool,
+) {
+  exact = turning(Mount { forward: pivot.0, starboard: pivot.1 }, start, F64(rate) / 10.0)
+  all = [habits.0, habits.1, habits.2].map(((pace, phase)) => Habit { pace, phase })
+  var log = slowed(if is_whole { rounded(exact, [0, 1, 2]) } else { exact }, all, repeats)
+  log.minute = (lead + minute) * 1000
+  expect labels(log) == []
+  expect is_whole or (error(log) else 9999) <= 500
+}
