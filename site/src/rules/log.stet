@@ -1,4 +1,5 @@
 // A log, as it was recorded or simulated. Times are in milliseconds.
+import ./earth { Coordinates }
 import ./geometry { Mount, Point }
 import ./vote { Source, most_sensors }
 
@@ -13,7 +14,7 @@ pub table Kind | label: Str {
 }
 
 // What a sensor's readings are measured from.
-pub type Frame = shared_grid | own_origin
+pub type Frame = shared_grid | own_origin | degrees
 
 pub data Sensor {
   name: Text,
@@ -23,8 +24,15 @@ pub data Sensor {
   frame: Frame = :shared_grid,
 }
 
-// There's a reading for each sensor, which is where the sensor itself was, or none for a blank.
-pub data Row { time: Int, heading: F64, readings: List<Point?> }
+// There's a reading for each sensor, which is where the sensor itself was, or none for a blank. In a
+// log with a sensor in degrees, `coordinates` has an item for each sensor too, and that sensor's
+// `readings` are blank until the log is charted.
+pub data Row {
+  time: Int,
+  heading: F64,
+  readings: List<Point?>,
+  coordinates: List<Coordinates?> = [],
+}
 
 // The bad rows that a log was opened without. `first_line` is in the text that had them.
 pub data LeftOut { count: Int, first_line: Int }
@@ -39,6 +47,14 @@ pub data Log {
   left_out: LeftOut? = none,
   minute: Int? = none,
 } where 1 <= sensors.size <= most_sensors and rows.size >= 2
+
+pub fn has_degrees(sensors: [Sensor]) -> Bool { sensors.any(it => it.frame == :degrees) }
+
+// Beside a sensor in degrees, every sensor in metres has one.
+pub fn has_own_origin(sensors: [Sensor], sensor: Int) -> Bool {
+  frame = sensors[sensor].frame
+  frame == :own_origin or (frame == :shared_grid and has_degrees(sensors))
+}
 
 pub fn Log.minute_start(self) -> Int { @minute else @rows[0].time }
 

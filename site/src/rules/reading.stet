@@ -1,5 +1,5 @@
 // Reads a pasted log. It has a line for each sensor, then a header, and then a row for each
-// instant.
+// instant. The other lines that may come above the header are in README.md.
 //
 //     sensor, GPS, satellite, 26, -4, A
 //     time, heading, GPS north, GPS east
@@ -7,6 +7,7 @@
 import csv
 import time
 import unicode
+import ./earth { Coordinates, degree }
 import ./geometry { Mount, Point, farthest_place, metres, millimetres }
 import ./log { Kind, LeftOut, Log, Row, Sensor, is_in_order, is_well_formed, second }
 import ./units { day }
@@ -34,7 +35,12 @@ data Line { number: Int, cells: List<Text>, separator: csv.Separator }
 data Declared { sensor: Sensor, source: Text }
 
 // Where a sensor's two cells are in a row. A number in `missing` stands for no reading.
-data Columns { north: Int, east: Int, missing: List<F64> = [] }
+data Columns { north: Int, east: Int, is_degrees: Bool, missing: List<F64> = [] }
+
+table Angle | limit: F64 | plus: Str | minus: Str | example: Str {
+  latitude  | 90.0       | "N"       | "S"        | "5830.006N"
+  longitude | 180.0      | "E"       | "W"        | "00154.000E"
+}
 
 // What could be read below the header, and what's wrong with each of the other rows.
 data Body { rows: List<Row> = [], bad: List<Mistake> = [], has_dates: Bool = false }
@@ -52,6 +58,10 @@ pub fn read_log(text: Str) -> Log {
 
   earlier = read_left_out(above)
   var columns = find_columns(header, sensors)
+  for i, it in columns {
+    if it.is_degrees { sensors[i].frame = :degrees }
+  }
+
   for line in lines_of(above, "missing") {
     line.check_size(3, "missing, Wire, -9999")
     number = line.number_at(2, "a missing reading", F64.max_value())
@@ -238,16 +248,12 @@ fn read_sensor(line: Line) -> Sensor {
   Sensor { name: line.cells[1], kind, mount, source: 0 }
 }
 
-// Each sensor's north and east columns. Other columns are ignored, unless one looks like a reading
+// Each sensor's two columns. Other columns are ignored, unless one looks like a reading
 // from a sensor with no mounting place, since leaving that out would change the vote.
 fn find_columns(header: Line, sensors: [Sensor]) -> List<Columns> {
   claim if succeeds { result.size == sensors.size }
 
-  columns = sensors.map(sensor => Columns {
-    north: header.column("{sensor.name} north"),
-    east: header.column("{sensor.name} east"),
-  })
-
+  columns = sensors.map(sensor => header.columns_of(sensor.name))
   for at, title in header.cells {
     if header.word(at).ends_with(" north") and not columns.any(it => it.north == at) {
       fail header.mistake("The column “{title}” has no sensor line to say where it's mounted.")
@@ -255,6 +261,18 @@ fn find_columns(header: Line, sensors: [Sensor]) -> List<Columns> {
   }
 
   columns
+}
+
+// A sensor that has both kinds is read in metres.
+fn Line.columns_of(self, name: Str) -> Columns {
+  is_degrees = not (@has_column("{name} north") or @has_column("{name} east"))
+    and (@has_column("{name} latitude") or @has_column("{name} longitude"))
+  (north, east) = if is_degrees { ("latitude", "longitude") } else { ("north", "east") }
+  Columns { north: @column("{name} {north}"), east: @column("{name} {east}"), is_degrees }
+}
+
+fn Line.has_column(self, title: Str) -> Bool {
+  @cells.any(cell => unicode.name_key(cell) == unicode.name_key(title))
 }
 
 fn Line.column(self, title: Str) -> Int {
@@ -286,15 +304,53 @@ fn read_row(line: Line, header: Line, columns: [Columns], previous: Int?) -> Row
   }
 
   heading = line.number_at(1, "a heading", 360.0).floor_mod(360.0)
-  Row { time: when, heading, readings: columns.map(it => line.reading(it)) }
+  readings = columns.map(it => line.reading(it))
+  if not columns.any(it => it.is_degrees) { return Row { time: when, heading, readings } }
+  Row { time: when, heading, readings, coordinates: columns.map(it => line.coordinates(it)) }
 }
 
 fn Line.reading(self, columns: Columns) -> Point? {
-  if @is_missing(columns) { return none }
+  if columns.is_degrees or @is_missing(columns) { return none }
   Point.from_metres(
     @number_at(columns.north, "a position north", farthest_reading),
     @number_at(columns.east, "a position east", farthest_reading),
   )
+}
+
+// A receiver that has lost its fix gives 0, 0.
+fn Line.coordinates(self, columns: Columns) -> Coordinates? {
+  if not columns.is_degrees or @is_missing(columns) { return none }
+  latitude = @angle_at(columns.north, :latitude)
+  longitude = @angle_at(columns.east, :longitude)
+  if latitude == 0 and longitude == 0 { none } else { Coordinates { latitude, longitude } }
+}
+
+fn Line.angle_at(self, at: Int, angle: Angle) -> Int {
+  cell = @cells[at]
+  if cell == "" {
+    fail @mistake("Cell {at + 1} is blank, and should be a {angle.name}.")
+  }
+
+  degrees = read_number(cell) else read_with_letter(cell, angle)
+  if degrees is some(it) and it.abs() <= angle.limit {
+    return (it * F64(degree)).round().to_int_clamped()
+  }
+
+  fail @mistake(
+    "“{cell}” isn't a {angle.name}. Write signed degrees up to {angle.limit}, or degrees and minutes as in {angle.example}."
+  )
+}
+
+// It takes a digit of degrees before the two of minutes, or 58.5N would pass for 58.5 minutes.
+fn read_with_letter(cell: Str, angle: Angle) -> F64? {
+  upper = cell.upper_ascii().replace(",", ".")
+  digits = try (upper.strip_suffix(angle.plus) else upper.strip_suffix(angle.minus))?.trim()
+  whole = digits.cut('.').0
+  if whole.size < 3 or not digits.bytes.all(byte => byte is '0'..='9' | '.') { return none }
+  degrees = try whole[..whole.size - 2].parse_digits(10)
+  minutes = try read_number(digits[whole.size - 2..])
+  if minutes >= 60.0 { return none }
+  (F64(degrees) + minutes / 60.0) * if upper.ends_with(angle.minus) { -1.0 } else { 1.0 }
 }
 
 fn Line.is_missing(self, columns: Columns) -> Bool {

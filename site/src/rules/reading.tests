@@ -301,3 +301,62 @@ test "a minute that isn't in the log is refused, and so is a second one" {
   expect complaint("minute, 5\nminute, 6\n{top}5,0,1,2\n6,0,1,2")
     == "2: There's already a “minute” line."
 }
+
+const in_degrees = "sensor; A; satellite; 0; 0\ntime; heading; A latitude; A longitude\n"
+
+fn place(cells: Str) -> (F64, F64)? {
+  found = read_log("{in_degrees}0;0;{cells}\n1;0;;")
+  expect read_log(write_log(found)) == found
+  found.rows[0].coordinates[0].map(
+    it => (earth.in_degrees(it.latitude), earth.in_degrees(it.longitude))
+  )
+}
+
+test "degrees are signed, or have minutes and a letter, and 0, 0 is a blank" {
+  for cells in ["58.5001;1.9", "58,5001;+1,9", "5830.006N;00154.000E", "5830,006 n;154e"] {
+    expect place(cells) == (58.5001, 1.9)
+  }
+
+  expect place("1630.000S;17959.994W") == (-16.5, -179.9999)
+  expect place("-90;180") == (-90.0, 180.0) and place("0;0.0000001") == (0.0, 0.0000001)
+  for cells in ["0;0", "-0.0;0.000", "0000.000N;00000.000W", "NaN;nan"] {
+    expect place(cells) is none
+  }
+}
+
+test "an impossible latitude or longitude makes a bad row" {
+  for cells in [
+    "91;1", "5861.000N;1", "5860N;1", "9000.001S;1", "5830.000E;1", "-5830.000N;1", "58.5N;1",
+    "58e2N;1", "5830.0.0N;1", "N;1", ";1", "1;-180.1", "1;18000.1E", "1;00154.000N", "1;",
+  ] {
+    expect offer_for("{in_degrees}0;0;1;1\n1;0;{cells}\n2;0;1;1")?.log.left_out
+      == LeftOut { count: 1, first_line: 4 }
+  }
+
+  expect complaint("{in_degrees}0;0;91;1")
+    == "3: “91” isn't a latitude. Write signed degrees up to 90, or degrees and minutes as in 5830.006N."
+}
+
+type Latitude = Int where -90 * degree <= it <= 90 * degree
+type Longitude = Int where -180 * degree <= it <= 180 * degree
+
+test "any place is written so that it reads back the same" (
+  latitude: Latitude,
+  longitude: Longitude,
+) {
+  var found = read_log("{in_degrees}0;0;1;1\n1;0;;")
+  if latitude != 0 {
+    found.rows[0].coordinates = [Coordinates { latitude, longitude }]
+  }
+
+  expect read_log(write_log(found)) == found
+}
+
+test "a sensor with north and east ignores its degrees, and one without needs both" {
+  both = read_log("{top.trim()}, A latitude, A longitude, B latitude\n0,0,1,2,91,x,\n1,0,1,2,,,")
+  expect both == read_log("{top}0,0,1,2\n1,0,1,2")
+  expect complaint("sensor, A, wire, 0, 0\ntime, heading, A latitude")
+    == "2: The header needs a column called “A longitude”."
+  expect read_log("origin; A\nmissing; A; 999\n{in_degrees}0;0;999;999\n1;0;;")
+    == read_log("{in_degrees}0;0;;\n1;0;;")
+}

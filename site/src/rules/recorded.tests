@@ -31,3 +31,6 @@ pub fn three_bad_rows(top: Str, readings: Str) -> Text {
     else => "0, {readings}"
   })
 }
+
+pub const degrees_header =
+  "time, heading, GPS latitude, GPS longitude, Sonar north, Sonar east, Wire north, Wire east"

@@ -1,6 +1,7 @@
 // Writes a log in the form that reading.stet reads.
 import csv
 import ./calendar { date }
+import ./earth { in_degrees }
 import ./geometry { metres }
 import ./log { Log, source_letter }
 import ./units { clock, day }
@@ -29,12 +30,22 @@ pub fn write_log(log: Log) -> Text {
   }
 
   if log.left_out is some(it) { out.write_row(["left out", "{it.count}", "{it.first_line}"]) }
-  titles = log.sensors.flat_map(sensor => ["{sensor.name} north", "{sensor.name} east"])
+  titles = log.sensors.flat_map(sensor => if sensor.frame == :degrees {
+    ["{sensor.name} latitude", "{sensor.name} longitude"]
+  } else {
+    ["{sensor.name} north", "{sensor.name} east"]
+  })
   out.write_row(["time", "heading"] + titles)
   for row in log.rows {
     out.write_cell(time_cell(row.time, log.has_dates, is_one_day))
     out.write_cell("{row.heading}")
-    for reading in row.readings {
+    for sensor, reading in row.readings {
+      if row.coordinates.get(sensor) is some(some(place)) {
+        out.write_cell("{in_degrees(place.latitude)}")
+        out.write_cell("{in_degrees(place.longitude)}")
+        continue
+      }
+
       out.write_cell(reading.map(point => metres(point.north).to_fixed(3)) else "")
       out.write_cell(reading.map(point => metres(point.east).to_fixed(3)) else "")
     }
