@@ -1,7 +1,9 @@
 // Puts all of a log's sensors on one grid, by lining up those that have their own origins.
+import ./charting { chart_center, charted }
+import ./earth { Coordinates }
 import ./geometry { Point }
 import ./last_reading { voting_with }
-import ./log { Log, Row, Sensor }
+import ./log { Log, Row, Sensor, has_own_origin }
 import ./rounding { Precision, precision }
 import ./shift { shift_for }
 import ./track { Placed, track }
@@ -12,22 +14,28 @@ pub type Refusal = never_beside | anchors_differ | disagrees(agreeing: Int, besi
 
 pub type Lining = anchor | shifted(Point) | refused(Refusal)
 
-// `log` is what the vote gets. In it, a sensor that's refused has no readings.
-pub data Lineup { log: Log, linings: List<Lining>, precisions: List<Precision> }
+// `log` is what the vote gets. In it, a sensor that's refused has no readings. If any readings were
+// in degrees, its metres are from `center`.
+pub data Lineup {
+  log: Log,
+  linings: List<Lining>,
+  precisions: List<Precision>,
+  center: Coordinates?,
+}
   where linings.size == log.sensors.size
 
-pub fn line_up(log: Log, tolerance: Margin) -> Lineup {
+pub fn line_up(recorded: Log, tolerance: Margin) -> Lineup {
+  center = chart_center(recorded)
+  log = if center is some(place) { charted(recorded, place) } else { recorded }
   linings = linings_for(log, tolerance)
-  precisions = List.filled_by(linings.size, sensor => if linings[sensor] is :refused(_) {
-    Precision.unknown
-  } else {
-    precision(log, sensor)
-  })
-
-  if linings.all(it => it == :anchor) { return Lineup { log, linings, precisions } }
+  precisions = List.filled_by(
+    linings.size,
+    sensor => if linings[sensor] is :refused(_) { Precision.unknown } else { precision(log, sensor) },
+  )
+  if linings.all(it => it == :anchor) { return Lineup { log, linings, precisions, center } }
   zero = grid_zero(log)
   rows = log.rows.map(row => Row { ..row, readings: on_grid(row.readings, linings, zero) })
-  Lineup { log: Log { ..log, rows }, linings, precisions }
+  Lineup { log: Log { ..log, rows }, linings, precisions, center }
 }
 
 pub fn Lineup.is_refused(self, sensor: Int) -> Bool { @linings[sensor] is :refused(_) }
@@ -36,7 +44,7 @@ pub fn Lineup.is_refused(self, sensor: Int) -> Bool { @linings[sensor] is :refus
 pub fn Lineup.needs_minute(self) -> Bool { @linings.any(it => it != :anchor) }
 
 pub fn anchors_of(sensors: [Sensor]) -> List<Int> {
-  found = List.filled_by(sensors.size, i => i).filter(i => sensors[i].frame != :own_origin)
+  found = List.filled_by(sensors.size, i => i).filter(i => not has_own_origin(sensors, i))
   if found.is_empty() { [0] } else { found }
 }
 

@@ -1,5 +1,6 @@
 // The findings, put into words for the report.
 import ./calendar { Calendar, calendar_of }
+import ./earth { Coordinates, in_degrees }
 import ./faults { Fault }
 import ./findings { Finding }
 import ./geometry { Point, metres }
@@ -54,6 +55,10 @@ pub fn warnings(lined: Lineup) -> List<Text> {
     if lining is :shifted(step) { said.push(shift_text(lined.log.sensors[sensor], step)) }
   }
 
+  if lined.center is some(center) and lined.linings.any(it => it is :shifted(_)) {
+    said.push(center_text(center))
+  }
+
   if lined.log.left_out is some(rows) { said.push(left_out_text(rows)) }
   said
 }
@@ -69,6 +74,11 @@ fn minute_text(lined: Lineup) -> Text {
 
 fn shift_text(sensor: Sensor, step: Point) -> Text {
   "{sensor.name} is shifted {metres(step.north)} m north and {metres(step.east)} m east."
+}
+
+fn center_text(center: Coordinates) -> Text {
+  (latitude, longitude) = (in_degrees(center.latitude), in_degrees(center.longitude))
+  "The anchors' metres are from latitude {latitude.round_to(8)} and longitude {longitude.round_to(8)}."
 }
 
 fn left_out_text(rows: LeftOut) -> Text {

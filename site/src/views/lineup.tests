@@ -1,6 +1,6 @@
 // Lining up, as it's done on the page.
 import test_tabs { BrowserTab, css, open_tab }
-import ../rules/recorded { metres_header, text_of, three_lines }
+import ../rules/recorded { degrees_header, metres_header, text_of, three_lines }
 import ./page_helpers { open_text }
 
 with test_tabs
@@ -88,4 +88,25 @@ test "a simulation's minute is work to lose, until the log's settings are restor
   if is_restored { tab.click("Restore the log's settings") }
   tab.reload()
   expect tab.browser_messages().size == if is_restored { 0 } else { 1 }
+}
+
+test "a log in degrees opens on North, is lined up in both reports, and has no switch to change" {
+  tab = open_tab("/")
+  open_text(
+    tab,
+    text_of(
+      "{three_lines}\n{degrees_header}",
+      at => "0, {if at < 100 { "58.5" } else { "58.5001" }}, 1.9, 80, -40, 5, 12",
+    ),
+  )
+  expect table(tab) == "00:01:40 | Jumped | GPS | 11.1 m | 1 min 19 s"
+  expect tab.has_text(css(".charts"), "metres north of the start")
+  warnings = tab.texts(css(".details .warning"))
+  expect warnings[0].starts_with("Sonar and Wire were lined up in the minute from 00:00:00")
+  tab.click("Download report")
+  expect tab.downloads()[0].text().contains(warnings.join("\n"))
+  tab.click("Sensors")
+  switches = ["GPS", "Sonar", "Wire"].map(name => "{name}: Own origin")
+  expect switches.map(it => tab.is_checked(it)) == [false, true, true]
+  expect switches.all(it => tab.is_disabled(it))
 }

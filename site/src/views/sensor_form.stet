@@ -1,7 +1,7 @@
 // The settings that the vote depends on: where each sensor is, its source and origin, and the
 // tolerance.
 import ../rules/geometry { Mount, metres, millimetres }
-import ../rules/log { Sensor, source_letter }
+import ../rules/log { Sensor, has_degrees, has_own_origin, source_letter }
 import ../rules/reading { farthest_mount }
 import ../rules/vote { Source }
 import ../rules/wording
@@ -20,6 +20,7 @@ pub view Sensors() {
       "Mounting places are in metres from the reference point, so aft and port are negative. "
       "Sensors with the same source get one vote between them. "
       "One with its own origin is lined up with the anchors in the trusted minute."
+      if has_degrees(session.sensors) { " Beside a sensor in degrees, every sensor in metres has one." }
     </p>
     <button
       class="small"
@@ -63,7 +64,8 @@ view SensorCard(index: Int, sensor: Sensor) {
         type="checkbox"
         role="switch"
         aria-label="{sensor.name}: Own origin"
-        checked={sensor.frame == :own_origin}
+        checked={has_own_origin(session.sensors, index)}
+        disabled={has_degrees(session.sensors)}
         on.change={session.set_own_origin(index, checked)}
       />
       "Own origin"
