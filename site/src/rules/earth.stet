@@ -55,3 +55,11 @@ pub fn chart(place: Coordinates, center: Coordinates) -> Charted {
     north: (-here.sine * apart.sin()).atan2(pole_north).to_degrees(),
   }
 }
+
+// How far this angle of latitude goes north from a place, and the same of longitude goes east.
+pub fn spacing(angle: Int, place: Coordinates) -> Point {
+  Point {
+    north: chart(Coordinates { ..place, latitude: place.latitude + angle }, place).point.length(),
+    east: chart(Coordinates { ..place, longitude: place.longitude + angle }, place).point.length(),
+  }
+}

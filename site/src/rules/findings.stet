@@ -1,7 +1,7 @@
 // Everything that the report lists: the faults, what can't be decided, the gaps, and who fell
 // silent.
 import ./faults { Fault, bridge, faults, is_founded, unchanged_run }
-import ./geometry { metre }
+import ./geometry { Point, metre }
 import ./lineup { Lineup, Refusal }
 import ./log { second }
 import ./replay { Instant }
@@ -301,7 +301,7 @@ fn is_suspicious(run: [Instant], sensor: Int, precisions: [Precision]) -> Bool {
 
 // How far another source moves, as seen from this sensor. An old reading seems to move in a turn,
 // so what its slack could explain doesn't count, and nor does the play that rounding gives.
-fn movement(instants: [Instant], sensor: Int, source: Source, play: Int) -> Int {
+fn movement(instants: [Instant], sensor: Int, source: Source, play: Point) -> Int {
   claim if instants.is_empty() { result == 0 }
 
   steps = instants.filter_map(instant => {

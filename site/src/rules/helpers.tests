@@ -1,4 +1,5 @@
 // Builds logs for tests, with its own trigonometry, so that it shares no slip with the rules.
+import ./earth { Coordinates, degree }
 import ./findings { Finding, findings }
 import ./geometry { Mount, Point }
 import ./lineup { line_up }
@@ -123,6 +124,24 @@ pub fn rounded(take log: Log, sensors: [Int]) -> Log {
         it => Point.from_metres((F64(it.north) / 1000.0).round(), (F64(it.east) / 1000.0).round())
       )
     }
+  }
+
+  log
+}
+
+// The log with a sensor in degrees, rounded to this many parts of one. The grid's origin is at this
+// latitude, and near longitude 2.
+pub fn in_rounded_degrees(take log: Log, sensor: Int, latitude: F64, parts: Int) -> Log {
+  angle = latitude.to_radians()
+  per_north = 111_132.92 - 559.82 * (2.0 * angle).cos() + 1.175 * (4.0 * angle).cos()
+  per_east = 111_412.84 * angle.cos() - 93.5 * (3.0 * angle).cos()
+  log.sensors[sensor].frame = :degrees
+  for edit row in log.rows {
+    if row.coordinates.is_empty() { row.coordinates = row.readings.map(_ => none) }
+    point = row.readings[sensor].take() else continue
+    angles = [latitude + F64(point.north) / 1000.0 / per_north, 2.0 + F64(point.east) / 1000.0 / per_east]
+      .map(it => (it * F64(parts)).round().to_int_clamped() * (degree / parts))
+    row.coordinates[sensor] = Coordinates { latitude: angles[0], longitude: angles[1] }
   }
 
   log

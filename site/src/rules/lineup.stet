@@ -30,7 +30,7 @@ pub fn line_up(recorded: Log, tolerance: Margin) -> Lineup {
   linings = linings_for(log, tolerance)
   precisions = List.filled_by(
     linings.size,
-    sensor => if linings[sensor] is :refused(_) { Precision.unknown } else { precision(log, sensor) },
+    sensor => if linings[sensor] is :refused(_) { Precision.unknown } else { precision(log, sensor, center) },
   )
   if linings.all(it => it == :anchor) { return Lineup { log, linings, precisions, center } }
   zero = grid_zero(log)

@@ -1,45 +1,66 @@
-// Readings in whole metres seem to move against each other, though the sensors haven't. This says
-// how much of a movement may be no more than that.
+// Readings in whole metres, or in degrees with few decimals, seem to move against each other,
+// though the sensors haven't. This says how much of a movement may be no more than that.
+import ./earth { Coordinates, arc_minute, degree, spacing }
 import ./geometry { Point, metre }
 import ./log { Log }
 import ./replay { Instant }
 import ./vote { Source }
 
-// A sensor is `unknown` if it only ever gives one reading, which is whole, since it may have frozen
-// there by chance.
-pub type Precision = whole | decimal | unknown
+// A `rounded` sensor's readings come in steps of this much north and east. A sensor is `unknown` if
+// it only ever gives one reading, which is whole, since it may have frozen there by chance.
+pub type Precision = rounded(Point) | decimal | unknown
+
+const whole_metres = Point { north: metre, east: metre }
+
+// These are three decimals of a minute and five of a degree. Finer steps are too small to matter.
+const coarse_angles = [arc_minute / 1000, degree / 100_000]
 
 // This goes by the readings as they were recorded, since a shift gives whole ones decimals.
-pub fn precision(recorded: Log, sensor: Int) -> Precision {
-  readings = recorded.rows.filter_map(row => row.readings[sensor])
+pub fn precision(log: Log, sensor: Int, center: Coordinates?) -> Precision {
+  if log.sensors[sensor].frame == :degrees and center is some(near) {
+    places = log.rows.filter_map(row => row.coordinates[sensor])
+    if places.is_empty() { return :unknown }
+    angle = coarse_angles.first_where(
+      step => places.all(it => it.latitude % step == 0 and it.longitude % step == 0)
+    ) else return :decimal
+    return :rounded(spacing(angle, near))
+  }
+
+  readings = log.rows.filter_map(row => row.readings[sensor])
   if readings.any(it => it.north % metre != 0 or it.east % metre != 0) { return :decimal }
-  if readings.any(it => it != readings[0]) { :whole } else { :unknown }
+  if readings.any(it => it != readings[0]) { :rounded(whole_metres) } else { :unknown }
 }
 
-// How far rounding can move a source against a sensor during a run, both north and east. It's a
-// metre for each that's rounded. A log with decimals gets this only where the ship turns.
-pub fn play(precisions: [Precision], run: [Instant], sensor: Int, source: Source) -> Int {
-  if precisions.has(:decimal) and run.all(it => it.heading == run[0].heading) { return 0 }
-  is_source_rounded = List
+// How far rounding can move a source against a sensor during a run, north and east. It's a step for
+// each that's rounded. A log with decimals gets this only where the ship turns.
+pub fn play(precisions: [Precision], run: [Instant], sensor: Int, source: Source) -> Point {
+  if precisions.has(:decimal) and run.all(it => it.heading == run[0].heading) { return Point {} }
+  steps = List
     .filled_by(precisions.size, other => other)
-    .any(
+    .filter(
       other => precisions[other] != :decimal
         and run.any(it => it.sightings[other]?.fix.source == source)
     )
-  metre * rounded_sides(precisions[sensor], is_source_rounded)
+    .map(other => precisions[other].step())
+  if steps.is_empty() and precisions[sensor] == :unknown { return Point {} }
+  precisions[sensor].step().plus(Point {
+    north: steps.map(it => it.north).max() else 0,
+    east: steps.map(it => it.east).max() else 0,
+  })
 }
 
-table rounded_sides(own: Precision, is_source_rounded: Bool) -> Int {
-  :whole or :unknown   | true  => 2
-  :decimal             | true  => 1
-  :whole               | false => 1
-  :decimal or :unknown | false => 0
+fn Precision.step(self) -> Point {
+  match self {
+    :rounded(step) => step
+    :unknown => whole_metres
+    :decimal => Point {}
+  }
 }
 
 // The length of what's left of a step, once that play is taken off.
-pub fn beyond(step: Point, allowed: Int) -> Int {
+pub fn beyond(step: Point, allowed: Point) -> Int {
   Point {
-    north: max(0, step.north.abs() - allowed),
-    east: max(0, step.east.abs() - allowed),
+    north: max(0, step.north.abs() - allowed.north),
+    east: max(0, step.east.abs() - allowed.east),
   }.length()
 }

@@ -1,5 +1,7 @@
 import ./geometry { Mount, Point }
-import ./helpers { centered_log, labels, log_of, mount_at, rounded, three_sensors }
+import ./helpers {
+  centered_log, in_rounded_degrees, labels, log_of, mount_at, rounded, three_sensors, with_origin,
+}
 import ./log { Log }
 
 // Two minutes in which the ship turns about `pivot`, which stays at `spot`.
@@ -22,6 +24,15 @@ test "a turn in whole metres casts no suspicion on the sensor that the ship turn
   expect log.rows[30].readings
     == [Point {}, Point.from_metres(-52.0, -30.0), Point.from_metres(-31.0, -6.0)]
   expect labels(log) == []
+}
+
+fn slow_down(edit log: Log, paces: [Int], repeats: Bool) {
+  for i, pace in paces {
+    for at in 1..log.rows.size {
+      if at % pace == 0 { continue }
+      log.rows[at].readings[i] = if repeats { log.rows[at - 1].readings[i] } else { none }
+    }
+  }
 }
 
 type Near = Int where -1000 <= it <= 1000
@@ -47,13 +58,7 @@ test "nor does any turn on the spot, wherever the grid's lines fall and whicheve
     at => F64(max(at - start, 0) * rate) / 10.0,
   )
   var log = rounded(exact, [0, 1, 2])
-  for i, pace in [paces.0, paces.1, paces.2] {
-    for at in 1..120 {
-      if at % pace == 0 { continue }
-      log.rows[at].readings[i] = if repeats { log.rows[at - 1].readings[i] } else { none }
-    }
-  }
-
+  slow_down(edit log, [paces.0, paces.1, paces.2], repeats)
   expect labels(log) == []
 }
 
@@ -94,4 +99,66 @@ test "a freeze in whole metres is listed once rounding can't explain it" {
   (moved, expected) = each((2, 0), (3, 1))
   log = centered_log(70, (i, at) => if i == 2 { 0.0 } else { F64(at / 50 * moved) })
   expect labels(log) == List.filled(expected, Text("Wire May have frozen 0-69"))
+}
+
+const five_decimals = 100_000
+const thousandths_of_a_minute = 60_000
+
+test "whole metres are still known for what they are once they're shifted" {
+  exact = turning(Mount { forward: 30_000 }, Point {}, at => F64(at))
+  expect labels(with_origin(with_origin(rounded(exact, [0, 1, 2]), 1, 80, -40), 2, 5, 12)) == []
+}
+
+test "a turn about a point beside a receiver in five decimals casts no suspicion on it" {
+  exact = turning(Mount { forward: each(30_250, 30_500, 30_900) }, Point {}, at => F64(at) * 2.0)
+  expect labels(in_rounded_degrees(exact, 0, each(0.0, 58.5), five_decimals)) == []
+}
+
+type Latitude = Int where -80 <= it <= 80
+type Form = decimals | whole | degrees
+
+test "nor does any turn on the spot, with the others in decimals, whole metres or degrees" (
+  off: (Near, Near),
+  is_far: Bool,
+  spot: (Near, Near),
+  start: Start,
+  rate: Rate,
+  latitude: Latitude,
+  in_minutes: Bool,
+  forms: (Form, Form),
+  paces: (Pace, Pace, Pace),
+  repeats: Bool,
+) {
+  scale = if is_far { 20 } else { 1 }
+  var log = turning(
+    Mount { forward: 30_000 + scale * off.0, starboard: scale * off.1 },
+    Point { north: spot.0, east: spot.1 },
+    at => F64(max(at - start, 0) * rate) / 10.0,
+  )
+  slow_down(edit log, [paces.0, paces.1, paces.2], repeats)
+  parts = if in_minutes { thousandths_of_a_minute } else { five_decimals }
+  for i, form in [Form.degrees, forms.0, forms.1] {
+    if form == :whole { log = rounded(log, [i]) }
+    if form == :degrees { log = in_rounded_degrees(log, i, F64(latitude), parts) }
+  }
+
+  expect labels(log) == []
+}
+
+test "a frozen receiver is listed once the others move farther than its rounding explains" {
+  (parts, moved, expected) = each(
+    (five_decimals, 1600, 0),
+    (five_decimals, 1650, 1),
+    (100 * five_decimals, 490, 0),
+    (100 * five_decimals, 510, 1),
+  )
+  var log = turning(Mount { forward: 30_000 }, Point { north: 1200 }, at => F64(at))
+  for edit row in log.rows[60..] {
+    for i in [1, 2] {
+      row.readings[i] = row.readings[i]?.plus(Point { north: moved })
+    }
+  }
+
+  expect labels(in_rounded_degrees(log, 0, 58.5, parts))
+    == List.filled(expected, Text("GPS May have frozen 0-119"))
 }
