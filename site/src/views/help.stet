@@ -44,6 +44,7 @@ pub view Help() {
           "If every sensor that outvotes another is stuck, the finding says so, and each is listed as “May have frozen”. "
           "This can warn needlessly in a log without noise, and it misses sensors that were frozen from the first row."
         </p>
+        <Forms/>
       </div>
       <div class="stack">
         <h2>"Keys"</h2>
@@ -52,4 +53,34 @@ pub view Help() {
     </div>
     <footer><button class="primary" on.click={commands.close_help()}>"Close"</button></footer>
   </dialog.Dialog>
+}
+
+view Forms() {
+  <h2>"A log as the ship recorded it"</h2>
+  <p>
+    <strong>"Latitude and longitude. "</strong>
+    "A sensor without north and east columns may have “NAME latitude” and “NAME longitude”, on WGS 84. "
+    "They're signed decimal degrees, or degrees and minutes with a letter, as in 5830.006N and 00154.000E."
+  </p>
+  <p>
+    <strong>"Own origins. "</strong>
+    "“origin, Sonar” above the header, or a switch under Sensors, says that Sonar's metres are from its own origin. "
+    "Beside a sensor in degrees, every sensor in metres has one. The rest are anchors, or the first sensor is if there's no other."
+  </p>
+  <p>
+    <strong>"The trusted minute. "</strong>
+    "Each other sensor is shifted by its median difference from the anchors in one minute, so an error already present then can't be seen. "
+    "That's the log's first minute, until Line up here starts it at the picked instant. "
+    "Unless it and the anchors then agree in nine rows in ten, it's “Not lined up”, and has no vote anywhere."
+  </p>
+  <p>
+    <strong>"Lost fixes. "</strong>
+    "A latitude and longitude that are both 0 are a blank. "
+    "“missing, Wire, -9999” above the header makes a blank of any Wire reading with that number in both cells."
+  </p>
+  <p>
+    <strong>"Bad rows. "</strong>
+    "A log with rows that can't be read is refused, with an offer to leave them out, which may make a gap. "
+    "The report counts them. A downloaded log keeps that count in a “left out” line, and a chosen minute in a “minute” line."
+  </p>
 }

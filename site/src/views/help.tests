@@ -15,3 +15,11 @@ test "on a phone, Help opens at its top" {
   tab.click("Help")
   expect 0.0 <= tab.bounding_box(css("h2", text: "How the vote works")).y <= 100.0
 }
+
+test "Help and the dialog both explain degrees, own origins, lost fixes and bad rows" {
+  tab = open_tab("/")
+  tab.click(each("Help", "Paste a log"))
+  for words in ["5830.006N", "origin, Sonar", "missing, Wire, -9999", "rows that can't be read"] {
+    expect tab.has_text(role(:dialog), words)
+  }
+}
