@@ -21,3 +21,4 @@ li + li { border-top: 1px solid var(--rule) }
 .who { display: flex; flex-wrap: wrap; align-items: center; justify-content: space-between; gap: 0 0.5rem }
 .member small { color: var(--quiet); font-size: 0.7rem }
 strong { grid-column: 3; color: var(--tone); font-weight: 600; text-align: right }
+.refused { grid-column: 2 / -1; white-space: nowrap }

@@ -55,7 +55,7 @@ view Member(sensor: Int) {
         {wording.standing_word(sighting.standing)}
       </strong>
     } else if session.lined.is_refused(sensor) {
-      <strong class="tone-undecided">"Not lined up"</strong>
+      <strong class="tone-undecided refused">"Not lined up"</strong>
     } else {
       <strong class="tone-silent">"Silent"</strong>
     }

@@ -117,7 +117,7 @@ pub view OpenDialog() {
         <button on.click={take_offer()}>
           "Leave out {offer.bad_rows.with_noun("row", "rows")}"
         </button>
-        <span class="hint">"The rest of the log can be opened, and the report will say so."</span>
+        <span class="hint">"That opens the rest, and the report says what was left out."</span>
       </div>
     }
     <footer>

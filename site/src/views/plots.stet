@@ -8,6 +8,10 @@ import ../rules/units
 import ../session
 import ../viewport
 
+pub view DisagreementCaption() {
+  <div class="caption"><h3>"Disagreement"</h3>"metres from the majority, with slack taken off"</div>
+}
+
 pub view Disagreement() {
   live gaps = for_each_sensor((instant, sensor) => instant.sightings[sensor]?.gap.map(metres))
 
@@ -20,7 +24,6 @@ pub view Disagreement() {
   live limit = metres(session.tolerance)
   live axis = Axis.around(0.0, max(extremes(@gaps).1, 1.3 * @limit), 0.0, 7.0)
 
-  <div class="caption"><h3>"Disagreement"</h3>"metres from the majority, with slack taken off"</div>
   <Plot
     name="disagreement"
     label="Each sensor's distance from a majority"

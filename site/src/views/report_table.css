@@ -1,5 +1,5 @@
 .dates { margin-bottom: 0.5rem }
-.warning { margin: 0 0 0.5rem; color: var(--undecided); font-size: 0.9rem; overflow-wrap: anywhere }
+.warning { margin: 0 0 0.15rem; color: var(--undecided); font-size: 0.9rem; overflow-wrap: anywhere }
 .onset { color: var(--primary-text); font-weight: 600 }
 
 .label {

@@ -3,6 +3,9 @@
 .timeline.long-names { --gutter: 9.5rem }
 .charts, .overview { position: relative; margin: 0 0.6rem 0 var(--gutter) }
 
+/* The cursor and the trusted minute start below the first caption, which wraps on a phone. */
+.layers { position: relative }
+
 .toolbar, footer { display: flex; flex-wrap: wrap; align-items: center; gap: 0.35rem }
 .in-view { margin-left: 0.4rem }
 footer { justify-content: space-between; margin-top: 0.6rem }
@@ -10,11 +13,11 @@ footer { justify-content: space-between; margin-top: 0.6rem }
 .time-axis { position: relative; height: 1.4rem; color: var(--quiet); font-size: 0.7rem }
 .time-axis span { position: absolute; bottom: 0; translate: -50% }
 
-.scrubber { position: absolute; inset: 1.6rem 0 1.4rem; cursor: col-resize; touch-action: pan-y; user-select: none }
+.scrubber { position: absolute; inset: 0 0 1.4rem; cursor: col-resize; touch-action: pan-y; user-select: none }
 
 .minute {
   position: absolute;
-  inset-block: 1.6rem 1.4rem;
+  inset-block: 0 1.4rem;
   border-inline: 1px dashed var(--primary-text);
   background: color-mix(in srgb, var(--primary-text) 7%, transparent);
   color: var(--primary-text);

@@ -28,13 +28,16 @@ pub view Timeline() {
   >
     <Toolbar/>
     <div class="charts">
-      <plots.Disagreement/>
-      <lanes.Lanes/>
-      <plots.Position/>
-      <plots.Heading/>
-      <TimeAxis/>
-      if session.lined.needs_minute() { <TrustedMinute/> }
-      <Scrubber/>
+      <plots.DisagreementCaption/>
+      <div class="layers">
+        <plots.Disagreement/>
+        <lanes.Lanes/>
+        <plots.Position/>
+        <plots.Heading/>
+        <TimeAxis/>
+        if session.lined.needs_minute() { <TrustedMinute/> }
+        <Scrubber/>
+      </div>
     </div>
     <Overview/>
     <footer>
@@ -100,7 +103,8 @@ view TimeAxis() {
 // Its name runs toward whichever side has more room, since a minute can be very narrow.
 view TrustedMinute() {
   start = session.log.minute_start()
-  (left, right) = (max(0.0, viewport.span.share(start)), min(1.0, viewport.span.share(start + trusted_time)))
+  (left, right) =
+    (max(0.0, viewport.span.share(start)), min(1.0, viewport.span.share(start + trusted_time)))
 
   if left <= right {
     <div
