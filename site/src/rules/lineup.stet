@@ -21,17 +21,18 @@ pub data Lineup {
   linings: List<Lining>,
   precisions: List<Precision>,
   center: Coordinates?,
-}
-  where linings.size == log.sensors.size
+} where linings.size == log.sensors.size
 
 pub fn line_up(recorded: Log, tolerance: Margin) -> Lineup {
   center = chart_center(recorded)
   log = if center is some(place) { charted(recorded, place) } else { recorded }
   linings = linings_for(log, tolerance)
-  precisions = List.filled_by(
-    linings.size,
-    sensor => if linings[sensor] is :refused(_) { Precision.unknown } else { precision(log, sensor, center) },
-  )
+  precisions = List.filled_by(linings.size, sensor => if linings[sensor] is :refused(_) {
+    Precision.unknown
+  } else {
+    precision(log, sensor, center)
+  })
+
   if linings.all(it => it == :anchor) { return Lineup { log, linings, precisions, center } }
   zero = grid_zero(log)
   rows = log.rows.map(row => Row { ..row, readings: on_grid(row.readings, linings, zero) })

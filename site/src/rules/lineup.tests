@@ -3,8 +3,10 @@ import ./helpers {
   centered_log, findings_in, labels, log_of, north, report_on, rounded, sensors_on, three_sensors,
   tolerance, with_gap, with_origin,
 }
+import ./log { Frame }
 import ./reading { read_log }
 import ./recorded { metres_header, text_of, three_lines }
+import ./writing { write_log }
 
 // Sonar and Wire have their own origins. `place` is where each truly puts the ship.
 fn three(place: fn(Int, Int) -> F64?) -> Log {
@@ -159,4 +161,55 @@ test "moving a sensor's own origin by whole metres never changes a finding" (
   for i in Int(anchors % 4)..4 { log = with_origin(log, i, 0, 0) }
   sensor = max(Int(anchors % 4), Int(moved % 4))
   expect findings_in(with_origin(log, sensor, step.0, step.1)) == findings_in(log)
+}
+
+type Cell = blank | near(i8) | lowest | highest | lost
+
+fn Cell.text(self, is_degrees: Bool) -> Text {
+  match self {
+    :blank => ","
+    :near(n) if is_degrees => "{58.5 + F64(n) / 3e6},00154.{(Int(n).abs() / 40).zero_pad(3)}E"
+    :near(n) => "{F64(n) / 30.0},{n % 2}"
+    :lowest => if is_degrees { "-90,-180" } else { "-1e8,-1e8" }
+    :highest => if is_degrees { "-58.5,-178.1" } else { "1e8,1e8" }
+    :lost => "0,0"
+  }
+}
+
+data Drawn { frame: Frame, source: u8, forward: i8 }
+
+test "any log is reported on with no panic, and its download gets the same shifts and findings" (
+  four: (Drawn, Drawn, Drawn, Drawn),
+  rows: List<(u8, u8, Cell, Cell, Cell, Cell)>,
+  picked: u8,
+) {
+  drawn = [four.0, four.1, four.2, four.3]
+  var text = "", header = "time,heading", now = 0.0
+  for i, it in drawn {
+    text.add(
+      "sensor,S{i},other,{it.forward},0\n{if it.frame == :own_origin { "origin,S{i}\n" } else { "" }}"
+    )
+    header.add(
+      if it.frame == :degrees { ",S{i} latitude,S{i} longitude" } else { ",S{i} north,S{i} east" }
+    )
+  }
+
+  text.add(header)
+  for (wait, heading, a, b, c, d) in rows {
+    now += 0.001 + (F64(wait) / 50.0).powi(3)
+    text.add("\n{now},{heading}")
+    for i, cell in [a, b, c, d] { text.add(",{cell.text(drawn[i].frame == :degrees)}") }
+  }
+
+  if rows.size < 2 { return }
+  var log = read_log(text)
+  log.minute = log.rows[picked % log.rows.size].time
+  for i, it in drawn { log.sensors[i].source = it.source % 4 }
+  expect report_on(read_log(write_log(log))) == report_on(log)
+}
+
+test "a shift doesn't depend on the sources' letters, which a download may change" {
+  log = log_of(sensors_on([0, 1, 2]), 9, _ => 0.0, (i, _) => Point { north: i % 2 })
+  swapped = Log { ..log, sensors: sensors_on([1, 0, 2]) }
+  expect linings(with_origin(swapped, 2, 0, 0)) == linings(with_origin(log, 2, 0, 0))
 }

@@ -3,7 +3,7 @@
 // An old reading is behind a ship that turns or travels, and a shift that took in that lag would
 // make the sensor look wrong for the rest of the log. So two sensors are compared as of the same
 // instant.
-import ./geometry { Point, mean, metres, turn_between }
+import ./geometry { Point, metres, turn_between }
 import ./log { Log, Row }
 import ./track { Placed }
 import ./vote { Fix, every_source }
@@ -59,11 +59,14 @@ fn from_anchors(
   )
 }
 
-// It's worked out from the first, so that how it's rounded doesn't depend on where an origin is.
+// It's always rounded down, so that it doesn't depend on where an origin is.
 fn average(all: [Difference]) -> Difference? {
-  first = try all.first()?.step
+  if all.is_empty() { return none }
   Difference {
-    step: first.plus(try mean(all.map(it => it.step.minus(first)))),
+    step: Point {
+      north: all.sum(it => it.step.north).floor_div(all.size),
+      east: all.sum(it => it.step.east).floor_div(all.size),
+    },
     slack: try all.map(it => it.slack).max(),
     age: try all.map(it => it.age).max(),
   }
