@@ -34,8 +34,10 @@ live shown = Int(@incident else Incident.bad_night)
 pub live plan = @plans[@shown]
 
 // Whether a reload would lose anything.
-pub live has_work =
-  @own is not none or @plans != given_plans or @simulated_sensors.any(it => it != simulator.sensors) or @simulated_minutes.any(it => it is not none)
+pub live has_work = @own is not none
+  or @plans != given_plans
+  or @simulated_sensors.any(it => it != simulator.sensors)
+  or @simulated_minutes.any(it => it is not none)
 
 pub var tolerance: Margin = 3000
 
@@ -97,7 +99,10 @@ pub fn set_source(index: Int, source: Source) {
 }
 
 pub fn set_own_origin(index: Int, has_one: Bool) {
-  set_sensor(index, Sensor { ..@sensors[index], frame: if has_one { :own_origin } else { :shared_grid } })
+  set_sensor(index, Sensor {
+    ..@sensors[index],
+    frame: if has_one { :own_origin } else { :shared_grid },
+  })
 }
 
 pub fn set_minute(start: Int?) {

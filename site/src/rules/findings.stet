@@ -2,7 +2,7 @@
 // silent.
 import ./faults { Fault, bridge, faults, is_founded, unchanged_run }
 import ./geometry { Point, metre }
-import ./lineup { Lineup, Refusal }
+import ./lineup { Lineup, Lining, Refusal }
 import ./log { second }
 import ./replay { Instant }
 import ./rounding { Precision }
@@ -43,6 +43,11 @@ pub fn findings(instants: [Instant], lined: Lineup, tolerance: Margin) -> List<F
   claim every doubt: Doubt { doubt == :borderline or lists_doubt(result, instants, doubt) }
   claim lists_borderline(result, result, instants)
   claim lists_gaps(result, instants)
+  claim every sensor, lining in lined.linings {
+    lining is not :refused(_) or any finding in result { is_refusal(finding, sensor, instants) }
+  }
+
+  claim every finding in result { fits_lining(finding, lined.linings) }
 
   (blamed, doubted) = blame(instants, lined.linings.size, tolerance)
   var found = blamed + gaps_in(instants)
@@ -82,6 +87,20 @@ pub spec fn has_grounds(finding: Finding, instants: [Instant], sensor_count: Int
     :no_rows(_) => is_gap_before(finding, instants, finding.rows.last)
     :undecided(..) | :silent | :not_lined_up(_) => true
   }
+}
+
+spec fn is_refusal(finding: Finding, sensor: Int, instants: [Instant]) -> Bool {
+  finding.event is :not_lined_up(_)
+    and finding.sensors == [sensor]
+    and finding.rows.first == 0
+    and finding.rows.last == instants.size - 1
+}
+
+// Only a sensor that was refused is listed as not lined up, and it's never listed as silent.
+spec fn fits_lining(finding: Finding, linings: [Lining]) -> Bool {
+  if finding.event is not :not_lined_up(_) | :silent { return true }
+  finding.sensors is [sensor]
+    and (linings.get(sensor) is some(:refused(_))) == (finding.event != :silent)
 }
 
 // Each instant at which the sensor is outvoted is in one of its faults.
@@ -218,7 +237,7 @@ fn disputes(instants: [Instant], doubt: Doubt) -> List<Finding> {
 }
 
 fn silences(instants: [Instant], sensor: Int) -> List<Finding> {
-  claim every finding in result { finding.event == :silent }
+  claim every finding in result { finding.event == :silent and finding.sensors == [sensor] }
 
   stretches_where(instants, 0, instant => instant.sightings[sensor] is none)
     .filter(rows => duration(instants, rows) >= shortest_silence)

@@ -139,8 +139,10 @@ pub fn in_rounded_degrees(take log: Log, sensor: Int, latitude: F64, parts: Int)
   for edit row in log.rows {
     if row.coordinates.is_empty() { row.coordinates = row.readings.map(_ => none) }
     point = row.readings[sensor].take() else continue
-    angles = [latitude + F64(point.north) / 1000.0 / per_north, 2.0 + F64(point.east) / 1000.0 / per_east]
-      .map(it => (it * F64(parts)).round().to_int_clamped() * (degree / parts))
+    angles = [
+      latitude + F64(point.north) / 1000.0 / per_north,
+      2.0 + F64(point.east) / 1000.0 / per_east,
+    ].map(it => (it * F64(parts)).round().to_int_clamped() * (degree / parts))
     row.coordinates[sensor] = Coordinates { latitude: angles[0], longitude: angles[1] }
   }
 

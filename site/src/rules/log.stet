@@ -24,8 +24,8 @@ pub data Sensor {
   frame: Frame = :shared_grid,
 }
 
-// There's a reading for each sensor, which is where the sensor itself was, or none for a blank. In a
-// log with a sensor in degrees, `coordinates` has an item for each sensor too, and that sensor's
+// There's a reading for each sensor, which is where the sensor itself was, or none for a blank. In
+// a log with a sensor in degrees, `coordinates` has an item for each sensor too, and that sensor's
 // `readings` are blank until the log is charted.
 pub data Row {
   time: Int,

@@ -17,7 +17,8 @@ import ./vote { most_sensors }
 pub data Mistake { line: Int, message: Text, offer: Offer? = none }
 
 // The log that could be opened, if its bad rows were left out.
-pub data Offer { bad_rows: Int, log: Log }
+pub type Offer { pub readonly bad_rows: Int, pub readonly log: Log }
+  claim is_well_formed(@log) and 1 <= @bad_rows <= (@log.left_out?.count else 0)
 
 // These are in metres. No grid is wider.
 pub const farthest_mount = metres(farthest_place)

@@ -49,6 +49,14 @@ pub fn note_text(note: SlackNote, instants: [Instant], calendar: Calendar) -> Te
 
 // What was done to the log before the vote.
 pub fn warnings(lined: Lineup) -> List<Text> {
+  claim every sensor, lining in lined.linings {
+    if lining is :shifted(step) {
+      result.has(minute_text(lined)) and result.has(shift_text(lined.log.sensors[sensor], step))
+    }
+  }
+
+  claim if lined.log.left_out is some(rows) { result.has(left_out_text(rows)) }
+
   var said = List<Text>()
   if lined.needs_minute() { said.push(minute_text(lined)) }
   for sensor, lining in lined.linings {

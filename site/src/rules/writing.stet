@@ -35,6 +35,7 @@ pub fn write_log(log: Log) -> Text {
   } else {
     ["{sensor.name} north", "{sensor.name} east"]
   })
+
   out.write_row(["time", "heading"] + titles)
   for row in log.rows {
     out.write_cell(time_cell(row.time, log.has_dates, is_one_day))

@@ -20,7 +20,9 @@ pub view Sensors() {
       "Mounting places are in metres from the reference point, so aft and port are negative. "
       "Sensors with the same source get one vote between them. "
       "One with its own origin is lined up with the anchors in the trusted minute."
-      if has_degrees(session.sensors) { " Beside a sensor in degrees, every sensor in metres has its own." }
+      if has_degrees(session.sensors) {
+        " Beside a sensor in degrees, every sensor in metres has its own."
+      }
     </p>
     <button
       class="small"
