@@ -108,7 +108,11 @@ fn part_of(step: Point, first: Row, at: Row, last: Row) -> Point {
   (so_far, whole) =
     (turn_between(first.heading, at.heading), turn_between(first.heading, last.heading))
   length = metres(step.length())
-  if length < farthest_pivot * chord(whole).abs() {
+
+  // Where the bow swings out and nearly back, the step is too short to show the circle through
+  // noise.
+  is_shown = chord(so_far).abs() <= 2.0 * chord(whole).abs()
+  if is_shown and length < farthest_pivot * chord(whole).abs() {
     return Point.toward(
       step.bearing() + (so_far - whole) / 2.0,
       length * chord(so_far) / chord(whole),

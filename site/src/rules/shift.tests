@@ -76,3 +76,16 @@ test "no turn on the spot makes a sensor look wrong that's lined up in it, whate
   expect labels(log) == []
   expect is_whole or (error(log) else 9999) <= 500
 }
+
+test "a yaw that swings out and nearly back between two readings doesn't magnify their difference" {
+  // The ship creeps 0.1 m between the GPS's readings, which are 0.1° apart. Sonar's are 3° from
+  // both.
+  log = log_of(
+    three_sensors,
+    140,
+    at => F64(at) / 100.0 + if at % 10 == 8 { 3.0 } else { 0.0 },
+    (_, at) => north(F64(at) / 100.0),
+  )
+  habits = [Habit { pace: 10, phase: 3 }, Habit { pace: 10, phase: 8 }, Habit { pace: 1, phase: 0 }]
+  expect (error(slowed(log, habits, false)) else 9999) <= 5
+}
