@@ -120,6 +120,7 @@ pub view OpenDialog() {
         <span class="hint">"That opens the rest, and the report says what was left out."</span>
       </div>
     }
+    if @problem is none { <OtherForms/> }
     <footer>
       <uploads.FileButton multiple={false} on.files={open_first(value)}>
         "Choose a file"
@@ -142,20 +143,32 @@ view Format() {
       "First, a line for each sensor: its name, its kind (satellite, acoustic, wire or other), "
       "its metres forward and to starboard, and a name for its source if it shares one."
     </dd>
-    <dt><code>"origin, Sonar"</code>" and "<code>"missing, Wire, -9999"</code></dt>
-    <dd>
-      "If need be, say that a sensor's metres are from its own origin, as they all are beside a sensor in degrees, "
-      "or that a number in both its cells is a lost fix."
-    </dd>
     <dt><code>"time, heading, GPS 1 north, GPS 1 east, …"</code></dt>
-    <dd>
-      "Then this header, with two columns for each sensor. They may be “GPS 1 latitude” and “GPS 1 longitude” instead, "
-      "on WGS 84, as in 58.5001 and -1.9, or 5830.006N and 00154.000W. Both at 0 are a blank."
-    </dd>
+    <dd>"Then this header, with two columns for each sensor."</dd>
     <dt><code>"14:00:00, 30, 6512421.8, 431185.4, …"</code></dt>
     <dd>
       "Then a row for each instant. Time is a clock time or seconds, and heading is in degrees. "
-      "A position is the sensor's own, and is blank if there's none. You can leave out rows that can't be read."
+      "A position is the sensor's own, in metres on one grid, and is blank if there's none."
+    </dd>
+  </dl>
+}
+
+// These come below the field, which has the focus, or a phone would open with the heading out of
+// view. They make way for a mistake, so that it stays beside the buttons.
+view OtherForms() {
+  <dl>
+    <dt><code>"GPS 1 latitude, GPS 1 longitude"</code></dt>
+    <dd>
+      "A sensor's columns may be in degrees instead, on WGS 84: 58.5001 and -1.9, or 5830.006N and 00154.000W. "
+      "Both at 0 are a blank."
+    </dd>
+    <dt><code>"origin, Sonar"</code></dt>
+    <dd>
+      "Above the header, this says that Sonar's metres are from its own origin. All metres are, beside a sensor in degrees."
+    </dd>
+    <dt><code>"missing, Wire, -9999"</code></dt>
+    <dd>
+      "And this makes a blank of that number in both of Wire's cells. You can also leave out rows that can't be read."
     </dd>
   </dl>
 }
