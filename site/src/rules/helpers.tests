@@ -65,6 +65,20 @@ pub fn centered_log(seconds: Size, place: fn(Int, Int) -> F64?) -> Log {
   log_of(sensors, seconds, _ => 0.0, (i, at) => place(i, at).map(north))
 }
 
+// Five minutes in which Sonar jumps for 1, 4, 5 and 40 seconds. Wire is blank from the first to the
+// last second of each pair.
+pub fn four_jumps(wire_blanks: List<(Int, Int)> = []) -> Log {
+  sensors = three_sensors.map(sensor => Sensor { ..sensor, mount: Mount {} })
+  log_of(sensors, 300, _ => 0.0, (i, at) => match (i, at) {
+    (1, 20) => Point.from_metres(0.0, 20.0)
+    (1, 60..=63) => north(-6.0)
+    (1, 110..=114) => north(7.0)
+    (1, 160..=199) => north(9.0)
+    (2, _) if wire_blanks.any(((first, last)) => first <= at <= last) => none
+    else => Point {}
+  })
+}
+
 // Sensors named S0, S1 and so on, on these sources, and all mounted at the reference point.
 pub fn sensors_on(sources: [Int]) -> List<Sensor> {
   List.filled_by(sources.size, i => Sensor {

@@ -16,9 +16,14 @@ pub fn clock(time: Int) -> Text {
   }
 }
 
+// From a second up, a length of time is given in whole seconds.
+pub fn rounded_period(length: Int) -> Int {
+  if length < second { length } else { (length + second / 2) / second * second }
+}
+
 pub fn period(length: Int) -> Text {
   if length < second { return "{F64(length) / 1000.0} s" }
-  seconds = (length + second / 2) / second
+  seconds = rounded_period(length) / second
   if seconds < 60 { return "{seconds} s" }
   if seconds >= 3600 { return "{seconds / 3600} h {seconds / 60 % 60} min" }
   if seconds % 60 == 0 { "{seconds / 60} min" } else { "{seconds / 60} min {seconds % 60} s" }

@@ -1,0 +1,20 @@
+// Which findings have a row in the report. Brief ones are only set aside once all have been found,
+// so the setting can't reach a vote, or change another finding.
+import ./findings { Finding }
+import ./log { second }
+import ./replay { Instant }
+import ./units { rounded_period }
+
+// The setting "Shortest listed", in seconds.
+pub type Shortest = Int where 0 <= it <= 600, "Enter whole seconds from 0 to 600."
+
+pub fn listed(found: [Finding], instants: [Instant], shortest: Shortest) -> List<Finding> {
+  found.filter(it => not is_brief(it, instants, shortest))
+}
+
+// It goes by the length as it's shown, so a row that says "5 s" is never taken away at 5.
+pub fn is_brief(finding: Finding, instants: [Instant], shortest: Shortest) -> Bool {
+  shortest > 0
+    and finding.event is :fault(_) | :undecided(..)
+    and rounded_period(finding.length(instants)) < shortest * second
+}

@@ -1,0 +1,76 @@
+import ./findings { Finding }
+import ./helpers { centered_log, findings_in, four_jumps, tolerance, with_gap, with_origin }
+import ./lineup { line_up }
+import ./log { Log }
+import ./replay { replay }
+import ./units { clock, period }
+import ./wording
+
+fn rows(log: Log, shortest: Shortest) -> List<Text> {
+  instants = replay(line_up(log, tolerance).log, tolerance)
+  listed(findings_in(log), instants, shortest)
+    .map(it => "{clock(it.onset(instants))} {wording.label(it)} {period(it.length(instants))}")
+}
+
+const jumps: List<Text> = [
+  "00:00:20 Jumped 1 s",
+  "00:01:00 Jumped 4 s",
+  "00:01:50 Jumped 5 s",
+  "00:02:40 Jumped 40 s",
+]
+
+test "a fault that lasted less has no row, and one that lasted exactly that long keeps it" {
+  (shortest, first) = each((0, 0), (1, 0), (2, 1), (5, 2), (6, 3), (40, 3), (41, 4), (600, 4))
+  expect rows(four_jumps(), shortest) == jumps[first..]
+}
+
+test "so does an undecided stretch" {
+  log = four_jumps(wire_blanks: [(170, 170), (185, 190)])
+  expect rows(log, 0) == jumps + ["00:02:50 Undecided 1 s", "00:03:05 Undecided 6 s"]
+  expect rows(log, 6) == [jumps[3], "00:03:05 Undecided 6 s"]
+  expect rows(log, 7) == [jumps[3]]
+}
+
+test "a silence and a gap keep their rows, however short" {
+  var log = four_jumps(wire_blanks: [(220, 231)])
+  log.rows.remove_range(260, 275)
+  others: List<Text> = ["00:03:40 Silent 12 s", "00:04:20 No rows 15 s"]
+  expect rows(log, 30) == [jumps[3]] + others
+  expect rows(log, 600) == others
+}
+
+test "so do stuck sensors, when the fault that they voted for has none" {
+  log = centered_log(120, (i, at) => F64(if i == 0 { at } else { min(at, 20) }) / 10.0)
+  expect rows(log, 0).size == 3
+  expect rows(log, 600) == List.filled(2, Text("00:00:20 May have frozen 1 min 39 s"))
+}
+
+test "and so do a still sensor, and one that isn't lined up" {
+  still = centered_log(70, (i, at) => F64(if i == 2 { min(at, 20) } else { at }) / 25.0)
+  expect rows(still, 600) == ["00:00:20 May have frozen 49 s"]
+  wild = centered_log(70, (i, at) => if i == 2 { F64(at) } else { 0.0 })
+  expect rows(with_origin(wild, 2, 0, 0), 600) == ["00:00:00 Not lined up 1 min 9 s"]
+}
+
+test "a gap inside a fault doesn't make it long enough" {
+  log = with_gap(four_jumps(), 180, 100)
+  expect rows(log, 40) == [jumps[3], "00:03:00 No rows 1 min 40 s"]
+  expect rows(log, 41) == ["00:03:00 No rows 1 min 40 s"]
+}
+
+test "a drift's length runs from its onset, and not from when it was outvoted" {
+  log = centered_log(301, (i, at) => if i == 2 and at >= 100 { F64(at - 100) * 0.05 } else { 0.0 })
+  expect rows(log, 200) == ["00:01:40 Drifted 3 min 20 s"] and rows(log, 201).is_empty()
+}
+
+test "it goes by the length that the report shows" {
+  (tenths, shown, most) = each((9, "0.9 s", 0), (14, "1 s", 1), (44, "4 s", 4), (45, "5 s", 5))
+  var log = centered_log(200, (i, at) => if i == 1 and 50 <= at < 50 + tenths { 9.0 } else { 0.0 })
+  for edit row in log.rows { row.time /= 10 }
+  expect rows(log, most) == ["00:00:05 Jumped {shown}"] and rows(log, most + 1).is_empty()
+}
+
+test "a fault in the last row alone has no length, and has a row only at 0" {
+  log = centered_log(20, (i, at) => if i == 1 and at == 19 { 9.0 } else { 0.0 })
+  expect rows(log, 0).size == 1 and rows(log, 1).is_empty()
+}
