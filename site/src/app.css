@@ -8,6 +8,7 @@ main { display: grid; gap: 0.85rem; grid-template-columns: minmax(0, 1fr) }
 .summary, .details { grid-column: 1 / -1 }
 .summary h2 { margin: 0; font-size: 1.35rem }
 .summary p { margin: 0.1rem 0 0; color: var(--quiet); font-size: 0.9rem; overflow-wrap: anywhere }
+.summary .brief-note { color: var(--undecided) }
 
 .slack-note {
   display: block;

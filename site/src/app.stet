@@ -84,11 +84,14 @@ view Masthead() {
 
 view Summary() {
   <div class="summary">
-    <h2>{report.headline(session.found, session.instants)}</h2>
+    <h2>{report.headline(session.found, session.instants, session.shortest)}</h2>
     if session.note is some(note) {
       <button class="plain slack-note" on.click={viewport.pick(session.times[note.row])}>
         {report.note_text(note, session.instants, session.calendar)}
       </button>
+    }
+    if report.brief_note(session.found, session.instants, session.shortest) is some(note) {
+      <p class="brief-note">{note}</p>
     }
     <p>
       if session.is_plan_changed {

@@ -6,6 +6,7 @@ import ./rules/findings
 import ./rules/geometry { Mount }
 import ./rules/incidents { Incident }
 import ./rules/lineup { line_up }
+import ./rules/listing { Shortest }
 import ./rules/log { Log, Sensor }
 import ./rules/replay { replay }
 import ./rules/simulator { Plan, Planted, simulate }
@@ -40,6 +41,7 @@ pub live has_work = @own is not none
   or @simulated_minutes.any(it => it is not none)
 
 pub var tolerance: Margin = 3000
+pub var shortest: Shortest = 0
 
 live recorded = if @is_simulated {
   simulate(@plan)
@@ -61,6 +63,7 @@ pub live times = @recorded.rows.map(row => row.time)
 pub live lined = line_up(@log, @tolerance)
 pub live instants = replay(@lined.log, @tolerance)
 pub live found = findings.findings(@instants, @lined, @tolerance)
+pub live listed = listing.listed(@found, @instants, @shortest)
 pub live note = slack_note(@instants, @tolerance)
 
 pub live gaps = @found
@@ -89,6 +92,8 @@ pub fn remove_planted(index: Int) { _ = @plans[@shown].planted.remove(index) }
 pub fn restore_plan() { set_plan(given_plans[@shown]) }
 
 pub fn set_tolerance(chosen: Margin) { @tolerance = chosen }
+
+pub fn set_shortest(chosen: Shortest) { @shortest = chosen }
 
 pub fn set_mount(index: Int, mount: Mount) {
   set_sensor(index, Sensor { ..@sensors[index], mount })

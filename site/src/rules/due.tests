@@ -30,7 +30,7 @@ test "a slow sensor's last reading stands to the end of the log" {
   log = minute(true, at => at % 5 == 0)
   instants = replay(log, tolerance)
   expect outline(log) == [wire_jump]
-  expect report.headline(findings_in(log), instants) == "1 fault found"
+  expect report.headline(findings_in(log), instants, 0) == "1 fault found"
   expect instants[59].standing(2) == :outvoted
 }
 

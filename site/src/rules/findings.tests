@@ -159,7 +159,7 @@ test "any log has a report, in which each fault starts by the time that it's cau
       rows[it.rows.first].time
     }
 
-    expect report.write_report("", line_up(log, tolerance), instants, [it], tolerance)
+    expect report.write_report("", line_up(log, tolerance), instants, [it], tolerance, 0)
       .contains(clock(onset))
   }
 }

@@ -3,6 +3,7 @@ import ./earth { Coordinates, degree }
 import ./findings { Finding, findings }
 import ./geometry { Mount, Point }
 import ./lineup { line_up }
+import ./listing { Shortest }
 import ./log { Log, Row, Sensor }
 import ./replay { replay }
 import ./report { write_report }
@@ -69,14 +70,19 @@ pub fn centered_log(seconds: Size, place: fn(Int, Int) -> F64?) -> Log {
 // last second of each pair.
 pub fn four_jumps(wire_blanks: List<(Int, Int)> = []) -> Log {
   sensors = three_sensors.map(sensor => Sensor { ..sensor, mount: Mount {} })
-  log_of(sensors, 300, _ => 0.0, (i, at) => match (i, at) {
-    (1, 20) => Point.from_metres(0.0, 20.0)
-    (1, 60..=63) => north(-6.0)
-    (1, 110..=114) => north(7.0)
-    (1, 160..=199) => north(9.0)
-    (2, _) if wire_blanks.any(((first, last)) => first <= at <= last) => none
-    else => Point {}
-  })
+  log_of(
+    sensors,
+    300,
+    _ => 0.0,
+    (i, at) => match (i, at) {
+      (1, 20) => Point.from_metres(0.0, 20.0)
+      (1, 60..=63) => north(-6.0)
+      (1, 110..=114) => north(7.0)
+      (1, 160..=199) => north(9.0)
+      (2, _) if wire_blanks.any(((first, last)) => first <= at <= last) => none
+      else => Point {}
+    },
+  )
 }
 
 // Sensors named S0, S1 and so on, on these sources, and all mounted at the reference point.
@@ -101,15 +107,15 @@ pub fn labels(log: Log) -> List<Text> {
   )
 }
 
-pub fn written_report(log: Log) -> Text {
+pub fn written_report(log: Log, shortest: Shortest = 0) -> Text {
   lined = line_up(log, tolerance)
   instants = replay(lined.log, tolerance)
-  write_report("", lined, instants, findings(instants, lined, tolerance), tolerance)
+  write_report("", lined, instants, findings(instants, lined, tolerance), tolerance, shortest)
 }
 
 // The written report, from its headline on, without its blank lines.
-pub fn report_on(log: Log) -> List<Text> {
-  text = written_report(log)
+pub fn report_on(log: Log, shortest: Shortest = 0) -> List<Text> {
+  text = written_report(log, shortest)
   text.lines()[4 + log.sensors.size..].filter(line => line != "").map(line => Text(line))
 }
 

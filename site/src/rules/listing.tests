@@ -1,5 +1,6 @@
-import ./findings { Finding }
-import ./helpers { centered_log, findings_in, four_jumps, tolerance, with_gap, with_origin }
+import ./helpers {
+  centered_log, findings_in, four_jumps, report_on, tolerance, with_gap, with_origin,
+}
 import ./lineup { line_up }
 import ./log { Log }
 import ./replay { replay }
@@ -73,4 +74,38 @@ test "it goes by the length that the report shows" {
 test "a fault in the last row alone has no length, and has a row only at 0" {
   log = centered_log(20, (i, at) => if i == 1 and at == 19 { 9.0 } else { 0.0 })
   expect rows(log, 0).size == 1 and rows(log, 1).is_empty()
+}
+
+test "the written report counts what has rows, and says what it leaves out" {
+  log = four_jumps(wire_blanks: [(170, 170), (185, 190)])
+  whole = report_on(log)
+  expect whole[0] == "4 faults found, and 2 stretches can't be decided." and whole.size == 13
+  expect report_on(log, 1) == whole
+  top: List<Text> = [
+    "1 fault found, and 1 stretch can't be decided.",
+    "Shortest listed is 6 s, which leaves out 3 faults and 1 undecided stretch.",
+  ]
+  expect report_on(log, 6) == top + whole[7..9] + whole[11..]
+}
+
+test "a report that has lost every row doesn't say that no faults were found" {
+  expect report_on(four_jumps(), 41)
+    == ["No faults listed.", "Shortest listed is 41 s, which leaves out 4 faults."]
+  disputed = centered_log(60, (i, at) => if at is 10 | 40 { F64(i) * 9.0 } else { 0.0 })
+  expect report_on(disputed, 2)
+    == ["No faults listed.", "Shortest listed is 2 s, which leaves out 2 undecided stretches."]
+}
+
+test "nor does one that's left with a silence or a gap" {
+  expect report_on(four_jumps(wire_blanks: [(220, 231)]), 41)[0] == "No faults listed."
+  expect report_on(with_gap(four_jumps(), 260, 15), 41)[..2] == [
+    "No sensor is blamed, and 1 stretch can't be decided.",
+    "Shortest listed is 41 s, which leaves out 4 faults.",
+  ]
+}
+
+test "a log with nothing to leave out has the same report at any setting" {
+  expect report_on(centered_log(20, (_, _) => 0.0), 600) == ["No faults found."]
+  expect report_on(centered_log(5, (i, _) => if i == 0 { 0.0 } else { none }), 600)
+    == ["There's no second source to compare with."]
 }

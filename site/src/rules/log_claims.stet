@@ -5,6 +5,7 @@ import ./findings { Finding, blames, doubt_at, findings, leaves_open }
 import ./gaps { missing, waited }
 import ./geometry { Mount, Point }
 import ./lineup { Lineup }
+import ./listing { Shortest }
 import ./log { Log, Sensor, is_in_order }
 import ./replay { Instant, has_sources_of, is_judged, replay }
 import ./report { headline }
@@ -191,10 +192,11 @@ pub proof fn a_length_counts_no_gap(lined: Lineup, tolerance: Margin, finding: F
 }
 
 // "No faults found" is never all that's said, if two voting sensors are more than the tolerance
-// apart.
+// apart, whatever the shortest listed.
 pub proof fn no_clean_report_hides_a_distance(
   lined: Lineup,
   tolerance: Margin,
+  shortest: Shortest,
   row: Int,
   a: Fix,
   b: Fix,
@@ -213,7 +215,8 @@ pub proof fn no_clean_report_hides_a_distance(
   )
 
   spec found = findings(instants, lined, tolerance)
-  claim if headline(found, instants) returns said and slack_note(instants, tolerance) returns note {
+  claim if headline(found, instants, shortest) returns said
+      and slack_note(instants, tolerance) returns note {
     said != "No faults found" or note is not none
   }
 

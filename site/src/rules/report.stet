@@ -5,6 +5,7 @@ import ./faults { Fault }
 import ./findings { Finding }
 import ./geometry { Point, metres }
 import ./lineup { Lineup, Refusal, anchors_of }
+import ./listing { Shortest, is_brief }
 import ./log { LeftOut, Sensor, source_letter }
 import ./replay { Instant }
 import ./slack_note { SlackNote, slack_note }
@@ -12,13 +13,15 @@ import ./units { clock, direction, distance, period }
 import ./vote { Margin }
 import ./wording
 
-pub fn headline(found: [Finding], instants: [Instant]) -> Text {
+// It counts the findings that have rows.
+pub fn headline(found: [Finding], instants: [Instant], shortest: Shortest) -> Text {
   claim if result == "No faults found" {
     every finding in found { finding.event == :silent }
   }
 
-  faults = found.count(it => it.event is :fault(_))
-  open = found.count(
+  listed = listing.listed(found, instants, shortest)
+  faults = listed.count(it => it.event is :fault(_))
+  open = listed.count(
     it => it.event is :undecided(..)
       | :maybe_frozen
       | :voted_stuck(_)
@@ -36,11 +39,27 @@ pub fn headline(found: [Finding], instants: [Instant]) -> Text {
   }
 
   if faults > 0 { return blame }
+  if found.any(it => is_brief(it, instants, shortest)) { return "No faults listed" }
   if instants.all(it => it.verdict() == :unchecked) {
     return "There's no second source to compare with"
   }
 
   "No faults found"
+}
+
+// Says what the headline doesn't count, so that a report with rows taken out isn't read as whole.
+pub fn brief_note(found: [Finding], instants: [Instant], shortest: Shortest) -> Text? {
+  brief = found.filter(it => is_brief(it, instants, shortest))
+  if brief.is_empty() { return none }
+  faults = brief.count(it => it.event is :fault(_))
+  open = brief.size - faults
+  var counts = List<Text>()
+  if faults > 0 { counts.push(faults.with_noun("fault", "faults")) }
+  if open > 0 {
+    counts.push(open.with_noun("undecided stretch", "undecided stretches"))
+  }
+
+  "Shortest listed is {shortest} s, which leaves out {counts.join(" and ")}."
 }
 
 pub fn note_text(note: SlackNote, instants: [Instant], calendar: Calendar) -> Text {
@@ -144,6 +163,7 @@ pub fn write_report(
   instants: [Instant],
   found: [Finding],
   tolerance: Margin,
+  shortest: Shortest,
 ) -> Text {
   sensors = lined.log.sensors
   calendar = calendar_of(lined.log)
@@ -153,13 +173,14 @@ pub fn write_report(
     "",
   ]
   lines += sensors.map(sensor_line)
-  lines += ["", "{headline(found, instants)}."]
+  lines += ["", "{headline(found, instants, shortest)}."]
   if slack_note(instants, tolerance) is some(note) {
     lines.push(note_text(note, instants, calendar))
   }
 
+  if brief_note(found, instants, shortest) is some(note) { lines.push(note) }
   lines += warnings(lined)
-  for finding in found {
+  for finding in listing.listed(found, instants, shortest) {
     who = if finding.sensors.is_empty() {
       ""
     } else {

@@ -5,7 +5,7 @@ import ./replay { replay }
 fn report_on(seconds: Size, place: fn(Int, Int) -> F64?) -> List<Text> {
   log = steady_log(seconds, (i, at) => place(i, at).map(north))
   instants = replay(log, tolerance)
-  write_report("Trial", line_up(log, tolerance), instants, findings_in(log), tolerance)
+  write_report("Trial", line_up(log, tolerance), instants, findings_in(log), tolerance, 0)
     .lines()
     .map(line => Text(line))
 }

@@ -190,7 +190,7 @@ test "the report says so just when a sensor is blamed on the word of stuck senso
       }
     }
 
-    text = write_report("", line_up(log, tolerance), instants, [finding], tolerance)
+    text = write_report("", line_up(log, tolerance), instants, [finding], tolerance, 0)
     if named.size == 0 {
       expect not text.contains("may have frozen")
     } else {

@@ -1,5 +1,9 @@
 .dates { margin-bottom: 0.5rem }
 .warning { margin: 0 0 0.15rem; color: var(--undecided); font-size: 0.9rem; overflow-wrap: anywhere }
+
+.shortest { display: flex; align-items: center; gap: 0.4rem; width: fit-content; margin: 0.3rem 0 0.6rem; font-size: 0.8rem }
+.shortest input { width: 4.4rem; min-height: 0; height: 1.7rem; padding-inline: 0.45rem }
+
 .onset { color: var(--primary-text); font-weight: 600 }
 
 .label {

@@ -11,7 +11,7 @@ import ../session
 import ../viewport
 import ./marks { SensorName }
 
-// The table sorts by these fields. `index` is the finding's place in the session's list.
+// The table sorts by these fields. `index` is the finding's place in `session.listed`.
 data Entry {
   index: Int,
   onset: Int,
@@ -27,7 +27,7 @@ Entry is fields.Fields
 const findings_a_page = 25
 
 pub view Report() {
-  live entries = List.filled_by(session.found.size, index => entry(index, session.found[index]))
+  live entries = List.filled_by(session.listed.size, index => entry(index, session.listed[index]))
   live columns = [
     column("onset", "Onset", cell_class: "card-top"),
     column("label", "Finding", cell_class: "card-top"),
@@ -42,7 +42,14 @@ pub view Report() {
     <p class="hint dates">"The log runs from {session.calendar.extent()}."</p>
   }
   for i, warning in report.warnings(session.lined) key i { <p class="warning">{warning}</p> }
-  <data_table.Table table={@table} label="Findings" empty="Nothing to report.">
+  <ShortestListed/>
+  <data_table.Table
+    table={@table}
+    label="Findings"
+    empty={
+      if session.found.is_empty() { "Nothing to report." } else { "Nothing lasted that long." }
+    }
+  >
     view cell(it, field) { <Cell entry={it} field={field}/> }
   </data_table.Table>
   if @entries.size > findings_a_page { <data_table.Footer table={@table}/> }
@@ -58,6 +65,20 @@ pub view Report() {
   </footer>
 }
 
+view ShortestListed() {
+  <label class="shortest" data-tip="A fault or an undecided stretch that lasted less has no row">
+    "Shortest listed"
+    <input
+      type="number"
+      inputmode="numeric"
+      aria-label="Shortest listed"
+      value={session.shortest}
+      on.change={session.set_shortest(value)}
+    />
+    "s"
+  </label>
+}
+
 fn entry(index: Int, finding: Finding) -> Entry {
   Entry {
     index,
@@ -71,7 +92,7 @@ fn entry(index: Int, finding: Finding) -> Entry {
 }
 
 view Cell(entry: Entry, field: Str) {
-  finding = session.found.get(entry.index) else return
+  finding = session.listed.get(entry.index) else return
   subject = if finding.event is :no_rows(_) { "the gap" } else { entry.sensors }
 
   match field {
@@ -101,6 +122,7 @@ fn show(finding: Finding) {
 fn download() {
   text = report.write_report(
     session.title, session.lined, session.instants, session.found, session.tolerance,
+    session.shortest,
   )
   Files.download(File([text], "position-report.txt"))
 }

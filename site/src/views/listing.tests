@@ -1,0 +1,105 @@
+// Shortest listed, as the page shows it.
+import test_tabs { BrowserTab, css, open_tab }
+import ../rules/helpers { centered_log, four_jumps }
+import ../rules/log { Log }
+import ./page_helpers { open_log }
+
+with test_tabs
+
+const onsets: List<Text> = ["00:00:20", "00:01:00", "00:01:50", "00:02:40"]
+
+fn set_shortest(tab: BrowserTab, text: Str) {
+  tab.type("Shortest listed", text)
+  tab.press("enter")
+}
+
+fn tab_with(log: Log) -> BrowserTab {
+  tab = open_tab("/")
+  open_log(tab, log)
+  tab
+}
+
+fn text_of(tab: BrowserTab, selector: Str) -> Text { tab.texts(css(selector)).join(", ") }
+
+fn download(tab: BrowserTab, button: Str) -> Text {
+  tab.click(button)
+  (tab.downloads().last() else panic("there should be a download")).text()
+}
+
+fn expect_both_reports(tab: BrowserTab, headline: Str, rows: [Text]) {
+  expect text_of(tab, ".summary h2") == headline and tab.texts(css(".onset")) == rows
+  written = download(tab, "Download report")
+  expect written.lines().has("{headline}.")
+  expect written.lines()[2..].filter(it => it.starts_with("00:")).map(it => Text(it[..8])) == rows
+}
+
+test "both reports lose the brief faults at once, and get them back at 0" {
+  tab = tab_with(four_jumps())
+  expect tab.value("Shortest listed") == "0"
+  expect_both_reports(tab, "4 faults found", onsets)
+  set_shortest(tab, "1")
+  expect_both_reports(tab, "4 faults found", onsets)
+  set_shortest(tab, "5")
+  expect_both_reports(tab, "2 faults found", onsets[2..])
+  expect text_of(tab, ".size") == "7.0 m, 9.0 m" and text_of(tab, ".lasted") == "5 s, 40 s"
+  expect text_of(tab, ".brief-note") == "Shortest listed is 5 s, which leaves out 2 faults."
+  for text in ["6", "40"] {
+    set_shortest(tab, text)
+    expect_both_reports(tab, "1 fault found", onsets[3..])
+  }
+
+  set_shortest(tab, "600")
+  expect_both_reports(tab, "No faults listed", [])
+  expect tab.is_visible("Nothing lasted that long.")
+  set_shortest(tab, "0")
+  expect_both_reports(tab, "4 faults found", onsets)
+  expect tab.count(css(".brief-note")) == 0
+}
+
+test "a brief undecided stretch loses its row, and a row still leads to its own finding" {
+  tab = tab_with(four_jumps(wire_blanks: [(170, 170), (185, 190)]))
+  set_shortest(tab, "6")
+  expect_both_reports(tab, "1 fault found, and 1 stretch can't be decided", [
+    "00:02:40", "00:03:05",
+  ])
+  tab.click("Show GPS and Sonar at 00:03:05")
+  expect text_of(tab, ".instant h2") == "00:03:05"
+}
+
+test "a short silence and a short gap keep their rows" {
+  var log = four_jumps(wire_blanks: [(220, 231)])
+  log.rows.remove_range(260, 275)
+  tab = tab_with(log)
+  set_shortest(tab, "30")
+  expect text_of(tab, ".details .label") == "Jumped, Silent, No rows"
+  expect_both_reports(tab, "1 fault found, and 1 stretch can't be decided", [
+    "00:02:40", "00:03:40", "00:04:20",
+  ])
+}
+
+test "an entry that isn't whole seconds from 0 to 600 changes nothing" {
+  tab = tab_with(four_jumps())
+  set_shortest(tab, "5")
+  for text in ["-1", "601", "2.5", "abc", ""] {
+    set_shortest(tab, text)
+    expect_both_reports(tab, "2 faults found", onsets[2..])
+    expect tab.value("Shortest listed") == "5"
+  }
+}
+
+test "a downloaded log doesn't hold the setting" {
+  tab = tab_with(four_jumps())
+  before = download(tab, "Download this log")
+  set_shortest(tab, "5")
+  expect download(tab, "Download this log") == before
+}
+
+test "the one long fault among many blips is shown, even from the table's second page" {
+  tab = tab_with(centered_log(700, (i, at) => {
+    if i == 1 and (at % 20 == 10 or at >= 650) { 9.0 } else { 0.0 }
+  }))
+
+  tab.click("Next page")
+  set_shortest(tab, "2")
+  expect_both_reports(tab, "1 fault found", ["00:10:50"])
+}
