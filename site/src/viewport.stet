@@ -3,6 +3,7 @@ import ./chart/direction { Direction, best_for, best_for_log }
 import ./chart/shapes
 import ./chart/span { Bounds, Span }
 import ./rules/findings { Finding }
+import ./rules/listing { Shortest }
 import ./session
 
 // Zoomed in to this many instants or fewer, each gets a cell of its own.
@@ -23,19 +24,19 @@ pub live span = @asked_span.map(it => @bounds.fit(it.from, it.length())) else @b
 // Until an instant is picked, it's the first that's of any interest.
 pub live row = match @asked_time {
   some(time) => shapes.nearest_row(session.times, time)
-  none => session.found.first_where(it => it.event != :silent)?.telling_row() else 0
+  none => session.listed.first_where(it => it.event != :silent)?.telling_row() else 0
 }
 
 pub live instant = session.instants[@row]
 pub live is_at_end = @row == session.times.size - 1
 
-pub live plotted = @asked_direction else best_for_log(session.found, session.instants)
+pub live plotted = @asked_direction else best_for_log(session.listed, session.instants)
 
 pub live previous_finding =
-  session.found.filter(it => it.telling_row() < @row).max_by(it => it.telling_row())
+  session.listed.filter(it => it.telling_row() < @row).max_by(it => it.telling_row())
 
 pub live next_finding =
-  session.found.filter(it => it.telling_row() > @row).min_by(it => it.telling_row())
+  session.listed.filter(it => it.telling_row() > @row).min_by(it => it.telling_row())
 
 live rows = shapes.visible_rows(session.times, @span)
 pub live times = session.times[@rows.0..@rows.1].list()
@@ -107,6 +108,13 @@ pub fn show_each_vote() {
 pub fn line_up_here() {
   @asked_time = @instant.time
   session.set_minute(@instant.time)
+}
+
+// The picked instant and the axis are pinned, so that the plots and the vote stay as they are.
+pub fn list_from(shortest: Shortest) {
+  @asked_time = @asked_time else @instant.time
+  plot(@plotted)
+  session.set_shortest(shortest)
 }
 
 // Shows a finding with some room on each side, and picks the instant that tells most about it.

@@ -21,6 +21,11 @@ fn tab_with(log: Log) -> BrowserTab {
 
 fn text_of(tab: BrowserTab, selector: Str) -> Text { tab.texts(css(selector)).join(", ") }
 
+// The picked instant, and the position plot's axis.
+fn place(tab: BrowserTab) -> Text {
+  "{text_of(tab, ".instant h2")} {text_of(tab, "[aria-label=Direction] [aria-pressed=true]")}"
+}
+
 fn download(tab: BrowserTab, button: Str) -> Text {
   tab.click(button)
   (tab.downloads().last() else panic("there should be a download")).text()
@@ -102,4 +107,51 @@ test "the one long fault among many blips is shown, even from the table's second
   tab.click("Next page")
   set_shortest(tab, "2")
   expect_both_reports(tab, "1 fault found", ["00:10:50"])
+}
+
+test "the setting outlasts a log, which opens on a finding that has a row and goes only to those" {
+  tab = tab_with(four_jumps())
+  expect place(tab) == "00:00:20 East"
+  set_shortest(tab, "5")
+  open_log(tab, four_jumps())
+  expect tab.value("Shortest listed") == "5" and place(tab) == "00:01:50 North"
+  expect tab.is_disabled("Previous finding")
+  tab.click("Next finding")
+  expect place(tab) == "00:02:40 North"
+
+  tab.press_in("Instant", "home")
+  for _ in 0..2 { tab.press_in("Instant", "shift+right") }
+  expect place(tab) == "00:00:20 North" and text_of(tab, ".verdict h3") == "Sonar is outvoted"
+  tab.click("Next finding")
+  expect place(tab) == "00:01:50 North"
+}
+
+test "a log in which no finding has a row opens at its start, with nowhere to go" {
+  tab = open_tab("/")
+  set_shortest(tab, "41")
+  open_log(tab, four_jumps())
+  expect place(tab) == "00:00:00 East" and tab.is_disabled("Next finding")
+}
+
+fn drawn(tab: BrowserTab) -> List<Text?> {
+  paths = [
+    ".sensor-lane[data-sensor='1'] path.tone-outvoted",
+    ".vote-lane path.tone-undecided",
+    ".position path.sensor-1",
+    ".disagreement path.sensor-1:not(.disputed)",
+  ]
+  paths.map(it => tab.attribute(css(it), "d")).list()
+    + [some(place(tab)), some(text_of(tab, ".lanes .caption, .instant"))]
+}
+
+test "the lanes, the plots and the vote stay as they are" {
+  tab = tab_with(four_jumps(wire_blanks: [(170, 170), (185, 190)]))
+  before = drawn(tab)
+
+  // Of 299 seconds, Sonar is first outvoted from 19.5 to 20.5.
+  expect before[0]?.starts_with("M65.2 0V100H68.6V0Z") == true
+  for text in ["5", "600"] {
+    set_shortest(tab, text)
+    expect drawn(tab) == before
+  }
 }

@@ -73,7 +73,7 @@ view ShortestListed() {
       inputmode="numeric"
       aria-label="Shortest listed"
       value={session.shortest}
-      on.change={session.set_shortest(value)}
+      on.change={viewport.list_from(value)}
     />
     "s"
   </label>
