@@ -44,6 +44,12 @@ pub view Help() {
           "If every sensor that outvotes another is stuck, the finding says so, and each is listed as “May have frozen”. "
           "This can warn needlessly in a log without noise, and it misses sensors that were frozen from the first row."
         </p>
+        <p>
+          <strong>"Shortest listed. "</strong>
+          "This field above the report takes whole seconds from 0 to 600. A fault or an undecided stretch that lasted less has no row, "
+          "on the page or in the downloaded report. The headline and Previous and Next finding skip it, no log opens on it, "
+          "and a note under the headline counts what's left out. Other findings keep their rows, and the lanes, the plots and the vote don't change."
+        </p>
         <Forms/>
       </div>
       <div class="stack">

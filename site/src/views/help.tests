@@ -23,3 +23,11 @@ test "Help and the dialog both explain degrees, own origins, lost fixes and bad 
     expect tab.has_text(role(:dialog), words)
   }
 }
+
+test "Help explains Shortest listed" {
+  tab = open_tab("/")
+  tab.click("Help")
+  for words in ["Shortest listed", "whole seconds from 0 to 600", "that lasted less has no row"] {
+    expect tab.has_text(role(:dialog), words)
+  }
+}

@@ -155,3 +155,13 @@ test "the lanes, the plots and the vote stay as they are" {
     expect drawn(tab) == before
   }
 }
+
+test "the field is above the table, and it and the note fit a narrow phone" {
+  tab = tab_with(four_jumps(wire_blanks: [(170, 170), (185, 190)]))
+  tab.resize(320, 600)
+  set_shortest(tab, "6")
+  field = tab.bounding_box(css(".shortest"))
+  expect field.x >= 0.0 and field.x + field.width <= 320.0
+  expect field.y + field.height <= tab.bounding_box(css(".details table")).y
+  expect tab.count(css(".brief-note")) == 1 and not tab.overflows_horizontally(css("html"))
+}
