@@ -49,6 +49,10 @@ pub fn headline(found: [Finding], instants: [Instant], shortest: Shortest) -> Te
 
 // Says what the headline doesn't count, so that a report with rows taken out isn't read as whole.
 pub fn brief_note(found: [Finding], instants: [Instant], shortest: Shortest) -> Text? {
+  claim if listing.listed(found, instants, shortest) returns rows {
+    (result is none) == (rows.size == found.size)
+  }
+
   brief = found.filter(it => is_brief(it, instants, shortest))
   if brief.is_empty() { return none }
   faults = brief.count(it => it.event is :fault(_))
