@@ -92,6 +92,14 @@ test "an entry that isn't whole seconds from 0 to 600 changes nothing" {
   }
 }
 
+test "the field's arrows stop at 0 and at 600" {
+  (limit, arrow) = each(("0", "down"), ("600", "up"))
+  tab = open_tab("/")
+  set_shortest(tab, limit)
+  tab.press_in("Shortest listed", arrow)
+  expect tab.value("Shortest listed") == limit
+}
+
 test "a downloaded log doesn't hold the setting" {
   tab = tab_with(four_jumps())
   before = download(tab, "Download this log")

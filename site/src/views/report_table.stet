@@ -71,6 +71,8 @@ view ShortestListed() {
     <input
       type="number"
       inputmode="numeric"
+      min="0"
+      max="600"
       aria-label="Shortest listed"
       value={session.shortest}
       on.change={viewport.list_from(value)}
