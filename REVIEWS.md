@@ -92,3 +92,94 @@ README.md or a claim allows each of these, and I saw each. The first six come wi
 - **One time that's five hours ahead** makes every later row bad. The offer was to leave out 249 of 300
   rows, with the fault among them, and not the one row.
 - **A fault in the log's last row lasts "0 s",** so Shortest listed takes it away at 1.
+
+## 2027-01-09, a second look, at b38c7c7
+
+I ran the built page in Chromium, looked where the review above didn't, and found five more bugs. None
+is fixed.
+
+**What I tried.** A fault beside a slow sensor on a ship that moves, faults that aren't one clean step or
+slope, and two faults during a silence. Joined and cut files, forms of time, odd names and separators,
+and faults in the trusted minute. Of 750 drawn logs with at most one fault, four showed bug 1, two showed
+the limit on readings repeated for over 20 s, and three called a drift a jump or a freeze, where its
+sensor read every 15 s or in whole metres. These found nothing:
+- 350 faults planted under Simulation, in turns and gusts. Each that was listed had the right kind, and
+  an onset as close as README.md says.
+- 800 healthy turns with rows 0.2 to 10 s apart, slow sensors out of step, silences and own origins.
+- Degrees across 180°, at the pole, and with a wild fix on the far side of the earth.
+- Bad numbers typed into Tolerance and Forward, and 2,500 random actions on odd logs, for panics.
+- Twelve-hour logs with up to 14,400 findings. Each opened in under a second.
+
+The logs are as above: GPS, Sonar and Wire, independent and mounted at 0, 0, with a row each second, a
+heading of 0, and readings of 0, 0 unless it says otherwise. Bugs 1 to 4 also came in each of 20 logs
+with 0.1 m of noise.
+
+### Bugs, worst first
+
+**1. One jump is listed as dozens that never happened, if another sensor is slow and the ship moves.**
+- Input: 600 rows. Every sensor is t m north. Sonar is healthy, but blank unless t is a multiple of 8.
+  GPS is also 20 m east from 200 to 499.
+- Right: one row, "00:03:20 GPS: Jumped, 20.0 m, for 5 min", as the page says if Sonar reads in every
+  row. GPS's error never changes in that time.
+- Got: "38 faults found". The real jump lasts "8 s", and 37 more rows each say that GPS "stepped 3.5 m
+  south". With Shortest listed at 10, the five-minute fault has no row: "No faults listed".
+- A turn on the spot does it too. With the heading at 2t degrees, and the ship turning about a point
+  30 m forward in place of travelling, it's "21 faults found".
+- So does 0.5 m a second, if Sonar repeats each reading for 15 s. A drift gets the same false jumps.
+
+**2. One sensor's jump is charged to another, if the third was silent.**
+- Input: 600 rows. Wire is blank from 150 to 399. GPS is 20 m north from 200 to 349. Sonar is 6 m east
+  from 300 on.
+- Right: Sonar Jumped 6.0 m east at 00:05:00, as the page says without GPS's error, or else "Strayed".
+  Sonar is right until 300, and never moves north or south. SPEC.md blames neither of two sources, and
+  nothing in the log shows that the step at 200 was Sonar's.
+- Got: "00:03:20 Sonar: Jumped, 14.9 m. It stepped 14.9 m south, and was up to 6.0 m out". The row does
+  say that the vote blamed neither for part of the time, but gives that onset and size as Sonar's.
+- If Sonar instead drifts east by (t − 200) / 30 m, and GPS is 9 m north from 300 to 394, the only fault
+  is "00:05:00 Sonar: Jumped, 9.1 m". No row says Drifted.
+
+**3. A clean jump is called a drift, if the sensor had shifted a little before.**
+- Input: 600 rows. Sonar is 2 m north from 100, and 8 m north from 200.
+- Right: Jumped, 6.0 m, at 00:03:20, as the page says without the harmless 2 m. README.md would also
+  allow the shift, at 00:01:40, to be taken for the onset.
+- Got: "00:01:08 Sonar: Drifted, 8.0 m. It slid north, at first by 1.58 m a minute". It never slid, and
+  it was exactly right until 32 s after that onset. No row has the jump.
+- With 6 m in place of 8, the only row is "00:01:40 Jumped, 2.2 m", and the 4 m step is lost.
+
+**4. Two logs in one file get a healthy sensor blamed, if their columns differ.**
+- Input: a log of the rows 0 to 299, and below it one of 300 to 599, with its own sensor lines and
+  header. The second has Wire's columns before Sonar's. Sonar is 9 m north from 400. The file is refused
+  at line 305, as "This row has 5 cells, and the header has 8". Choose "Leave out 4 rows".
+- Right: Sonar Jumped at 00:06:40, or a refusal with no such offer. The file says whose columns they are.
+- Got: "00:06:40 Wire: Jumped, 9.0 m". The only warning is "4 rows were left out".
+
+**5. A jump that takes two rows is called a drift, and starts before anything moved.**
+- Input: 600 rows. Sonar is 6 m north at 200, and 12 m north from 201 on, as from a sensor that averages
+  its last two readings.
+- Right: Jumped, 12.0 m, at 00:03:20. It's over in two rows, and then steady for over six minutes.
+- Got: "00:03:17 Sonar: Drifted, 12.0 m. It slid north, at first by 111.42 m a minute". At ten rows a
+  second the step takes 0.2 s, and is still "Drifted", by "1114.20 m a minute".
+- Without noise, 10 m north from 200 and 30 m from 210 is also one drift, from 00:03:16. With noise,
+  that's rightly two jumps.
+
+### For the owner to decide
+
+README.md allows each of these, and I saw each. The first five come with no warning.
+
+- **If all the sensors freeze at once,** as when the logger's feed sticks, it's "No faults found". I
+  froze all three for over eight minutes. It's the same if two freeze while the third wanders by 2 m.
+- **A sensor that freezes on a wrong reading is never said to have frozen.** One that stepped 5 m and
+  then didn't change for 11 minutes, while the ship moved 23 m, is only "Jumped, 5.0 m".
+- **A file that's cut inside its last number gets a sensor blamed.** With 431185.4 cut to 431, Wire
+  "Jumped, 430754.4 m".
+- **Naming a partner as the source doesn't pair them.** With `sensor, GPS 2, satellite, 0, 0, GPS 1`,
+  and no source on GPS 1's line, they get two votes. When both jumped, the healthy Sonar was blamed.
+- **Times such as 140240, as NMEA writes 14:02:40, are read as seconds.** That onset is given as
+  14:57:20, and each minute gets a "No rows" of 40 s.
+- **One row is enough to line a sensor up.** If its only reading in the trusted minute is a wild fix of
+  20 m, the healthy sensor has "Jumped" for the rest of the log. The warning about the minute is the
+  usual one, and doesn't say that it rests on one row.
+- **A drift of 5 m during the trusted minute passes the nine-in-ten check.** The sensor is shifted by
+  half of it, stays 5 m out, and gets "No faults found", with the usual warning.
+- **One row with a second source is enough for "No faults found".** With Sonar and Wire blank after the
+  first of 600 rows, that's the headline, above their two Silent rows.
