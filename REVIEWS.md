@@ -111,8 +111,8 @@ sensor read every 15 s or in whole metres. These found nothing:
 - Twelve-hour logs with up to 14,400 findings. Each opened in under a second.
 
 The logs are as above: GPS, Sonar and Wire, independent and mounted at 0, 0, with a row each second, a
-heading of 0, and readings of 0, 0 unless it says otherwise. Bugs 1 to 4 also came in each of 20 logs
-with 0.1 m of noise.
+heading of 0, and readings of 0, 0 unless it says otherwise. Bugs 1, 2, 3 and 5 also came in each of
+20 logs with 0.1 m of noise.
 
 ### Bugs, worst first
 
