@@ -145,3 +145,19 @@ test "a ship that has steamed 300 km east still has its sensors' arms along true
   // That's 0.1% of the 100 m between them. Going by the chart's north would give 8 m.
   expect instants.all(it => it.widest_gap() <= 100)
 }
+
+// The receiver never leaves its one reading, while the other two go this many metres north.
+fn beside_still_gps(north: fn(Int) -> F64) -> Log {
+  read_log(text_of(top, at => {
+    "0, 58.50000, 1.90000, {(80.0 + north(at)).to_fixed(3)}, -40, {(5.0 + north(at)).to_fixed(3)}, 12"
+  }))
+}
+
+test "a receiver at five decimals isn't suspected while the ship sways by less than its step" {
+  expect entries(beside_still_gps(at => 0.3 * (F64(at) / 11.0).sin())) == []
+}
+
+test "it still is once the ship has gone farther" {
+  expect labels(beside_still_gps(at => 0.05 * F64(at.clamp(60, 110) - 60)))
+    == ["GPS May have frozen 0-179"]
+}
