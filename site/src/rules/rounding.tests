@@ -162,3 +162,32 @@ test "a frozen receiver is listed once the others move farther than its rounding
   expect labels(in_rounded_degrees(log, 0, 58.5, parts))
     == List.filled(expected, Text("GPS May have frozen 0-119"))
 }
+
+type Sway = Int where 0 <= it <= 30
+type Yaw = Int where 0 <= it <= 10
+
+// The ship sways by up to 3 m, and yaws by up to a degree, which the log gives in whole degrees.
+test "no healthy sensor is suspected for rounded degrees, whatever the ship and its heading do" (
+  spot: (Near, Near),
+  sway: (Sway, Sway),
+  yaw: Yaw,
+  latitude: Latitude,
+  in_minutes: Bool,
+  others_too: (Bool, Bool),
+) {
+  var log = log_of(
+    three_sensors,
+    240,
+    at => (F64(yaw) / 10.0 * (F64(at) / 40.0).sin()).round().floor_mod(360.0),
+    (_, at) => Point.from_metres(
+      F64(sway.0) / 10.0 * (F64(at) / 23.0).sin(),
+      F64(sway.1) / 10.0 * (F64(at) / 31.0).sin(),
+    ).plus(Point { north: spot.0, east: spot.1 }),
+  )
+  parts = if in_minutes { thousandths_of_a_minute } else { five_decimals }
+  for i, is_in_degrees in [true, others_too.0, others_too.1] {
+    if is_in_degrees { log = in_rounded_degrees(log, i, F64(latitude), parts) }
+  }
+
+  expect labels(log) == []
+}
