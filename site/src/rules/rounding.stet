@@ -6,9 +6,9 @@ import ./log { Log }
 import ./replay { Instant }
 import ./vote { Source }
 
-// A `rounded` sensor's readings come in steps of this much north and east. A sensor is `unknown` if
-// it only ever gives one reading, which is whole, since it may have frozen there by chance.
-pub type Precision = rounded(Point) | decimal | unknown
+// Readings in `rounded_degrees` come in steps of this much north and east. A sensor is `unknown` if
+// it only ever gives one reading, in whole metres, since it may have frozen there by chance.
+pub type Precision = whole | rounded_degrees(Point) | decimal | unknown
 
 const whole_metres = Point { north: metre, east: metre }
 
@@ -23,18 +23,24 @@ pub fn precision(log: Log, sensor: Int, center: Coordinates?) -> Precision {
     angle = coarse_angles.first_where(
       step => places.all(it => it.latitude % step == 0 and it.longitude % step == 0)
     ) else return :decimal
-    return :rounded(spacing(angle, near))
+    return :rounded_degrees(spacing(angle, near))
   }
 
   readings = log.rows.filter_map(row => row.readings[sensor])
   if readings.any(it => it.north % metre != 0 or it.east % metre != 0) { return :decimal }
-  if readings.any(it => it != readings[0]) { :rounded(whole_metres) } else { :unknown }
+  if readings.any(it => it != readings[0]) { :whole } else { :unknown }
 }
 
 // How far rounding can move a source against a sensor during a run, north and east. It's a step for
-// each that's rounded. A log with decimals gets this only where the ship turns.
-pub fn play(precisions: [Precision], run: [Instant], sensor: Int, source: Source) -> Point {
-  if precisions.has(:decimal) and run.all(it => it.heading == run[0].heading) { return Point {} }
+// each that's rounded. In a log with decimals, whole metres get this only where the ship turns.
+pub fn play(recorded: [Precision], run: [Instant], sensor: Int, source: Source) -> Point {
+  are_metres_exact = recorded.has(:decimal) and run.all(it => it.heading == run[0].heading)
+  precisions = recorded.map(it => if are_metres_exact and it is :whole | :unknown {
+    Precision.decimal
+  } else {
+    it
+  })
+
   steps = List
     .filled_by(precisions.size, other => other)
     .filter(
@@ -51,8 +57,8 @@ pub fn play(precisions: [Precision], run: [Instant], sensor: Int, source: Source
 
 fn Precision.step(self) -> Point {
   match self {
-    :rounded(step) => step
-    :unknown => whole_metres
+    :rounded_degrees(step) => step
+    :whole | :unknown => whole_metres
     :decimal => Point {}
   }
 }

@@ -191,3 +191,13 @@ test "no healthy sensor is suspected for rounded degrees, whatever the ship and 
 
   expect labels(log) == []
 }
+
+test "on a steady heading, whole metres get no allowance for being beside degrees" {
+  log = centered_log(130, (i, at) => match i {
+    0 => F64(at / 100) * 2.3
+    1 => F64(at / 100) * 0.6 + 0.25
+    else => 0.0
+  })
+
+  expect labels(in_rounded_degrees(log, 0, 58.5, five_decimals)) == ["Wire May have frozen 0-129"]
+}
