@@ -28,6 +28,7 @@ pub const three_sensors: List<Sensor> = [
 ]
 
 pub fn north(length: F64) -> Point { Point.from_metres(length, 0.0) }
+pub fn east(length: F64) -> Point { Point.from_metres(0.0, length) }
 
 // Where a mount is, when the reference point is at `ship`.
 pub fn mount_at(mount: Mount, ship: Point, heading: F64) -> Point {
@@ -60,10 +61,28 @@ pub fn steady_log(seconds: Size, ship: fn(Int, Int) -> Point?) -> Log {
   log_of(three_sensors, seconds, _ => 0.0, ship)
 }
 
-// The same three, all mounted at the reference point. `place` is in metres north.
-pub fn centered_log(seconds: Size, place: fn(Int, Int) -> F64?) -> Log {
+// The same three, all mounted at the reference point.
+pub fn plain_log(seconds: Size, place: fn(Int, Int) -> Point?) -> Log {
   sensors = three_sensors.map(sensor => Sensor { ..sensor, mount: Mount {} })
-  log_of(sensors, seconds, _ => 0.0, (i, at) => place(i, at).map(north))
+  log_of(sensors, seconds, _ => 0.0, place)
+}
+
+// The same again, where `place` is in metres north.
+pub fn centered_log(seconds: Size, place: fn(Int, Int) -> F64?) -> Log {
+  plain_log(seconds, (i, at) => place(i, at).map(north))
+}
+
+// Five minutes with a silence and a gap. If Sonar `is_wild`, it's 20 and 200 m out for a row each.
+pub fn silence_and_gap(is_wild: Bool) -> Log {
+  var log = plain_log(300, (i, at) => match (i, at) {
+    (1, 20) if is_wild => east(20.0)
+    (1, 60) if is_wild => east(200.0)
+    (2, 220..=231) => none
+    else => Point {}
+  })
+
+  log.rows.remove_range(260, 275)
+  log
 }
 
 // Five minutes in which Sonar jumps for 1, 4, 5 and 40 seconds. Wire is blank from the first to the

@@ -1,6 +1,6 @@
 // Shortest listed, as the page shows it.
 import test_tabs { BrowserTab, css, open_tab }
-import ../rules/helpers { centered_log, four_jumps }
+import ../rules/helpers { centered_log, four_jumps, silence_and_gap }
 import ../rules/log { Log }
 import ./page_helpers { open_log }
 
@@ -80,6 +80,22 @@ test "a short silence and a short gap keep their rows" {
   expect_both_reports(tab, "1 fault found, and 1 stretch can't be decided", [
     "00:02:40", "00:03:40", "00:04:20",
   ])
+}
+
+test "both reports name a sensor whose faults have lost their rows" {
+  tab = tab_with(silence_and_gap(true))
+  set_shortest(tab, "5")
+  expect_both_reports(tab, "No faults listed, and 1 stretch can't be decided", [
+    "00:03:40", "00:04:20",
+  ])
+  note = "Shortest listed is 5 s, which leaves out 2 faults. Sonar: 2 faults, the largest 200.0 m."
+  expect text_of(tab, ".brief-note") == note and download(tab, "Download report").lines().has(note)
+
+  open_log(tab, silence_and_gap(false))
+  expect_both_reports(tab, "No sensor is blamed, and 1 stretch can't be decided", [
+    "00:03:40", "00:04:20",
+  ])
+  expect tab.count(css(".brief-note")) == 0
 }
 
 test "an entry that isn't whole seconds from 0 to 600 changes nothing" {
