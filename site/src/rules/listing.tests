@@ -109,3 +109,31 @@ test "a log with nothing to leave out has the same report at any setting" {
   expect report_on(centered_log(5, (i, _) => if i == 0 { 0.0 } else { none }), 600)
     == ["There's no second source to compare with."]
 }
+
+type Place = Int where -3 <= it <= 3
+type Rows = Int where 1 <= it <= 30
+type Seconds = Int where 0 <= it <= 60
+
+// Each sensor is at a multiple of 2 m, or is blank.
+data Spell { rows: Rows, places: (Place?, Place?, Place?) }
+
+test "whatever the setting, the report names each sensor that's outvoted, and never clears it" (
+  spells: List<Spell>,
+  shortest: Seconds,
+) {
+  places = spells.flat_map(it => List.filled(it.rows, [it.places.0, it.places.1, it.places.2]))
+  if places.size < 2 { return }
+  log = centered_log(places.size, (i, at) => places[at][i].map(place => 2.0 * F64(place)))
+  instants = replay(log, tolerance)
+  lines = report_on(log, shortest)
+  for i, sensor in log.sensors {
+    if instants.all(it => it.standing(i) != :outvoted) { continue }
+    expect not lines[0].starts_with("No sensor is blamed")
+    expect lines.any(line => {
+      if line.starts_with("Shortest listed") { return line.contains("{sensor.name}: ") }
+      ["Froze", "Jumped", "Drifted", "Strayed"].any(
+        kind => line.contains("  {sensor.name}: {kind}")
+      )
+    })
+  }
+}

@@ -19,6 +19,10 @@ pub fn headline(found: [Finding], instants: [Instant], shortest: Shortest) -> Te
     every finding in found { finding.event == :silent }
   }
 
+  claim if result.starts_with("No sensor is blamed") {
+    every finding in found { finding.event is not :fault(_) }
+  }
+
   listed = listing.listed(found, instants, shortest)
   faults = listed.count(it => it.event is :fault(_))
   open = listed.count(
