@@ -90,7 +90,8 @@ view Summary() {
         {report.note_text(note, session.instants, session.calendar)}
       </button>
     }
-    if report.brief_note(session.found, session.instants, session.shortest) is some(note) {
+    if report.brief_note(session.found, session.sensors, session.instants, session.shortest)
+        is some(note) {
       <p class="brief-note">{note}</p>
     }
     <p>

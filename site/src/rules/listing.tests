@@ -83,14 +83,16 @@ test "the written report counts what has rows, and says what it leaves out" {
   expect report_on(log, 1) == whole
   top: List<Text> = [
     "1 fault found, and 1 stretch can't be decided.",
-    "Shortest listed is 6 s, which leaves out 3 faults and 1 undecided stretch.",
+    "Shortest listed is 6 s, which leaves out 3 faults and 1 undecided stretch. Sonar: 3 faults, the largest 20.0 m.",
   ]
   expect report_on(log, 6) == top + whole[7..9] + whole[11..]
 }
 
 test "a report that has lost every row doesn't say that no faults were found" {
-  expect report_on(four_jumps(), 41)
-    == ["No faults listed.", "Shortest listed is 41 s, which leaves out 4 faults."]
+  expect report_on(four_jumps(), 41) == [
+    "No faults listed.",
+    "Shortest listed is 41 s, which leaves out 4 faults. Sonar: 4 faults, the largest 20.0 m.",
+  ]
   disputed = centered_log(60, (i, at) => if at is 10 | 40 { F64(i) * 9.0 } else { 0.0 })
   expect report_on(disputed, 2)
     == ["No faults listed.", "Shortest listed is 2 s, which leaves out 2 undecided stretches."]
@@ -99,9 +101,23 @@ test "a report that has lost every row doesn't say that no faults were found" {
 test "nor does one that's left with a silence or a gap" {
   expect report_on(four_jumps(wire_blanks: [(220, 231)]), 41)[0] == "No faults listed."
   expect report_on(with_gap(four_jumps(), 260, 15), 41)[..2] == [
-    "No sensor is blamed, and 1 stretch can't be decided.",
-    "Shortest listed is 41 s, which leaves out 4 faults.",
+    "No faults listed, and 1 stretch can't be decided.",
+    "Shortest listed is 41 s, which leaves out 4 faults. Sonar: 4 faults, the largest 20.0 m.",
   ]
+}
+
+test "the note counts and sizes just the faults that have no row, sensor by sensor" {
+  log = centered_log(300, (i, at) => match (i, at) {
+    (0, 20..=21) => 6.0
+    (2, 60) => 8.0
+    (2, 100..=102) => -12.0
+    (1 | 2, _) if i * 100 + 40 <= at < i * 100 + 60 => 50.0
+    else => 0.0
+  })
+
+  expect report_on(log, 5)[0].starts_with("2 faults found")
+  expect report_on(log, 5)[1]
+    == "Shortest listed is 5 s, which leaves out 3 faults. GPS: 1 fault, of 6.0 m. Wire: 2 faults, the largest 12.0 m."
 }
 
 test "a log with nothing to leave out has the same report at any setting" {

@@ -32,10 +32,12 @@ pub fn headline(found: [Finding], instants: [Instant], shortest: Shortest) -> Te
       | :no_rows(_)
       | :not_lined_up(_)
   )
-  blame = if faults == 0 {
-    "No sensor is blamed"
-  } else {
+  blame = if faults > 0 {
     "{faults.with_noun("fault", "faults")} found"
+  } else if found.any(it => it.event is :fault(_)) {
+    "No faults listed"
+  } else {
+    "No sensor is blamed"
   }
 
   if open > 0 {
@@ -52,9 +54,23 @@ pub fn headline(found: [Finding], instants: [Instant], shortest: Shortest) -> Te
 }
 
 // Says what the headline doesn't count, so that a report with rows taken out isn't read as whole.
-pub fn brief_note(found: [Finding], instants: [Instant], shortest: Shortest) -> Text? {
+pub fn brief_note(
+  found: [Finding],
+  sensors: [Sensor],
+  instants: [Instant],
+  shortest: Shortest,
+) -> Text? {
   claim if listing.listed(found, instants, shortest) returns rows {
     (result is none) == (rows.size == found.size)
+  }
+
+  // Each fault has a row, or else its sensor is named here.
+  claim if listing.listed(found, instants, shortest) returns rows {
+    every finding in found {
+      if finding.event is :fault(fault) and sensors.get(fault.sensor) is some(sensor) {
+        rows.has(finding) or (result is some(note) and note.contains(sensor.name))
+      }
+    }
   }
 
   brief = found.filter(it => is_brief(it, instants, shortest))
@@ -67,7 +83,28 @@ pub fn brief_note(found: [Finding], instants: [Instant], shortest: Shortest) -> 
     counts.push(open.with_noun("undecided stretch", "undecided stretches"))
   }
 
-  "Shortest listed is {shortest} s, which leaves out {counts.join(" and ")}."
+  var note = "Shortest listed is {shortest} s, which leaves out {counts.join(" and ")}."
+  for i, sensor in sensors {
+    invariant every it in brief {
+      if it.event is :fault(fault) and 0 <= fault.sensor < i {
+        note.contains(sensors[fault.sensor].name)
+      }
+    }
+
+    own = brief.filter(it => it.event is :fault(fault) and fault.sensor == i)
+    if not own.is_empty() { note.add(" {sensor.name}: {count_and_size(own)}.") }
+  }
+
+  note
+}
+
+fn count_and_size(faults: [Finding]) -> Text {
+  largest = distance(faults.filter_map(it => it.size()).max() else panic("a fault has a size"))
+  if faults.size == 1 {
+    "1 fault, of {largest}"
+  } else {
+    "{faults.size} faults, the largest {largest}"
+  }
 }
 
 pub fn note_text(note: SlackNote, instants: [Instant], calendar: Calendar) -> Text {
@@ -186,7 +223,7 @@ pub fn write_report(
     lines.push(note_text(note, instants, calendar))
   }
 
-  if brief_note(found, instants, shortest) is some(note) { lines.push(note) }
+  if brief_note(found, sensors, instants, shortest) is some(note) { lines.push(note) }
   lines += warnings(lined)
   for finding in listing.listed(found, instants, shortest) {
     who = if finding.sensors.is_empty() {

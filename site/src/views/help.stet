@@ -48,7 +48,7 @@ pub view Help() {
           <strong>"Shortest listed. "</strong>
           "This field above the report takes whole seconds from 0 to 600. A fault or an undecided stretch that lasted less has no row, "
           "on the page or in the downloaded report. The headline and Previous and Next finding skip it, no log opens on it, "
-          "and a note under the headline counts what's left out. Other findings keep their rows, and the lanes, the plots and the vote don't change."
+          "and a note under the headline counts what's left out, and names each sensor that has faults among it. Other findings keep their rows, and the lanes, the plots and the vote don't change."
         </p>
         <Forms/>
       </div>

@@ -47,7 +47,8 @@ test "both reports lose the brief faults at once, and get them back at 0" {
   set_shortest(tab, "5")
   expect_both_reports(tab, "2 faults found", onsets[2..])
   expect text_of(tab, ".size") == "7.0 m, 9.0 m" and text_of(tab, ".lasted") == "5 s, 40 s"
-  expect text_of(tab, ".brief-note") == "Shortest listed is 5 s, which leaves out 2 faults."
+  expect text_of(tab, ".brief-note")
+    == "Shortest listed is 5 s, which leaves out 2 faults. Sonar: 2 faults, the largest 20.0 m."
   for text in ["6", "40"] {
     set_shortest(tab, text)
     expect_both_reports(tab, "1 fault found", onsets[3..])
