@@ -74,15 +74,14 @@ pub fn centered_log(seconds: Size, place: fn(Int, Int) -> F64?) -> Log {
 
 // Five minutes with a silence and a gap. If Sonar `is_wild`, it's 20 and 200 m out for a row each.
 pub fn silence_and_gap(is_wild: Bool) -> Log {
-  var log = plain_log(300, (i, at) => match (i, at) {
+  log = plain_log(300, (i, at) => match (i, at) {
     (1, 20) if is_wild => east(20.0)
     (1, 60) if is_wild => east(200.0)
     (2, 220..=231) => none
     else => Point {}
   })
 
-  log.rows.remove_range(260, 275)
-  log
+  without_rows(log, 260, 274)
 }
 
 // Five minutes in which Sonar jumps for 1, 4, 5 and 40 seconds. Wire is blank from the first to the
@@ -136,6 +135,27 @@ pub fn written_report(log: Log, shortest: Shortest = 0) -> Text {
 pub fn report_on(log: Log, shortest: Shortest = 0) -> List<Text> {
   text = written_report(log, shortest)
   text.lines()[4 + log.sensors.size..].filter(line => line != "").map(line => Text(line))
+}
+
+// The first line of each row of the written report.
+pub fn report_rows(log: Log, shortest: Shortest = 0) -> List<Text> {
+  report_on(log, shortest).filter(line => line.contains("  "))
+}
+
+// The log in which a sensor reads once in `pace` seconds, and has repeats or blanks between.
+pub fn slowed(take log: Log, sensor: Int, pace: Int, repeats: Bool, phase: Int = 0) -> Log {
+  for at in 1..log.rows.size {
+    if (at + phase) % pace == 0 { continue }
+    log.rows[at].readings[sensor] = if repeats { log.rows[at - 1].readings[sensor] } else { none }
+  }
+
+  log
+}
+
+// The log without its rows from the second `first` to `last`.
+pub fn without_rows(take log: Log, first: Int, last: Int) -> Log {
+  log.rows.retain(row => not (first * 1000 <= row.time <= last * 1000))
+  log
 }
 
 // The log with this many seconds of no rows before the row `after`.
