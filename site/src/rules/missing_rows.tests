@@ -1,7 +1,11 @@
 // A sensor that repeats its readings may have taken one while the log has no rows.
-import ./geometry { Mount }
-import ./helpers { log_of, north, report_on, report_rows, slowed, three_sensors, without_rows }
+import ./geometry { Mount, Point }
+import ./helpers {
+  findings_in, log_of, mount_at, north, steady_log, tolerance, report_on, report_rows, slowed,
+  three_sensors, without_rows,
+}
 import ./log { Log, Sensor }
+import ./replay { replay }
 
 // The ship turns by a degree a second. Wire is 30 m aft, and is this many metres out from 111 on.
 fn turning(error: F64) -> Log {
@@ -26,4 +30,63 @@ test "one that changes in every row is outvoted in the first row after them" {
     "00:01:51  Wire: Jumped, 5.0 m, for 3 min 8 s",
     "It stepped 5.0 m north, and was up to 5.0 m out. Outvoted from 00:01:51.",
   ]
+}
+
+type Place = Int where -35 <= it <= 35
+type Second = Int where 0 <= it <= 119
+type Rate = Int where -300 <= it <= 300
+type Pace = Int where 1 <= it <= 10
+type Length = Int where 1 <= it <= 60
+
+data Habit { pace: Pace, phase: Pace, repeats: Bool }
+data Hole { first: Second, length: Length }
+type Holes = List<Hole> where 1 <= it.size <= 3
+
+// Of two minutes, this keeps the first and last ten seconds, and any rows that no hole takes.
+fn recorded(take log: Log, habits: (Habit, Habit, Habit), holes: Holes) -> Log {
+  for i, it in [habits.0, habits.1, habits.2] {
+    log = slowed(log, i, it.pace, it.repeats, it.phase)
+  }
+
+  for it in holes {
+    log = without_rows(log, max(it.first, 10), min(it.first + it.length - 1, 109))
+  }
+
+  log
+}
+
+fn expect_no_doubt(log: Log) {
+  expect replay(log, tolerance).all(it => it.verdict() is :agreed | :unchecked)
+  expect findings_in(log).all(it => it.event is :no_rows(_) | :silent)
+}
+
+test "no turn on the spot puts a healthy sensor in doubt, whichever rows are missing" (
+  pivot: (Place, Place),
+  start: Second,
+  rate: Rate,
+  habits: (Habit, Habit, Habit),
+  holes: Holes,
+) {
+  about = Mount { forward: pivot.0 * 1000, starboard: pivot.1 * 1000 }
+  headings = List.filled_by(120, at => (F64(max(at - start, 0) * rate) / 10.0).floor_mod(360.0))
+  log = log_of(
+    three_sensors,
+    120,
+    at => headings[at],
+    (_, at) => Point {}.minus(mount_at(about, Point {}, headings[at])),
+  )
+  expect_no_doubt(recorded(log, habits, holes))
+}
+
+type Way = Int where -30 <= it <= 30
+
+test "nor does steady travel, of up to 3 m a second" (
+  tenths: Way,
+  habit: Habit,
+  first: Length,
+  length: Length,
+) {
+  log = steady_log(160, (_, at) => north(F64(at * tenths) / 10.0))
+  slow = slowed(log, 2, habit.pace, habit.repeats, habit.phase)
+  expect_no_doubt(without_rows(slow, 30 + first, 29 + first + length))
 }
