@@ -122,7 +122,7 @@ spec fn usual_wait(rows: [Row], filled: [Int]) -> Int {
 }
 
 // Of two in the middle, it's the lesser.
-spec fn is_median(waits: [Int], middle: Int) -> Bool {
+pub spec fn is_median(waits: [Int], middle: Int) -> Bool {
   2 * waits.count(wait => wait < middle) < waits.size <= 2 * waits.count(wait => wait <= middle)
 }
 

@@ -1,4 +1,5 @@
 // Finds the gaps in a log: the times when rows were due, and none came.
+import ./due { is_median, median, waits_between }
 import ./log { Row, second }
 
 // A wait is a gap if it's longer than this, and over this many times the longer wait beside it.
@@ -30,7 +31,28 @@ pub fn unseen_times(rows: [Row]) -> List<Int> {
   totals
 }
 
-// The rule as README.md gives it, for claims.
+// For each row, whether any are missing just before it, even if they're too few to make a gap.
+pub fn after_missing_rows(rows: [Row]) -> List<Bool> {
+  claim result.size == rows.size
+  claim every at, it in result { not it or is_after_missing_rows(rows, at) }
+
+  waits = waits_between(rows.map(row => row.time))
+  usual = median(waits) else 0
+  List.filled_by(rows.size, at => {
+    wait = wait_before(rows, at) else return false
+    2 * wait > 3 * usual or gap_before(rows, at) != 0
+  })
+}
+
+// The rest of this file is the rules as README.md gives them, for claims.
+
+pub spec fn is_after_missing_rows(rows: [Row], at: Int) -> Bool {
+  waits = range_list(1, rows.size).map(row => waited(rows, row))
+  1 <= at < rows.size
+    and (missing(rows, at) != 0
+      or any usual in waits { is_median(waits, usual) and 2 * waited(rows, at) > 3 * usual })
+}
+
 pub spec fn missing(rows: [Row], at: Int) -> Int {
   if rows.size < 3 or not (1 <= at < rows.size) { return 0 }
   is_gap = waited(rows, at) > 10_000

@@ -9,6 +9,7 @@ import ./listing { Shortest }
 import ./log { Log, Sensor, is_in_order }
 import ./replay { Instant, has_sources_of, is_judged, replay }
 import ./report { headline }
+import ./runs { may_be_untimed }
 import ./slack_limit { a_new_reading_has_no_slack, arm, is_new }
 import ./slack_note { slack_note }
 import ./vote { Fix, Margin, Source, agree, is_reporting, source_count }
@@ -109,8 +110,9 @@ pub proof fn a_turn_doubts_nobody(lined: Lineup, tolerance: Margin, row: Int, tr
   healthy_sensors_agree(instant.fixes(), truth, tolerance)
 }
 
-// Nor can a turn hide a fault there. The report blames a sensor if two or more other sources have a
-// vote, and all their sensors are within the tolerance of one of them, and beyond it from this one.
+// Nor can a turn hide a fault there, unless a reading may be from missing rows. The report blames a
+// sensor if two or more other sources have a vote, and all their sensors are within the tolerance
+// of one of them, and beyond it from this one.
 pub proof fn a_turn_hides_no_fault(
   lined: Lineup,
   tolerance: Margin,
@@ -122,6 +124,10 @@ pub proof fn a_turn_hides_no_fault(
   spec log = lined.log
 
   require has_report(lined, tolerance), has_new_readings(log, row)
+  require every sensor in 0..log.sensors.size {
+    not has_vote(log.rows, sensor, row) or not may_be_untimed(log.rows, sensor, row)
+  }
+
   require every sensor in [stray, a, b] {
     0 <= sensor < log.sensors.size and has_vote(log.rows, sensor, row)
   }
@@ -262,7 +268,8 @@ spec fn is_within(north: Int, east: Int, limit: Int) -> Bool {
 }
 
 spec fn is_exactly(fix: Fix, log: Log, row: Int, sensor: Int) -> Bool {
-  fix.slack == 0 and (fix.position.north, fix.position.east) == reference(log, row, sensor)
+  (fix.slack == 0 or may_be_untimed(log.rows, sensor, row))
+    and (fix.position.north, fix.position.east) == reference(log, row, sensor)
 }
 
 // This leaves out a log that makes the code panic, as one whose rows lack a column would.
@@ -378,6 +385,7 @@ proof fn exact_fixes_agree(
   tolerance: Margin,
 ) {
   require is_exactly(first, log, row, a), is_exactly(second, log, row, b)
+  require first.slack == 0, second.slack == 0
   claim agree(first, second, tolerance) == are_near(log, row, a, b, tolerance)
 }
 

@@ -7,7 +7,7 @@ import ./helpers {
 import ./log { Log, Sensor }
 import ./replay { replay }
 
-// The ship turns by a degree a second. Wire is 30 m aft, and is this many metres out from 111 on.
+// The ship turns by a degree a second. Wire is 30 m aft, and is this many metres out from 104 on.
 fn turning(error: F64) -> Log {
   var sensors = three_sensors.map(sensor => Sensor { ..sensor, mount: Mount {} })
   sensors[2].mount = Mount { forward: -30_000 }
@@ -15,7 +15,7 @@ fn turning(error: F64) -> Log {
     sensors,
     300,
     at => F64(at),
-    (i, at) => north(if i == 2 and at >= 111 { error } else { 0.0 }),
+    (i, at) => north(if i == 2 and at >= 104 { error } else { 0.0 }),
   )
 }
 
@@ -42,14 +42,15 @@ data Habit { pace: Pace, phase: Pace, repeats: Bool }
 data Hole { first: Second, length: Length }
 type Holes = List<Hole> where 1 <= it.size <= 3
 
-// Of two minutes, this keeps the first and last ten seconds, and any rows that no hole takes.
+// The last ten seconds are always kept. A hole at the start leaves a reading that's older than the
+// log.
 fn recorded(take log: Log, habits: (Habit, Habit, Habit), holes: Holes) -> Log {
   for i, it in [habits.0, habits.1, habits.2] {
     log = slowed(log, i, it.pace, it.repeats, it.phase)
   }
 
   for it in holes {
-    log = without_rows(log, max(it.first, 10), min(it.first + it.length - 1, 109))
+    log = without_rows(log, it.first, min(it.first + it.length - 1, 109))
   }
 
   log
@@ -86,7 +87,28 @@ test "nor does steady travel, of up to 3 m a second" (
   first: Length,
   length: Length,
 ) {
-  log = steady_log(160, (_, at) => north(F64(at * tenths) / 10.0))
+  log = steady_log(180, (_, at) => north(F64(at * tenths) / 10.0))
   slow = slowed(log, 2, habit.pace, habit.repeats, habit.phase)
   expect_no_doubt(without_rows(slow, 30 + first, 29 + first + length))
+}
+
+// The length in millimetres of an arc, rounded up.
+fn arc(radius_in_metres: Int, degrees: Int) -> Int? {
+  (F64(radius_in_metres * degrees) * 17.453292519943).ceil().to_int()
+}
+
+test "a changed reading gets slack for the turn in the missing rows, and no other new one gets any" {
+  (pace, repeats, expected) = each((8, true, arc(50 + 30, 8)), (1, true, 0), (3, false, 0))
+  instants = replay(without_rows(slowed(turning(0.0), 2, pace, repeats), 104, 110), tolerance)
+  for row, instant in instants {
+    if row == 0 or instant.sightings[2]?.first_row != row { continue }
+    expect instant.sightings[2]?.fix.slack == if instant.time == 111_000 { expected } else { 0 }
+  }
+}
+
+test "a jump that's past that slack is outvoted at once, and a smaller one at the next reading" {
+  (size, caught) = each((30.0, "00:01:51"), (5.0, "00:01:52"))
+  lines = report_on(without_rows(slowed(turning(size), 2, 8, true), 100, 110))
+  expect lines.count(it => it.contains("Wire: ")) == 1
+  expect lines.any(it => it.ends_with("Outvoted from {caught}."))
 }

@@ -2,7 +2,8 @@
 //
 // A slow sensor's column may repeat an old reading until there's a new one. But so does that of a
 // sensor that has frozen, or is really where it was. Only the length of the run tells them apart.
-import ./due { longest_hold, median, reading_at, reads, waits_between }
+import ./due { longest_hold, median, reading_at, reads }
+import ./gaps { after_missing_rows, is_after_missing_rows }
 import ./geometry { Point }
 import ./log { Row }
 
@@ -47,12 +48,40 @@ pub spec fn is_run(run: Run, rows: [Row], sensor: Int) -> Bool {
     }
 }
 
-// How long a sensor usually takes to give a different reading.
-pub fn usual_pace(rows: [Row], all: [Run]) -> Int {
+// A reading is untimed if it may have been taken in rows that are missing just before its own. A
+// sensor that never repeats itself from row to row gives each reading as it's taken.
+pub fn untimed_rows(rows: [Row], sensor: Int) -> List<Bool> {
+  claim result.size == rows.size
+  claim every at, it in result { not it or may_be_untimed(rows, sensor, at) }
+
+  for at in 1..rows.size {
+    reading = rows[at].readings[sensor]
+    if reading is not none and reading == rows[at - 1].readings[sensor] {
+      return after_missing_rows(rows)
+    }
+  }
+
+  List.filled(rows.size, false)
+}
+
+pub spec fn may_be_untimed(rows: [Row], sensor: Int, at: Int) -> Bool {
+  is_after_missing_rows(rows, at) and any row in 1..rows.size {
+    reads(rows, sensor, row) and reading_at(rows, sensor, row) == reading_at(rows, sensor, row - 1)
+  }
+}
+
+// How long a sensor usually takes to give a different reading. The wait after an untimed one is
+// longer than it looks, so it doesn't count.
+pub fn usual_pace(rows: [Row], all: [Run], is_untimed: [Bool]) -> Int {
   claim result <= 10_000
 
-  changes = all[min(1, all.size)..].map(run => rows[run.first].time)
-  min(longest_hold, median(waits_between(changes)) else longest_hold)
+  var waits = List<Int>()
+  for nth in 2..all.size {
+    (before, after) = (all[nth - 1].first, all[nth].first)
+    if not is_untimed[before] { waits.push(rows[after].time - rows[before].time) }
+  }
+
+  min(longest_hold, median(waits) else longest_hold)
 }
 
 // A sensor may miss one reading, so what it repeats may be up to this old.

@@ -3,10 +3,11 @@
 import ./due { is_latest, reading_at, reads }
 import ./geometry { Mount, Point, turn_size }
 import ./log { Log, Row }
-import ./runs { Run, are_runs, is_run }
+import ./runs { Run, are_runs, is_run, may_be_untimed }
 import ./vote { Fix }
 
-// A reading that differs from the sensor's last gets no slack, and is moved with its row's heading.
+// A reading that differs from the sensor's last is moved with its row's heading. It gets no slack,
+// unless it may have been taken in missing rows.
 pub proof fn a_new_reading_has_no_slack(fix: Fix, log: Log, sensor: Int, at: Int) {
   require 0 <= sensor < log.sensors.size, 0 <= at < log.rows.size, log.rows[at].heading.is_finite()
   require is_within_limit(fix, log, sensor, at), is_new(log.rows, sensor, at)
@@ -17,7 +18,7 @@ pub proof fn a_new_reading_has_no_slack(fix: Fix, log: Log, sensor: Int, at: Int
   prove every all: List<Run> {
     every nth in 0..all.size {
       if are_runs(all, log.rows, sensor, log.rows.size)
-          and is_placed(fix, log.rows, mount, reach(log), all, nth, at, at) {
+          and is_placed(fix, log.rows, sensor, mount, reach(log), all, nth, at, at) {
         is_exact(fix, log.rows, sensor, mount, at)
       }
     }
@@ -34,7 +35,7 @@ pub spec fn is_new(rows: [Row], sensor: Int, at: Int) -> Bool {
 }
 
 pub spec fn is_exact(fix: Fix, rows: [Row], sensor: Int, mount: Mount, at: Int) -> Bool {
-  fix.slack == 0
+  (fix.slack == 0 or may_be_untimed(rows, sensor, at))
     and reading_at(rows, sensor, at) is some(reading)
     and is_moved(fix.position, reading, arm(rows, mount, at))
 }
@@ -69,14 +70,16 @@ pub spec fn is_from_row(
 ) -> Bool {
   opaque
   any all: List<Run> {
-    are_runs(all, rows, sensor, rows.size)
-      and any nth in 0..all.size { is_placed(fix, rows, mount, pivot, all, nth, stated, at) }
+    are_runs(all, rows, sensor, rows.size) and any nth in 0..all.size {
+      is_placed(fix, rows, sensor, mount, pivot, all, nth, stated, at)
+    }
   }
 }
 
 pub spec fn is_placed(
   fix: Fix,
   rows: [Row],
+  sensor: Int,
   mount: Mount,
   pivot: Int,
   all: [Run],
@@ -90,12 +93,12 @@ pub spec fn is_placed(
   going = travel(rows, mount, all, nth, at)
   as_old = length <= 20_000 and any seen: Int {
     is_seen_travel(seen, rows, mount, all, nth, run.first, at)
-      and fits(fix, rows, mount, pivot, run, run.first, at, max(going, seen))
+      and fits(fix, rows, sensor, mount, pivot, run, run.first, at, max(going, seen))
   }
 
   as_present = length > 10_000 and any seen: Int {
     is_seen_travel(seen, rows, mount, all, nth, stated, at)
-      and fits(fix, rows, mount, pivot, run, stated, at, seen)
+      and fits(fix, rows, sensor, mount, pivot, run, stated, at, seen)
   }
 
   run.first <= stated <= run.last and (as_old or as_present)
@@ -106,6 +109,7 @@ pub spec fn is_placed(
 pub spec fn fits(
   fix: Fix,
   rows: [Row],
+  sensor: Int,
   mount: Mount,
   pivot: Int,
   run: Run,
@@ -114,20 +118,40 @@ pub spec fn fits(
   travelled: Int,
 ) -> Bool {
   swung = arc(pivot, turn(rows, taken, at))
-  is_moved(fix.position, run.reading, arm(rows, mount, taken)) and any unseen: Int {
+  is_limited = any unseen: Int {
     may_be_unseen(unseen, rows, run, taken)
       and fix.slack <= swung + arc(pivot + mount.length(), unseen) + travelled
   }
+
+  is_moved(fix.position, run.reading, arm(rows, mount, taken))
+    and (is_limited or is_unlimited(rows, sensor, run, taken))
+}
+
+// The limit leaves out a reading that may have been taken in missing rows.
+pub spec fn is_unlimited(rows: [Row], sensor: Int, run: Run, taken: Int) -> Bool {
+  any after in 0..rows.size {
+    may_be_untimed(rows, sensor, after) and bears_on(rows, after, run, taken)
+  }
+}
+
+// The rows that are missing before `after` end in this run, within the last 20 seconds. Or they
+// begin in the log's first 10, and would have shown how the ship was turning before it.
+pub spec fn bears_on(rows: [Row], after: Int, run: Run, taken: Int) -> Bool {
+  (run.first <= after <= taken and time(rows, taken) - time(rows, after) < 20_000)
+    or (is_opening(rows, run, taken) and time(rows, after - 1) - time(rows, 0) < 10_000)
+}
+
+spec fn is_opening(rows: [Row], run: Run, taken: Int) -> Bool {
+  run.first == 0 and time(rows, taken) - time(rows, 0) < 20_000
 }
 
 // That's a turn from an earlier row of the same run, in the last 20 seconds. A reading that the log
 // begins with may be older than the log, and also gets a turn from its first 10 seconds.
 pub spec fn may_be_unseen(angle: Int, rows: [Row], run: Run, taken: Int) -> Bool {
-  is_opening = run.first == 0 and time(rows, taken) - time(rows, 0) < 20_000
   angle == 0 or any row in run.first..=taken {
     time(rows, taken) - time(rows, row) < 20_000
       and (angle <= turn(rows, row, taken)
-        or (is_opening and is_early_turn(angle - turn(rows, row, taken), rows)))
+        or (is_opening(rows, run, taken) and is_early_turn(angle - turn(rows, row, taken), rows)))
   }
 }
 
@@ -222,8 +246,8 @@ proof fn placed_when_new(
 ) {
   require 0 <= nth < all.size, 0 <= at < rows.size, rows[at].heading.is_finite(), pivot >= 0
   require is_run(all[nth], rows, sensor), is_new(rows, sensor, at)
-  require is_placed(fix, rows, mount, pivot, all, nth, at, at)
+  require is_placed(fix, rows, sensor, mount, pivot, all, nth, at, at)
   claim is_exact(fix, rows, sensor, mount, at)
 
-  prove fits(fix, rows, mount, pivot, all[nth], at, at, 0)
+  prove fits(fix, rows, sensor, mount, pivot, all[nth], at, at, 0)
 }

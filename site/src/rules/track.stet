@@ -7,10 +7,10 @@
 import ./due { has_vote, is_latest, longest_hold, reads, stated_rows }
 import ./geometry { Mount, Point, metre, radian, turn_size }
 import ./log { Log, Row, is_in_order, second }
-import ./runs { Run, are_runs, longest_lag, runs, usual_pace }
+import ./runs { Run, are_runs, untimed_rows, longest_lag, may_be_untimed, runs, usual_pace }
 import ./slack_limit {
-  fits, is_from_row, is_latest_reading, is_placed, is_seen_travel, is_within_limit, may_be_unseen,
-  reach, speed, travel,
+  bears_on, fits, is_from_row, is_latest_reading, is_placed, is_seen_travel, is_unlimited,
+  is_within_limit, may_be_unseen, reach, speed, travel,
 }
 import ./vote { Fix, Source, widest_margin }
 
@@ -19,13 +19,14 @@ const least_reach = 50 * metre
 
 // This is 2 degrees. A reading that outlasts such a turn isn't merely slow to show it.
 const telling_turn = 34_906_585
+const half_turn = 3_141_592_654
 
 // `first_row` is where the sensor began to give this very reading, and `has_changed` says that it
 // gave another before. The fix is where the reference point was in the row `taken`.
 pub data Placed { reading: Point, first_row: Int, has_changed: Bool, taken: Int, fix: Fix }
 
 // One sensor's readings, and what's known of them as a whole. `outlasts_turn` has an item for each
-// run, and `witnesses` are the sensors of the other sources.
+// run, and `is_untimed` for each row. `witnesses` are the sensors of the other sources.
 data Column {
   sensor: Int,
   source: Source,
@@ -34,6 +35,7 @@ data Column {
   pace: Int,
   runs: List<Run>,
   outlasts_turn: List<Bool>,
+  is_untimed: List<Bool>,
   witnesses: List<Int>,
 }
 
@@ -74,9 +76,11 @@ fn column_of(log: Log, sensor: Int) -> Column {
   claim result.mount == log.sensors[sensor].mount and result.reach == reach(log)
   claim result.pace <= 10_000
   claim are_runs(result.runs, log.rows, sensor, log.rows.size)
+  claim every at, it in result.is_untimed { not it or may_be_untimed(log.rows, sensor, at) }
 
   all = runs(log.rows, sensor)
-  pace = usual_pace(log.rows, all)
+  is_untimed = untimed_rows(log.rows, sensor)
+  pace = usual_pace(log.rows, all, is_untimed)
   Column {
     sensor,
     source: log.sensors[sensor].source,
@@ -84,7 +88,8 @@ fn column_of(log: Log, sensor: Int) -> Column {
     reach: max(least_reach, log.sensors.map(each => each.mount.length()).max() else 0),
     pace,
     runs: all,
-    outlasts_turn: all.map(run => outlasts_turn(log.rows, sensor, run, pace)),
+    outlasts_turn: all.map(run => outlasts_turn(log.rows, sensor, run, pace, is_untimed)),
+    is_untimed,
     witnesses: List
       .filled_by(log.sensors.size, other => other)
       .filter(other => log.sensors[other].source != log.sensors[sensor].source),
@@ -92,7 +97,10 @@ fn column_of(log: Log, sensor: Int) -> Column {
 }
 
 spec fn Column.describes(self, rows: [Row]) -> Bool {
-  is_in_order(rows) and are_runs(@runs, rows, @sensor, rows.size) and @pace <= 10_000
+  is_in_order(rows)
+    and are_runs(@runs, rows, @sensor, rows.size)
+    and @pace <= 10_000
+    and every at, it in @is_untimed { not it or may_be_untimed(rows, @sensor, at) }
 }
 
 // Places the reading of the row `stated`, which stands for the row `at`.
@@ -113,7 +121,7 @@ fn Column.place(self, rows: [Row], stated: Int, at: Int) -> Placed {
 fn Column.fix(self, rows: [Row], nth: Int, stated: Int, at: Int) -> Fix {
   claim result.source == @source
   claim if @describes(rows) and @runs[nth].first <= stated <= min(at, @runs[nth].last) {
-    is_placed(result, rows, @mount, @reach, @runs, nth, stated, at)
+    is_placed(result, rows, @sensor, @mount, @reach, @runs, nth, stated, at)
   }
 
   run = @runs[nth]
@@ -130,7 +138,7 @@ fn Column.fix(self, rows: [Row], nth: Int, stated: Int, at: Int) -> Fix {
   }
 
   prove if @describes(rows) and run.first <= stated {
-    fits(fix, rows, @mount, @reach, run, taken, at, travelled)
+    fits(fix, rows, @sensor, @mount, @reach, run, taken, at, travelled)
   }
 
   fix
@@ -141,50 +149,95 @@ fn Column.fix(self, rows: [Row], nth: Int, stated: Int, at: Int) -> Fix {
 // point, so the end of such a run keeps the benefit of the doubt, unless the next is like it.
 fn Column.unseen_turn(self, rows: [Row], nth: Int, row: Int) -> Int {
   claim if @describes(rows) and @runs[nth].first <= row {
-    may_be_unseen(result, rows, @runs[nth], row)
+    may_be_unseen(result, rows, @runs[nth], row) or is_unlimited(rows, @sensor, @runs[nth], row)
   }
 
   run = @runs[nth]
   is_ending = rows[run.last].time - rows[row].time < longest_lag(@pace)
   is_current = @outlasts_turn[nth] and (not is_ending or (@outlasts_turn.get(nth + 1) else true))
-  if is_current { 0 } else { turn_since_taken(rows, run, row, @pace) }
+  if is_current { 0 } else { turn_since_taken(rows, run, row, @pace, @is_untimed) }
 }
 
 // Whether the sensor must have read the same at two headings that are well apart.
-fn outlasts_turn(rows: [Row], sensor: Int, run: Run, pace: Int) -> Bool {
+fn outlasts_turn(rows: [Row], sensor: Int, run: Run, pace: Int, is_untimed: [Bool]) -> Bool {
   if run.is_old(rows, pace) { return false }
-  enough = telling_turn + turn_since_taken(rows, run, run.first, pace)
+  enough = telling_turn + turn_since_taken(rows, run, run.first, pace, is_untimed)
   for row in run.first..=run.last {
     spare = turn(rows[run.first], rows[row]) - enough
     if spare < 0 or rows[row].readings[sensor] is none { continue }
-    if spare >= turn_since_taken(rows, run, row, pace) { return true }
+    if spare >= turn_since_taken(rows, run, row, pace, is_untimed) { return true }
   }
 
   false
 }
 
 // The most that the ship can have turned between taking a run's reading and giving it in this row.
-fn turn_since_taken(rows: [Row], run: Run, row: Int, pace: Int) -> Int {
+fn turn_since_taken(rows: [Row], run: Run, row: Int, pace: Int, is_untimed: [Bool]) -> Int {
   claim if is_in_order(rows) and pace <= 10_000 and 0 <= run.first <= row {
     may_be_unseen(result, rows, run, row)
+      or any at, it in is_untimed { it and bears_on(rows, at, run, row) }
   }
 
-  if row == run.first and row > 0 { return 0 }
+  if row == run.first and row > 0 and not is_untimed[row] { return 0 }
   earliest = rows[row].time - longest_lag(pace)
   from = rows.partition_point(each => each.time <= earliest)
-  since = widest_turn(rows, max(from, run.first), row, row)
+  first = max(from, run.first)
+  since = widest_turn(rows, first, row, row) + widest_missed_turn(rows, is_untimed, first, row)
   if run.first > 0 or from > 0 { return since }
 
   // The reading may be older than the log. The ship is taken to have turned as it goes on to.
   until = rows.partition_point(each => each.time < rows[0].time + pace)
-  since + widest_turn(rows, 0, until - 1, 0)
+  since + widest_turn(rows, 0, until - 1, 0) + widest_missed_turn(rows, is_untimed, 1, until)
+}
+
+// The widest turn in any rows that are missing before one of those from `first` to `last`.
+fn widest_missed_turn(rows: [Row], is_untimed: [Bool], first: Int, last: Int) -> Int {
+  claim result == 0 or any row in first..=last { is_untimed.get(row) == true }
+
+  var widest = 0
+  for row in first..last + 1 {
+    if is_untimed.get(row) == true { widest = max(widest, missed_turn(rows, is_untimed, row)) }
+  }
+
+  widest
+}
+
+// How far the ship may have turned in the rows that are missing before this one. It may have gone
+// right round, or out and back, so it may also have turned as it does on either side of them.
+fn missed_turn(rows: [Row], is_untimed: [Bool], row: Int) -> Int {
+  (before, length) = (row - 1, missed_time(rows, row))
+  var from = max(before - 1, 0), until = min(row + 1, rows.size - 1)
+  while from > 0 and not is_untimed[from] and rows[before].time - rows[from].time < length {
+    from -= 1
+  }
+
+  while is_untimed.get(until + 1) == false and rows[until].time - rows[row].time < length {
+    until += 1
+  }
+
+  sides = [(from, before, before), (row, until, row)].filter_map(((first, last, to)) => {
+    seen = rows[last].time - rows[first].time
+    if seen > 0 { widest_turn(rows, first, last, to) * length / seen } else { none }
+  })
+
+  min(max(turn(rows[before], rows[row]), sides.max() else 0), half_turn)
+}
+
+// No healthy sensor's reading is older than its longest lag, however many rows are missing.
+fn missed_time(rows: [Row], row: Int) -> Int {
+  min(rows[row].time - rows[row - 1].time, longest_lag(longest_hold))
 }
 
 // This goes by the lesser of the last two speeds, so that a jump isn't taken for the ship's travel.
 fn Column.travel(self, rows: [Row], nth: Int, at: Int) -> Int {
-  claim if @describes(rows) { result == travel(rows, @mount, @runs, nth, at) }
+  claim if @describes(rows) and @is_untimed.get(@runs[nth].first) == false {
+    result == travel(rows, @mount, @runs, nth, at)
+  }
 
-  wait = rows[at].time - rows[@runs[nth].first].time
+  first = @runs[nth].first
+  wait = rows[at].time
+    - rows[first].time
+    + if @is_untimed[first] { missed_time(rows, first) } else { 0 }
   if wait == 0 or nth < 2 { return 0 }
   min(@speed_into(rows, nth), @speed_into(rows, nth - 1)) * wait / second
 }
@@ -192,18 +245,21 @@ fn Column.travel(self, rows: [Row], nth: Int, at: Int) -> Int {
 // A ship that's only now setting off has no past speed to go by. It has gone as far as another
 // source has moved since this reading was taken, if this sensor's next reading bears that out.
 fn Column.seen_travel(self, rows: [Row], nth: Int, taken: Int, at: Int) -> Int {
-  claim is_seen_travel(result, rows, @mount, @runs, nth, taken, at)
+  claim @is_untimed.get(taken) == true
+    or is_seen_travel(result, rows, @mount, @runs, nth, taken, at)
 
-  if at == taken { return 0 }
+  earliest = if taken == @runs[nth].first and @is_untimed[taken] { taken - 1 } else { taken }
+  if at == earliest { return 0 }
   next = @runs.get(nth + 1) else return 0
   from = @mount.to_reference(@runs[nth].reading, rows[taken].heading)
   step = @mount.to_reference(next.reading, rows[next.first].heading).minus(from).length()
   var seen = 0
   for other in @witnesses {
-    invariant is_seen_travel(seen, rows, @mount, @runs, nth, taken, at)
+    invariant @is_untimed.get(taken) == true
+      or is_seen_travel(seen, rows, @mount, @runs, nth, taken, at)
 
     if seen == step { break }
-    before = standing_reading(rows, other, taken) else continue
+    before = standing_reading(rows, other, earliest) else continue
     now = standing_reading(rows, other, at) else continue
     seen = max(seen, min(step, now.minus(before).length()))
   }

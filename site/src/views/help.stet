@@ -32,6 +32,7 @@ pub view Help() {
         <p>
           <strong>"Old readings get slack. "</strong>
           "A reading that may be out of date is allowed as much as the ship may have turned or travelled since. "
+          "If a sensor repeats its readings, one that comes just after missing rows may be from any time in them. "
           "That can hide a fault, so a note under the headline says when sensors agree only by their slack."
         </p>
         <p>
