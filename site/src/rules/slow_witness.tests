@@ -1,0 +1,68 @@
+// One sensor's fault, on a ship that moves, while a healthy one is slow.
+import ./findings { Finding }
+import ./geometry { Mount, Point }
+import ./helpers {
+  east, findings_in, log_of, mount_at, north, report_on, report_rows, slowed, three_sensors,
+}
+import ./log { Log, Sensor }
+
+type Way = travels(tenths: Speed) | turns(tenths: Speed)
+type Speed = Int where -30 <= it <= 30
+
+// The ship goes north by some tenths of a metre a second, or turns by as many of a degree about a
+// point 30 m forward. GPS has this error.
+fn under_way(seconds: Size, way: Way, error: fn(Int) -> Point) -> Log {
+  sensors = three_sensors.map(sensor => Sensor { ..sensor, mount: Mount {} })
+  headings = List.filled_by(seconds, at => if way is :turns(tenths) {
+    (F64(at * tenths) / 10.0).floor_mod(360.0)
+  } else {
+    0.0
+  })
+
+  log_of(
+    sensors,
+    seconds,
+    at => headings[at],
+    (i, at) => {
+      ship = match way {
+        :travels(tenths) => north(F64(at * tenths) / 10.0)
+        :turns(_) => Point {}.minus(mount_at(Mount { forward: 30_000 }, Point {}, headings[at]))
+      }
+
+      some(if i == 0 { ship.plus(error(at)) } else { ship })
+    },
+  )
+}
+
+test "one jump is one fault, however the ship moves between a slow sensor's readings" {
+  (way, pace, repeats) =
+    each((Way.travels(10), 8, false), (Way.turns(20), 8, false), (Way.travels(5), 15, true))
+  log = slowed(
+    under_way(600, way, at => east(if 200 <= at < 500 { 20.0 } else { 0.0 })),
+    1,
+    pace,
+    repeats,
+  )
+  expect report_rows(log, each(0, 10)) == ["00:03:20  GPS: Jumped, 20.0 m, for 5 min"]
+  expect report_on(log).last()?.starts_with("It stepped 20.0 m east, and was up to 20.0 m out.")
+    == true
+}
+
+test "a real second jump is still listed" {
+  log = under_way(600, :travels(10), at => east(match at {
+    200..=349 => 20.0
+    350..=499 => 40.0
+    else => 0.0
+  }))
+
+  expect report_rows(slowed(log, 1, 8, false)) == [
+    "00:03:20  GPS: Jumped, 20.0 m, for 2 min 30 s",
+    "00:05:50  GPS: Jumped, 20.0 m, for 2 min 30 s",
+  ]
+}
+
+test "a drift gets no jumps" {
+  log = slowed(under_way(900, :travels(10), at => east(F64(max(at - 200, 0)) / 60.0)), 1, 8, false)
+  expect report_rows(log) == ["00:03:20  GPS: Drifted, 11.7 m, for 11 min 39 s"]
+  expect report_on(log).last()?.starts_with("It slid east,") == true
+}
