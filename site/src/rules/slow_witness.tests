@@ -66,3 +66,56 @@ test "a drift gets no jumps" {
   expect report_rows(log) == ["00:03:20  GPS: Drifted, 11.7 m, for 11 min 39 s"]
   expect report_on(log).last()?.starts_with("It slid east,") == true
 }
+
+type Pace = Int where 1 <= it <= 20
+type Onset = Int where 100 <= it <= 140
+type Metres = Int where 6 <= it <= 30
+data Habit { pace: Pace, phase: Pace, repeats: Bool }
+
+// A drift reaches its size in 200 seconds. A second jump comes 150 seconds after the first.
+type Mishap = jump | two_jumps | drift
+
+// Wire reads in every row, or keeps Sonar's pace.
+test "a fault has its own kind, onset and size, whatever the pace of the healthy sensors" (
+  way: Way,
+  habit: Habit,
+  is_wire_slow: Bool,
+  mishap: Mishap,
+  onset: Onset,
+  size: Metres,
+  bearing: u8,
+) {
+  step = Point.toward(F64(bearing) * 1.5, F64(size))
+  var log = under_way(
+    400,
+    way,
+    at => Point.toward(
+      F64(bearing) * 1.5,
+      F64(size) * match mishap {
+        _ if at < onset => 0.0
+        :drift => F64(at - onset) / 200.0
+        :two_jumps if at >= onset + 150 => 2.0
+        else => 1.0
+      },
+    ),
+  )
+
+  // The ship creeps a millimetre a second, so that no two of a slow sensor's readings are alike.
+  for at, edit row in log.rows {
+    row.readings = row.readings.map(it => it?.plus(Point { east: at }))
+  }
+
+  log = slowed(log, 1, habit.pace, habit.repeats, habit.phase)
+  if is_wire_slow { log = slowed(log, 2, habit.pace, true, habit.phase) }
+  found = findings_in(log).filter_map(it => if it.event is :fault(fault) { fault } else { none })
+  expect found.size == if mishap == :two_jumps { 2 } else { 1 }
+  for i, fault in found {
+    expect fault.sensor == 0
+    if mishap == :drift {
+      expect fault.pattern is :drifted(_) and (fault.onset - onset).abs() <= 5
+    } else {
+      expect fault.onset == onset + 150 * i
+      expect fault.pattern is :jumped(it) and it.minus(step).is_within(500)
+    }
+  }
+}
