@@ -6,6 +6,7 @@ import ./log { second }
 import ./recovery { recoveries, recovery_time, settling_time }
 import ./replay { Instant }
 import ./stretches { Mark, Stretch, stretches }
+import ./trace { Trace, trace_of }
 import ./due { longest_hold }
 import ./vote { Margin }
 
@@ -16,6 +17,9 @@ pub type Pattern = froze | jumped(step: Point) | drifted(per_minute: Point) | st
 // `onset`, `caught` and `last` are rows. It's caught when it's first outvoted, and `worst` is the
 // farthest that it got from the other sources while it was.
 pub data Fault { sensor: Int, pattern: Pattern, onset: Int, caught: Int, last: Int, worst: Point }
+
+// The row in which a sensor's error moved by this step.
+data Jump { row: Int, step: Point }
 
 // Trouble that comes back this soon is counted as the same trouble.
 pub const bridge = 10 * second
@@ -34,7 +38,9 @@ pub fn faults(instants: [Instant], sensor: Int, tolerance: Margin) -> List<Fault
   claim every fault in result { fault.sensor == sensor and is_founded(fault, instants) }
   claim covers(result, instants, sensor, 0, instants.size)
 
-  all = bouts(instants, sensor, tolerance)
+  if instants.all(it => it.standing(sensor) != :outvoted) { return [] }
+  trace = trace_of(instants, sensor, tolerance)
+  all = bouts(instants, trace, tolerance)
   if all.size < 2 { return all }
   recovered = recoveries(instants, sensor, tolerance)
   var found = List<Fault>(), first = all[0], last = first.last
@@ -51,15 +57,15 @@ pub fn faults(instants: [Instant], sensor: Int, tolerance: Margin) -> List<Fault
     bout = all[next]
     if recovered[min(last, bout.caught)..bout.caught].has(true)
         or bout.pattern.is_sudden(tolerance)
-        or further_jump(instants, sensor, last, bout.caught, tolerance) is not none {
-      found.push(prolonged(instants, first, last, found.last(), tolerance))
+        or further_jump(instants, trace, last, bout.caught, tolerance) is not none {
+      found.push(prolonged(instants, trace, first, last, found.last(), tolerance))
       (first, last) = (bout, bout.last)
     } else {
       last = max(last, bout.last)
     }
   }
 
-  found + [prolonged(instants, first, last, found.last(), tolerance)]
+  found + [prolonged(instants, trace, first, last, found.last(), tolerance)]
 }
 
 // A freeze, or a jump of more than the tolerance, is never taken for part of a drift.
@@ -71,28 +77,34 @@ fn Pattern.is_sudden(self, tolerance: Margin) -> Bool {
 // Seen whole, what looked like a blip may be a drift.
 fn prolonged(
   instants: [Instant],
+  trace: Trace,
   bout: Fault,
   last: Int,
   previous: Fault?,
   tolerance: Margin,
 ) -> Fault {
+  proved require bout.sensor == trace.sensor
   claim result.sensor == bout.sensor and result.caught == bout.caught and result.last >= last
 
   if last == bout.last { return bout }
-  whole =
-    explain(instants, bout.sensor, Stretch { first: bout.caught, last }, none, previous, tolerance)
+  whole = explain(instants, trace, Stretch { first: bout.caught, last }, none, previous, tolerance)
   if whole.pattern is :drifted(_) and not bout.pattern.is_sudden(tolerance) { return whole }
   Fault { ..whole, pattern: bout.pattern, onset: bout.onset }
 }
 
 // Each bout of trouble, explained as if it were a fault of its own.
-fn bouts(instants: [Instant], sensor: Int, tolerance: Margin) -> List<Fault> {
+fn bouts(instants: [Instant], trace: Trace, tolerance: Margin) -> List<Fault> {
+  spec sensor = trace.sensor
   claim every fault in result { fault.sensor == sensor and is_founded(fault, instants) }
   claim covers(result, instants, sensor, 0, instants.size)
   claim are_in_order(result)
 
   var found = List<Fault>()
-  all = stretches(marks(instants, sensor, tolerance), instants.map(instant => instant.time), bridge)
+  all = stretches(
+    marks(instants, trace.sensor, tolerance),
+    instants.map(instant => instant.time),
+    bridge,
+  )
   for done, stretch in all {
     invariant are_in_order(found)
     invariant every fault in found { done > 0 and fault.caught <= all[done - 1].last }
@@ -100,7 +112,11 @@ fn bouts(instants: [Instant], sensor: Int, tolerance: Margin) -> List<Fault> {
       covers(found, instants, sensor, earlier.first, earlier.last + 1)
     }
 
-    var first = stretch.first, last = stretch.first, step: Point? = none
+    var first = stretch.first, last = stretch.first, jump: Jump? = none
+    if all.get(done - 1) is some(before) {
+      jump = missed_jump(instants, trace, before.last, first, tolerance)
+    }
+
     for row in stretch.first + 1..stretch.last + 1 {
       invariant stretch.first <= first <= last < row
       invariant are_in_order(found) and every fault in found { fault.caught <= first }
@@ -113,26 +129,17 @@ fn bouts(instants: [Instant], sensor: Int, tolerance: Margin) -> List<Fault> {
 
       invariant covers(found, instants, sensor, stretch.first, first)
 
-      if instants[row].standing(sensor) != :outvoted { continue }
-      if further_jump(instants, sensor, last, row, tolerance) is some(jump) {
-        found.push(
-          explain(instants, sensor, Stretch { first, last }, step, found.last(), tolerance)
-        )
-        (first, step) = (row, jump)
+      if instants[row].standing(trace.sensor) != :outvoted { continue }
+      if further_jump(instants, trace, last, row, tolerance) is some(next) {
+        found.push(explain(instants, trace, Stretch { first, last }, jump, found.last(), tolerance))
+        (first, jump) = (row, next)
       }
 
       last = row
     }
 
     found.push(
-      explain(
-        instants,
-        sensor,
-        Stretch { first, last: stretch.last },
-        step,
-        found.last(),
-        tolerance,
-      )
+      explain(instants, trace, Stretch { first, last: stretch.last }, jump, found.last(), tolerance)
     )
   }
 
@@ -198,33 +205,72 @@ fn is_back(
   is_fresh and sighting.standing == :agreed and (sighting.gap else 0) <= near
 }
 
-// A sensor that hasn't recovered can jump again. That's one step that dwarfs its neighbours. It was
-// last outvoted in the row `last`.
+// A sensor that hasn't recovered can jump again. It was last outvoted in the row `last`.
 fn further_jump(
   instants: [Instant],
-  sensor: Int,
+  trace: Trace,
   last: Int,
   row: Int,
   tolerance: Margin,
-) -> Point? {
+) -> Jump? {
   has_rested = instants[row].time - instants[last].time > bridge
-    and instants[row - 1].standing(sensor) == :agreed
+    and instants[row - 1].standing(trace.sensor) == :agreed
+  if last < row - 1 and missed_jump(instants, trace, last, row, tolerance) is some(jump) {
+    return jump
+  }
+
   if last < row - 1 and not has_rested { return none }
-  step = try step_into(instants, sensor, row)
-  if step.is_within(tolerance) { return none }
-  neighbours = [
-    previous_reading(instants, sensor, row),
-    next_reading(instants, sensor, row),
-  ].filter_map(other => step_into(instants, sensor, try other))
-  if neighbours.all(other => 3 * other.length() <= step.length()) { step } else { none }
+  jump_into(instants, trace, row, tolerance)
 }
 
-// How far the sensor's error moved with a new reading in this row. It's measured from when the last
-// reading was new, since the ship's travel adds to an old one's.
-fn step_into(instants: [Instant], sensor: Int, row: Int) -> Point? {
-  if instants[row].sightings[sensor]?.first_row != row { return none }
-  before = previous_reading(instants, sensor, row) else row - 1
-  (try instants[row].offset(sensor)).minus(try instants.get(before)?.offset(sensor))
+// Beside a slow sensor, the vote may not go against this one in every row that it's out. This is
+// its jump between two rows where it did, if it stayed out all the while and ended somewhere else.
+fn missed_jump(instants: [Instant], trace: Trace, last: Int, row: Int, tolerance: Margin) -> Jump? {
+  var found: Jump? = none
+  for at in last + 1..row + 1 {
+    if (try reading_offset(instants, trace, at)).is_within(tolerance) { return none }
+    if found is none { found = jump_into(instants, trace, at, tolerance) }
+  }
+
+  (before, after) =
+    (try reading_offset(instants, trace, last), try reading_offset(instants, trace, row))
+  if after.minus(before).is_within(tolerance) { none } else { found }
+}
+
+// A jump is one step that dwarfs its neighbours, and is more than old readings could account for.
+fn jump_into(instants: [Instant], trace: Trace, row: Int, tolerance: Margin) -> Jump? {
+  (step, slack) = try step_into(instants, trace, row)
+  if step.is_within(tolerance + slack) { return none }
+  neighbours = [
+    previous_reading(instants, trace.sensor, row),
+    next_reading(instants, trace.sensor, row),
+  ].filter_map(other => step_into(instants, trace, try other)?.0)
+  if neighbours.all(other => 3 * other.length() <= step.length()) {
+    Jump { row, step }
+  } else {
+    none
+  }
+}
+
+// How far the sensor's error moved with a new reading in this row, and the slack in that.
+fn step_into(instants: [Instant], trace: Trace, row: Int) -> (Point, Int)? {
+  if row == 0 or instants[row].sightings[trace.sensor]?.first_row != row { return none }
+  before = try trace.errors[try measured_at(instants, trace.sensor, row - 1)]
+  after = try trace.errors[row]
+  some((after.offset.minus(before.offset), before.slack + after.slack))
+}
+
+// The ship's travel since an old reading isn't the sensor's error, so that's measured in the row
+// where the reading was new.
+fn measured_at(instants: [Instant], sensor: Int, row: Int) -> Int? {
+  it = try instants[row].sightings[sensor]
+  is_old =
+    it.taken == it.first_row or instants[row].time - instants[it.first_row].time <= longest_hold
+  if is_old { it.first_row } else { row }
+}
+
+fn reading_offset(instants: [Instant], trace: Trace, row: Int) -> Point? {
+  trace.offset(try measured_at(instants, trace.sensor, row))
 }
 
 // The rows in which the readings before and after this row's were new, if that's close to it.
@@ -248,19 +294,22 @@ fn are_close(instants: [Instant], earlier: Int, later: Int) -> Bool {
 
 fn explain(
   instants: [Instant],
-  sensor: Int,
+  trace: Trace,
   stretch: Stretch,
-  step: Point?,
+  jump: Jump?,
   previous: Fault?,
   tolerance: Margin,
 ) -> Fault {
-  claim result.sensor == sensor and result.caught == stretch.first and result.last >= stretch.last
+  claim result.sensor == trace.sensor
+    and result.caught == stretch.first
+    and result.last >= stretch.last
 
-  outvoted = instants[stretch.first..=stretch.last].filter(it => it.standing(sensor) == :outvoted)
-  worst = outvoted.filter_map(it => it.offset(sensor)).max_by(offset => offset.length())
+  worst = outvoted_offsets(instants, trace, stretch)
+      .map(((_, offset)) => offset)
+      .max_by(offset => offset.length())
     else panic("a sensor is only outvoted while other sources report")
   fault = Fault {
-    sensor,
+    sensor: trace.sensor,
     pattern: :strayed,
     onset: stretch.first,
     caught: stretch.first,
@@ -268,12 +317,16 @@ fn explain(
     worst,
   }
 
-  if step is some(jump) {
-    is_after_gap = instants[fault.caught].unseen_since(instants[fault.caught - 1]) > 0
-    return if is_after_gap { fault } else { Fault { ..fault, pattern: :jumped(jump) } }
+  if jump is some(it) {
+    is_after_gap = instants[it.row].unseen_since(instants[it.row - 1]) > 0
+    return Fault {
+      ..fault,
+      pattern: if is_after_gap { :strayed } else { :jumped(it.step) },
+      onset: it.row,
+    }
   }
 
-  if freeze(instants, sensor, fault.caught, tolerance) is some(frozen) {
+  if freeze(instants, trace, fault.caught, tolerance) is some(frozen) {
     return Fault {
       ..fault,
       pattern: :froze,
@@ -282,21 +335,34 @@ fn explain(
     }
   }
 
-  (pattern, onset) = jump_or_drift(instants, fault, previous, tolerance) else return fault
+  (pattern, onset) = jump_or_drift(instants, trace, fault, previous, tolerance) else return fault
   Fault { ..fault, pattern, onset }
+}
+
+// Each of these rows in which the sensor is outvoted, with its offset there.
+fn outvoted_offsets(instants: [Instant], trace: Trace, rows: Stretch) -> List<(Int, Point)> {
+  var found = List<(Int, Point)>()
+  for row in rows.first..=rows.last {
+    if instants[row].standing(trace.sensor) == :outvoted and trace.offset(row) is some(offset) {
+      found.push((row, offset))
+    }
+  }
+
+  found
 }
 
 // A noisy drift often looks settled for a moment, and its last stretch can then pass for the whole.
 // So this also goes back to a lasting calm, and takes a drift that was well under way by then.
 fn jump_or_drift(
   instants: [Instant],
+  trace: Trace,
   fault: Fault,
   previous: Fault?,
   tolerance: Margin,
 ) -> (Pattern, Int)? {
-  near = change_since_calm(instants, fault, previous, 0, tolerance)
+  near = change_since_calm(instants, trace, fault, previous, 0, tolerance)
   if near is some((pattern, _)) and pattern.is_sudden(tolerance) { return near }
-  far = change_since_calm(instants, fault, previous, recovery_time, tolerance)
+  far = change_since_calm(instants, trace, fault, previous, recovery_time, tolerance)
   some((:drifted(rate), began)) = far else return near
   (_, onset) = near else return far
   if distance_drifted(rate, instants[onset].time - instants[began].time) > tolerance / 12 {
@@ -310,6 +376,7 @@ fn jump_or_drift(
 // this takes a second look once it's well past the tolerance, and keeps the later onset.
 fn change_since_calm(
   instants: [Instant],
+  trace: Trace,
   fault: Fault,
   previous: Fault?,
   calm_for: Int,
@@ -317,15 +384,14 @@ fn change_since_calm(
 ) -> (Pattern, Int)? {
   first = min((previous?.last else -1) + 1, fault.caught)
   soon = min(shown_by(instants, fault.sensor, fault.caught), fault.last)
-  further = instants[soon..=fault.last].find_where(
-    it => it.standing(fault.sensor) == :outvoted
-      and it.offset(fault.sensor)?.is_within(tolerance * 3 / 2) == false
-  ) else 0
+  further = outvoted_offsets(instants, trace, Stretch { first: soon, last: fault.last })
+      .first_where(((_, offset)) => not offset.is_within(tolerance * 3 / 2))?.0
+    else soon
 
   // Each look has the row by which the change must have come, and the last row that's fitted.
-  [(fault.caught, soon), (soon + further, soon + further)]
+  [(fault.caught, soon), (further, further)]
     .filter_map(((seen, last)) => {
-      samples = lead_up(instants, fault, Stretch { first, last }, calm_for, tolerance)
+      samples = lead_up(instants, trace, fault, Stretch { first, last }, calm_for, tolerance)
       latest_change(samples, seen, tolerance)
     })
     .filter(((_, onset)) => onset <= fault.caught)
@@ -348,24 +414,27 @@ pub fn unchanged_run(instants: [Instant], sensor: Int, row: Int) -> Stretch? {
 // A frozen sensor is caught on a reading that was good when it was new, and that it kept for longer
 // than a slow sensor would. The ship has to move away from it meanwhile, since a coarse sensor
 // that's drifting also repeats itself.
-fn freeze(instants: [Instant], sensor: Int, caught: Int, tolerance: Margin) -> Stretch? {
+fn freeze(instants: [Instant], trace: Trace, caught: Int, tolerance: Margin) -> Stretch? {
+  sensor = trace.sensor
   run = try unchanged_run(instants, sensor, caught)
   start = instants[run.first]
   if run.first == caught or (start.sightings[sensor]?.gap else 0) > tolerance { return none }
-  if not is_seen_to_move(instants[run.first..=run.last], sensor, tolerance / 3) { return none }
+  if not is_seen_to_move(instants, trace, run, tolerance / 3) { return none }
   earlier = instants.get(run.first - 1)?.sightings[sensor]?.first_row else run.first
   usual_wait = start.time - instants[earlier].time
   if instants[run.last].seen_since(start) > min(longest_hold, 2 * usual_wait) { run } else { none }
 }
 
 // Whether a sensor's error moves farther than this, leaving out what it does across a gap.
-fn is_seen_to_move(run: [Instant], sensor: Int, limit: Int) -> Bool {
-  var moved = Point {}, latest = run[0].offset(sensor) else Point {}, unseen = run[0].unseen
-  for instant in run {
-    offset = instant.offset(sensor) else continue
-    if instant.unseen == unseen { moved = moved.plus(offset.minus(latest)) }
+fn is_seen_to_move(instants: [Instant], trace: Trace, run: Stretch, limit: Int) -> Bool {
+  var moved = Point {}
+  var latest = trace.offset(run.first) else Point {}
+  var unseen = instants[run.first].unseen
+  for row in run.first..=run.last {
+    offset = trace.offset(row) else continue
+    if instants[row].unseen == unseen { moved = moved.plus(offset.minus(latest)) }
     if not moved.is_within(limit) { return true }
-    (latest, unseen) = (offset, instant.unseen)
+    (latest, unseen) = (offset, instants[row].unseen)
   }
 
   false
@@ -384,22 +453,17 @@ fn shown_by(instants: [Instant], sensor: Int, caught: Int) -> Int {
 // looked settled for the time `calm_for`, but leave out the slow wander that a long log would add.
 fn lead_up(
   instants: [Instant],
+  trace: Trace,
   fault: Fault,
   rows: Stretch,
   calm_for: Int,
   tolerance: Margin,
 ) -> List<Sample> {
-  (sensor, caught) = (fault.sensor, fault.caught)
-  var samples = List<Sample>(), settled: Int? = none, near_until: Int? = none, decided = rows.last
+  caught = fault.caught
+  var samples = List<Sample>(), settled: Int? = none, near_until: Int? = none
   for row in reverse rows.first..=rows.last {
     instant = instants[row]
-    first_row = instant.sightings[sensor]?.first_row else continue
-
-    // The ship's travel since an old reading isn't the sensor's error.
-    taken = if instant.time - instants[first_row].time <= longest_hold { first_row } else { row }
-    decided = last_decided(instants, min(decided, taken))
-    suspects = instants[decided].sensors_that_are(:outvoted)
-    offset = instants[taken].sure_offset(sensor, suspects, tolerance) else continue
+    offset = reading_offset(instants, trace, row) else continue
     if settled is some(calm) {
       is_too_early = calm - row > max(rows_before, 3 * (caught - calm))
       if is_too_early or not offset.is_within(tolerance) { break }
@@ -415,11 +479,6 @@ fn lead_up(
   }
 
   samples.reversed()
-}
-
-// The last row up to this one whose vote wasn't left open, or else the log's first.
-fn last_decided(instants: [Instant], row: Int) -> Int {
-  instants[..=row].find_last_where(it => it.verdict() != :undecided) else 0
 }
 
 // An earlier shift that did no harm can outweigh the fault. So this looks only as far back as it

@@ -6,11 +6,13 @@ import ./log { Log, Row, Sensor }
 import ./track { Placed, is_tracked, track }
 import ./vote { Fix, Margin, Source, Standing, every_source }
 
-// One sensor at one instant. `gap` is how far it is from a majority, if another source is there.
+// One sensor at one instant. Its fix is as of the row `taken`. `gap` is how far it is from a
+// majority, if another source is there.
 pub data Sighting {
   reading: Point,
   first_row: Int,
   has_changed: Bool,
+  taken: Int,
   fix: Fix,
   standing: Standing,
   gap: Int?,
@@ -103,6 +105,7 @@ fn judge(row: Row, unseen: Int, placed: [Placed?], tolerance: Margin) -> Instant
     reading: it.reading,
     first_row: it.first_row,
     has_changed: it.has_changed,
+    taken: it.taken,
     fix: it.fix,
     standing: vote.standing(fixes, it.fix, tolerance),
     gap: gap_to_majority(fixes, it.fix),
@@ -219,37 +222,4 @@ pub fn Instant.position_by(self, source: Source) -> Point? {
 // Where the sources put the ship, with the same weight for each.
 pub fn Instant.center(self) -> Point? {
   mean(every_source.filter_map(source => @position_by(source)))
-}
-
-// The step to this sensor's position from where the sources that are independent of it put the
-// ship. Sensors that are scattered around one in the middle can all outvote each other, and then
-// there's only their word to go by.
-pub fn Instant.offset(self, sensor: Int) -> Point? {
-  fix = try @sightings[sensor]?.fix
-  others = every_source.filter(source => source != fix.source)
-  ship = mean(others.filter_map(source => @position_by(source)))
-    else mean(others.filter_map(source => @position_by_all_of(source)))
-  fix.position.minus(try ship)
-}
-
-// Where there's no majority, a faulty sensor may be among the others. So this leaves out those
-// that are already suspected, and is none unless the rest agree.
-pub fn Instant.sure_offset(self, sensor: Int, suspects: [Int], tolerance: Margin) -> Point? {
-  if @verdict() != :undecided or @is_near_thing { return @offset(sensor) }
-  source = try @sightings[sensor]?.fix.source
-  var rest = copy self
-  for suspect in suspects {
-    if suspect != sensor { rest.sightings[suspect] = none }
-  }
-
-  others = rest.fixes().filter(fix => fix.source != source)
-  if others.all(a => others.all(b => vote.agree(a, b, tolerance))) {
-    rest.offset(sensor)
-  } else {
-    none
-  }
-}
-
-fn Instant.position_by_all_of(self, source: Source) -> Point? {
-  mean(@fixes().filter(fix => fix.source == source).map(fix => fix.position))
 }

@@ -98,13 +98,23 @@ fn fix_at(rows: [Row], track: [Placed?], at: Int) -> Fix? {
   first = try (try track[..=at].last_where(it => it is not none))?.taken
   next = try (try track[at..].first_where(it => (it?.taken else at) > at))
   before = try track[first]?.fix
-  step = part_of(next.fix.position.minus(before.position), rows[first], rows[at], rows[next.taken])
+  step = part_of(
+    next.fix.position.minus(before.position),
+    course(rows[first]),
+    course(rows[at]),
+    course(rows[next.taken]),
+  )
   Fix { ..before, position: before.position.plus(step), slack: max(before.slack, next.fix.slack) }
 }
 
+// The ship's heading at some time.
+pub data Course { time: Int, heading: F64 }
+
+fn course(row: Row) -> Course { Course { time: row.time, heading: row.heading } }
+
 // How much of a step from the row `first` to `last` is made by the row `at`. If a turn on the spot
 // can explain the step, it follows that circle. Any other is taken to be steady travel.
-fn part_of(step: Point, first: Row, at: Row, last: Row) -> Point {
+pub fn part_of(step: Point, first: Course, at: Course, last: Course) -> Point {
   (so_far, whole) =
     (turn_between(first.heading, at.heading), turn_between(first.heading, last.heading))
   length = metres(step.length())

@@ -1,0 +1,114 @@
+// Follows one sensor's error through a log, for the account of its faults. It has no part in the
+// vote.
+//
+// A slow sensor's reading falls behind a ship that moves, and catches up with the next one. Errors
+// that were measured from it would do the same, so it's first brought up to date.
+import ./due { longest_hold }
+import ./geometry { Point, mean, metres }
+import ./replay { Instant }
+import ./runs { longest_lag }
+import ./shift { Course, part_of }
+import ./vote { Fix, Margin, agree }
+
+// `offset` is the step to the sensor's position from where the sources that are independent of it
+// put the ship. `slack` is how far that may still be out of date.
+pub data Error { offset: Point, slack: Int }
+
+// There's an error for each row, which is none if there's nothing sure to measure it from.
+pub data Trace { sensor: Int, errors: List<Error?> }
+
+pub fn Trace.offset(self, row: Int) -> Point? { @errors[row]?.offset }
+
+pub fn trace_of(instants: [Instant], sensor: Int, tolerance: Margin) -> Trace {
+  claim result.sensor == sensor
+
+  present = List.filled_by(instants[0].sightings.size, other => up_to_date(instants, other))
+  var errors = List<Error?>(), decided = 0
+  for row, instant in instants {
+    if instant.verdict() != :undecided { decided = row }
+    fixes = witnesses(instant, instants[decided], sensor, tolerance)
+      .filter_map(other => present[other][row])
+    errors.push(error_from(instant.sightings[sensor]?.fix, fixes, tolerance))
+  }
+
+  Trace { sensor, errors }
+}
+
+// The sensors of other sources that aren't outvoted. Sensors that are scattered around one in the
+// middle can all outvote each other, and then there's only their word to go by.
+//
+// Where there's no majority, a faulty sensor may be among the others. So this leaves out those that
+// were outvoted when the vote was last `decided`, and has none unless the rest agree.
+fn witnesses(instant: Instant, decided: Instant, sensor: Int, tolerance: Margin) -> List<Int> {
+  own = instant.sightings[sensor]?.fix.source else return []
+  var others = List<Int>()
+  for other, sighting in instant.sightings {
+    if sighting is some(it) and it.fix.source != own { others.push(other) }
+  }
+
+  if not is_open(instant) {
+    trusted = others.filter(other => instant.standing(other) != :outvoted)
+    return if trusted.is_empty() { others } else { trusted }
+  }
+
+  others.retain(other => decided.standing(other) != :outvoted)
+  fixes = others.filter_map(other => instant.sightings[other]?.fix)
+  if fixes.all(a => fixes.all(b => agree(a, b, tolerance))) { others } else { [] }
+}
+
+fn is_open(instant: Instant) -> Bool {
+  not instant.is_near_thing and instant.verdict() == :undecided
+}
+
+// Each source has the same weight, but a fix that's much more out of date than another has none.
+fn error_from(own: Fix?, fixes: [Fix], tolerance: Margin) -> Error? {
+  least = try fixes.map(it => it.slack).min()
+  fresh = fixes.filter(it => it.slack <= least + tolerance / 3)
+  var places = List<Point>(), slack = 0
+  for i, fix in fresh {
+    slack = max(slack, fix.slack)
+    if fresh[..i].any(it => it.source == fix.source) { continue }
+    places.push(try mean(fresh.filter(it => it.source == fix.source).map(it => it.position)))
+  }
+
+  Error { offset: (try own).position.minus(try mean(places)), slack }
+}
+
+// A sensor's fix in each row. An old one is moved on toward its next, if that can be trusted.
+fn up_to_date(instants: [Instant], sensor: Int) -> List<Fix?> {
+  var fixes = instants.map(it => it.sightings[sensor]?.fix), next: Int? = none
+  for row, instant in reverse instants {
+    sighting = instant.sightings[sensor] else continue
+    if sighting.taken == row {
+      is_doubted =
+        sighting.standing == :outvoted or (is_open(instant) and instant.source_count() > 2)
+      next = if is_doubted { none } else { row }
+    } else if sighting.fix.slack > 0 and next is some(later) {
+      if moved_on(instants[sighting.taken], instant, instants[later], sensor) is some(fix) {
+        fixes[row] = fix
+      }
+    }
+  }
+
+  fixes
+}
+
+// The fix of the instant `at`, between two readings. It moves no farther than its slack allows.
+fn moved_on(first: Instant, at: Instant, last: Instant, sensor: Int) -> Fix? {
+  if last.time - first.time > longest_lag(longest_hold) { return none }
+  (before, now, after) = (
+    try first.sightings[sensor]?.fix,
+    try at.sightings[sensor]?.fix,
+    try last.sightings[sensor]?.fix,
+  )
+  step = part_of(after.position.minus(before.position), course(first), course(at), course(last))
+  allowed = if step.is_within(now.slack) {
+    step
+  } else {
+    Point.toward(step.bearing(), metres(now.slack))
+  }
+
+  Fix { ..now, position: now.position.plus(allowed), slack: max(before.slack, after.slack) }
+}
+
+fn course(instant: Instant) -> Course { Course { time: instant.time, heading: instant.heading } }
