@@ -57,3 +57,32 @@ test "with noise and one wild fix in a hundred, the drift is right in 95 logs of
 
   expect right >= 95
 }
+
+test "wild fixes within 10 seconds are one jump, with the step at its onset" {
+  second = each(20.0, -20.0)
+  log = sonar_log(300, at => north(match at {
+    100 => 20.0
+    108 => second
+    else => 0.0
+  }))
+
+  expect report_on(log)[1..] == [
+    "00:01:40  Sonar: Jumped, 20.0 m, for 9 s",
+    "It stepped 20.0 m north, and was up to 20.0 m out. Outvoted from 00:01:40.",
+  ]
+}
+
+test "a lasting jump soon after a wild fix has its own row" {
+  log = sonar_log(300, at => match at {
+    100 => east(20.0)
+    108..=199 => north(7.0)
+    else => Point {}
+  })
+
+  expect report_on(log)[1..] == [
+    "00:01:40  Sonar: Jumped, 20.0 m, for 1 s",
+    "It stepped 20.0 m east, and was up to 20.0 m out. Outvoted from 00:01:40.",
+    "00:01:48  Sonar: Jumped, 7.0 m, for 1 min 32 s",
+    "It stepped 7.0 m north, and was up to 7.0 m out. Outvoted from 00:01:48.",
+  ]
+}
