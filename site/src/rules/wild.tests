@@ -1,8 +1,9 @@
 // Wild fixes, alone and among a sensor's lasting faults.
 import random
 import ./geometry { Point }
-import ./helpers { east, findings_in, north, plain_log, report_on, report_rows }
+import ./helpers { east, findings_in, north, plain_log, report_on, report_rows, slowed }
 import ./log { Log }
+import ./wording
 
 fn sonar_log(seconds: Size, error: fn(Int) -> Point) -> Log {
   plain_log(seconds, (i, at) => if i == 1 { error(at) } else { Point {} })
@@ -85,4 +86,84 @@ test "a lasting jump soon after a wild fix has its own row" {
     "00:01:48  Sonar: Jumped, 7.0 m, for 1 min 32 s",
     "It stepped 7.0 m north, and was up to 7.0 m out. Outvoted from 00:01:48.",
   ]
+}
+
+type Mishap = jump | drift | freeze
+type Metres = Int where 8 <= it <= 30
+type Reading = Int where 1 <= it <= 145
+type Pace = Int where 1 <= it <= 4
+
+// It's in the sensor's nth reading, if none is beside it.
+data Wild { nth: Reading, size: Metres, bearing: u8 }
+
+fn Wild.step(self) -> Point { Point.toward(F64(@bearing) * 1.5, F64(@size)) }
+
+// Sonar has a fault from second 120 to the end, on a ship that creeps east.
+fn faulty(mishap: Mishap, size: Metres) -> Log {
+  plain_log(600, (i, at) => {
+    (gone, is_wrong) = (F64(size * max(at - 120, 0)) / 480.0, i == 1 and at >= 120)
+    creep = Point { east: if is_wrong and mishap == :freeze { 120 } else { at } }
+    some(creep.plus(north(match mishap {
+      :jump if is_wrong => F64(size)
+      :drift if is_wrong => gone
+      :freeze if i != 1 => gone
+      else => 0.0
+    })))
+  })
+}
+
+// The lasting findings, each with its kind, its onset and its size in millimetres.
+fn lasting(log: Log) -> List<(Text, Int, Int)> {
+  findings_in(log)
+    .filter(it => it.rows.last - it.rows.first > 200 or it.event == :maybe_frozen)
+    .map(it => (Text(wording.label(it)), it.rows.first, it.size() else 0))
+}
+
+test "wild fixes never hide a lasting fault, or change its kind, onset or size" (
+  mishap: Mishap,
+  size: Metres,
+  pace: Pace,
+  repeats: Bool,
+  drawn: List<Wild>,
+) {
+  var log = faulty(mishap, size), seconds = List<Int>()
+  [(kind, onset, length)] =
+    lasting(slowed(log, 1, pace, repeats)) else panic("there should be one fault")
+  for wild in drawn {
+    // A reading beside the fault's onset, or beside another wild one, isn't a lone one.
+    at = wild.nth * 4 / pace * pace
+    if (seconds + [120]).any(other => (at - other).abs() <= 2 * pace) { continue }
+    seconds.push(at)
+    log.rows[at].readings[1] = log.rows[at].readings[1]?.plus(wild.step())
+  }
+
+  log = slowed(log, 1, pace, repeats)
+  expect lasting(log).map(it => it.0) == [kind]
+  expect (lasting(log)[0].1 - onset).abs() <= 1 and (lasting(log)[0].2 - length).abs() <= 100
+}
+
+type Apart = Int where 2 <= it <= 15
+type Rows = Int where 1 <= it <= 4
+
+// Sonar is out for a few rows at a time, and right for at least two in between.
+test "among brief jumps, each row is a jump with the size and direction of the step at its onset" (
+  blips: List<(Apart, Rows, Metres, u8)>,
+) {
+  var errors = List.filled(40, Point {})
+  for (apart, rows, size, bearing) in blips {
+    errors += List.filled(rows, Point.toward(F64(bearing) * 1.5, F64(size)))
+      + List.filled(apart, Point {})
+  }
+
+  log = plain_log(
+    errors.size,
+    (i, at) => Point { east: at }.plus(if i == 1 { errors[at] } else { Point {} }),
+  )
+  found = findings_in(log)
+  expect found.is_empty() == blips.is_empty()
+  for it in found {
+    :fault(fault) = it.event else panic("there should only be faults")
+    expect errors[fault.onset - 1] == Point {}
+    expect fault.pattern is :jumped(step) and step.minus(errors[fault.onset]).is_within(50)
+  }
 }
