@@ -9,14 +9,24 @@ import ./stretches { Mark, Stretch, stretches }
 import ./trace { Trace, trace_of }
 import ./due { longest_hold }
 import ./vote { Margin }
+import ./wild { WildFix, tamed_instants, tamed_trace, wild_fixes }
 
 // A sensor has `strayed` if its readings don't show how it went wrong, as when it starts out wrong,
 // or goes wrong in a gap.
 pub type Pattern = froze | jumped(step: Point) | drifted(per_minute: Point) | strayed
 
 // `onset`, `caught` and `last` are rows. It's caught when it's first outvoted, and `worst` is the
-// farthest that it got from the other sources while it was.
-pub data Fault { sensor: Int, pattern: Pattern, onset: Int, caught: Int, last: Int, worst: Point }
+// farthest that it got from the other sources while it was. That leaves out any wild fixes inside
+// it, and `wildest` is how far out the farthest of those was.
+pub data Fault {
+  sensor: Int,
+  pattern: Pattern,
+  onset: Int,
+  caught: Int,
+  last: Int,
+  worst: Point,
+  wildest: Int = 0,
+}
 
 // The row in which a sensor's error moved by this step.
 data Jump { row: Int, step: Point }
@@ -32,7 +42,7 @@ const rows_before = 30
 // In any less, a slow sensor has so few readings that its noise can pass for a change.
 const shortest_look_back = 300 * second
 
-// A fault is a run of bouts with no recovery between them, of which only the first may be sudden.
+// The lasting faults are explained as they would be without any wild fixes, which are listed last.
 pub fn faults(instants: [Instant], sensor: Int, tolerance: Margin) -> List<Fault> {
   // Only a sensor that was outvoted has a fault, and each instant at which it was is in one.
   claim every fault in result { fault.sensor == sensor and is_founded(fault, instants) }
@@ -40,9 +50,60 @@ pub fn faults(instants: [Instant], sensor: Int, tolerance: Margin) -> List<Fault
 
   if instants.all(it => it.standing(sensor) != :outvoted) { return [] }
   trace = trace_of(instants, sensor, tolerance)
+  wild = wild_fixes(instants, trace, tolerance)
+  if wild.is_empty() { return lasting_faults(instants, trace, tolerance) }
+  lasting =
+    lasting_faults(tamed_instants(instants, sensor, wild), tamed_trace(trace, wild), tolerance)
+  lasting.map(fault => Fault { ..fault, wildest: wildest(fault, wild) })
+    + wild_faults(instants, trace, wild, lasting)
+}
+
+fn wildest(fault: Fault, wild: [WildFix]) -> Int {
+  from = wild.partition_point(it => it.reading.rows.last < fault.caught)
+  until = wild.partition_point(it => it.reading.rows.first <= fault.last)
+  wild[from..until].map(it => it.reading.offset.length()).max() else 0
+}
+
+// The rows in which the sensor is outvoted outside its lasting faults, which are its wild fixes'.
+fn wild_faults(
+  instants: [Instant],
+  trace: Trace,
+  wild: [WildFix],
+  lasting: [Fault],
+) -> List<Fault> {
+  claim every fault in result { fault.sensor == trace.sensor and is_founded(fault, instants) }
+  claim covers(lasting + result, instants, trace.sensor, 0, instants.size)
+
+  var left =
+    instants.map(it => if it.standing(trace.sensor) == :outvoted { Mark.yes } else { Mark.no })
+  for fault in lasting {
+    for row in fault.caught..=fault.last { left[row] = :no }
+  }
+
+  stretches(left, instants.map(instant => instant.time), bridge).map(rows => {
+    it = wild[wild.partition_point(each => each.reading.rows.last < rows.first)]
+    onset = it.reading.rows.first
+    was_watched = instants[onset].unseen == instants[it.before.rows.last].unseen
+      and are_close(instants, it.before.rows.last, onset)
+    pattern = if was_watched {
+      Pattern.jumped(it.reading.offset.minus(it.before.offset))
+    } else {
+      Pattern.strayed
+    }
+
+    Fault { ..unexplained(instants, trace, rows), pattern, onset }
+  })
+}
+
+// A fault is a run of bouts with no recovery between them, of which only the first may be sudden.
+fn lasting_faults(instants: [Instant], trace: Trace, tolerance: Margin) -> List<Fault> {
+  spec sensor = trace.sensor
+  claim every fault in result { fault.sensor == sensor and is_founded(fault, instants) }
+  claim covers(result, instants, sensor, 0, instants.size)
+
   all = bouts(instants, trace, tolerance)
   if all.size < 2 { return all }
-  recovered = recoveries(instants, sensor, tolerance)
+  recovered = recoveries(instants, trace.sensor, tolerance)
   var found = List<Fault>(), first = all[0], last = first.last
   for next in 1..all.size {
     invariant every fault in found { fault.sensor == sensor and is_founded(fault, instants) }
@@ -304,19 +365,7 @@ fn explain(
     and result.caught == stretch.first
     and result.last >= stretch.last
 
-  worst = outvoted_offsets(instants, trace, stretch)
-      .map(((_, offset)) => offset)
-      .max_by(offset => offset.length())
-    else panic("a sensor is only outvoted while other sources report")
-  fault = Fault {
-    sensor: trace.sensor,
-    pattern: :strayed,
-    onset: stretch.first,
-    caught: stretch.first,
-    last: stretch.last,
-    worst,
-  }
-
+  fault = unexplained(instants, trace, stretch)
   if jump is some(it) {
     is_after_gap = instants[it.row].unseen_since(instants[it.row - 1]) > 0
     return Fault {
@@ -337,6 +386,21 @@ fn explain(
 
   (pattern, onset) = jump_or_drift(instants, trace, fault, previous, tolerance) else return fault
   Fault { ..fault, pattern, onset }
+}
+
+fn unexplained(instants: [Instant], trace: Trace, stretch: Stretch) -> Fault {
+  worst = outvoted_offsets(instants, trace, stretch)
+      .map(((_, offset)) => offset)
+      .max_by(offset => offset.length())
+    else panic("a sensor is only outvoted while other sources report")
+  Fault {
+    sensor: trace.sensor,
+    pattern: :strayed,
+    onset: stretch.first,
+    caught: stretch.first,
+    last: stretch.last,
+    worst,
+  }
 }
 
 // Each of these rows in which the sensor is outvoted, with its offset there.

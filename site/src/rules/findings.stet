@@ -56,7 +56,7 @@ pub fn findings(instants: [Instant], lined: Lineup, tolerance: Margin) -> List<F
       whole = Stretch { first: 0, last: instants.size - 1 }
       found.push(Finding { event: :not_lined_up(why), sensors: [sensor], rows: whole })
     } else {
-      found += still_spells(instants, sensor, lined.precisions) + silences(instants, sensor)
+      found += still_spells(instants, sensor, lined.precisions, blamed) + silences(instants, sensor)
     }
   }
 
@@ -259,15 +259,24 @@ fn gaps_in(instants: [Instant]) -> List<Finding> {
   found
 }
 
-// A frozen sensor on a ship that stays put looks perfect, and is never outvoted.
-fn still_spells(instants: [Instant], sensor: Int, precisions: [Precision]) -> List<Finding> {
+// A frozen sensor on a ship that stays put looks perfect, and is never outvoted. A spell that's
+// only cut off from a listed freeze by wild fixes is part of that.
+fn still_spells(
+  instants: [Instant],
+  sensor: Int,
+  precisions: [Precision],
+  blamed: [Finding],
+) -> List<Finding> {
   claim every finding in result { finding.event == :maybe_frozen }
   claim result.is_empty() or any instant in instants { instant.source_count() >= 3 }
 
+  freezes = blamed.filter(it => it.sensors == [sensor] and it.is_freeze())
   var found = List<Finding>(), row = 0
   while row < instants.size {
     run = unchanged_run(instants, sensor, row)
-    if run is some(rows) and is_suspicious(instants[rows.first..=rows.last], sensor, precisions) {
+    if run is some(rows)
+        and is_suspicious(instants[rows.first..=rows.last], sensor, precisions)
+        and not freezes.any(it => it.rows.has(row)) {
       found.push(Finding { event: :maybe_frozen, sensors: [sensor], rows })
     }
 
@@ -277,15 +286,15 @@ fn still_spells(instants: [Instant], sensor: Int, precisions: [Precision]) -> Li
   found
 }
 
+fn Finding.is_freeze(self) -> Bool { @event is :fault(fault) and fault.pattern == :froze }
+
 // A finding for each unchanged reading behind these votes, unless it's listed as frozen already.
 fn stuck_spells(instants: [Instant], votes: [StuckVote], listed: [Finding]) -> List<Finding> {
   claim every finding in result {
     any it in votes { finding.event == :voted_stuck(it.row) }
   }
 
-  frozen = listed.filter(
-    it => it.event == :maybe_frozen or (it.event is :fault(fault) and fault.pattern == :froze)
-  )
+  frozen = listed.filter(it => it.event == :maybe_frozen or it.is_freeze())
   var found = List<Finding>(), seen = Set.of(frozen.map(it => (it.sensors[0], it.rows.first)))
   for it in votes.sorted_by(each => each.row) {
     if seen.has((it.sensor, it.since)) { continue }

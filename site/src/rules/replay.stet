@@ -6,12 +6,13 @@ import ./log { Log, Row, Sensor }
 import ./track { Placed, is_tracked, track }
 import ./vote { Fix, Margin, Source, Standing, every_source }
 
-// One sensor at one instant. Its fix is as of the row `taken`. `gap` is how far it is from a
-// majority, if another source is there.
+// One sensor at one instant. The fields up to `fix` are those of a `Placed`. `gap` is how far it is
+// from a majority, if another source is there.
 pub data Sighting {
   reading: Point,
   first_row: Int,
   has_changed: Bool,
+  stated: Int,
   taken: Int,
   fix: Fix,
   standing: Standing,
@@ -105,6 +106,7 @@ fn judge(row: Row, unseen: Int, placed: [Placed?], tolerance: Margin) -> Instant
     reading: it.reading,
     first_row: it.first_row,
     has_changed: it.has_changed,
+    stated: it.stated,
     taken: it.taken,
     fix: it.fix,
     standing: vote.standing(fixes, it.fix, tolerance),

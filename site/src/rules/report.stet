@@ -163,7 +163,12 @@ fn anchor_names(sensors: [Sensor]) -> Text { wording.names(sensors, anchors_of(s
 pub fn account(finding: Finding, sensors: [Sensor], instants: [Instant]) -> Text {
   match finding.event {
     :fault(fault) => {
-      var said = "{fault_account(fault)} Outvoted from {clock(instants[fault.caught].time)}."
+      var said = fault_account(fault)
+      if fault.wildest > fault.worst.length() {
+        said.add(" With wild fixes, it was up to {distance(fault.wildest)} out.")
+      }
+
+      said.add(" Outvoted from {clock(instants[fault.caught].time)}.")
       if not finding.stuck_voters.is_empty() {
         names = wording.names(sensors, finding.stuck_voters)
         said.add(" The sensors that outvoted it were stuck: {names} may have frozen.")

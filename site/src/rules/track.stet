@@ -22,8 +22,16 @@ const telling_turn = 34_906_585
 const half_turn = 3_141_592_654
 
 // `first_row` is where the sensor began to give this very reading, and `has_changed` says that it
-// gave another before. The fix is where the reference point was in the row `taken`.
-pub data Placed { reading: Point, first_row: Int, has_changed: Bool, taken: Int, fix: Fix }
+// gave another before. It last gave it in the row `stated`. The fix is where the reference point
+// was in the row `taken`.
+pub data Placed {
+  reading: Point,
+  first_row: Int,
+  has_changed: Bool,
+  stated: Int,
+  taken: Int,
+  fix: Fix,
+}
 
 // One sensor's readings, and what's known of them as a whole. `outlasts_turn` has an item for each
 // run, and `is_untimed` for each row. `witnesses` are the sensors of the other sources.
@@ -114,7 +122,7 @@ fn Column.place(self, rows: [Row], stated: Int, at: Int) -> Placed {
   run = @runs[nth]
   fix = @fix(rows, nth, stated, at)
   taken = run.taken(rows, @pace, stated)
-  Placed { reading: run.reading, first_row: run.first, has_changed: nth > 0, taken, fix }
+  Placed { reading: run.reading, first_row: run.first, has_changed: nth > 0, stated, taken, fix }
 }
 
 // The same, given that the reading is in the nth run.

@@ -90,11 +90,11 @@ test "a lasting jump soon after a wild fix has its own row" {
 
 type Mishap = jump | drift | freeze
 type Metres = Int where 8 <= it <= 30
-type Reading = Int where 1 <= it <= 145
+type Nth = Int where 1 <= it <= 145
 type Pace = Int where 1 <= it <= 4
 
 // It's in the sensor's nth reading, if none is beside it.
-data Wild { nth: Reading, size: Metres, bearing: u8 }
+data Wild { nth: Nth, size: Metres, bearing: u8 }
 
 fn Wild.step(self) -> Point { Point.toward(F64(@bearing) * 1.5, F64(@size)) }
 

@@ -1,0 +1,148 @@
+// Finds a sensor's wild fixes, and what its log would show without them. A wild fix is a lone
+// reading whose error is over the tolerance from those on each side, which agree.
+import ./due { longest_hold, median }
+import ./geometry { Point, mean }
+import ./replay { Instant }
+import ./runs { longest_lag }
+import ./stretches { Stretch }
+import ./trace { Trace }
+import ./vote { Margin }
+
+// With fewer changes than this, a sensor doesn't show that it repeats its readings by habit.
+const fewest_changes = 10
+
+// A reading, the rows in which it stands, and its error when it was taken.
+pub data Reading { value: Point, rows: Stretch, offset: Point }
+
+// `before` and `after` are the good readings on each side.
+pub data WildFix { reading: Reading, before: Reading, after: Reading }
+
+// They're in order. Two in a row are wild too, if they disagree with each other.
+pub fn wild_fixes(instants: [Instant], trace: Trace, tolerance: Margin) -> List<WildFix> {
+  (all, habit) = (readings(instants, trace), usual_repeat(instants, trace.sensor))
+  var found = List<WildFix>(), at = 1
+  while at + 1 < all.size {
+    for end in at + 1..min(at + 3, all.size) {
+      (before, between, after) = (as_of_end(all[at - 1], all[end], trace), all[at..end], all[end])
+      if stand_out(between, before, after, tolerance)
+          and are_lone(between, before, after, instants, trace.sensor, habit) {
+        found += between.map(reading => WildFix { reading, before, after })
+        at = end
+        break
+      }
+    }
+
+    at += 1
+  }
+
+  found
+}
+
+fn readings(instants: [Instant], trace: Trace) -> List<Reading> {
+  var found = List<Reading>()
+  for row, instant in instants {
+    it = instant.sightings[trace.sensor] else continue
+    rows = Stretch { first: it.taken, last: row }
+    if found.last()?.rows.first == it.taken {
+      found[found.size - 1].rows = rows
+    } else if trace.offset(it.taken) is some(offset) {
+      found.push(Reading { value: it.reading, rows, offset })
+    }
+  }
+
+  found
+}
+
+// How long the sensor usually goes on giving one reading.
+fn usual_repeat(instants: [Instant], sensor: Int) -> Int {
+  var lengths = List<Int>()
+  for row, instant in instants {
+    first = instant.sightings[sensor]?.first_row else continue
+    if first == row { lengths.push(0) }
+    lengths[lengths.size - 1] = instant.time - instants[first].time
+  }
+
+  if lengths.size <= fewest_changes { 0 } else { median(lengths) else 0 }
+}
+
+// A frozen reading's error follows the ship. So if it comes back, its latest is the one that
+// counts.
+fn as_of_end(before: Reading, after: Reading, trace: Trace) -> Reading {
+  if before.value != after.value { return before }
+  Reading { ..before, offset: trace.offset(before.rows.last) else before.offset }
+}
+
+fn agree(a: Reading, b: Reading, tolerance: Margin) -> Bool {
+  a.offset.minus(b.offset).is_within(tolerance)
+}
+
+// Whether the readings on each side agree, and no other two do.
+fn stand_out(between: [Reading], before: Reading, after: Reading, tolerance: Margin) -> Bool {
+  agree(before, after, tolerance)
+    and between.all(it => not agree(it, before, tolerance) and not agree(it, after, tolerance))
+    and not (between is [first, second] and agree(first, second, tolerance))
+}
+
+// Whether they come together, and each is given just once or for no longer than is the sensor's
+// habit. An unchanged reading that's outvoted has frozen, however briefly the ship was away.
+fn are_lone(
+  between: [Reading],
+  before: Reading,
+  after: Reading,
+  instants: [Instant],
+  sensor: Int,
+  habit: Int,
+) -> Bool {
+  between.all(it => {
+    (first, last) = (instants[it.rows.first], instants[it.rows.last])
+    is_unchanged = it.value == before.value or it.value == after.value
+    first.time - instants[between[0].rows.first].time <= longest_lag(longest_hold)
+      and (last.sightings[sensor]?.stated == it.rows.first
+        or last.time - first.time <= longest_lag(habit))
+      and not (is_unchanged and first.standing(sensor) == :outvoted)
+  })
+}
+
+// In place of each wild fix, the sensor's error is midway between those on each side.
+pub fn tamed_trace(take trace: Trace, wild: [WildFix]) -> Trace {
+  claim result.sensor == old trace.sensor
+
+  for it in wild {
+    offset = mean([it.before.offset, it.after.offset]) else panic("two points have a mean")
+    for edit error in trace.errors[it.reading.rows.first..=it.reading.rows.last] {
+      if edit error is some(known) { known.offset = offset }
+    }
+  }
+
+  trace
+}
+
+// It also stands as it did just before, except that it's never outvoted there. A reading that's the
+// same on both sides is taken never to have changed.
+pub fn tamed_instants(instants: [Instant], sensor: Int, wild: [WildFix]) -> List<Instant> {
+  claim result.size == instants.size
+  claim every row, instant in result {
+    instant.standing(sensor) != :outvoted or instants[row].standing(sensor) == :outvoted
+  }
+
+  var tamed = instants.list()
+  for it in wild {
+    before =
+      copy tamed[it.before.rows.last].sightings[sensor] else panic("a reading is seen in its rows")
+    resumed = tamed[it.after.rows.first].sightings[sensor]?.first_row
+    is_held = it.before.value == it.after.value and resumed != before.first_row
+    for row in it.reading.rows.first..tamed.size {
+      edit sighting = tamed[row].sightings[sensor] else continue
+      if it.reading.rows.has(row) {
+        sighting.gap = before.gap
+        sighting.standing = if before.standing == :outvoted { :disputed } else { before.standing }
+      } else if not is_held or (row >= it.after.rows.first and sighting.first_row != resumed) {
+        break
+      }
+
+      if is_held { sighting.first_row = before.first_row }
+    }
+  }
+
+  tamed
+}
