@@ -447,8 +447,9 @@ fn change_since_calm(
   tolerance: Margin,
 ) -> (Pattern, Int)? {
   first = min((previous?.last else -1) + 1, fault.caught)
-  soon = min(shown_by(instants, fault.sensor, fault.caught), fault.last)
-  further = outvoted_offsets(instants, trace, Stretch { first: soon, last: fault.last })
+  end = until_back(instants, trace, fault, tolerance)
+  soon = min(shown_by(instants, fault.sensor, fault.caught), end)
+  further = outvoted_offsets(instants, trace, Stretch { first: soon, last: end })
       .first_where(((_, offset)) => not offset.is_within(tolerance * 3 / 2))?.0
     else soon
 
@@ -460,6 +461,19 @@ fn change_since_calm(
     })
     .filter(((_, onset)) => onset <= fault.caught)
     .max_by(((_, onset)) => onset)
+}
+
+// The fault's last row before the sensor first jumps back. What comes later, though it may be the
+// same fault, would only blur how it began.
+fn until_back(instants: [Instant], trace: Trace, fault: Fault, tolerance: Margin) -> Int {
+  for row in fault.caught + 1..fault.last + 1 {
+    if trace.offset(row)?.is_within(tolerance) != true { continue }
+    if step_into(instants, trace, row) is some((step, _)) and not step.is_within(tolerance) {
+      return row - 1
+    }
+  }
+
+  fault.last
 }
 
 // The rows in which a sensor gave the same reading as it did at `row`.
