@@ -1,6 +1,6 @@
 // Faults that begin while Wire is silent, so that only GPS and Sonar remain.
 import ./geometry { Point }
-import ./helpers { east, north, plain_log, report_on, report_rows }
+import ./helpers { east, findings_in, north, plain_log, report_on, report_rows }
 import ./log { Log }
 
 fn without_wire(gps: fn(Int) -> Point, sonar: fn(Int) -> Point) -> Log {
@@ -43,4 +43,40 @@ test "nor is it taken for the start of the other's drift" {
 test "a lone change is still traced to its onset" {
   expect report_rows(without_wire(_ => Point {}, six_east))
     .has("00:05:00  Sonar: Jumped, 6.0 m, for 4 min 59 s")
+}
+
+type Second = Int where 160 <= it <= 385
+type Metres = Int where 4 <= it <= 30
+type Length = Int where 1 <= it <= 200
+
+// A drift goes as far as its size in 100 seconds.
+data Planted { onset: Second, size: Metres, bearing: u8, is_drift: Bool }
+
+fn Planted.error(self, at: Int) -> Point {
+  share = if at < @onset { 0.0 } else if @is_drift { F64(at - @onset) / 100.0 } else { 1.0 }
+  Point.toward(F64(@bearing) * 1.5, F64(@size) * share)
+}
+
+// GPS may jump and come back, but not in the very row where Sonar jumps, which no log could show.
+test "a fault that began with two sources left is told as it happened, or else it strayed" (
+  sonar: Planted,
+  gps: (Second, Length, Metres, u8)?,
+) {
+  (from, length, size, bearing) = gps else (0, 0, 4, 0)
+  until = min(from + length, 395)
+  if not sonar.is_drift and (sonar.onset == from or sonar.onset == until) { return }
+  log = without_wire(
+    at => Point.toward(F64(bearing) * 1.5, if from <= at < until { F64(size) } else { 0.0 }),
+    at => sonar.error(at),
+  )
+  [found] = findings_in(log).filter_map(it => if it.event is :fault(fault) { fault } else { none })
+    else panic("there should be one fault")
+  expect found.sensor == 1 and found.worst.minus(sonar.error(599)).is_within(5)
+  match found.pattern {
+    :strayed => expect gps is not none and found.onset >= sonar.onset
+    :jumped(step) =>
+      expect found.onset == sonar.onset and step.minus(sonar.error(599)).is_within(100)
+    :drifted(_) => expect sonar.is_drift and (found.onset - sonar.onset).abs() <= 30
+    :froze => panic("nothing froze")
+  }
 }
