@@ -6,13 +6,14 @@ import ./log { second }
 import ./recovery { recoveries, recovery_time, settling_time }
 import ./replay { Instant }
 import ./stretches { Mark, Stretch, stretches }
-import ./trace { Trace, trace_of }
+import ./trace { Trace, measured_at, trace_of }
+import ./two_sources { without_doubt }
 import ./due { longest_hold }
 import ./vote { Margin }
 import ./wild { WildFix, tamed_instants, tamed_trace, wild_fixes }
 
 // A sensor has `strayed` if its readings don't show how it went wrong, as when it starts out wrong,
-// or goes wrong in a gap.
+// or goes wrong in a gap, or beside just one other source that may have moved too.
 pub type Pattern = froze | jumped(step: Point) | drifted(per_minute: Point) | strayed
 
 // `onset`, `caught` and `last` are rows. It's caught when it's first outvoted, and `worst` is the
@@ -96,11 +97,12 @@ fn wild_faults(
 }
 
 // A fault is a run of bouts with no recovery between them, of which only the first may be sudden.
-fn lasting_faults(instants: [Instant], trace: Trace, tolerance: Margin) -> List<Fault> {
-  spec sensor = trace.sensor
+fn lasting_faults(instants: [Instant], take measured: Trace, tolerance: Margin) -> List<Fault> {
+  spec sensor = (old measured).sensor
   claim every fault in result { fault.sensor == sensor and is_founded(fault, instants) }
   claim covers(result, instants, sensor, 0, instants.size)
 
+  trace = without_doubt(instants, measured, tolerance)
   all = bouts(instants, trace, tolerance)
   if all.size < 2 { return all }
   recovered = recoveries(instants, trace.sensor, tolerance)
@@ -321,15 +323,6 @@ fn step_into(instants: [Instant], trace: Trace, row: Int) -> (Point, Int)? {
   some((after.offset.minus(before.offset), before.slack + after.slack))
 }
 
-// The ship's travel since an old reading isn't the sensor's error, so that's measured in the row
-// where the reading was new.
-fn measured_at(instants: [Instant], sensor: Int, row: Int) -> Int? {
-  it = try instants[row].sightings[sensor]
-  is_old =
-    it.taken == it.first_row or instants[row].time - instants[it.first_row].time <= longest_hold
-  if is_old { it.first_row } else { row }
-}
-
 fn reading_offset(instants: [Instant], trace: Trace, row: Int) -> Point? {
   trace.offset(try measured_at(instants, trace.sensor, row))
 }
@@ -497,6 +490,10 @@ fn freeze(instants: [Instant], trace: Trace, caught: Int, tolerance: Margin) -> 
   run = try unchanged_run(instants, sensor, caught)
   start = instants[run.first]
   if run.first == caught or (start.sightings[sensor]?.gap else 0) > tolerance { return none }
+
+  // In rows that are in doubt, it may only have jumped to where the other sensor had gone.
+  was_apart = (instants.get(run.first - 1)?.sightings[sensor]?.gap else 0) > tolerance
+  if was_apart and trace.doubted.has(run.first) { return none }
   if not is_seen_to_move(instants, trace, run, tolerance / 3) { return none }
   earlier = instants.get(run.first - 1)?.sightings[sensor]?.first_row else run.first
   usual_wait = start.time - instants[earlier].time
@@ -553,7 +550,9 @@ fn lead_up(
       near_until = none
     }
 
-    samples.push(Sample { row, time: instant.time, unseen: instant.unseen, offset })
+    // Rows that are in doubt hide a change just as a gap does.
+    unseen = instant.unseen + trace.doubted.partition_point(it => it < row)
+    samples.push(Sample { row, time: instant.time, unseen, offset })
   }
 
   samples.reversed()

@@ -15,7 +15,8 @@ import ./vote { Fix, Margin, agree }
 pub data Error { offset: Point, slack: Int }
 
 // There's an error for each row, which is none if there's nothing sure to measure it from.
-pub data Trace { sensor: Int, errors: List<Error?> }
+// `doubted` has the rows, in order, where that's because it may have been another sensor's.
+pub data Trace { sensor: Int, errors: List<Error?>, doubted: List<Int> = [] }
 
 pub fn Trace.offset(self, row: Int) -> Point? { @errors[row]?.offset }
 
@@ -32,6 +33,15 @@ pub fn trace_of(instants: [Instant], sensor: Int, tolerance: Margin) -> Trace {
   }
 
   Trace { sensor, errors }
+}
+
+// The ship's travel since an old reading isn't the sensor's error, so that's measured in the row
+// where the reading was new.
+pub fn measured_at(instants: [Instant], sensor: Int, row: Int) -> Int? {
+  it = try instants[row].sightings[sensor]
+  is_old =
+    it.taken == it.first_row or instants[row].time - instants[it.first_row].time <= longest_hold
+  if is_old { it.first_row } else { row }
 }
 
 // The sensors of other sources that aren't outvoted. Sensors that are scattered around one in the
@@ -56,7 +66,7 @@ fn witnesses(instant: Instant, decided: Instant, sensor: Int, tolerance: Margin)
   if fixes.all(a => fixes.all(b => agree(a, b, tolerance))) { others } else { [] }
 }
 
-fn is_open(instant: Instant) -> Bool {
+pub fn is_open(instant: Instant) -> Bool {
   not instant.is_near_thing and instant.verdict() == :undecided
 }
 
@@ -83,7 +93,9 @@ fn up_to_date(instants: [Instant], sensor: Int) -> List<Fix?> {
       is_doubted =
         sighting.standing == :outvoted or (is_open(instant) and instant.source_count() > 2)
       next = if is_doubted { none } else { row }
-    } else if sighting.fix.slack > 0 and next is some(later) {
+    } else if sighting.fix.slack > 0
+        and next is some(later)
+        and not ends_steady_spell(instants, sensor, sighting.taken) {
       if moved_on(instants[sighting.taken], instant, instants[later], sensor) is some(fix) {
         fixes[row] = fix
       }
@@ -91,6 +103,12 @@ fn up_to_date(instants: [Instant], sensor: Int) -> List<Fix?> {
   }
 
   fixes
+}
+
+// A short run of one reading that follows a long one may be a brief jump, and not a slow reading.
+fn ends_steady_spell(instants: [Instant], sensor: Int, row: Int) -> Bool {
+  before = instants.get(row - 1)?.sightings[sensor] else return false
+  before.first_row < before.taken and instants[row].sightings[sensor]?.first_row == row
 }
 
 // The fix of the instant `at`, between two readings. It moves no farther than its slack allows.

@@ -57,14 +57,15 @@ fn Planted.error(self, at: Int) -> Point {
   Point.toward(F64(@bearing) * 1.5, F64(@size) * share)
 }
 
-// GPS may jump and come back, but not in the very row where Sonar jumps, which no log could show.
+// GPS may jump and come back, but not within a row of Sonar's jump. That's the same log as one in
+// which the ship moved, or there was a wild fix.
 test "a fault that began with two sources left is told as it happened, or else it strayed" (
   sonar: Planted,
   gps: (Second, Length, Metres, u8)?,
 ) {
   (from, length, size, bearing) = gps else (0, 0, 4, 0)
   until = min(from + length, 395)
-  if not sonar.is_drift and (sonar.onset == from or sonar.onset == until) { return }
+  if not sonar.is_drift and [from, until].any(it => (it - sonar.onset).abs() <= 1) { return }
   log = without_wire(
     at => Point.toward(F64(bearing) * 1.5, if from <= at < until { F64(size) } else { 0.0 }),
     at => sonar.error(at),
