@@ -1,4 +1,5 @@
 // Builds logs for tests, with its own trigonometry, so that it shares no slip with the rules.
+import random
 import ./earth { Coordinates, degree }
 import ./findings { Finding, findings }
 import ./geometry { Mount, Point }
@@ -147,6 +148,18 @@ pub fn slowed(take log: Log, sensor: Int, pace: Int, repeats: Bool, phase: Int =
   for at in 1..log.rows.size {
     if (at + phase) % pace == 0 { continue }
     log.rows[at].readings[sensor] = if repeats { log.rows[at - 1].readings[sensor] } else { none }
+  }
+
+  log
+}
+
+// The log with this many metres of scatter in every reading, north and east.
+pub fn with_noise(take log: Log, seed: Int, scatter: F64) -> Log {
+  var rng = random.new(seed)
+  for edit row in log.rows {
+    for edit reading in row.readings {
+      reading = reading?.plus(Point.from_metres(scatter * rng.normal(), scatter * rng.normal()))
+    }
   }
 
   log

@@ -2,10 +2,14 @@
 // sensor was right before and afterward, any change of its own was undone again. So the changes are
 // all taken for this sensor's if they lead straight to where it's then found, and otherwise none
 // is.
+import ./due { median }
 import ./geometry { Point }
 import ./replay { Instant }
 import ./trace { Trace, is_open, measured_at }
 import ./vote { Margin }
+
+// In fewer errors than this, the changes themselves would pass for scatter.
+const fewest_for_scatter = 20
 
 // The trace, with no error in rows whose changes can't be put down to its sensor.
 pub fn without_doubt(instants: [Instant], take trace: Trace, tolerance: Margin) -> Trace {
@@ -16,7 +20,7 @@ pub fn without_doubt(instants: [Instant], take trace: Trace, tolerance: Margin) 
     if measured_at(instants, trace.sensor, row) != row { continue }
     path.push(trace.offset(row) else continue)
     if not is_confirmed(instant) { continue }
-    if path.size > 2 and not is_straight(path, tolerance) {
+    if path.size > 2 and not is_straight(path, max(tolerance, widest_scatter(path))) {
       for at in first..row {
         if is_confirmed(instants[at]) { continue }
         trace.errors[at] = none
@@ -34,14 +38,22 @@ pub fn without_doubt(instants: [Instant], take trace: Trace, tolerance: Margin) 
 // Three sources with no majority are no better than two.
 fn is_confirmed(instant: Instant) -> Bool { not is_open(instant) and instant.source_count() >= 3 }
 
-// Whether no error is over the tolerance back or aside from the first, or from the farthest so far.
-fn is_straight(path: [Point], tolerance: Margin) -> Bool {
+// About the most that noise alone puts between two errors. It goes by how much each step differs
+// from the one before, which a drift adds nothing to.
+fn widest_scatter(path: [Point]) -> Int {
+  if path.size < fewest_for_scatter { return 0 }
+  steps = List.filled_by(path.size - 1, i => path[i + 1].minus(path[i]))
+  3 * (median(List.filled_by(steps.size - 1, i => steps[i + 1].minus(steps[i]).length())) else 0)
+}
+
+// Whether no error is over this far back or aside from the first, or from the farthest so far.
+fn is_straight(path: [Point], limit: Int) -> Bool {
   way = path[path.size - 1].minus(path[0]).bearing()
   var farthest = path[0]
   for it in path {
     for from in [path[0], farthest] {
       (ahead, aside) = along(it.minus(from), way)
-      if min(ahead, 0.0).hypot(aside) > F64(tolerance) { return false }
+      if min(ahead, 0.0).hypot(aside) > F64(limit) { return false }
     }
 
     if along(it.minus(farthest), way).0 > 0.0 { farthest = it }

@@ -1,6 +1,6 @@
 // Faults that begin while Wire is silent, so that only GPS and Sonar remain.
 import ./geometry { Point }
-import ./helpers { east, findings_in, north, plain_log, report_on, report_rows }
+import ./helpers { east, findings_in, north, plain_log, report_on, report_rows, with_noise }
 import ./log { Log }
 
 fn without_wire(gps: fn(Int) -> Point, sonar: fn(Int) -> Point) -> Log {
@@ -43,6 +43,11 @@ test "nor is it taken for the start of the other's drift" {
 test "a lone change is still traced to its onset" {
   expect report_rows(without_wire(_ => Point {}, six_east))
     .has("00:05:00  Sonar: Jumped, 6.0 m, for 4 min 59 s")
+}
+
+test "and scatter isn't taken for a second change" {
+  log = with_noise(without_wire(_ => Point {}, six_east), each(0..20), 0.5)
+  expect report_rows(log).any(it => it.starts_with("00:05:00  Sonar: Jumped, "))
 }
 
 type Second = Int where 160 <= it <= 385

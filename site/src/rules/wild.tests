@@ -1,7 +1,7 @@
 // Wild fixes, alone and among a sensor's lasting faults.
 import random
 import ./geometry { Point }
-import ./helpers { east, findings_in, north, plain_log, report_on, report_rows, slowed }
+import ./helpers { east, findings_in, north, plain_log, report_on, report_rows, slowed, with_noise }
 import ./log { Log }
 import ./wording
 
@@ -37,13 +37,9 @@ test "one after that only counts toward how far out the sensor got" {
 
 test "with noise and one wild fix in a hundred, the drift is right in 95 logs of 100" {
   var rng = random.new(1), right = 0
-  for _ in 0..100 {
-    var log = drifting([])
+  for seed in 100..200 {
+    var log = with_noise(drifting([]), seed, 0.1)
     for edit row in log.rows {
-      for edit reading in row.readings {
-        reading = reading?.plus(Point.from_metres(0.1 * rng.normal(), 0.1 * rng.normal()))
-      }
-
       if rng.below(100) > 0 { continue }
       row.readings[1] =
         row.readings[1]?.plus(Point.toward(360.0 * rng.float(), 8.0 + 22.0 * rng.float()))
