@@ -6,7 +6,7 @@ import ./log { second }
 import ./recovery { recoveries, recovery_time, settling_time }
 import ./replay { Instant }
 import ./stretches { Mark, Stretch, stretches }
-import ./trace { Trace, measured_at, trace_of }
+import ./trace { Error, Trace, measured_at, trace_of }
 import ./two_sources { without_doubt }
 import ./due { longest_hold }
 import ./vote { Margin }
@@ -381,10 +381,10 @@ fn explain(
   Fault { ..fault, pattern, onset }
 }
 
+// Its size doesn't count what the others' old readings could account for.
 fn unexplained(instants: [Instant], trace: Trace, stretch: Stretch) -> Fault {
-  worst = outvoted_offsets(instants, trace, stretch)
-      .map(((_, offset)) => offset)
-      .max_by(offset => offset.length())
+  worst = outvoted_errors(instants, trace, stretch)
+      .max_by(((_, it)) => it.offset.length() - it.slack)?.1.offset
     else panic("a sensor is only outvoted while other sources report")
   Fault {
     sensor: trace.sensor,
@@ -396,12 +396,12 @@ fn unexplained(instants: [Instant], trace: Trace, stretch: Stretch) -> Fault {
   }
 }
 
-// Each of these rows in which the sensor is outvoted, with its offset there.
-fn outvoted_offsets(instants: [Instant], trace: Trace, rows: Stretch) -> List<(Int, Point)> {
-  var found = List<(Int, Point)>()
+// Each of these rows in which the sensor is outvoted, with its error there.
+fn outvoted_errors(instants: [Instant], trace: Trace, rows: Stretch) -> List<(Int, Error)> {
+  var found = List<(Int, Error)>()
   for row in rows.first..=rows.last {
-    if instants[row].standing(trace.sensor) == :outvoted and trace.offset(row) is some(offset) {
-      found.push((row, offset))
+    if instants[row].standing(trace.sensor) == :outvoted and trace.errors[row] is some(error) {
+      found.push((row, error))
     }
   }
 
@@ -442,8 +442,8 @@ fn change_since_calm(
   first = min((previous?.last else -1) + 1, fault.caught)
   end = until_back(instants, trace, fault, tolerance)
   soon = min(shown_by(instants, fault.sensor, fault.caught), end)
-  further = outvoted_offsets(instants, trace, Stretch { first: soon, last: end })
-      .first_where(((_, offset)) => not offset.is_within(tolerance * 3 / 2))?.0
+  further = outvoted_errors(instants, trace, Stretch { first: soon, last: end })
+      .first_where(((_, it)) => not it.offset.is_within(tolerance * 3 / 2))?.0
     else soon
 
   // Each look has the row by which the change must have come, and the last row that's fitted.

@@ -67,6 +67,21 @@ test "a drift gets no jumps" {
   expect report_on(log).last()?.starts_with("It slid east,") == true
 }
 
+test "nor does a slow sensor's wild fix give it one" {
+  var log = under_way(900, :travels(10), at => east(F64(max(at - 200, 0)) / 60.0))
+  wild = Point.toward(F64(each(0..12)) * 30.0, each(12.0, 16.0))
+  row = each(568, 656, 824)
+  log.rows[row].readings[1] = log.rows[row].readings[1]?.plus(wild)
+  expect report_rows(slowed(log, 1, 8, false)).filter(it => it.contains("  GPS: "))
+    == ["00:03:20  GPS: Drifted, 11.7 m, for 11 min 39 s"]
+}
+
+test "the last readings of two slow sensors add nothing to its size" {
+  log = under_way(900, :travels(20), at => east(F64(max(at - 200, 0)) / 30.0))
+  expect report_rows(slowed(slowed(log, 1, 10, false), 2, 10, false))[0]
+    .starts_with("00:03:20  GPS: Drifted, 23.0 m")
+}
+
 type Pace = Int where 1 <= it <= 20
 type Onset = Int where 100 <= it <= 140
 type Metres = Int where 6 <= it <= 30

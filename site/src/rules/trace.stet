@@ -5,10 +5,10 @@
 // that were measured from it would do the same, so it's first brought up to date.
 import ./due { longest_hold }
 import ./geometry { Point, mean, metres }
-import ./replay { Instant }
+import ./replay { Instant, Sighting }
 import ./runs { longest_lag }
 import ./shift { Course, part_of }
-import ./vote { Fix, Margin, agree }
+import ./vote { Fix, Margin, agree, widest_margin }
 
 // `offset` is the step to the sensor's position from where the sources that are independent of it
 // put the ship. `slack` is how far that may still be out of date.
@@ -29,7 +29,7 @@ pub fn trace_of(instants: [Instant], sensor: Int, tolerance: Margin) -> Trace {
     if instant.verdict() != :undecided { decided = row }
     fixes = witnesses(instant, instants[decided], sensor, tolerance)
       .filter_map(other => present[other][row])
-    errors.push(error_from(instant.sightings[sensor]?.fix, fixes, tolerance))
+    errors.push(error_from(instant.sightings[sensor], fixes, tolerance))
   }
 
   Trace { sensor, errors }
@@ -71,8 +71,10 @@ pub fn is_open(instant: Instant) -> Bool {
 }
 
 // Each source has the same weight, but a fix that's much more out of date than another has none.
-fn error_from(own: Fix?, fixes: [Fix], tolerance: Margin) -> Error? {
-  least = try fixes.map(it => it.slack).min()
+// Those that are in doubt only count if the vote has already taken their word.
+fn error_from(sighting: Sighting?, fixes: [Fix], tolerance: Margin) -> Error? {
+  (own, least) = (try sighting, try fixes.map(it => it.slack).min())
+  if least == widest_margin and own.standing != :outvoted { return none }
   fresh = fixes.filter(it => it.slack <= least + tolerance / 3)
   var places = List<Point>(), slack = 0
   for i, fix in fresh {
@@ -81,28 +83,31 @@ fn error_from(own: Fix?, fixes: [Fix], tolerance: Margin) -> Error? {
     places.push(try mean(fresh.filter(it => it.source == fix.source).map(it => it.position)))
   }
 
-  Error { offset: (try own).position.minus(try mean(places)), slack }
+  Error { offset: own.fix.position.minus(try mean(places)), slack }
 }
 
-// A sensor's fix in each row. An old one is moved on toward its next, if that can be trusted.
+// A sensor's fix in each row. An old one is moved on toward its next, if that can be trusted. One
+// that was in doubt when it was taken only comes to agree by its slack, so it gets the widest.
 fn up_to_date(instants: [Instant], sensor: Int) -> List<Fix?> {
   var fixes = instants.map(it => it.sightings[sensor]?.fix), next: Int? = none
   for row, instant in reverse instants {
-    sighting = instant.sightings[sensor] else continue
-    if sighting.taken == row {
-      is_doubted =
-        sighting.standing == :outvoted or (is_open(instant) and instant.source_count() > 2)
-      next = if is_doubted { none } else { row }
-    } else if sighting.fix.slack > 0
-        and next is some(later)
-        and not ends_steady_spell(instants, sensor, sighting.taken) {
-      if moved_on(instants[sighting.taken], instant, instants[later], sensor) is some(fix) {
-        fixes[row] = fix
-      }
+    it = instant.sightings[sensor] else continue
+    if it.taken == row {
+      next = if is_in_doubt(instant, sensor) { none } else { row }
+    } else if it.fix.slack == 0 {
+      continue
+    } else if is_in_doubt(instants[it.taken], sensor) {
+      fixes[row] = Fix { ..it.fix, slack: widest_margin }
+    } else if next is some(later) and not ends_steady_spell(instants, sensor, it.taken) {
+      fixes[row] = moved_on(instants[it.taken], instant, instants[later], sensor) else it.fix
     }
   }
 
   fixes
+}
+
+fn is_in_doubt(instant: Instant, sensor: Int) -> Bool {
+  instant.standing(sensor) == :outvoted or (is_open(instant) and instant.source_count() > 2)
 }
 
 // A short run of one reading that follows a long one may be a brief jump, and not a slow reading.
