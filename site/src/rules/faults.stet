@@ -78,22 +78,42 @@ fn wild_faults(
   var left =
     instants.map(it => if it.standing(trace.sensor) == :outvoted { Mark.yes } else { Mark.no })
   for fault in lasting {
-    for row in fault.caught..=fault.last { left[row] = :no }
+    invariant are_left(left, instants, trace.sensor, lasting)
+
+    for row in fault.caught..=fault.last {
+      invariant are_left(left, instants, trace.sensor, lasting)
+
+      left[row] = :no
+    }
   }
 
-  stretches(left, instants.map(instant => instant.time), bridge).map(rows => {
-    it = wild[wild.partition_point(each => each.reading.rows.last < rows.first)]
-    onset = it.reading.rows.first
-    was_watched = instants[onset].unseen == instants[it.before.rows.last].unseen
-      and are_close(instants, it.before.rows.last, onset)
-    pattern = if was_watched {
-      Pattern.jumped(it.reading.offset.minus(it.before.offset))
-    } else {
-      Pattern.strayed
-    }
+  stretches(left, instants.map(instant => instant.time), bridge)
+    .map(rows => wild_fault(instants, trace, wild, rows))
+}
 
-    Fault { ..unexplained(instants, trace, rows), pattern, onset }
-  })
+// Only rows in which the sensor is outvoted are marked, and any that isn't is in a lasting fault.
+spec fn are_left(left: [Mark], instants: [Instant], sensor: Int, lasting: [Fault]) -> Bool {
+  left.size == instants.size and every row, it in left {
+    if it == :yes {
+      instants[row].standing(sensor) == :outvoted
+    } else {
+      covers(lasting, instants, sensor, row, row + 1)
+    }
+  }
+}
+
+// It's a jump by the first wild fix's step, if the reading before that is close enough to show one.
+fn wild_fault(instants: [Instant], trace: Trace, wild: [WildFix], rows: Stretch) -> Fault {
+  claim result.sensor == trace.sensor and result.caught == rows.first and result.last == rows.last
+
+  it = wild[wild.partition_point(each => each.reading.rows.last < rows.first)]
+  (before, onset) = (it.before.rows.last, it.reading.rows.first)
+  fault = Fault { ..unexplained(instants, trace, rows), onset }
+  if instants[onset].unseen_since(instants[before]) > 0 or not are_close(instants, before, onset) {
+    return fault
+  }
+
+  Fault { ..fault, pattern: :jumped(it.reading.offset.minus(it.before.offset)) }
 }
 
 // A fault is a run of bouts with no recovery between them, of which only the first may be sudden.
