@@ -6,7 +6,7 @@ import ./log { second }
 import ./recovery { recoveries, recovery_time, settling_time }
 import ./replay { Instant }
 import ./stretches { Mark, Stretch, stretches }
-import ./trace { Error, Trace, measured_at, trace_of }
+import ./trace { Error, Present, Trace, measured_at, trace_of }
 import ./two_sources { without_doubt }
 import ./due { longest_hold }
 import ./vote { Margin }
@@ -44,13 +44,18 @@ const rows_before = 30
 const shortest_look_back = 300 * second
 
 // The lasting faults are explained as they would be without any wild fixes, which are listed last.
-pub fn faults(instants: [Instant], sensor: Int, tolerance: Margin) -> List<Fault> {
+pub fn faults(
+  instants: [Instant],
+  present: Present,
+  sensor: Int,
+  tolerance: Margin,
+) -> List<Fault> {
   // Only a sensor that was outvoted has a fault, and each instant at which it was is in one.
   claim every fault in result { fault.sensor == sensor and is_founded(fault, instants) }
   claim covers(result, instants, sensor, 0, instants.size)
 
   if instants.all(it => it.standing(sensor) != :outvoted) { return [] }
-  trace = trace_of(instants, sensor, tolerance)
+  trace = trace_of(instants, present, sensor, tolerance)
   wild = wild_fixes(instants, trace, tolerance)
   if wild.is_empty() { return lasting_faults(instants, trace, tolerance) }
   lasting =

@@ -1,11 +1,11 @@
-import ./helpers { log_of, north, sensors_on, steady_log, three_sensors, tolerance }
+import ./helpers { faults_of, log_of, north, sensors_on, steady_log, three_sensors, tolerance }
 import ./log { Log }
 import ./replay { replay }
 
 fn wire_faults(log: Log) -> List<Fault> {
   instants = replay(log, tolerance)
-  expect faults(instants, 0, tolerance).is_empty() and faults(instants, 1, tolerance).is_empty()
-  faults(instants, 2, tolerance)
+  expect faults_of(instants, 0).is_empty() and faults_of(instants, 1).is_empty()
+  faults_of(instants, 2)
 }
 
 // The ship is still, and the wire is wrong by this many metres to the north.
@@ -92,7 +92,7 @@ test "every instant at which a sensor is outvoted is in one of its faults" (
     tolerance,
   )
   for sensor in 0..3 {
-    found = faults(instants, sensor, tolerance)
+    found = faults_of(instants, sensor)
     expect found.all(
       it => it.onset <= it.caught <= it.last and instants[it.caught].standing(sensor) == :outvoted
     )
@@ -125,7 +125,7 @@ test "a sensor is listed even if every sensor that's independent of it is outvot
   )
   instants = replay(ring, tolerance)
   expect instants[0].sensors_that_are(:outvoted) == [0, 1, 2, 3, 4]
-  [found] = faults(instants, 0, tolerance) else panic("there should be one fault")
+  [found] = faults_of(instants, 0) else panic("there should be one fault")
 
   // The middle of the other four is a quarter of the ring's radius south of its center.
   expect found.worst.minus(north(1.25 * 2.9)).is_within(2)
@@ -221,8 +221,7 @@ test "a fault that begins during another has its own onset and size" {
     else => 0.0
   }))
 
-  expect faults(replay(log, tolerance), 2, tolerance)
-    == [fault(:jumped(north(-9.0)), 40, 60, 99, -9.0)]
+  expect faults_of(replay(log, tolerance), 2) == [fault(:jumped(north(-9.0)), 40, 60, 99, -9.0)]
 }
 
 test "if two go wrong at once, the one that's caught later gets no made-up story" {

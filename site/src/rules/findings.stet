@@ -8,6 +8,7 @@ import ./replay { Instant }
 import ./rounding { Precision }
 import ./stretches { Mark, Stretch, stretches }
 import ./stuck { StuckVote, stuck_votes }
+import ./trace { present_of }
 import ./due { longest_hold }
 import ./vote { Margin, Source, every_source }
 
@@ -172,9 +173,11 @@ fn blame(
     0 <= it.row < instants.size and instants[it.row].has(:outvoted)
   }
 
+  if not instants.any(it => it.has(:outvoted)) { return ([], []) }
+  present = present_of(instants)
   var blamed = List<Finding>(), doubted = List<StuckVote>()
   for sensor in 0..sensor_count {
-    for fault in faults(instants, sensor, tolerance) {
+    for fault in faults(instants, present, sensor, tolerance) {
       rows = Stretch { first: fault.onset, last: fault.last }
       votes = stuck_votes(instants, fault, tolerance)
       stuck_voters = Set.of(votes.map(it => it.sensor)).keys().sorted()

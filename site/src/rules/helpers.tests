@@ -1,13 +1,15 @@
 // Builds logs for tests, with its own trigonometry, so that it shares no slip with the rules.
 import random
 import ./earth { Coordinates, degree }
+import ./faults { Fault, faults }
 import ./findings { Finding, findings }
 import ./geometry { Mount, Point }
 import ./lineup { line_up }
 import ./listing { Shortest }
 import ./log { Log, Row, Sensor }
-import ./replay { replay }
+import ./replay { Instant, replay }
 import ./report { write_report }
+import ./trace { present_of }
 import ./wording
 
 pub const tolerance = 3000
@@ -112,6 +114,10 @@ pub fn sensors_on(sources: [Int]) -> List<Sensor> {
     mount: Mount {},
     source: sources[i],
   })
+}
+
+pub fn faults_of(instants: [Instant], sensor: Int) -> List<Fault> {
+  faults(instants, present_of(instants), sensor, tolerance)
 }
 
 pub fn findings_in(log: Log) -> List<Finding> {

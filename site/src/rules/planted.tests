@@ -1,8 +1,8 @@
 // Plants faults in a sensor that's less tidy than the simulator's, and expects to find just those.
 import random
-import ./faults { Fault, faults }
+import ./faults { Fault }
 import ./geometry { Point }
-import ./helpers { north, steady_log, tolerance }
+import ./helpers { faults_of, north, steady_log, tolerance }
 import ./log { Log }
 import ./replay { replay }
 
@@ -51,7 +51,7 @@ fn wire_log(seconds: Size, bias: Bias, planted: [(Int, Planted)]) -> Log {
   log
 }
 
-fn wire_faults(log: Log) -> List<Fault> { faults(replay(log, tolerance), 2, tolerance) }
+fn wire_faults(log: Log) -> List<Fault> { faults_of(replay(log, tolerance), 2) }
 
 fn expect_found(found: Fault, start: Int, planted: Planted) {
   expect found.last == start + length - 1

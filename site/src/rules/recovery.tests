@@ -1,7 +1,7 @@
 import random
 import ./geometry { Point }
-import ./faults { Fault, faults }
-import ./helpers { centered_log, labels, steady_log, tolerance, with_gap }
+import ./faults { Fault }
+import ./helpers { centered_log, faults_of, labels, steady_log, tolerance, with_gap }
 import ./log { Log }
 import ./replay { replay }
 import ./units { distance }
@@ -11,7 +11,7 @@ fn sonar_log(seconds: Size, error: fn(Int) -> F64?) -> Log {
   centered_log(seconds, (i, at) => if i == 1 { error(at) } else { 0.0 })
 }
 
-fn sonar_faults(log: Log) -> List<Fault> { faults(replay(log, tolerance), 1, tolerance) }
+fn sonar_faults(log: Log) -> List<Fault> { faults_of(replay(log, tolerance), 1) }
 
 test "a drift that wavers about the tolerance is one fault, from where it began" {
   found = sonar_faults(sonar_log(1500, at => (F64(at) / 5.0).sin() + 0.005 * F64(max(at - 200, 0))))

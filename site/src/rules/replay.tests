@@ -1,6 +1,6 @@
 import ./geometry { Mount }
 import ./helpers { log_of, mount_at, north, sensors_on, steady_log, three_sensors, tolerance }
-import ./trace { trace_of }
+import ./trace { present_of, trace_of }
 
 type Place = Int where -35 <= it <= 35
 type Pace = Int where 1 <= it <= 10
@@ -108,10 +108,10 @@ test "a fault shows at its own size in a turn" {
   turn =
     log_of(three_sensors, 40, at => F64(at) * 9.0, (i, _) => north(if i == 2 { 5.0 } else { 0.0 }))
   instants = replay(turn, tolerance)
+  trace = trace_of(instants, present_of(instants), 2, tolerance)
   for row, instant in instants {
     expect instant.standing(2) == :outvoted and instant.majority(tolerance) == 2
-    expect (trace_of(instants, 2, tolerance).offset(row) else Point {}).minus(north(5.0))
-      .is_within(3)
+    expect (trace.offset(row) else Point {}).minus(north(5.0)).is_within(3)
     expect (instant.center() else north(9.0)).is_within(3)
   }
 }

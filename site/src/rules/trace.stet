@@ -4,11 +4,11 @@
 // A slow sensor's reading falls behind a ship that moves, and catches up with the next one. Errors
 // that were measured from it would do the same, so it's first brought up to date.
 import ./due { longest_hold }
-import ./geometry { Point, mean, metres }
+import ./geometry { Point, metres }
 import ./replay { Instant, Sighting }
 import ./runs { longest_lag }
 import ./shift { Course, part_of }
-import ./vote { Fix, Margin, agree, widest_margin }
+import ./vote { Fix, Margin, agree, most_sensors, widest_margin }
 
 // `offset` is the step to the sensor's position from where the sources that are independent of it
 // put the ship. `slack` is how far that may still be out of date.
@@ -20,15 +20,26 @@ pub data Trace { sensor: Int, errors: List<Error?>, doubted: List<Int> = [] }
 
 pub fn Trace.offset(self, row: Int) -> Point? { @errors[row]?.offset }
 
-pub fn trace_of(instants: [Instant], sensor: Int, tolerance: Margin) -> Trace {
+// Each sensor's fix in each row, brought up to date. All of a log's traces share it.
+pub type Present { fixes: List<List<Fix?>> }
+
+pub fn present_of(instants: [Instant]) -> Present {
+  Present {
+    fixes: List.filled_by(instants[0].sightings.size, sensor => up_to_date(instants, sensor)),
+  }
+}
+
+pub fn trace_of(instants: [Instant], present: Present, sensor: Int, tolerance: Margin) -> Trace {
   claim result.sensor == sensor
 
-  present = List.filled_by(instants[0].sightings.size, other => up_to_date(instants, other))
-  var errors = List<Error?>(), decided = 0
+  var errors = List<Error?>(), decided = 0, fixes = List<Fix>()
   for row, instant in instants {
     if instant.verdict() != :undecided { decided = row }
-    fixes = witnesses(instant, instants[decided], sensor, tolerance)
-      .filter_map(other => present[other][row])
+    fixes.clear()
+    for other in witnesses(instant, instants[decided], sensor, tolerance) {
+      fixes.push(present.fixes[other][row] else continue)
+    }
+
     errors.push(error_from(instant.sightings[sensor], fixes, tolerance))
   }
 
@@ -73,18 +84,31 @@ pub fn is_open(instant: Instant) -> Bool {
 // Each source has the same weight, but a fix that's much more out of date than another has none.
 // Those that are in doubt only count if the vote has already taken their word.
 fn error_from(sighting: Sighting?, fixes: [Fix], tolerance: Margin) -> Error? {
-  (own, least) = (try sighting, try fixes.map(it => it.slack).min())
+  (own, least) = (try sighting, try fixes.min_by(it => it.slack)?.slack)
   if least == widest_margin and own.standing != :outvoted { return none }
-  fresh = fixes.filter(it => it.slack <= least + tolerance / 3)
-  var places = List<Point>(), slack = 0
-  for i, fix in fresh {
+  var totals = [Total {}; most_sensors], slack = 0
+  for fix in fixes {
+    if fix.slack > least + tolerance / 3 { continue }
+    totals[fix.source].add(fix.position)
     slack = max(slack, fix.slack)
-    if fresh[..i].any(it => it.source == fix.source) { continue }
-    places.push(try mean(fresh.filter(it => it.source == fix.source).map(it => it.position)))
   }
 
-  Error { offset: own.fix.position.minus(try mean(places)), slack }
+  var ship = Total {}
+  for total in totals {
+    if total.count > 0 { ship.add(total.mean()) }
+  }
+
+  Error { offset: own.fix.position.minus(ship.mean()), slack }
 }
+
+// This runs for each source in each row, so it keeps no list of its points.
+data Total { north: Int = 0, east: Int = 0, count: Int = 0 }
+
+fn Total.add(edit self, point: Point) {
+  (@north, @east, @count) = (@north + point.north, @east + point.east, @count + 1)
+}
+
+fn Total.mean(self) -> Point { Point { north: @north / @count, east: @east / @count } }
 
 // A sensor's fix in each row. An old one is moved on toward its next, if that can be trusted. One
 // that was in doubt when it was taken only comes to agree by its slack, so it gets the widest.
@@ -93,12 +117,14 @@ fn up_to_date(instants: [Instant], sensor: Int) -> List<Fix?> {
   for row, instant in reverse instants {
     it = instant.sightings[sensor] else continue
     if it.taken == row {
-      next = if is_in_doubt(instant, sensor) { none } else { row }
+      next = row
     } else if it.fix.slack == 0 {
       continue
     } else if is_in_doubt(instants[it.taken], sensor) {
       fixes[row] = Fix { ..it.fix, slack: widest_margin }
-    } else if next is some(later) and not ends_steady_spell(instants, sensor, it.taken) {
+    } else if next is some(later)
+        and not is_in_doubt(instants[later], sensor)
+        and not ends_steady_spell(instants, sensor, it.taken) {
       fixes[row] = moved_on(instants[it.taken], instant, instants[later], sensor) else it.fix
     }
   }
