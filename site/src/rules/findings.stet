@@ -173,7 +173,8 @@ fn blame(
     0 <= it.row < instants.size and instants[it.row].has(:outvoted)
   }
 
-  if not instants.any(it => it.has(:outvoted)) { return ([], []) }
+  sensors = List.filled_by(sensor_count, sensor => sensor)
+  if instants.all(it => sensors.all(sensor => it.standing(sensor) != :outvoted)) { return ([], []) }
   present = present_of(instants)
   var blamed = List<Finding>(), doubted = List<StuckVote>()
   for sensor in 0..sensor_count {
