@@ -145,6 +145,18 @@ test "nor does any turn on the spot, with the others in decimals, whole metres o
   expect labels(log) == []
 }
 
+// This is README.md's limit on shifts. Rounding puts Sonar's and Wire's over 2 m apart.
+test "whole metres that are lined up with a slow, coarse receiver may be undecided, but aren't blamed" {
+  var log = turning(
+    Mount { forward: 30_000, starboard: 273 },
+    Point { east: -741 },
+    at => F64(at * 87) / 10.0,
+  )
+  slow_down(edit log, [9, 1, 2], false)
+  log = rounded(in_rounded_degrees(log, 0, 0.0, thousandths_of_a_minute), [1, 2])
+  expect labels(log).all(it => it.starts_with("Sonar and Wire Undecided"))
+}
+
 test "a frozen receiver is listed once the others move farther than its rounding explains" {
   (parts, moved, expected) = each(
     (five_decimals, 1600, 0),
