@@ -40,6 +40,15 @@ test "nor is it taken for the start of the other's drift" {
   ]
 }
 
+test "a sensor whose own error turns back strayed, though the other was right" {
+  log = without_wire(_ => Point {}, at => if 200 <= at < 300 { east(12.0) } else { six_east(at) })
+  expect report_rows(log) == [
+    silence,
+    "00:03:20  GPS and Sonar: Undecided, 12.0 m, for 3 min 20 s",
+    "00:06:40  Sonar: Strayed, 6.0 m, for 3 min 19 s",
+  ]
+}
+
 test "a lone change is still traced to its onset" {
   expect report_rows(without_wire(_ => Point {}, six_east))
     .has("00:05:00  Sonar: Jumped, 6.0 m, for 4 min 59 s")

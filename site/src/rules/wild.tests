@@ -1,7 +1,9 @@
 // Wild fixes, alone and among a sensor's lasting faults.
 import random
 import ./geometry { Point }
-import ./helpers { east, findings_in, north, plain_log, report_on, report_rows, slowed, with_noise }
+import ./helpers {
+  east, findings_in, north, plain_log, report_on, report_rows, slowed, with_noise, without_rows,
+}
 import ./log { Log }
 import ./wording
 
@@ -33,6 +35,38 @@ test "one after that only counts toward how far out the sensor got" {
     drift_row,
     "It slid north, at first by 1.00 m a minute, and was up to 11.7 m out. With wild fixes, it was up to 21.1 m out. Outvoted from 00:06:21.",
   ]
+}
+
+test "so do two in a row that disagree with each other" {
+  log = sonar_log(900, at => drift(at).plus(east(match at {
+    600 => 20.0
+    601 => -20.0
+    else => 0.0
+  })))
+
+  expect report_rows(log) == [drift_row]
+  expect report_on(log)[2].contains(" With wild fixes, it was up to 21.1 m out. ")
+}
+
+test "and so does one inside a lasting jump" {
+  log = sonar_log(300, at => match at {
+    150 => Point.from_metres(7.0, 24.0)
+    100..=199 => north(7.0)
+    else => Point {}
+  })
+
+  expect report_on(log)[1..] == [
+    "00:01:40  Sonar: Jumped, 7.0 m, for 1 min 40 s",
+    "It stepped 7.0 m north, and was up to 7.0 m out. With wild fixes, it was up to 25.0 m out. Outvoted from 00:01:40.",
+  ]
+}
+
+test "a wild fix just after a gap or a silence strayed" {
+  var log = sonar_log(300, at => east(if at == 130 { 20.0 } else { 0.0 }))
+  strayed = "00:02:10  Sonar: Strayed, 20.0 m, for 1 s"
+  expect report_rows(without_rows(log, 100, 129)) == ["00:01:40  No rows, for 30 s", strayed]
+  for edit row in log.rows[100..130] { row.readings[1] = none }
+  expect report_rows(log) == ["00:01:40  Sonar: Silent, for 30 s", strayed]
 }
 
 test "with noise and one wild fix in a hundred, the drift is right in 95 logs of 100" {
@@ -67,6 +101,13 @@ test "wild fixes within 10 seconds are one jump, with the step at its onset" {
     "00:01:40  Sonar: Jumped, 20.0 m, for 9 s",
     "It stepped 20.0 m north, and was up to 20.0 m out. Outvoted from 00:01:40.",
   ]
+}
+
+test "they share a row at 10 seconds apart, and have one each at 11" {
+  expect report_rows(sonar_log(300, at => north(if at is 100 | 110 { 20.0 } else { 0.0 })))
+    == ["00:01:40  Sonar: Jumped, 20.0 m, for 11 s"]
+  expect report_rows(sonar_log(300, at => north(if at is 100 | 111 { 20.0 } else { 0.0 })))
+    == ["00:01:40  Sonar: Jumped, 20.0 m, for 1 s", "00:01:51  Sonar: Jumped, 20.0 m, for 1 s"]
 }
 
 test "a lasting jump soon after a wild fix has its own row" {
