@@ -1,5 +1,5 @@
 // Whole logs in degrees, from their text to their report.
-import ./helpers { labels, report_on, tolerance }
+import ./helpers { labels, north, report_on, tolerance }
 import ./lineup { line_up }
 import ./reading { read_log }
 import ./recorded { degrees_header, offer_for, text_of, three_bad_rows, three_lines }

@@ -1,5 +1,5 @@
 import ./findings { duration }
-import ./helpers { centered_log, findings_in, three_sensors, tolerance }
+import ./helpers { findings_in, north_only, three_sensors, tolerance }
 import ./log { Log }
 import ./replay { replay }
 import ./report
@@ -8,7 +8,7 @@ import ./wording
 
 // A minute in which the sonar reads at the given seconds, and the wire may jump 9 m at second 20.
 fn minute(has_jump: Bool, sonar_reads: fn(Int) -> Bool) -> Log {
-  centered_log(60, (i, at) => match i {
+  north_only(60, (i, at) => match i {
     1 if not sonar_reads(at) => none
     2 if has_jump and at >= 20 => 9.0
     else => 0.0
@@ -66,8 +66,7 @@ type RowLength = Int where 100 <= it <= 2000
 
 // Whether the sonar has a vote at each of these times, if it reads in just the given rows.
 fn votes(times: [Int], read_rows: [Int]) -> List<Bool> {
-  var log =
-    centered_log(times.size, (i, at) => if i != 1 or read_rows.has(at) { 0.0 } else { none })
+  var log = north_only(times.size, (i, at) => if i != 1 or read_rows.has(at) { 0.0 } else { none })
   for at, time in times { log.rows[at].time = time }
   replay(log, tolerance).map(instant => instant.standing(1) is not none)
 }

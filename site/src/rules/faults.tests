@@ -1,4 +1,4 @@
-import ./helpers { faults_of, log_of, north, sensors_on, steady_log, three_sensors, tolerance }
+import ./helpers { faults_of, log_of, mounted_apart, north, sensors_on, three_sensors, tolerance }
 import ./log { Log }
 import ./replay { replay }
 
@@ -10,7 +10,7 @@ fn wire_faults(log: Log) -> List<Fault> {
 
 // The ship is still, and the wire is wrong by this many metres to the north.
 fn with_error(seconds: Size, error: fn(Int) -> F64?) -> List<Fault> {
-  wire_faults(steady_log(seconds, (i, at) => if i == 2 {
+  wire_faults(mounted_apart(seconds, (i, at) => if i == 2 {
     error(at).map(north)
   } else {
     north(0.0)
@@ -55,7 +55,7 @@ test "a sensor that starts out wrong, or comes back wrong, gets no made-up story
 }
 
 test "a freeze is one fault, however often the ship wanders away and back" {
-  wandering = steady_log(200, (i, at) => {
+  wandering = mounted_apart(200, (i, at) => {
     seen = if i == 2 and 40 <= at < 180 { 40 } else { at }
     north(F64((seen % 80 - 40).abs()) / 8.0)
   })
@@ -85,7 +85,7 @@ test "every instant at which a sensor is outvoted is in one of its faults" (
 ) {
   if errors.size < 2 { return }
   instants = replay(
-    steady_log(errors.size, (i, at) => {
+    mounted_apart(errors.size, (i, at) => {
       (a, b, c) = errors[at]
       [a, b, c][i].map(error => north(F64(error)))
     }),
@@ -105,7 +105,7 @@ test "every instant at which a sensor is outvoted is in one of its faults" (
 }
 
 test "a slow drift in coarse readings isn't taken for a freeze" {
-  coarse = steady_log(900, (i, at) => match i {
+  coarse = mounted_apart(900, (i, at) => match i {
     2 => north(F64(max(at - 100, 0) / 20) / 10.0)
     else => north(if at % 2 == 0 { 0.05 } else { -0.05 })
   })
@@ -139,7 +139,7 @@ test "a jump over a gap of up to 10 seconds is still a jump" {
 }
 
 test "so is one between two rows of a log that has a row a minute" {
-  var log = steady_log(20, (i, at) => north(if i == 2 and at >= 10 { 6.0 } else { 0.0 }))
+  var log = mounted_apart(20, (i, at) => north(if i == 2 and at >= 10 { 6.0 } else { 0.0 }))
   for edit row in log.rows { row.time *= 60 }
   expect wire_faults(log) == [fault(:jumped(north(6.0)), 10, 10, 19, 6.0)]
 }
@@ -155,7 +155,7 @@ test "a quick drift that levels off isn't a jump" {
 }
 
 test "a sensor that had long been steady can still freeze for a short while" {
-  log = steady_log(
+  log = mounted_apart(
     90,
     (i, at) => north(if i == 2 and 40 <= at < 55 { 0.01 } else { F64(max(at - 40, 0)) / 2.0 }),
   )
@@ -183,7 +183,7 @@ test "a sensor that's always a little off still drifts when it drifts" {
 }
 
 test "and freezes when it freezes" {
-  log = steady_log(600, (i, at) => {
+  log = mounted_apart(600, (i, at) => {
     seen = if i == 2 { min(at, 100) } else { at }
     north(F64(seen % 2 - (seen - 300).clamp(0, 150)) / 100.0 + if i == 2 { 2.0 } else { 0.0 })
   })
@@ -199,7 +199,7 @@ test "a harmless shift long before isn't taken for a fault's onset" {
 }
 
 test "a frozen sensor doesn't jump when the ship moves between two rows" {
-  var log = steady_log(20, (i, at) => {
+  var log = mounted_apart(20, (i, at) => {
     seen = if i == 2 { min(at, 5) } else { at }
     north(F64(seen % 2) / 100.0 + if seen >= 14 { 10.0 } else if seen >= 9 { 5.0 } else { 0.0 })
   })
@@ -215,7 +215,7 @@ test "a slow sensor's fast drift is one drift, and not a jump at each reading" {
 
 test "a fault that begins during another has its own onset and size" {
   wrong = each(9.0, 100.0, -30.0)
-  log = steady_log(140, (i, at) => north(match i {
+  log = mounted_apart(140, (i, at) => north(match i {
     1 if 20 <= at < 60 => wrong
     2 if 40 <= at < 100 => -9.0
     else => 0.0
@@ -225,7 +225,7 @@ test "a fault that begins during another has its own onset and size" {
 }
 
 test "if two go wrong at once, the one that's caught later gets no made-up story" {
-  log = steady_log(140, (i, at) => north(match i {
+  log = mounted_apart(140, (i, at) => north(match i {
     1 if 20 <= at < 60 => 30.0
     2 if 20 <= at < 100 => -9.0
     else => 0.0
@@ -235,7 +235,7 @@ test "if two go wrong at once, the one that's caught later gets no made-up story
 }
 
 test "a freeze is listed once, even if the ship goes and comes back in its first seconds" {
-  log = steady_log(120, (i, at) => {
+  log = mounted_apart(120, (i, at) => {
     seen = if i == 2 { min(at, 20) } else { at }
     north(F64(seen % 2) / 100.0 + if 22 <= seen < 25 or seen >= 60 { 6.0 } else { 0.0 })
   })

@@ -1,6 +1,6 @@
 import ./geometry { Point }
 import ./helpers {
-  findings_in, log_of, mount_at, north, sensors_on, steady_log, three_sensors, tolerance,
+  findings_in, log_of, mount_at, mounted_apart, north, sensors_on, three_sensors, tolerance,
 }
 import ./lineup { line_up }
 import ./log { Log, Row }
@@ -9,7 +9,7 @@ import ./report
 import ./units { clock }
 
 fn found(seconds: Size, place: fn(Int, Int) -> F64?) -> List<Finding> {
-  findings_in(steady_log(seconds, (i, at) => place(i, at).map(north)))
+  findings_in(mounted_apart(seconds, (i, at) => place(i, at).map(north)))
 }
 
 fn finding(event: Event, sensors: List<Int>, first: Int, last: Int) -> Finding {
@@ -107,7 +107,7 @@ test "a short silence isn't listed" {
 }
 
 test "a third source that returns gives a fault its onset, but no blame for the time between" {
-  log = steady_log(90, (i, at) => match i {
+  log = mounted_apart(90, (i, at) => match i {
     2 if 20 <= at < 60 or at >= 75 => none
     1 if at >= 30 => north(7.0)
     else => north(0.0)

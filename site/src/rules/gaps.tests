@@ -1,35 +1,32 @@
-import ./helpers { centered_log, findings_in, labels, report_on, with_gap }
+import ./helpers { findings_in, labels, north_only, report_on, report_rows, with_gap }
 import ./log { Log }
 import ./units { clock, period }
 
 // Two minutes of rows, an hour apart. The wire is 9 m out from the row `first` to the row `last`.
 fn hour_apart(first: Int, last: Int) -> Log {
   with_gap(
-    centered_log(120, (i, at) => if i == 2 and first <= at <= last { 9.0 } else { 0.0 }),
+    north_only(120, (i, at) => if i == 2 and first <= at <= last { 9.0 } else { 0.0 }),
     60,
     3600,
   )
 }
 
-// The first line of each finding.
-fn entries(log: Log) -> List<Text> { report_on(log).filter(line => line.contains("  ")) }
-
 test "an hour with no rows is listed, and a jump just before it doesn't last through it" {
   expect report_on(hour_apart(50, 59))[0] == "1 fault found, and 1 stretch can't be decided."
-  expect entries(hour_apart(50, 59))
+  expect report_rows(hour_apart(50, 59))
     == ["00:00:50  Wire: Jumped, 9.0 m, for 10 s", "00:01:00  No rows, for 1 h 0 min"]
 }
 
 test "a jump that's seen on both sides of it is one jump, for as long as it's seen" {
-  expect entries(hour_apart(50, 69))
+  expect report_rows(hour_apart(50, 69))
     == ["00:00:50  Wire: Jumped, 9.0 m, for 20 s", "00:01:00  No rows, for 1 h 0 min"]
 }
 
 // What's listed for a healthy log with these waits between its rows, in milliseconds.
 fn listed_for(waits: [Int]) -> List<Text> {
-  var log = centered_log(waits.size + 1, (_, _) => 0.0)
+  var log = north_only(waits.size + 1, (_, _) => 0.0)
   for at, wait in waits { log.rows[at + 1].time = log.rows[at].time + wait }
-  entries(log)
+  report_rows(log)
 }
 
 test "a gap is over 10 seconds, and over five times the longer wait beside it" {
@@ -59,7 +56,7 @@ test "each gap is listed, and any other finding lasts a second for each of its r
   spells: Spells,
 ) {
   places = spells.flat_map(it => List.filled(it.rows, [it.places.0, it.places.1, it.places.2]))
-  var log = centered_log(places.size, (i, at) => places[at][i].map(place => 2.0 * F64(place)))
+  var log = north_only(places.size, (i, at) => places[at][i].map(place => 2.0 * F64(place)))
   var expected = List<Text>(), row = 0
   for spell in spells {
     if row > 0 and spell.gap is some(seconds) {
@@ -70,7 +67,7 @@ test "each gap is listed, and any other finding lasts a second for each of its r
     row += spell.rows
   }
 
-  listed = entries(log)
+  listed = report_rows(log)
   expect listed.filter(line => line.contains("No rows")) == expected
   expect listed.map(line => Text(line[..8])) == listed.map(line => Text(line[..8])).sorted()
   for i, it in findings_in(log) {
@@ -80,16 +77,16 @@ test "each gap is listed, and any other finding lasts a second for each of its r
 }
 
 test "a gap doesn't make up the time that it takes to be silent, suspected or stuck" {
-  silent = centered_log(60, (i, at) => if i == 2 and 28 <= at < 33 { none } else { 0.0 })
-  still = centered_log(60, (i, at) => F64(if i == 2 and 20 <= at < 45 { 20 } else { at }) / 15.0)
-  expect entries(with_gap(each(silent, still), 30, 600)) == ["00:00:30  No rows, for 10 min"]
+  silent = north_only(60, (i, at) => if i == 2 and 28 <= at < 33 { none } else { 0.0 })
+  still = north_only(60, (i, at) => F64(if i == 2 and 20 <= at < 45 { 20 } else { at }) / 15.0)
+  expect report_rows(with_gap(each(silent, still), 30, 600)) == ["00:00:30  No rows, for 10 min"]
   stuck =
-    centered_log(45, (i, at) => if i == 2 and at >= 40 { 9.0 } else { F64(min(at, 20)) / 100.0 })
+    north_only(45, (i, at) => if i == 2 and at >= 40 { 9.0 } else { F64(min(at, 20)) / 100.0 })
   expect labels(with_gap(stuck, 30, 600)) == [" No rows 29-30", "Wire Jumped 40-44"]
 }
 
 test "an error that appears across a gap strayed" {
-  expect entries(hour_apart(60, 119))
+  expect report_rows(hour_apart(60, 119))
     == ["00:01:00  No rows, for 1 h 0 min", "01:01:00  Wire: Strayed, 9.0 m, for 59 s"]
 }
 
@@ -103,7 +100,7 @@ test "so did any other, whatever really happened while there were no rows" (
   seconds: Seconds,
   pace: Pace,
 ) {
-  log = centered_log(120, (i, row) => {
+  log = north_only(120, (i, row) => {
     at = if i == 2 { row - row % pace } else { row }
     shift = if at < 60 { 0.0 } else { F64(size) }
     noise = F64(at % 7) / 1000.0
@@ -126,7 +123,7 @@ test "so did any other, whatever really happened while there were no rows" (
 }
 
 test "it strayed from the gap's end, even if it's only outvoted later" {
-  log = centered_log(200, (i, at) => if i == 2 and at >= 60 {
+  log = north_only(200, (i, at) => if i == 2 and at >= 60 {
     2.0 + F64(at - 60) / 100.0
   } else {
     0.0
@@ -146,7 +143,7 @@ test "a fault that's seen to begin keeps its kind and onset, wherever a later ga
   goes_on: Bool,
 ) {
   seconds = if goes_on { 20 } else { 3600 }
-  log = centered_log(160, (i, row) => {
+  log = north_only(160, (i, row) => {
     at = if goes_on and row >= after { row + seconds } else { row }
     gone = F64(max(at - 40, 0)) / 20.0
     match seen {
@@ -161,7 +158,7 @@ test "a fault that's seen to begin keeps its kind and onset, wherever a later ga
 }
 
 test "a drift right across the grid in a few milliseconds can follow a long gap" {
-  var log = centered_log(8, (i, at) => if i == 2 { F64(max(at - 3, 0)) * 2e7 } else { 0.0 })
+  var log = north_only(8, (i, at) => if i == 2 { F64(max(at - 3, 0)) * 2e7 } else { 0.0 })
   for edit row in log.rows { row.time /= 1000 }
   expect labels(with_gap(log, 3, 3600)) == [" No rows 2-3", "Wire Drifted 3-7"]
 }

@@ -30,6 +30,10 @@ pub const three_sensors: List<Sensor> = [
   },
 ]
 
+// The same three, all mounted at the reference point.
+pub const three_together: List<Sensor> =
+  three_sensors.map(sensor => Sensor { ..sensor, mount: Mount {} })
+
 pub fn north(length: F64) -> Point { Point.from_metres(length, 0.0) }
 pub fn east(length: F64) -> Point { Point.from_metres(0.0, length) }
 
@@ -59,25 +63,34 @@ pub fn log_of(
   Log { sensors, rows }
 }
 
-// The same for three sensors on a ship that heads north.
-pub fn steady_log(seconds: Size, ship: fn(Int, Int) -> Point?) -> Log {
+// The same for GPS, Sonar and Wire, each in its own place on a ship that heads north.
+pub fn mounted_apart(seconds: Size, ship: fn(Int, Int) -> Point?) -> Log {
   log_of(three_sensors, seconds, _ => 0.0, ship)
 }
 
-// The same three, all mounted at the reference point.
-pub fn plain_log(seconds: Size, place: fn(Int, Int) -> Point?) -> Log {
-  sensors = three_sensors.map(sensor => Sensor { ..sensor, mount: Mount {} })
-  log_of(sensors, seconds, _ => 0.0, place)
+// The three are all mounted at the reference point, so each reading is just what `place` gives.
+pub fn mounted_together(seconds: Size, place: fn(Int, Int) -> Point?) -> Log {
+  log_of(three_together, seconds, _ => 0.0, place)
 }
 
-// The same again, where `place` is in metres north.
-pub fn centered_log(seconds: Size, place: fn(Int, Int) -> F64?) -> Log {
-  plain_log(seconds, (i, at) => place(i, at).map(north))
+// They're mounted together, and each reading is just so many metres north.
+pub fn north_only(seconds: Size, place: fn(Int, Int) -> F64?) -> Log {
+  mounted_together(seconds, (i, at) => place(i, at).map(north))
+}
+
+// They're mounted together on a ship that's still, and only Sonar has an error.
+pub fn sonar_log(seconds: Size, error: fn(Int) -> Point?) -> Log {
+  mounted_together(seconds, (i, at) => if i == 1 { error(at) } else { Point {} })
+}
+
+// The length in millimetres of an arc, rounded up.
+pub fn arc(radius_in_metres: Int, degrees: Int) -> Int? {
+  (F64(radius_in_metres * degrees) * 17.453292519943).ceil().to_int()
 }
 
 // Five minutes with a silence and a gap. If Sonar `is_wild`, it's 20 and 200 m out for a row each.
 pub fn silence_and_gap(is_wild: Bool) -> Log {
-  log = plain_log(300, (i, at) => match (i, at) {
+  log = mounted_together(300, (i, at) => match (i, at) {
     (1, 20) if is_wild => east(20.0)
     (1, 60) if is_wild => east(200.0)
     (2, 220..=231) => none
@@ -90,20 +103,14 @@ pub fn silence_and_gap(is_wild: Bool) -> Log {
 // Five minutes in which Sonar jumps for 1, 4, 5 and 40 seconds. Wire is blank from the first to the
 // last second of each pair.
 pub fn four_jumps(wire_blanks: List<(Int, Int)> = []) -> Log {
-  sensors = three_sensors.map(sensor => Sensor { ..sensor, mount: Mount {} })
-  log_of(
-    sensors,
-    300,
-    _ => 0.0,
-    (i, at) => match (i, at) {
-      (1, 20) => Point.from_metres(0.0, 20.0)
-      (1, 60..=63) => north(-6.0)
-      (1, 110..=114) => north(7.0)
-      (1, 160..=199) => north(9.0)
-      (2, _) if wire_blanks.any(((first, last)) => first <= at <= last) => none
-      else => Point {}
-    },
-  )
+  mounted_together(300, (i, at) => match (i, at) {
+    (1, 20) => Point.from_metres(0.0, 20.0)
+    (1, 60..=63) => north(-6.0)
+    (1, 110..=114) => north(7.0)
+    (1, 160..=199) => north(9.0)
+    (2, _) if wire_blanks.any(((first, last)) => first <= at <= last) => none
+    else => Point {}
+  })
 }
 
 // Sensors named S0, S1 and so on, on these sources, and all mounted at the reference point.
@@ -132,10 +139,10 @@ pub fn labels(log: Log) -> List<Text> {
   )
 }
 
-pub fn written_report(log: Log, shortest: Shortest = 0) -> Text {
+pub fn written_report(log: Log, shortest: Shortest = 0, title: Str = "") -> Text {
   lined = line_up(log, tolerance)
   instants = replay(lined.log, tolerance)
-  write_report("", lined, instants, findings(instants, lined, tolerance), tolerance, shortest)
+  write_report(title, lined, instants, findings(instants, lined, tolerance), tolerance, shortest)
 }
 
 // The written report, from its headline on, without its blank lines.

@@ -1,12 +1,12 @@
 import ./geometry { Point }
-import ./helpers { centered_log, labels, log_of, north, sensors_on, tolerance, with_gap }
+import ./helpers { labels, log_of, north, north_only, sensors_on, tolerance, with_gap }
 import ./replay { replay }
 import ./log { Log }
 
 // The sonar reads every 10 seconds, and its last reading is `last`, at second 50. `others` says
 // where each of the other two puts the ship, that many seconds later.
 fn ending(last: F64, others: fn(Int, Int) -> F64?) -> Log {
-  centered_log(60, (i, at) => match i {
+  north_only(60, (i, at) => match i {
     1 if at % 10 != 0 => none
     1 => if at == 50 { last } else { F64(at) / 1000.0 }
     else => if at < 50 { 0.0 } else { others(i, at - 50) }

@@ -1,6 +1,6 @@
 import random
 import ./helpers {
-  centered_log, findings_in, labels, log_of, north, report_on, rounded, sensors_on, three_sensors,
+  findings_in, labels, log_of, north, north_only, report_on, rounded, sensors_on, three_sensors,
   tolerance, with_gap, with_origin,
 }
 import ./log { Frame }
@@ -10,7 +10,7 @@ import ./writing { write_log }
 
 // Sonar and Wire have their own origins. `place` is where each truly puts the ship.
 fn three(place: fn(Int, Int) -> F64?) -> Log {
-  with_origin(with_origin(centered_log(180, place), 1, 80, -40), 2, 5, 12)
+  with_origin(with_origin(north_only(180, place), 1, 80, -40), 2, 5, 12)
 }
 
 fn linings(log: Log) -> List<Lining> { line_up(log, tolerance).linings }
@@ -18,7 +18,7 @@ fn linings(log: Log) -> List<Lining> { line_up(log, tolerance).linings }
 fn by(ahead: F64, aside: F64) -> Lining { :shifted(Point.from_metres(ahead, aside)) }
 
 test "each sensor with its own origin gets one shift, which a fault after the minute doesn't change" {
-  place = centered_log(180, (i, at) => if i == 1 and at >= 60 { 8.0 } else { 0.0 })
+  place = north_only(180, (i, at) => if i == 1 and at >= 60 { 8.0 } else { 0.0 })
   lined = line_up(three((i, at) => if i == 1 and at >= 60 { 8.0 } else { 0.0 }), tolerance)
   expect lined.linings == [:anchor, by(-80.0, 40.0), by(-5.0, -12.0)]
   expect lined.log.rows == place.rows

@@ -1,5 +1,5 @@
 import ./helpers {
-  centered_log, findings_in, four_jumps, report_on, tolerance, with_gap, with_origin,
+  findings_in, four_jumps, north_only, report_on, tolerance, with_gap, with_origin,
 }
 import ./lineup { line_up }
 import ./log { Log }
@@ -41,15 +41,15 @@ test "a silence and a gap keep their rows, however short" {
 }
 
 test "so do stuck sensors, when the fault that they voted for has none" {
-  log = centered_log(120, (i, at) => F64(if i == 0 { at } else { min(at, 20) }) / 10.0)
+  log = north_only(120, (i, at) => F64(if i == 0 { at } else { min(at, 20) }) / 10.0)
   expect rows(log, 0).size == 3
   expect rows(log, 600) == List.filled(2, Text("00:00:20 May have frozen 1 min 39 s"))
 }
 
 test "and so do a still sensor, and one that isn't lined up" {
-  still = centered_log(70, (i, at) => F64(if i == 2 { min(at, 20) } else { at }) / 25.0)
+  still = north_only(70, (i, at) => F64(if i == 2 { min(at, 20) } else { at }) / 25.0)
   expect rows(still, 600) == ["00:00:20 May have frozen 49 s"]
-  wild = centered_log(70, (i, at) => if i == 2 { F64(at) } else { 0.0 })
+  wild = north_only(70, (i, at) => if i == 2 { F64(at) } else { 0.0 })
   expect rows(with_origin(wild, 2, 0, 0), 600) == ["00:00:00 Not lined up 1 min 9 s"]
 }
 
@@ -60,19 +60,19 @@ test "a gap inside a fault doesn't make it long enough" {
 }
 
 test "a drift's length runs from its onset, and not from when it was outvoted" {
-  log = centered_log(301, (i, at) => if i == 2 and at >= 100 { F64(at - 100) * 0.05 } else { 0.0 })
+  log = north_only(301, (i, at) => if i == 2 and at >= 100 { F64(at - 100) * 0.05 } else { 0.0 })
   expect rows(log, 200) == ["00:01:40 Drifted 3 min 20 s"] and rows(log, 201).is_empty()
 }
 
 test "it goes by the length that the report shows" {
   (tenths, shown, most) = each((9, "0.9 s", 0), (14, "1 s", 1), (44, "4 s", 4), (45, "5 s", 5))
-  var log = centered_log(200, (i, at) => if i == 1 and 50 <= at < 50 + tenths { 9.0 } else { 0.0 })
+  var log = north_only(200, (i, at) => if i == 1 and 50 <= at < 50 + tenths { 9.0 } else { 0.0 })
   for edit row in log.rows { row.time /= 10 }
   expect rows(log, most) == ["00:00:05 Jumped {shown}"] and rows(log, most + 1).is_empty()
 }
 
 test "a fault in the last row alone has no length, and has a row only at 0" {
-  log = centered_log(20, (i, at) => if i == 1 and at == 19 { 9.0 } else { 0.0 })
+  log = north_only(20, (i, at) => if i == 1 and at == 19 { 9.0 } else { 0.0 })
   expect rows(log, 0).size == 1 and rows(log, 1).is_empty()
 }
 
@@ -93,7 +93,7 @@ test "a report that has lost every row doesn't say that no faults were found" {
     "No faults listed.",
     "Shortest listed is 41 s, which leaves out 4 faults. Sonar: 4 faults, the largest 20.0 m.",
   ]
-  disputed = centered_log(60, (i, at) => if at is 10 | 40 { F64(i) * 9.0 } else { 0.0 })
+  disputed = north_only(60, (i, at) => if at is 10 | 40 { F64(i) * 9.0 } else { 0.0 })
   expect report_on(disputed, 2)
     == ["No faults listed.", "Shortest listed is 2 s, which leaves out 2 undecided stretches."]
 }
@@ -107,7 +107,7 @@ test "nor does one that's left with a silence or a gap" {
 }
 
 test "the note counts and sizes just the faults that have no row, sensor by sensor" {
-  log = centered_log(300, (i, at) => match (i, at) {
+  log = north_only(300, (i, at) => match (i, at) {
     (0, 20..=21) => 6.0
     (2, 60) => 8.0
     (2, 100..=102) => -12.0
@@ -121,8 +121,8 @@ test "the note counts and sizes just the faults that have no row, sensor by sens
 }
 
 test "a log with nothing to leave out has the same report at any setting" {
-  expect report_on(centered_log(20, (_, _) => 0.0), 600) == ["No faults found."]
-  expect report_on(centered_log(5, (i, _) => if i == 0 { 0.0 } else { none }), 600)
+  expect report_on(north_only(20, (_, _) => 0.0), 600) == ["No faults found."]
+  expect report_on(north_only(5, (i, _) => if i == 0 { 0.0 } else { none }), 600)
     == ["There's no second source to compare with."]
 }
 
@@ -139,7 +139,7 @@ test "whatever the setting, the report names each sensor that's outvoted, and ne
 ) {
   places = spells.flat_map(it => List.filled(it.rows, [it.places.0, it.places.1, it.places.2]))
   if places.size < 2 { return }
-  log = centered_log(places.size, (i, at) => places[at][i].map(place => 2.0 * F64(place)))
+  log = north_only(places.size, (i, at) => places[at][i].map(place => 2.0 * F64(place)))
   instants = replay(log, tolerance)
   lines = report_on(log, shortest)
   for i, sensor in log.sensors {

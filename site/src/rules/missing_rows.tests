@@ -1,8 +1,8 @@
 // A sensor that repeats its readings may have taken one while the log has no rows.
 import ./geometry { Mount, Point }
 import ./helpers {
-  findings_in, log_of, mount_at, north, steady_log, tolerance, report_on, report_rows, slowed,
-  three_sensors, without_rows,
+  arc, findings_in, log_of, mount_at, mounted_apart, north, report_on, report_rows, slowed,
+  three_sensors, tolerance, without_rows,
 }
 import ./log { Log, Sensor }
 import ./replay { replay }
@@ -87,14 +87,9 @@ test "nor does steady travel, of up to 3 m a second" (
   first: Length,
   length: Length,
 ) {
-  log = steady_log(180, (_, at) => north(F64(at * tenths) / 10.0))
+  log = mounted_apart(180, (_, at) => north(F64(at * tenths) / 10.0))
   slow = slowed(log, 2, habit.pace, habit.repeats, habit.phase)
   expect_no_doubt(without_rows(slow, 30 + first, 29 + first + length))
-}
-
-// The length in millimetres of an arc, rounded up.
-fn arc(radius_in_metres: Int, degrees: Int) -> Int? {
-  (F64(radius_in_metres * degrees) * 17.453292519943).ceil().to_int()
 }
 
 test "a changed reading gets slack for the turn in the missing rows, and no other new one gets any" {

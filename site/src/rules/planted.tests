@@ -2,7 +2,7 @@
 import random
 import ./faults { Fault }
 import ./geometry { Point }
-import ./helpers { faults_of, north, steady_log, tolerance }
+import ./helpers { faults_of, mounted_apart, north, tolerance }
 import ./log { Log }
 import ./replay { replay }
 
@@ -33,7 +33,7 @@ fn Bias.error(self) -> Point { Point.toward(F64(@bearing) * 1.5, F64(@tenths) / 
 
 // The wire has each of these faults, from the second that's given with it.
 fn wire_log(seconds: Size, bias: Bias, planted: [(Int, Planted)]) -> Log {
-  var log = steady_log(seconds, (i, at) => {
+  var log = mounted_apart(seconds, (i, at) => {
     var place = Point { east: at % 3 * 5 }.plus(if i == 2 { bias.error() } else { Point {} })
     for (start, fault) in planted {
       place = place.plus(fault.ship(at - start))
@@ -86,7 +86,7 @@ test "a freeze is a freeze, however much of the error was there before it" (
   moved: Centimetres,
 ) {
   // The ship moves the way that adds to the wire's error.
-  var log = steady_log(200, (i, at) => {
+  var log = mounted_apart(200, (i, at) => {
     away = F64(moved * (at - 100).clamp(0, 50)) / 5000.0
     ship = Point { east: at % 3 * 5 }.minus(Point.toward(F64(bias.bearing) * 1.5, away))
     some(if i == 2 { ship.plus(bias.error()) } else { ship })
@@ -133,7 +133,7 @@ test "a slow sensor's jump or drift is one fault, which begins within a reading 
   is_jump: Bool,
   size: Metres,
 ) {
-  var log = steady_log(160, (i, at) => {
+  var log = mounted_apart(160, (i, at) => {
     error = if is_jump { size * 1000 } else { size * 25 * (at - 100) }
     Point { north: if i == 2 and at >= 100 { error } else { 0 }, east: at * speed * 100 + at % 7 }
   })
@@ -161,7 +161,7 @@ test "a frozen sensor has just that fault, however the ship lurches about" (
     ship += List.filled(4, Point { north: Int(ahead) * 100, east: Int(aside) * 100 })
   }
 
-  log = steady_log(ship.size, (i, at) => ship[if i == 2 { min(at, 20) } else { at }])
+  log = mounted_apart(ship.size, (i, at) => ship[if i == 2 { min(at, 20) } else { at }])
   expect wire_faults(log).map(it => (it.pattern, it.onset)) is [] | [(:froze, 20)]
 }
 
@@ -194,7 +194,7 @@ test "noise in a slow sensor's drift isn't taken for its last change" {
     90,
     i => Point.from_metres(F64(max(i - 60, 0)) / 4.0 + 0.3 * rng.normal(), 0.3 * rng.normal()),
   )
-  [found] = wire_faults(steady_log(900, (i, at) => if i == 2 {
+  [found] = wire_faults(mounted_apart(900, (i, at) => if i == 2 {
     readings[at / 10]
   } else {
     Point {}

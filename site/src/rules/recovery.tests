@@ -1,28 +1,28 @@
 import random
 import ./geometry { Point }
 import ./faults { Fault }
-import ./helpers { centered_log, faults_of, labels, steady_log, tolerance, with_gap }
+import ./helpers {
+  faults_of, labels, mounted_apart, north, north_only, sonar_log, tolerance, with_gap,
+}
 import ./log { Log }
 import ./replay { replay }
 import ./units { distance }
 
-// The sonar is this many metres out, at each second.
-fn sonar_log(seconds: Size, error: fn(Int) -> F64?) -> Log {
-  centered_log(seconds, (i, at) => if i == 1 { error(at) } else { 0.0 })
-}
-
 fn sonar_faults(log: Log) -> List<Fault> { faults_of(replay(log, tolerance), 1) }
 
 test "a drift that wavers about the tolerance is one fault, from where it began" {
-  found = sonar_faults(sonar_log(1500, at => (F64(at) / 5.0).sin() + 0.005 * F64(max(at - 200, 0))))
+  found = sonar_faults(
+    sonar_log(1500, at => north((F64(at) / 5.0).sin() + 0.005 * F64(max(at - 200, 0))))
+  )
   expect found.size == 1
   expect found[0].pattern is :drifted(_) and (found[0].onset - 200).abs() <= 100
   expect distance(found[0].worst.length()) == "7.4 m" and found[0].last == 1499
 }
 
 test "two jumps that are 20 seconds apart are still two" {
-  expect labels(sonar_log(1500, at => if 50 <= at < 60 or 80 <= at < 90 { 9.0 } else { 0.0 }))
-    == ["Sonar Jumped 50-59", "Sonar Jumped 80-89"]
+  expect labels(
+    sonar_log(1500, at => north(if 50 <= at < 60 or 80 <= at < 90 { 9.0 } else { 0.0 }))
+  ) == ["Sonar Jumped 50-59", "Sonar Jumped 80-89"]
 }
 
 test "so is one of 0.1 m a minute with half a metre of scatter" {
@@ -32,7 +32,7 @@ test "so is one of 0.1 m a minute with half a metre of scatter" {
     at => Point.from_metres(F64(max(at - 900, 0)) / 600.0 + 0.5 * rng.normal(), 0.5 * rng.normal()),
   )
   found =
-    sonar_faults(steady_log(errors.size, (i, at) => if i == 1 { errors[at] } else { Point {} }))
+    sonar_faults(mounted_apart(errors.size, (i, at) => if i == 1 { errors[at] } else { Point {} }))
   expect found.size == 1
   expect found[0].pattern is :drifted(_) and (found[0].onset - 900).abs() <= 300
 }
@@ -44,7 +44,7 @@ fn relapse(steady: F64, rows: Int, pace: Int = 1) -> Log {
     if at % pace != 0 { return none }
     creep = max(steady, 2.0 + F64(at - 50 - rows) / 20.0)
     error = if 40 <= at < 50 { 9.0 } else if at < 50 + rows { steady } else { creep }
-    some(error + F64(at % 3) / 1000.0)
+    some(north(error + F64(at % 3) / 1000.0))
   })
 }
 
@@ -86,7 +86,7 @@ test "nor does a gap count toward the minute" {
 
 test "a slow sensor can recover, and so can one whose good reading never changes" {
   expect sonar_faults(relapse(0.0, 60, each(5, 20))).size == 2
-  still = sonar_log(200, at => if 40 <= at < 50 { 9.0 } else { F64(max(at - 85, 0)) / 10.0 })
+  still = sonar_log(200, at => north(if 40 <= at < 50 { 9.0 } else { F64(max(at - 85, 0)) / 10.0 }))
   expect labels(still) == ["Sonar Jumped 40-49", "Sonar Drifted 85-199"]
 }
 
@@ -98,13 +98,13 @@ test "a fresh jump is a new fault without a recovery, if it's more than the tole
   (step, expected) = each((2.9, 1), (3.1, 2))
   log = sonar_log(
     150,
-    at => 1.0 + if 40 <= at < 50 { 9.0 } else if at >= 50 + rest { step } else { 0.0 },
+    at => north(1.0 + if 40 <= at < 50 { 9.0 } else if at >= 50 + rest { step } else { 0.0 }),
   )
   expect sonar_faults(log).size == expected
 }
 
 test "and so is a fresh freeze" (rest: Rest) {
-  log = centered_log(150, (i, at) => {
+  log = north_only(150, (i, at) => {
     ship = F64(if i == 1 { min(at, 50 + rest) } else { at }) / 2.0
     ship + if i == 1 and 40 <= at < 50 { 9.0 } else { 0.0 }
   })

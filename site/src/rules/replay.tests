@@ -1,5 +1,5 @@
 import ./geometry { Mount }
-import ./helpers { log_of, mount_at, north, sensors_on, steady_log, three_sensors, tolerance }
+import ./helpers { log_of, mount_at, mounted_apart, north, sensors_on, three_sensors, tolerance }
 import ./trace { present_of, trace_of }
 
 type Place = Int where -35 <= it <= 35
@@ -118,7 +118,7 @@ test "a fault shows at its own size in a turn" {
 
 test "a sensor that drops out loses its vote at once" {
   instants = replay(
-    steady_log(8, (i, at) => match i {
+    mounted_apart(8, (i, at) => match i {
       1 if 4 <= at <= 5 => none
       2 if at >= 3 => north(8.0)
       else => north(0.0)
@@ -130,7 +130,7 @@ test "a sensor that drops out loses its vote at once" {
 }
 
 test "a slow sensor keeps its vote between readings, and isn't blamed for the ship's travel" {
-  run = steady_log(41, (i, at) => if i == 1 and at % 5 != 0 {
+  run = mounted_apart(41, (i, at) => if i == 1 and at % 5 != 0 {
     none
   } else {
     north(F64(max(at - 10, 0)).pow(2.0) / 60.0)
@@ -142,13 +142,15 @@ test "a slow sensor keeps its vote between readings, and isn't blamed for the sh
 }
 
 test "a jump earns no slack" {
-  instants =
-    replay(steady_log(12, (i, at) => north(if i == 0 and at >= 2 { 3.1 } else { 0.0 })), tolerance)
+  instants = replay(
+    mounted_apart(12, (i, at) => north(if i == 0 and at >= 2 { 3.1 } else { 0.0 })),
+    tolerance,
+  )
   expect instants[2..].all(it => it.standing(0) == :outvoted)
 }
 
 fn gaps(places: [F64?]) -> List<Int?> {
-  instant = replay(steady_log(2, (i, _) => places[i].map(north)), tolerance)[0]
+  instant = replay(mounted_apart(2, (i, _) => places[i].map(north)), tolerance)[0]
   instant.sightings.map(each => each?.gap)
 }
 

@@ -1,23 +1,13 @@
-import ./helpers { findings_in, north, steady_log, tolerance }
-import ./lineup { line_up }
-import ./replay { replay }
-
-fn report_on(seconds: Size, place: fn(Int, Int) -> F64?) -> List<Text> {
-  log = steady_log(seconds, (i, at) => place(i, at).map(north))
-  instants = replay(log, tolerance)
-  write_report("Trial", line_up(log, tolerance), instants, findings_in(log), tolerance, 0)
-    .lines()
-    .map(line => Text(line))
-}
+import ./helpers { mounted_apart, north, report_on, written_report }
 
 test "the report gives each fault's onset and size, and the settings behind them" {
-  lines = report_on(301, (i, at) => match i {
+  log = mounted_apart(301, (i, at) => north(match i {
     0 if 20 <= at < 50 => -8.0
     2 if at >= 100 => F64(at - 100) * 0.05
     else => 0.0
-  })
+  }))
 
-  expect lines.join("\n") == """
+  expect written_report(log, title: "Trial").lines().join("\n") == """
     Position reference report: Trial
     00:00:00 to 00:05:00, with a tolerance of 3 m
 
@@ -36,14 +26,14 @@ test "the report gives each fault's onset and size, and the settings behind them
 }
 
 test "the headline doesn't call a log clean if nothing could be checked or decided" {
-  expect report_on(20, (_, _) => 0.0).has("No faults found.")
-  expect report_on(20, (i, _) => if i == 0 { 0.0 } else { none })
+  expect report_on(mounted_apart(20, (_, _) => north(0.0))).has("No faults found.")
+  expect report_on(mounted_apart(20, (i, _) => if i == 0 { north(0.0) } else { none }))
     .has("There's no second source to compare with.")
-  expect report_on(20, (i, _) => F64(i) * 9.0)
+  expect report_on(mounted_apart(20, (i, _) => north(F64(i) * 9.0)))
     .has("No sensor is blamed, and 1 stretch can't be decided.")
 }
 
 test "a log isn't called uncheckable for a spell with one source" {
-  expect report_on(20, (i, at) => if i == 0 or at >= 5 { 0.0 } else { none })
+  expect report_on(mounted_apart(20, (i, at) => if i == 0 or at >= 5 { north(0.0) } else { none }))
     .has("No faults found.")
 }

@@ -1,6 +1,6 @@
 import ./geometry { Mount, Point }
 import ./helpers {
-  centered_log, in_rounded_degrees, labels, log_of, mount_at, rounded, three_sensors, with_origin,
+  in_rounded_degrees, labels, log_of, mount_at, north_only, rounded, three_sensors, with_origin,
 }
 import ./log { Log }
 
@@ -91,13 +91,13 @@ test "a freeze in a log with decimals is listed once the others move over half a
 }
 
 test "on a steady heading, that's so even if the others are in whole metres" {
-  log = centered_log(70, (i, at) => if i == 2 { 0.25 } else { F64(at / 50) })
+  log = north_only(70, (i, at) => if i == 2 { 0.25 } else { F64(at / 50) })
   expect labels(log) == ["Wire May have frozen 0-69"]
 }
 
 test "a freeze in whole metres is listed once rounding can't explain it" {
   (moved, expected) = each((2, 0), (3, 1))
-  log = centered_log(70, (i, at) => if i == 2 { 0.0 } else { F64(at / 50 * moved) })
+  log = north_only(70, (i, at) => if i == 2 { 0.0 } else { F64(at / 50 * moved) })
   expect labels(log) == List.filled(expected, Text("Wire May have frozen 0-69"))
 }
 
@@ -205,7 +205,7 @@ test "no healthy sensor is suspected for rounded degrees, whatever the ship and 
 }
 
 test "on a steady heading, whole metres get no allowance for being beside degrees" {
-  log = centered_log(130, (i, at) => match i {
+  log = north_only(130, (i, at) => match i {
     0 => F64(at / 100) * 2.3
     1 => F64(at / 100) * 0.6 + 0.25
     else => 0.0

@@ -1,5 +1,4 @@
 // One sensor's fault, on a ship that moves, while a healthy one is slow.
-import ./findings { Finding }
 import ./geometry { Mount, Point }
 import ./helpers {
   east, findings_in, log_of, mount_at, north, report_on, report_rows, slowed, three_sensors,

@@ -1,6 +1,6 @@
 import ./findings { Finding, findings }
 import ./helpers {
-  centered_log, labels, log_of, north, report_on, sensors_on, three_sensors, tolerance,
+  labels, log_of, north, north_only, report_on, sensors_on, three_sensors, tolerance,
 }
 import ./lineup { line_up }
 import ./log { Log, Sensor }
@@ -12,7 +12,7 @@ import ./wording
 // The ship moves north by a tenth of a metre a second. The GPS follows it, and the others stop
 // at second 20.
 fn moving_off() -> Log {
-  centered_log(120, (i, at) => F64(if i == 0 { at } else { min(at, 20) }) / 10.0)
+  north_only(120, (i, at) => F64(if i == 0 { at } else { min(at, 20) }) / 10.0)
 }
 
 test "two frozen sensors that outvote a third are named, and listed" {
@@ -28,7 +28,7 @@ test "two frozen sensors that outvote a third are named, and listed" {
 }
 
 test "sensors whose readings have never changed aren't stuck" {
-  log = centered_log(120, (i, at) => if i == 0 { F64(max(at - 20, 0)) / 10.0 } else { 0.0 })
+  log = north_only(120, (i, at) => if i == 0 { F64(max(at - 20, 0)) / 10.0 } else { 0.0 })
   expect report_on(log).join("\n") == """
     1 fault found.
     00:00:20  GPS: Drifted, 9.9 m, for 1 min 39 s
@@ -39,7 +39,7 @@ test "sensors whose readings have never changed aren't stuck" {
 fn has_warning(log: Log) -> Bool { report_on(log).any(line => line.contains("may have frozen")) }
 
 test "the warning waits until the last of the voters has been still for 30 seconds" {
-  [before, after] = [56, 57].map(seconds => centered_log(seconds, (i, at) => match i {
+  [before, after] = [56, 57].map(seconds => north_only(seconds, (i, at) => match i {
     0 => if at < 40 { 0.0 } else { 9.0 }
     else => F64(min(at, if i == 1 { 20 } else { 26 })) / 100.0
   })) else panic("there are two logs")
@@ -51,7 +51,7 @@ test "the warning waits until the last of the voters has been still for 30 secon
 }
 
 test "one voter that's still working is enough to leave the warning out" {
-  log = centered_log(90, (i, at) => match i {
+  log = north_only(90, (i, at) => match i {
     0 => if at < 60 { 0.0 } else { 9.0 }
     1 => F64(min(at, 5)) / 100.0
     else => F64(at % 2) / 100.0
@@ -79,7 +79,7 @@ test "a slow sensor is stuck across the blanks between its readings" {
 test "a reading that's already listed as a freeze or a possible one isn't listed again" {
   // The wire stops at second 10. The ship goes out by `reach` and back, and then the sonar stops.
   for (reach, wire) in [(1.0, "Wire May have frozen 10-199"), (6.0, "Wire Froze 10-199")] {
-    log = centered_log(200, (i, at) => {
+    log = north_only(200, (i, at) => {
       seen = min(at, [at, 100, 10][i])
       out_and_back = reach * F64(max(0, 40 - (seen - 50).abs())) / 40.0
       out_and_back + F64(seen % 2) / 100.0 + if seen >= 150 { 9.0 } else { 0.0 }
@@ -91,7 +91,7 @@ test "a reading that's already listed as a freeze or a possible one isn't listed
 }
 
 test "a stuck sensor's caption starts after its own fault's, so that both can be read" {
-  log = centered_log(90, (i, at) => if at >= [90, 20, 40][i] { 9.0 } else { 0.0 })
+  log = north_only(90, (i, at) => if at >= [90, 20, 40][i] { 9.0 } else { 0.0 })
   instants = replay(log, tolerance)
   sonar = findings(instants, line_up(log, tolerance), tolerance).filter(it => it.sensors == [1])
   expect sonar.map(it => (it.rows.first, it.rows.last)) == [(20, 39), (20, 89)]

@@ -1,5 +1,5 @@
 import ./helpers {
-  findings_in, labels, log_of, mount_at, north, sensors_on, three_sensors, tolerance,
+  arc, findings_in, labels, log_of, mount_at, north, sensors_on, three_sensors, tolerance,
 }
 import ./log { Sensor }
 import ./replay { replay }
@@ -159,11 +159,6 @@ fn slacks(seconds: Size, heading: fn(Int) -> F64, place: fn(Int) -> F64?) -> Lis
   sensors = [Sensor { ..three_sensors[0], mount: Mount { forward: 10_000 } }]
   log = log_of(sensors, seconds, heading, (_, at) => place(at).map(north))
   track(log, 0).map(each => each?.fix.slack)
-}
-
-// The length in millimetres of an arc, rounded up.
-fn arc(radius_in_metres: Int, degrees: Int) -> Int? {
-  (F64(radius_in_metres * degrees) * 17.453292519943).ceil().to_int()
 }
 
 type Degrees = Int where -9 <= it <= 9

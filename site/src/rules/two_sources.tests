@@ -1,10 +1,10 @@
 // Faults that begin while Wire is silent, so that only GPS and Sonar remain.
 import ./geometry { Point }
-import ./helpers { east, findings_in, north, plain_log, report_on, report_rows, with_noise }
+import ./helpers { east, findings_in, mounted_together, north, report_on, report_rows, with_noise }
 import ./log { Log }
 
 fn without_wire(gps: fn(Int) -> Point, sonar: fn(Int) -> Point) -> Log {
-  plain_log(600, (i, at) => match i {
+  mounted_together(600, (i, at) => match i {
     0 => gps(at)
     1 => sonar(at)
     _ if 150 <= at < 400 => none

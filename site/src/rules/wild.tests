@@ -2,14 +2,11 @@
 import random
 import ./geometry { Point }
 import ./helpers {
-  east, findings_in, north, plain_log, report_on, report_rows, slowed, with_noise, without_rows,
+  east, findings_in, mounted_together, north, report_on, report_rows, slowed, sonar_log, with_noise,
+  without_rows,
 }
 import ./log { Log }
 import ./wording
-
-fn sonar_log(seconds: Size, error: fn(Int) -> Point) -> Log {
-  plain_log(seconds, (i, at) => if i == 1 { error(at) } else { Point {} })
-}
 
 fn drift(at: Int) -> Point { north(F64(max(at - 200, 0)) / 60.0) }
 
@@ -137,7 +134,7 @@ fn Wild.step(self) -> Point { Point.toward(F64(@bearing) * 1.5, F64(@size)) }
 
 // Sonar has a fault from second 120 to the end, on a ship that creeps east.
 fn faulty(mishap: Mishap, size: Metres) -> Log {
-  plain_log(600, (i, at) => {
+  mounted_together(600, (i, at) => {
     (gone, is_wrong) = (F64(size * max(at - 120, 0)) / 480.0, i == 1 and at >= 120)
     creep = Point { east: if is_wrong and mishap == :freeze { 120 } else { at } }
     some(creep.plus(north(match mishap {
@@ -192,7 +189,7 @@ test "among brief jumps, each row is a jump with the size and direction of the s
       + List.filled(apart, Point {})
   }
 
-  log = plain_log(
+  log = mounted_together(
     errors.size,
     (i, at) => Point { east: at }.plus(if i == 1 { errors[at] } else { Point {} }),
   )

@@ -1,5 +1,5 @@
 import test_tabs { BrowserTab, css, open_tab }
-import ../rules/helpers { centered_log, with_gap }
+import ../rules/helpers { north_only, with_gap }
 import ./page_helpers { open_log }
 
 with test_tabs
@@ -7,7 +7,7 @@ with test_tabs
 // Rows from second 0 to 9, and from 91 to 100. `place` is given a sensor and a row.
 fn open_with_gap(place: fn(Int, Int) -> F64?) -> BrowserTab {
   tab = open_tab("/")
-  open_log(tab, with_gap(centered_log(20, place), 10, 81))
+  open_log(tab, with_gap(north_only(20, place), 10, 81))
   tab
 }
 

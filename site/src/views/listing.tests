@@ -1,6 +1,6 @@
 // Shortest listed, as the page shows it.
 import test_tabs { BrowserTab, css, open_tab }
-import ../rules/helpers { centered_log, four_jumps, silence_and_gap }
+import ../rules/helpers { four_jumps, north_only, silence_and_gap }
 import ../rules/log { Log }
 import ./page_helpers { open_log }
 
@@ -125,7 +125,7 @@ test "a downloaded log doesn't hold the setting" {
 }
 
 test "the one long fault among many blips is shown, even from the table's second page" {
-  tab = tab_with(centered_log(700, (i, at) => {
+  tab = tab_with(north_only(700, (i, at) => {
     if i == 1 and (at % 20 == 10 or at >= 650) { 9.0 } else { 0.0 }
   }))
 

@@ -1,5 +1,5 @@
 import test_tabs { BrowserTab, css, open_tab }
-import ../rules/helpers { centered_log, north, steady_log }
+import ../rules/helpers { mounted_apart, north, north_only }
 import ./page_helpers { open_log }
 
 with test_tabs
@@ -11,7 +11,7 @@ fn plotted(tab: BrowserTab) -> Text {
 test "opening a log or choosing a fault picks the axis that shows it, and a silence picks none" {
   tab = open_tab("/")
   tab.click("East")
-  open_log(tab, steady_log(180, (i, at) => match i {
+  open_log(tab, mounted_apart(180, (i, at) => match i {
     0 if 20 <= at < 40 => north(-9.0)
     1 if 100 <= at < 120 => Point.from_metres(4.0, -9.0)
     2 if at >= 150 => none
@@ -31,9 +31,9 @@ test "opening a log or choosing a fault picks the axis that shows it, and a sile
 
 test "with no fault it goes by the first dispute" {
   tab = open_tab("/")
-  open_log(tab, centered_log(20, (i, _) => F64(i) * 9.0))
+  open_log(tab, north_only(20, (i, _) => F64(i) * 9.0))
   expect plotted(tab) == "North"
-  open_log(tab, centered_log(20, (_, _) => 0.0))
+  open_log(tab, north_only(20, (_, _) => 0.0))
   expect plotted(tab) == "East"
 }
 

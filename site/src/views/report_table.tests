@@ -1,5 +1,5 @@
 import test_tabs { css, open_tab, role }
-import ../rules/helpers { centered_log }
+import ../rules/helpers { north_only }
 import ./page_helpers { open_log }
 
 with test_tabs
@@ -62,7 +62,7 @@ test "two frozen sensors that outvote a third are named on the page, in the down
 }
 
 test "a log with timestamps has its dates on the page and in the download" {
-  var log = centered_log(60, (i, at) => if i == 2 and at >= 40 { 9.0 } else { 0.0 })
+  var log = north_only(60, (i, at) => if i == 2 and at >= 40 { 9.0 } else { 0.0 })
   log.has_dates = true
   for edit row in log.rows { row.time += 1_798_761_570_000 }
   tab = open_tab("/")
@@ -75,7 +75,7 @@ test "a log with timestamps has its dates on the page and in the download" {
 }
 
 test "agreement by slack gets a note under the headline, which leads to its widest instant" {
-  var log = centered_log(120, (i, at) => if i == 1 and at >= 30 { 6.0 } else { 0.0 })
+  var log = north_only(120, (i, at) => if i == 1 and at >= 30 { 6.0 } else { 0.0 })
   for at, edit row in log.rows {
     row.heading = if at % 2 == 0 { 357.0 } else { 3.0 }
   }
