@@ -1,6 +1,7 @@
 import ./geometry { Point }
 import ./helpers {
-  findings_in, log_of, mount_at, mounted_apart, north, sensors_on, three_sensors, tolerance,
+  all_slowed, findings_in, log_of, mount_at, mounted_apart, north, sensors_on, three_sensors,
+  tolerance,
 }
 import ./lineup { line_up }
 import ./log { Log, Row }
@@ -66,20 +67,13 @@ test "so may one among slow ones" {
 // sensor reads at its own pace, with blanks or repeats between.
 fn found_in_turn(pivot: Int, paces: [Int], rate: F64, repeats: Bool = false) -> List<Finding> {
   headings = List.filled_by(80, at => (F64(max(at - 20, 0)) * rate).floor_mod(360.0))
-  var turn = log_of(
+  turn = log_of(
     three_sensors,
     80,
     at => headings[at],
     (_, at) => Point {}.minus(mount_at(three_sensors[pivot].mount, Point {}, headings[at])),
   )
-  for i, pace in paces {
-    for at in 0..80 {
-      if at % pace == 0 { continue }
-      turn.rows[at].readings[i] = if repeats { turn.rows[at - 1].readings[i] } else { none }
-    }
-  }
-
-  findings_in(turn)
+  findings_in(all_slowed(turn, paces, repeats))
 }
 
 test "the sensor that the ship turns about isn't suspected, when the others are slow" {

@@ -156,15 +156,34 @@ pub fn report_rows(log: Log, shortest: Shortest = 0) -> List<Text> {
   report_on(log, shortest).filter(line => line.contains("  "))
 }
 
-// The log in which a sensor reads once in `pace` seconds, and has repeats or blanks between.
-pub fn slowed(take log: Log, sensor: Int, pace: Int, repeats: Bool, phase: Int = 0) -> Log {
+// The log in which a sensor reads once in `pace` seconds, and has repeats or blanks between. It
+// reads in the first row, and when the second is `phase` past a multiple of its pace, unless that
+// reading is `missed`.
+pub fn slowed(
+  take log: Log,
+  sensor: Int,
+  pace: Int,
+  repeats: Bool,
+  phase: Int = 0,
+  missed: Int? = none,
+) -> Log {
   for at in 1..log.rows.size {
-    if (at + phase) % pace == 0 { continue }
+    if at % pace == phase % pace and at != missed { continue }
     log.rows[at].readings[sensor] = if repeats { log.rows[at - 1].readings[sensor] } else { none }
   }
 
   log
 }
+
+// The same for each sensor, at its own pace and phase.
+pub fn all_slowed(take log: Log, paces: [Int], repeats: Bool, phases: List<Int> = []) -> Log {
+  for i, pace in paces { log = slowed(log, i, pace, repeats, phases.get(i) else 0) }
+  log
+}
+
+// How a slow sensor reads, for the tests that draw one.
+pub data Habit { pace: Seconds, phase: Seconds, repeats: Bool }
+type Seconds = Int where 1 <= it <= 20
 
 // The log with this many metres of scatter in every reading, north and east.
 pub fn with_noise(take log: Log, seed: Int, scatter: F64) -> Log {

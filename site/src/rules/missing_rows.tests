@@ -1,7 +1,7 @@
 // A sensor that repeats its readings may have taken one while the log has no rows.
 import ./geometry { Mount, Point }
 import ./helpers {
-  arc, findings_in, log_of, mount_at, mounted_apart, north, report_on, report_rows, slowed,
+  Habit, arc, findings_in, log_of, mount_at, mounted_apart, north, report_on, report_rows, slowed,
   three_sensors, tolerance, without_rows,
 }
 import ./log { Log, Sensor }
@@ -35,16 +35,17 @@ test "one that changes in every row is outvoted in the first row after them" {
 type Place = Int where -35 <= it <= 35
 type Second = Int where 0 <= it <= 119
 type Rate = Int where -300 <= it <= 300
-type Pace = Int where 1 <= it <= 10
 type Length = Int where 1 <= it <= 60
 
-data Habit { pace: Pace, phase: Pace, repeats: Bool }
+// It reads at least every 10 seconds, so it always has a vote.
+type Brisk = Habit where it.pace <= 10
+
 data Hole { first: Second, length: Length }
 type Holes = List<Hole> where 1 <= it.size <= 3
 
 // The last ten seconds are always kept. A hole at the start leaves a reading that's older than the
 // log.
-fn recorded(take log: Log, habits: (Habit, Habit, Habit), holes: Holes) -> Log {
+fn recorded(take log: Log, habits: (Brisk, Brisk, Brisk), holes: Holes) -> Log {
   for i, it in [habits.0, habits.1, habits.2] {
     log = slowed(log, i, it.pace, it.repeats, it.phase)
   }
@@ -65,7 +66,7 @@ test "no turn on the spot puts a healthy sensor in doubt, whichever rows are mis
   pivot: (Place, Place),
   start: Second,
   rate: Rate,
-  habits: (Habit, Habit, Habit),
+  habits: (Brisk, Brisk, Brisk),
   holes: Holes,
 ) {
   about = Mount { forward: pivot.0 * 1000, starboard: pivot.1 * 1000 }
@@ -83,7 +84,7 @@ type Way = Int where -30 <= it <= 30
 
 test "nor does steady travel, of up to 3 m a second" (
   tenths: Way,
-  habit: Habit,
+  habit: Brisk,
   first: Length,
   length: Length,
 ) {

@@ -2,7 +2,7 @@
 import random
 import ./faults { Fault }
 import ./geometry { Point }
-import ./helpers { faults_of, mounted_apart, north, tolerance }
+import ./helpers { faults_of, mounted_apart, north, slowed, tolerance }
 import ./log { Log }
 import ./replay { replay }
 
@@ -133,17 +133,12 @@ test "a slow sensor's jump or drift is one fault, which begins within a reading 
   is_jump: Bool,
   size: Metres,
 ) {
-  var log = mounted_apart(160, (i, at) => {
+  log = mounted_apart(160, (i, at) => {
     error = if is_jump { size * 1000 } else { size * 25 * (at - 100) }
     Point { north: if i == 2 and at >= 100 { error } else { 0 }, east: at * speed * 100 + at % 7 }
   })
 
-  for at in 1..160 {
-    if at % pace == 0 { continue }
-    log.rows[at].readings[2] = if repeats { log.rows[at - 1].readings[2] } else { none }
-  }
-
-  found = wire_faults(log)
+  found = wire_faults(slowed(log, 2, pace, repeats))
   expect found.size == 1 and (found[0].onset - 100).abs() <= pace
   expect if is_jump { found[0].pattern is :jumped(_) } else { found[0].pattern is :drifted(_) }
 }

@@ -1,5 +1,7 @@
 import ./geometry { Mount }
-import ./helpers { log_of, mount_at, mounted_apart, north, sensors_on, three_sensors, tolerance }
+import ./helpers {
+  log_of, mount_at, mounted_apart, north, sensors_on, slowed, three_sensors, tolerance,
+}
 import ./trace { present_of, trace_of }
 
 type Place = Int where -35 <= it <= 35
@@ -32,13 +34,7 @@ fn healthy_turn(fitted: [Fitted], pivot: Mount, headings: [F64]) -> Log {
       error.minus(mount_at(pivot, Point {}, headings[at]))
     },
   )
-  for i, it in fitted {
-    for at in 0..headings.size {
-      if at % it.pace == 0 { continue }
-      turn.rows[at].readings[i] = if it.repeats { turn.rows[at - 1].readings[i] } else { none }
-    }
-  }
-
+  for i, it in fitted { turn = slowed(turn, i, it.pace, it.repeats) }
   turn
 }
 
@@ -79,9 +75,9 @@ test "nor does one in which a slow sensor misses readings, or stops" (
   fitted = [0, 1, 2].map(source => Fitted { ..slow, source, pace: 1 })
   pivot = Mount { forward: forward * 1000, starboard: starboard * 1000 }
   headings = List.filled_by(90, at => F64(max(at - start, 0) * rate).floor_mod(360.0))
-  var turn = healthy_turn(fitted, pivot, headings)
+  var turn = slowed(healthy_turn(fitted, pivot, headings), 1, pace, false)
   for at, edit row in turn.rows {
-    if at % pace != 0 or missed.any(nth => nth * pace == at) { row.readings[1] = none }
+    if missed.any(nth => nth * pace == at) { row.readings[1] = none }
   }
 
   expect replay(turn, tolerance).all(it => it.verdict() == :agreed)

@@ -1,6 +1,7 @@
 import ./geometry { Mount, Point }
 import ./helpers {
-  in_rounded_degrees, labels, log_of, mount_at, north_only, rounded, three_sensors, with_origin,
+  all_slowed, in_rounded_degrees, labels, log_of, mount_at, north_only, rounded, three_sensors,
+  with_origin,
 }
 import ./log { Log }
 
@@ -26,15 +27,6 @@ test "a turn in whole metres casts no suspicion on the sensor that the ship turn
   expect labels(log) == []
 }
 
-fn slow_down(edit log: Log, paces: [Int], repeats: Bool) {
-  for i, pace in paces {
-    for at in 1..log.rows.size {
-      if at % pace == 0 { continue }
-      log.rows[at].readings[i] = if repeats { log.rows[at - 1].readings[i] } else { none }
-    }
-  }
-}
-
 type Near = Int where -1000 <= it <= 1000
 type Rate = Int where -100 <= it <= 100
 type Pace = Int where 1 <= it <= 10
@@ -57,9 +49,7 @@ test "nor does any turn on the spot, wherever the grid's lines fall and whicheve
     Point { north: spot.0, east: spot.1 },
     at => F64(max(at - start, 0) * rate) / 10.0,
   )
-  var log = rounded(exact, [0, 1, 2])
-  slow_down(edit log, [paces.0, paces.1, paces.2], repeats)
-  expect labels(log) == []
+  expect labels(all_slowed(rounded(exact, [0, 1, 2]), [paces.0, paces.1, paces.2], repeats)) == []
 }
 
 test "nor one in which only the others are in whole metres" (spot: (Near, Near), rate: Rate) {
@@ -135,7 +125,7 @@ test "nor does any turn on the spot, with the others in decimals, whole metres o
     Point { north: spot.0, east: spot.1 },
     at => F64(max(at - start, 0) * rate) / 10.0,
   )
-  slow_down(edit log, [paces.0, paces.1, paces.2], repeats)
+  log = all_slowed(log, [paces.0, paces.1, paces.2], repeats)
   parts = if in_minutes { thousandths_of_a_minute } else { five_decimals }
   for i, form in [Form.degrees, forms.0, forms.1] {
     if form == :whole { log = rounded(log, [i]) }
@@ -152,7 +142,7 @@ test "whole metres that are lined up with a slow, coarse receiver may be undecid
     Point { east: -741 },
     at => F64(at * 87) / 10.0,
   )
-  slow_down(edit log, [9, 1, 2], false)
+  log = all_slowed(log, [9, 1, 2], false)
   log = rounded(in_rounded_degrees(log, 0, 0.0, thousandths_of_a_minute), [1, 2])
   expect labels(log).all(it => it.starts_with("Sonar and Wire Undecided"))
 }

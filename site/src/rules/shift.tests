@@ -1,22 +1,15 @@
 import ./geometry { Mount }
-import ./helpers { labels, log_of, mount_at, north, rounded, three_sensors, tolerance, with_origin }
+import ./helpers {
+  all_slowed, labels, log_of, mount_at, north, rounded, three_sensors, tolerance, with_origin,
+}
 import ./lineup { line_up }
-
-// The sensor reads when the second is `phase` past a multiple of `pace`, with repeats or blanks
-// between.
-data Habit { pace: Int, phase: Int }
 
 // These rows are cut off the start, so that a first repeat can be older than the log.
 const lead = 20
 
-fn slowed(take log: Log, habits: [Habit], repeats: Bool) -> Log {
-  for i, habit in habits {
-    for at in 1..log.rows.size {
-      if at % habit.pace == habit.phase % habit.pace { continue }
-      log.rows[at].readings[i] = if repeats { log.rows[at - 1].readings[i] } else { none }
-    }
-  }
-
+// The log with slow sensors, each at its pace and phase. Sonar and Wire have their own origins.
+fn recorded(take log: Log, paces: [Int], repeats: Bool, phases: List<Int>) -> Log {
+  log = all_slowed(log, paces, repeats, phases)
   log.rows.remove_range(0, lead)
   with_origin(with_origin(log, 1, 80, -40), 2, 5, 12)
 }
@@ -42,17 +35,16 @@ fn error(log: Log) -> Int? {
 }
 
 test "slow sensors that never read in the same row are still lined up truly, in a turn" {
-  habits = [Habit { pace: 10, phase: 3 }, Habit { pace: 10, phase: 8 }, Habit { pace: 1, phase: 0 }]
-  log = slowed(turning(Mount { starboard: 45_000 }, 0, each(1.0, 9.0)), habits, each(true, false))
+  exact = turning(Mount { starboard: 45_000 }, 0, each(1.0, 9.0))
+  log = recorded(exact, [10, 10, 1], each(true, false), [3, 8, 0])
   expect (error(log) else 9999) <= 5 and labels(log) == []
 }
 
 test "and on a ship that travels" {
-  habits = [Habit { pace: 10, phase: 3 }, Habit { pace: 10, phase: 8 }, Habit { pace: 7, phase: 0 }]
   yaw = each(0.0, 1.0)
   moving =
     log_of(three_sensors, 140, at => 90.0 + yaw * (F64(at) / 3.0).sin(), (_, at) => north(F64(at)))
-  expect (error(slowed(moving, habits, false)) else 9999) <= 5
+  expect (error(recorded(moving, [10, 10, 7], false, [3, 8, 0])) else 9999) <= 5
 }
 
 type Place = Int where -35_000 <= it <= 35_000
@@ -64,14 +56,19 @@ test "no turn on the spot makes a sensor look wrong that's lined up in it, whate
   pivot: (Place, Place),
   start: Start,
   rate: Rate,
-  habits: ((Pace, Pace), (Pace, Pace), (Pace, Pace)),
+  paces: (Pace, Pace, Pace),
+  phases: (Pace, Pace, Pace),
   repeats: Bool,
   minute: Start,
   is_whole: Bool,
 ) {
   exact = turning(Mount { forward: pivot.0, starboard: pivot.1 }, start, F64(rate) / 10.0)
-  all = [habits.0, habits.1, habits.2].map(((pace, phase)) => Habit { pace, phase })
-  var log = slowed(if is_whole { rounded(exact, [0, 1, 2]) } else { exact }, all, repeats)
+  var log = recorded(
+    if is_whole { rounded(exact, [0, 1, 2]) } else { exact },
+    [paces.0, paces.1, paces.2],
+    repeats,
+    [phases.0, phases.1, phases.2],
+  )
   log.minute = (lead + minute) * 1000
   expect labels(log) == []
   expect is_whole or (error(log) else 9999) <= 500
@@ -86,6 +83,5 @@ test "a yaw that swings out and nearly back between two readings doesn't magnify
     at => F64(at) / 100.0 + if at % 10 == 8 { 3.0 } else { 0.0 },
     (_, at) => north(F64(at) / 100.0),
   )
-  habits = [Habit { pace: 10, phase: 3 }, Habit { pace: 10, phase: 8 }, Habit { pace: 1, phase: 0 }]
-  expect (error(slowed(log, habits, false)) else 9999) <= 5
+  expect (error(recorded(log, [10, 10, 1], false, [3, 8, 0])) else 9999) <= 5
 }

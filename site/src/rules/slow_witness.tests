@@ -1,7 +1,7 @@
 // One sensor's fault, on a ship that moves, while a healthy one is slow.
 import ./geometry { Mount, Point }
 import ./helpers {
-  east, findings_in, log_of, mount_at, north, report_on, report_rows, slowed, three_sensors,
+  Habit, east, findings_in, log_of, mount_at, north, report_on, report_rows, slowed, three_sensors,
 }
 import ./log { Log, Sensor }
 
@@ -81,10 +81,8 @@ test "the last readings of two slow sensors add nothing to its size" {
     .starts_with("00:03:20  GPS: Drifted, 23.0 m")
 }
 
-type Pace = Int where 1 <= it <= 20
 type Onset = Int where 100 <= it <= 140
 type Metres = Int where 6 <= it <= 30
-data Habit { pace: Pace, phase: Pace, repeats: Bool }
 
 // A drift reaches its size in 200 seconds. A second jump comes 150 seconds after the first.
 type Mishap = jump | two_jumps | drift

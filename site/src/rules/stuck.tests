@@ -1,6 +1,6 @@
 import ./findings { Finding, findings }
 import ./helpers {
-  labels, log_of, north, north_only, report_on, sensors_on, three_sensors, tolerance,
+  labels, log_of, north, north_only, report_on, sensors_on, slowed, three_sensors, tolerance,
 }
 import ./lineup { line_up }
 import ./log { Log, Sensor }
@@ -67,11 +67,7 @@ test "a sensor that starts late, and never changes, isn't stuck" {
 }
 
 test "a slow sensor is stuck across the blanks between its readings" {
-  var log = moving_off()
-  for at, edit row in log.rows {
-    if at % 5 != 0 { row.readings[1] = none }
-  }
-
+  log = slowed(moving_off(), 1, 5, false)
   expect labels(log).filter(label => not label.starts_with("GPS"))
     == ["Sonar May have frozen 20-119", "Wire May have frozen 20-119"]
 }

@@ -1,5 +1,6 @@
 import ./helpers {
-  arc, findings_in, labels, log_of, mount_at, north, sensors_on, three_sensors, tolerance,
+  all_slowed, arc, findings_in, labels, log_of, mount_at, mounted_apart, north, sensors_on, slowed,
+  three_sensors, tolerance,
 }
 import ./log { Sensor }
 import ./replay { replay }
@@ -49,17 +50,13 @@ test "nor the end of a jump" {
 
 test "a slow sensor that the ship turns about isn't doubted when it turns about another point" {
   wire = three_sensors[2].mount
-  var log = log_of(
+  log = log_of(
     three_sensors,
     90,
     at => F64(at),
     (_, at) => Point {}.minus(mount_at(wire, Point {}, F64(min(at, 60)))),
   )
-  for at in 0..90 {
-    if at % 10 != 0 { log.rows[at].readings[2] = log.rows[at - 1].readings[2] }
-  }
-
-  expect replay(log, tolerance).all(it => it.verdict() == :agreed)
+  expect replay(slowed(log, 2, 10, true), tolerance).all(it => it.verdict() == :agreed)
 }
 
 // The ship turns about `pivot` from second `start`. The third sensor reads once in `pace` seconds,
@@ -76,18 +73,13 @@ fn slow_in_turn(
   var sensors = three_sensors
   sensors[2].mount = mount
   headings = List.filled_by(90, at => (F64(max(at - start, 0)) * rate).floor_mod(360.0))
-  var log = log_of(
+  log = log_of(
     sensors,
     90,
     at => headings[at],
     (_, at) => Point {}.minus(mount_at(pivot, Point {}, headings[at])),
   )
-  for at in 1..90 {
-    if at % pace == 0 and at != missed { continue }
-    log.rows[at].readings[2] = if repeats { log.rows[at - 1].readings[2] } else { none }
-  }
-
-  log
+  slowed(log, 2, pace, repeats, missed: missed)
 }
 
 const aft = Mount { forward: -30_000 }
@@ -235,16 +227,8 @@ test "nor if the reading may be from before the log, when the ship lay as it doe
 // The ship is `ship` metres north. Each sensor reads at its own pace, with blanks or repeats
 // between, and with a few millimetres of noise.
 fn slow_on_the_move(paces: [Int], repeats: Bool, ship: fn(Int) -> F64) -> Log {
-  var log =
-    log_of(three_sensors, 150, _ => 0.0, (_, at) => north(ship(at)).plus(Point { east: at }))
-  for i, pace in paces {
-    for at in 1..150 {
-      if at % pace == 0 { continue }
-      log.rows[at].readings[i] = if repeats { log.rows[at - 1].readings[i] } else { none }
-    }
-  }
-
-  log
+  log = mounted_apart(150, (_, at) => north(ship(at)).plus(Point { east: at }))
+  all_slowed(log, paces, repeats)
 }
 
 test "no healthy sensor is blamed when the ship sets off, whether one is slow or two are" {
