@@ -1,7 +1,7 @@
 import ./geometry { Point }
 import ./helpers {
-  all_slowed, findings_in, log_of, mount_at, mounted_apart, north, sensors_on, three_sensors,
-  tolerance,
+  all_slowed, findings_in, log_of, mounted_apart, north, sensors_on, steady_turn, three_sensors,
+  tolerance, turn_about,
 }
 import ./lineup { line_up }
 import ./log { Log, Row }
@@ -66,13 +66,8 @@ test "so may one among slow ones" {
 // After 20 seconds the ship turns about one of its sensors, whose reading so never changes. Each
 // sensor reads at its own pace, with blanks or repeats between.
 fn found_in_turn(pivot: Int, paces: [Int], rate: F64, repeats: Bool = false) -> List<Finding> {
-  headings = List.filled_by(80, at => (F64(max(at - 20, 0)) * rate).floor_mod(360.0))
-  turn = log_of(
-    three_sensors,
-    80,
-    at => headings[at],
-    (_, at) => Point {}.minus(mount_at(three_sensors[pivot].mount, Point {}, headings[at])),
-  )
+  about = three_sensors[pivot].mount
+  turn = turn_about(about, three_sensors, steady_turn(80, rate, start: 20), (_, _) => Point {})
   findings_in(all_slowed(turn, paces, repeats))
 }
 

@@ -63,7 +63,27 @@ pub fn log_of(
   Log { sensors, rows }
 }
 
-// The same for GPS, Sonar and Wire, each in its own place on a ship that heads north.
+// The ship turns on the spot about `pivot`. `spot` says where a sensor believes that to be.
+pub fn turn_about(
+  pivot: Mount,
+  sensors: [Sensor],
+  headings: [F64],
+  spot: fn(Int, Int) -> Point,
+) -> Log {
+  log_of(
+    sensors,
+    headings.size,
+    at => headings[at],
+    (i, at) => spot(i, at).minus(mount_at(pivot, Point {}, headings[at])),
+  )
+}
+
+// The heading at each second, if the ship turns by `rate` degrees a second from the second `start`.
+pub fn steady_turn(seconds: Size, rate: F64, start: Int = 0) -> List<F64> {
+  List.filled_by(seconds, at => (F64(max(at - start, 0)) * rate).floor_mod(360.0))
+}
+
+// GPS, Sonar and Wire each have a place of their own, on a ship that heads north.
 pub fn mounted_apart(seconds: Size, ship: fn(Int, Int) -> Point?) -> Log {
   log_of(three_sensors, seconds, _ => 0.0, ship)
 }

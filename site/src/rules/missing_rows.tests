@@ -1,20 +1,20 @@
 // A sensor that repeats its readings may have taken one while the log has no rows.
 import ./geometry { Mount, Point }
 import ./helpers {
-  Habit, arc, findings_in, log_of, mount_at, mounted_apart, north, report_on, report_rows, slowed,
-  three_sensors, tolerance, without_rows,
+  Habit, arc, findings_in, mounted_apart, north, report_on, report_rows, slowed, steady_turn,
+  three_sensors, three_together, tolerance, turn_about, without_rows,
 }
 import ./log { Log, Sensor }
 import ./replay { replay }
 
 // The ship turns by a degree a second. Wire is 30 m aft, and is this many metres out from 104 on.
 fn turning(error: F64) -> Log {
-  var sensors = three_sensors.map(sensor => Sensor { ..sensor, mount: Mount {} })
+  var sensors = three_together
   sensors[2].mount = Mount { forward: -30_000 }
-  log_of(
+  turn_about(
+    Mount {},
     sensors,
-    300,
-    at => F64(at),
+    steady_turn(300, 1.0),
     (i, at) => north(if i == 2 and at >= 104 { error } else { 0.0 }),
   )
 }
@@ -70,13 +70,8 @@ test "no turn on the spot puts a healthy sensor in doubt, whichever rows are mis
   holes: Holes,
 ) {
   about = Mount { forward: pivot.0 * 1000, starboard: pivot.1 * 1000 }
-  headings = List.filled_by(120, at => (F64(max(at - start, 0) * rate) / 10.0).floor_mod(360.0))
-  log = log_of(
-    three_sensors,
-    120,
-    at => headings[at],
-    (_, at) => Point {}.minus(mount_at(about, Point {}, headings[at])),
-  )
+  headings = steady_turn(120, F64(rate) / 10.0, start)
+  log = turn_about(about, three_sensors, headings, (_, _) => Point {})
   expect_no_doubt(recorded(log, habits, holes))
 }
 

@@ -1,6 +1,7 @@
 import ./geometry { Mount }
 import ./helpers {
-  log_of, mount_at, mounted_apart, north, sensors_on, slowed, three_sensors, tolerance,
+  log_of, mounted_apart, north, sensors_on, slowed, steady_turn, three_sensors, tolerance,
+  turn_about,
 }
 import ./trace { present_of, trace_of }
 
@@ -25,14 +26,11 @@ fn healthy_turn(fitted: [Fitted], pivot: Mount, headings: [F64]) -> Log {
     mount: Mount { forward: it.forward * 1000, starboard: it.starboard * 1000 },
   })
 
-  var turn = log_of(
+  var turn = turn_about(
+    pivot,
     sensors,
-    headings.size,
-    at => headings[at],
-    (i, at) => {
-      error = Point.toward(F64(fitted[i].error) * F64(at), 1.49)
-      error.minus(mount_at(pivot, Point {}, headings[at]))
-    },
+    headings,
+    (i, at) => Point.toward(F64(fitted[i].error) * F64(at), 1.49),
   )
   for i, it in fitted { turn = slowed(turn, i, it.pace, it.repeats) }
   turn
@@ -74,7 +72,7 @@ test "nor does one in which a slow sensor misses readings, or stops" (
 ) {
   fitted = [0, 1, 2].map(source => Fitted { ..slow, source, pace: 1 })
   pivot = Mount { forward: forward * 1000, starboard: starboard * 1000 }
-  headings = List.filled_by(90, at => F64(max(at - start, 0) * rate).floor_mod(360.0))
+  headings = steady_turn(90, F64(rate), start)
   var turn = slowed(healthy_turn(fitted, pivot, headings), 1, pace, false)
   for at, edit row in turn.rows {
     if missed.any(nth => nth * pace == at) { row.readings[1] = none }
@@ -89,13 +87,13 @@ const slow_pair = [
 ]
 
 test "a slow sensor that has long been steady isn't doubted when a turn begins" {
-  headings = List.filled_by(40, at => F64(max(at - 20, 0)) * 3.0)
+  headings = steady_turn(40, 3.0, start: 20)
   expect replay(healthy_turn(slow_pair, Mount {}, headings), tolerance)
     .all(it => it.verdict() == :agreed)
 }
 
 test "nor is one whose reading is older than the log, which begins in a turn" {
-  var turn = healthy_turn(slow_pair, Mount {}, List.filled_by(40, at => F64(at) * 3.0))
+  var turn = healthy_turn(slow_pair, Mount {}, steady_turn(40, 3.0))
   turn.rows.remove_range(0, 3)
   expect replay(turn, tolerance).all(it => it.verdict() == :agreed)
 }

@@ -1,27 +1,21 @@
 import ./geometry { Mount, Point }
 import ./helpers {
-  all_slowed, in_rounded_degrees, labels, log_of, mount_at, north_only, rounded, three_sensors,
-  with_origin,
+  all_slowed, in_rounded_degrees, labels, log_of, north_only, rounded, steady_turn, three_sensors,
+  turn_about, with_origin,
 }
 import ./log { Log }
 
 // Two minutes in which the ship turns about `pivot`, which stays at `spot`.
-fn turning(pivot: Mount, spot: Point, heading: fn(Int) -> F64) -> Log {
+fn turning(pivot: Mount, spot: Point, rate: F64, start: Int = 0) -> Log {
   var sensors = three_sensors
   sensors[0].mount = Mount { forward: 30_000 }
   sensors[1].mount = Mount { forward: -30_000 }
   sensors[2].mount = Mount { starboard: 10_000 }
-  headings = List.filled_by(120, at => heading(at).floor_mod(360.0))
-  log_of(
-    sensors,
-    120,
-    at => headings[at],
-    (_, at) => spot.minus(mount_at(pivot, Point {}, headings[at])),
-  )
+  turn_about(pivot, sensors, steady_turn(120, rate, start), (_, _) => spot)
 }
 
 test "a turn in whole metres casts no suspicion on the sensor that the ship turns about" {
-  log = rounded(turning(Mount { forward: 30_000 }, Point {}, at => F64(at)), [0, 1, 2])
+  log = rounded(turning(Mount { forward: 30_000 }, Point {}, 1.0), [0, 1, 2])
   expect log.rows[30].readings
     == [Point {}, Point.from_metres(-52.0, -30.0), Point.from_metres(-31.0, -6.0)]
   expect labels(log) == []
@@ -44,25 +38,18 @@ test "nor does any turn on the spot, wherever the grid's lines fall and whicheve
 ) {
   scale = if is_far { 20 } else { 1 }
   pivot = Mount { forward: 30_000 + scale * off.0, starboard: scale * off.1 }
-  exact = turning(
-    pivot,
-    Point { north: spot.0, east: spot.1 },
-    at => F64(max(at - start, 0) * rate) / 10.0,
-  )
+  exact = turning(pivot, Point { north: spot.0, east: spot.1 }, F64(rate) / 10.0, start)
   expect labels(all_slowed(rounded(exact, [0, 1, 2]), [paces.0, paces.1, paces.2], repeats)) == []
 }
 
 test "nor one in which only the others are in whole metres" (spot: (Near, Near), rate: Rate) {
-  exact = turning(
-    Mount { forward: 30_000 },
-    Point { north: spot.0, east: spot.1 },
-    at => F64(at * rate) / 10.0,
-  )
+  exact =
+    turning(Mount { forward: 30_000 }, Point { north: spot.0, east: spot.1 }, F64(rate) / 10.0)
   expect labels(rounded(exact, [1, 2])) == []
 }
 
 test "nor one in which only the sensor beside the pivot is" {
-  exact = turning(Mount { forward: 30_700 }, Point {}, at => F64(at) * 1.5)
+  exact = turning(Mount { forward: 30_700 }, Point {}, 1.5)
   expect labels(rounded(exact, [0])) == []
 }
 
@@ -70,7 +57,7 @@ test "a freeze in a log with decimals is listed once the others move over half a
   // The GPS is frozen from the first row, and only by chance on a whole metre.
   (moved, expected) = each((490, 0), (510, 1))
   rate = each(0.0, 1.0)
-  var log = turning(Mount { forward: 30_000 }, Point {}, at => F64(at) * rate)
+  var log = turning(Mount { forward: 30_000 }, Point {}, rate)
   for edit row in log.rows[60..] {
     for i in [1, 2] {
       row.readings[i] = row.readings[i]?.plus(Point { north: moved })
@@ -95,18 +82,20 @@ const five_decimals = 100_000
 const thousandths_of_a_minute = 60_000
 
 test "whole metres are still known for what they are once they're shifted" {
-  exact = turning(Mount { forward: 30_000 }, Point {}, at => F64(at))
+  exact = turning(Mount { forward: 30_000 }, Point {}, 1.0)
   expect labels(with_origin(with_origin(rounded(exact, [0, 1, 2]), 1, 80, -40), 2, 5, 12)) == []
 }
 
 test "a turn about a point beside a receiver in five decimals casts no suspicion on it" {
-  exact = turning(Mount { forward: each(30_250, 30_500, 30_900) }, Point {}, at => F64(at) * 2.0)
+  exact = turning(Mount { forward: each(30_250, 30_500, 30_900) }, Point {}, 2.0)
   expect labels(in_rounded_degrees(exact, 0, each(0.0, 58.5), five_decimals)) == []
 }
 
 type Latitude = Int where -80 <= it <= 80
 type Form = decimals | whole | degrees
 
+// A long search, as with --for, can meet README.md's limit on shifts between rounded sensors: a
+// few Undecided rows, with nobody blamed. The test after this one keeps such a turn.
 test "nor does any turn on the spot, with the others in decimals, whole metres or degrees" (
   off: (Near, Near),
   is_far: Bool,
@@ -123,7 +112,8 @@ test "nor does any turn on the spot, with the others in decimals, whole metres o
   var log = turning(
     Mount { forward: 30_000 + scale * off.0, starboard: scale * off.1 },
     Point { north: spot.0, east: spot.1 },
-    at => F64(max(at - start, 0) * rate) / 10.0,
+    F64(rate) / 10.0,
+    start,
   )
   log = all_slowed(log, [paces.0, paces.1, paces.2], repeats)
   parts = if in_minutes { thousandths_of_a_minute } else { five_decimals }
@@ -137,11 +127,7 @@ test "nor does any turn on the spot, with the others in decimals, whole metres o
 
 // This is README.md's limit on shifts. Rounding puts Sonar's and Wire's over 2 m apart.
 test "whole metres that are lined up with a slow, coarse receiver may be undecided, but aren't blamed" {
-  var log = turning(
-    Mount { forward: 30_000, starboard: 273 },
-    Point { east: -741 },
-    at => F64(at * 87) / 10.0,
-  )
+  var log = turning(Mount { forward: 30_000, starboard: 273 }, Point { east: -741 }, 8.7)
   log = all_slowed(log, [9, 1, 2], false)
   log = rounded(in_rounded_degrees(log, 0, 0.0, thousandths_of_a_minute), [1, 2])
   expect labels(log).all(it => it.starts_with("Sonar and Wire Undecided"))
@@ -154,7 +140,7 @@ test "a frozen receiver is listed once the others move farther than its rounding
     (100 * five_decimals, 490, 0),
     (100 * five_decimals, 510, 1),
   )
-  var log = turning(Mount { forward: 30_000 }, Point { north: 1200 }, at => F64(at))
+  var log = turning(Mount { forward: 30_000 }, Point { north: 1200 }, 1.0)
   for edit row in log.rows[60..] {
     for i in [1, 2] {
       row.readings[i] = row.readings[i]?.plus(Point { north: moved })

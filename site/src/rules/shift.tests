@@ -1,6 +1,7 @@
 import ./geometry { Mount }
 import ./helpers {
-  all_slowed, labels, log_of, mount_at, north, rounded, three_sensors, tolerance, with_origin,
+  all_slowed, labels, log_of, north, rounded, steady_turn, three_sensors, tolerance, turn_about,
+  with_origin,
 }
 import ./lineup { line_up }
 
@@ -16,13 +17,7 @@ fn recorded(take log: Log, paces: [Int], repeats: Bool, phases: List<Int>) -> Lo
 
 // The ship turns about `pivot` from the second `start`, which may be before the log begins.
 fn turning(pivot: Mount, start: Int, rate: F64) -> Log {
-  headings = List.filled_by(140, at => (F64(max(at - start, 0)) * rate).floor_mod(360.0))
-  log_of(
-    three_sensors,
-    140,
-    at => headings[at],
-    (_, at) => Point {}.minus(mount_at(pivot, Point {}, headings[at])),
-  )
+  turn_about(pivot, three_sensors, steady_turn(140, rate, start), (_, _) => Point {})
 }
 
 // How far the worse of the two shifts is from the truth, or none if either is refused.

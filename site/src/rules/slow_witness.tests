@@ -1,7 +1,8 @@
 // One sensor's fault, on a ship that moves, while a healthy one is slow.
 import ./geometry { Mount, Point }
 import ./helpers {
-  Habit, east, findings_in, log_of, mount_at, north, report_on, report_rows, slowed, three_sensors,
+  Habit, east, findings_in, north, report_on, report_rows, slowed, steady_turn, three_together,
+  turn_about,
 }
 import ./log { Log, Sensor }
 
@@ -11,25 +12,16 @@ type Speed = Int where -30 <= it <= 30
 // The ship goes north by some tenths of a metre a second, or turns by as many of a degree about a
 // point 30 m forward. GPS has this error.
 fn under_way(seconds: Size, way: Way, error: fn(Int) -> Point) -> Log {
-  sensors = three_sensors.map(sensor => Sensor { ..sensor, mount: Mount {} })
-  headings = List.filled_by(seconds, at => if way is :turns(tenths) {
-    (F64(at * tenths) / 10.0).floor_mod(360.0)
-  } else {
-    0.0
-  })
+  (speed, rate) = match way {
+    :travels(tenths) => (tenths, 0)
+    :turns(tenths) => (0, tenths)
+  }
 
-  log_of(
-    sensors,
-    seconds,
-    at => headings[at],
-    (i, at) => {
-      ship = match way {
-        :travels(tenths) => north(F64(at * tenths) / 10.0)
-        :turns(_) => Point {}.minus(mount_at(Mount { forward: 30_000 }, Point {}, headings[at]))
-      }
-
-      some(if i == 0 { ship.plus(error(at)) } else { ship })
-    },
+  turn_about(
+    Mount { forward: if way is :turns(_) { 30_000 } else { 0 } },
+    three_together,
+    steady_turn(seconds, F64(rate) / 10.0),
+    (i, at) => north(F64(at * speed) / 10.0).plus(if i == 0 { error(at) } else { Point {} }),
   )
 }
 

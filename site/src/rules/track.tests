@@ -1,6 +1,6 @@
 import ./helpers {
   all_slowed, arc, findings_in, labels, log_of, mount_at, mounted_apart, north, sensors_on, slowed,
-  three_sensors, tolerance,
+  steady_turn, three_sensors, tolerance, turn_about,
 }
 import ./log { Sensor }
 import ./replay { replay }
@@ -9,13 +9,11 @@ import ./replay { replay }
 // by `error` metres.
 fn spinning(mount: Mount, rate: F64, error: fn(Int) -> F64) -> Log {
   sensors = sensors_on([0, 1, 2]).map(sensor => Sensor { ..sensor, mount })
-  headings = List.filled_by(90, at => (F64(at) * rate).floor_mod(360.0))
-  log_of(
+  turn_about(
+    mount,
     sensors,
-    90,
-    at => headings[at],
-    (i, at) => north(if i == 2 { error(at) } else { 0.0 })
-      .minus(mount_at(mount, Point {}, headings[at])),
+    steady_turn(90, rate),
+    (i, at) => north(if i == 2 { error(at) } else { 0.0 }),
   )
 }
 
@@ -49,6 +47,7 @@ test "nor the end of a jump" {
 }
 
 test "a slow sensor that the ship turns about isn't doubted when it turns about another point" {
+  // From second 60, it turns about the reference point.
   wire = three_sensors[2].mount
   log = log_of(
     three_sensors,
@@ -72,13 +71,7 @@ fn slow_in_turn(
 ) -> Log {
   var sensors = three_sensors
   sensors[2].mount = mount
-  headings = List.filled_by(90, at => (F64(max(at - start, 0)) * rate).floor_mod(360.0))
-  log = log_of(
-    sensors,
-    90,
-    at => headings[at],
-    (_, at) => Point {}.minus(mount_at(pivot, Point {}, headings[at])),
-  )
+  log = turn_about(pivot, sensors, steady_turn(90, rate, start), (_, _) => Point {})
   slowed(log, 2, pace, repeats, missed: missed)
 }
 
