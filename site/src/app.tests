@@ -1,4 +1,5 @@
 import test_tabs { BrowserTab, css, open_tab, wait }
+import ./views/page_helpers { enter }
 
 with test_tabs
 
@@ -80,10 +81,7 @@ test "any work outlasts a look at another log, and the browser asks just when th
 
   if work == :planted { tab.click("Remove fault 1") }
   if work == :source { tab.type("GPS 2: Source", "D, by itself") }
-  if work == :mount {
-    tab.type("Acoustic: Forward", "9")
-    tab.press("enter")
-  }
+  if work == :mount { enter(tab, "Acoustic: Forward", "9") }
 
   before = tab.texts(css(".summary, .sources, .sensor-lane .caption"))
   tab.type("Log", "The frozen wire")

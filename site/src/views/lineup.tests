@@ -1,7 +1,7 @@
 // Lining up, as it's done on the page.
 import test_tabs { BrowserTab, css, open_tab }
 import ../rules/recorded { degrees_header, metres_header, text_of, three_lines }
-import ./page_helpers { open_text }
+import ./page_helpers { enter, open_text }
 
 with test_tabs
 
@@ -22,11 +22,6 @@ const both = "origin, Sonar\norigin, Wire"
 
 fn table(tab: BrowserTab) -> Text {
   tab.texts(css(".onset, .details .label, .details .sensors, .size, .lasted")).join(" | ")
-}
-
-fn enter(tab: BrowserTab, field: Str, text: Str) {
-  tab.type(field, text)
-  tab.press("enter")
 }
 
 test "the switches line sensors up, as origin lines do" {

@@ -2,16 +2,11 @@
 import test_tabs { BrowserTab, css, open_tab }
 import ../rules/helpers { four_jumps, north_only, silence_and_gap }
 import ../rules/log { Log }
-import ./page_helpers { open_log }
+import ./page_helpers { enter, open_log }
 
 with test_tabs
 
 const onsets: List<Text> = ["00:00:20", "00:01:00", "00:01:50", "00:02:40"]
-
-fn set_shortest(tab: BrowserTab, text: Str) {
-  tab.type("Shortest listed", text)
-  tab.press("enter")
-}
 
 fn tab_with(log: Log) -> BrowserTab {
   tab = open_tab("/")
@@ -42,29 +37,29 @@ test "both reports lose the brief faults at once, and get them back at 0" {
   tab = tab_with(four_jumps())
   expect tab.value("Shortest listed") == "0"
   expect_both_reports(tab, "4 faults found", onsets)
-  set_shortest(tab, "1")
+  enter(tab, "Shortest listed", "1")
   expect_both_reports(tab, "4 faults found", onsets)
-  set_shortest(tab, "5")
+  enter(tab, "Shortest listed", "5")
   expect_both_reports(tab, "2 faults found", onsets[2..])
   expect text_of(tab, ".size") == "7.0 m, 9.0 m" and text_of(tab, ".lasted") == "5 s, 40 s"
   expect text_of(tab, ".brief-note")
     == "Shortest listed is 5 s, which leaves out 2 faults. Sonar: 2 faults, the largest 20.0 m."
   for text in ["6", "40"] {
-    set_shortest(tab, text)
+    enter(tab, "Shortest listed", text)
     expect_both_reports(tab, "1 fault found", onsets[3..])
   }
 
-  set_shortest(tab, "600")
+  enter(tab, "Shortest listed", "600")
   expect_both_reports(tab, "No faults listed", [])
   expect tab.is_visible("Nothing lasted that long.")
-  set_shortest(tab, "0")
+  enter(tab, "Shortest listed", "0")
   expect_both_reports(tab, "4 faults found", onsets)
   expect tab.count(css(".brief-note")) == 0
 }
 
 test "a brief undecided stretch loses its row, and a row still leads to its own finding" {
   tab = tab_with(four_jumps(wire_blanks: [(170, 170), (185, 190)]))
-  set_shortest(tab, "6")
+  enter(tab, "Shortest listed", "6")
   expect_both_reports(tab, "1 fault found, and 1 stretch can't be decided", [
     "00:02:40", "00:03:05",
   ])
@@ -76,7 +71,7 @@ test "a short silence and a short gap keep their rows" {
   var log = four_jumps(wire_blanks: [(220, 231)])
   log.rows.remove_range(260, 275)
   tab = tab_with(log)
-  set_shortest(tab, "30")
+  enter(tab, "Shortest listed", "30")
   expect text_of(tab, ".details .label") == "Jumped, Silent, No rows"
   expect_both_reports(tab, "1 fault found, and 1 stretch can't be decided", [
     "00:02:40", "00:03:40", "00:04:20",
@@ -85,7 +80,7 @@ test "a short silence and a short gap keep their rows" {
 
 test "both reports name a sensor whose faults have lost their rows" {
   tab = tab_with(silence_and_gap(true))
-  set_shortest(tab, "5")
+  enter(tab, "Shortest listed", "5")
   expect_both_reports(tab, "No faults listed, and 1 stretch can't be decided", [
     "00:03:40", "00:04:20",
   ])
@@ -101,9 +96,9 @@ test "both reports name a sensor whose faults have lost their rows" {
 
 test "an entry that isn't whole seconds from 0 to 600 changes nothing" {
   tab = tab_with(four_jumps())
-  set_shortest(tab, "5")
+  enter(tab, "Shortest listed", "5")
   for text in ["-1", "601", "2.5", "abc", ""] {
-    set_shortest(tab, text)
+    enter(tab, "Shortest listed", text)
     expect_both_reports(tab, "2 faults found", onsets[2..])
     expect tab.value("Shortest listed") == "5"
   }
@@ -112,7 +107,7 @@ test "an entry that isn't whole seconds from 0 to 600 changes nothing" {
 test "the field's arrows stop at 0 and at 600" {
   (limit, arrow) = each(("0", "down"), ("600", "up"))
   tab = open_tab("/")
-  set_shortest(tab, limit)
+  enter(tab, "Shortest listed", limit)
   tab.press_in("Shortest listed", arrow)
   expect tab.value("Shortest listed") == limit
 }
@@ -120,7 +115,7 @@ test "the field's arrows stop at 0 and at 600" {
 test "a downloaded log doesn't hold the setting" {
   tab = tab_with(four_jumps())
   before = download(tab, "Download this log")
-  set_shortest(tab, "5")
+  enter(tab, "Shortest listed", "5")
   expect download(tab, "Download this log") == before
 }
 
@@ -130,14 +125,14 @@ test "the one long fault among many blips is shown, even from the table's second
   }))
 
   tab.click("Next page")
-  set_shortest(tab, "2")
+  enter(tab, "Shortest listed", "2")
   expect_both_reports(tab, "1 fault found", ["00:10:50"])
 }
 
 test "the setting outlasts a log, which opens on a finding that has a row and goes only to those" {
   tab = tab_with(four_jumps())
   expect place(tab) == "00:00:20 East"
-  set_shortest(tab, "5")
+  enter(tab, "Shortest listed", "5")
   open_log(tab, four_jumps())
   expect tab.value("Shortest listed") == "5" and place(tab) == "00:01:50 North"
   expect tab.is_disabled("Previous finding")
@@ -153,7 +148,7 @@ test "the setting outlasts a log, which opens on a finding that has a row and go
 
 test "a log in which no finding has a row opens at its start, with nowhere to go" {
   tab = open_tab("/")
-  set_shortest(tab, "41")
+  enter(tab, "Shortest listed", "41")
   open_log(tab, four_jumps())
   expect place(tab) == "00:00:00 East" and tab.is_disabled("Next finding")
 }
@@ -176,7 +171,7 @@ test "the lanes, the plots and the vote stay as they are" {
   // Of 299 seconds, Sonar is first outvoted from 19.5 to 20.5.
   expect before[0]?.starts_with("M65.2 0V100H68.6V0Z") == true
   for text in ["5", "600"] {
-    set_shortest(tab, text)
+    enter(tab, "Shortest listed", text)
     expect drawn(tab) == before
   }
 }
@@ -184,7 +179,7 @@ test "the lanes, the plots and the vote stay as they are" {
 test "the field is above the table, and it and the note fit a narrow phone" {
   tab = tab_with(four_jumps(wire_blanks: [(170, 170), (185, 190)]))
   tab.resize(320, 600)
-  set_shortest(tab, "6")
+  enter(tab, "Shortest listed", "6")
   field = tab.bounding_box(css(".shortest"))
   expect field.x >= 0.0 and field.x + field.width <= 320.0
   expect field.y + field.height <= tab.bounding_box(css(".details table")).y

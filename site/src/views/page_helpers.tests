@@ -9,3 +9,9 @@ pub fn open_text(tab: BrowserTab, text: Str) {
   tab.click("Paste a log")
   tab.drop_files("Readings", ["log.csv"])
 }
+
+// A number's field only takes what's typed once Enter is pressed.
+pub fn enter(tab: BrowserTab, field: Str, text: Str) {
+  tab.type(field, text)
+  tab.press("enter")
+}

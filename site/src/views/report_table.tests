@@ -1,6 +1,6 @@
 import test_tabs { css, open_tab, role }
 import ../rules/helpers { north_only }
-import ./page_helpers { open_log }
+import ./page_helpers { enter, open_log }
 
 with test_tabs
 
@@ -89,7 +89,6 @@ test "agreement by slack gets a note under the headline, which leads to its wide
   expect tab.texts(css(".instant h2")) == ["00:00:30"]
   tab.click("Download report")
   expect tab.downloads()[0].text().ends_with("No faults found.\n{note}\n")
-  tab.type("Tolerance", "6")
-  tab.press("enter")
+  enter(tab, "Tolerance", "6")
   expect tab.count(css(".slack-note")) == 0
 }

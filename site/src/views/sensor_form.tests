@@ -1,13 +1,9 @@
 import test_tabs { BrowserTab, css, open_tab }
+import ./page_helpers { enter }
 
 with test_tabs
 
 fn headline(tab: BrowserTab) -> Text { tab.texts(css(".summary h2")).join("") }
-
-fn enter(tab: BrowserTab, field: Str, text: Str) {
-  tab.type(field, text)
-  tab.press("enter")
-}
 
 test "two receivers only outvote the acoustic if they're marked as independent" {
   tab = open_tab("/")

@@ -1,5 +1,6 @@
 import test_tabs { BrowserTab, css, open_blank_tab, open_tab }
 import ../rules/units { clock }
+import ./page_helpers { enter }
 
 with test_tabs
 
@@ -86,8 +87,7 @@ test "pressing the overview moves the view there" {
 test "a zoomed view keeps its instant when the findings change" {
   tab = open_tab("/")
   tab.click("Each vote")
-  tab.type("Tolerance", "8")
-  tab.press("enter")
+  enter(tab, "Tolerance", "8")
   expect picked(tab) == "02:13:20"
     and tab.texts(css(".vote-lane .cell")).all(tally => tally == "3/3")
 }
