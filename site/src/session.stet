@@ -14,31 +14,29 @@ import ./rules/slack_note { slack_note }
 import ./rules/vote { Margin, Source }
 import ./viewport
 
-// The person's own log. It's kept, with any changes to its settings, while they look at a
-// simulation.
+// The person's own log. It's kept while they look at a simulation.
 pub data OwnLog { name: Text, log: Log }
 
 pub var own: OwnLog? = none
-var own_sensors: List<Sensor> = []
-var own_minute: Int? = none
 
 // This is none while their own log is open.
 pub var incident: Incident? = Incident.bad_night
 
-// Each incident keeps its own changes. These have an item for each.
+// Each incident keeps its own plan.
 const given_plans = Incident.all.map(incidents.plan)
 var plans = given_plans
-var simulated_sensors = Incident.all.map(_ => simulator.sensors)
-var simulated_minutes: List<Int?> = Incident.all.map(_ => none)
 
 live shown = Int(@incident else Incident.bad_night)
 pub live plan = @plans[@shown]
 
+// What can be changed in any log. That changes the vote, and never the readings.
+data Settings { sensors: List<Sensor>, minute: Int? }
+
+// The settings that differ from their log's own, by what `incident` is while that log is open.
+var changed_settings = Map<Incident?, Settings>()
+
 // Whether a reload would lose anything.
-pub live has_work = @own is not none
-  or @plans != given_plans
-  or @simulated_sensors.any(it => it != simulator.sensors)
-  or @simulated_minutes.any(it => it is not none)
+pub live has_work = @own is not none or @plans != given_plans or @changed_settings.size > 0
 
 pub var tolerance: Margin = 3000
 pub var shortest: Shortest = 0
@@ -49,15 +47,15 @@ live recorded = if @is_simulated {
   @own?.log else panic("only a log that has been read can be chosen")
 }
 
-// These start as the log's own. Changing them changes the vote, and never the readings.
-pub live sensors = if @is_simulated { @simulated_sensors[@shown] } else { @own_sensors }
-live minute = if @is_simulated { @simulated_minutes[@shown] } else { @own_minute }
+live given_settings = Settings { sensors: @recorded.sensors, minute: @recorded.minute }
+live settings = @changed_settings.get(@incident) else @given_settings
+pub live sensors = @settings.sensors
 
 pub live is_simulated = @incident is not none
 pub live title = @incident.map(it => Text(it.title)) else @own?.name else ""
 pub live is_plan_changed = @is_simulated and @plan != given_plans[@shown]
-pub live are_settings_changed = @sensors != @recorded.sensors or @minute != @recorded.minute
-pub live log = Log { ..@recorded, sensors: @sensors, minute: @minute }
+pub live are_settings_changed = @changed_settings.has(@incident)
+pub live log = Log { ..@recorded, sensors: @sensors, minute: @settings.minute }
 pub live calendar = calendar_of(@recorded)
 pub live times = @recorded.rows.map(row => row.time)
 pub live lined = line_up(@log, @tolerance)
@@ -77,8 +75,9 @@ pub fn choose(chosen: Incident?) {
 }
 
 pub fn open(opened: OwnLog) {
-  (@own, @own_sensors, @own_minute) = (opened, opened.log.sensors, opened.log.minute)
+  @own = opened
   choose(none)
+  restore_settings()
 }
 
 pub fn set_plan(changed: Plan) { @plans[@shown] = changed }
@@ -110,19 +109,20 @@ pub fn set_own_origin(index: Int, has_one: Bool) {
   })
 }
 
-pub fn set_minute(start: Int?) {
-  if @is_simulated { @simulated_minutes[@shown] = start } else { @own_minute = start }
-}
+pub fn set_minute(start: Int?) { set_settings(Settings { ..@settings, minute: start }) }
 
-pub fn restore_settings() {
-  for index, sensor in copy @recorded.sensors { set_sensor(index, sensor) }
-  set_minute(@recorded.minute)
-}
+pub fn restore_settings() { _ = @changed_settings.swap_remove(@incident) }
 
 fn set_sensor(index: Int, sensor: Sensor) {
-  if @is_simulated {
-    @simulated_sensors[@shown][index] = sensor
+  var changed = @sensors
+  changed[index] = sensor
+  set_settings(Settings { ..@settings, sensors: changed })
+}
+
+fn set_settings(changed: Settings) {
+  if changed == @given_settings {
+    restore_settings()
   } else {
-    @own_sensors[index] = sensor
+    @changed_settings[@incident] = changed
   }
 }

@@ -1,5 +1,6 @@
 import test_tabs { BrowserTab, css, open_tab }
-import ./page_helpers { enter }
+import ../rules/helpers { mounted_apart, north }
+import ./page_helpers { enter, open_log }
 
 with test_tabs
 
@@ -30,6 +31,28 @@ test "a wrong mounting place shows, until it's restored, and only in its own log
   enter(tab, "GPS 1: Forward", "0")
   tab.type("Log", "The frozen wire")
   expect tab.value("GPS 1: Forward") == "26"
+}
+
+test "a log of your own keeps its changed settings until another replaces it" {
+  log = mounted_apart(20, (_, _) => north(0.0))
+  tab = open_tab("/")
+  open_log(tab, log)
+  tab.click("Sensors")
+  enter(tab, "GPS: Forward", "0")
+  tab.type("Log", "The frozen wire")
+  expect tab.is_disabled("Restore the log's settings")
+  tab.type("Log", "log.csv")
+  expect tab.value("GPS: Forward") == "0" and headline(tab) == "1 fault found"
+  open_log(tab, log)
+  expect tab.value("GPS: Forward") == "30" and tab.is_disabled("Restore the log's settings")
+}
+
+test "a setting that's changed back by hand is no work to lose" {
+  tab = open_tab("/")
+  tab.click("Sensors")
+  for text in ["0", "26"] { enter(tab, "GPS 1: Forward", text) }
+  tab.reload()
+  expect tab.browser_messages().is_empty()
 }
 
 test "a wider tolerance lets the smaller faults pass" {
