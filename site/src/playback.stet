@@ -4,7 +4,7 @@ import ./viewport
 // The instant crosses the view in this many milliseconds, but never goes slower than the log did.
 const crossing_time = 40_000.0
 
-// A hidden tab gets no frames, so a long gap between two counts as a short one.
+// A hidden tab gets no frames, so a long wait between two counts as a short one.
 const longest_frame = 250.0
 
 pub var is_playing = false

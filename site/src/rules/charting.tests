@@ -143,7 +143,7 @@ test "a ship that has steamed 300 km east still has its sensors' arms along true
   instants = replay.replay(line_up(read_log(text), tolerance).log, tolerance)
 
   // That's 0.1% of the 100 m between them. Going by the chart's north would give 8 m.
-  expect instants.all(it => it.widest_gap() <= 100)
+  expect instants.all(it => it.spread() <= 100)
 }
 
 // The receiver never leaves its one reading, while the other two go this many metres north.

@@ -265,7 +265,8 @@ fn marks(instants: [Instant], sensor: Int, tolerance: Margin) -> List<Mark> {
     has_settled = instant.time - last_outvoted > settling_time
     near = (if has_settled { worst } else { tolerance }) - tolerance / 2
     if instant.standing(sensor) == :outvoted {
-      (worst, last_outvoted) = (max(worst, instant.sightings[sensor]?.gap else 0), instant.time)
+      (worst, last_outvoted) =
+        (max(worst, instant.sightings[sensor]?.distance else 0), instant.time)
       found.push(:yes)
     } else if is_back(instants, instant, sensor, near, last_outvoted) {
       worst = tolerance
@@ -290,7 +291,7 @@ fn is_back(
   sighting = instant.sightings[sensor] else return false
   taken = instants[sighting.first_row].time
   is_fresh = taken > last_outvoted and instant.time - taken <= longest_hold
-  is_fresh and sighting.standing == :agreed and (sighting.gap else 0) <= near
+  is_fresh and sighting.standing == :agreed and (sighting.distance else 0) <= near
 }
 
 // A sensor that hasn't recovered can jump again. It was last outvoted in the row `last`.
@@ -514,10 +515,10 @@ fn freeze(instants: [Instant], trace: Trace, caught: Int, tolerance: Margin) -> 
   sensor = trace.sensor
   run = try unchanged_run(instants, sensor, caught)
   start = instants[run.first]
-  if run.first == caught or (start.sightings[sensor]?.gap else 0) > tolerance { return none }
+  if run.first == caught or (start.sightings[sensor]?.distance else 0) > tolerance { return none }
 
   // In rows that are in doubt, it may only have jumped to where the other sensor had gone.
-  was_apart = (instants.get(run.first - 1)?.sightings[sensor]?.gap else 0) > tolerance
+  was_apart = (instants.get(run.first - 1)?.sightings[sensor]?.distance else 0) > tolerance
   if was_apart and trace.doubted.has(run.first) { return none }
   if not is_seen_to_move(instants, trace, run, tolerance / 3) { return none }
   earlier = instants.get(run.first - 1)?.sightings[sensor]?.first_row else run.first

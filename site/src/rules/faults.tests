@@ -131,7 +131,7 @@ test "a sensor is listed even if every sensor that's independent of it is outvot
   expect found.worst.minus(north(1.25 * 2.9)).is_within(2)
 }
 
-test "a jump over a gap of up to 10 seconds is still a jump" {
+test "a jump over a blank of up to 10 seconds is still a jump" {
   for (back, pattern) in [(29, Pattern.jumped(north(6.0))), (30, Pattern.strayed)] {
     expect with_error(60, at => if at < 20 { 0.0 } else if at < back { none } else { 6.0 })
       == [fault(pattern, back, back, 59, 6.0)]

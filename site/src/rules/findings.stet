@@ -20,7 +20,7 @@ pub type Doubt = one_source | two_sources | no_majority | borderline
 // its finding has the row on each side.
 pub type Event =
   | fault(Fault)
-  | undecided(doubt: Doubt, gap: Int)
+  | undecided(doubt: Doubt, spread: Int)
   | maybe_frozen
   | voted_stuck(row: Int)
   | silent
@@ -235,8 +235,8 @@ fn disputes(instants: [Instant], doubt: Doubt) -> List<Finding> {
     sensors = List
       .filled_by(open[0].sightings.size, sensor => sensor)
       .filter(sensor => open.any(instant => instant.standing(sensor) == :disputed))
-    gap = open.map(instant => instant.widest_gap()).max() else 0
-    Finding { event: :undecided(doubt, gap), sensors, rows }
+    spread = open.map(instant => instant.spread()).max() else 0
+    Finding { event: :undecided(doubt, spread), sensors, rows }
   })
 }
 
@@ -373,7 +373,7 @@ pub fn Finding.size(self) -> Int? {
     } else {
       fault.worst.length()
     }
-    :undecided(_, gap) => gap
+    :undecided(_, spread) => spread
     :maybe_frozen | :voted_stuck(_) | :silent | :no_rows(_) | :not_lined_up(_) => none
   }
 }

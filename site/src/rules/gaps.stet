@@ -8,7 +8,7 @@ const widest_plain_ratio = 5
 
 // The length of the gap that ends at this row, or 0. It starts when the row was due.
 fn gap_before(rows: [Row], at: Int) -> Int {
-  claim result == missing(rows, at)
+  claim result == gap_length(rows, at)
 
   wait = wait_before(rows, at) else return 0
   (before, after) = (wait_before(rows, at - 1), wait_before(rows, at + 1))
@@ -24,7 +24,7 @@ fn wait_before(rows: [Row], at: Int) -> Int? {
 // For each row, the length of all the gaps before it.
 pub fn unseen_times(rows: [Row]) -> List<Int> {
   claim result.size == rows.size
-  claim every at in 1..rows.size { result[at] - result[at - 1] == missing(rows, at) }
+  claim every at in 1..rows.size { result[at] - result[at - 1] == gap_length(rows, at) }
 
   var totals = List<Int>()
   for at in 0..rows.size { totals.push((totals.last() else 0) + gap_before(rows, at)) }
@@ -49,11 +49,12 @@ pub fn after_missing_rows(rows: [Row]) -> List<Bool> {
 pub spec fn is_after_missing_rows(rows: [Row], at: Int) -> Bool {
   waits = range_list(1, rows.size).map(row => waited(rows, row))
   1 <= at < rows.size
-    and (missing(rows, at) != 0
+    and (gap_length(rows, at) != 0
       or any usual in waits { is_median(waits, usual) and 2 * waited(rows, at) > 3 * usual })
 }
 
-pub spec fn missing(rows: [Row], at: Int) -> Int {
+// The length of the gap that ends at this row, or 0. Rows can be missing without making one.
+pub spec fn gap_length(rows: [Row], at: Int) -> Int {
   if rows.size < 3 or not (1 <= at < rows.size) { return 0 }
   is_gap = waited(rows, at) > 10_000
     and (at == 1 or waited(rows, at) > 5 * waited(rows, at - 1))

@@ -2,7 +2,7 @@
 // its report.
 import ./due { has_vote, reading_at }
 import ./findings { Finding, blames, doubt_at, findings, leaves_open }
-import ./gaps { missing, waited }
+import ./gaps { gap_length, waited }
 import ./geometry { Mount, Point }
 import ./lineup { Lineup }
 import ./listing { Shortest }
@@ -172,11 +172,13 @@ pub proof fn gaps_are_listed(lined: Lineup, tolerance: Margin, row: Int) {
   require has_report(lined, tolerance), 1 <= row < log.rows.size
 
   spec found = findings(replay(log, tolerance), lined, tolerance)
-  claim missing(log.rows, row) == 0
+  claim gap_length(log.rows, row) == 0
     or any finding in found { finding.event is :no_rows(_) and finding.rows.last == row }
   claim every finding in found {
     if finding.event is :no_rows(length) {
-      length != 0 and length == missing(log.rows, finding.rows.last) and finding.sensors.is_empty()
+      length != 0
+        and length == gap_length(log.rows, finding.rows.last)
+        and finding.sensors.is_empty()
     }
   }
 }
@@ -233,7 +235,7 @@ pub proof fn no_clean_report_hides_a_distance(
 }
 
 spec fn time_seen(log: Log, first: Int, end: Int) -> Int {
-  range_list(first + 1, end + 1).sum(row => waited(log.rows, row) - missing(log.rows, row))
+  range_list(first + 1, end + 1).sum(row => waited(log.rows, row) - gap_length(log.rows, row))
 }
 
 // Each sensor that has a vote in this row gives a reading that differs from its last.
@@ -393,7 +395,7 @@ proof fn gaps_add_up(log: Log, instants: [Instant], first: Int, end: Int) {
   require 0 <= first <= end < instants.size, instants.size == log.rows.size
   require every at, instant in instants { instant.time == log.rows[at].time }
   require every at in 1..instants.size {
-    instants[at].unseen - instants[at - 1].unseen == missing(log.rows, at)
+    instants[at].unseen - instants[at - 1].unseen == gap_length(log.rows, at)
   }
 
   claim time_seen(log, first, end)

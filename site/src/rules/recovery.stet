@@ -21,7 +21,7 @@ pub fn recoveries(instants: [Instant], sensor: Int, tolerance: Margin) -> List<B
   var among: Int? = none, back: Int? = none
   for row, instant in instants {
     it = instant.sightings[sensor] else continue
-    off = it.gap else continue
+    off = it.distance else continue
     if it.standing == :outvoted { (worst, last_outvoted) = (max(worst, off), row) }
     is_good = it.standing == :agreed and it.first_row > last_outvoted
     step = time_held(instants, last_checked, row)

@@ -1,13 +1,13 @@
 // Takes the vote at every instant of a log.
-import ./gaps { missing, unseen_times }
+import ./gaps { gap_length, unseen_times }
 import ./geometry { Point, mean }
 import ./last_reading { is_past_last, voting_with }
 import ./log { Log, Row, Sensor }
 import ./track { Placed, is_tracked, track }
 import ./vote { Fix, Margin, Source, Standing, every_source }
 
-// One sensor at one instant. The fields up to `fix` are those of a `Placed`. `gap` is how far it is
-// from a majority, if another source is there.
+// One sensor at one instant. The fields up to `fix` are those of a `Placed`. `distance` is how far
+// it is from a majority, if another source is there.
 pub data Sighting {
   reading: Point,
   first_row: Int,
@@ -16,7 +16,7 @@ pub data Sighting {
   taken: Int,
   fix: Fix,
   standing: Standing,
-  gap: Int?,
+  distance: Int?,
 }
 
 pub type Verdict = agreed | outvoted | undecided | unchecked
@@ -45,7 +45,7 @@ pub fn replay(log: Log, tolerance: Margin) -> List<Instant> {
   }
 
   claim every at in 1..result.size {
-    result[at].unseen - result[at - 1].unseen == missing(log.rows, at)
+    result[at].unseen - result[at - 1].unseen == gap_length(log.rows, at)
   }
 
   tracks = List.filled_by(log.sensors.size, sensor => track(log, sensor))
@@ -110,7 +110,7 @@ fn judge(row: Row, unseen: Int, placed: [Placed?], tolerance: Margin) -> Instant
     taken: it.taken,
     fix: it.fix,
     standing: vote.standing(fixes, it.fix, tolerance),
-    gap: gap_to_majority(fixes, it.fix),
+    distance: distance_to_majority(fixes, it.fix),
   }))
 
   prove sightings.filter_map(each => each?.fix) == fixes by { same_fixes(sightings, placed) }
@@ -130,7 +130,7 @@ proof fn same_fixes(sightings: [Sighting?], placed: [Placed?]) {
 
 // How wide the tolerance would have to be for a majority of the sources to agree with this fix. Of
 // two sources, each gets the whole distance between them.
-fn gap_to_majority(fixes: [Fix], fix: Fix) -> Int? {
+fn distance_to_majority(fixes: [Fix], fix: Fix) -> Int? {
   var farthest: List<Int?> = List.filled(vote.most_sensors, none)
   for other in fixes {
     if other.source == fix.source { continue }
@@ -138,8 +138,8 @@ fn gap_to_majority(fixes: [Fix], fix: Fix) -> Int? {
     farthest[other.source] = max(distance, farthest[other.source] else 0)
   }
 
-  gaps = farthest.filter_map(gap => gap).sorted()
-  if gaps.is_empty() { none } else { gaps[(gaps.size - 1) / 2] }
+  distances = farthest.filter_map(it => it).sorted()
+  if distances.is_empty() { none } else { distances[(distances.size - 1) / 2] }
 }
 
 // How long the log was watching, from an earlier instant to this one.
@@ -171,7 +171,7 @@ pub fn Instant.verdict(self) -> Verdict {
 }
 
 // The distance between the two sensors that are farthest apart.
-pub fn Instant.widest_gap(self) -> Int {
+pub fn Instant.spread(self) -> Int {
   fixes = @fixes()
   fixes.flat_map(a => fixes.map(b => a.position.minus(b.position).length())).max() else 0
 }

@@ -54,7 +54,7 @@ test "no turn on the spot puts a healthy sensor in doubt" (
   pivot = Mount { forward: forward * 1000, starboard: starboard * 1000 }
   for instant in replay(healthy_turn(fitted, pivot, headings), tolerance) {
     expect instant.verdict() is :agreed | :unchecked
-    expect instant.sightings.all(each => (each?.gap else 0) <= tolerance)
+    expect instant.sightings.all(each => (each?.distance else 0) <= tolerance)
   }
 }
 
@@ -143,14 +143,14 @@ test "a jump earns no slack" {
   expect instants[2..].all(it => it.standing(0) == :outvoted)
 }
 
-fn gaps(places: [F64?]) -> List<Int?> {
+fn distances(places: [F64?]) -> List<Int?> {
   instant = replay(mounted_apart(2, (i, _) => places[i].map(north)), tolerance)[0]
-  instant.sightings.map(each => each?.gap)
+  instant.sightings.map(each => each?.distance)
 }
 
-expect gaps([0.0, 1.0, 7.0]) == [1000, 1000, 6000]
-expect gaps([0.0, none, 7.0]) == [7000, none, 7000]
-expect gaps([none, none, 7.0]) == [none, none, none]
+expect distances([0.0, 1.0, 7.0]) == [1000, 1000, 6000]
+expect distances([0.0, none, 7.0]) == [7000, none, 7000]
+expect distances([none, none, 7.0]) == [none, none, none]
 
 test "sensors that share a source weigh as one in the ship's position" {
   sensors = three_sensors.map(it => log.Sensor { ..it, source: it.source / 2 })
@@ -158,9 +158,9 @@ test "sensors that share a source weigh as one in the ship's position" {
   expect replay(shared, tolerance)[0].center() == north(1.0)
 }
 
-test "of five sources, a sensor's gap is to the farther of the two nearest" {
+test "of five sources, a sensor's distance is to the farther of the two nearest" {
   places = [0.0, 1.0, 2.5, 7.0, 20.0]
   log = log_of(sensors_on([0, 1, 2, 3, 4]), 2, _ => 0.0, (i, _) => north(places[i]))
-  expect replay(log, tolerance)[0].sightings.map(each => each?.gap else 0)
+  expect replay(log, tolerance)[0].sightings.map(each => each?.distance else 0)
     == [2500, 1500, 2500, 6000, 17_500]
 }

@@ -13,10 +13,10 @@ pub fn slack_note(instants: [Instant], tolerance: Margin) -> SlackNote? {
 
   rows =
     List.filled_by(instants.size, row => row).filter(row => instants[row].rests_on_slack(tolerance))
-  widest_row = try rows.max_by(row => instants[row].widest_gap())
+  widest_row = try rows.max_by(row => instants[row].spread())
   SlackNote {
     length: rows.sum(row => duration(instants, Stretch { first: row, last: row })),
-    widest: instants[widest_row].widest_gap(),
+    widest: instants[widest_row].spread(),
     row: widest_row,
   }
 }

@@ -134,7 +134,7 @@ pub fn tamed_instants(instants: [Instant], sensor: Int, wild: [WildFix]) -> List
     for row in it.reading.rows.first..tamed.size {
       edit sighting = tamed[row].sightings[sensor] else continue
       if it.reading.rows.has(row) {
-        sighting.gap = before.gap
+        sighting.distance = before.distance
         sighting.standing = if before.standing == :outvoted { :disputed } else { before.standing }
       } else if not is_held or (row >= it.after.rows.first and sighting.first_row != resumed) {
         break

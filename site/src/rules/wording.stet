@@ -58,7 +58,7 @@ pub table standing_word(standing: Standing) -> Str {
 pub fn verdict(instant: Instant, lined: Lineup, tolerance: Margin) -> (Text, Text) {
   sources = instant.source_count()
   if doubt_at(instant) is some(doubt) {
-    return ("Can't be decided", reason(doubt, instant.widest_gap()))
+    return ("Can't be decided", reason(doubt, instant.spread()))
   }
 
   match instant.verdict() {
@@ -83,7 +83,7 @@ pub fn verdict(instant: Instant, lined: Lineup, tolerance: Margin) -> (Text, Tex
 
 fn agreement(instant: Instant, tolerance: Margin) -> Text {
   if instant.rests_on_slack(tolerance) {
-    return "Readings are up to {distance(instant.widest_gap())} apart, but some may be out of date by enough to explain that."
+    return "Readings are up to {distance(instant.spread())} apart, but some may be out of date by enough to explain that."
   }
 
   if instant.source_count() == 2 {
@@ -93,8 +93,8 @@ fn agreement(instant: Instant, tolerance: Margin) -> Text {
   "No two sensors disagree by more than {distance(tolerance)}."
 }
 
-pub fn reason(doubt: Doubt, gap: Int) -> Text {
-  apart = distance(gap)
+pub fn reason(doubt: Doubt, spread: Int) -> Text {
+  apart = distance(spread)
   match doubt {
     :one_source => "Sensors on the only source are up to {apart} apart, and nothing independent can say which is right."
     :two_sources => "Only two independent sources remain, with readings up to {apart} apart. Either could be wrong, so neither is blamed."

@@ -50,7 +50,7 @@ view Member(sensor: Int) {
       }
     </div>
     if viewport.instant.sightings[sensor] is some(sighting) {
-      <span class="gap">{sighting.gap.map(units.distance) else ""}</span>
+      <span class="distance">{sighting.distance.map(units.distance) else ""}</span>
       <strong class="tone-{sighting.standing.name}">
         {wording.standing_word(sighting.standing)}
       </strong>

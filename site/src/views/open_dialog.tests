@@ -18,7 +18,7 @@ test "the example's report, ballot and charts are as worked out by hand" {
   expect tab.texts(css(".details .size")) == ["6.0 m", "–", "6.1 m"]
   expect tab.texts(css(".details .lasted")) == ["1 min", "30 s", "30 s"]
   expect tab.texts(css(".instant header > :not(div)")) == ["14:02:00", "Heading 090°"]
-  expect tab.texts(css(".member .gap")) == ["0.1 m", "0.1 m", "0.1 m", "6.0 m"]
+  expect tab.texts(css(".member .distance")) == ["0.1 m", "0.1 m", "0.1 m", "6.0 m"]
 
   // The fifth of eight rows is 571.4 across, and 6.0 m is 14.3 down an axis of 7 m.
   expect tab.attribute(css(".disagreement path.sensor-3"), "d")?.contains("L571.4 14.3L") == true

@@ -13,21 +13,22 @@ pub view DisagreementCaption() {
 }
 
 pub view Disagreement() {
-  live gaps = for_each_sensor((instant, sensor) => instant.sightings[sensor]?.gap.map(metres))
+  live distances =
+    for_each_sensor((instant, sensor) => instant.sightings[sensor]?.distance.map(metres))
 
   // These are drawn over in amber, or whichever line came out on top would seem to be at fault.
   live disputed = for_each_sensor((instant, sensor) => {
     sighting = try instant.sightings[sensor]
-    if sighting.standing == :disputed { sighting.gap.map(metres) } else { none }
+    if sighting.standing == :disputed { sighting.distance.map(metres) } else { none }
   })
 
   live limit = metres(session.tolerance)
-  live axis = Axis.around(0.0, max(extremes(@gaps).1, 1.3 * @limit), 0.0, 7.0)
+  live axis = Axis.around(0.0, max(extremes(@distances).1, 1.3 * @limit), 0.0, 7.0)
 
   <Plot
     name="disagreement"
     label="Each sensor's distance from a majority"
-    lines={@gaps}
+    lines={@distances}
     disputed={@disputed}
     axis={@axis}
   >
