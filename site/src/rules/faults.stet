@@ -7,7 +7,7 @@ import ./recovery { recoveries, recovery_time, settling_time }
 import ./replay { Instant }
 import ./stretches { Mark, Stretch, stretches }
 import ./trace { Error, Present, Trace, measured_at, trace_of }
-import ./two_sources { without_doubt }
+import ./attribution { attributed }
 import ./due { longest_hold }
 import ./vote { Margin }
 import ./wild { WildFix, tamed_instants, tamed_trace, wild_fixes }
@@ -127,7 +127,7 @@ fn lasting_faults(instants: [Instant], take measured: Trace, tolerance: Margin) 
   claim every fault in result { fault.sensor == sensor and is_founded(fault, instants) }
   claim covers(result, instants, sensor, 0, instants.size)
 
-  trace = without_doubt(instants, measured, tolerance)
+  trace = attributed(instants, measured, tolerance)
   all = bouts(instants, trace, tolerance)
   if all.size < 2 { return all }
   recovered = recoveries(instants, trace.sensor, tolerance)
@@ -517,9 +517,9 @@ fn freeze(instants: [Instant], trace: Trace, caught: Int, tolerance: Margin) -> 
   start = instants[run.first]
   if run.first == caught or (start.sightings[sensor]?.distance else 0) > tolerance { return none }
 
-  // In rows that are in doubt, it may only have jumped to where the other sensor had gone.
+  // In unattributed rows, it may only have jumped to where the other sensor had gone.
   was_apart = (instants.get(run.first - 1)?.sightings[sensor]?.distance else 0) > tolerance
-  if was_apart and trace.doubted.has(run.first) { return none }
+  if was_apart and trace.unattributed.has(run.first) { return none }
   if not is_seen_to_move(instants, trace, run, tolerance / 3) { return none }
   earlier = instants.get(run.first - 1)?.sightings[sensor]?.first_row else run.first
   usual_wait = start.time - instants[earlier].time
@@ -576,8 +576,8 @@ fn lead_up(
       near_until = none
     }
 
-    // Rows that are in doubt hide a change just as a gap does.
-    unseen = instant.unseen + trace.doubted.partition_point(it => it < row)
+    // Unattributed rows hide a change just as a gap does.
+    unseen = instant.unseen + trace.unattributed.partition_point(it => it < row)
     samples.push(Sample { row, time: instant.time, unseen, offset })
   }
 

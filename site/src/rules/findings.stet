@@ -13,14 +13,14 @@ import ./due { longest_hold }
 import ./vote { Margin, Source, every_source }
 
 // Why a disagreement can't be decided. It's `borderline` if some sensor agrees with both sides.
-pub type Doubt = one_source | two_sources | no_majority | borderline
+pub type Impasse = one_source | two_sources | no_majority | borderline
 
 // A sensor is `maybe_frozen` if it was still while others moved. It `voted_stuck` if, at that row,
 // it helped to outvote another, and all that did so were stuck. `no_rows` is a gap, and
 // its finding has the row on each side.
 pub type Event =
   | fault(Fault)
-  | undecided(doubt: Doubt, spread: Int)
+  | undecided(impasse: Impasse, spread: Int)
   | maybe_frozen
   | voted_stuck(row: Int)
   | silent
@@ -41,7 +41,10 @@ const suspicious_movement = metre / 2
 pub fn findings(instants: [Instant], lined: Lineup, tolerance: Margin) -> List<Finding> {
   claim every finding in result { has_grounds(finding, instants, lined.linings.size) }
   claim every sensor in 0..lined.linings.size { lists_blame(result, instants, sensor) }
-  claim every doubt: Doubt { doubt == :borderline or lists_doubt(result, instants, doubt) }
+  claim every impasse: Impasse {
+    impasse == :borderline or lists_impasse(result, instants, impasse)
+  }
+
   claim lists_borderline(result, result, instants)
   claim lists_gaps(result, instants)
   claim every sensor, lining in lined.linings {
@@ -50,7 +53,7 @@ pub fn findings(instants: [Instant], lined: Lineup, tolerance: Margin) -> List<F
 
   claim every finding in result { fits_lining(finding, lined.linings) }
 
-  (blamed, doubted) = blame(instants, lined.linings.size, tolerance)
+  (blamed, stuck) = blame(instants, lined.linings.size, tolerance)
   var found = blamed + gaps_in(instants)
   for sensor, lining in lined.linings {
     if lining is :refused(why) {
@@ -61,17 +64,17 @@ pub fn findings(instants: [Instant], lined: Lineup, tolerance: Margin) -> List<F
     }
   }
 
-  found += stuck_spells(instants, doubted, found)
-  for done, doubt in Doubt.all {
-    invariant every earlier in Doubt.all[..done] {
+  found += stuck_spells(instants, stuck, found)
+  for done, impasse in Impasse.all {
+    invariant every earlier in Impasse.all[..done] {
       if earlier == :borderline {
         lists_borderline(found, blamed, instants)
       } else {
-        lists_doubt(found, instants, earlier)
+        lists_impasse(found, instants, earlier)
       }
     }
 
-    found += notable_disputes(instants, doubt, blamed)
+    found += notable_disputes(instants, impasse, blamed)
   }
 
   found.sorted_by(finding => finding.onset(instants))
@@ -117,17 +120,17 @@ pub spec fn blames(finding: Finding, sensor: Int, row: Int) -> Bool {
     and fault.caught <= row <= finding.rows.last
 }
 
-// Each instant that has this doubt is in a stretch that's listed as undecided for that reason.
-pub spec fn lists_doubt(found: [Finding], instants: [Instant], doubt: Doubt) -> Bool {
+// Each instant that has this impasse is in a stretch that's listed as undecided for that reason.
+pub spec fn lists_impasse(found: [Finding], instants: [Instant], impasse: Impasse) -> Bool {
   every row, instant in instants {
-    doubt_at(instant) != doubt or any finding in found { leaves_open(finding, doubt, row) }
+    impasse_at(instant) != impasse or any finding in found { leaves_open(finding, impasse, row) }
   }
 }
 
 // So is each borderline instant, unless it's within 10 seconds of a listed fault.
 spec fn lists_borderline(found: [Finding], faulty: [Finding], instants: [Instant]) -> Bool {
   every row, instant in instants {
-    doubt_at(instant) != :borderline
+    impasse_at(instant) != :borderline
       or (any finding in found { leaves_open(finding, :borderline, row) })
       or any finding in faulty { is_fringe(instant.time, finding, instants) }
   }
@@ -140,8 +143,8 @@ spec fn is_fringe(time: Int, finding: Finding, instants: [Instant]) -> Bool {
     and first.time - 10_000 <= time <= last.time + 10_000
 }
 
-pub spec fn leaves_open(finding: Finding, doubt: Doubt, row: Int) -> Bool {
-  finding.event is :undecided(reason, _) and reason == doubt and finding.rows.has(row)
+pub spec fn leaves_open(finding: Finding, impasse: Impasse, row: Int) -> Bool {
+  finding.event is :undecided(reason, _) and reason == impasse and finding.rows.has(row)
 }
 
 pub spec fn lists_gaps(found: [Finding], instants: [Instant]) -> Bool {
@@ -176,29 +179,29 @@ fn blame(
   sensors = List.filled_by(sensor_count, sensor => sensor)
   if instants.all(it => sensors.all(sensor => it.standing(sensor) != :outvoted)) { return ([], []) }
   present = present_of(instants)
-  var blamed = List<Finding>(), doubted = List<StuckVote>()
+  var blamed = List<Finding>(), stuck = List<StuckVote>()
   for sensor in 0..sensor_count {
     for fault in faults(instants, present, sensor, tolerance) {
       rows = Stretch { first: fault.onset, last: fault.last }
       votes = stuck_votes(instants, fault, tolerance)
       stuck_voters = Set.of(votes.map(it => it.sensor)).keys().sorted()
       blamed.push(Finding { event: :fault(fault), sensors: [sensor], rows, stuck_voters })
-      doubted += votes
+      stuck += votes
     }
   }
 
-  (blamed, doubted)
+  (blamed, stuck)
 }
 
 // Any fault that grows or fades slowly is borderline on its way, and that isn't news.
-fn notable_disputes(instants: [Instant], doubt: Doubt, blamed: [Finding]) -> List<Finding> {
+fn notable_disputes(instants: [Instant], impasse: Impasse, blamed: [Finding]) -> List<Finding> {
   proved require every finding in blamed { finding.event is :fault(_) }
   claim every finding in result { finding.event is :undecided(..) }
-  claim doubt == :borderline or lists_doubt(result, instants, doubt)
-  claim doubt != :borderline or lists_borderline(result, blamed, instants)
+  claim impasse == :borderline or lists_impasse(result, instants, impasse)
+  claim impasse != :borderline or lists_borderline(result, blamed, instants)
 
-  all = disputes(instants, doubt)
-  if doubt != :borderline { return all }
+  all = disputes(instants, impasse)
+  if impasse != :borderline { return all }
   all.filter(
     finding => instants[finding.rows.first..=finding.rows.last].any(
       instant => not blamed.any(fault => fault.is_near(instant.time, instants))
@@ -210,7 +213,7 @@ fn Finding.is_near(self, time: Int, instants: [Instant]) -> Bool {
   instants[@rows.first].time - bridge <= time <= instants[@rows.last].time + bridge
 }
 
-pub fn doubt_at(instant: Instant) -> Doubt? {
+pub fn impasse_at(instant: Instant) -> Impasse? {
   claim (result is not none) == (instant.has(:disputed) and not instant.has(:outvoted))
 
   if instant.verdict() != :undecided { return none }
@@ -226,17 +229,17 @@ fn stretches_where(instants: [Instant], within: Int, holds: fn(Instant) -> Bool)
   stretches(marks, instants.map(instant => instant.time), within)
 }
 
-fn disputes(instants: [Instant], doubt: Doubt) -> List<Finding> {
+fn disputes(instants: [Instant], impasse: Impasse) -> List<Finding> {
   claim every finding in result { finding.event is :undecided(..) }
-  claim lists_doubt(result, instants, doubt)
+  claim lists_impasse(result, instants, impasse)
 
-  stretches_where(instants, bridge, instant => doubt_at(instant) == doubt).map(rows => {
-    open = instants[rows.first..=rows.last].filter(instant => doubt_at(instant) == doubt)
+  stretches_where(instants, bridge, instant => impasse_at(instant) == impasse).map(rows => {
+    open = instants[rows.first..=rows.last].filter(instant => impasse_at(instant) == impasse)
     sensors = List
       .filled_by(open[0].sightings.size, sensor => sensor)
       .filter(sensor => open.any(instant => instant.standing(sensor) == :disputed))
     spread = open.map(instant => instant.spread()).max() else 0
-    Finding { event: :undecided(doubt, spread), sensors, rows }
+    Finding { event: :undecided(impasse, spread), sensors, rows }
   })
 }
 
@@ -399,6 +402,6 @@ pub fn Finding.witnessed_rows(self, instants: [Instant]) -> Stretch {
 
 // Where a stuck sensor is itself outvoted, that fault has the caption.
 fn Finding.can_caption(self, instant: Instant) -> Bool {
-  doubt_at(instant) != :two_sources
+  impasse_at(instant) != :two_sources
     and not (@event is :voted_stuck(_) and instant.standing(@sensors[0]) == :outvoted)
 }

@@ -191,12 +191,12 @@ test "a borderline dispute is only a fault's fringe if it's all within 10 second
 }
 
 test "a dispute is borderline if most sources agree on a position, though each has a quarrel" {
-  for (places, doubt) in [
-    ([0.0, 2.5, 5.0, 7.5], Doubt.borderline),
-    ([0.0, 2.5, 6.0, 8.5], Doubt.no_majority),
+  for (places, impasse) in [
+    ([0.0, 2.5, 5.0, 7.5], Impasse.borderline),
+    ([0.0, 2.5, 6.0, 8.5], Impasse.no_majority),
   ] {
     log = log_of(sensors_on([0, 1, 2, 3]), 2, _ => 0.0, (i, _) => north(places[i]))
-    expect doubt_at(replay(log, tolerance)[0]) == doubt
+    expect impasse_at(replay(log, tolerance)[0]) == impasse
   }
 }
 

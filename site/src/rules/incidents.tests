@@ -12,7 +12,7 @@ fn kind(finding: Finding) -> Str {
       :drifted(_) => "drifted"
       :strayed => "strayed"
     }
-    :undecided(doubt, _) => doubt.name
+    :undecided(impasse, _) => impasse.name
     :maybe_frozen => "maybe frozen"
     :voted_stuck(_) => "voted stuck"
     :silent => "silent"

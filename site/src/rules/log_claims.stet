@@ -1,7 +1,7 @@
 // What the page promises about a whole log, from its rows once they're lined up to the findings in
 // its report.
 import ./due { has_vote, reading_at }
-import ./findings { Finding, blames, doubt_at, findings, leaves_open }
+import ./findings { Finding, blames, impasse_at, findings, leaves_open }
 import ./gaps { gap_length, waited }
 import ./geometry { Mount, Point }
 import ./lineup { Lineup }
@@ -85,7 +85,7 @@ pub proof fn two_left_are_undecided(lined: Lineup, tolerance: Margin, row: Int, 
     log.sensors[b].source,
   )
   if disagree(instants[row], a, b, tolerance) {
-    two_sources_doubt(instants[row], log.sensors, tolerance, a, b)
+    two_sources_impasse(instants[row], log.sensors, tolerance, a, b)
   }
 }
 
@@ -230,7 +230,7 @@ pub proof fn no_clean_report_hides_a_distance(
 
   if every finding in found { finding.event == :silent } {
     prove not instants[row].has(:outvoted)
-    prove doubt_at(instants[row]) is none
+    prove impasse_at(instants[row]) is none
   }
 }
 
@@ -340,12 +340,18 @@ proof fn two_sources_remain(
   two_sources_count(instant.fixes(), a, b)
 }
 
-proof fn two_sources_doubt(instant: Instant, sensors: [Sensor], tolerance: Margin, a: Int, b: Int) {
+proof fn two_sources_impasse(
+  instant: Instant,
+  sensors: [Sensor],
+  tolerance: Margin,
+  a: Int,
+  b: Int,
+) {
   require has_sources_of(instant, sensors), is_judged(instant, tolerance)
   require 0 <= a < sensors.size, 0 <= b < sensors.size, sensors[a].source != sensors[b].source
   require only_reporting(instant, sensors, sensors[a].source, sensors[b].source)
   require disagree(instant, a, b, tolerance)
-  claim doubt_at(instant) == :two_sources
+  claim impasse_at(instant) == :two_sources
 
   two_sources_remain(instant, sensors, tolerance, sensors[a].source, sensors[b].source)
   two_sources_count(instant.fixes(), sensors[a].source, sensors[b].source)

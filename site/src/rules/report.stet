@@ -177,7 +177,7 @@ pub fn account(finding: Finding, sensors: [Sensor], instants: [Instant]) -> Text
       if finding.witnessed_rows(instants) == finding.rows { return said }
       "{said} For part of this time only two sources remained, and the vote blamed neither."
     }
-    :undecided(doubt, spread) => wording.reason(doubt, spread)
+    :undecided(impasse, spread) => wording.reason(impasse, spread)
     :maybe_frozen =>
       "Its reading never changed while the others moved, but the vote never went against it."
     :voted_stuck(_) => "Its reading had stopped changing when it helped to outvote another sensor, and so had those of all that voted with it."

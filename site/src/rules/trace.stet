@@ -15,8 +15,8 @@ import ./vote { Fix, Margin, agree, most_sensors, widest_margin }
 pub data Error { offset: Point, slack: Int }
 
 // There's an error for each row, which is none if there's nothing sure to measure it from.
-// `doubted` has the rows, in order, where that's because it may have been another sensor's.
-pub data Trace { sensor: Int, errors: List<Error?>, doubted: List<Int> = [] }
+// `unattributed` has the rows, in order, where that's because it may have been another sensor's.
+pub data Trace { sensor: Int, errors: List<Error?>, unattributed: List<Int> = [] }
 
 pub fn Trace.offset(self, row: Int) -> Point? { @errors[row]?.offset }
 
@@ -67,7 +67,7 @@ fn witnesses(instant: Instant, decided: Instant, sensor: Int, tolerance: Margin)
     if sighting is some(it) and it.fix.source != own { others.push(other) }
   }
 
-  if not is_open(instant) {
+  if not lacks_majority(instant) {
     trusted = others.filter(other => instant.standing(other) != :outvoted)
     return if trusted.is_empty() { others } else { trusted }
   }
@@ -77,12 +77,12 @@ fn witnesses(instant: Instant, decided: Instant, sensor: Int, tolerance: Margin)
   if fixes.all(a => fixes.all(b => agree(a, b, tolerance))) { others } else { [] }
 }
 
-pub fn is_open(instant: Instant) -> Bool {
+pub fn lacks_majority(instant: Instant) -> Bool {
   not instant.is_near_thing and instant.verdict() == :undecided
 }
 
 // Each source has the same weight, but a fix that's much more out of date than another has none.
-// Those that are in doubt only count if the vote has already taken their word.
+// Unreliable ones only count if the vote has already taken their word.
 fn error_from(sighting: Sighting?, fixes: [Fix], tolerance: Margin) -> Error? {
   (own, least) = (try sighting, try fixes.min_by(it => it.slack)?.slack)
   if least == widest_margin and own.standing != :outvoted { return none }
@@ -111,7 +111,7 @@ fn Total.add(edit self, point: Point) {
 fn Total.mean(self) -> Point { Point { north: @north / @count, east: @east / @count } }
 
 // A sensor's fix in each row. An old one is moved on toward its next, if that can be trusted. One
-// that was in doubt when it was taken only comes to agree by its slack, so it gets the widest.
+// that was unreliable when it was taken only comes to agree by its slack, so it gets the widest.
 fn up_to_date(instants: [Instant], sensor: Int) -> List<Fix?> {
   var fixes = instants.map(it => it.sightings[sensor]?.fix), next: Int? = none
   for row, instant in reverse instants {
@@ -120,10 +120,10 @@ fn up_to_date(instants: [Instant], sensor: Int) -> List<Fix?> {
       next = row
     } else if it.fix.slack == 0 {
       continue
-    } else if is_in_doubt(instants[it.taken], sensor) {
+    } else if is_unreliable(instants[it.taken], sensor) {
       fixes[row] = Fix { ..it.fix, slack: widest_margin }
     } else if next is some(later)
-        and not is_in_doubt(instants[later], sensor)
+        and not is_unreliable(instants[later], sensor)
         and not ends_steady_spell(instants, sensor, it.taken) {
       fixes[row] = moved_on(instants[it.taken], instant, instants[later], sensor) else it.fix
     }
@@ -132,8 +132,9 @@ fn up_to_date(instants: [Instant], sensor: Int) -> List<Fix?> {
   fixes
 }
 
-fn is_in_doubt(instant: Instant, sensor: Int) -> Bool {
-  instant.standing(sensor) == :outvoted or (is_open(instant) and instant.source_count() > 2)
+// The sensor is outvoted, or it's among three or more sources that have no majority.
+fn is_unreliable(instant: Instant, sensor: Int) -> Bool {
+  instant.standing(sensor) == :outvoted or (lacks_majority(instant) and instant.source_count() > 2)
 }
 
 // A short run of one reading that follows a long one may be a brief jump, and not a slow reading.

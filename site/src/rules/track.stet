@@ -154,7 +154,7 @@ fn Column.fix(self, rows: [Row], nth: Int, stated: Int, at: Int) -> Fix {
 
 // The turn that a reading may not have shown yet. There's none if it outlasts a turn, since then
 // the ship turns about this sensor, or it's frozen. But the ship may go on to turn about another
-// point, so the end of such a run keeps the benefit of the doubt, unless the next is like it.
+// point, so the end of such a run keeps its slack, unless the next is like it.
 fn Column.unseen_turn(self, rows: [Row], nth: Int, row: Int) -> Int {
   claim if @describes(rows) and @runs[nth].first <= row {
     may_be_unseen(result, rows, @runs[nth], row) or is_unlimited(rows, @sensor, @runs[nth], row)

@@ -1,5 +1,5 @@
 // What the page says about a vote or a finding.
-import ./findings { Doubt, Finding, doubt_at }
+import ./findings { Impasse, Finding, impasse_at }
 import ./lineup { Lineup }
 import ./log { Sensor }
 import ./replay { Instant }
@@ -57,8 +57,8 @@ pub table standing_word(standing: Standing) -> Str {
 // A heading and a sentence that say how one vote went.
 pub fn verdict(instant: Instant, lined: Lineup, tolerance: Margin) -> (Text, Text) {
   sources = instant.source_count()
-  if doubt_at(instant) is some(doubt) {
-    return ("Can't be decided", reason(doubt, instant.spread()))
+  if impasse_at(instant) is some(impasse) {
+    return ("Can't be decided", reason(impasse, instant.spread()))
   }
 
   match instant.verdict() {
@@ -93,9 +93,9 @@ fn agreement(instant: Instant, tolerance: Margin) -> Text {
   "No two sensors disagree by more than {distance(tolerance)}."
 }
 
-pub fn reason(doubt: Doubt, spread: Int) -> Text {
+pub fn reason(impasse: Impasse, spread: Int) -> Text {
   apart = distance(spread)
-  match doubt {
+  match impasse {
     :one_source => "Sensors on the only source are up to {apart} apart, and nothing independent can say which is right."
     :two_sources => "Only two independent sources remain, with readings up to {apart} apart. Either could be wrong, so neither is blamed."
     :no_majority => "Readings are up to {apart} apart, and no majority of the sources agrees on a position. Nobody is blamed."

@@ -15,8 +15,8 @@ path { vector-effect: non-scaling-stroke }
 
 .hull { fill: light-dark(#fff, #2a435f); stroke: light-dark(#52657b, #8aa7c7); stroke-width: 1.3 }
 .deck { fill: light-dark(#eef1f5, #21364e); stroke: light-dark(#bcc7d4, #476482) }
-.doubtful .hull { fill-opacity: 0.4; stroke: var(--undecided); stroke-dasharray: 5 3 }
-.doubtful .deck { display: none }
+.undecided .hull { fill-opacity: 0.4; stroke: var(--undecided); stroke-dasharray: 5 3 }
+.undecided .deck { display: none }
 
 .step { stroke: var(--ink); stroke-dasharray: 2 3 }
 .sensor-name { fill: var(--ink); paint-order: stroke; stroke: var(--well); stroke-width: 3px; stroke-linejoin: round; font-weight: 600 }

@@ -102,17 +102,17 @@ view Ships() {
   if viewport.instant.verdict() == :undecided {
     for source in every_source {
       position = viewport.instant.position_by(source) else continue
-      <Ship position={position} is_doubtful={true}/>
+      <Ship position={position} is_undecided={true}/>
     }
   } else {
-    <Ship position={@wide.center} is_doubtful={false}/>
+    <Ship position={@wide.center} is_undecided={false}/>
   }
 }
 
-view Ship(position: Point, is_doubtful: Bool) {
+view Ship(position: Point, is_undecided: Bool) {
   <g
     class="ship"
-    class.doubtful={is_doubtful}
+    class.undecided={is_undecided}
     transform="translate({@wide.corner(position)}) rotate({viewport.instant.heading})"
   >
     // The hull is drawn 200 long and 48 wide, with its bow at the top.

@@ -1,18 +1,20 @@
-// While only two sources can be compared, a change between them may be either's. If the other
-// sensor was right before and afterward, any change of its own was undone again. So the changes are
-// all taken for this sensor's if they lead straight to where it's then found, and otherwise none
-// is.
+// Decides whether the changes in a sensor's error are its own, where the vote can't confirm that.
+//
+// While only two sources can be compared, or more have no majority, a change between them may be
+// any one's. If the others were right before and afterward, any change of theirs was undone again.
+// So the changes are all attributed to this sensor if they lead straight to where it's then found,
+// and otherwise none is.
 import ./due { median }
 import ./geometry { Point }
 import ./replay { Instant }
-import ./trace { Trace, is_open, measured_at }
+import ./trace { Trace, lacks_majority, measured_at }
 import ./vote { Margin }
 
 // In fewer errors than this, the changes themselves would pass for scatter.
 const fewest_for_scatter = 20
 
 // The trace, with no error in rows whose changes can't be put down to its sensor.
-pub fn without_doubt(instants: [Instant], take trace: Trace, tolerance: Margin) -> Trace {
+pub fn attributed(instants: [Instant], take trace: Trace, tolerance: Margin) -> Trace {
   claim result.sensor == old trace.sensor
 
   var path: List<Point> = [Point {}], first = 0
@@ -24,7 +26,7 @@ pub fn without_doubt(instants: [Instant], take trace: Trace, tolerance: Margin) 
       for at in first..row {
         if is_confirmed(instants[at]) { continue }
         trace.errors[at] = none
-        trace.doubted.push(at)
+        trace.unattributed.push(at)
       }
     }
 
@@ -36,7 +38,9 @@ pub fn without_doubt(instants: [Instant], take trace: Trace, tolerance: Margin) 
 }
 
 // Three sources with no majority are no better than two.
-fn is_confirmed(instant: Instant) -> Bool { not is_open(instant) and instant.source_count() >= 3 }
+fn is_confirmed(instant: Instant) -> Bool {
+  not lacks_majority(instant) and instant.source_count() >= 3
+}
 
 // About the most that noise alone puts between two errors. It goes by how much each step differs
 // from the one before, which a drift adds nothing to.
