@@ -1,6 +1,5 @@
 // Which way the position plot looks. A fault that's all north shows nothing on East.
 import ../rules/findings { Finding }
-import ../rules/geometry { Point }
 import ../rules/replay { Instant }
 
 pub table Direction | label: Str {
@@ -20,15 +19,9 @@ pub fn best_for_log(found: [Finding], instants: [Instant]) -> Direction {
 pub fn best_for(finding: Finding, instants: [Instant]) -> Direction? {
   apart = match finding.event {
     :fault(fault) => if fault.pattern is :jumped(step) { step } else { fault.worst }
-    :undecided(..) => widest_step(instants[finding.telling_row()])
+    :undecided(..) => instants[finding.telling_row()].widest_step() else panic("a dispute takes two sensors")
     else => return none
   }
 
   if apart.north.abs() > apart.east.abs() { Direction.north } else { Direction.east }
-}
-
-fn widest_step(instant: Instant) -> Point {
-  fixes = instant.fixes()
-  fixes.flat_map(a => fixes.map(b => a.position.minus(b.position))).max_by(step => step.length())
-    else panic("a dispute takes two sensors")
 }

@@ -4,8 +4,8 @@
 // any one's. If the others were right before and afterward, any change of theirs was undone again.
 // So the changes are all attributed to this sensor if they lead straight to where it's then found,
 // and otherwise none is.
-import ./due { median }
 import ./geometry { Point }
+import ./median { lower_median }
 import ./replay { Instant }
 import ./trace { Trace, lacks_majority, measured_at }
 import ./vote { Margin }
@@ -47,7 +47,9 @@ fn is_confirmed(instant: Instant) -> Bool {
 fn widest_scatter(path: [Point]) -> Int {
   if path.size < fewest_for_scatter { return 0 }
   steps = List.filled_by(path.size - 1, i => path[i + 1].minus(path[i]))
-  3 * (median(List.filled_by(steps.size - 1, i => steps[i + 1].minus(steps[i]).length())) else 0)
+  3
+    * (lower_median(List.filled_by(steps.size - 1, i => steps[i + 1].minus(steps[i]).length()))
+      else 0)
 }
 
 // Whether no error is over this far back or aside from the first, or from the farthest so far.

@@ -1,9 +1,14 @@
 // Says in which rows a sensor has a vote, when its column has blanks between its readings.
 import ./geometry { Point }
-import ./log { Row, second }
+import ./log { Row, second, waits_between }
+import ./median { is_lower_median, lower_median }
 
 // No reading stands over blanks for longer than this.
 pub const longest_hold = 10 * second
+
+// A healthy sensor that reads that seldom may also miss a reading. It never goes longer without
+// one.
+pub const longest_pause = 2 * longest_hold
 
 // For each row, the row whose reading stands for it. A reading stands over blanks until the next is
 // due, or until it comes if that's only a little late.
@@ -60,10 +65,10 @@ fn habit_of(rows: [Row], filled: [Int]) -> Habit? {
 
   waits = waits_between(filled.map(at => rows[at].time))
   prove waits == waits_of(rows, filled)
-  usual = try median(waits)
+  usual = try lower_median(waits)
   prove usual == usual_wait(rows, filled) by {
     prove every wait in waits {
-      if is_median(waits, wait) { wait == usual }
+      if is_lower_median(waits, wait) { wait == usual }
     }
   }
 
@@ -81,17 +86,6 @@ fn Habit.lets_stand(self, age: Int, wait: Int?) -> Bool {
   is_next_in_time = wait is some(it) and it <= min(longest_hold, @usual_wait * 3 / 2)
   is_due = not @skips_rows or age >= @usual_wait
   age <= longest_hold and (is_next_in_time or not is_due)
-}
-
-pub fn waits_between(times: [Int]) -> List<Int> {
-  List.filled_by(max(0, times.size - 1), i => times[i + 1] - times[i])
-}
-
-pub fn median(waits: [Int]) -> Int? {
-  claim (result is none) == waits.is_empty()
-  claim if result is some(middle) { waits.has(middle) and is_median(waits, middle) }
-
-  waits.sorted().get((waits.size - 1) / 2)
 }
 
 // The rest of this file is the rule as README.md gives it, for the claims above.
@@ -118,12 +112,7 @@ spec fn stands(rows: [Row], filled: [Int], i: Int, at: Int) -> Bool {
 
 spec fn usual_wait(rows: [Row], filled: [Int]) -> Int {
   waits = waits_of(rows, filled)
-  waits.first_where(wait => is_median(waits, wait)) else 0
-}
-
-// Of two in the middle, it's the lesser.
-pub spec fn is_median(waits: [Int], middle: Int) -> Bool {
-  2 * waits.count(wait => wait < middle) < waits.size <= 2 * waits.count(wait => wait <= middle)
+  waits.first_where(wait => is_lower_median(waits, wait)) else 0
 }
 
 spec fn skips_rows(rows: [Row], filled: [Int]) -> Bool {

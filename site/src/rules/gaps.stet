@@ -1,6 +1,6 @@
 // Finds the gaps in a log: the times when rows were due, and none came.
-import ./due { is_median, median, waits_between }
-import ./log { Row, second }
+import ./log { Row, second, waits_between }
+import ./median { is_lower_median, lower_median }
 
 // A wait is a gap if it's longer than this, and over this many times the longer wait beside it.
 const longest_plain_wait = 10 * second
@@ -37,7 +37,7 @@ pub fn after_missing_rows(rows: [Row]) -> List<Bool> {
   claim every at, it in result { not it or is_after_missing_rows(rows, at) }
 
   waits = waits_between(rows.map(row => row.time))
-  usual = median(waits) else 0
+  usual = lower_median(waits) else 0
   List.filled_by(rows.size, at => {
     wait = wait_before(rows, at) else return false
     2 * wait > 3 * usual or gap_before(rows, at) != 0
@@ -49,8 +49,9 @@ pub fn after_missing_rows(rows: [Row]) -> List<Bool> {
 pub spec fn is_after_missing_rows(rows: [Row], at: Int) -> Bool {
   waits = range_list(1, rows.size).map(row => waited(rows, row))
   1 <= at < rows.size
-    and (gap_length(rows, at) != 0
-      or any usual in waits { is_median(waits, usual) and 2 * waited(rows, at) > 3 * usual })
+    and (gap_length(rows, at) != 0 or any usual in waits {
+      is_lower_median(waits, usual) and 2 * waited(rows, at) > 3 * usual
+    })
 }
 
 // The length of the gap that ends at this row, or 0. Rows can be missing without making one.

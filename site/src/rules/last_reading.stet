@@ -1,12 +1,9 @@
 // A sensor's last reading has no next one to bear out that the ship has moved on. So in the blank
 // rows after it, its slack for travel goes by two other sources.
-import ./due { is_latest, longest_hold, reads }
-import ./log { Row, is_in_order, second }
+import ./due { is_latest, longest_hold, longest_pause, reads }
+import ./log { Row, is_in_order }
 import ./track { Placed }
 import ./vote { Fix, Margin, agree, widest_margin }
-
-// A reading that comes later than this, after a silence or a gap, can't speak for the one before.
-const longest_pause = 20 * second
 
 // A sensor that agreed with the reading when it was taken, and has since `gone` this much farther
 // from it.
@@ -38,7 +35,8 @@ pub fn voting_with(
   Placed { ..placed, fix: Fix { ..placed.fix, slack } }
 }
 
-// The row of the sensor's latest reading, if no other follows it in time.
+// The row of the sensor's latest reading, if no other follows it in time. One that comes after a
+// silence or a gap can't speak for the one before.
 fn last_reading(rows: [Row], sensor: Int, at: Int) -> Int? {
   claim result is none or is_past_last(rows, sensor, at)
 

@@ -63,6 +63,10 @@ pub fn Log.minute_rows(self) -> List<Int> {
   List.filled_by(@rows.size, at => at).filter(at => start <= @rows[at].time < start + trusted_time)
 }
 
+pub fn waits_between(times: [Int]) -> List<Int> {
+  List.filled_by(max(0, times.size - 1), i => times[i + 1] - times[i])
+}
+
 // The claims about slack take the order for granted, and a row that's too short would panic.
 pub spec fn is_well_formed(log: Log) -> Bool {
   is_in_order(log.rows) and every row in log.rows { row.readings.size == log.sensors.size }

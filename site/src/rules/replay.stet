@@ -3,6 +3,7 @@ import ./gaps { gap_length, unseen_times }
 import ./geometry { Point, mean }
 import ./last_reading { is_past_last, voting_with }
 import ./log { Log, Row, Sensor }
+import ./median { lower_median }
 import ./track { Placed, is_tracked, track }
 import ./vote { Fix, Margin, Source, Standing, every_source }
 
@@ -138,8 +139,7 @@ fn distance_to_majority(fixes: [Fix], fix: Fix) -> Int? {
     farthest[other.source] = max(distance, farthest[other.source] else 0)
   }
 
-  distances = farthest.filter_map(it => it).sorted()
-  if distances.is_empty() { none } else { distances[(distances.size - 1) / 2] }
+  lower_median(farthest.filter_map(it => it))
 }
 
 // How long the log was watching, from an earlier instant to this one.
@@ -170,11 +170,14 @@ pub fn Instant.verdict(self) -> Verdict {
   if @has(:agreed) { :agreed } else { :unchecked }
 }
 
-// The distance between the two sensors that are farthest apart.
-pub fn Instant.spread(self) -> Int {
+// The step between the two sensors that are farthest apart, or none if all are silent.
+pub fn Instant.widest_step(self) -> Point? {
   fixes = @fixes()
-  fixes.flat_map(a => fixes.map(b => a.position.minus(b.position).length())).max() else 0
+  fixes.flat_map(a => fixes.map(b => a.position.minus(b.position))).max_by(step => step.length())
 }
+
+// How far apart those two are.
+pub fn Instant.spread(self) -> Int { @widest_step()?.length() else 0 }
 
 // Whether two sensors are more than the tolerance apart, and yet the vote has no quarrel with any.
 pub fn Instant.rests_on_slack(self, tolerance: Margin) -> Bool {

@@ -2,10 +2,11 @@
 //
 // A slow sensor's column may repeat an old reading until there's a new one. But so does that of a
 // sensor that has frozen, or is really where it was. Only the length of the run tells them apart.
-import ./due { longest_hold, median, reading_at, reads }
+import ./due { longest_hold, reading_at, reads }
 import ./gaps { after_missing_rows, is_after_missing_rows }
 import ./geometry { Point }
 import ./log { Row }
+import ./median { lower_median }
 
 // The rows from `first` to `last` have this reading or a blank, and those two have the reading.
 pub data Run { reading: Point, first: Int, last: Int }
@@ -81,7 +82,7 @@ pub fn usual_pace(rows: [Row], all: [Run], is_untimed: [Bool]) -> Int {
     if not is_untimed[before] { waits.push(rows[after].time - rows[before].time) }
   }
 
-  min(longest_hold, median(waits) else longest_hold)
+  min(longest_hold, lower_median(waits) else longest_hold)
 }
 
 // A sensor may miss one reading, so what it repeats may be up to this old.

@@ -3,13 +3,12 @@
 // An old reading is behind a ship that turns or travels, and a shift that took in that lag would
 // make the sensor look wrong for the rest of the log. So two sensors are compared as of the same
 // instant.
-import ./geometry { Point, metres, turn_between }
+import ./course { Course, part_of }
+import ./geometry { Point }
 import ./log { Log, Row }
+import ./median { midway_median }
 import ./track { Placed }
 import ./vote { Fix, every_source }
-
-// This is in metres from the reference point.
-const farthest_pivot = 100.0
 
 // The step from the sensor to an anchor. `slack` is how far out of date that may be, and `age` is
 // the time between the two readings.
@@ -26,18 +25,16 @@ pub fn shift_for(
   all = rows.filter_map(at => from_anchors(log, tracks, sensor, anchors, at))
   if all.is_empty() { return none }
   steps = freshest(all).map(it => it.step)
-  Point { north: median(steps.map(it => it.north)), east: median(steps.map(it => it.east)) }
+  Point {
+    north: midway_median(steps.map(it => it.north)),
+    east: midway_median(steps.map(it => it.east)),
+  }
 }
 
 // These are the freshest quarter, and any as fresh. The tenth that may be wild can't sway so many.
 fn freshest(all: [Difference]) -> List<Difference> {
   limit = all.map(it => (it.slack, it.age)).sorted()[(all.size - 1) / 4]
   all.filter(it => (it.slack, it.age) <= limit)
-}
-
-fn median(numbers: [Int]) -> Int {
-  in_order = numbers.sorted()
-  (in_order[(numbers.size - 1) / 2] + in_order[numbers.size / 2]).floor_div(2)
 }
 
 // Anchors that share a source weigh as one.
@@ -107,30 +104,4 @@ fn fix_at(rows: [Row], track: [Placed?], at: Int) -> Fix? {
   Fix { ..before, position: before.position.plus(step), slack: max(before.slack, next.fix.slack) }
 }
 
-// The ship's heading at some time.
-pub data Course { time: Int, heading: F64 }
-
 fn course(row: Row) -> Course { Course { time: row.time, heading: row.heading } }
-
-// How much of a step from the row `first` to `last` is made by the row `at`. If a turn on the spot
-// can explain the step, it follows that circle. Any other is taken to be steady travel.
-pub fn part_of(step: Point, first: Course, at: Course, last: Course) -> Point {
-  (so_far, whole) =
-    (turn_between(first.heading, at.heading), turn_between(first.heading, last.heading))
-  length = metres(step.length())
-
-  // Where the bow swings out and nearly back, the step is too short to show the circle through
-  // noise.
-  is_shown = chord(so_far).abs() <= 2.0 * chord(whole).abs()
-  if is_shown and length < farthest_pivot * chord(whole).abs() {
-    return Point.toward(
-      step.bearing() + (so_far - whole) / 2.0,
-      length * chord(so_far) / chord(whole),
-    )
-  }
-
-  Point.toward(step.bearing(), length * F64(at.time - first.time) / F64(last.time - first.time))
-}
-
-// How far a turn moves a point that's a metre from the pivot.
-fn chord(turn: F64) -> F64 { 2.0 * (turn / 2.0).to_radians().sin() }

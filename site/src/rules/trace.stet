@@ -3,11 +3,10 @@
 //
 // A slow sensor's reading falls behind a ship that moves, and catches up with the next one. Errors
 // that were measured from it would do the same, so it's first brought up to date.
-import ./due { longest_hold }
+import ./course { Course, part_of }
+import ./due { longest_hold, longest_pause }
 import ./geometry { Point, metres }
 import ./replay { Instant, Sighting }
-import ./runs { longest_lag }
-import ./shift { Course, part_of }
 import ./vote { Fix, Margin, agree, most_sensors, widest_margin }
 
 // `offset` is the step to the sensor's position from where the sources that are independent of it
@@ -145,7 +144,7 @@ fn ends_steady_spell(instants: [Instant], sensor: Int, row: Int) -> Bool {
 
 // The fix of the instant `at`, between two readings. It moves no farther than its slack allows.
 fn moved_on(first: Instant, at: Instant, last: Instant, sensor: Int) -> Fix? {
-  if last.time - first.time > longest_lag(longest_hold) { return none }
+  if last.time - first.time > longest_pause { return none }
   (before, now, after) = (
     try first.sightings[sensor]?.fix,
     try at.sightings[sensor]?.fix,

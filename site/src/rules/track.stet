@@ -4,7 +4,7 @@
 // new heading would make that sensor look wrong in every turn. So a reading keeps the heading that
 // it was taken at, and is given slack for how far the ship may have moved since. Slack can also
 // hide a fault, so a reading gets none where the log shows that it isn't out of date.
-import ./due { has_vote, is_latest, longest_hold, reads, stated_rows }
+import ./due { has_vote, is_latest, longest_hold, longest_pause, reads, stated_rows }
 import ./geometry { Mount, Point, metre, radian, turn_size }
 import ./log { Log, Row, is_in_order, second }
 import ./runs { Run, are_runs, untimed_rows, longest_lag, may_be_untimed, runs, usual_pace }
@@ -231,9 +231,9 @@ fn missed_turn(rows: [Row], is_untimed: [Bool], row: Int) -> Int {
   min(max(turn(rows[before], rows[row]), sides.max() else 0), half_turn)
 }
 
-// No healthy sensor's reading is older than its longest lag, however many rows are missing.
+// No healthy sensor's reading is older than the longest pause, however many rows are missing.
 fn missed_time(rows: [Row], row: Int) -> Int {
-  min(rows[row].time - rows[row - 1].time, longest_lag(longest_hold))
+  min(rows[row].time - rows[row - 1].time, longest_pause)
 }
 
 // This goes by the lesser of the last two speeds, so that a jump isn't taken for the ship's travel.

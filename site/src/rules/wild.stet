@@ -1,7 +1,8 @@
 // Finds a sensor's wild fixes, and what its log would show without them. A wild fix is a lone
 // reading whose error is over the tolerance from those on each side, which agree.
-import ./due { longest_hold, median }
+import ./due { longest_pause }
 import ./geometry { Point, mean }
+import ./median { lower_median }
 import ./replay { Instant }
 import ./runs { longest_lag }
 import ./stretches { Stretch }
@@ -62,7 +63,7 @@ fn usual_repeat(instants: [Instant], sensor: Int) -> Int {
     lengths[lengths.size - 1] = instant.time - instants[first].time
   }
 
-  if lengths.size <= fewest_changes { 0 } else { median(lengths) else 0 }
+  if lengths.size <= fewest_changes { 0 } else { lower_median(lengths) else 0 }
 }
 
 // A frozen reading's error follows the ship. So if it comes back, its latest is the one that
@@ -96,7 +97,7 @@ fn are_lone(
   between.all(it => {
     (first, last) = (instants[it.rows.first], instants[it.rows.last])
     is_unchanged = it.value == before.value or it.value == after.value
-    first.time - instants[between[0].rows.first].time <= longest_lag(longest_hold)
+    first.time - instants[between[0].rows.first].time <= longest_pause
       and (last.sightings[sensor]?.stated == it.rows.first
         or last.time - first.time <= longest_lag(habit))
       and not (is_unchanged and first.standing(sensor) == :outvoted)
