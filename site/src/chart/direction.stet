@@ -19,7 +19,8 @@ pub fn best_for_log(found: [Finding], instants: [Instant]) -> Direction {
 pub fn best_for(finding: Finding, instants: [Instant]) -> Direction? {
   apart = match finding.event {
     :fault(fault) => if fault.pattern is :jumped(step) { step } else { fault.worst }
-    :undecided(..) => instants[finding.telling_row()].widest_step() else panic("a dispute takes two sensors")
+    :undecided(..) =>
+      instants[finding.telling_row()].widest_step() else panic("a dispute takes two sensors")
     else => return none
   }
 

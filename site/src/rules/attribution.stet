@@ -7,7 +7,7 @@
 import ./geometry { Point }
 import ./median { lower_median }
 import ./replay { Instant }
-import ./trace { Trace, lacks_majority, measured_at }
+import ./trace { Trace, lacks_majority, measured_row }
 import ./vote { Margin }
 
 // In fewer errors than this, the changes themselves would pass for scatter.
@@ -19,7 +19,7 @@ pub fn attributed(instants: [Instant], take trace: Trace, tolerance: Margin) -> 
 
   var path: List<Point> = [Point {}], first = 0
   for row, instant in instants {
-    if measured_at(instants, trace.sensor, row) != row { continue }
+    if measured_row(instants, trace.sensor, row) != row { continue }
     path.push(trace.offset(row) else continue)
     if not is_confirmed(instant) { continue }
     if path.size > 2 and not is_straight(path, max(tolerance, widest_scatter(path))) {

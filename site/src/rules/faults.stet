@@ -6,7 +6,7 @@ import ./log { second }
 import ./recovery { recoveries, recovery_time, settling_time }
 import ./replay { Instant }
 import ./stretches { Mark, Stretch, stretches }
-import ./trace { Error, Present, Trace, measured_at, trace_of }
+import ./trace { Error, Present, Trace, measured_row, trace_of }
 import ./attribution { attributed }
 import ./due { longest_hold }
 import ./vote { Margin }
@@ -265,8 +265,7 @@ fn marks(instants: [Instant], sensor: Int, tolerance: Margin) -> List<Mark> {
     has_settled = instant.time - last_outvoted > settling_time
     near = (if has_settled { worst } else { tolerance }) - tolerance / 2
     if instant.standing(sensor) == :outvoted {
-      (worst, last_outvoted) =
-        (max(worst, instant.sightings[sensor]?.distance else 0), instant.time)
+      (worst, last_outvoted) = (max(worst, instant.distance(sensor) else 0), instant.time)
       found.push(:yes)
     } else if is_back(instants, instant, sensor, near, last_outvoted) {
       worst = tolerance
@@ -289,7 +288,7 @@ fn is_back(
   last_outvoted: Int,
 ) -> Bool {
   sighting = instant.sightings[sensor] else return false
-  taken = instants[sighting.first_row].time
+  taken = instants[sighting.placed.first_row].time
   is_fresh = taken > last_outvoted and instant.time - taken <= longest_hold
   is_fresh and sighting.standing == :agreed and (sighting.distance else 0) <= near
 }
@@ -343,26 +342,26 @@ fn jump_into(instants: [Instant], trace: Trace, row: Int, tolerance: Margin) -> 
 
 // How far the sensor's error moved with a new reading in this row, and the slack in that.
 fn step_into(instants: [Instant], trace: Trace, row: Int) -> (Point, Int)? {
-  if row == 0 or instants[row].sightings[trace.sensor]?.first_row != row { return none }
-  before = try trace.errors[try measured_at(instants, trace.sensor, row - 1)]
+  if row == 0 or instants[row].sightings[trace.sensor]?.placed.first_row != row { return none }
+  before = try trace.errors[try measured_row(instants, trace.sensor, row - 1)]
   after = try trace.errors[row]
   some((after.offset.minus(before.offset), before.slack + after.slack))
 }
 
 fn reading_offset(instants: [Instant], trace: Trace, row: Int) -> Point? {
-  trace.offset(try measured_at(instants, trace.sensor, row))
+  trace.offset(try measured_row(instants, trace.sensor, row))
 }
 
 // The rows in which the readings before and after this row's were new, if that's close to it.
 fn previous_reading(instants: [Instant], sensor: Int, row: Int) -> Int? {
-  other = try instants.get(row - 1)?.sightings[sensor]?.first_row
+  other = try instants.get(row - 1)?.placed(sensor)?.first_row
   if are_close(instants, other, row) { other } else { none }
 }
 
 fn next_reading(instants: [Instant], sensor: Int, row: Int) -> Int? {
   for other in row + 1..instants.size {
     if not are_close(instants, row, other) { break }
-    if instants[other].sightings[sensor]?.first_row == other { return other }
+    if instants[other].placed(sensor)?.first_row == other { return other }
   }
 
   none
@@ -497,11 +496,11 @@ fn until_back(instants: [Instant], trace: Trace, fault: Fault, tolerance: Margin
 
 // The rows in which a sensor gave the same reading as it did at `row`.
 pub fn unchanged_run(instants: [Instant], sensor: Int, row: Int) -> Stretch? {
-  first = try instants[row].sightings[sensor]?.first_row
+  first = try instants[row].placed(sensor)?.first_row
   var last = row
   for later in row + 1..instants.size {
-    sighting = instants[later].sightings[sensor] else continue
-    if sighting.first_row != first { break }
+    placed = instants[later].placed(sensor) else continue
+    if placed.first_row != first { break }
     last = later
   }
 
@@ -515,13 +514,13 @@ fn freeze(instants: [Instant], trace: Trace, caught: Int, tolerance: Margin) -> 
   sensor = trace.sensor
   run = try unchanged_run(instants, sensor, caught)
   start = instants[run.first]
-  if run.first == caught or (start.sightings[sensor]?.distance else 0) > tolerance { return none }
+  if run.first == caught or (start.distance(sensor) else 0) > tolerance { return none }
 
   // In unattributed rows, it may only have jumped to where the other sensor had gone.
-  was_apart = (instants.get(run.first - 1)?.sightings[sensor]?.distance else 0) > tolerance
+  was_apart = (instants.get(run.first - 1)?.distance(sensor) else 0) > tolerance
   if was_apart and trace.unattributed.has(run.first) { return none }
   if not is_seen_to_move(instants, trace, run, tolerance / 3) { return none }
-  earlier = instants.get(run.first - 1)?.sightings[sensor]?.first_row else run.first
+  earlier = instants.get(run.first - 1)?.placed(sensor)?.first_row else run.first
   usual_wait = start.time - instants[earlier].time
   if instants[run.last].seen_since(start) > min(longest_hold, 2 * usual_wait) { run } else { none }
 }

@@ -340,7 +340,7 @@ fn movement(instants: [Instant], sensor: Int, source: Source, play: Point) -> In
   claim if instants.is_empty() { result == 0 }
 
   steps = instants.filter_map(instant => {
-    own = try instant.sightings[sensor]
+    own = try instant.placed(sensor)
     if own.fix.source == source { return none }
     slack = instant.fixes().filter(fix => fix.source == source).map(fix => fix.slack).max()
     some(((try instant.position_by(source)).minus(own.fix.position), own.fix.slack + try slack))

@@ -2,7 +2,7 @@
 // rows after it, its slack for travel goes by two other sources.
 import ./due { is_latest, longest_hold, longest_pause, reads }
 import ./log { Row, is_in_order }
-import ./track { Placed }
+import ./placed { Placed }
 import ./vote { Fix, Margin, agree, widest_margin }
 
 // A sensor that agreed with the reading when it was taken, and has since `gone` this much farther

@@ -79,5 +79,5 @@ test "even while it has slack for the ship's travel" {
 test "it has none for travel that the others don't both show" {
   (gps, wire) = each((0.0, 1.0), (-1.0, 1.0))
   instants = replay(ending(0.0, (i, age) => F64(age) * if i == 0 { gps } else { wire }), tolerance)
-  expect instants[50..].all(it => it.sightings[1] is some(sonar) and sonar.fix.slack < 10)
+  expect instants[50..].all(it => it.sightings[1] is some(sonar) and sonar.placed.fix.slack < 10)
 }

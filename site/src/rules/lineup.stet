@@ -4,9 +4,10 @@ import ./earth { Coordinates }
 import ./geometry { Point }
 import ./last_reading { voting_with }
 import ./log { Log, Row, Sensor, has_own_origin, is_well_formed }
+import ./placed { Placed }
 import ./rounding { Precision, precision }
 import ./shift { shift_for }
-import ./track { Placed, track }
+import ./track { track }
 import ./vote { Fix, Margin, agree }
 
 // `beside` is the number of the minute's rows in which the sensor votes beside an anchor.

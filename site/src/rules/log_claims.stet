@@ -150,16 +150,23 @@ pub proof fn a_turn_hides_no_fault(
       and instant.sightings[a] is some(first)
       and instant.sightings[b] is some(second) {
     prove every i, sighting in instant.sightings {
-      if sighting is some(other) and other.fix.source != it.fix.source {
-        agree(other.fix, first.fix, tolerance) and not agree(other.fix, it.fix, tolerance)
+      if sighting is some(other) and other.placed.fix.source != it.placed.fix.source {
+        agree(other.placed.fix, first.placed.fix, tolerance)
+          and not agree(other.placed.fix, it.placed.fix, tolerance)
       }
     } by {
       if sighting is some(other) {
-        exact_fixes_agree(log, row, i, a, other.fix, first.fix, tolerance)
+        exact_fixes_agree(log, row, i, a, other.placed.fix, first.placed.fix, tolerance)
       }
     }
 
-    a_stray_is_outvoted(instant.fixes(), it.fix, first.fix, second.fix, tolerance)
+    a_stray_is_outvoted(
+      instant.fixes(),
+      it.placed.fix,
+      first.placed.fix,
+      second.placed.fix,
+      tolerance,
+    )
   }
 
   prove instant.standing(stray) == :outvoted
@@ -283,7 +290,7 @@ spec fn has_report(lined: Lineup, tolerance: Margin) -> Bool {
 spec fn disagree(instant: Instant, a: Int, b: Int, tolerance: Margin) -> Bool {
   instant.sightings.get(a) is some(some(first))
     and instant.sightings.get(b) is some(some(second))
-    and not agree(first.fix, second.fix, tolerance)
+    and not agree(first.placed.fix, second.placed.fix, tolerance)
 }
 
 spec fn is_witnessed(instant: Instant, sensors: [Sensor], suspect: Int, tolerance: Margin) -> Bool {
@@ -306,11 +313,11 @@ spec fn only_reporting(instant: Instant, sensors: [Sensor], a: Source, b: Source
 
 proof fn fixes_are_sightings(instant: Instant) {
   claim every sighting in instant.sightings {
-    if sighting is some(it) { instant.fixes().has(it.fix) }
+    if sighting is some(it) { instant.fixes().has(it.placed.fix) }
   }
 
   claim every fix in instant.fixes() {
-    any sighting in instant.sightings { sighting?.fix == fix }
+    any sighting in instant.sightings { sighting?.placed.fix == fix }
   }
 }
 
@@ -321,7 +328,7 @@ proof fn blame_is_witnessed(instant: Instant, sensors: [Sensor], sensor: Int, to
 
   fixes_are_sightings(instant)
   if instant.sightings[sensor] is some(it) {
-    blame_needs_two_witnesses(instant.fixes(), it.fix, tolerance)
+    blame_needs_two_witnesses(instant.fixes(), it.placed.fix, tolerance)
   }
 }
 
@@ -356,7 +363,7 @@ proof fn two_sources_impasse(
   two_sources_remain(instant, sensors, tolerance, sensors[a].source, sensors[b].source)
   two_sources_count(instant.fixes(), sensors[a].source, sensors[b].source)
   if instant.sightings[a] is some(first) and instant.sightings[b] is some(second) {
-    two_sources_leave_it_open(instant.fixes(), first.fix, second.fix, tolerance)
+    two_sources_leave_it_open(instant.fixes(), first.placed.fix, second.placed.fix, tolerance)
   }
 }
 
@@ -372,14 +379,14 @@ proof fn new_readings_are_exact(log: Log, tolerance: Margin, row: Int) {
   spec instant = replay(log, tolerance)[row]
   claim every sensor, sighting in instant.sightings {
     (sighting is not none) == has_vote(log.rows, sensor, row)
-      and if sighting is some(it) { is_exactly(it.fix, log, row, sensor) }
+      and if sighting is some(it) { is_exactly(it.placed.fix, log, row, sensor) }
   }
 
   prove every sensor, sighting in instant.sightings {
     (sighting is not none) == has_vote(log.rows, sensor, row)
-      and if sighting is some(it) { is_exactly(it.fix, log, row, sensor) }
+      and if sighting is some(it) { is_exactly(it.placed.fix, log, row, sensor) }
   } by {
-    if sighting is some(it) { a_new_reading_has_no_slack(it.fix, log, sensor, row) }
+    if sighting is some(it) { a_new_reading_has_no_slack(it.placed.fix, log, sensor, row) }
   }
 }
 

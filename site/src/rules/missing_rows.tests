@@ -92,8 +92,8 @@ test "a changed reading gets slack for the turn in the missing rows, and no othe
   (pace, repeats, expected) = each((8, true, arc(50 + 30, 8)), (1, true, 0), (3, false, 0))
   instants = replay(without_rows(slowed(turning(0.0), 2, pace, repeats), 104, 110), tolerance)
   for row, instant in instants {
-    if row == 0 or instant.sightings[2]?.first_row != row { continue }
-    expect instant.sightings[2]?.fix.slack == if instant.time == 111_000 { expected } else { 0 }
+    if row == 0 or instant.placed(2)?.first_row != row { continue }
+    expect instant.placed(2)?.fix.slack == if instant.time == 111_000 { expected } else { 0 }
   }
 }
 

@@ -23,7 +23,7 @@ pub fn recoveries(instants: [Instant], sensor: Int, tolerance: Margin) -> List<B
     it = instant.sightings[sensor] else continue
     off = it.distance else continue
     if it.standing == :outvoted { (worst, last_outvoted) = (max(worst, off), row) }
-    is_good = it.standing == :agreed and it.first_row > last_outvoted
+    is_good = it.standing == :agreed and it.placed.first_row > last_outvoted
     step = time_held(instants, last_checked, row)
     among = held_for(is_good and off <= tolerance - tolerance / 2, among, step)
     back = held_for(is_good and off <= worst - tolerance / 2, back, step)

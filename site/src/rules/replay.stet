@@ -4,21 +4,13 @@ import ./geometry { Point, mean }
 import ./last_reading { is_past_last, voting_with }
 import ./log { Log, Row, Sensor }
 import ./median { lower_median }
-import ./track { Placed, is_tracked, track }
+import ./placed { Placed }
+import ./track { is_tracked, track }
 import ./vote { Fix, Margin, Source, Standing, every_source }
 
-// One sensor at one instant. The fields up to `fix` are those of a `Placed`. `distance` is how far
-// it is from a majority, if another source is there.
-pub data Sighting {
-  reading: Point,
-  first_row: Int,
-  has_changed: Bool,
-  stated: Int,
-  taken: Int,
-  fix: Fix,
-  standing: Standing,
-  distance: Int?,
-}
+// One sensor at one instant, with what the vote made of it. `distance` is how far it is from a
+// majority, if another source is there.
+pub data Sighting { placed: Placed, standing: Standing, distance: Int? }
 
 pub type Verdict = agreed | outvoted | undecided | unchecked
 
@@ -42,7 +34,9 @@ pub fn replay(log: Log, tolerance: Margin) -> List<Instant> {
   }
 
   claim every at, instant in result {
-    every sensor, sighting in instant.sightings { is_from_log(sighting?.fix, log, sensor, at) }
+    every sensor, sighting in instant.sightings {
+      is_from_log(sighting?.placed.fix, log, sensor, at)
+    }
   }
 
   claim every at in 1..result.size {
@@ -84,7 +78,7 @@ pub spec fn is_from_log(fix: Fix?, log: Log, sensor: Int, at: Int) -> Bool {
 // There's a place for each sensor, and its fix counts for the source that the log gives it.
 pub spec fn has_sources_of(instant: Instant, sensors: [Sensor]) -> Bool {
   instant.sightings.size == sensors.size and every i, sighting in instant.sightings {
-    if sighting is some(it) { it.fix.source == sensors[i].source }
+    if sighting is some(it) { it.placed.fix.source == sensors[i].source }
   }
 }
 
@@ -92,29 +86,24 @@ pub spec fn has_sources_of(instant: Instant, sensors: [Sensor]) -> Bool {
 pub spec fn is_judged(instant: Instant, tolerance: Margin) -> Bool {
   every sighting in instant.sightings {
     if sighting is some(it) {
-      it.standing == vote.standing(instant.fixes(), it.fix, tolerance)
+      it.standing == vote.standing(instant.fixes(), it.placed.fix, tolerance)
     }
   }
 }
 
 fn judge(row: Row, unseen: Int, placed: [Placed?], tolerance: Margin) -> Instant {
   claim result.time == row.time and result.unseen == unseen and result.sightings.size == placed.size
-  claim every sensor, sighting in result.sightings { sighting?.fix == placed[sensor]?.fix }
+  claim every sensor, sighting in result.sightings { sighting?.placed.fix == placed[sensor]?.fix }
   claim is_judged(result, tolerance)
 
   fixes = placed.filter_map(each => each?.fix)
   sightings = placed.map(each => each.map(it => Sighting {
-    reading: it.reading,
-    first_row: it.first_row,
-    has_changed: it.has_changed,
-    stated: it.stated,
-    taken: it.taken,
-    fix: it.fix,
+    placed: it,
     standing: vote.standing(fixes, it.fix, tolerance),
     distance: distance_to_majority(fixes, it.fix),
   }))
 
-  prove sightings.filter_map(each => each?.fix) == fixes by { same_fixes(sightings, placed) }
+  prove sightings.filter_map(each => each?.placed.fix) == fixes by { same_fixes(sightings, placed) }
   is_near_thing =
     sightings.any(each => each?.standing == :disputed) and vote.has_majority(fixes, tolerance)
   Instant { time: row.time, unseen, heading: row.heading, sightings, is_near_thing }
@@ -122,8 +111,8 @@ fn judge(row: Row, unseen: Int, placed: [Placed?], tolerance: Margin) -> Instant
 
 proof fn same_fixes(sightings: [Sighting?], placed: [Placed?]) {
   require sightings.size == placed.size
-  require every i, sighting in sightings { sighting?.fix == placed[i]?.fix }
-  claim sightings.filter_map(each => each?.fix) == placed.filter_map(each => each?.fix)
+  require every i, sighting in sightings { sighting?.placed.fix == placed[i]?.fix }
+  claim sightings.filter_map(each => each?.placed.fix) == placed.filter_map(each => each?.fix)
 
   last = placed.size - 1
   if last >= 0 { same_fixes(sightings[..last], placed[..last]) }
@@ -150,9 +139,13 @@ pub fn Instant.seen_since(self, earlier: Instant) -> Int {
 // The rest of that time, which is in gaps.
 pub fn Instant.unseen_since(self, earlier: Instant) -> Int { @unseen - earlier.unseen }
 
+pub fn Instant.placed(self, sensor: Int) -> read Placed? { @sightings[sensor]?.placed }
+
+pub fn Instant.distance(self, sensor: Int) -> Int? { @sightings[sensor]?.distance }
+
 pub fn Instant.standing(self, sensor: Int) -> Standing? { @sightings[sensor]?.standing }
 
-pub fn Instant.fixes(self) -> List<Fix> { @sightings.filter_map(each => each?.fix) }
+pub fn Instant.fixes(self) -> List<Fix> { @sightings.filter_map(each => each?.placed.fix) }
 
 pub fn Instant.source_count(self) -> Int { vote.source_count(@fixes()) }
 
@@ -191,7 +184,9 @@ pub fn Instant.majority(self, tolerance: Margin) -> Int {
   fixes = @fixes()
   suspects = @sightings.filter_map(each => each).filter(it => it.standing == :outvoted)
   suspects
-      .flat_map(suspect => fixes.map(rival => vote.votes_for(fixes, rival, suspect.fix, tolerance)))
+      .flat_map(
+        suspect => fixes.map(rival => vote.votes_for(fixes, rival, suspect.placed.fix, tolerance))
+      )
       .max()
     else 0
 }
@@ -200,16 +195,16 @@ pub fn Instant.majority(self, tolerance: Margin) -> Int {
 pub fn Instant.voters_against(self, sensor: Int, tolerance: Margin) -> List<Int> {
   suspect = @sightings[sensor] else return []
   if suspect.standing != :outvoted { return [] }
-  sources = vote.sources_against(@fixes(), suspect.fix, tolerance)
+  sources = vote.sources_against(@fixes(), suspect.placed.fix, tolerance)
   List
     .filled_by(@sightings.size, other => other)
-    .filter(other => @sightings[other] is some(it) and sources.has(it.fix.source))
+    .filter(other => @sightings[other] is some(it) and sources.has(it.placed.fix.source))
 }
 
 // Whether a source's sensors give different answers: only some are outvoted, or there's no position
 // that they all agree with.
 pub fn Instant.is_split(self, source: Source, tolerance: Margin) -> Bool {
-  own = @sightings.filter_map(each => each).filter(it => it.fix.source == source)
+  own = @sightings.filter_map(each => each).filter(it => it.placed.fix.source == source)
   if own.is_empty() { return false }
   fixes = @fixes()
   0 < own.count(it => it.standing == :outvoted) < own.size
@@ -220,8 +215,8 @@ pub fn Instant.is_split(self, source: Source, tolerance: Margin) -> Bool {
 pub fn Instant.position_by(self, source: Source) -> Point? {
   trusted = @sightings
     .filter_map(each => each)
-    .filter(it => it.fix.source == source and it.standing != :outvoted)
-  mean(trusted.map(it => it.fix.position))
+    .filter(it => it.placed.fix.source == source and it.standing != :outvoted)
+  mean(trusted.map(it => it.placed.fix.position))
 }
 
 // Where the sources put the ship, with the same weight for each.

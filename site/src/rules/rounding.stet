@@ -45,7 +45,7 @@ pub fn play(recorded: [Precision], run: [Instant], sensor: Int, source: Source) 
     .filled_by(precisions.size, other => other)
     .filter(
       other => precisions[other] != :decimal
-        and run.any(it => it.sightings[other]?.fix.source == source)
+        and run.any(it => it.placed(other)?.fix.source == source)
     )
     .map(other => precisions[other].step())
   if steps.is_empty() and precisions[sensor] == :unknown { return Point {} }

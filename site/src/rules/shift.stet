@@ -7,7 +7,7 @@ import ./course { Course, part_of }
 import ./geometry { Point }
 import ./log { Log, Row }
 import ./median { midway_median }
-import ./track { Placed }
+import ./placed { Placed }
 import ./vote { Fix, every_source }
 
 // The step from the sensor to an anchor. `slack` is how far out of date that may be, and `age` is
@@ -73,8 +73,8 @@ fn average(all: [Difference]) -> Difference? {
 // neither sensor has a reading on each side of the other's, there's only how they stand.
 fn difference(rows: [Row], own: [Placed?], anchor: [Placed?], at: Int) -> Difference? {
   (from, to) = (try own[at], try anchor[at])
-  age = (rows[to.taken].time - rows[from.taken].time).abs()
-  for row in [from.taken, to.taken].sorted() {
+  age = (rows[to.taken_row].time - rows[from.taken_row].time).abs()
+  for row in [from.taken_row, to.taken_row].sorted() {
     start = fix_at(rows, own, row) else continue
     end = fix_at(rows, anchor, row) else continue
     return between(start, end, if is_taken(own, row) and is_taken(anchor, row) { 0 } else { age })
@@ -87,19 +87,19 @@ fn between(from: Fix, to: Fix, age: Int) -> Difference {
   Difference { step: to.position.minus(from.position), slack: from.slack + to.slack, age }
 }
 
-fn is_taken(track: [Placed?], at: Int) -> Bool { track[at]?.taken == at }
+fn is_taken(track: [Placed?], at: Int) -> Bool { track[at]?.taken_row == at }
 
 // What a sensor would have given in this row, going by its readings on each side.
 fn fix_at(rows: [Row], track: [Placed?], at: Int) -> Fix? {
   if is_taken(track, at) { return track[at]?.fix }
-  first = try (try track[..=at].last_where(it => it is not none))?.taken
-  next = try (try track[at..].first_where(it => (it?.taken else at) > at))
+  first = try (try track[..=at].last_where(it => it is not none))?.taken_row
+  next = try (try track[at..].first_where(it => (it?.taken_row else at) > at))
   before = try track[first]?.fix
   step = part_of(
     next.fix.position.minus(before.position),
     course(rows[first]),
     course(rows[at]),
-    course(rows[next.taken]),
+    course(rows[next.taken_row]),
   )
   Fix { ..before, position: before.position.plus(step), slack: max(before.slack, next.fix.slack) }
 }

@@ -2,7 +2,8 @@
 // frozen sensors agree, so they outvote a healthy third as soon as the ship moves.
 import ./faults { Fault }
 import ./log { second }
-import ./replay { Instant, Sighting }
+import ./placed { Placed }
+import ./replay { Instant }
 import ./vote { Margin }
 
 const shortest_stick = 30 * second
@@ -19,7 +20,8 @@ pub fn stuck_votes(instants: [Instant], fault: Fault, tolerance: Margin) -> List
   var found = List<StuckVote>()
   for row in fault.caught..=fault.last {
     // Blame takes two voters, so in most logs this saves counting the vote again.
-    stuck = instants[row].sightings.count(each => each is some(it) and is_stuck(instants, row, it))
+    stuck =
+      instants[row].sightings.count(each => each is some(it) and is_stuck(instants, row, it.placed))
     if stuck < 2 { continue }
     voters = instants[row].voters_against(fault.sensor, tolerance)
     votes = voters.filter_map(sensor => stuck_vote(instants, sensor, row))
@@ -30,12 +32,12 @@ pub fn stuck_votes(instants: [Instant], fault: Fault, tolerance: Margin) -> List
 }
 
 fn stuck_vote(instants: [Instant], sensor: Int, row: Int) -> StuckVote? {
-  sighting = try instants[row].sightings[sensor]
-  if not is_stuck(instants, row, sighting) { return none }
-  StuckVote { sensor, row, since: sighting.first_row }
+  placed = try instants[row].placed(sensor)
+  if not is_stuck(instants, row, placed) { return none }
+  StuckVote { sensor, row, since: placed.first_row }
 }
 
 // A sensor is stuck if its reading has long been exactly the same, and was once different.
-fn is_stuck(instants: [Instant], row: Int, sighting: Sighting) -> Bool {
-  sighting.has_changed and instants[row].seen_since(instants[sighting.first_row]) >= shortest_stick
+fn is_stuck(instants: [Instant], row: Int, placed: Placed) -> Bool {
+  placed.has_changed and instants[row].seen_since(instants[placed.first_row]) >= shortest_stick
 }

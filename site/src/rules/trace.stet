@@ -47,10 +47,10 @@ pub fn trace_of(instants: [Instant], present: Present, sensor: Int, tolerance: M
 
 // The ship's travel since an old reading isn't the sensor's error, so that's measured in the row
 // where the reading was new.
-pub fn measured_at(instants: [Instant], sensor: Int, row: Int) -> Int? {
-  it = try instants[row].sightings[sensor]
+pub fn measured_row(instants: [Instant], sensor: Int, row: Int) -> Int? {
+  it = try instants[row].placed(sensor)
   is_old =
-    it.taken == it.first_row or instants[row].time - instants[it.first_row].time <= longest_hold
+    it.taken_row == it.first_row or instants[row].time - instants[it.first_row].time <= longest_hold
   if is_old { it.first_row } else { row }
 }
 
@@ -60,10 +60,10 @@ pub fn measured_at(instants: [Instant], sensor: Int, row: Int) -> Int? {
 // Where there's no majority, a faulty sensor may be among the others. So this leaves out those that
 // were outvoted when the vote was last `decided`, and has none unless the rest agree.
 fn witnesses(instant: Instant, decided: Instant, sensor: Int, tolerance: Margin) -> List<Int> {
-  own = instant.sightings[sensor]?.fix.source else return []
+  own = instant.placed(sensor)?.fix.source else return []
   var others = List<Int>()
   for other, sighting in instant.sightings {
-    if sighting is some(it) and it.fix.source != own { others.push(other) }
+    if sighting is some(it) and it.placed.fix.source != own { others.push(other) }
   }
 
   if not lacks_majority(instant) {
@@ -72,7 +72,7 @@ fn witnesses(instant: Instant, decided: Instant, sensor: Int, tolerance: Margin)
   }
 
   others.retain(other => decided.standing(other) != :outvoted)
-  fixes = others.filter_map(other => instant.sightings[other]?.fix)
+  fixes = others.filter_map(other => instant.placed(other)?.fix)
   if fixes.all(a => fixes.all(b => agree(a, b, tolerance))) { others } else { [] }
 }
 
@@ -97,7 +97,7 @@ fn error_from(sighting: Sighting?, fixes: [Fix], tolerance: Margin) -> Error? {
     if total.count > 0 { ship.add(total.mean()) }
   }
 
-  Error { offset: own.fix.position.minus(ship.mean()), slack }
+  Error { offset: own.placed.fix.position.minus(ship.mean()), slack }
 }
 
 // This runs for each source in each row, so it keeps no list of its points.
@@ -112,19 +112,19 @@ fn Total.mean(self) -> Point { Point { north: @north / @count, east: @east / @co
 // A sensor's fix in each row. An old one is moved on toward its next, if that can be trusted. One
 // that was unreliable when it was taken only comes to agree by its slack, so it gets the widest.
 fn up_to_date(instants: [Instant], sensor: Int) -> List<Fix?> {
-  var fixes = instants.map(it => it.sightings[sensor]?.fix), next: Int? = none
+  var fixes = instants.map(it => it.placed(sensor)?.fix), next: Int? = none
   for row, instant in reverse instants {
-    it = instant.sightings[sensor] else continue
-    if it.taken == row {
+    it = instant.placed(sensor) else continue
+    if it.taken_row == row {
       next = row
     } else if it.fix.slack == 0 {
       continue
-    } else if is_unreliable(instants[it.taken], sensor) {
+    } else if is_unreliable(instants[it.taken_row], sensor) {
       fixes[row] = Fix { ..it.fix, slack: widest_margin }
     } else if next is some(later)
         and not is_unreliable(instants[later], sensor)
-        and not ends_steady_spell(instants, sensor, it.taken) {
-      fixes[row] = moved_on(instants[it.taken], instant, instants[later], sensor) else it.fix
+        and not ends_steady_spell(instants, sensor, it.taken_row) {
+      fixes[row] = moved_on(instants[it.taken_row], instant, instants[later], sensor) else it.fix
     }
   }
 
@@ -138,18 +138,15 @@ fn is_unreliable(instant: Instant, sensor: Int) -> Bool {
 
 // A short run of one reading that follows a long one may be a brief jump, and not a slow reading.
 fn ends_steady_spell(instants: [Instant], sensor: Int, row: Int) -> Bool {
-  before = instants.get(row - 1)?.sightings[sensor] else return false
-  before.first_row < before.taken and instants[row].sightings[sensor]?.first_row == row
+  before = instants.get(row - 1)?.placed(sensor) else return false
+  before.first_row < before.taken_row and instants[row].placed(sensor)?.first_row == row
 }
 
 // The fix of the instant `at`, between two readings. It moves no farther than its slack allows.
 fn moved_on(first: Instant, at: Instant, last: Instant, sensor: Int) -> Fix? {
   if last.time - first.time > longest_pause { return none }
-  (before, now, after) = (
-    try first.sightings[sensor]?.fix,
-    try at.sightings[sensor]?.fix,
-    try last.sightings[sensor]?.fix,
-  )
+  (before, now, after) =
+    (try first.placed(sensor)?.fix, try at.placed(sensor)?.fix, try last.placed(sensor)?.fix)
   step = part_of(after.position.minus(before.position), course(first), course(at), course(last))
   allowed = if step.is_within(now.slack) {
     step

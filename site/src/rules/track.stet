@@ -7,6 +7,7 @@
 import ./due { has_vote, is_latest, longest_hold, longest_pause, reads, stated_rows }
 import ./geometry { Mount, Point, metre, radian, turn_size }
 import ./log { Log, Row, is_in_order, second }
+import ./placed { Placed }
 import ./runs { Run, are_runs, untimed_rows, longest_lag, may_be_untimed, runs, usual_pace }
 import ./slack_limit {
   bears_on, fits, is_from_row, is_latest_reading, is_placed, is_seen_travel, is_unlimited,
@@ -20,18 +21,6 @@ const least_reach = 50 * metre
 // This is 2 degrees. A reading that outlasts such a turn isn't merely slow to show it.
 const telling_turn = 34_906_585
 const half_turn = 3_141_592_654
-
-// `first_row` is where the sensor began to give this very reading, and `has_changed` says that it
-// gave another before. It last gave it in the row `stated`. The fix is where the reference point
-// was in the row `taken`.
-pub data Placed {
-  reading: Point,
-  first_row: Int,
-  has_changed: Bool,
-  stated: Int,
-  taken: Int,
-  fix: Fix,
-}
 
 // One sensor's readings, and what's known of them as a whole. `outlasts_turn` has an item for each
 // run, and `is_untimed` for each row. `witnesses` are the sensors of the other sources.
@@ -120,9 +109,14 @@ fn Column.place(self, rows: [Row], stated: Int, at: Int) -> Placed {
 
   nth = @runs.partition_point(run => run.last < stated)
   run = @runs[nth]
-  fix = @fix(rows, nth, stated, at)
-  taken = run.taken(rows, @pace, stated)
-  Placed { reading: run.reading, first_row: run.first, has_changed: nth > 0, stated, taken, fix }
+  Placed {
+    reading: run.reading,
+    has_changed: nth > 0,
+    first_row: run.first,
+    stated_row: stated,
+    taken_row: run.taken(rows, @pace, stated),
+    fix: @fix(rows, nth, stated, at),
+  }
 }
 
 // The same, given that the reading is in the nth run.

@@ -3,11 +3,12 @@
 import ./due { longest_pause }
 import ./geometry { Point, mean }
 import ./median { lower_median }
-import ./replay { Instant }
+import ./placed { Placed }
+import ./replay { Instant, Sighting }
 import ./runs { longest_lag }
 import ./stretches { Stretch }
 import ./trace { Trace }
-import ./vote { Margin }
+import ./vote { Margin, Standing }
 
 // With fewer changes than this, a sensor doesn't show that it repeats its readings by habit.
 const fewest_changes = 10
@@ -42,11 +43,11 @@ pub fn wild_fixes(instants: [Instant], trace: Trace, tolerance: Margin) -> List<
 fn readings(instants: [Instant], trace: Trace) -> List<Reading> {
   var found = List<Reading>()
   for row, instant in instants {
-    it = instant.sightings[trace.sensor] else continue
-    rows = Stretch { first: it.taken, last: row }
-    if found.last()?.rows.first == it.taken {
+    it = instant.placed(trace.sensor) else continue
+    rows = Stretch { first: it.taken_row, last: row }
+    if found.last()?.rows.first == it.taken_row {
       found[found.size - 1].rows = rows
-    } else if trace.offset(it.taken) is some(offset) {
+    } else if trace.offset(it.taken_row) is some(offset) {
       found.push(Reading { value: it.reading, rows, offset })
     }
   }
@@ -58,7 +59,7 @@ fn readings(instants: [Instant], trace: Trace) -> List<Reading> {
 fn usual_repeat(instants: [Instant], sensor: Int) -> Int {
   var lengths = List<Int>()
   for row, instant in instants {
-    first = instant.sightings[sensor]?.first_row else continue
+    first = instant.placed(sensor)?.first_row else continue
     if first == row { lengths.push(0) }
     lengths[lengths.size - 1] = instant.time - instants[first].time
   }
@@ -98,7 +99,7 @@ fn are_lone(
     (first, last) = (instants[it.rows.first], instants[it.rows.last])
     is_unchanged = it.value == before.value or it.value == after.value
     first.time - instants[between[0].rows.first].time <= longest_pause
-      and (last.sightings[sensor]?.stated == it.rows.first
+      and (last.placed(sensor)?.stated_row == it.rows.first
         or last.time - first.time <= longest_lag(habit))
       and not (is_unchanged and first.standing(sensor) == :outvoted)
   })
@@ -120,6 +121,9 @@ pub fn tamed_trace(take trace: Trace, wild: [WildFix]) -> Trace {
 
 // It also stands as it did just before, except that it's never outvoted there. A reading that's the
 // same on both sides is taken never to have changed.
+//
+// Each sighting is replaced whole. If any code edited one in place, the browser would have to copy
+// every sighting that it passes on.
 pub fn tamed_instants(instants: [Instant], sensor: Int, wild: [WildFix]) -> List<Instant> {
   claim result.size == instants.size
   claim every row, instant in result {
@@ -130,18 +134,24 @@ pub fn tamed_instants(instants: [Instant], sensor: Int, wild: [WildFix]) -> List
   for it in wild {
     before =
       copy tamed[it.before.rows.last].sightings[sensor] else panic("a reading is seen in its rows")
-    resumed = tamed[it.after.rows.first].sightings[sensor]?.first_row
-    is_held = it.before.value == it.after.value and resumed != before.first_row
+    resumed = tamed[it.after.rows.first].placed(sensor)?.first_row
+    is_held = it.before.value == it.after.value and resumed != before.placed.first_row
     for row in it.reading.rows.first..tamed.size {
-      edit sighting = tamed[row].sightings[sensor] else continue
-      if it.reading.rows.has(row) {
-        sighting.distance = before.distance
-        sighting.standing = if before.standing == :outvoted { :disputed } else { before.standing }
-      } else if not is_held or (row >= it.after.rows.first and sighting.first_row != resumed) {
-        break
+      now = copy tamed[row].sightings[sensor] else continue
+      placed = if is_held {
+        Placed { ..now.placed, first_row: before.placed.first_row }
+      } else {
+        now.placed
       }
 
-      if is_held { sighting.first_row = before.first_row }
+      if it.reading.rows.has(row) {
+        standing = if before.standing == :outvoted { Standing.disputed } else { before.standing }
+        tamed[row].sightings[sensor] = Sighting { placed, standing, distance: before.distance }
+      } else if is_held and (row < it.after.rows.first or now.placed.first_row == resumed) {
+        tamed[row].sightings[sensor] = Sighting { ..now, placed }
+      } else {
+        break
+      }
     }
   }
 

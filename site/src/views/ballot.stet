@@ -45,7 +45,7 @@ view Member(sensor: Int) {
     <div class="who">
       <SensorName index={sensor} is_whole={true}/>
       if viewport.instant.sightings[sensor] is some(sighting) {
-        unchanged = viewport.instant.seen_since(session.instants[sighting.first_row])
+        unchanged = viewport.instant.seen_since(session.instants[sighting.placed.first_row])
         if unchanged > longest_hold { <small>"same for {units.period(unchanged)}"</small> }
       }
     </div>

@@ -128,10 +128,10 @@ view Ship(position: Point, is_undecided: Bool) {
 
 // A sensor's reading, and the step that moves it to the reference point.
 view Arm(sensor: Int, sighting: Sighting) {
-  (x, y) = @wide.place(sighting.reading)
+  (x, y) = @wide.place(sighting.placed.reading)
 
   <g class="arm sensor-{sensor}">
-    <path class="step" d="M{x} {y}L{@wide.corner(sighting.fix.position)}"/>
+    <path class="step" d="M{x} {y}L{@wide.corner(sighting.placed.fix.position)}"/>
     if sighting.standing is :outvoted | :disputed {
       <circle class="halo tone-{sighting.standing.name}" cx={x} cy={y} r="8.5"/>
     }
@@ -149,7 +149,7 @@ view Mark(sensor: Int, x: F64, y: F64) {
 
 view Names() {
   live shown = List.filled_by(session.sensors.size, sensor => sensor).filter_map(sensor => {
-    (x, y) = @wide.place(try viewport.instant.sightings[sensor]?.reading)
+    (x, y) = @wide.place(try viewport.instant.placed(sensor)?.reading)
     some((sensor, Spot { x, y, name: session.sensors[sensor].name }))
   })
 
@@ -189,14 +189,14 @@ view CloseUp(center: Point) {
     <path class="grid" d="M{lens_x} 0V{height}M0 {lens_y}H{width}"/>
     for sensor, each in viewport.instant.sightings key sensor {
       sighting = each else continue
-      (x, y) = @lens.place(sighting.fix.position)
+      (x, y) = @lens.place(sighting.placed.fix.position)
       <g class="sensor-{sensor}">
         <path class="trail" d={trail(sensor, @lens)}/>
         <circle
           class="ring tone-{sighting.standing.name}"
           cx={x}
           cy={y}
-          r={metres(session.tolerance / 2 + sighting.fix.slack) * @lens.scale}
+          r={metres(session.tolerance / 2 + sighting.placed.fix.slack) * @lens.scale}
         />
         <Mark sensor={sensor} x={x} y={y}/>
       </g>
@@ -212,6 +212,6 @@ fn trail(sensor: Int, lens: Projection) -> Text {
   recent = session.instants[max(0, viewport.row - trail_rows)..=viewport.row].filter(
     it => it.unseen == viewport.instant.unseen
   )
-  corners = recent.filter_map(it => it.sightings[sensor]?.fix).map(fix => lens.corner(fix.position))
+  corners = recent.filter_map(it => it.placed(sensor)?.fix).map(fix => lens.corner(fix.position))
   "M{corners.join("L")}"
 }

@@ -13,8 +13,7 @@ pub view DisagreementCaption() {
 }
 
 pub view Disagreement() {
-  live distances =
-    for_each_sensor((instant, sensor) => instant.sightings[sensor]?.distance.map(metres))
+  live distances = for_each_sensor((instant, sensor) => instant.distance(sensor).map(metres))
 
   // These are drawn over in amber, or whichever line came out on top would seem to be at fault.
   live disputed = for_each_sensor((instant, sensor) => {
@@ -42,8 +41,8 @@ pub view Position() {
   var is_moved = true
   live origin = session.instants.first_where(it => it.source_count() > 0)?.center() else Point {}
   live places = for_each_sensor((instant, sensor) => {
-    sighting = try instant.sightings[sensor]
-    place = (if @is_moved { sighting.fix.position } else { sighting.reading }).minus(@origin)
+    placed = try instant.placed(sensor)
+    place = (if @is_moved { placed.fix.position } else { placed.reading }).minus(@origin)
     some(metres(if viewport.plotted == :north { place.north } else { place.east }))
   })
 
