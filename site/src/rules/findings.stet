@@ -1,6 +1,6 @@
 // Everything that the report lists: the faults, what can't be decided, the gaps, and who fell
 // silent.
-import ./faults { Fault, bridge, faults, is_founded, unchanged_run }
+import ./faults/faults { Fault, bridge, faults, is_founded, unchanged_run }
 import ./geometry { Point, metre }
 import ./lineup { Lineup, Lining, Refusal }
 import ./log { second }
@@ -8,7 +8,7 @@ import ./replay { Instant }
 import ./rounding { Precision }
 import ./stretches { Mark, Stretch, stretches }
 import ./stuck { StuckVote, stuck_votes }
-import ./trace { present_of }
+import ./faults/trace { present_of }
 import ./due { longest_hold }
 import ./vote { Margin, Source, every_source }
 

@@ -1,7 +1,7 @@
 // Builds logs for tests, with its own trigonometry, so that it shares no slip with the rules.
 import random
 import ./earth { Coordinates, degree }
-import ./faults { Fault, faults }
+import ./faults/faults { Fault, faults }
 import ./findings { Finding, findings }
 import ./geometry { Mount, Point }
 import ./lineup { line_up }
@@ -9,7 +9,7 @@ import ./listing { Shortest }
 import ./log { Log, Row, Sensor }
 import ./replay { Instant, replay }
 import ./report { write_report }
-import ./trace { present_of }
+import ./faults/trace { present_of }
 import ./wording
 
 pub const tolerance = 3000

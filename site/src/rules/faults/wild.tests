@@ -1,12 +1,12 @@
 // Wild fixes, alone and among a sensor's lasting faults.
 import random
-import ./geometry { Point }
-import ./helpers {
+import ../geometry { Point }
+import ../helpers {
   east, findings_in, mounted_together, north, report_on, report_rows, slowed, sonar_log, with_noise,
   without_rows,
 }
-import ./log { Log }
-import ./wording
+import ../log { Log }
+import ../wording
 
 fn drift(at: Int) -> Point { north(F64(max(at - 200, 0)) / 60.0) }
 

@@ -4,11 +4,11 @@
 // any one's. If the others were right before and afterward, any change of theirs was undone again.
 // So the changes are all attributed to this sensor if they lead straight to where it's then found,
 // and otherwise none is.
-import ./geometry { Point }
-import ./median { lower_median }
-import ./replay { Instant }
+import ../geometry { Point }
+import ../median { lower_median }
+import ../replay { Instant }
 import ./trace { Trace, lacks_majority, measured_row }
-import ./vote { Margin }
+import ../vote { Margin }
 
 // In fewer errors than this, the changes themselves would pass for scatter.
 const fewest_for_scatter = 20

@@ -1,15 +1,15 @@
 // Says how an outvoted sensor went wrong, and when. Only the vote blames a sensor: this explains
 // what the vote has found, by looking back at what led up to it.
 import ./fit { Fit, Sample }
-import ./geometry { Point }
-import ./log { second }
+import ../geometry { Point }
+import ../log { second }
 import ./recovery { recoveries, recovery_time, settling_time }
-import ./replay { Instant }
-import ./stretches { Mark, Stretch, stretches }
+import ../replay { Instant }
+import ../stretches { Mark, Stretch, stretches }
 import ./trace { Error, Present, Trace, measured_row, trace_of }
 import ./attribution { attributed }
-import ./due { longest_hold }
-import ./vote { Margin }
+import ../due { longest_hold }
+import ../vote { Margin }
 import ./wild { WildFix, tamed_instants, tamed_trace, wild_fixes }
 
 // A sensor has `strayed` if its readings don't show how it went wrong, as when it starts out wrong,

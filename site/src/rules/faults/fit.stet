@@ -1,6 +1,6 @@
 // Finds where a sensor's offset began to change, by least squares. It tries a step and a ramp from
 // each sample in turn, and the shape that explains more of the change is the better account of it.
-import ./geometry { Point, mean, metres }
+import ../geometry { Point, mean, metres }
 
 // Noise hardly ever explains this many times its own variance, which is five standard deviations.
 const luckiest_noise = 25.0

@@ -1,6 +1,6 @@
-import ./helpers { faults_of, log_of, mounted_apart, north, sensors_on, three_sensors, tolerance }
-import ./log { Log }
-import ./replay { replay }
+import ../helpers { faults_of, log_of, mounted_apart, north, sensors_on, three_sensors, tolerance }
+import ../log { Log }
+import ../replay { replay }
 
 fn wire_faults(log: Log) -> List<Fault> {
   instants = replay(log, tolerance)

@@ -1,14 +1,14 @@
 // Finds a sensor's wild fixes, and what its log would show without them. A wild fix is a lone
 // reading whose error is over the tolerance from those on each side, which agree.
-import ./due { longest_pause }
-import ./geometry { Point, mean }
-import ./median { lower_median }
-import ./placed { Placed }
-import ./replay { Instant, Sighting }
-import ./runs { longest_lag }
-import ./stretches { Stretch }
+import ../due { longest_pause }
+import ../geometry { Point, mean }
+import ../median { lower_median }
+import ../placed { Placed }
+import ../replay { Instant, Sighting }
+import ../runs { longest_lag }
+import ../stretches { Stretch }
 import ./trace { Trace }
-import ./vote { Margin, Standing }
+import ../vote { Margin, Standing }
 
 // With fewer changes than this, a sensor doesn't show that it repeats its readings by habit.
 const fewest_changes = 10

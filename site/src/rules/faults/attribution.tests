@@ -1,7 +1,7 @@
 // Faults that begin while Wire is silent, so that only GPS and Sonar remain.
-import ./geometry { Point }
-import ./helpers { east, findings_in, mounted_together, north, report_on, report_rows, with_noise }
-import ./log { Log }
+import ../geometry { Point }
+import ../helpers { east, findings_in, mounted_together, north, report_on, report_rows, with_noise }
+import ../log { Log }
 
 fn without_wire(gps: fn(Int) -> Point, sonar: fn(Int) -> Point) -> Log {
   mounted_together(600, (i, at) => match i {

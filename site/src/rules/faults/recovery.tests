@@ -1,12 +1,12 @@
 import random
-import ./geometry { Point }
+import ../geometry { Point }
 import ./faults { Fault }
-import ./helpers {
+import ../helpers {
   faults_of, labels, mounted_apart, north, north_only, sonar_log, tolerance, with_gap,
 }
-import ./log { Log }
-import ./replay { replay }
-import ./units { distance }
+import ../log { Log }
+import ../replay { replay }
+import ../units { distance }
 
 fn sonar_faults(log: Log) -> List<Fault> { faults_of(replay(log, tolerance), 1) }
 

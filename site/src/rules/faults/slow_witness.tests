@@ -1,10 +1,10 @@
 // One sensor's fault, on a ship that moves, while a healthy one is slow.
-import ./geometry { Mount, Point }
-import ./helpers {
+import ../geometry { Mount, Point }
+import ../helpers {
   Habit, east, findings_in, north, report_on, report_rows, slowed, steady_turn, three_together,
   turn_about,
 }
-import ./log { Log, Sensor }
+import ../log { Log, Sensor }
 
 type Way = travels(tenths: Speed) | turns(tenths: Speed)
 type Speed = Int where -30 <= it <= 30

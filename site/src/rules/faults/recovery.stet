@@ -1,8 +1,8 @@
 // Finds where a sensor that was outvoted has been seen to be right again for long enough.
-import ./due { longest_hold }
-import ./log { second }
-import ./replay { Instant }
-import ./vote { Margin }
+import ../due { longest_hold }
+import ../log { second }
+import ../replay { Instant }
+import ../vote { Margin }
 
 pub const recovery_time = 30 * second
 

@@ -3,11 +3,11 @@
 //
 // A slow sensor's reading falls behind a ship that moves, and catches up with the next one. Errors
 // that were measured from it would do the same, so it's first brought up to date.
-import ./course { Course, part_of }
-import ./due { longest_hold, longest_pause }
-import ./geometry { Point, metres }
-import ./replay { Instant, Sighting }
-import ./vote { Fix, Margin, agree, most_sensors, widest_margin }
+import ../course { Course, part_of }
+import ../due { longest_hold, longest_pause }
+import ../geometry { Point, metres }
+import ../replay { Instant, Sighting }
+import ../vote { Fix, Margin, agree, most_sensors, widest_margin }
 
 // `offset` is the step to the sensor's position from where the sources that are independent of it
 // put the ship. `slack` is how far that may still be out of date.
