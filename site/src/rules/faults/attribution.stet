@@ -7,22 +7,22 @@
 import ../geometry { Point }
 import ../median { lower_median }
 import ../replay { Instant }
-import ./trace { Trace, lacks_majority, measured_row }
-import ../vote { Margin }
+import ./trace { Trace, lacks_majority }
 
 // In fewer errors than this, the changes themselves would pass for scatter.
 const fewest_for_scatter = 20
 
 // The trace, with no error in rows whose changes can't be put down to its sensor.
-pub fn attributed(instants: [Instant], take trace: Trace, tolerance: Margin) -> Trace {
-  claim result.sensor == old trace.sensor
+pub fn attributed(take trace: Trace) -> Trace {
+  claim result.sensor == old trace.sensor and identical(result.instants, old trace.instants)
 
+  instants = trace.instants
   var path: List<Point> = [Point {}], first = 0
   for row, instant in instants {
-    if measured_row(instants, trace.sensor, row) != row { continue }
+    if trace.measured_row(row) != row { continue }
     path.push(trace.offset(row) else continue)
     if not is_confirmed(instant) { continue }
-    if path.size > 2 and not is_straight(path, max(tolerance, widest_scatter(path))) {
+    if path.size > 2 and not is_straight(path, max(trace.tolerance, widest_scatter(path))) {
       for at in first..row {
         if is_confirmed(instants[at]) { continue }
         trace.errors[at] = none

@@ -6,7 +6,7 @@ import ../log { second }
 import ./recovery { recoveries, recovery_time, settling_time }
 import ../replay { Instant }
 import ../stretches { Mark, Stretch, stretches }
-import ./trace { Error, Present, Trace, measured_row, trace_of }
+import ./trace { Error, Present, Trace, trace_of }
 import ./attribution { attributed }
 import ../due { longest_hold }
 import ../vote { Margin }
@@ -56,12 +56,12 @@ pub fn faults(
 
   if instants.all(it => it.standing(sensor) != :outvoted) { return [] }
   trace = trace_of(instants, present, sensor, tolerance)
-  wild = wild_fixes(instants, trace, tolerance)
-  if wild.is_empty() { return lasting_faults(instants, trace, tolerance) }
-  lasting =
-    lasting_faults(tamed_instants(instants, sensor, wild), tamed_trace(trace, wild), tolerance)
+  wild = wild_fixes(trace)
+  if wild.is_empty() { return lasting_faults(trace) }
+  tamed = tamed_instants(instants, sensor, wild)
+  lasting = lasting_faults(tamed_trace(trace, tamed, wild))
   lasting.map(fault => Fault { ..fault, wildest: wildest(fault, wild) })
-    + wild_faults(instants, trace, wild, lasting)
+    + wild_faults(trace, wild, lasting)
 }
 
 fn wildest(fault: Fault, wild: [WildFix]) -> Int {
@@ -71,29 +71,31 @@ fn wildest(fault: Fault, wild: [WildFix]) -> Int {
 }
 
 // The rows in which the sensor is outvoted outside its lasting faults, which are its wild fixes'.
-fn wild_faults(
-  instants: [Instant],
-  trace: Trace,
-  wild: [WildFix],
-  lasting: [Fault],
-) -> List<Fault> {
-  claim every fault in result { fault.sensor == trace.sensor and is_founded(fault, instants) }
-  claim covers(lasting + result, instants, trace.sensor, 0, instants.size)
+fn wild_faults(trace: Trace, wild: [WildFix], lasting: [Fault]) -> List<Fault> {
+  claim every fault in result {
+    fault.sensor == trace.sensor and is_founded(fault, trace.instants)
+  }
 
-  var left =
-    instants.map(it => if it.standing(trace.sensor) == :outvoted { Mark.yes } else { Mark.no })
+  claim covers(lasting + result, trace.instants, trace.sensor, 0, trace.instants.size)
+
+  var left = trace.instants.map(it => if it.standing(trace.sensor) == :outvoted {
+    Mark.yes
+  } else {
+    Mark.no
+  })
+
   for fault in lasting {
-    invariant are_left(left, instants, trace.sensor, lasting)
+    invariant are_left(left, trace.instants, trace.sensor, lasting)
 
     for row in fault.caught..=fault.last {
-      invariant are_left(left, instants, trace.sensor, lasting)
+      invariant are_left(left, trace.instants, trace.sensor, lasting)
 
       left[row] = :no
     }
   }
 
-  stretches(left, instants.map(instant => instant.time), bridge)
-    .map(rows => wild_fault(instants, trace, wild, rows))
+  stretches(left, trace.instants.map(instant => instant.time), bridge)
+    .map(rows => wild_fault(trace, wild, rows))
 }
 
 // Only rows in which the sensor is outvoted are marked, and any that isn't is in a lasting fault.
@@ -108,34 +110,33 @@ spec fn are_left(left: [Mark], instants: [Instant], sensor: Int, lasting: [Fault
 }
 
 // It's a jump by the first wild fix's step, if the reading before that is close enough to show one.
-fn wild_fault(instants: [Instant], trace: Trace, wild: [WildFix], rows: Stretch) -> Fault {
+fn wild_fault(trace: Trace, wild: [WildFix], rows: Stretch) -> Fault {
   claim result.sensor == trace.sensor and result.caught == rows.first and result.last == rows.last
 
   it = wild[wild.partition_point(each => each.reading.rows.last < rows.first)]
   (before, onset) = (it.before.rows.last, it.reading.rows.first)
-  fault = Fault { ..unexplained(instants, trace, rows), onset }
-  if instants[onset].unseen_since(instants[before]) > 0 or not are_close(instants, before, onset) {
-    return fault
-  }
+  fault = Fault { ..unexplained(trace, rows), onset }
+  if trace.has_gap_between(before, onset) or not trace.are_close(before, onset) { return fault }
 
   Fault { ..fault, pattern: :jumped(it.reading.offset.minus(it.before.offset)) }
 }
 
 // A fault is a run of bouts with no recovery between them, of which only the first may be sudden.
-fn lasting_faults(instants: [Instant], take measured: Trace, tolerance: Margin) -> List<Fault> {
+fn lasting_faults(take measured: Trace) -> List<Fault> {
   spec sensor = (old measured).sensor
+  spec instants = (old measured).instants
   claim every fault in result { fault.sensor == sensor and is_founded(fault, instants) }
   claim covers(result, instants, sensor, 0, instants.size)
 
-  trace = attributed(instants, measured, tolerance)
-  all = bouts(instants, trace, tolerance)
+  trace = attributed(measured)
+  all = bouts(trace)
   if all.size < 2 { return all }
-  recovered = recoveries(instants, trace.sensor, tolerance)
+  recovered = recoveries(trace.instants, trace.sensor, trace.tolerance)
   var found = List<Fault>(), first = all[0], last = first.last
   for next in 1..all.size {
-    invariant every fault in found { fault.sensor == sensor and is_founded(fault, instants) }
+    invariant every fault in found { fault.sensor == sensor and is_founded(fault, trace.instants) }
     invariant first.caught <= all[next - 1].caught
-    invariant first.sensor == sensor and is_founded(first, instants) and first.last <= last
+    invariant first.sensor == sensor and is_founded(first, trace.instants) and first.last <= last
     invariant every earlier in all[..next] {
       every row in earlier.caught..=earlier.last {
         first.caught <= row <= last or any fault in found { fault.caught <= row <= fault.last }
@@ -144,16 +145,16 @@ fn lasting_faults(instants: [Instant], take measured: Trace, tolerance: Margin) 
 
     bout = all[next]
     if recovered[min(last, bout.caught)..bout.caught].has(true)
-        or bout.pattern.is_sudden(tolerance)
-        or further_jump(instants, trace, last, bout.caught, tolerance) is not none {
-      found.push(prolonged(instants, trace, first, last, found.last(), tolerance))
+        or bout.pattern.is_sudden(trace.tolerance)
+        or further_jump(trace, last, bout.caught) is not none {
+      found.push(prolonged(trace, first, last, found.last()))
       (first, last) = (bout, bout.last)
     } else {
       last = max(last, bout.last)
     }
   }
 
-  found + [prolonged(instants, trace, first, last, found.last(), tolerance)]
+  found + [prolonged(trace, first, last, found.last())]
 }
 
 // A freeze, or a jump of more than the tolerance, is never taken for part of a drift.
@@ -163,72 +164,64 @@ fn Pattern.is_sudden(self, tolerance: Margin) -> Bool {
 
 // The fault that begins with this bout, and whose trouble keeps coming back until the row `last`.
 // Seen whole, what looked like a blip may be a drift.
-fn prolonged(
-  instants: [Instant],
-  trace: Trace,
-  bout: Fault,
-  last: Int,
-  previous: Fault?,
-  tolerance: Margin,
-) -> Fault {
+fn prolonged(trace: Trace, bout: Fault, last: Int, previous: Fault?) -> Fault {
   proved require bout.sensor == trace.sensor
   claim result.sensor == bout.sensor and result.caught == bout.caught and result.last >= last
 
   if last == bout.last { return bout }
-  whole = explain(instants, trace, Stretch { first: bout.caught, last }, none, previous, tolerance)
-  if whole.pattern is :drifted(_) and not bout.pattern.is_sudden(tolerance) { return whole }
+  whole = explain(trace, Stretch { first: bout.caught, last }, none, previous)
+  if whole.pattern is :drifted(_) and not bout.pattern.is_sudden(trace.tolerance) { return whole }
   Fault { ..whole, pattern: bout.pattern, onset: bout.onset }
 }
 
 // Each bout of trouble, explained as if it were a fault of its own.
-fn bouts(instants: [Instant], trace: Trace, tolerance: Margin) -> List<Fault> {
+fn bouts(trace: Trace) -> List<Fault> {
   spec sensor = trace.sensor
-  claim every fault in result { fault.sensor == sensor and is_founded(fault, instants) }
-  claim covers(result, instants, sensor, 0, instants.size)
+  claim every fault in result { fault.sensor == sensor and is_founded(fault, trace.instants) }
+  claim covers(result, trace.instants, sensor, 0, trace.instants.size)
   claim are_in_order(result)
 
   var found = List<Fault>()
   all = stretches(
-    marks(instants, trace.sensor, tolerance),
-    instants.map(instant => instant.time),
+    marks(trace.instants, trace.sensor, trace.tolerance),
+    trace.instants.map(instant => instant.time),
     bridge,
   )
   for done, stretch in all {
     invariant are_in_order(found)
     invariant every fault in found { done > 0 and fault.caught <= all[done - 1].last }
     invariant every earlier in all[..done] {
-      covers(found, instants, sensor, earlier.first, earlier.last + 1)
+      covers(found, trace.instants, sensor, earlier.first, earlier.last + 1)
     }
 
     var first = stretch.first, last = stretch.first, jump: Jump? = none
-    if all.get(done - 1) is some(before) {
-      jump = missed_jump(instants, trace, before.last, first, tolerance)
-    }
+    if all.get(done - 1) is some(before) { jump = missed_jump(trace, before.last, first) }
 
     for row in stretch.first + 1..stretch.last + 1 {
       invariant stretch.first <= first <= last < row
       invariant are_in_order(found) and every fault in found { fault.caught <= first }
-      invariant instants[first].standing(sensor) == :outvoted
-      invariant every at in last + 1..row { instants[at].standing(sensor) != :outvoted }
-      invariant every fault in found { fault.sensor == sensor and is_founded(fault, instants) }
-      invariant every earlier in all[..done] {
-        covers(found, instants, sensor, earlier.first, earlier.last + 1)
+      invariant trace.is_outvoted(first)
+      invariant every at in last + 1..row { not trace.is_outvoted(at) }
+      invariant every fault in found {
+        fault.sensor == sensor and is_founded(fault, trace.instants)
       }
 
-      invariant covers(found, instants, sensor, stretch.first, first)
+      invariant every earlier in all[..done] {
+        covers(found, trace.instants, sensor, earlier.first, earlier.last + 1)
+      }
 
-      if instants[row].standing(trace.sensor) != :outvoted { continue }
-      if further_jump(instants, trace, last, row, tolerance) is some(next) {
-        found.push(explain(instants, trace, Stretch { first, last }, jump, found.last(), tolerance))
+      invariant covers(found, trace.instants, sensor, stretch.first, first)
+
+      if not trace.is_outvoted(row) { continue }
+      if further_jump(trace, last, row) is some(next) {
+        found.push(explain(trace, Stretch { first, last }, jump, found.last()))
         (first, jump) = (row, next)
       }
 
       last = row
     }
 
-    found.push(
-      explain(instants, trace, Stretch { first, last: stretch.last }, jump, found.last(), tolerance)
-    )
+    found.push(explain(trace, Stretch { first, last: stretch.last }, jump, found.last()))
   }
 
   found
@@ -294,45 +287,35 @@ fn is_back(
 }
 
 // A sensor that hasn't recovered can jump again. It was last outvoted in the row `last`.
-fn further_jump(
-  instants: [Instant],
-  trace: Trace,
-  last: Int,
-  row: Int,
-  tolerance: Margin,
-) -> Jump? {
-  has_rested = instants[row].time - instants[last].time > bridge
-    and instants[row - 1].standing(trace.sensor) == :agreed
-  if last < row - 1 and missed_jump(instants, trace, last, row, tolerance) is some(jump) {
-    return jump
-  }
+fn further_jump(trace: Trace, last: Int, row: Int) -> Jump? {
+  has_rested = trace.time(row) - trace.time(last) > bridge
+    and trace.instants[row - 1].standing(trace.sensor) == :agreed
+  if last < row - 1 and missed_jump(trace, last, row) is some(jump) { return jump }
 
   if last < row - 1 and not has_rested { return none }
-  jump_into(instants, trace, row, tolerance)
+  jump_into(trace, row)
 }
 
 // Beside a slow sensor, the vote may not go against this one in every row that it's out. This is
 // its jump between two rows where it did, if it stayed out all the while and ended somewhere else.
-fn missed_jump(instants: [Instant], trace: Trace, last: Int, row: Int, tolerance: Margin) -> Jump? {
+fn missed_jump(trace: Trace, last: Int, row: Int) -> Jump? {
   var found: Jump? = none
   for at in last + 1..row + 1 {
-    if (try reading_offset(instants, trace, at)).is_within(tolerance) { return none }
-    if found is none { found = jump_into(instants, trace, at, tolerance) }
+    if (try trace.measured_error(at)?.offset).is_within(trace.tolerance) { return none }
+    if found is none { found = jump_into(trace, at) }
   }
 
-  (before, after) =
-    (try reading_offset(instants, trace, last), try reading_offset(instants, trace, row))
-  if after.minus(before).is_within(tolerance) { none } else { found }
+  (before, after) = (try trace.measured_error(last)?.offset, try trace.measured_error(row)?.offset)
+  if after.minus(before).is_within(trace.tolerance) { none } else { found }
 }
 
 // A jump is one step that dwarfs its neighbours, and is more than old readings could account for.
-fn jump_into(instants: [Instant], trace: Trace, row: Int, tolerance: Margin) -> Jump? {
-  (step, slack) = try step_into(instants, trace, row)
-  if step.is_within(tolerance + slack) { return none }
-  neighbours = [
-    previous_reading(instants, trace.sensor, row),
-    next_reading(instants, trace.sensor, row),
-  ].filter_map(other => step_into(instants, trace, try other)?.0)
+fn jump_into(trace: Trace, row: Int) -> Jump? {
+  (step, slack) = try step_into(trace, row)
+  if step.is_within(trace.tolerance + slack) { return none }
+  neighbours = [previous_reading(trace, row), next_reading(trace, row)].filter_map(
+    other => step_into(trace, try other)?.0
+  )
   if neighbours.all(other => 3 * other.length() <= step.length()) {
     Jump { row, step }
   } else {
@@ -341,51 +324,39 @@ fn jump_into(instants: [Instant], trace: Trace, row: Int, tolerance: Margin) -> 
 }
 
 // How far the sensor's error moved with a new reading in this row, and the slack in that.
-fn step_into(instants: [Instant], trace: Trace, row: Int) -> (Point, Int)? {
-  if row == 0 or instants[row].sightings[trace.sensor]?.placed.first_row != row { return none }
-  before = try trace.errors[try measured_row(instants, trace.sensor, row - 1)]
+fn step_into(trace: Trace, row: Int) -> (Point, Int)? {
+  if row == 0 or trace.instants[row].sightings[trace.sensor]?.placed.first_row != row {
+    return none
+  }
+
+  before = try trace.measured_error(row - 1)
   after = try trace.errors[row]
   some((after.offset.minus(before.offset), before.slack + after.slack))
 }
 
-fn reading_offset(instants: [Instant], trace: Trace, row: Int) -> Point? {
-  trace.offset(try measured_row(instants, trace.sensor, row))
-}
-
 // The rows in which the readings before and after this row's were new, if that's close to it.
-fn previous_reading(instants: [Instant], sensor: Int, row: Int) -> Int? {
-  other = try instants.get(row - 1)?.placed(sensor)?.first_row
-  if are_close(instants, other, row) { other } else { none }
+fn previous_reading(trace: Trace, row: Int) -> Int? {
+  other = try trace.instants.get(row - 1)?.placed(trace.sensor)?.first_row
+  if trace.are_close(other, row) { other } else { none }
 }
 
-fn next_reading(instants: [Instant], sensor: Int, row: Int) -> Int? {
-  for other in row + 1..instants.size {
-    if not are_close(instants, row, other) { break }
-    if instants[other].placed(sensor)?.first_row == other { return other }
+fn next_reading(trace: Trace, row: Int) -> Int? {
+  for other in row + 1..trace.instants.size {
+    if not trace.are_close(row, other) { break }
+    if trace.placed(other)?.first_row == other { return other }
   }
 
   none
 }
 
-fn are_close(instants: [Instant], earlier: Int, later: Int) -> Bool {
-  later == earlier + 1 or instants[later].time - instants[earlier].time <= longest_hold
-}
-
-fn explain(
-  instants: [Instant],
-  trace: Trace,
-  stretch: Stretch,
-  jump: Jump?,
-  previous: Fault?,
-  tolerance: Margin,
-) -> Fault {
+fn explain(trace: Trace, stretch: Stretch, jump: Jump?, previous: Fault?) -> Fault {
   claim result.sensor == trace.sensor
     and result.caught == stretch.first
     and result.last >= stretch.last
 
-  fault = unexplained(instants, trace, stretch)
+  fault = unexplained(trace, stretch)
   if jump is some(it) {
-    is_after_gap = instants[it.row].unseen_since(instants[it.row - 1]) > 0
+    is_after_gap = trace.has_gap_between(it.row - 1, it.row)
     return Fault {
       ..fault,
       pattern: if is_after_gap { :strayed } else { :jumped(it.step) },
@@ -393,7 +364,7 @@ fn explain(
     }
   }
 
-  if freeze(instants, trace, fault.caught, tolerance) is some(frozen) {
+  if freeze(trace, fault.caught) is some(frozen) {
     return Fault {
       ..fault,
       pattern: :froze,
@@ -402,13 +373,13 @@ fn explain(
     }
   }
 
-  (pattern, onset) = jump_or_drift(instants, trace, fault, previous, tolerance) else return fault
+  (pattern, onset) = jump_or_drift(trace, fault, previous) else return fault
   Fault { ..fault, pattern, onset }
 }
 
 // Its size doesn't count what the others' old readings could account for.
-fn unexplained(instants: [Instant], trace: Trace, stretch: Stretch) -> Fault {
-  worst = outvoted_errors(instants, trace, stretch)
+fn unexplained(trace: Trace, stretch: Stretch) -> Fault {
+  worst = outvoted_errors(trace, stretch)
       .max_by(((_, it)) => it.offset.length() - it.slack)?.1.offset
     else panic("a sensor is only outvoted while other sources report")
   Fault {
@@ -422,12 +393,10 @@ fn unexplained(instants: [Instant], trace: Trace, stretch: Stretch) -> Fault {
 }
 
 // Each of these rows in which the sensor is outvoted, with its error there.
-fn outvoted_errors(instants: [Instant], trace: Trace, rows: Stretch) -> List<(Int, Error)> {
+fn outvoted_errors(trace: Trace, rows: Stretch) -> List<(Int, Error)> {
   var found = List<(Int, Error)>()
   for row in rows.first..=rows.last {
-    if instants[row].standing(trace.sensor) == :outvoted and trace.errors[row] is some(error) {
-      found.push((row, error))
-    }
+    if trace.is_outvoted(row) and trace.errors[row] is some(error) { found.push((row, error)) }
   }
 
   found
@@ -435,19 +404,13 @@ fn outvoted_errors(instants: [Instant], trace: Trace, rows: Stretch) -> List<(In
 
 // A noisy drift often looks settled for a moment, and its last stretch can then pass for the whole.
 // So this also goes back to a lasting calm, and takes a drift that was well under way by then.
-fn jump_or_drift(
-  instants: [Instant],
-  trace: Trace,
-  fault: Fault,
-  previous: Fault?,
-  tolerance: Margin,
-) -> (Pattern, Int)? {
-  near = change_since_calm(instants, trace, fault, previous, 0, tolerance)
-  if near is some((pattern, _)) and pattern.is_sudden(tolerance) { return near }
-  far = change_since_calm(instants, trace, fault, previous, recovery_time, tolerance)
+fn jump_or_drift(trace: Trace, fault: Fault, previous: Fault?) -> (Pattern, Int)? {
+  near = change_since_calm(trace, fault, previous, 0)
+  if near is some((pattern, _)) and pattern.is_sudden(trace.tolerance) { return near }
+  far = change_since_calm(trace, fault, previous, recovery_time)
   some((:drifted(rate), began)) = far else return near
   (_, onset) = near else return far
-  if distance_drifted(rate, instants[onset].time - instants[began].time) > tolerance / 12 {
+  if distance_drifted(rate, trace.time(onset) - trace.time(began)) > trace.tolerance / 12 {
     far
   } else {
     near
@@ -457,25 +420,23 @@ fn jump_or_drift(
 // A sensor that's always a little off is caught before its drift has gone far enough to show. So
 // this takes a second look once it's well past the tolerance, and keeps the later onset.
 fn change_since_calm(
-  instants: [Instant],
   trace: Trace,
   fault: Fault,
   previous: Fault?,
   calm_for: Int,
-  tolerance: Margin,
 ) -> (Pattern, Int)? {
   first = min((previous?.last else -1) + 1, fault.caught)
-  end = until_back(instants, trace, fault, tolerance)
-  soon = min(shown_by(instants, fault.sensor, fault.caught), end)
-  further = outvoted_errors(instants, trace, Stretch { first: soon, last: end })
-      .first_where(((_, it)) => not it.offset.is_within(tolerance * 3 / 2))?.0
+  end = until_back(trace, fault)
+  soon = min(shown_by(trace, fault.caught), end)
+  further = outvoted_errors(trace, Stretch { first: soon, last: end })
+      .first_where(((_, it)) => not it.offset.is_within(trace.tolerance * 3 / 2))?.0
     else soon
 
   // Each look has the row by which the change must have come, and the last row that's fitted.
   [(fault.caught, soon), (further, further)]
     .filter_map(((seen, last)) => {
-      samples = lead_up(instants, trace, fault, Stretch { first, last }, calm_for, tolerance)
-      latest_change(samples, seen, tolerance)
+      samples = lead_up(trace, fault, Stretch { first, last }, calm_for)
+      latest_change(samples, seen, trace.tolerance)
     })
     .filter(((_, onset)) => onset <= fault.caught)
     .max_by(((_, onset)) => onset)
@@ -483,10 +444,10 @@ fn change_since_calm(
 
 // The fault's last row before the sensor first jumps back. What comes later, though it may be the
 // same fault, would only blur how it began.
-fn until_back(instants: [Instant], trace: Trace, fault: Fault, tolerance: Margin) -> Int {
+fn until_back(trace: Trace, fault: Fault) -> Int {
   for row in fault.caught + 1..fault.last + 1 {
-    if trace.offset(row)?.is_within(tolerance) != true { continue }
-    if step_into(instants, trace, row) is some((step, _)) and not step.is_within(tolerance) {
+    if trace.offset(row)?.is_within(trace.tolerance) != true { continue }
+    if step_into(trace, row) is some((step, _)) and not step.is_within(trace.tolerance) {
       return row - 1
     }
   }
@@ -510,31 +471,35 @@ pub fn unchanged_run(instants: [Instant], sensor: Int, row: Int) -> Stretch? {
 // A frozen sensor is caught on a reading that was good when it was new, and that it kept for longer
 // than a slow sensor would. The ship has to move away from it meanwhile, since a coarse sensor
 // that's drifting also repeats itself.
-fn freeze(instants: [Instant], trace: Trace, caught: Int, tolerance: Margin) -> Stretch? {
+fn freeze(trace: Trace, caught: Int) -> Stretch? {
   sensor = trace.sensor
-  run = try unchanged_run(instants, sensor, caught)
-  start = instants[run.first]
-  if run.first == caught or (start.distance(sensor) else 0) > tolerance { return none }
+  run = try unchanged_run(trace.instants, sensor, caught)
+  start = trace.instants[run.first]
+  if run.first == caught or (start.distance(sensor) else 0) > trace.tolerance { return none }
 
   // In unattributed rows, it may only have jumped to where the other sensor had gone.
-  was_apart = (instants.get(run.first - 1)?.distance(sensor) else 0) > tolerance
+  was_apart = (trace.instants.get(run.first - 1)?.distance(sensor) else 0) > trace.tolerance
   if was_apart and trace.unattributed.has(run.first) { return none }
-  if not is_seen_to_move(instants, trace, run, tolerance / 3) { return none }
-  earlier = instants.get(run.first - 1)?.placed(sensor)?.first_row else run.first
-  usual_wait = start.time - instants[earlier].time
-  if instants[run.last].seen_since(start) > min(longest_hold, 2 * usual_wait) { run } else { none }
+  if not is_seen_to_move(trace, run, trace.tolerance / 3) { return none }
+  earlier = trace.instants.get(run.first - 1)?.placed(sensor)?.first_row else run.first
+  usual_wait = start.time - trace.time(earlier)
+  if trace.instants[run.last].seen_since(start) > min(longest_hold, 2 * usual_wait) {
+    run
+  } else {
+    none
+  }
 }
 
 // Whether a sensor's error moves farther than this, leaving out what it does across a gap.
-fn is_seen_to_move(instants: [Instant], trace: Trace, run: Stretch, limit: Int) -> Bool {
+fn is_seen_to_move(trace: Trace, run: Stretch, limit: Int) -> Bool {
   var moved = Point {}
   var latest = trace.offset(run.first) else Point {}
-  var unseen = instants[run.first].unseen
+  var unseen = trace.instants[run.first].unseen
   for row in run.first..=run.last {
     offset = trace.offset(row) else continue
-    if instants[row].unseen == unseen { moved = moved.plus(offset.minus(latest)) }
+    if trace.instants[row].unseen == unseen { moved = moved.plus(offset.minus(latest)) }
     if not moved.is_within(limit) { return true }
-    (latest, unseen) = (offset, instants[row].unseen)
+    (latest, unseen) = (offset, trace.instants[row].unseen)
   }
 
   false
@@ -542,35 +507,28 @@ fn is_seen_to_move(instants: [Instant], trace: Trace, run: Stretch, limit: Int) 
 
 // A slow sensor's drift looks like a jump until it has given a reading or two more. Those after a
 // gap don't show how it began.
-fn shown_by(instants: [Instant], sensor: Int, caught: Int) -> Int {
+fn shown_by(trace: Trace, caught: Int) -> Int {
   var row = caught
-  for _ in 0..readings_after { row = next_reading(instants, sensor, row) else row }
-  before_gap = instants.partition_point(it => it.unseen <= instants[caught].unseen) - 1
+  for _ in 0..readings_after { row = next_reading(trace, row) else row }
+  before_gap = trace.instants.partition_point(it => it.unseen <= trace.instants[caught].unseen) - 1
   min(max(row, caught + rows_after), before_gap)
 }
 
 // The offsets that the fits get from these rows. They begin a good way before the sensor last
 // looked settled for the time `calm_for`, but leave out the slow wander that a long log would add.
-fn lead_up(
-  instants: [Instant],
-  trace: Trace,
-  fault: Fault,
-  rows: Stretch,
-  calm_for: Int,
-  tolerance: Margin,
-) -> List<Sample> {
+fn lead_up(trace: Trace, fault: Fault, rows: Stretch, calm_for: Int) -> List<Sample> {
   caught = fault.caught
   var samples = List<Sample>(), settled: Int? = none, near_until: Int? = none
   for row in reverse rows.first..=rows.last {
-    instant = instants[row]
-    offset = reading_offset(instants, trace, row) else continue
+    instant = trace.instants[row]
+    offset = trace.measured_error(row)?.offset else continue
     if settled is some(calm) {
       is_too_early = calm - row > max(rows_before, 3 * (caught - calm))
-      if is_too_early or not offset.is_within(tolerance) { break }
-    } else if row < caught and offset.is_within(tolerance / 3) {
+      if is_too_early or not offset.is_within(trace.tolerance) { break }
+    } else if row < caught and offset.is_within(trace.tolerance / 3) {
       until = near_until else row
       near_until = until
-      if instants[until].seen_since(instant) >= calm_for { settled = until }
+      if trace.instants[until].seen_since(instant) >= calm_for { settled = until }
     } else {
       near_until = none
     }

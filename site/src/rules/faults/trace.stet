@@ -6,6 +6,7 @@
 import ../course { Course, part_of }
 import ../due { longest_hold, longest_pause }
 import ../geometry { Point, metres }
+import ../placed { Placed }
 import ../replay { Instant, Sighting }
 import ../vote { Fix, Margin, agree, most_sensors, widest_margin }
 
@@ -13,11 +14,44 @@ import ../vote { Fix, Margin, agree, most_sensors, widest_margin }
 // put the ship. `slack` is how far that may still be out of date.
 pub data Error { offset: Point, slack: Int }
 
-// There's an error for each row, which is none if there's nothing sure to measure it from.
-// `unattributed` has the rows, in order, where that's because it may have been another sensor's.
-pub data Trace { sensor: Int, errors: List<Error?>, unattributed: List<Int> = [] }
+// One sensor's errors, with the votes that they're from and the tolerance of those. There's an
+// error for each row, which is none if there's nothing sure to measure it from. `unattributed` has
+// the rows, in order, where that's because it may have been another sensor's.
+pub data Trace {
+  instants: [Instant],
+  tolerance: Margin,
+  sensor: Int,
+  errors: List<Error?>,
+  unattributed: List<Int> = [],
+}
 
 pub fn Trace.offset(self, row: Int) -> Point? { @errors[row]?.offset }
+
+pub fn Trace.time(self, row: Int) -> Int { @instants[row].time }
+
+pub fn Trace.placed(self, row: Int) -> read Placed? { @instants[row].placed(@sensor) }
+
+pub fn Trace.is_outvoted(self, row: Int) -> Bool { @instants[row].standing(@sensor) == :outvoted }
+
+pub fn Trace.has_gap_between(self, earlier: Int, later: Int) -> Bool {
+  @instants[later].unseen_since(@instants[earlier]) > 0
+}
+
+// Whether two rows are near enough for a change between them to be one step.
+pub fn Trace.are_close(self, earlier: Int, later: Int) -> Bool {
+  later == earlier + 1 or @time(later) - @time(earlier) <= longest_hold
+}
+
+// The ship's travel since an old reading isn't the sensor's error, so that's measured in the row
+// where the reading was new. placed.stet compares this with a reading's other rows.
+pub fn Trace.measured_row(self, row: Int) -> Int? {
+  it = try @placed(row)
+  is_old = it.taken_row == it.first_row or @time(row) - @time(it.first_row) <= longest_hold
+  if is_old { it.first_row } else { row }
+}
+
+// The error of the reading that stands in this row.
+pub fn Trace.measured_error(self, row: Int) -> Error? { @errors[try @measured_row(row)] }
 
 // Each sensor's fix in each row, brought up to date. All of a log's traces share it.
 pub type Present { fixes: List<List<Fix?>> }
@@ -29,7 +63,7 @@ pub fn present_of(instants: [Instant]) -> Present {
 }
 
 pub fn trace_of(instants: [Instant], present: Present, sensor: Int, tolerance: Margin) -> Trace {
-  claim result.sensor == sensor
+  claim result.sensor == sensor and identical(result.instants, instants)
 
   var errors = List<Error?>(), decided = 0, fixes = List<Fix>()
   for row, instant in instants {
@@ -42,16 +76,7 @@ pub fn trace_of(instants: [Instant], present: Present, sensor: Int, tolerance: M
     errors.push(error_from(instant.sightings[sensor], fixes, tolerance))
   }
 
-  Trace { sensor, errors }
-}
-
-// The ship's travel since an old reading isn't the sensor's error, so that's measured in the row
-// where the reading was new.
-pub fn measured_row(instants: [Instant], sensor: Int, row: Int) -> Int? {
-  it = try instants[row].placed(sensor)
-  is_old =
-    it.taken_row == it.first_row or instants[row].time - instants[it.first_row].time <= longest_hold
-  if is_old { it.first_row } else { row }
+  Trace { instants, tolerance, sensor, errors }
 }
 
 // The sensors of other sources that aren't outvoted. Sensors that are scattered around one in the

@@ -20,14 +20,14 @@ pub data Reading { value: Point, rows: Stretch, offset: Point }
 pub data WildFix { reading: Reading, before: Reading, after: Reading }
 
 // They're in order. Two in a row are wild too, if they disagree with each other.
-pub fn wild_fixes(instants: [Instant], trace: Trace, tolerance: Margin) -> List<WildFix> {
-  (all, habit) = (readings(instants, trace), usual_repeat(instants, trace.sensor))
+pub fn wild_fixes(trace: Trace) -> List<WildFix> {
+  (all, habit) = (readings(trace), usual_repeat(trace))
   var found = List<WildFix>(), at = 1
   while at + 1 < all.size {
     for end in at + 1..min(at + 3, all.size) {
       (before, between, after) = (as_of_end(all[at - 1], all[end], trace), all[at..end], all[end])
-      if stand_out(between, before, after, tolerance)
-          and are_lone(between, before, after, instants, trace.sensor, habit) {
+      if stand_out(between, before, after, trace.tolerance)
+          and are_lone(between, before, after, trace, habit) {
         found += between.map(reading => WildFix { reading, before, after })
         at = end
         break
@@ -40,9 +40,9 @@ pub fn wild_fixes(instants: [Instant], trace: Trace, tolerance: Margin) -> List<
   found
 }
 
-fn readings(instants: [Instant], trace: Trace) -> List<Reading> {
+fn readings(trace: Trace) -> List<Reading> {
   var found = List<Reading>()
-  for row, instant in instants {
+  for row, instant in trace.instants {
     it = instant.placed(trace.sensor) else continue
     rows = Stretch { first: it.taken_row, last: row }
     if found.last()?.rows.first == it.taken_row {
@@ -56,12 +56,12 @@ fn readings(instants: [Instant], trace: Trace) -> List<Reading> {
 }
 
 // How long the sensor usually goes on giving one reading.
-fn usual_repeat(instants: [Instant], sensor: Int) -> Int {
+fn usual_repeat(trace: Trace) -> Int {
   var lengths = List<Int>()
-  for row, instant in instants {
-    first = instant.placed(sensor)?.first_row else continue
+  for row, instant in trace.instants {
+    first = instant.placed(trace.sensor)?.first_row else continue
     if first == row { lengths.push(0) }
-    lengths[lengths.size - 1] = instant.time - instants[first].time
+    lengths[lengths.size - 1] = instant.time - trace.time(first)
   }
 
   if lengths.size <= fewest_changes { 0 } else { lower_median(lengths) else 0 }
@@ -87,40 +87,35 @@ fn stand_out(between: [Reading], before: Reading, after: Reading, tolerance: Mar
 
 // Whether they come together, and each is given just once or for no longer than is the sensor's
 // habit. An unchanged reading that's outvoted has frozen, however briefly the ship was away.
-fn are_lone(
-  between: [Reading],
-  before: Reading,
-  after: Reading,
-  instants: [Instant],
-  sensor: Int,
-  habit: Int,
-) -> Bool {
+fn are_lone(between: [Reading], before: Reading, after: Reading, trace: Trace, habit: Int) -> Bool {
   between.all(it => {
-    (first, last) = (instants[it.rows.first], instants[it.rows.last])
+    (first, last) = (it.rows.first, it.rows.last)
     is_unchanged = it.value == before.value or it.value == after.value
-    first.time - instants[between[0].rows.first].time <= longest_pause
-      and (last.placed(sensor)?.stated_row == it.rows.first
-        or last.time - first.time <= longest_lag(habit))
-      and not (is_unchanged and first.standing(sensor) == :outvoted)
+    trace.time(first) - trace.time(between[0].rows.first) <= longest_pause
+      and (trace.placed(last)?.stated_row == first
+        or trace.time(last) - trace.time(first) <= longest_lag(habit))
+      and not (is_unchanged and trace.is_outvoted(first))
   })
 }
 
-// In place of each wild fix, the sensor's error is midway between those on each side.
-pub fn tamed_trace(take trace: Trace, wild: [WildFix]) -> Trace {
-  claim result.sensor == old trace.sensor
+// The trace over the `tamed` instants. In place of each wild fix, the sensor's error is midway
+// between those on each side.
+pub fn tamed_trace(trace: Trace, tamed: [Instant], wild: [WildFix]) -> Trace {
+  claim result.sensor == trace.sensor and identical(result.instants, tamed)
 
+  var errors = trace.errors
   for it in wild {
     offset = mean([it.before.offset, it.after.offset]) else panic("two points have a mean")
-    for edit error in trace.errors[it.reading.rows.first..=it.reading.rows.last] {
+    for edit error in errors[it.reading.rows.first..=it.reading.rows.last] {
       if edit error is some(known) { known.offset = offset }
     }
   }
 
-  trace
+  Trace { instants: tamed, tolerance: trace.tolerance, sensor: trace.sensor, errors }
 }
 
-// It also stands as it did just before, except that it's never outvoted there. A reading that's the
-// same on both sides is taken never to have changed.
+// The votes, with the sensor standing at each wild fix as it did just before, except that it's
+// never outvoted there. A reading that's the same on both sides is taken never to have changed.
 //
 // Each sighting is replaced whole. If any code edited one in place, the browser would have to copy
 // every sighting that it passes on.
