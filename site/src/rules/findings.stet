@@ -1,15 +1,16 @@
 // Everything that the report lists: the faults, what can't be decided, the gaps, and who fell
 // silent.
-import ./faults/faults { Fault, bridge, faults, is_founded, unchanged_run }
+import ./due { longest_hold }
+import ./faults/fault { Fault, is_founded }
+import ./faults/faults { faults }
+import ./faults/trace { present_of }
 import ./geometry { Point, metre }
 import ./lineup { Lineup, Lining, Refusal }
 import ./log { second }
-import ./replay { Instant }
+import ./replay { Instant, unchanged_run }
 import ./rounding { Precision }
-import ./stretches { Mark, Stretch, stretches }
+import ./stretches { Mark, Stretch, bridge, stretches }
 import ./stuck { StuckVote, stuck_votes }
-import ./faults/trace { present_of }
-import ./due { longest_hold }
 import ./vote { Margin, Source, every_source }
 
 // Why a disagreement can't be decided. It's `borderline` if some sensor agrees with both sides.

@@ -1,7 +1,8 @@
 // Builds logs for tests, with its own trigonometry, so that it shares no slip with the rules.
 import random
 import ./earth { Coordinates, degree }
-import ./faults/faults { Fault, faults }
+import ./faults/fault { Fault }
+import ./faults/faults { faults }
 import ./findings { Finding, findings }
 import ./geometry { Mount, Point }
 import ./lineup { line_up }

@@ -5,6 +5,7 @@ import ./last_reading { is_past_last, voting_with }
 import ./log { Log, Row, Sensor }
 import ./median { lower_median }
 import ./placed { Placed }
+import ./stretches { Stretch }
 import ./track { is_tracked, track }
 import ./vote { Fix, Margin, Source, Standing, every_source }
 
@@ -129,6 +130,19 @@ fn distance_to_majority(fixes: [Fix], fix: Fix) -> Int? {
   }
 
   lower_median(farthest.filter_map(it => it))
+}
+
+// The rows in which a sensor gave the same reading as it did at `row`.
+pub fn unchanged_run(instants: [Instant], sensor: Int, row: Int) -> Stretch? {
+  first = try instants[row].placed(sensor)?.first_row
+  var last = row
+  for later in row + 1..instants.size {
+    placed = instants[later].placed(sensor) else continue
+    if placed.first_row != first { break }
+    last = later
+  }
+
+  Stretch { first, last }
 }
 
 // How long the log was watching, from an earlier instant to this one.

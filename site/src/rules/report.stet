@@ -1,7 +1,7 @@
 // The findings, put into words for the report.
 import ./calendar { Calendar, calendar_of }
 import ./earth { Coordinates, in_degrees }
-import ./faults/faults { Fault }
+import ./faults/fault { Fault }
 import ./findings { Finding }
 import ./geometry { Point, metres }
 import ./lineup { Lineup, Refusal, anchors_of }

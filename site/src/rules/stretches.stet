@@ -1,4 +1,8 @@
 // Gathers the instants at which something was so into stretches of time.
+import ./log { second }
+
+// Trouble that comes back this soon is counted as the same trouble.
+pub const bridge = 10 * second
 
 // What's `unclear` neither starts a stretch nor ends one.
 pub type Mark = yes | unclear | no
@@ -8,8 +12,8 @@ pub data Stretch { first: Int, last: Int } where first <= last
 
 pub fn Stretch.has(self, row: Int) -> Bool { @first <= row <= @last }
 
-// A stretch is ended by a `no`, unless another `yes` comes within `bridge` of its last one.
-pub fn stretches(marks: [Mark], times: [Int], bridge: Int) -> List<Stretch> {
+// A stretch is ended by a `no`, unless another `yes` comes `within` this long of its last one.
+pub fn stretches(marks: [Mark], times: [Int], within: Int) -> List<Stretch> {
   require marks.size == times.size
   claim every row, mark in marks { mark != :yes or result.any(stretch => stretch.has(row)) }
   claim every i in 1..result.size { result[i - 1].last < result[i].first }
@@ -24,7 +28,7 @@ pub fn stretches(marks: [Mark], times: [Int], bridge: Int) -> List<Stretch> {
   for row, mark in marks {
     if mark == :no { has_ended = true }
     if mark != :yes { continue }
-    if found.last() is some(open) and (not has_ended or times[row] - times[open.last] <= bridge) {
+    if found.last() is some(open) and (not has_ended or times[row] - times[open.last] <= within) {
       found[found.size - 1] = Stretch { first: open.first, last: row }
     } else {
       found.push(Stretch { first: row, last: row })

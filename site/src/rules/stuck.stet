@@ -1,6 +1,6 @@
 // Finds blame that rests on the word of stuck sensors alone. On a ship that holds still, any two
 // frozen sensors agree, so they outvote a healthy third as soon as the ship moves.
-import ./faults/faults { Fault }
+import ./faults/fault { Fault }
 import ./log { second }
 import ./placed { Placed }
 import ./replay { Instant }

@@ -1,39 +1,21 @@
 // Says how an outvoted sensor went wrong, and when. Only the vote blames a sensor: this explains
 // what the vote has found, by looking back at what led up to it.
-import ./fit { Fit, Sample }
+import ../due { longest_hold }
 import ../geometry { Point }
 import ../log { second }
-import ./recovery { recoveries, recovery_time, settling_time }
-import ../replay { Instant }
-import ../stretches { Mark, Stretch, stretches }
-import ./trace { Error, Present, Trace, trace_of }
-import ./attribution { attributed }
-import ../due { longest_hold }
+import ../replay { Instant, unchanged_run }
+import ../stretches { Mark, Stretch, bridge, stretches }
 import ../vote { Margin }
+import ./attribution { attributed }
+import ./fault { Fault, Pattern, covers, is_founded }
+import ./fit { Fit, Sample }
+import ./recovery { recoveries, recovery_time, settling_time }
+import ./thresholds { calm_error, head_start, least_change, plain_error }
+import ./trace { Error, Present, Trace, trace_of }
 import ./wild { WildFix, tamed_instants, tamed_trace, wild_fixes }
-
-// A sensor has `strayed` if its readings don't show how it went wrong, as when it starts out wrong,
-// or goes wrong in a gap, or beside just one other source that may have moved too.
-pub type Pattern = froze | jumped(step: Point) | drifted(per_minute: Point) | strayed
-
-// `onset`, `caught` and `last` are rows. It's caught when it's first outvoted, and `worst` is the
-// farthest that it got from the other sources while it was. That leaves out any wild fixes inside
-// it, and `wildest` is how far out the farthest of those was.
-pub data Fault {
-  sensor: Int,
-  pattern: Pattern,
-  onset: Int,
-  caught: Int,
-  last: Int,
-  worst: Point,
-  wildest: Int = 0,
-}
 
 // The row in which a sensor's error moved by this step.
 data Jump { row: Int, step: Point }
-
-// Trouble that comes back this soon is counted as the same trouble.
-pub const bridge = 10 * second
 
 // The least that the fits get beyond the moment of being caught, and before it.
 const rows_after = 5
@@ -157,11 +139,6 @@ fn lasting_faults(take measured: Trace) -> List<Fault> {
   found + [prolonged(trace, first, last, found.last())]
 }
 
-// A freeze, or a jump of more than the tolerance, is never taken for part of a drift.
-fn Pattern.is_sudden(self, tolerance: Margin) -> Bool {
-  self == :froze or (self is :jumped(step) and not step.is_within(tolerance))
-}
-
 // The fault that begins with this bout, and whose trouble keeps coming back until the row `last`.
 // Seen whole, what looked like a blip may be a drift.
 fn prolonged(trace: Trace, bout: Fault, last: Int, previous: Fault?) -> Fault {
@@ -227,23 +204,8 @@ fn bouts(trace: Trace) -> List<Fault> {
   found
 }
 
-// The vote went against the sensor in the row that the fault names, which is one of its own.
-pub spec fn is_founded(fault: Fault, instants: [Instant]) -> Bool {
-  0 <= fault.caught < instants.size
-    and fault.caught <= fault.last
-    and instants[fault.caught].standing(fault.sensor) == :outvoted
-}
-
 spec fn are_in_order(found: [Fault]) -> Bool {
   every i in 1..found.size { found[i - 1].caught <= found[i].caught }
-}
-
-// Each row in this range at which the sensor is outvoted is in one of the faults.
-spec fn covers(found: [Fault], instants: [Instant], sensor: Int, from: Int, to: Int) -> Bool {
-  every row in from..to {
-    instants.get(row)?.standing(sensor) != :outvoted
-      or any fault in found { fault.caught <= row <= fault.last }
-  }
 }
 
 // A bout is over as soon as the sensor looks to have recovered, however briefly.
@@ -410,7 +372,7 @@ fn jump_or_drift(trace: Trace, fault: Fault, previous: Fault?) -> (Pattern, Int)
   far = change_since_calm(trace, fault, previous, recovery_time)
   some((:drifted(rate), began)) = far else return near
   (_, onset) = near else return far
-  if distance_drifted(rate, trace.time(onset) - trace.time(began)) > trace.tolerance / 12 {
+  if distance_drifted(rate, trace.time(onset) - trace.time(began)) > head_start(trace.tolerance) {
     far
   } else {
     near
@@ -429,7 +391,7 @@ fn change_since_calm(
   end = until_back(trace, fault)
   soon = min(shown_by(trace, fault.caught), end)
   further = outvoted_errors(trace, Stretch { first: soon, last: end })
-      .first_where(((_, it)) => not it.offset.is_within(trace.tolerance * 3 / 2))?.0
+      .first_where(((_, it)) => not it.offset.is_within(plain_error(trace.tolerance)))?.0
     else soon
 
   // Each look has the row by which the change must have come, and the last row that's fitted.
@@ -455,19 +417,6 @@ fn until_back(trace: Trace, fault: Fault) -> Int {
   fault.last
 }
 
-// The rows in which a sensor gave the same reading as it did at `row`.
-pub fn unchanged_run(instants: [Instant], sensor: Int, row: Int) -> Stretch? {
-  first = try instants[row].placed(sensor)?.first_row
-  var last = row
-  for later in row + 1..instants.size {
-    placed = instants[later].placed(sensor) else continue
-    if placed.first_row != first { break }
-    last = later
-  }
-
-  Stretch { first, last }
-}
-
 // A frozen sensor is caught on a reading that was good when it was new, and that it kept for longer
 // than a slow sensor would. The ship has to move away from it meanwhile, since a coarse sensor
 // that's drifting also repeats itself.
@@ -480,7 +429,7 @@ fn freeze(trace: Trace, caught: Int) -> Stretch? {
   // In unattributed rows, it may only have jumped to where the other sensor had gone.
   was_apart = (trace.instants.get(run.first - 1)?.distance(sensor) else 0) > trace.tolerance
   if was_apart and trace.unattributed.has(run.first) { return none }
-  if not is_seen_to_move(trace, run, trace.tolerance / 3) { return none }
+  if not is_seen_to_move(trace, run, least_change(trace.tolerance)) { return none }
   earlier = trace.instants.get(run.first - 1)?.placed(sensor)?.first_row else run.first
   usual_wait = start.time - trace.time(earlier)
   if trace.instants[run.last].seen_since(start) > min(longest_hold, 2 * usual_wait) {
@@ -525,7 +474,7 @@ fn lead_up(trace: Trace, fault: Fault, rows: Stretch, calm_for: Int) -> List<Sam
     if settled is some(calm) {
       is_too_early = calm - row > max(rows_before, 3 * (caught - calm))
       if is_too_early or not offset.is_within(trace.tolerance) { break }
-    } else if row < caught and offset.is_within(trace.tolerance / 3) {
+    } else if row < caught and offset.is_within(calm_error(trace.tolerance)) {
       until = near_until else row
       near_until = until
       if trace.instants[until].seen_since(instant) >= calm_for { settled = until }
@@ -590,7 +539,7 @@ fn change(samples: [Sample], caught: Int, tolerance: Margin) -> (Pattern, Int)? 
 
 // Whether a drift goes far enough to show, between two samples.
 fn shows(ramp: Fit, from: Sample, to: Sample, tolerance: Margin) -> Bool {
-  distance_drifted(ramp.change, to.time - from.time) >= tolerance / 3
+  distance_drifted(ramp.change, to.time - from.time) >= least_change(tolerance)
 }
 
 fn distance_drifted(per_minute: Point, time: Int) -> i128 {
@@ -602,5 +551,7 @@ fn distance_drifted(per_minute: Point, time: Int) -> i128 {
 fn is_jump(samples: [Sample], step: Fit, ramp: Fit, tolerance: Margin) -> Bool {
   size = step.change.length()
   at_once = samples[step.start].offset.minus(samples[step.start - 1].offset).length()
-  size >= tolerance / 3 and 5 * at_once >= 3 * size and step.explained >= 0.999 * ramp.explained
+  size >= least_change(tolerance)
+    and 5 * at_once >= 3 * size
+    and step.explained >= 0.999 * ramp.explained
 }

@@ -1,6 +1,6 @@
 // Plants faults in a sensor that's less tidy than the simulator's, and expects to find just those.
 import random
-import ./faults { Fault }
+import ./fault { Fault }
 import ../geometry { Point }
 import ../helpers { faults_of, mounted_apart, north, slowed, tolerance }
 import ../log { Log }

@@ -1,6 +1,6 @@
 import random
 import ../geometry { Point }
-import ./faults { Fault }
+import ./fault { Fault }
 import ../helpers {
   faults_of, labels, mounted_apart, north, north_only, sonar_log, tolerance, with_gap,
 }

@@ -9,6 +9,7 @@ import ../geometry { Point, metres }
 import ../placed { Placed }
 import ../replay { Instant, Sighting }
 import ../vote { Fix, Margin, agree, most_sensors, widest_margin }
+import ./thresholds { stale_slack }
 
 // `offset` is the step to the sensor's position from where the sources that are independent of it
 // put the ship. `slack` is how far that may still be out of date.
@@ -112,7 +113,7 @@ fn error_from(sighting: Sighting?, fixes: [Fix], tolerance: Margin) -> Error? {
   if least == widest_margin and own.standing != :outvoted { return none }
   var totals = [Total {}; most_sensors], slack = 0
   for fix in fixes {
-    if fix.slack > least + tolerance / 3 { continue }
+    if fix.slack > least + stale_slack(tolerance) { continue }
     totals[fix.source].add(fix.position)
     slack = max(slack, fix.slack)
   }
