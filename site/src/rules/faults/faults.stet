@@ -3,19 +3,18 @@
 import ../due { longest_hold }
 import ../geometry { Point }
 import ../log { second }
-import ../replay { Instant, unchanged_run }
+import ../replay { Instant }
 import ../stretches { Mark, Stretch, bridge, stretches }
 import ../vote { Margin }
 import ./attribution { attributed }
 import ./fault { Fault, Pattern, covers, is_founded }
 import ./fit { Fit, Sample }
+import ./freeze { frozen_run }
+import ./jumps { Jump, jump_while_out, second_jump }
 import ./recovery { recoveries, recovery_time, settling_time }
 import ./thresholds { calm_error, head_start, least_change, plain_error }
 import ./trace { Error, Present, Trace, trace_of }
 import ./wild { WildFix, tamed_instants, tamed_trace, wild_fixes }
-
-// The row in which a sensor's error moved by this step.
-data Jump { row: Int, step: Point }
 
 // The least that the fits get beyond the moment of being caught, and before it.
 const rows_after = 5
@@ -128,7 +127,7 @@ fn lasting_faults(take measured: Trace) -> List<Fault> {
     bout = all[next]
     if recovered[min(last, bout.caught)..bout.caught].has(true)
         or bout.pattern.is_sudden(trace.tolerance)
-        or further_jump(trace, last, bout.caught) is not none {
+        or second_jump(trace, last, bout.caught) is not none {
       found.push(prolonged(trace, first, last, found.last()))
       (first, last) = (bout, bout.last)
     } else {
@@ -172,7 +171,7 @@ fn bouts(trace: Trace) -> List<Fault> {
     }
 
     var first = stretch.first, last = stretch.first, jump: Jump? = none
-    if all.get(done - 1) is some(before) { jump = missed_jump(trace, before.last, first) }
+    if all.get(done - 1) is some(before) { jump = jump_while_out(trace, before.last, first) }
 
     for row in stretch.first + 1..stretch.last + 1 {
       invariant stretch.first <= first <= last < row
@@ -190,7 +189,7 @@ fn bouts(trace: Trace) -> List<Fault> {
       invariant covers(found, trace.instants, sensor, stretch.first, first)
 
       if not trace.is_outvoted(row) { continue }
-      if further_jump(trace, last, row) is some(next) {
+      if second_jump(trace, last, row) is some(next) {
         found.push(explain(trace, Stretch { first, last }, jump, found.last()))
         (first, jump) = (row, next)
       }
@@ -248,69 +247,6 @@ fn is_back(
   is_fresh and sighting.standing == :agreed and (sighting.distance else 0) <= near
 }
 
-// A sensor that hasn't recovered can jump again. It was last outvoted in the row `last`.
-fn further_jump(trace: Trace, last: Int, row: Int) -> Jump? {
-  has_rested = trace.time(row) - trace.time(last) > bridge
-    and trace.instants[row - 1].standing(trace.sensor) == :agreed
-  if last < row - 1 and missed_jump(trace, last, row) is some(jump) { return jump }
-
-  if last < row - 1 and not has_rested { return none }
-  jump_into(trace, row)
-}
-
-// Beside a slow sensor, the vote may not go against this one in every row that it's out. This is
-// its jump between two rows where it did, if it stayed out all the while and ended somewhere else.
-fn missed_jump(trace: Trace, last: Int, row: Int) -> Jump? {
-  var found: Jump? = none
-  for at in last + 1..row + 1 {
-    if (try trace.measured_error(at)?.offset).is_within(trace.tolerance) { return none }
-    if found is none { found = jump_into(trace, at) }
-  }
-
-  (before, after) = (try trace.measured_error(last)?.offset, try trace.measured_error(row)?.offset)
-  if after.minus(before).is_within(trace.tolerance) { none } else { found }
-}
-
-// A jump is one step that dwarfs its neighbours, and is more than old readings could account for.
-fn jump_into(trace: Trace, row: Int) -> Jump? {
-  (step, slack) = try step_into(trace, row)
-  if step.is_within(trace.tolerance + slack) { return none }
-  neighbours = [previous_reading(trace, row), next_reading(trace, row)].filter_map(
-    other => step_into(trace, try other)?.0
-  )
-  if neighbours.all(other => 3 * other.length() <= step.length()) {
-    Jump { row, step }
-  } else {
-    none
-  }
-}
-
-// How far the sensor's error moved with a new reading in this row, and the slack in that.
-fn step_into(trace: Trace, row: Int) -> (Point, Int)? {
-  if row == 0 or trace.instants[row].sightings[trace.sensor]?.placed.first_row != row {
-    return none
-  }
-
-  before = try trace.measured_error(row - 1)
-  after = try trace.errors[row]
-  some((after.offset.minus(before.offset), before.slack + after.slack))
-}
-
-// The rows in which the readings before and after this row's were new, if that's close to it.
-fn previous_reading(trace: Trace, row: Int) -> Int? {
-  other = try trace.instants.get(row - 1)?.placed(trace.sensor)?.first_row
-  if trace.are_close(other, row) { other } else { none }
-}
-
-fn next_reading(trace: Trace, row: Int) -> Int? {
-  for other in row + 1..trace.instants.size {
-    if not trace.are_close(row, other) { break }
-    if trace.placed(other)?.first_row == other { return other }
-  }
-
-  none
-}
-
 fn explain(trace: Trace, stretch: Stretch, jump: Jump?, previous: Fault?) -> Fault {
   claim result.sensor == trace.sensor
     and result.caught == stretch.first
@@ -326,7 +262,7 @@ fn explain(trace: Trace, stretch: Stretch, jump: Jump?, previous: Fault?) -> Fau
     }
   }
 
-  if freeze(trace, fault.caught) is some(frozen) {
+  if frozen_run(trace, fault.caught) is some(frozen) {
     return Fault {
       ..fault,
       pattern: :froze,
@@ -409,7 +345,7 @@ fn change_since_calm(
 fn until_back(trace: Trace, fault: Fault) -> Int {
   for row in fault.caught + 1..fault.last + 1 {
     if trace.offset(row)?.is_within(trace.tolerance) != true { continue }
-    if step_into(trace, row) is some((step, _)) and not step.is_within(trace.tolerance) {
+    if trace.step_into(row) is some((step, _)) and not step.is_within(trace.tolerance) {
       return row - 1
     }
   }
@@ -417,48 +353,11 @@ fn until_back(trace: Trace, fault: Fault) -> Int {
   fault.last
 }
 
-// A frozen sensor is caught on a reading that was good when it was new, and that it kept for longer
-// than a slow sensor would. The ship has to move away from it meanwhile, since a coarse sensor
-// that's drifting also repeats itself.
-fn freeze(trace: Trace, caught: Int) -> Stretch? {
-  sensor = trace.sensor
-  run = try unchanged_run(trace.instants, sensor, caught)
-  start = trace.instants[run.first]
-  if run.first == caught or (start.distance(sensor) else 0) > trace.tolerance { return none }
-
-  // In unattributed rows, it may only have jumped to where the other sensor had gone.
-  was_apart = (trace.instants.get(run.first - 1)?.distance(sensor) else 0) > trace.tolerance
-  if was_apart and trace.unattributed.has(run.first) { return none }
-  if not is_seen_to_move(trace, run, least_change(trace.tolerance)) { return none }
-  earlier = trace.instants.get(run.first - 1)?.placed(sensor)?.first_row else run.first
-  usual_wait = start.time - trace.time(earlier)
-  if trace.instants[run.last].seen_since(start) > min(longest_hold, 2 * usual_wait) {
-    run
-  } else {
-    none
-  }
-}
-
-// Whether a sensor's error moves farther than this, leaving out what it does across a gap.
-fn is_seen_to_move(trace: Trace, run: Stretch, limit: Int) -> Bool {
-  var moved = Point {}
-  var latest = trace.offset(run.first) else Point {}
-  var unseen = trace.instants[run.first].unseen
-  for row in run.first..=run.last {
-    offset = trace.offset(row) else continue
-    if trace.instants[row].unseen == unseen { moved = moved.plus(offset.minus(latest)) }
-    if not moved.is_within(limit) { return true }
-    (latest, unseen) = (offset, trace.instants[row].unseen)
-  }
-
-  false
-}
-
 // A slow sensor's drift looks like a jump until it has given a reading or two more. Those after a
 // gap don't show how it began.
 fn shown_by(trace: Trace, caught: Int) -> Int {
   var row = caught
-  for _ in 0..readings_after { row = next_reading(trace, row) else row }
+  for _ in 0..readings_after { row = trace.next_reading(row) else row }
   before_gap = trace.instants.partition_point(it => it.unseen <= trace.instants[caught].unseen) - 1
   min(max(row, caught + rows_after), before_gap)
 }

@@ -54,6 +54,28 @@ pub fn Trace.measured_row(self, row: Int) -> Int? {
 // The error of the reading that stands in this row.
 pub fn Trace.measured_error(self, row: Int) -> Error? { @errors[try @measured_row(row)] }
 
+// How far the error moved with a new reading in this row, and the slack in that.
+pub fn Trace.step_into(self, row: Int) -> (Point, Int)? {
+  if row == 0 or @placed(row)?.first_row != row { return none }
+  (before, after) = (try @measured_error(row - 1), try @errors[row])
+  some((after.offset.minus(before.offset), before.slack + after.slack))
+}
+
+// The rows in which the readings before and after this row's were new, if that's close to it.
+pub fn Trace.previous_reading(self, row: Int) -> Int? {
+  other = try @instants.get(row - 1)?.placed(@sensor)?.first_row
+  if @are_close(other, row) { other } else { none }
+}
+
+pub fn Trace.next_reading(self, row: Int) -> Int? {
+  for other in row + 1..@instants.size {
+    if not @are_close(row, other) { break }
+    if @placed(other)?.first_row == other { return other }
+  }
+
+  none
+}
+
 // Each sensor's fix in each row, brought up to date. All of a log's traces share it.
 pub type Present { fixes: List<List<Fix?>> }
 
