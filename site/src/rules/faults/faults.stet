@@ -1,28 +1,17 @@
 // Says how an outvoted sensor went wrong, and when. Only the vote blames a sensor: this explains
 // what the vote has found, by looking back at what led up to it.
 import ../due { longest_hold }
-import ../geometry { Point }
-import ../log { second }
 import ../replay { Instant }
 import ../stretches { Mark, Stretch, bridge, stretches }
 import ../vote { Margin }
 import ./attribution { attributed }
-import ./fault { Fault, Pattern, covers, is_founded }
-import ./fit { Fit, Sample }
+import ./fault { Fault, covers, is_founded }
 import ./freeze { frozen_run }
 import ./jumps { Jump, jump_while_out, second_jump }
-import ./recovery { recoveries, recovery_time, settling_time }
-import ./thresholds { calm_error, head_start, least_change, plain_error }
-import ./trace { Error, Present, Trace, trace_of }
+import ./onset { find_onset }
+import ./recovery { recoveries, settling_time }
+import ./trace { Present, Trace, trace_of }
 import ./wild { WildFix, tamed_instants, tamed_trace, wild_fixes }
-
-// The least that the fits get beyond the moment of being caught, and before it.
-const rows_after = 5
-const readings_after = 2
-const rows_before = 30
-
-// In any less, a slow sensor has so few readings that its noise can pass for a change.
-const shortest_look_back = 300 * second
 
 // The lasting faults are explained as they would be without any wild fixes, which are listed last.
 pub fn faults(
@@ -271,13 +260,13 @@ fn explain(trace: Trace, stretch: Stretch, jump: Jump?, previous: Fault?) -> Fau
     }
   }
 
-  (pattern, onset) = jump_or_drift(trace, fault, previous) else return fault
-  Fault { ..fault, pattern, onset }
+  onset = find_onset(trace, fault, previous) else return fault
+  Fault { ..fault, pattern: onset.pattern, onset: onset.row }
 }
 
 // Its size doesn't count what the others' old readings could account for.
 fn unexplained(trace: Trace, stretch: Stretch) -> Fault {
-  worst = outvoted_errors(trace, stretch)
+  worst = trace.outvoted_errors(stretch)
       .max_by(((_, it)) => it.offset.length() - it.slack)?.1.offset
     else panic("a sensor is only outvoted while other sources report")
   Fault {
@@ -288,169 +277,4 @@ fn unexplained(trace: Trace, stretch: Stretch) -> Fault {
     last: stretch.last,
     worst,
   }
-}
-
-// Each of these rows in which the sensor is outvoted, with its error there.
-fn outvoted_errors(trace: Trace, rows: Stretch) -> List<(Int, Error)> {
-  var found = List<(Int, Error)>()
-  for row in rows.first..=rows.last {
-    if trace.is_outvoted(row) and trace.errors[row] is some(error) { found.push((row, error)) }
-  }
-
-  found
-}
-
-// A noisy drift often looks settled for a moment, and its last stretch can then pass for the whole.
-// So this also goes back to a lasting calm, and takes a drift that was well under way by then.
-fn jump_or_drift(trace: Trace, fault: Fault, previous: Fault?) -> (Pattern, Int)? {
-  near = change_since_calm(trace, fault, previous, 0)
-  if near is some((pattern, _)) and pattern.is_sudden(trace.tolerance) { return near }
-  far = change_since_calm(trace, fault, previous, recovery_time)
-  some((:drifted(rate), began)) = far else return near
-  (_, onset) = near else return far
-  if distance_drifted(rate, trace.time(onset) - trace.time(began)) > head_start(trace.tolerance) {
-    far
-  } else {
-    near
-  }
-}
-
-// A sensor that's always a little off is caught before its drift has gone far enough to show. So
-// this takes a second look once it's well past the tolerance, and keeps the later onset.
-fn change_since_calm(
-  trace: Trace,
-  fault: Fault,
-  previous: Fault?,
-  calm_for: Int,
-) -> (Pattern, Int)? {
-  first = min((previous?.last else -1) + 1, fault.caught)
-  end = until_back(trace, fault)
-  soon = min(shown_by(trace, fault.caught), end)
-  further = outvoted_errors(trace, Stretch { first: soon, last: end })
-      .first_where(((_, it)) => not it.offset.is_within(plain_error(trace.tolerance)))?.0
-    else soon
-
-  // Each look has the row by which the change must have come, and the last row that's fitted.
-  [(fault.caught, soon), (further, further)]
-    .filter_map(((seen, last)) => {
-      samples = lead_up(trace, fault, Stretch { first, last }, calm_for)
-      latest_change(samples, seen, trace.tolerance)
-    })
-    .filter(((_, onset)) => onset <= fault.caught)
-    .max_by(((_, onset)) => onset)
-}
-
-// The fault's last row before the sensor first jumps back. What comes later, though it may be the
-// same fault, would only blur how it began.
-fn until_back(trace: Trace, fault: Fault) -> Int {
-  for row in fault.caught + 1..fault.last + 1 {
-    if trace.offset(row)?.is_within(trace.tolerance) != true { continue }
-    if trace.step_into(row) is some((step, _)) and not step.is_within(trace.tolerance) {
-      return row - 1
-    }
-  }
-
-  fault.last
-}
-
-// A slow sensor's drift looks like a jump until it has given a reading or two more. Those after a
-// gap don't show how it began.
-fn shown_by(trace: Trace, caught: Int) -> Int {
-  var row = caught
-  for _ in 0..readings_after { row = trace.next_reading(row) else row }
-  before_gap = trace.instants.partition_point(it => it.unseen <= trace.instants[caught].unseen) - 1
-  min(max(row, caught + rows_after), before_gap)
-}
-
-// The offsets that the fits get from these rows. They begin a good way before the sensor last
-// looked settled for the time `calm_for`, but leave out the slow wander that a long log would add.
-fn lead_up(trace: Trace, fault: Fault, rows: Stretch, calm_for: Int) -> List<Sample> {
-  caught = fault.caught
-  var samples = List<Sample>(), settled: Int? = none, near_until: Int? = none
-  for row in reverse rows.first..=rows.last {
-    instant = trace.instants[row]
-    offset = trace.measured_error(row)?.offset else continue
-    if settled is some(calm) {
-      is_too_early = calm - row > max(rows_before, 3 * (caught - calm))
-      if is_too_early or not offset.is_within(trace.tolerance) { break }
-    } else if row < caught and offset.is_within(calm_error(trace.tolerance)) {
-      until = near_until else row
-      near_until = until
-      if trace.instants[until].seen_since(instant) >= calm_for { settled = until }
-    } else {
-      near_until = none
-    }
-
-    // Unattributed rows hide a change just as a gap does.
-    unseen = instant.unseen + trace.unattributed.partition_point(it => it < row)
-    samples.push(Sample { row, time: instant.time, unseen, offset })
-  }
-
-  samples.reversed()
-}
-
-// An earlier shift that did no harm can outweigh the fault. So this looks only as far back as it
-// takes to find a change that follows a steady spell at least as long as itself, and isn't just
-// noise.
-fn latest_change(samples: [Sample], caught: Int, tolerance: Margin) -> (Pattern, Int)? {
-  end = try samples.last()?.time
-  var look_back = shortest_look_back
-  while end - look_back > samples[0].time {
-    recent = samples[samples.partition_point(it => it.time < end - look_back)..]
-    if recent.size >= rows_before
-        and change(recent, caught, tolerance) is some((pattern, onset))
-        and onset >= recent[recent.size / 2].row
-        and (pattern.is_sudden(tolerance) or fit.stands_out(recent)) {
-      return (pattern, onset)
-    }
-
-    look_back += look_back / 2
-  }
-
-  change(samples, caught, tolerance)
-}
-
-// The jump or the drift that best explains the samples, and the row of its onset.
-fn change(samples: [Sample], caught: Int, tolerance: Margin) -> (Pattern, Int)? {
-  latest = try samples.find_where(sample => sample.row == caught)
-  step = try fit.best(:step, samples, latest)
-  ramp = try fit.best(:ramp, samples, latest - 1)
-  if is_jump(samples, step, ramp, tolerance) {
-    (before, after) = (samples[step.start - 1], samples[step.start])
-    was_watched = after.unseen == before.unseen
-      and (after.row == before.row + 1 or after.time - before.time <= longest_hold)
-    return (if was_watched { Pattern.jumped(step.change) } else { Pattern.strayed }, after.row)
-  }
-
-  if not shows(ramp, samples[ramp.start], samples[latest], tolerance) { return none }
-  for i in max(1, ramp.start)..=latest {
-    (before, after) = (samples[i - 1], samples[i])
-    if after.unseen == before.unseen or not shows(ramp, before, after, tolerance) { continue }
-
-    // This gap is long enough to hide much of a drift, so the rows before it speak for themselves.
-    earlier = change(samples[..i], before.row, tolerance)
-    if earlier is some((:drifted(_), _)) { return earlier }
-    if i > ramp.start { return (Pattern.strayed, after.row) }
-  }
-
-  (Pattern.drifted(ramp.change), samples[ramp.start].row)
-}
-
-// Whether a drift goes far enough to show, between two samples.
-fn shows(ramp: Fit, from: Sample, to: Sample, tolerance: Margin) -> Bool {
-  distance_drifted(ramp.change, to.time - from.time) >= least_change(tolerance)
-}
-
-fn distance_drifted(per_minute: Point, time: Int) -> i128 {
-  i128(per_minute.length()) * time / (60 * second)
-}
-
-// Most of a jump comes between one reading and the next. If only one reading shows it, a ramp fits
-// just as well, so a tie goes to the jump.
-fn is_jump(samples: [Sample], step: Fit, ramp: Fit, tolerance: Margin) -> Bool {
-  size = step.change.length()
-  at_once = samples[step.start].offset.minus(samples[step.start - 1].offset).length()
-  size >= least_change(tolerance)
-    and 5 * at_once >= 3 * size
-    and step.explained >= 0.999 * ramp.explained
 }

@@ -1,6 +1,8 @@
+import ../geometry { Point }
 import ../helpers { faults_of, log_of, mounted_apart, north, sensors_on, three_sensors, tolerance }
 import ../log { Log }
 import ../replay { replay }
+import ./fault { Pattern }
 
 fn wire_faults(log: Log) -> List<Fault> {
   instants = replay(log, tolerance)

@@ -5,8 +5,20 @@ import ../geometry { Point, mean, metres }
 // Noise hardly ever explains this many times its own variance, which is five standard deviations.
 const luckiest_noise = 25.0
 
-// Two samples have a gap between them if they differ in `unseen`.
-pub data Sample { row: Int, time: Int, offset: Point, unseen: Int = 0 }
+// Of the log before a sample, `gap_time` is how long its gaps last, and `unattributed_rows` is how
+// many rows show no error because it may have been another sensor's.
+pub data Sample {
+  row: Int,
+  time: Int,
+  offset: Point,
+  gap_time: Int = 0,
+  unattributed_rows: Int = 0,
+}
+
+// Unattributed rows hide a change just as a gap does.
+pub fn hides_change(before: Sample, after: Sample) -> Bool {
+  after.gap_time != before.gap_time or after.unattributed_rows != before.unattributed_rows
+}
 
 // A step is level, and then level somewhere else. A ramp is level, and then moves steadily.
 pub type Shape = step | ramp

@@ -8,6 +8,7 @@ import ../due { longest_hold, longest_pause }
 import ../geometry { Point, metres }
 import ../placed { Placed }
 import ../replay { Instant, Sighting }
+import ../stretches { Stretch }
 import ../vote { Fix, Margin, agree, most_sensors, widest_margin }
 import ./thresholds { stale_slack }
 
@@ -53,6 +54,16 @@ pub fn Trace.measured_row(self, row: Int) -> Int? {
 
 // The error of the reading that stands in this row.
 pub fn Trace.measured_error(self, row: Int) -> Error? { @errors[try @measured_row(row)] }
+
+// Each of these rows in which the sensor is outvoted, with its error there.
+pub fn Trace.outvoted_errors(self, rows: Stretch) -> List<(Int, Error)> {
+  var found = List<(Int, Error)>()
+  for row in rows.first..=rows.last {
+    if @is_outvoted(row) and @errors[row] is some(error) { found.push((row, error)) }
+  }
+
+  found
+}
 
 // How far the error moved with a new reading in this row, and the slack in that.
 pub fn Trace.step_into(self, row: Int) -> (Point, Int)? {
