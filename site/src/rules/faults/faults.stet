@@ -1,6 +1,5 @@
 // Says how an outvoted sensor went wrong, and when. Only the vote blames a sensor: this explains
 // what the vote has found, by looking back at what led up to it.
-import ../due { longest_hold }
 import ../replay { Instant }
 import ../stretches { Mark, Stretch, bridge, stretches }
 import ../vote { Margin }
@@ -9,7 +8,7 @@ import ./fault { Fault, covers, is_founded }
 import ./freeze { frozen_run }
 import ./jumps { Jump, jump_while_out, second_jump }
 import ./onset { find_onset }
-import ./recovery { recoveries, settling_time }
+import ./recovery { recoveries, trouble_marks }
 import ./trace { Present, Trace, trace_of }
 import ./wild { WildFix, tamed_instants, tamed_trace, wild_fixes }
 
@@ -101,7 +100,7 @@ fn lasting_faults(take measured: Trace) -> List<Fault> {
   trace = attributed(measured)
   all = bouts(trace)
   if all.size < 2 { return all }
-  recovered = recoveries(trace.instants, trace.sensor, trace.tolerance)
+  recovered = recoveries(trace)
   var found = List<Fault>(), first = all[0], last = first.last
   for next in 1..all.size {
     invariant every fault in found { fault.sensor == sensor and is_founded(fault, trace.instants) }
@@ -147,11 +146,7 @@ fn bouts(trace: Trace) -> List<Fault> {
   claim are_in_order(result)
 
   var found = List<Fault>()
-  all = stretches(
-    marks(trace.instants, trace.sensor, trace.tolerance),
-    trace.instants.map(instant => instant.time),
-    bridge,
-  )
+  all = stretches(trouble_marks(trace), trace.instants.map(instant => instant.time), bridge)
   for done, stretch in all {
     invariant are_in_order(found)
     invariant every fault in found { done > 0 and fault.caught <= all[done - 1].last }
@@ -194,46 +189,6 @@ fn bouts(trace: Trace) -> List<Fault> {
 
 spec fn are_in_order(found: [Fault]) -> Bool {
   every i in 1..found.size { found[i - 1].caught <= found[i].caught }
-}
-
-// A bout is over as soon as the sensor looks to have recovered, however briefly.
-fn marks(instants: [Instant], sensor: Int, tolerance: Margin) -> List<Mark> {
-  claim result.size == instants.size
-  claim every row, it in result {
-    (it == :yes) == (instants[row].standing(sensor) == :outvoted)
-  }
-
-  var found = List<Mark>(), worst: Int = tolerance, last_outvoted = 0
-  for instant in instants {
-    has_settled = instant.time - last_outvoted > settling_time
-    near = (if has_settled { worst } else { tolerance }) - tolerance / 2
-    if instant.standing(sensor) == :outvoted {
-      (worst, last_outvoted) = (max(worst, instant.distance(sensor) else 0), instant.time)
-      found.push(:yes)
-    } else if is_back(instants, instant, sensor, near, last_outvoted) {
-      worst = tolerance
-      found.push(:no)
-    } else {
-      found.push(:unclear)
-    }
-  }
-
-  found
-}
-
-// It takes a fresh reading, since a frozen sensor hasn't recovered just because the ship has come
-// back to where it froze.
-fn is_back(
-  instants: [Instant],
-  instant: Instant,
-  sensor: Int,
-  near: Int,
-  last_outvoted: Int,
-) -> Bool {
-  sighting = instant.sightings[sensor] else return false
-  taken = instants[sighting.placed.first_row].time
-  is_fresh = taken > last_outvoted and instant.time - taken <= longest_hold
-  is_fresh and sighting.standing == :agreed and (sighting.distance else 0) <= near
 }
 
 fn explain(trace: Trace, stretch: Stretch, jump: Jump?, previous: Fault?) -> Fault {

@@ -1,35 +1,85 @@
-// Finds where a sensor that was outvoted has been seen to be right again for long enough.
+// Says when a sensor that was outvoted is right again.
+//
+// It's *back* when a fresh reading is within half the tolerance of the others. One that's always a
+// little off never gets there. So once it has settled, it's enough to be that much back from its
+// worst. Being back for an instant ends a bout, and for 30 seconds running it's a *recovery*, which
+// ends a fault.
 import ../due { longest_hold }
 import ../log { second }
-import ../replay { Instant }
+import ../replay { Sighting }
+import ../stretches { Mark }
 import ../vote { Margin }
+import ./trace { Trace }
 
 pub const recovery_time = 30 * second
 
-// A sensor has settled if it goes this long without trouble.
-pub const settling_time = 60 * second
+// A sensor has settled if it goes this long without being outvoted.
+const settling_time = 60 * second
 
-// For each row, whether the sensor has by then been well back among the others for 30 seconds
-// running. One that's always a little off never gets there, so once it has settled it's enough to
-// have been well back from its worst for that long.
+// It was last outvoted in the row `last`. `worst` is its greatest distance in that trouble, or the
+// tolerance once that's over.
+data Trouble { last: Int = 0, worst: Int }
+
+fn Trouble.note(edit self, row: Int, it: Sighting) {
+  if it.standing == :outvoted { (@last, @worst) = (row, max(@worst, it.distance else 0)) }
+}
+
+// Whether it agrees, and is half the tolerance nearer than `from`. That takes a fresh reading,
+// since a frozen sensor isn't right again just because the ship has come back to where it froze.
+fn Trouble.is_back(self, it: Sighting, from: Int, tolerance: Margin) -> Bool {
+  it.standing == :agreed
+    and it.placed.first_row > @last
+    and (it.distance else 0) <= from - tolerance / 2
+}
+
+// For each row, `yes` if the sensor is outvoted, and `no` if it's back. This goes by one instant,
+// so the reading has to be recent too. Unlike a recovery, it counts a gap toward settling.
+pub fn trouble_marks(trace: Trace) -> List<Mark> {
+  claim result.size == trace.instants.size
+  claim every row, it in result { (it == :yes) == trace.is_outvoted(row) }
+
+  var found = List<Mark>(), trouble = Trouble { worst: trace.tolerance }
+  for row, instant in trace.instants {
+    it = instant.sightings[trace.sensor] else {
+      found.push(:unclear)
+      continue
+    }
+
+    trouble.note(row, it)
+    has_settled = instant.time - trace.time(trouble.last) > settling_time
+    from = if has_settled { trouble.worst } else { trace.tolerance }
+    is_recent = instant.time - trace.time(it.placed.first_row) <= longest_hold
+    if it.standing == :outvoted {
+      found.push(:yes)
+    } else if is_recent and trouble.is_back(it, from, trace.tolerance) {
+      trouble.worst = trace.tolerance
+      found.push(:no)
+    } else {
+      found.push(:unclear)
+    }
+  }
+
+  found
+}
+
+// For each row, whether the sensor has recovered by then. Its time back from its worst counts even
+// before it has settled.
 //
 // A gap starts the count again. Rows in which the sensor isn't checked don't, or a slow one could
 // never recover.
-pub fn recoveries(instants: [Instant], sensor: Int, tolerance: Margin) -> List<Bool> {
-  var found = List.filled(instants.size, false)
-  var worst: Int = tolerance, last_outvoted = 0, last_checked = 0
-  var among: Int? = none, back: Int? = none
-  for row, instant in instants {
-    it = instant.sightings[sensor] else continue
-    off = it.distance else continue
-    if it.standing == :outvoted { (worst, last_outvoted) = (max(worst, off), row) }
-    is_good = it.standing == :agreed and it.placed.first_row > last_outvoted
-    step = time_held(instants, last_checked, row)
-    among = held_for(is_good and off <= tolerance - tolerance / 2, among, step)
-    back = held_for(is_good and off <= worst - tolerance / 2, back, step)
-    has_settled = instant.seen_since(instants[last_outvoted]) > settling_time
+pub fn recoveries(trace: Trace) -> List<Bool> {
+  var found = List.filled(trace.instants.size, false), trouble = Trouble { worst: trace.tolerance }
+  var among: Int? = none, back: Int? = none, last_checked = 0
+  for row, instant in trace.instants {
+    it = instant.sightings[trace.sensor] else continue
+    if it.distance is none { continue }
+    trouble.note(row, it)
+    step = time_held(trace, last_checked, row)
+    among = held_for(trouble.is_back(it, trace.tolerance, trace.tolerance), among, step)
+    back = held_for(trouble.is_back(it, trouble.worst, trace.tolerance), back, step)
+    has_settled = instant.seen_since(trace.instants[trouble.last]) > settling_time
     if (if has_settled { back } else { among }) is some(time) and time >= recovery_time {
-      (found[row], worst) = (true, tolerance)
+      (found[row], trouble.worst) = (true, trace.tolerance)
     }
 
     last_checked = row
@@ -46,8 +96,8 @@ fn held_for(holds: Bool, before: Int?, step: Int?) -> Int? {
 
 // From one row in which a sensor is checked to the next, or none across a gap. A silence between
 // them isn't counted.
-fn time_held(instants: [Instant], earlier: Int, row: Int) -> Int? {
-  if instants[row].unseen_since(instants[earlier]) > 0 { return none }
-  wait = instants[row].time - instants[earlier].time
-  if wait <= longest_hold { wait } else { instants[earlier + 1].time - instants[earlier].time }
+fn time_held(trace: Trace, earlier: Int, row: Int) -> Int? {
+  if trace.has_gap_between(earlier, row) { return none }
+  wait = trace.time(row) - trace.time(earlier)
+  if wait <= longest_hold { wait } else { trace.time(earlier + 1) - trace.time(earlier) }
 }
