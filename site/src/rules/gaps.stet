@@ -34,10 +34,12 @@ pub fn unseen_times(rows: [Row]) -> List<Int> {
 // For each row, whether any are missing just before it, even if they're too few to make a gap.
 pub fn after_missing_rows(rows: [Row]) -> List<Bool> {
   claim result.size == rows.size
-  claim every at, it in result { not it or is_after_missing_rows(rows, at) }
+  claim every at, it in result { it == is_after_missing_rows(rows, at) }
 
   waits = waits_between(rows.map(row => row.time))
+  prove waits == range_list(1, rows.size).map(row => waited(rows, row))
   usual = lower_median(waits) else 0
+  prove every wait in waits { is_lower_median(waits, wait) == (wait == usual) }
   List.filled_by(rows.size, at => {
     wait = wait_before(rows, at) else return false
     2 * wait > 3 * usual or gap_before(rows, at) != 0

@@ -9,7 +9,7 @@ import ./listing { Shortest }
 import ./log { Log, Sensor, is_in_order }
 import ./replay { Instant, has_sources_of, is_judged, replay }
 import ./report { headline }
-import ./runs { may_be_untimed }
+import ./runs { is_untimed }
 import ./slack_limit { a_new_reading_has_no_slack, arm, is_new }
 import ./slack_note { slack_note }
 import ./vote { Fix, Margin, Source, agree, is_reporting, source_count }
@@ -102,7 +102,7 @@ pub proof fn a_turn_doubts_nobody(lined: Lineup, tolerance: Margin, row: Int, tr
   spec instant = replay(log, tolerance)[row]
   claim not instant.has(:outvoted) and not instant.has(:disputed)
 
-  new_readings_are_exact(log, tolerance, row)
+  new_readings_are_placed(log, tolerance, row)
   prove every fix in instant.fixes() {
     is_within(fix.position.north - truth.north, fix.position.east - truth.east, tolerance / 2)
   }
@@ -125,7 +125,7 @@ pub proof fn a_turn_hides_no_fault(
 
   require has_report(lined, tolerance), has_new_readings(log, row)
   require every sensor in 0..log.sensors.size {
-    not has_vote(log.rows, sensor, row) or not may_be_untimed(log.rows, sensor, row)
+    not has_vote(log.rows, sensor, row) or not is_untimed(log.rows, sensor, row)
   }
 
   require every sensor in [stray, a, b] {
@@ -144,7 +144,7 @@ pub proof fn a_turn_hides_no_fault(
   claim any finding in findings(instants, lined, tolerance) { blames(finding, stray, row) }
 
   spec instant = instants[row]
-  new_readings_are_exact(log, tolerance, row)
+  new_readings_are_placed(log, tolerance, row)
   fixes_are_sightings(instant)
   if instant.sightings[stray] is some(it)
       and instant.sightings[a] is some(first)
@@ -276,9 +276,12 @@ spec fn is_within(north: Int, east: Int, limit: Int) -> Bool {
   north * north + east * east <= limit * limit
 }
 
+spec fn is_at_reference(fix: Fix, log: Log, row: Int, sensor: Int) -> Bool {
+  (fix.position.north, fix.position.east) == reference(log, row, sensor)
+}
+
 spec fn is_exactly(fix: Fix, log: Log, row: Int, sensor: Int) -> Bool {
-  (fix.slack == 0 or may_be_untimed(log.rows, sensor, row))
-    and (fix.position.north, fix.position.east) == reference(log, row, sensor)
+  fix.slack == 0 and is_at_reference(fix, log, row, sensor)
 }
 
 // This leaves out a log that makes the code panic, as one whose rows lack a column would.
@@ -373,18 +376,24 @@ proof fn two_sources_count(fixes: [Fix], a: Source, b: Source) {
   claim if a != b and is_reporting(fixes, a) and is_reporting(fixes, b) { source_count(fixes) == 2 }
 }
 
-proof fn new_readings_are_exact(log: Log, tolerance: Margin, row: Int) {
+proof fn new_readings_are_placed(log: Log, tolerance: Margin, row: Int) {
   require replay(log, tolerance) returns _, has_new_readings(log, row)
 
   spec instant = replay(log, tolerance)[row]
   claim every sensor, sighting in instant.sightings {
     (sighting is not none) == has_vote(log.rows, sensor, row)
-      and if sighting is some(it) { is_exactly(it.placed.fix, log, row, sensor) }
+      and if sighting is some(it) {
+        is_at_reference(it.placed.fix, log, row, sensor)
+          and (is_untimed(log.rows, sensor, row) or it.placed.fix.slack == 0)
+      }
   }
 
   prove every sensor, sighting in instant.sightings {
     (sighting is not none) == has_vote(log.rows, sensor, row)
-      and if sighting is some(it) { is_exactly(it.placed.fix, log, row, sensor) }
+      and if sighting is some(it) {
+        is_at_reference(it.placed.fix, log, row, sensor)
+          and (is_untimed(log.rows, sensor, row) or it.placed.fix.slack == 0)
+      }
   } by {
     if sighting is some(it) { a_new_reading_has_no_slack(it.placed.fix, log, sensor, row) }
   }
@@ -400,7 +409,6 @@ proof fn exact_fixes_agree(
   tolerance: Margin,
 ) {
   require is_exactly(first, log, row, a), is_exactly(second, log, row, b)
-  require first.slack == 0, second.slack == 0
   claim agree(first, second, tolerance) == are_near(log, row, a, b, tolerance)
 }
 

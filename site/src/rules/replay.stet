@@ -64,6 +64,9 @@ fn voters(log: Log, tracks: [List<Placed?>], at: Int, tolerance: Margin) -> List
 
   claim result.size == tracks.size
   claim every sensor, placed in result { is_from_log(placed?.fix, log, sensor, at) }
+  claim every sensor, placed in result {
+    if placed is some(it) { log.sensors.get(sensor)?.source == it.fix.source }
+  }
 
   List.filled_by(tracks.size, sensor => voting_with(log.rows, tracks, sensor, at, tolerance))
 }

@@ -53,7 +53,7 @@ pub spec fn is_run(run: Run, rows: [Row], sensor: Int) -> Bool {
 // sensor that never repeats itself from row to row gives each reading as it's taken.
 pub fn untimed_rows(rows: [Row], sensor: Int) -> List<Bool> {
   claim result.size == rows.size
-  claim every at, it in result { not it or may_be_untimed(rows, sensor, at) }
+  claim every at, it in result { it == is_untimed(rows, sensor, at) }
 
   for at in 1..rows.size {
     reading = rows[at].readings[sensor]
@@ -65,7 +65,7 @@ pub fn untimed_rows(rows: [Row], sensor: Int) -> List<Bool> {
   List.filled(rows.size, false)
 }
 
-pub spec fn may_be_untimed(rows: [Row], sensor: Int, at: Int) -> Bool {
+pub spec fn is_untimed(rows: [Row], sensor: Int, at: Int) -> Bool {
   is_after_missing_rows(rows, at) and any row in 1..rows.size {
     reads(rows, sensor, row) and reading_at(rows, sensor, row) == reading_at(rows, sensor, row - 1)
   }
@@ -73,13 +73,13 @@ pub spec fn may_be_untimed(rows: [Row], sensor: Int, at: Int) -> Bool {
 
 // How long a sensor usually takes to give a different reading. The wait after an untimed one is
 // longer than it looks, so it doesn't count.
-pub fn usual_pace(rows: [Row], all: [Run], is_untimed: [Bool]) -> Int {
+pub fn usual_pace(rows: [Row], all: [Run], untimed: [Bool]) -> Int {
   claim result <= 10_000
 
   var waits = List<Int>()
   for nth in 2..all.size {
     (before, after) = (all[nth - 1].first, all[nth].first)
-    if not is_untimed[before] { waits.push(rows[after].time - rows[before].time) }
+    if not untimed[before] { waits.push(rows[after].time - rows[before].time) }
   }
 
   min(longest_hold, lower_median(waits) else longest_hold)

@@ -4,14 +4,18 @@
 // new heading would make that sensor look wrong in every turn. So a reading keeps the heading that
 // it was taken at, and is given slack for how far the ship may have moved since. Slack can also
 // hide a fault, so a reading gets none where the log shows that it isn't out of date.
+//
+// A reading may also be from rows that are missing just before it. So each row has a missed time
+// and a missed turn, which add to the ones that the log shows. In most rows both are 0.
 import ./due { has_vote, is_latest, longest_hold, longest_pause, reads, stated_rows }
 import ./geometry { Mount, Point, metre, radian, turn_size }
 import ./log { Log, Row, is_in_order, second }
 import ./placed { Placed }
-import ./runs { Run, are_runs, untimed_rows, longest_lag, may_be_untimed, runs, usual_pace }
+import ./runs { Run, are_runs, is_untimed, longest_lag, runs, untimed_rows, usual_pace }
 import ./slack_limit {
-  bears_on, fits, is_from_row, is_latest_reading, is_placed, is_seen_travel, is_unlimited,
-  is_within_limit, may_be_unseen, reach, speed, travel,
+  fits, is_early_turn, is_from_row, is_kept_up, is_latest_reading, is_placed, is_recent_turn,
+  is_side_after, is_side_before, is_seen_travel, is_within_limit, may_be_lag, may_be_missed,
+  missed_time, reach, speed, travel,
 }
 import ./vote { Fix, Source, widest_margin }
 
@@ -23,7 +27,7 @@ const telling_turn = 34_906_585
 const half_turn = 3_141_592_654
 
 // One sensor's readings, and what's known of them as a whole. `outlasts_turn` has an item for each
-// run, and `is_untimed` for each row. `witnesses` are the sensors of the other sources.
+// run, and `untimed` for each row. `witnesses` are the sensors of the other sources.
 data Column {
   sensor: Int,
   source: Source,
@@ -32,7 +36,7 @@ data Column {
   pace: Int,
   runs: List<Run>,
   outlasts_turn: List<Bool>,
-  is_untimed: List<Bool>,
+  untimed: List<Bool>,
   witnesses: List<Int>,
 }
 
@@ -73,31 +77,34 @@ fn column_of(log: Log, sensor: Int) -> Column {
   claim result.mount == log.sensors[sensor].mount and result.reach == reach(log)
   claim result.pace <= 10_000
   claim are_runs(result.runs, log.rows, sensor, log.rows.size)
-  claim every at, it in result.is_untimed { not it or may_be_untimed(log.rows, sensor, at) }
+  claim result.untimed.size == log.rows.size
+  claim every at, it in result.untimed { it == is_untimed(log.rows, sensor, at) }
 
-  all = runs(log.rows, sensor)
-  is_untimed = untimed_rows(log.rows, sensor)
-  pace = usual_pace(log.rows, all, is_untimed)
-  Column {
+  (all, untimed) = (runs(log.rows, sensor), untimed_rows(log.rows, sensor))
+  var column = Column {
     sensor,
     source: log.sensors[sensor].source,
     mount: log.sensors[sensor].mount,
     reach: max(least_reach, log.sensors.map(each => each.mount.length()).max() else 0),
-    pace,
+    pace: usual_pace(log.rows, all, untimed),
     runs: all,
-    outlasts_turn: all.map(run => outlasts_turn(log.rows, sensor, run, pace, is_untimed)),
-    is_untimed,
+    outlasts_turn: [],
+    untimed,
     witnesses: List
       .filled_by(log.sensors.size, other => other)
       .filter(other => log.sensors[other].source != log.sensors[sensor].source),
   }
+
+  column.outlasts_turn = column.runs.map(run => column.outlasts(log.rows, run))
+  column
 }
 
 spec fn Column.describes(self, rows: [Row]) -> Bool {
   is_in_order(rows)
     and are_runs(@runs, rows, @sensor, rows.size)
     and @pace <= 10_000
-    and every at, it in @is_untimed { not it or may_be_untimed(rows, @sensor, at) }
+    and @untimed.size == rows.size
+    and every at, it in @untimed { it == is_untimed(rows, @sensor, at) }
 }
 
 // Places the reading of the row `stated`, which stands for the row `at`.
@@ -130,13 +137,13 @@ fn Column.fix(self, rows: [Row], nth: Int, stated: Int, at: Int) -> Fix {
   is_old = run.is_old(rows, @pace)
   taken = run.taken(rows, @pace, stated)
   swung = swing(@reach, turn(rows[taken], rows[at]))
-  unseen = @unseen_turn(rows, nth, taken)
+  lag = @lag(rows, nth, taken)
   seen = @seen_travel(rows, nth, taken, at)
   travelled = if is_old { max(@travel(rows, nth, at), seen) } else { seen }
   fix = Fix {
     source: @source,
     position: @mount.to_reference(run.reading, rows[taken].heading),
-    slack: min(swung + swing(@reach + @mount.length(), unseen) + travelled, widest_margin),
+    slack: min(swung + swing(@reach + @mount.length(), lag) + travelled, widest_margin),
   }
 
   prove if @describes(rows) and run.first <= stated {
@@ -149,97 +156,127 @@ fn Column.fix(self, rows: [Row], nth: Int, stated: Int, at: Int) -> Fix {
 // The turn that a reading may not have shown yet. There's none if it outlasts a turn, since then
 // the ship turns about this sensor, or it's frozen. But the ship may go on to turn about another
 // point, so the end of such a run keeps its slack, unless the next is like it.
-fn Column.unseen_turn(self, rows: [Row], nth: Int, row: Int) -> Int {
+fn Column.lag(self, rows: [Row], nth: Int, row: Int) -> Int {
   claim if @describes(rows) and @runs[nth].first <= row {
-    may_be_unseen(result, rows, @runs[nth], row) or is_unlimited(rows, @sensor, @runs[nth], row)
+    may_be_lag(result, rows, @sensor, @runs[nth], row)
   }
 
   run = @runs[nth]
   is_ending = rows[run.last].time - rows[row].time < longest_lag(@pace)
   is_current = @outlasts_turn[nth] and (not is_ending or (@outlasts_turn.get(nth + 1) else true))
-  if is_current { 0 } else { turn_since_taken(rows, run, row, @pace, @is_untimed) }
+  if is_current { 0 } else { @turn_since_taken(rows, run, row) }
 }
 
 // Whether the sensor must have read the same at two headings that are well apart.
-fn outlasts_turn(rows: [Row], sensor: Int, run: Run, pace: Int, is_untimed: [Bool]) -> Bool {
-  if run.is_old(rows, pace) { return false }
-  enough = telling_turn + turn_since_taken(rows, run, run.first, pace, is_untimed)
+fn Column.outlasts(self, rows: [Row], run: Run) -> Bool {
+  if run.is_old(rows, @pace) { return false }
+  enough = telling_turn + @turn_since_taken(rows, run, run.first)
   for row in run.first..=run.last {
     spare = turn(rows[run.first], rows[row]) - enough
-    if spare < 0 or rows[row].readings[sensor] is none { continue }
-    if spare >= turn_since_taken(rows, run, row, pace, is_untimed) { return true }
+    if spare < 0 or rows[row].readings[@sensor] is none { continue }
+    if spare >= @turn_since_taken(rows, run, row) { return true }
   }
 
   false
 }
 
 // The most that the ship can have turned between taking a run's reading and giving it in this row.
-fn turn_since_taken(rows: [Row], run: Run, row: Int, pace: Int, is_untimed: [Bool]) -> Int {
-  claim if is_in_order(rows) and pace <= 10_000 and 0 <= run.first <= row {
-    may_be_unseen(result, rows, run, row)
-      or any at, it in is_untimed { it and bears_on(rows, at, run, row) }
+fn Column.turn_since_taken(self, rows: [Row], run: Run, row: Int) -> Int {
+  claim if @describes(rows) and 0 <= run.first <= row {
+    may_be_lag(result, rows, @sensor, run, row)
   }
 
-  if row == run.first and row > 0 and not is_untimed[row] { return 0 }
-  earliest = rows[row].time - longest_lag(pace)
+  if row == run.first and row > 0 { return @missed_turn(rows, row) }
+  earliest = rows[row].time - longest_lag(@pace)
   from = rows.partition_point(each => each.time <= earliest)
   first = max(from, run.first)
-  since = widest_turn(rows, first, row, row) + widest_missed_turn(rows, is_untimed, first, row)
-  if run.first > 0 or from > 0 { return since }
-
-  // The reading may be older than the log. The ship is taken to have turned as it goes on to.
-  until = rows.partition_point(each => each.time < rows[0].time + pace)
-  since + widest_turn(rows, 0, until - 1, 0) + widest_missed_turn(rows, is_untimed, 1, until)
-}
-
-// The widest turn in any rows that are missing before one of those from `first` to `last`.
-fn widest_missed_turn(rows: [Row], is_untimed: [Bool], first: Int, last: Int) -> Int {
-  claim result == 0 or any row in first..=last { is_untimed.get(row) == true }
-
-  var widest = 0
-  for row in first..last + 1 {
-    if is_untimed.get(row) == true { widest = max(widest, missed_turn(rows, is_untimed, row)) }
+  since = widest_turn(rows, first, row, row) + @widest_missed_turn(rows, first, row)
+  prove if @describes(rows) and 0 <= run.first <= row {
+    is_recent_turn(since, rows, @sensor, run, row)
   }
 
+  if run.first > 0 or from > 0 { return since }
+  early = @turn_before_log(rows)
+  since + early
+}
+
+// A first reading may be older than the log. The ship is taken to have turned as it goes on to.
+fn Column.turn_before_log(self, rows: [Row]) -> Int {
+  claim if @describes(rows) { is_early_turn(result, rows, @sensor) }
+
+  until = rows.partition_point(each => each.time < rows[0].time + @pace)
+  widest_turn(rows, 0, until - 1, 0) + @widest_missed_turn(rows, 1, min(until, rows.size - 1))
+}
+
+// The widest missed turn of any row from `first` to `last`.
+fn Column.widest_missed_turn(self, rows: [Row], first: Int, last: Int) -> Int {
+  claim if @describes(rows) {
+    result == 0 or any row in first..=last { may_be_missed(result, rows, @sensor, row) }
+  }
+
+  var widest = 0
+  for row in first..last + 1 { widest = max(widest, @missed_turn(rows, row)) }
   widest
 }
 
-// How far the ship may have turned in the rows that are missing before this one. It may have gone
-// right round, or out and back, so it may also have turned as it does on either side of them.
-fn missed_turn(rows: [Row], is_untimed: [Bool], row: Int) -> Int {
-  (before, length) = (row - 1, missed_time(rows, row))
+// How long before this row its reading may have been taken. No healthy sensor's is older than the
+// longest pause, however many rows are missing.
+fn Column.missed_time(self, rows: [Row], row: Int) -> Int {
+  claim if @describes(rows) { result == missed_time(rows, @sensor, row) }
+
+  if @untimed[row] { min(rows[row].time - rows[row - 1].time, longest_pause) } else { 0 }
+}
+
+// How far the ship may have turned in that time. It may have gone right round, or out and back, so
+// it may also have turned as it does on either side of the missing rows.
+fn Column.missed_turn(self, rows: [Row], row: Int) -> Int {
+  claim if @describes(rows) { may_be_missed(result, rows, @sensor, row) }
+
+  if not @untimed[row] { return 0 }
+  (before, length) = (row - 1, @missed_time(rows, row))
   var from = max(before - 1, 0), until = min(row + 1, rows.size - 1)
-  while from > 0 and not is_untimed[from] and rows[before].time - rows[from].time < length {
+  while from > 0 and not @untimed[from] and rows[before].time - rows[from].time < length {
+    invariant 0 <= from <= max(before - 1, 0)
+    invariant if @describes(rows) and from < before {
+      rows[before].time - rows[from + 1].time < length
+    }
+
     from -= 1
   }
 
-  while is_untimed.get(until + 1) == false and rows[until].time - rows[row].time < length {
+  while @untimed.get(until + 1) == false and rows[until].time - rows[row].time < length {
+    invariant min(row + 1, rows.size - 1) <= until
+    invariant if @describes(rows) {
+      until < rows.size and (until == row or rows[until - 1].time - rows[row].time < length)
+    }
+
     until += 1
   }
 
-  sides = [(from, before, before), (row, until, row)].filter_map(((first, last, to)) => {
-    seen = rows[last].time - rows[first].time
-    if seen > 0 { widest_turn(rows, first, last, to) * length / seen } else { none }
-  })
+  prove if @describes(rows) {
+    (from == before or is_side_before(rows, @sensor, row, from))
+      and (until == row or is_side_after(rows, @sensor, row, until))
+  }
 
-  min(max(turn(rows[before], rows[row]), sides.max() else 0), half_turn)
+  sides = max(kept_up(rows, before, from, length), kept_up(rows, row, until, length))
+  min(max(turn(rows[before], rows[row]), sides), half_turn)
 }
 
-// No healthy sensor's reading is older than the longest pause, however many rows are missing.
-fn missed_time(rows: [Row], row: Int) -> Int {
-  min(rows[row].time - rows[row - 1].time, longest_pause)
+// The widest turn from the row `near` in the rows as far as `far`, kept up for this length of time.
+fn kept_up(rows: [Row], near: Int, far: Int, length: Int) -> Int {
+  claim result == 0 or is_kept_up(result, rows, near, far, length)
+
+  seen = (rows[far].time - rows[near].time).abs()
+  if seen == 0 { return 0 }
+  widest_turn(rows, min(near, far), max(near, far), near) * length / seen
 }
 
 // This goes by the lesser of the last two speeds, so that a jump isn't taken for the ship's travel.
 fn Column.travel(self, rows: [Row], nth: Int, at: Int) -> Int {
-  claim if @describes(rows) and @is_untimed.get(@runs[nth].first) == false {
-    result == travel(rows, @mount, @runs, nth, at)
-  }
+  claim if @describes(rows) { result == travel(rows, @sensor, @mount, @runs, nth, at) }
 
   first = @runs[nth].first
-  wait = rows[at].time
-    - rows[first].time
-    + if @is_untimed[first] { missed_time(rows, first) } else { 0 }
+  wait = rows[at].time - rows[first].time + @missed_time(rows, first)
   if wait == 0 or nth < 2 { return 0 }
   min(@speed_into(rows, nth), @speed_into(rows, nth - 1)) * wait / second
 }
@@ -247,18 +284,20 @@ fn Column.travel(self, rows: [Row], nth: Int, at: Int) -> Int {
 // A ship that's only now setting off has no past speed to go by. It has gone as far as another
 // source has moved since this reading was taken, if this sensor's next reading bears that out.
 fn Column.seen_travel(self, rows: [Row], nth: Int, taken: Int, at: Int) -> Int {
-  claim @is_untimed.get(taken) == true
-    or is_seen_travel(result, rows, @mount, @runs, nth, taken, at)
+  claim if @describes(rows) {
+    is_seen_travel(result, rows, @sensor, @mount, @runs, nth, taken, at)
+  }
 
-  earliest = if taken == @runs[nth].first and @is_untimed[taken] { taken - 1 } else { taken }
+  earliest = if taken == @runs[nth].first and @untimed[taken] { taken - 1 } else { taken }
   if at == earliest { return 0 }
   next = @runs.get(nth + 1) else return 0
   from = @mount.to_reference(@runs[nth].reading, rows[taken].heading)
   step = @mount.to_reference(next.reading, rows[next.first].heading).minus(from).length()
   var seen = 0
   for other in @witnesses {
-    invariant @is_untimed.get(taken) == true
-      or is_seen_travel(seen, rows, @mount, @runs, nth, taken, at)
+    invariant if @describes(rows) {
+      is_seen_travel(seen, rows, @sensor, @mount, @runs, nth, taken, at)
+    }
 
     if seen == step { break }
     before = standing_reading(rows, other, earliest) else continue
