@@ -3,6 +3,7 @@ import random
 import ./earth { Coordinates, degree }
 import ./faults/fault { Fault }
 import ./faults/faults { faults }
+import ./faults/trace { present_of }
 import ./findings { Finding, findings }
 import ./geometry { Mount, Point }
 import ./lineup { line_up }
@@ -10,7 +11,6 @@ import ./listing { Shortest }
 import ./log { Log, Row, Sensor }
 import ./replay { Instant, replay }
 import ./report { write_report }
-import ./faults/trace { present_of }
 import ./wording
 
 pub const tolerance = 3000

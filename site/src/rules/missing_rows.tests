@@ -4,7 +4,7 @@ import ./helpers {
   Habit, arc, findings_in, mounted_apart, north, report_on, report_rows, slowed, steady_turn,
   three_sensors, three_together, tolerance, turn_about, without_rows,
 }
-import ./log { Log, Sensor }
+import ./log { Log }
 import ./replay { replay }
 
 // The ship turns by a degree a second. Wire is 30 m aft, and is this many metres out from 104 on.

@@ -6,7 +6,7 @@
 // - Its taken row is where the vote believes that it's from, and gives it its heading. That's the
 //   first row of a short run of repeats, and the stated row of a long one (runs.stet).
 // - Its measured row is where a fault's account measures its error. That's the first row if it was
-//   taken there or is up to 10 seconds old, and otherwise this row (`measured_row`, in trace.stet).
+//   taken there or is up to 10 seconds old, and otherwise this row (faults/trace.stet).
 //
 // With a row each second, and a reading that first comes in row 100:
 //

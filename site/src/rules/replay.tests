@@ -1,9 +1,9 @@
+import ./faults/trace { present_of, trace_of }
 import ./geometry { Mount }
 import ./helpers {
   log_of, mounted_apart, north, sensors_on, slowed, steady_turn, three_sensors, tolerance,
   turn_about,
 }
-import ./faults/trace { present_of, trace_of }
 
 type Place = Int where -35 <= it <= 35
 type Pace = Int where 1 <= it <= 10

@@ -181,14 +181,14 @@ pub spec fn may_be_missed(angle: Int, rows: [Row], sensor: Int, at: Int) -> Bool
 
 // A side has the fewest rows that last as long as the missed time, unless the log's end or other
 // missing rows cut it short. `far` is its farthest row.
-pub spec fn is_side_before(rows: [Row], sensor: Int, at: Int, far: Int) -> Bool {
+spec fn is_side_before(rows: [Row], sensor: Int, at: Int, far: Int) -> Bool {
   start = time(rows, at - 1) - missed_time(rows, sensor, at)
   far < at - 1
     and time(rows, far + 1) > start
     and (time(rows, far) <= start or far == 0 or is_untimed(rows, sensor, far))
 }
 
-pub spec fn is_side_after(rows: [Row], sensor: Int, at: Int, far: Int) -> Bool {
+spec fn is_side_after(rows: [Row], sensor: Int, at: Int, far: Int) -> Bool {
   end = time(rows, at) + missed_time(rows, sensor, at)
   far > at
     and time(rows, far - 1) < end

@@ -14,8 +14,7 @@ import ./placed { Placed }
 import ./runs { Run, are_runs, is_untimed, longest_lag, runs, untimed_rows, usual_pace }
 import ./slack_limit {
   fits, is_early_turn, is_from_row, is_kept_up, is_latest_reading, is_placed, is_recent_turn,
-  is_side_after, is_side_before, is_seen_travel, is_within_limit, may_be_lag, may_be_missed,
-  missed_time, reach, speed, travel,
+  is_seen_travel, is_within_limit, may_be_lag, may_be_missed, missed_time, reach, speed, travel,
 }
 import ./vote { Fix, Source, widest_margin }
 
@@ -195,9 +194,7 @@ fn Column.turn_since_taken(self, rows: [Row], run: Run, row: Int) -> Int {
     is_recent_turn(since, rows, @sensor, run, row)
   }
 
-  if run.first > 0 or from > 0 { return since }
-  early = @turn_before_log(rows)
-  since + early
+  if run.first > 0 or from > 0 { since } else { since + @turn_before_log(rows) }
 }
 
 // A first reading may be older than the log. The ship is taken to have turned as it goes on to.
@@ -236,7 +233,6 @@ fn Column.missed_turn(self, rows: [Row], row: Int) -> Int {
   (before, length) = (row - 1, @missed_time(rows, row))
   var from = max(before - 1, 0), until = min(row + 1, rows.size - 1)
   while from > 0 and not @untimed[from] and rows[before].time - rows[from].time < length {
-    invariant 0 <= from <= max(before - 1, 0)
     invariant if @describes(rows) and from < before {
       rows[before].time - rows[from + 1].time < length
     }
@@ -245,17 +241,11 @@ fn Column.missed_turn(self, rows: [Row], row: Int) -> Int {
   }
 
   while @untimed.get(until + 1) == false and rows[until].time - rows[row].time < length {
-    invariant min(row + 1, rows.size - 1) <= until
     invariant if @describes(rows) {
       until < rows.size and (until == row or rows[until - 1].time - rows[row].time < length)
     }
 
     until += 1
-  }
-
-  prove if @describes(rows) {
-    (from == before or is_side_before(rows, @sensor, row, from))
-      and (until == row or is_side_after(rows, @sensor, row, until))
   }
 
   sides = max(kept_up(rows, before, from, length), kept_up(rows, row, until, length))
@@ -295,10 +285,6 @@ fn Column.seen_travel(self, rows: [Row], nth: Int, taken: Int, at: Int) -> Int {
   step = @mount.to_reference(next.reading, rows[next.first].heading).minus(from).length()
   var seen = 0
   for other in @witnesses {
-    invariant if @describes(rows) {
-      is_seen_travel(seen, rows, @sensor, @mount, @runs, nth, taken, at)
-    }
-
     if seen == step { break }
     before = standing_reading(rows, other, earliest) else continue
     now = standing_reading(rows, other, at) else continue

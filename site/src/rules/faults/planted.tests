@@ -1,10 +1,10 @@
 // Plants faults in a sensor that's less tidy than the simulator's, and expects to find just those.
 import random
-import ./fault { Fault }
 import ../geometry { Point }
 import ../helpers { faults_of, mounted_apart, north, slowed, tolerance }
 import ../log { Log }
 import ../replay { replay }
+import ./fault { Fault }
 
 type Mishap = jump | drift | freeze
 type Metres = Int where 8 <= it <= 30

@@ -1,12 +1,12 @@
 import random
 import ../geometry { Point }
-import ./fault { Fault }
 import ../helpers {
   faults_of, labels, mounted_apart, north, north_only, sonar_log, tolerance, with_gap,
 }
 import ../log { Log }
 import ../replay { replay }
 import ../units { distance }
+import ./fault { Fault }
 
 fn sonar_faults(log: Log) -> List<Fault> { faults_of(replay(log, tolerance), 1) }
 

@@ -4,7 +4,7 @@ import ../helpers {
   Habit, east, findings_in, north, report_on, report_rows, slowed, steady_turn, three_together,
   turn_about,
 }
-import ../log { Log, Sensor }
+import ../log { Log }
 
 type Way = travels(tenths: Speed) | turns(tenths: Speed)
 type Speed = Int where -30 <= it <= 30

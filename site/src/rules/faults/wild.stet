@@ -7,8 +7,8 @@ import ../placed { Placed }
 import ../replay { Instant, Sighting }
 import ../runs { longest_lag }
 import ../stretches { Stretch }
-import ./trace { Trace }
 import ../vote { Margin, Standing }
+import ./trace { Trace }
 
 // With fewer changes than this, a sensor doesn't show that it repeats its readings by habit.
 const fewest_changes = 10

@@ -29,11 +29,7 @@ pub fn wild_faults(trace: Trace, wild: [WildFix], lasting: [Fault]) -> List<Faul
   for fault in lasting {
     invariant are_left(left, trace, lasting)
 
-    for row in fault.caught..=fault.last {
-      invariant are_left(left, trace, lasting)
-
-      left[row] = :no
-    }
+    for row in fault.caught..=fault.last { left[row] = :no }
   }
 
   stretches(left, trace.instants.map(instant => instant.time), bridge)
