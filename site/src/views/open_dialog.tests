@@ -27,6 +27,22 @@ test "the example's report, ballot and charts are as worked out by hand" {
   expect tab.texts(css(".heading .tick")) == ["000°", "045°", "090°"]
 }
 
+const readme: [u8] = embed "../../../README.md"
+
+test "README.md's log opens as it's shown, and gives the finding that it says" {
+  [_, log, _, finding, ..] = readme.utf8_lossy().split_text("```\n").list().map(it => Text(it))
+    else panic("README.md should begin with a log and its finding")
+  tab = open_tab("/")
+  tab.click("Paste a log")
+  tab.paste("Readings", log)
+  tab.click("Open")
+  expect tab.texts(css(".summary h2")) == ["1 fault found"]
+  expect tab.texts(css(".onset, .details .label, .details .size"))
+    == ["14:00:30", "Jumped", "6.0 m"]
+  tab.click("Download report")
+  expect tab.downloads().last()?.text().ends_with("1 fault found.\n\n{finding}") == true
+}
+
 test "the overhead view has the bow to the east, and the wire's reading 11 m north" {
   tab = open_example()
   expect tab.attribute(css(".ship"), "transform") == "translate(134 172) rotate(90)"
